@@ -1,0 +1,102 @@
+// Points, segments and polygons. Lengths are in meters, and as in SVG, x runs right and y runs
+// down.
+import vectors { Vec2, vec2 }
+
+pub type Vector = Vec2<F64>
+
+pub data Segment { from: Vector, to: Vector }
+
+pub fn distance(a: Vector, b: Vector) -> F64 { (a - b).length() }
+
+// Shortens the vector to `limit` if it's longer.
+pub fn limit_length(vector: Vector, limit: F64) -> Vector {
+  length = vector.length()
+  if length > limit { vector * (limit / length) } else { vector }
+}
+
+pub fn Segment.length(self) -> F64 { distance(@from, @to) }
+
+pub fn Segment.direction(self) -> Vector { (@to - @from).normalize_or_zero() }
+
+pub fn Segment.reversed(self) -> Segment { Segment { from: @to, to: @from } }
+
+// The point that's this fraction of the way along.
+pub fn Segment.at(self, fraction: F64) -> Vector { @from + (@to - @from) * fraction }
+
+// Takes `length` off each end. If the segment is too short for that, its middle is left.
+pub fn Segment.trimmed(self, length: F64) -> Segment {
+  cut = @direction() * min(length, @length() / 2.0)
+  Segment { from: @from + cut, to: @to - cut }
+}
+
+pub fn Segment.nearest_to(self, point: Vector) -> Vector {
+  along = @to - @from
+  progress = (point - @from).dot(along)
+  if progress <= 0.0 { return @from }
+  if progress >= along.length_squared() { return @to }
+  @at(progress / along.length_squared())
+}
+
+pub fn Segment.distance_to(self, point: Vector) -> F64 { distance(@nearest_to(point), point) }
+
+// Whether the other segment's ends are on opposite sides of this one's line.
+fn Segment.separates(self, other: Segment) -> Bool {
+  along = @to - @from
+  along.cross(other.from - @from) * along.cross(other.to - @from) < 0.0
+}
+
+// The least distance between two segments, which is 0 if they cross.
+pub fn Segment.gap_to(self, other: Segment) -> F64 {
+  if @separates(other) and other.separates(self) { return 0.0 }
+  min(
+    min(@distance_to(other.from), @distance_to(other.to)),
+    min(other.distance_to(@from), other.distance_to(@to)),
+  )
+}
+
+pub fn sides_of(polygon: [Vector]) -> List<Segment> {
+  List.filled_by(polygon.size, i => Segment {
+    from: polygon[i],
+    to: polygon[(i + 1) % polygon.size],
+  })
+}
+
+// Whether the corners run clockwise in the picture.
+pub fn is_clockwise(polygon: [Vector]) -> Bool {
+  var twice_area = 0.0
+  for side in sides_of(polygon) { twice_area += side.from.cross(side.to) }
+  twice_area > 0.0
+}
+
+// Whether the point is inside an odd number of the polygons that have these sides.
+pub fn encloses(sides: [Segment], point: Vector) -> Bool {
+  crossings = sides.count(side => {
+    (side.from.y > point.y) != (side.to.y > point.y)
+      and side.at((point.y - side.from.y) / (side.to.y - side.from.y)).x > point.x
+  })
+
+  crossings % 2 == 1
+}
+
+pub fn segment(x1: F64, y1: F64, x2: F64, y2: F64) -> Segment {
+  Segment { from: vec2(x1, y1), to: vec2(x2, y2) }
+}
+
+test "the nearest point is on the segment, and not past its ends" {
+  kerb = segment(0.0, 0.0, 10.0, 0.0)
+  expect kerb.nearest_to(vec2(5.0, 3.0)) == vec2(5.0, 0.0)
+  expect kerb.distance_to(vec2(13.0, 4.0)) == 5.0
+  expect segment(1.0, 1.0, 1.0, 1.0).distance_to(vec2(1.0, 3.0)) == 2.0
+}
+
+test "segments that cross or touch have no gap" {
+  kerb = segment(0.0, 0.0, 10.0, 0.0)
+  expect kerb.gap_to(segment(5.0, -1.0, 5.0, 1.0)) == 0.0
+  expect kerb.gap_to(segment(5.0, 0.0, 5.0, 1.0)) == 0.0
+  expect kerb.gap_to(segment(12.0, -1.0, 12.0, 1.0)) == 2.0
+}
+
+test "trimming stops at the middle" {
+  expect segment(0.0, 0.0, 10.0, 0.0).trimmed(1.0) == segment(1.0, 0.0, 9.0, 0.0)
+  expect segment(0.0, 0.0, 10.0, 0.0).trimmed(7.0) == segment(5.0, 0.0, 5.0, 0.0)
+}

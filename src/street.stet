@@ -1,0 +1,97 @@
+// The ground that scooters may ride on: an outline, less any islands. Each side of the outline is
+// either a kerb or a gate, where scooters come and go.
+import ./geometry { Segment, Vector }
+import ./mistake { Mistake }
+
+// Everything takes up a circle of the street. A scooter is drawn inside its circle.
+pub const scooter_radius = 0.8
+
+// A gate is a little wider than a scooter, at the least.
+const min_gate_width = 2.0
+
+// Sides that are closer than this count as touching.
+const touching = 0.001
+
+pub data Gate { name: Text, line: Segment }
+
+// Every side, kerb and gate runs with the road on its right, which `perpendicular` points to.
+pub type Street {
+  pub readonly outline: List<Vector>,
+  pub readonly islands: List<List<Vector>>,
+  pub readonly sides: List<Segment>,
+  pub readonly kerbs: List<Segment>,
+  pub readonly gates: List<Gate>,
+}
+
+// Corners and the ends of gates may be given in either order.
+pub fn Street.new(outline: [Vector], islands: [List<Vector>], gates: [Gate]) -> Street {
+  outer = wound(outline, clockwise: true)
+  inner = islands.map(island => wound(island, clockwise: false))
+  outer_sides = geometry.sides_of(outer)
+  sides = outer_sides + inner.flat_map(island => geometry.sides_of(island))
+  check_sides(sides)
+  for i, island in inner {
+    is_nested = inner.any(other => {
+      other != island and geometry.encloses(geometry.sides_of(other), island[0])
+    })
+
+    if is_nested or not geometry.encloses(outer_sides, island[0]) {
+      fail Mistake("island {i + 1} isn't on the road")
+    }
+  }
+
+  var placed = List<Gate>()
+  for gate in gates { placed.push(place_gate(gate, outer_sides)) }
+  kerbs = sides.filter(side => placed.all(gate => gate.line != side))
+  Street { outline: outer, islands: inner, sides, kerbs, gates: placed }
+}
+
+fn wound(polygon: [Vector], clockwise: Bool) -> List<Vector> {
+  if geometry.is_clockwise(polygon) == clockwise { copy polygon } else { polygon.reversed() }
+}
+
+pub fn describe(point: Vector) -> Text { "[{point.x}, {point.y}]" }
+
+// Two sides may only meet at the corner where one ends and the other begins.
+fn check_sides(sides: [Segment]) {
+  for side in sides {
+    if side.length() < touching {
+      fail Mistake("the street has the corner {describe(side.from)} twice in a row")
+    }
+  }
+
+  for i, side in sides {
+    for other in sides[..i] {
+      is_crossed = if side.from == other.to or side.to == other.from {
+        side.direction().dot(other.direction()) < -0.999999
+      } else {
+        side.gap_to(other) < touching
+      }
+
+      if is_crossed or side.from == other.from {
+        fail Mistake(
+          "the street's sides from {describe(other.from)} and from {describe(side.from)} touch or cross"
+        )
+      }
+    }
+  }
+}
+
+fn place_gate(gate: Gate, sides: [Segment]) -> Gate {
+  line = sides.first_where(side => side == gate.line or side == gate.line.reversed())
+    else fail Mistake("gate {gate.name} must join two neighboring corners of the outline")
+  if line.length() < min_gate_width {
+    fail Mistake("gate {gate.name} must be at least {min_gate_width} m wide")
+  }
+
+  Gate { name: gate.name, line }
+}
+
+pub fn Street.contains(self, point: Vector) -> Bool { geometry.encloses(@sides, point) }
+
+// The distance to the nearest kerb, which is infinite if there's none.
+pub fn Street.kerb_distance(self, point: Vector) -> F64 {
+  var nearest = F64.infinity()
+  for kerb in @kerbs { nearest = min(nearest, kerb.distance_to(point)) }
+  nearest
+}
