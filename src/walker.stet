@@ -1,0 +1,44 @@
+// A scripted pedestrian. Where she is depends on her script and the time, and on nothing else.
+import ./geometry { Segment, Vector }
+
+// Where she is at one time, in seconds from the first frame.
+pub data Mark { time: F64, position: Vector }
+
+pub fn is_script(marks: [Mark]) -> Bool {
+  marks.size > 0 and every i in 1..marks.size { marks[i - 1].time < marks[i].time }
+}
+
+pub data Walker { name: Text, radius: F64, marks: List<Mark> } where is_script(marks)
+
+// She walks at a steady pace from each mark to the next. She stands on her first mark until its
+// time, and stays on her last.
+pub fn Walker.position_at(self, time: F64) -> Vector {
+  // At each mark's time she's exactly on it.
+  claim every mark in @marks {
+    if mark.time == time { identical(result, mark.position) }
+  }
+
+  claim if time < @marks[0].time { identical(result, @marks[0].position) }
+  claim if time > @marks[@marks.size - 1].time {
+    identical(result, @marks[@marks.size - 1].position)
+  }
+
+  next = @marks.find_where(mark => mark.time >= time) else return @marks[@marks.size - 1].position
+  to = @marks[next]
+  if next == 0 or to.time == time { return to.position }
+  from = @marks[next - 1]
+  Segment { from: from.position, to: to.position }.at((time - from.time) / (to.time - from.time))
+}
+
+// Her average velocity over the next few seconds.
+pub fn Walker.velocity_over(self, time: F64, seconds: F64) -> Vector {
+  (@position_at(time + seconds) - @position_at(time)) / seconds
+}
+
+// The part of her script from 0 to `end`, with a mark at each of those two times.
+pub fn Walker.marks_until(self, end: F64) -> List<Mark> {
+  var marks: List<Mark> = [Mark { time: 0.0, position: @position_at(0.0) }]
+  marks.append(@marks.filter(mark => 0.0 < mark.time < end))
+  marks.push(Mark { time: end, position: @position_at(end) })
+  marks
+}
