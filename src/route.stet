@@ -1,0 +1,119 @@
+// Finds the way through the street: from an entrance, over any lines that the animator drew, to an
+// exit. A rider's `lane` is a fraction from left to right, which she keeps at each of those lines.
+import ./geometry { Segment, Vector, distance }
+import ./street { Gate, Street, scooter_radius }
+
+// How near a scooter's center may come to a kerb.
+pub const kerb_clearance = scooter_radius + 0.1
+
+// Scooters start and finish this far inside a gate.
+const gate_inset = 0.1
+
+// A rider takes a corner at the first of these distances that the street has room for.
+const corner_clearances = [2.0, 1.3, kerb_clearance + 0.01]
+
+// A place to steer for, and the length of the shortest way from there to a goal.
+data Waypoint { position: Vector, remaining: F64 }
+
+// A line to cross. Riders aim for `lanes`, and have made it once they're within `reach` of
+// `finish`.
+pub type Goal { lanes: Segment, finish: Segment, reach: F64, waypoints: List<Waypoint> }
+
+// The last goal is the exit.
+pub data Route { goals: List<Goal>, exit: Segment } where goals.size > 0
+
+// The places just inside a gate where a scooter fits, from left to right as it enters.
+pub fn entry_lanes(gate: Gate) -> Segment {
+  inset = gate.line.direction().perpendicular() * gate_inset
+  Segment { from: gate.line.to + inset, to: gate.line.from + inset }.trimmed(kerb_clearance + 0.1)
+}
+
+// Returns none if a scooter can't get through.
+pub fn Route.plan(street: Street, entrance: Gate, via: [Segment], exit: Gate) -> Route? {
+  corners = corner_points(street)
+  var goals = List<Goal>(), start = entry_lanes(entrance).at(0.5)
+  for line in via {
+    runs_right = (line.at(0.5) - start).cross(line.to - line.from) >= 0.0
+    lanes = (if runs_right { line } else { line.reversed() }).trimmed(kerb_clearance + 0.1)
+
+    // The finish is generous, so that a rider who is pushed wide doesn't turn back for the line.
+    waypoints = waypoints_to(street, corners, lanes)
+    goal = Goal { lanes, finish: line.trimmed(-2.0), reach: 2.0, waypoints }
+    _ = try goal.aim(street, start, 0.5)
+    goals.push(goal)
+    start = lanes.at(0.5)
+  }
+
+  lanes = entry_lanes(exit).reversed()
+  waypoints = waypoints_to(street, corners, lanes)
+  last = Goal { lanes, finish: exit.line, reach: 2.0 * gate_inset, waypoints }
+  _ = try last.aim(street, start, 0.5)
+  goals.push(last)
+  Route { goals, exit: exit.line }
+}
+
+// Whether a scooter can ride straight from one point to another.
+fn is_clear(street: Street, from: Vector, to: Vector) -> Bool {
+  path = Segment { from, to }
+
+  // A rider may be hugging a kerb, so this leaves a little for rounding.
+  street.kerbs.all(kerb => kerb.gap_to(path) >= kerb_clearance - 1e-6)
+    and street.gates.all(gate => gate.line.gap_to(path) > 0.0)
+}
+
+// Two points beside each corner that juts into the road. Any shortest way bends only at those.
+fn corner_points(street: Street) -> List<Vector> {
+  var points = List<Vector>()
+  for side in street.sides {
+    next = street.sides.first_where(other => other.from == side.to) else panic("sides form loops")
+    if side.direction().cross(next.direction()) >= 0.0 { continue }
+    outward = (side.direction() - next.direction()).normalize_or_zero()
+    for normal in [side.direction().perpendicular(), next.direction().perpendicular()] {
+      miter = (normal + outward) / (1.0 + normal.dot(outward))
+      clearance = corner_clearances.first_where(clearance => {
+        point = side.to + miter * clearance
+        street.contains(point) and street.kerb_distance(point) >= clearance - 1e-6
+      })
+
+      if clearance is some(found) { points.push(side.to + miter * found) }
+    }
+  }
+
+  points
+}
+
+// The points from which the lanes can be reached, by Dijkstra's algorithm.
+fn waypoints_to(street: Street, corners: [Vector], lanes: Segment) -> List<Waypoint> {
+  var open = corners.map(position => Waypoint { position, remaining: F64.infinity() })
+  for lane in [0.0, 0.5, 1.0] {
+    open.push(Waypoint { position: lanes.at(lane), remaining: 0.0 })
+  }
+
+  var settled = List<Waypoint>()
+  while open.find_min_by(point => point.remaining) is some(at) and open[at].remaining.is_finite() {
+    nearest = open.swap_remove(at)
+    for edit point in open {
+      through = nearest.remaining + distance(nearest.position, point.position)
+      if through < point.remaining and is_clear(street, point.position, nearest.position) {
+        point.remaining = through
+      }
+    }
+
+    settled.push(nearest)
+  }
+
+  settled
+}
+
+// The point to steer for, or none if no way to the goal starts here.
+pub fn Goal.aim(self, street: Street, position: Vector, lane: F64) -> Vector? {
+  if is_clear(street, position, @lanes.at(lane)) { return @lanes.at(lane) }
+
+  // The slight discount breaks a tie in favor of the point that's further along.
+  ranked =
+    @waypoints.sorted_by(point => 0.99 * distance(position, point.position) + point.remaining)
+  ranked.first_where(point => is_clear(street, position, point.position))?.position
+}
+
+// Whether a rider who has just moved along `path` is done with this goal.
+pub fn Goal.is_reached(self, path: Segment) -> Bool { @finish.gap_to(path) <= @reach }

@@ -1,0 +1,62 @@
+import vectors { vec2 }
+import ./geometry { segment }
+
+// A road 40 m long, with an island that leaves this much room on each side.
+fn road_with_island(above: F64, below: F64) -> Street {
+  Street.new(
+    [vec2(0.0, 0.0), vec2(40.0, 0.0), vec2(40.0, 12.0), vec2(0.0, 12.0)],
+    [[vec2(18.0, above), vec2(22.0, above), vec2(22.0, 12.0 - below), vec2(18.0, 12.0 - below)]],
+    [
+      Gate { name: "west", line: segment(0.0, 0.0, 0.0, 12.0) },
+      Gate { name: "east", line: segment(40.0, 0.0, 40.0, 12.0) },
+    ],
+  )
+}
+
+fn eastward(street: Street, via: [Segment] = []) -> Route? {
+  Route.plan(street, street.gates[0], via, street.gates[1])
+}
+
+// Follows the route in short steps, and returns where it passes the middle of the road.
+fn passes_at(street: Street, via: [Segment], lane: F64) -> F64 {
+  route = eastward(street, via) else panic("no route")
+  var trail: List<Vector> = [entry_lanes(street.gates[0]).at(lane)]
+  for goal in route.goals {
+    loop {
+      from = trail[trail.size - 1]
+      aim = goal.aim(street, from, lane) else panic("lost")
+      to = from + geometry.limit_length(aim - from, 0.25)
+      expect street.kerb_distance(to) >= scooter_radius and trail.size < 400
+      trail.push(to)
+      if goal.is_reached(Segment { from, to }) { break }
+    }
+  }
+
+  expect trail[trail.size - 1].x >= 39.8
+  (trail.min_by(point => (point.x - 20.0).abs()) else panic("no trail")).y
+}
+
+test "a rider keeps her lane when it's clear" {
+  expect passes_at(road_with_island(5.0, 5.0), [], 0.0).is_near(1.0, 1e-9)
+  expect passes_at(road_with_island(5.0, 5.0), [], 1.0).is_near(11.0, 1e-9)
+}
+
+test "a rider goes round an island by the nearer side" {
+  expect passes_at(road_with_island(4.0, 4.0), [], 0.4) < 4.0
+  expect passes_at(road_with_island(4.0, 4.0), [], 0.6) > 8.0
+}
+
+test "a gap that's too narrow is passed over for one that isn't" {
+  expect passes_at(road_with_island(1.5, 1.9), [], each(0.0, 0.5, 1.0)) > 10.0
+  expect eastward(road_with_island(1.5, 1.5)) is none
+}
+
+test "a via line chooses the side, whichever way it's drawn" {
+  line = each(segment(20.0, 8.0, 20.0, 12.0), segment(20.0, 12.0, 20.0, 8.0))
+  street = road_with_island(4.0, 4.0)
+  expect 8.0 < passes_at(street, [line], 0.0) < passes_at(street, [line], 1.0)
+}
+
+test "a via line off the road can't be reached" {
+  expect eastward(road_with_island(4.0, 4.0), [segment(20.0, 20.0, 20.0, 24.0)]) is none
+}
