@@ -1,0 +1,133 @@
+// Reads the animator's scene file, and refuses one that can't be played.
+import json { Json }
+import vectors { vec2 }
+import ./geometry { Segment, Vector }
+import ./mistake { Mistake }
+import ./route { Route }
+import ./street { Gate, Street }
+import ./walker { Mark, Walker }
+
+// These ranges are far beyond any street scene. They keep the arithmetic precise and finite.
+type Meters = F64 where -100_000.0 <= it <= 100_000.0, "must be within 100,000 m of 0"
+type Time = F64 where -86_400.0 <= it <= 86_400.0, "must be within a day of 0"
+type Seconds = F64 where 0.0 <= it <= 86_400.0, "must be from 0 to 86,400 seconds"
+type FrameRate = F64 where 1.0 <= it <= 1000.0, "must be from 1 to 1,000"
+type Rate = F64 where 0.0 <= it <= 100_000.0, "must be from 0 to 100,000"
+type Speed = F64 where 1.0 <= it <= 30.0, "must be from 1 to 30 meters a second"
+type Length = F64 where 0.01 <= it <= 100.0, "must be from 0.01 to 100 m"
+
+type Name = Text
+  where not it.is_blank() and not it.char_list().any(c => c.is_unsafe_to_print()),
+    "must be a printable name"
+
+type Point = (Meters, Meters)
+type Line = (Point, Point)
+type Polygon = List<Point> where it.size >= 3, "needs at least 3 corners"
+
+data StreetEntry { outline: Polygon, islands: List<Polygon> = [], gates: Map<Text, Line> }
+data FlowEntry { from: Name, to: Name, via: List<Line> = [], per_minute: Rate, speed: Speed = 5.0 }
+data WalkerEntry { name: Name, radius: Length = 0.3, path: List<(Time, Meters, Meters)> }
+
+data SceneFile is Json {
+  seconds: Seconds,
+  fps: FrameRate = 24.0,
+  warm_up: Seconds = 0.0,
+  seed: Int = 1,
+  close_shave: Length = 0.25,
+  street: StreetEntry,
+  flows: List<FlowEntry>,
+  walkers: List<WalkerEntry> = [],
+}
+
+// Scooters that arrive at one entrance and take one route. `entrance` is an index into the scene's.
+pub data Flow { entrance: Size, route: Route, per_minute: F64, speed: F64 }
+
+pub data Scene {
+  fps: F64,
+  frame_count: Size,
+  warm_up_frames: Size,
+  seed: Int,
+  close_shave: F64,
+  street: Street,
+  entrances: List<Gate>,
+  flows: List<Flow>,
+  walkers: List<Walker>,
+}
+
+// The time at which a frame is taken. The warm-up's frames have negative numbers.
+pub fn Scene.time_of(self, frame: Int) -> F64 { F64(frame) / @fps }
+
+pub fn read(source: [u8]) -> Scene {
+  file = json.decode_strict<SceneFile>(source) catch e { fail Mistake("{e}") }
+  frame_count = frames_in(file.seconds, file.fps)
+  if frame_count == 0 { fail Mistake("the scene must last at least one frame") }
+
+  street = read_street(file.street)
+  var entrances = List<Gate>(), flows = List<Flow>()
+  for flow in file.flows { flows.push(read_flow(flow, street, edit entrances)) }
+
+  var walkers = List<Walker>()
+  for entry in file.walkers {
+    if walkers.any(other => other.name == entry.name) {
+      fail Mistake("two walkers are named {entry.name}")
+    }
+
+    walkers.push(read_walker(entry))
+  }
+
+  Scene {
+    fps: file.fps,
+    frame_count,
+    warm_up_frames: frames_in(file.warm_up, file.fps),
+    seed: file.seed,
+    close_shave: file.close_shave,
+    street,
+    entrances,
+    flows,
+    walkers,
+  }
+}
+
+fn frames_in(seconds: Seconds, fps: FrameRate) -> Size {
+  (seconds * fps).round().to_int() else panic("both numbers are in range")
+}
+
+fn to_vector(point: Point) -> Vector { vec2(point.0, point.1) }
+
+fn to_segment(line: Line) -> Segment { Segment { from: to_vector(line.0), to: to_vector(line.1) } }
+
+fn read_street(entry: StreetEntry) -> Street {
+  Street.new(
+    entry.outline.map(to_vector),
+    entry.islands.map(island => island.map(to_vector)),
+    entry.gates.map((name, line) => Gate { name, line: to_segment(line) }),
+  )
+}
+
+fn find_gate(street: Street, name: Str) -> Gate {
+  street.gates.first_where(gate => gate.name == name) else fail Mistake("no gate is named {name}")
+}
+
+// Adds the flow's entrance to `entrances`, unless an earlier flow has.
+fn read_flow(entry: FlowEntry, street: Street, edit entrances: List<Gate>) -> Flow {
+  from = find_gate(street, entry.from)
+  to = find_gate(street, entry.to)
+  if from.line == to.line and entry.via.is_empty() {
+    fail Mistake("a flow that enters and leaves by {from.name} needs a via line to turn at")
+  }
+
+  route = Route.plan(street, from, entry.via.map(to_segment), to)
+    else fail Mistake("a scooter can't get from {from.name} to {to.name}")
+  entrances.push_unique(from)
+  entrance = entrances.find(from) else panic("it was just added")
+  Flow { entrance, route, per_minute: entry.per_minute, speed: entry.speed }
+}
+
+fn read_walker(entry: WalkerEntry) -> Walker {
+  marks = entry.path.map(((time, x, y)) => Mark { time, position: vec2(x, y) })
+  if not walker.is_script(marks) {
+    fail Mistake("{entry.name}'s path needs at least one mark, and times that rise")
+  }
+
+  Walker { name: entry.name, radius: entry.radius, marks }
+}
