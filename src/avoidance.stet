@@ -22,6 +22,17 @@ pub data Caution { horizon: F64, margin: F64 }
 // A rider who is already inside her margin tries to leave it in this many seconds.
 const recovery_time = 0.5
 
+// How much faster than now two bodies may come to close on each other, in meters per second.
+const speed_allowance = 3.0
+
+// Whether two bodies are near enough to matter to each other. Both get the same answer, so neither
+// counts on an effort that the other won't make.
+pub fn could_meet(a: Body, b: Body, caution: Caution) -> Bool {
+  closing = (a.velocity - b.velocity).length() + speed_allowance
+  reach = a.radius + b.radius + caution.margin + closing * caution.horizon
+  (a.position - b.position).length_squared() < reach * reach
+}
+
 // The velocities with which `rider` does her part to miss `other`.
 pub fn avoid(rider: Body, other: Body, party: Party, caution: Caution) -> Limit {
   relative = rider.velocity - other.velocity

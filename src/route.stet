@@ -115,5 +115,10 @@ pub fn Goal.aim(self, street: Street, position: Vector, lane: F64) -> Vector? {
   ranked.first_where(point => is_clear(street, position, point.position))?.position
 }
 
+// A rider who has been pushed where she sees no way on heads straight for her lane.
+pub fn Goal.aim_or_hope(self, street: Street, position: Vector, lane: F64) -> Vector {
+  @aim(street, position, lane) else @lanes.at(lane)
+}
+
 // Whether a rider who has just moved along `path` is done with this goal.
 pub fn Goal.is_reached(self, path: Segment) -> Bool { @finish.gap_to(path) <= @reach }

@@ -1,4 +1,5 @@
 // A scripted pedestrian. Where she is depends on her script and the time, and on nothing else.
+import ./avoidance { Body }
 import ./geometry { Segment, Vector }
 
 // Where she is at one time, in seconds from the first frame.
@@ -33,6 +34,11 @@ pub fn Walker.position_at(self, time: F64) -> Vector {
 // Her average velocity over the next few seconds.
 pub fn Walker.velocity_over(self, time: F64, seconds: F64) -> Vector {
   (@position_at(time + seconds) - @position_at(time)) / seconds
+}
+
+// How a rider who looks this many seconds ahead sees her.
+pub fn Walker.body_at(self, time: F64, seconds: F64) -> Body {
+  Body { position: @position_at(time), velocity: @velocity_over(time, seconds), radius: @radius }
 }
 
 // The part of her script from 0 to `end`, with a mark at each of those two times.

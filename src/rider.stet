@@ -1,0 +1,130 @@
+// How one rider moves. At every tick she plans a velocity that's clear for the next few seconds,
+// steers toward it as fast as a scooter can, and lets a reflex overrule that if a touch is near.
+import math { pi, tau }
+import ./avoidance { Body, Caution, Limit }
+import ./geometry { Segment, Vector }
+import ./route { Route, kerb_clearance }
+import ./street { Street, scooter_radius }
+import ./velocity
+import ./walker { Walker }
+
+// What a rider watches for at one stage of her choice. `kerb_horizon` is in seconds.
+data Outlook { riders: Caution, pedestrians: Caution, kerb_horizon: F64 }
+
+const plan = Outlook {
+  riders: Caution { horizon: 1.5, margin: 0.4 },
+  pedestrians: Caution { horizon: 2.5, margin: 0.7 },
+  kerb_horizon: 0.8,
+}
+
+const reflex = Outlook {
+  riders: Caution { horizon: 0.25, margin: 0.06 },
+  pedestrians: Caution { horizon: 0.5, margin: 0.15 },
+  kerb_horizon: 0.15,
+}
+
+const acceleration = 6.0  // in meters per second, per second
+const turning_radius = 1.0
+
+// A rider may go this much faster than she likes to, to get out of the way.
+const hurry = 1.25
+
+// A rider who is held up bears right by up to this angle, which breaks standoffs.
+const keep_right = 0.7
+
+// A rider may come right up to a gate, but only crosses her own exit.
+const gate_clearance = 0.05
+
+// `goal` is an index into her route's goals, and is their count once she has left. `heading` is in
+// radians clockwise from the x axis, and goes on past a full turn.
+pub data Rider {
+  lane: F64,
+  cruising_speed: F64,
+  position: Vector,
+  velocity: Vector,
+  heading: F64,
+  goal: Size = 0,
+}
+
+// Everyone else, at one time.
+pub data Surroundings { riders: [Body], walkers: [Walker], time: F64 }
+
+// A rider at cruising speed, who faces the way that she has to go.
+pub fn Rider.new(street: Street, route: Route, position: Vector, lane: F64, speed: F64) -> Rider {
+  direction = (route.goals[0].aim_or_hope(street, position, lane) - position).normalize_or_zero()
+  heading = direction.y.atan2(direction.x)
+  Rider { lane, cruising_speed: speed, position, velocity: direction * speed, heading }
+}
+
+pub fn Rider.body(self) -> Body {
+  Body { position: @position, velocity: @velocity, radius: scooter_radius }
+}
+
+pub fn Rider.has_left(self, route: Route) -> Bool { @goal == route.goals.size }
+
+// Her velocity for the next `tick` seconds.
+pub fn Rider.choose_velocity(
+  self,
+  street: Street,
+  route: Route,
+  around: Surroundings,
+  tick: F64,
+) -> Vector {
+  top_speed = @cruising_speed * hurry
+  planned = velocity.choose(@wish(street, route), top_speed, @limits(street, route, around, plan))
+  steered = @velocity + geometry.limit_length(planned - @velocity, acceleration * tick)
+  velocity.choose(steered, top_speed, @limits(street, route, around, reflex))
+}
+
+fn Rider.wish(self, street: Street, route: Route) -> Vector {
+  aim = route.goals[@goal].aim_or_hope(street, @position, @lane)
+  direction = (aim - @position).normalize_or_zero()
+  held_up = (1.0 - @velocity.length() / @cruising_speed).clamp(0.0, 1.0)
+  angle = keep_right * held_up
+  (direction * angle.cos() + direction.perpendicular() * angle.sin()) * @cruising_speed
+}
+
+fn Rider.limits(
+  self,
+  street: Street,
+  route: Route,
+  around: Surroundings,
+  outlook: Outlook,
+) -> List<Limit> {
+  body = @body()
+  var limits = List<Limit>()
+  for kerb in street.kerbs {
+    limits.push(avoidance.keep_off(kerb, @position, kerb_clearance, outlook.kerb_horizon))
+  }
+
+  for gate in street.gates {
+    if gate.line == route.exit and @goal == route.goals.size - 1 { continue }
+    limits.push(avoidance.keep_off(gate.line, @position, gate_clearance, reflex.kerb_horizon))
+  }
+
+  for walker in around.walkers {
+    // She reads where the walker is about to go, and so isn't caught out by a start or a stop.
+    seen = walker.body_at(around.time, outlook.pedestrians.horizon / 2.0)
+    limits.push(avoidance.avoid(body, seen, :pedestrian, outlook.pedestrians))
+  }
+
+  for other in around.riders {
+    if avoidance.could_meet(body, other, outlook.riders) {
+      limits.push(avoidance.avoid(body, other, :rider, outlook.riders))
+    }
+  }
+
+  limits
+}
+
+pub fn Rider.advance(edit self, route: Route, chosen: Vector, tick: F64) {
+  path = Segment { from: @position, to: @position + chosen * tick }
+  @position = path.to
+  @velocity = chosen
+
+  // A scooter turns only as it rolls, so it doesn't spin when its rider shuffles in a jam.
+  turn = (chosen.y.atan2(chosen.x) - @heading + pi).floor_mod(tau) - pi
+  most = path.length() / turning_radius
+  @heading += turn.clamp(-most, most)
+  if route.goals[@goal].is_reached(path) { @goal += 1 }
+}
