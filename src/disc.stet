@@ -1,0 +1,45 @@
+// The circle that something takes up in a frame, in whole millimeters. The picture, the rule for
+// entering and the review all use these same numbers, so rounding can't make them disagree.
+import vectors { vec2 }
+import ./geometry { Vector }
+
+// This is twice the range of a scene's coordinates.
+const farthest = 200_000_000
+
+pub type Coordinate = Int where -farthest <= it <= farthest
+pub type Millimeters = Int where 0 <= it <= farthest
+
+pub data Disc { x: Coordinate, y: Coordinate, radius: Millimeters }
+
+pub fn millimeters(meters: F64) -> Coordinate {
+  (meters * 1000.0).round().to_int(-farthest, farthest) else panic("a length is out of range")
+}
+
+pub fn Disc.new(center: Vector, radius: F64) -> Disc {
+  Disc { x: millimeters(center.x), y: millimeters(center.y), radius: millimeters(radius) }
+}
+
+// In meters.
+pub fn Disc.center(self) -> Vector { vec2(F64(@x), F64(@y)) / 1000.0 }
+
+// For claims: whether the gap between two circles is under `gap`. With 0, they overlap.
+pub spec fn is_gap_under(a: Disc, b: Disc, gap: Int) -> Bool {
+  (a.x - b.x) * (a.x - b.x) + (a.y - b.y) * (a.y - b.y)
+    < (a.radius + b.radius + gap) * (a.radius + b.radius + gap)
+}
+
+pub fn Disc.is_within(self, gap: Millimeters, other: Disc) -> Bool {
+  claim result == is_gap_under(self, other, gap)
+
+  across = @x - other.x
+  down = @y - other.y
+  reach = @radius + other.radius + gap
+  across * across + down * down < reach * reach
+}
+
+test "circles that just touch don't overlap" {
+  scooter = Disc { x: 0, y: 0, radius: 800 }
+  expect not scooter.is_within(0, Disc { x: 600, y: -800, radius: 200 })
+  expect scooter.is_within(0, Disc { x: 600, y: -799, radius: 200 })
+  expect scooter.is_within(1, Disc { x: 600, y: -800, radius: 200 })
+}

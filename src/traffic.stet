@@ -1,0 +1,84 @@
+// Keeps the books: every scooter that arrives is waiting at its entrance, on screen or gone.
+import ./disc { Disc, is_gap_under }
+import ./rider { Rider }
+import ./street { scooter_radius }
+
+// A scooter enters only with this many millimeters between it and everyone else.
+const entry_gap = 500
+
+// `queue` has the flow of each scooter that's waiting, with the longest wait first.
+pub data Entrance { queue: Deque<Size> = Deque(), arrived: Int = 0, gone: Int = 0 }
+
+// Scooters are numbered from 1 as they enter.
+pub data Scooter { number: Int, entrance: Size, flow: Size, rider: Rider }
+
+pub fn footprint(rider: Rider) -> Disc { Disc.new(rider.position, scooter_radius) }
+
+pub type Traffic {
+  pub readonly entrances: List<Entrance>,
+  pub readonly on_screen: List<Scooter> = [],
+  entered: Int = 0,
+}
+  claim every scooter in @on_screen { scooter.entrance < @entrances.size }
+  // No scooter is lost or made up.
+  claim every at, entrance in @entrances {
+    entrance.arrived
+      == entrance.queue.size + @on_screen.count(scooter => scooter.entrance == at) + entrance.gone
+  }
+
+pub fn Traffic.new(entrance_count: Size) -> Traffic {
+  Traffic { entrances: List.filled(entrance_count, Entrance {}) }
+}
+
+pub fn Traffic.arrive(edit self, entrance: Size, flow: Size) {
+  require entrance < @entrances.size
+  claim @entrances[entrance].arrived == old @entrances[entrance].arrived + 1
+  claim @entrances[entrance].queue.size == old @entrances[entrance].queue.size + 1
+
+  @entrances[entrance].queue.push_back(flow)
+  @entrances[entrance].arrived += 1
+}
+
+// Lets the first scooter in the queue enter as `rider`, and returns false if there's no room.
+pub fn Traffic.admit(edit self, entrance: Size, rider: Rider, walkers: [Disc]) -> Bool {
+  require entrance < @entrances.size, @entrances[entrance].queue.size > 0
+
+  // It enters exactly when it has half a meter all round.
+  claim result
+    == ((every walker in walkers { not is_gap_under(footprint(rider), walker, 500) })
+      and every other in old @on_screen {
+        not is_gap_under(footprint(rider), footprint(other.rider), 500)
+      })
+
+  claim if result {
+    @on_screen.size == old @on_screen.size + 1
+      and identical(@on_screen[..@on_screen.size - 1], old @on_screen)
+      and identical(@on_screen[@on_screen.size - 1].rider, rider)
+  } else {
+    identical(self, old self)
+  }
+
+  spot = footprint(rider)
+  if walkers.any(walker => spot.is_within(entry_gap, walker)) { return false }
+  if @on_screen.any(other => spot.is_within(entry_gap, footprint(other.rider))) { return false }
+
+  flow = @entrances[entrance].queue.pop_front() else panic("the queue isn't empty")
+  @entered += 1
+  @on_screen.push(Scooter { number: @entered, entrance, flow, rider })
+  true
+}
+
+// Replaces the rider of the scooter at this index.
+pub fn Traffic.move(edit self, index: Size, rider: Rider) {
+  require index < @on_screen.size
+
+  @on_screen[index].rider = rider
+}
+
+// Counts the scooter at this index as gone. The others keep their order.
+pub fn Traffic.depart(edit self, index: Size) {
+  require index < @on_screen.size
+
+  scooter = @on_screen.remove(index)
+  @entrances[scooter.entrance].gone += 1
+}

@@ -1,0 +1,31 @@
+import vectors { vec2 }
+
+fn parked_at(x: F64) -> Rider {
+  Rider {
+    lane: 0.5,
+    cruising_speed: 5.0,
+    position: vec2(x, 0.0),
+    velocity: vec2(0.0, 0.0),
+    heading: 0.0,
+  }
+}
+
+test "scooters enter in the order that they arrived, once there's room" {
+  var traffic = Traffic.new(1)
+  for flow in [7, 3, 5] { traffic.arrive(0, flow) }
+  expect traffic.admit(0, parked_at(0.0), [])
+  expect not traffic.admit(0, parked_at(2.099), [])
+  expect not traffic.admit(0, parked_at(2.1), [Disc { x: 3699, y: 0, radius: 300 }])
+  expect traffic.admit(0, parked_at(2.1), [Disc { x: 3700, y: 0, radius: 300 }])
+  expect traffic.on_screen.map(scooter => (scooter.number, scooter.flow)) == [(1, 7), (2, 3)]
+  expect traffic.entrances[0].queue.size == 1
+}
+
+test "a scooter that has left is counted at the entrance that it came by" {
+  var traffic = Traffic.new(2)
+  traffic.arrive(1, 0)
+  expect traffic.admit(1, parked_at(0.0), [])
+  traffic.depart(0)
+  expect traffic.entrances.map(entrance => (entrance.arrived, entrance.gone)) == [(0, 0), (1, 1)]
+  expect traffic.on_screen.is_empty()
+}
