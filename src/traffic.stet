@@ -82,3 +82,17 @@ pub fn Traffic.depart(edit self, index: Size) {
   scooter = @on_screen.remove(index)
   @entrances[scooter.entrance].gone += 1
 }
+
+pub data Count { arrived: Int, waiting: Int, on_screen: Int, gone: Int }
+
+pub fn Traffic.count_at(self, entrance: Size) -> Count {
+  require entrance < @entrances.size
+  claim result.arrived == result.waiting + result.on_screen + result.gone
+
+  Count {
+    arrived: @entrances[entrance].arrived,
+    waiting: @entrances[entrance].queue.size,
+    on_screen: @on_screen.count(scooter => scooter.entrance == entrance),
+    gone: @entrances[entrance].gone,
+  }
+}

@@ -1,0 +1,141 @@
+// Plays a scene: scooters arrive, enter when they can, ride and leave.
+import random { Rng }
+import ./avoidance { Body }
+import ./disc { Disc }
+import ./footage { Frame, Pose }
+import ./rider { Rider, Surroundings }
+import ./route { kerb_clearance }
+import ./scene { Flow, Scene }
+import ./traffic { Traffic }
+
+// Riders choose at least this often, whatever the frame rate.
+const ticks_per_second = 48.0
+
+// Each rider's speed is within this fraction of her flow's.
+const speed_spread = 0.2
+
+// A waiting scooter tries this many places across its gate in each frame.
+const entry_tries = 4
+
+// A scooter enters at the first of these fractions of its speed that meets nobody within
+// `entry_horizon` seconds.
+const entry_paces = [1.0, 0.7, 0.4]
+const entry_horizon = 1.5
+
+// A flow has one arrival at a random time in each interval, so it keeps to its rate without looking
+// mechanical. `next` is counted in intervals from the start of the warm-up.
+data Timetable { rng: Rng, next: F64 }
+
+type Simulation { traffic: Traffic, timetables: List<Timetable>, rng: Rng }
+
+pub fn film(scene: Scene) -> List<Frame> {
+  var simulation = Simulation.new(scene), frames = List<Frame>()
+  ticks = (ticks_per_second / scene.fps).ceil().to_int() else panic("the frame rate is in range")
+  tick = 1.0 / scene.fps / F64(ticks)
+  for frame in -scene.warm_up_frames..scene.frame_count {
+    time = scene.time_of(frame)
+    walkers = scene.walkers.map(walker => Disc.new(walker.position_at(time), walker.radius))
+    simulation.queue_arrivals(scene, scene.time_of(frame + scene.warm_up_frames))
+    for entrance in 0..scene.entrances.size {
+      while simulation.admit_next(scene, entrance, time, walkers) {}
+    }
+
+    if frame >= 0 { frames.push(snapshot(simulation.traffic, walkers)) }
+    for done in 0..ticks { simulation.ride(scene, time + F64(done) * tick, tick) }
+  }
+
+  frames
+}
+
+// Each flow has its own random numbers, so a change to a walker doesn't change who arrives when.
+fn Simulation.new(scene: Scene) -> Simulation {
+  timetables = List.filled_by(scene.flows.size, flow => {
+    var rng = random.stream(scene.seed, flow + 1)
+    next = rng.float()
+    Timetable { rng, next }
+  })
+
+  Simulation {
+    traffic: Traffic.new(scene.entrances.size),
+    timetables,
+    rng: random.stream(scene.seed, 0),
+  }
+}
+
+fn Simulation.queue_arrivals(edit self, scene: Scene, elapsed: F64) {
+  for at, flow in scene.flows {
+    edit timetable = @timetables[at]
+    while timetable.next < elapsed * flow.per_minute / 60.0 {
+      @traffic.arrive(flow.entrance, at)
+      timetable.next = timetable.next.floor() + 1.0 + timetable.rng.float()
+    }
+  }
+}
+
+// Returns false if nobody is waiting, or the first in the queue found no room.
+fn Simulation.admit_next(
+  edit self,
+  scene: Scene,
+  entrance: Size,
+  time: F64,
+  walkers: [Disc],
+) -> Bool {
+  first = @traffic.entrances[entrance].queue.first() else return false
+  flow = scene.flows[first]
+  others = @traffic.on_screen.map(scooter => scooter.rider.body())
+    + scene.walkers.map(walker => walker.body_at(time, entry_horizon))
+  for _ in 0..entry_tries {
+    rider = propose_entry(scene, flow, others, edit @rng) else continue
+    if @traffic.admit(entrance, rider, walkers) { return true }
+  }
+
+  false
+}
+
+// Picks a place across the gate, and a speed at which a rider can safely set off from it.
+fn propose_entry(scene: Scene, flow: Flow, others: [Body], edit rng: Rng) -> Rider? {
+  lane = rng.float()
+  speed = flow.speed * (1.0 + speed_spread * (2.0 * rng.float() - 1.0))
+  position = route.entry_lanes(scene.entrances[flow.entrance]).at(lane)
+  if scene.street.kerb_distance(position) < kerb_clearance { return none }
+
+  cruising = Rider.new(scene.street, flow.route, position, lane, speed)
+  for pace in entry_paces {
+    rider = Rider { ..cruising, velocity: cruising.velocity * pace }
+    if others.all(other => avoidance.predicted_gap(rider.body(), other, entry_horizon) > 0.3) {
+      return rider
+    }
+  }
+
+  none
+}
+
+// All the riders choose from the same view of the street, so none gains by going first.
+fn Simulation.ride(edit self, scene: Scene, time: F64, tick: F64) {
+  bodies = @traffic.on_screen.map(scooter => scooter.rider.body())
+  for at in reverse 0..bodies.size {
+    var rider = copy @traffic.on_screen[at].rider
+    way = scene.flows[@traffic.on_screen[at].flow].route
+    others = bodies[..at] + bodies[at + 1..]
+    around = Surroundings { riders: others, walkers: scene.walkers, time }
+    rider.advance(way, rider.choose_velocity(scene.street, way, around, tick), tick)
+    if rider.has_left(way) { @traffic.depart(at) } else { @traffic.move(at, rider) }
+  }
+}
+
+fn snapshot(now: Traffic, walkers: [Disc]) -> Frame {
+  claim result.scooters.size == now.on_screen.size
+  claim every count in result.counts {
+    count.arrived == count.waiting + count.on_screen + count.gone
+  }
+
+  scooters = now.on_screen.map(scooter => Pose {
+    number: scooter.number,
+    flow: scooter.flow,
+    disc: traffic.footprint(scooter.rider),
+    heading: scooter.rider.heading.to_degrees(),
+  })
+
+  counts = List.filled_by(now.entrances.size, entrance => now.count_at(entrance))
+  Frame { scooters, walkers, counts }
+}
