@@ -37,6 +37,49 @@ pub fn Disc.is_within(self, gap: Millimeters, other: Disc) -> Bool {
   across * across + down * down < reach * reach
 }
 
+// The gap in meters, which is negative for an overlap. This is for showing, and not for deciding.
+pub fn Disc.gap_to(self, other: Disc) -> F64 {
+  (F64(@x - other.x).hypot(F64(@y - other.y)) - F64(@radius + other.radius)) / 1000.0
+}
+
+// Two indexes into a list of discs.
+pub data Pair { first: Size, second: Size }
+
+// For the proof: `pairs` has each close pair of `second` with a disc before `end`.
+spec fn has_pairs(pairs: [Pair], discs: [Disc], gap: Int, second: Size, end: Size) -> Bool {
+  end <= second < discs.size and every first in 0..end {
+    if is_gap_under(discs[first], discs[second], gap) { pairs.has(Pair { first, second }) }
+  }
+}
+
+// Every pair with less than `gap` between them.
+pub fn pairs_within(discs: [Disc], gap: Millimeters) -> List<Pair> {
+  claim every pair in result {
+    pair.first < pair.second < discs.size
+      and is_gap_under(discs[pair.first], discs[pair.second], gap)
+  }
+
+  claim every second in 0..discs.size {
+    every first in 0..second {
+      if is_gap_under(discs[first], discs[second], gap) { result.has(Pair { first, second }) }
+    }
+  }
+
+  var pairs = List<Pair>()
+  for second, disc in discs {
+    invariant every done in 0..second { has_pairs(pairs, discs, gap, done, done) }
+
+    for first in 0..second {
+      invariant every done in 0..second { has_pairs(pairs, discs, gap, done, done) }
+      invariant has_pairs(pairs, discs, gap, second, first)
+
+      if discs[first].is_within(gap, disc) { pairs.push(Pair { first, second }) }
+    }
+  }
+
+  pairs
+}
+
 test "circles that just touch don't overlap" {
   scooter = Disc { x: 0, y: 0, radius: 800 }
   expect not scooter.is_within(0, Disc { x: 600, y: -800, radius: 200 })

@@ -1,0 +1,37 @@
+import ./samples { frame_of, road }
+
+fn street() -> Street { road(7.0, `"seconds": 1, "flows": []`).street }
+
+// A coarse grid, so that exact touches and exact coincidences both come up.
+type Step = Int where 0 <= it <= 30
+type Places = List<(Step, Step)> where it.size <= 4
+type Shots = List<(Places, Places)> where it.size <= 4
+
+fn to_millimeters(places: Places) -> List<(Int, Int)> {
+  places.map(((x, y)) => (5000 + x * 100, 500 + y * 100))
+}
+
+test "the overlaps are those that a plain search finds, each listed once" (shots: Shots) {
+  var frames = List<Frame>(), expected = List<(Size, Subject, Subject)>()
+  for number, (scooters, walkers) in shots {
+    frames.push(frame_of(to_millimeters(scooters), to_millimeters(walkers)))
+    var everyone = List<(Subject, (Step, Step), Int)>()
+    for i, place in scooters {
+      everyone.push((:scooter(i + 1), place, 8))
+      if 5 + place.1 < 8 { expected.push((number, :scooter(i + 1), :kerb)) }
+    }
+
+    for i, place in walkers { everyone.push((:walker(i), place, 3)) }
+    for i, (first, (x, y), radius) in everyone {
+      for (second, (other_x, other_y), other_radius) in everyone[i + 1..] {
+        if (x - other_x).pow(2) + (y - other_y).pow(2) < (radius + other_radius).pow(2) {
+          expected.push((number, first, second))
+        }
+      }
+    }
+  }
+
+  found = overlaps(street(), frames).map(contact => (contact.frame, contact.first, contact.second))
+  expect found.size == expected.size and expected.all(overlap => found.has(overlap))
+  expect found.map(overlap => overlap.0).is_sorted()
+}
