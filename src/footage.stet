@@ -23,3 +23,19 @@ pub fn Frame.subject(self, index: Size) -> Subject {
     :walker(index - @scooters.size)
   }
 }
+
+// One scooter's poses, in the frames from `first_frame` on.
+pub data Track { first_frame: Size, poses: List<Pose> }
+
+// A track for each scooter that's ever seen.
+pub fn tracks(frames: [Frame]) -> List<Track> {
+  var by_number = Map<Int, Track>()
+  for number, frame in frames {
+    for pose in frame.scooters {
+      by_number.get_or_insert(pose.number, Track { first_frame: number, poses: [] }).poses
+        .push(pose)
+    }
+  }
+
+  by_number.values()
+}

@@ -57,6 +57,8 @@ pub data Scene {
 // The time at which a frame is taken. The warm-up's frames have negative numbers.
 pub fn Scene.time_of(self, frame: Int) -> F64 { F64(frame) / @fps }
 
+pub fn Scene.duration(self) -> F64 { @time_of(@frame_count) }
+
 pub fn read(source: [u8]) -> Scene {
   file = json.decode_strict<SceneFile>(source) catch e { fail Mistake("{e}") }
   frame_count = frames_in(file.seconds, file.fps)

@@ -1,0 +1,35 @@
+import ./samples { frame_of, road }
+
+fn staged() -> Scene {
+  road(7.0, """
+    "seconds": 4, "fps": 1, "flows": [],
+    "walkers": [\{"name": "<Lan>", "path": [[0.5, 1.23456, -1], [2.5, 3, 8], [5.5, 6, 8]]}]
+    """)
+}
+
+// A scooter is seen in frames 1 and 2.
+fn frames() -> List<Frame> {
+  [frame_of([]), frame_of([(100, 2000)]), frame_of([(5125, 2001)]), frame_of([])]
+}
+
+test "a walker's keys are her own marks, even between frames" {
+  svg = draw(staged(), frames(), :animation)
+  expect svg.contains(`keyTimes="0;0.125;0.625;1;1" values="1.23456,-1;1.23456,-1;3,8;4.5,8;4.5,8"`)
+  expect svg.contains("<title>&lt;Lan&gt;</title>")
+}
+
+test "a scooter is at its pose in each of its frames, and is hidden in the others" {
+  svg = draw(staged(), frames(), :animation)
+  expect svg.contains(`keyTimes="0;0.25;0.5;1" values="0.1,2;0.1,2;5.125,2.001;5.125,2.001"`)
+  expect svg.contains(`keyTimes="0;0;0.125;0.625;1" values="none;none;inline;none;none"`)
+}
+
+test "a still has everyone where they are in that frame" {
+  expect draw(staged(), frames(), :still(2)).contains("translate(5.125,2.001)")
+  expect draw(staged(), frames(), :still(3)).contains("translate(3.5,8)")
+  expect not draw(staged(), frames(), :still(3)).contains("<title>scooter")
+}
+
+test "the view ends at the gates, and shows pavement elsewhere" {
+  expect view_of(staged().street) == (vec2(0.0, -3.5), vec2(20.0, 14.0))
+}

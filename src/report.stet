@@ -1,0 +1,51 @@
+// The text that the animator reads.
+import unicode
+import ./contacts { Contact }
+import ./footage { Frame, Subject }
+import ./geometry { Vector }
+import ./review { Review }
+import ./scene { Scene }
+
+pub fn write(scene: Scene, frames: [Frame], review: Review) -> Text {
+  last = frames.size - 1
+  sections = [
+    "Frames 0 to {last}, at {scene.fps} a second\n",
+    "Scooters at frame {last}:\n{count_table(scene, frames[last])}",
+    section("Overlaps", review.overlaps.map(overlap => overlap_line(scene, overlap))),
+  ]
+
+  sections.join("\n")
+}
+
+fn section(title: Str, lines: [Text]) -> Text {
+  if lines.is_empty() { return "{title}: none\n" }
+  "{title}: {lines.size}\n" + lines.map(line => "  {line}\n").join("")
+}
+
+fn count_table(scene: Scene, frame: Frame) -> Text {
+  var rows: List<List<Text>> = [["entrance", "arrived", "waiting", "on screen", "gone"]]
+  for at, count in frame.counts {
+    numbers = [count.arrived, count.waiting, count.on_screen, count.gone]
+    rows.push([scene.entrances[at].name] + numbers.map(number => "{number}"))
+  }
+
+  unicode.format_table(rows, []).lines().map(line => "  {line}\n").join("")
+}
+
+fn overlap_line(scene: Scene, overlap: Contact) -> Text {
+  "frame {overlap.frame}: {names(scene, overlap)}, by {(-overlap.gap).to_fixed(3)} m, at {place(overlap.place)}"
+}
+
+fn names(scene: Scene, contact: Contact) -> Text {
+  "{name(scene, contact.first)} and {name(scene, contact.second)}"
+}
+
+fn name(scene: Scene, subject: Subject) -> Text {
+  match subject {
+    :scooter(number) => "scooter {number}"
+    :walker(index) => scene.walkers[index].name
+    :kerb => "the kerb"
+  }
+}
+
+fn place(point: Vector) -> Text { "[{point.x.to_fixed(1)}, {point.y.to_fixed(1)}]" }
