@@ -1,6 +1,6 @@
 // Finds who touched whom, or nearly did.
 import ./disc { Millimeters }
-import ./footage { Frame, Subject }
+import ./footage { Frame, Span, Subject }
 import ./geometry { Vector }
 import ./street { Street, scooter_radius }
 
@@ -43,4 +43,27 @@ pub fn overlaps(street: Street, frames: [Frame]) -> List<Contact> {
   }
 
   found
+}
+
+// A run of frames in which a scooter is too close to one other scooter or walker.
+pub data Shave { span: Span, closest: Contact }
+
+// In the order that they begin. Two walkers may walk as close together as their scripts like.
+pub fn close_shaves(frames: [Frame], gap: Millimeters) -> List<Shave> {
+  var shaves = List<Shave>(), latest = Map<(Subject, Subject), Size>()
+  for number, frame in frames {
+    for contact in contacts_in(frame, number, gap) {
+      if contact.first is :walker(_) { continue }
+      pair = (contact.first, contact.second)
+      if latest.get(pair) is some(at) and shaves[at].span.last == number - 1 {
+        shaves[at].span.last = number
+        if contact.gap < shaves[at].closest.gap { shaves[at].closest = contact }
+      } else {
+        latest[pair] = shaves.size
+        shaves.push(Shave { span: Span { first: number, last: number }, closest: contact })
+      }
+    }
+  }
+
+  shaves
 }

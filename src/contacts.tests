@@ -35,3 +35,21 @@ test "the overlaps are those that a plain search finds, each listed once" (shots
   expect found.size == expected.size and expected.all(overlap => found.has(overlap))
   expect found.map(overlap => overlap.0).is_sorted()
 }
+
+test "a close shave is one entry from its first frame to its last, with its closest moment" {
+  gaps = [250, 249, 100, 200, 300, -50]
+  frames = gaps.map(gap => frame_of([(5000, 3000), (9000, 3000)], [(10_100 + gap, 3000)]))
+  shaves = close_shaves(frames, 250)
+  expect shaves.map(
+    shave => (shave.span.first, shave.span.last, shave.closest.frame, shave.closest.gap)
+  ) == [(1, 3, 2, 0.1), (5, 5, 5, -0.05)]
+  expect shaves.all(
+    shave => shave.closest.first == :scooter(2) and shave.closest.second == :walker(0)
+  )
+}
+
+test "two scooters can have a close shave, but two walkers can't" {
+  shaves = close_shaves([frame_of([(5000, 3000), (6700, 3000)], [(0, 0), (700, 0)])], 250)
+  expect shaves.map(shave => (shave.closest.first, shave.closest.second))
+    == [(:scooter(1), :scooter(2))]
+}

@@ -9,6 +9,9 @@ pub data Pose { number: Int, flow: Size, disc: Disc, heading: F64 }
 // walkers and entrances.
 pub data Frame { scooters: List<Pose>, walkers: List<Disc>, counts: List<Count> }
 
+// A run of frames, including both ends.
+pub data Span { first: Size, last: Size }
+
 // A scooter by its number, a walker by her index in the scene, or the edge of the road.
 pub type Subject = scooter(Int) | walker(Size) | kerb
 

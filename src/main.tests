@@ -24,6 +24,8 @@ const blocked_gate_report = """
     entrance  arrived  waiting  on screen  gone
     west      7        7        0          0
 
+  Close shaves under 0.25 m: none
+
   Overlaps: 3
     frame 3: Lan and Minh, by 0.100 m, at [0.8, 1.3]
     frame 4: Lan and Minh, by 0.600 m, at [0.5, 1.3]

@@ -1,7 +1,7 @@
 // The text that the animator reads.
 import unicode
-import ./contacts { Contact }
-import ./footage { Frame, Subject }
+import ./contacts { Contact, Shave }
+import ./footage { Frame, Span, Subject }
 import ./geometry { Vector }
 import ./review { Review }
 import ./scene { Scene }
@@ -11,6 +11,10 @@ pub fn write(scene: Scene, frames: [Frame], review: Review) -> Text {
   sections = [
     "Frames 0 to {last}, at {scene.fps} a second\n",
     "Scooters at frame {last}:\n{count_table(scene, frames[last])}",
+    section(
+      "Close shaves under {scene.close_shave} m",
+      review.close_shaves.map(shave => shave_line(scene, shave)),
+    ),
     section("Overlaps", review.overlaps.map(overlap => overlap_line(scene, overlap))),
   ]
 
@@ -30,6 +34,16 @@ fn count_table(scene: Scene, frame: Frame) -> Text {
   }
 
   unicode.format_table(rows, []).lines().map(line => "  {line}\n").join("")
+}
+
+fn span_text(span: Span) -> Text {
+  if span.first == span.last { "frame {span.first}" } else { "frames {span.first}-{span.last}" }
+}
+
+fn shave_line(scene: Scene, shave: Shave) -> Text {
+  closest = shave.closest
+  gap = if closest.gap < 0.0 { "overlapping" } else { "{closest.gap.to_fixed(3)} m apart" }
+  "{span_text(shave.span)}: {names(scene, closest)}, {gap} in frame {closest.frame}, at {place(closest.place)}"
 }
 
 fn overlap_line(scene: Scene, overlap: Contact) -> Text {

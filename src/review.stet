@@ -1,10 +1,14 @@
 // Everything that the animator should look at.
-import ./contacts { Contact }
+import ./contacts { Contact, Shave }
+import ./disc
 import ./footage { Frame }
 import ./scene { Scene }
 
-pub data Review { overlaps: List<Contact> }
+pub data Review { close_shaves: List<Shave>, overlaps: List<Contact> }
 
 pub fn Review.of(scene: Scene, frames: [Frame]) -> Review {
-  Review { overlaps: contacts.overlaps(scene.street, frames) }
+  Review {
+    close_shaves: contacts.close_shaves(frames, disc.millimeters(scene.close_shave)),
+    overlaps: contacts.overlaps(scene.street, frames),
+  }
 }
