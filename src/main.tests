@@ -26,6 +26,11 @@ const blocked_gate_report = """
 
   Close shaves under 0.25 m: none
 
+  Jams: none
+
+  Queues: 1
+    frames 1-7: up to 7 waiting at west
+
   Overlaps: 3
     frame 3: Lan and Minh, by 0.100 m, at [0.8, 1.3]
     frame 4: Lan and Minh, by 0.600 m, at [0.5, 1.3]

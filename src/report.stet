@@ -3,6 +3,7 @@ import unicode
 import ./contacts { Contact, Shave }
 import ./footage { Frame, Span, Subject }
 import ./geometry { Vector }
+import ./jams { Jam, Queue }
 import ./review { Review }
 import ./scene { Scene }
 
@@ -15,6 +16,8 @@ pub fn write(scene: Scene, frames: [Frame], review: Review) -> Text {
       "Close shaves under {scene.close_shave} m",
       review.close_shaves.map(shave => shave_line(scene, shave)),
     ),
+    section("Jams", review.jams.map(jam_line)),
+    section("Queues", review.queues.map(queue => queue_line(scene, queue))),
     section("Overlaps", review.overlaps.map(overlap => overlap_line(scene, overlap))),
   ]
 
@@ -44,6 +47,16 @@ fn shave_line(scene: Scene, shave: Shave) -> Text {
   closest = shave.closest
   gap = if closest.gap < 0.0 { "overlapping" } else { "{closest.gap.to_fixed(3)} m apart" }
   "{span_text(shave.span)}: {names(scene, closest)}, {gap} in frame {closest.frame}, at {place(closest.place)}"
+}
+
+fn jam_line(jam: Jam) -> Text {
+  stuck = jam.scooters.size.with_noun("scooter", "scooters")
+  numbers = jam.scooters.map(number => "{number}").join(", ")
+  "{span_text(jam.span)}: {stuck} stuck around {place(jam.place)} ({numbers})"
+}
+
+fn queue_line(scene: Scene, queue: Queue) -> Text {
+  "{span_text(queue.span)}: up to {queue.longest} waiting at {scene.entrances[queue.entrance].name}"
 }
 
 fn overlap_line(scene: Scene, overlap: Contact) -> Text {

@@ -2,13 +2,21 @@
 import ./contacts { Contact, Shave }
 import ./disc
 import ./footage { Frame }
+import ./jams { Jam, Queue }
 import ./scene { Scene }
 
-pub data Review { close_shaves: List<Shave>, overlaps: List<Contact> }
+pub data Review {
+  close_shaves: List<Shave>,
+  jams: List<Jam>,
+  queues: List<Queue>,
+  overlaps: List<Contact>,
+}
 
 pub fn Review.of(scene: Scene, frames: [Frame]) -> Review {
   Review {
     close_shaves: contacts.close_shaves(frames, disc.millimeters(scene.close_shave)),
+    jams: jams.find_jams(frames, scene.fps),
+    queues: jams.find_queues(frames, scene.fps),
     overlaps: contacts.overlaps(scene.street, frames),
   }
 }

@@ -1,0 +1,94 @@
+// Finds where the traffic stops: scooters that get nowhere, and queues at the entrances.
+import graph { UnionFind }
+import ./footage { Frame, Span, Track }
+import ./geometry { Vector, distance }
+
+// A scooter is stuck if it gets less than this many meters in this many seconds. A queue counts
+// once it has lasted as long.
+const stuck_distance = 1.5
+const stuck_seconds = 2.0
+
+// Scooters that are stuck at the same time and this near each other are in the same jam.
+const jam_reach = 5.0
+
+// `scooters` are their numbers, and `place` is the middle of where they got stuck.
+pub data Jam { span: Span, scooters: List<Int>, place: Vector }
+
+// `longest` is the most scooters that were waiting at once.
+pub data Queue { span: Span, entrance: Size, longest: Int }
+
+data Stall { span: Span, scooter: Int, place: Vector }
+
+fn stuck_frames(fps: F64) -> Size {
+  (stuck_seconds * fps).ceil().to_int() else panic("the frame rate is in range")
+}
+
+// In the order that they begin.
+pub fn find_jams(frames: [Frame], fps: F64) -> List<Jam> {
+  stalls = footage.tracks(frames)
+    .flat_map(track => stalls_in(track, stuck_frames(fps)))
+    .sorted_by(stall => stall.span.first)
+  var groups = UnionFind.new()
+  for at, stall in stalls {
+    for later in at + 1..stalls.size {
+      if stalls[later].span.first > stall.span.last { break }
+      if distance(stall.place, stalls[later].place) <= jam_reach { _ = groups.union(at, later) }
+    }
+  }
+
+  var members = Map<Size, List<Stall>>()
+  for at, stall in stalls { members.get_or_insert(groups.find(at), []).push(stall) }
+  members.map((_, group) => join_stalls(group))
+}
+
+// Going by distance and not by speed, this also catches a rider who dithers on the spot.
+fn stalls_in(track: Track, window: Size) -> List<Stall> {
+  var stalls = List<Stall>()
+  for end in window..track.poses.size {
+    (from, to) = (track.poses[end - window], track.poses[end])
+    if distance(from.disc.center(), to.disc.center()) >= stuck_distance { continue }
+    span = Span { first: track.first_frame + end - window, last: track.first_frame + end }
+    if edit stalls.last() is some(previous) and previous.span.last >= span.first {
+      previous.span.last = span.last
+    } else {
+      stalls.push(Stall { span, scooter: to.number, place: to.disc.center() })
+    }
+  }
+
+  stalls
+}
+
+// The stalls are in the order that they begin.
+fn join_stalls(stalls: [Stall]) -> Jam {
+  var span = stalls[0].span, total = Vector.zero()
+  for stall in stalls {
+    span.last = max(span.last, stall.span.last)
+    total += stall.place
+  }
+
+  scooters = Set.of(stalls.map(stall => stall.scooter)).keys().sorted()
+  Jam { span, scooters, place: total / F64(stalls.size) }
+}
+
+// In the order that they begin.
+pub fn find_queues(frames: [Frame], fps: F64) -> List<Queue> {
+  var queues = List<Queue>(), latest = Map<Size, Size>()
+  for number, frame in frames {
+    for entrance, count in frame.counts {
+      if count.waiting == 0 { continue }
+      if latest.get(entrance) is some(at) and queues[at].span.last == number - 1 {
+        queues[at].span.last = number
+        queues[at].longest = max(queues[at].longest, count.waiting)
+      } else {
+        latest[entrance] = queues.size
+        queues.push(Queue {
+          span: Span { first: number, last: number },
+          entrance,
+          longest: count.waiting,
+        })
+      }
+    }
+  }
+
+  queues.filter(queue => queue.span.last - queue.span.first >= stuck_frames(fps))
+}

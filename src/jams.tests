@@ -1,0 +1,35 @@
+import ./samples { frame_of }
+import ./traffic { Count }
+
+// There's one frame a second. Each list has one scooter's x in each frame, in millimeters.
+fn jams_of(rides: [List<Int>]) -> List<(Size, Size, List<Int>)> {
+  frames = List.filled_by(rides[0].size, frame => frame_of(rides.map(ride => (ride[frame], 0))))
+  find_jams(frames, 1.0).map(jam => (jam.span.first, jam.span.last, jam.scooters))
+}
+
+test "a scooter is stuck if it gets less than 1.5 m in two seconds" {
+  expect jams_of([[0, 750, 1500, 2250]]).is_empty()
+  expect jams_of([[0, 5000, 5000, 10_000]]).is_empty()
+  expect jams_of([[0, 5000, 5700, 6499, 6499, 12_000]]) == [(1, 4, [1])]
+  expect jams_of([[0, 1000, 0, 1000]]) == [(0, 3, [1])]
+}
+
+test "a line of stuck scooters is one jam, and one that's stuck elsewhere is another" {
+  expect jams_of([[0, 0, 0], [30_000, 30_000, 30_000], [8000, 8000, 8000], [4000, 4000, 4000]])
+    == [(0, 2, [1, 3, 4]), (0, 2, [2])]
+}
+
+test "scooters that stop in one place at different times are in different jams" {
+  expect jams_of([[0, 0, 0, 5000, 10_000, 15_000], [-15_000, -10_000, -5000, 0, 0, 0]])
+    == [(0, 2, [1]), (3, 5, [2])]
+}
+
+test "a queue is listed once it has lasted two seconds, even if it never clears" {
+  frames = [1, 1, 0, 1, 3, 2].map(waiting => {
+    counts = [0, waiting].map(n => Count { arrived: n, waiting: n, on_screen: 0, gone: 0 })
+    Frame { scooters: [], walkers: [], counts }
+  })
+
+  expect find_queues(frames, 1.0)
+    == [Queue { span: Span { first: 3, last: 5 }, entrance: 1, longest: 3 }]
+}
