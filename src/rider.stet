@@ -11,9 +11,10 @@ import ./walker { Walker }
 // What a rider watches for at one stage of her choice. `kerb_horizon` is in seconds.
 data Outlook { riders: Caution, pedestrians: Caution, kerb_horizon: F64 }
 
+// Riders who look further ahead for each other grow timid, and jam a junction sooner.
 const plan = Outlook {
-  riders: Caution { horizon: 1.5, margin: 0.4 },
-  pedestrians: Caution { horizon: 2.5, margin: 0.7 },
+  riders: Caution { horizon: 1.0, margin: 0.4 },
+  pedestrians: Caution { horizon: 2.0, margin: 0.7 },
   kerb_horizon: 0.8,
 }
 
@@ -29,8 +30,8 @@ const turning_radius = 1.0
 // A rider may go this much faster than she likes to, to get out of the way.
 const hurry = 1.25
 
-// A rider who is held up bears right by up to this angle, which breaks standoffs.
-const keep_right = 0.7
+// A rider who is held up bears right by up to this many radians, which breaks standoffs.
+const keep_right = 0.6
 
 // A rider may come right up to a gate, but only crosses her own exit.
 const gate_clearance = 0.05
@@ -80,7 +81,7 @@ fn Rider.wish(self, street: Street, route: Route) -> Vector {
   aim = route.goals[@goal].aim_or_hope(street, @position, @lane)
   direction = (aim - @position).normalize_or_zero()
   held_up = (1.0 - @velocity.length() / @cruising_speed).clamp(0.0, 1.0)
-  angle = keep_right * held_up
+  angle = keep_right * held_up.sqrt()  // The root has her start early, while there's still room.
   (direction * angle.cos() + direction.perpendicular() * angle.sin()) * @cruising_speed
 }
 
