@@ -1,5 +1,6 @@
 import vectors { vec2 }
 import ./geometry { distance, segment }
+import ./route { Passage }
 import ./street { Gate }
 import ./walker { Mark }
 
@@ -21,11 +22,12 @@ fn road() -> Street {
 fn ride(gates: [Int], walkers: [Walker]) -> List<(Vector, Vector)> {
   street = road()
   routes = gates.map(gate => {
-    Route.plan(street, street.gates[gate], [], street.gates[1 - gate]) else panic("no route")
+    (from, to) = (Passage { gate: street.gates[gate] }, Passage { gate: street.gates[1 - gate] })
+    Route.plan(street, from, [], to) else panic("no route")
   })
 
   var riders = List.filled_by(gates.size, i => {
-    Rider.new(street, routes[i], route.entry_lanes(street.gates[gates[i]]).at(0.5), 0.5, 5.0)
+    Rider.new(street, routes[i], routes[i].entry.at(0.5), 0.5, 5.0)
   })
 
   var trail = List<(Vector, Vector)>()

@@ -6,6 +6,9 @@ import ./street { Gate, Street, scooter_radius }
 // How near a scooter's center may come to a kerb.
 pub const kerb_clearance = scooter_radius + 0.1
 
+// The outermost lanes are this far from the ends of a line.
+const lane_inset = kerb_clearance + 0.1
+
 // Scooters start and finish this far inside a gate.
 const gate_inset = 0.1
 
@@ -19,22 +22,33 @@ data Waypoint { position: Vector, remaining: F64 }
 // `finish`.
 pub type Goal { lanes: Segment, finish: Segment, reach: F64, waypoints: List<Waypoint> }
 
-// The last goal is the exit.
-pub data Route { goals: List<Goal>, exit: Segment } where goals.size > 0
+// A gate as a route uses it. Where traffic goes both ways, each keeps to its own right.
+pub data Passage { gate: Gate, is_two_way: Bool = false }
+
+// Scooters start along `entry`, which runs from left to right. The last goal is the exit.
+pub data Route { entry: Segment, goals: List<Goal>, exit: Segment } where goals.size > 0
 
 // The places just inside a gate where a scooter fits, from left to right as it enters.
-pub fn entry_lanes(gate: Gate) -> Segment {
+fn places_inside(gate: Gate) -> Segment {
   inset = gate.line.direction().perpendicular() * gate_inset
-  Segment { from: gate.line.to + inset, to: gate.line.from + inset }.trimmed(kerb_clearance + 0.1)
+  Segment { from: gate.line.to + inset, to: gate.line.from + inset }.trimmed(lane_inset)
+}
+
+// The part of `places` that the passage's traffic uses.
+fn Passage.lanes(self, places: Segment) -> Segment {
+  if not @is_two_way { return places }
+  right_of_middle = places.at(0.5) + places.direction() * min(lane_inset, places.length() / 2.0)
+  Segment { from: right_of_middle, to: places.to }
 }
 
 // Returns none if a scooter can't get through.
-pub fn Route.plan(street: Street, entrance: Gate, via: [Segment], exit: Gate) -> Route? {
+pub fn Route.plan(street: Street, entrance: Passage, via: [Segment], exit: Passage) -> Route? {
   corners = corner_points(street)
-  var goals = List<Goal>(), start = entry_lanes(entrance).at(0.5)
+  entry = entrance.lanes(places_inside(entrance.gate))
+  var goals = List<Goal>(), start = entry.at(0.5)
   for line in via {
     runs_right = (line.at(0.5) - start).cross(line.to - line.from) >= 0.0
-    lanes = (if runs_right { line } else { line.reversed() }).trimmed(kerb_clearance + 0.1)
+    lanes = (if runs_right { line } else { line.reversed() }).trimmed(lane_inset)
 
     // The finish is generous, so that a rider who is pushed wide doesn't turn back for the line.
     waypoints = waypoints_to(street, corners, lanes)
@@ -44,12 +58,12 @@ pub fn Route.plan(street: Street, entrance: Gate, via: [Segment], exit: Gate) ->
     start = lanes.at(0.5)
   }
 
-  lanes = entry_lanes(exit).reversed()
+  lanes = exit.lanes(places_inside(exit.gate).reversed())
   waypoints = waypoints_to(street, corners, lanes)
-  last = Goal { lanes, finish: exit.line, reach: 2.0 * gate_inset, waypoints }
+  last = Goal { lanes, finish: exit.gate.line, reach: 2.0 * gate_inset, waypoints }
   _ = try last.aim(street, start, 0.5)
   goals.push(last)
-  Route { goals, exit: exit.line }
+  Route { entry, goals, exit: exit.gate.line }
 }
 
 // Whether a scooter can ride straight from one point to another.

@@ -14,13 +14,13 @@ fn road_with_island(above: F64, below: F64) -> Street {
 }
 
 fn eastward(street: Street, via: [Segment] = []) -> Route? {
-  Route.plan(street, street.gates[0], via, street.gates[1])
+  Route.plan(street, Passage { gate: street.gates[0] }, via, Passage { gate: street.gates[1] })
 }
 
 // Follows the route in short steps, and returns where it passes the middle of the road.
 fn passes_at(street: Street, via: [Segment], lane: F64) -> F64 {
   route = eastward(street, via) else panic("no route")
-  var trail: List<Vector> = [entry_lanes(street.gates[0]).at(lane)]
+  var trail: List<Vector> = [route.entry.at(lane)]
   for goal in route.goals {
     loop {
       from = trail[trail.size - 1]
@@ -59,4 +59,12 @@ test "a via line chooses the side, whichever way it's drawn" {
 
 test "a via line off the road can't be reached" {
   expect eastward(road_with_island(4.0, 4.0), [segment(20.0, 20.0, 20.0, 24.0)]) is none
+}
+
+test "traffic keeps to the right half of a gate that goes both ways" {
+  street = road_with_island(4.0, 4.0)
+  passages = street.gates.map(gate => Passage { gate, is_two_way: true })
+  route = Route.plan(street, passages[0], [], passages[1]) else panic("no route")
+  expect route.entry == segment(0.1, 7.0, 0.1, 11.0)
+  expect route.goals[0].lanes == segment(39.9, 7.0, 39.9, 11.0)
 }

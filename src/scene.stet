@@ -3,7 +3,7 @@ import json { Json }
 import vectors { vec2 }
 import ./geometry { Segment, Vector }
 import ./mistake { Mistake }
-import ./route { Route }
+import ./route { Passage, Route }
 import ./street { Gate, Street }
 import ./walker { Mark, Walker }
 
@@ -66,7 +66,9 @@ pub fn read(source: [u8]) -> Scene {
 
   street = read_street(file.street)
   var entrances = List<Gate>(), flows = List<Flow>()
-  for flow in file.flows { flows.push(read_flow(flow, street, edit entrances)) }
+  for flow in file.flows {
+    flows.push(read_flow(flow, file.flows, street, edit entrances))
+  }
 
   var walkers = List<Walker>()
   for entry in file.walkers {
@@ -110,15 +112,25 @@ fn find_gate(street: Street, name: Str) -> Gate {
   street.gates.first_where(gate => gate.name == name) else fail Mistake("no gate is named {name}")
 }
 
+fn passage(gate: Gate, flows: [FlowEntry]) -> Passage {
+  is_two_way = flows.any(flow => flow.from == gate.name) and flows.any(flow => flow.to == gate.name)
+  Passage { gate, is_two_way }
+}
+
 // Adds the flow's entrance to `entrances`, unless an earlier flow has.
-fn read_flow(entry: FlowEntry, street: Street, edit entrances: List<Gate>) -> Flow {
+fn read_flow(
+  entry: FlowEntry,
+  all: [FlowEntry],
+  street: Street,
+  edit entrances: List<Gate>,
+) -> Flow {
   from = find_gate(street, entry.from)
   to = find_gate(street, entry.to)
   if from.line == to.line and entry.via.is_empty() {
     fail Mistake("a flow that enters and leaves by {from.name} needs a via line to turn at")
   }
 
-  route = Route.plan(street, from, entry.via.map(to_segment), to)
+  route = Route.plan(street, passage(from, all), entry.via.map(to_segment), passage(to, all))
     else fail Mistake("a scooter can't get from {from.name} to {to.name}")
   entrances.push_unique(from)
   entrance = entrances.find(from) else panic("it was just added")

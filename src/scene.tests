@@ -12,26 +12,32 @@ test "the crossing scene is read, with defaults for what it leaves out" {
   expect (scene.fps, scene.frame_count, scene.warm_up_frames) == (24.0, 576, 360)
   expect scene.entrances.map(gate => gate.name) == ["west", "east"]
   expect scene.flows.map(flow => (flow.entrance, flow.speed)) == [(0, 5.0), (1, 5.0)]
-  expect scene.walkers[0].marks[1] == Mark { time: 11.0, position: vec2(28.0, 9.0) }
+  expect scene.walkers[0].marks[1] == Mark { time: 11.0, position: vec2(24.0, 9.0) }
 }
 
 test "flows from one gate share an entrance" {
-  scene = read(crossing.replace(`"from": "east"`, `"from": "west"`))
+  scene = read(crossing.replace(`"from": "east", "to": "west"`, `"from": "west", "to": "east"`))
   expect scene.entrances.size == 1 and scene.flows[1].entrance == 0
 }
 
 test "a number that's out of range is refused by its place in the file" {
   expect refusal(`"seconds": 24`, `"seconds": -1`) == `"seconds": must be from 0 to 86,400 seconds`
-  expect refusal(`"per_minute": 150`, `"per_minute": "NaN"`).contains("flows[0].per_minute")
-  expect refusal("[1, 27, 20]", "[1, 1e300, 20]").contains("walkers[0].path[0][1]")
+  expect refusal(`"per_minute": 220`, `"per_minute": "NaN"`).contains("flows[0].per_minute")
+  expect refusal("[1, 23, 20]", "[1, 1e300, 20]").contains("walkers[0].path[0][1]")
   expect refusal(`"warm_up"`, `"warmup"`).contains("warmup")
 }
 
 test refusal {
   `"seconds": 24`, `"seconds": 0.01`                                  => "the scene must last at least one frame"
-  `"to": "east-out"`, `"to": "up"`                                    => "no gate is named up"
-  `"to": "east-out"`, `"to": "west"`                                  => "a flow that enters and leaves by west needs a via line to turn at"
-  `"gates"`, `"islands": [[[9, 1], [9, 17], [11, 9]]], "gates"`       => "a scooter can't get from west to east-out"
-  "[12, 28, 9]", "[11, 28, 9]"                                        => "Lan's path needs at least one mark, and times that rise"
+  `"to": "east"`, `"to": "up"`                                        => "no gate is named up"
+  `"to": "east"`, `"to": "west"`                                      => "a flow that enters and leaves by west needs a via line to turn at"
+  `"gates"`, `"islands": [[[9, 1], [9, 17], [11, 9]]], "gates"`       => "a scooter can't get from west to east"
+  "[12, 24, 9]", "[11, 24, 9]"                                        => "Lan's path needs at least one mark, and times that rise"
   `"walkers": [`, `"walkers": [{"name": "Lan", "path": [[0, 0, 0]]},` => "two walkers are named Lan"
+}
+
+test "a gate goes both ways only if one flow enters by it and another leaves" {
+  one_way = crossing.replace(`"from": "east", "to": "west"`, `"from": "west", "to": "east"`)
+  expect read(crossing).flows[0].route.entry.from.y == 10.0
+  expect read(one_way).flows[0].route.entry.from.y == 1.0
 }

@@ -96,7 +96,7 @@ fn Simulation.admit_next(
 fn propose_entry(scene: Scene, flow: Flow, others: [Body], edit rng: Rng) -> Rider? {
   lane = rng.float()
   speed = flow.speed * (1.0 + speed_spread * (2.0 * rng.float() - 1.0))
-  position = route.entry_lanes(scene.entrances[flow.entrance]).at(lane)
+  position = flow.route.entry.at(lane)
   if scene.street.kerb_distance(position) < kerb_clearance { return none }
 
   cruising = Rider.new(scene.street, flow.route, position, lane, speed)
