@@ -3,10 +3,11 @@ import cli
 import io
 import system
 import ./mistake { Mistake }
-import ./picture { Shot }
+import ./picture
 import ./report
 import ./review { Review }
 import ./scene
+import ./shot { Shot }
 import ./simulation
 
 // Fills a street with scooters that steer around scripted walkers, and reports what to review.
@@ -14,6 +15,7 @@ data Options {
   scene: cli.File,  // the street, flows and walkers, as JSON
   out: cli.File,    // where to save the SVG
   frame: Int?,      // draw just frame N, as a still
+  clean: Bool,      // leave the review marks and the timeline out of the picture
 }
 
 Options is cli.Cli { scene as "SCENE", out as "-o --out FILE" }
@@ -33,7 +35,8 @@ fn run(options: Options) {
   shot = choose_shot(options.frame, staged.frame_count)
   frames = simulation.film(staged)
   review = Review.of(staged, frames)
-  io.save(options.out.path(), picture.draw(staged, frames, shot))
+  marked: Review? = if options.clean { none } else { review }
+  io.save(options.out.path(), picture.draw(staged, frames, shot, marked))
   io.write_stdout(report.write(staged, frames, review))
 }
 

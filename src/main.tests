@@ -74,3 +74,19 @@ test "the picture never overwrites the scene" with scenarios {
     expect read_file("scene.json") == blocked_gate()
   })
 }
+
+test "the picture shows the counts and rings an overlap in its frame, unless it's clean"
+    with scenarios {
+  with_tool(() => {
+    for (arguments, has_counts, has_ring) in [
+      ("--frame 2", true, false),
+      ("--frame 3", true, true),
+      ("--frame 3 --clean", false, false),
+    ] {
+      expect run_command("scene.json -o out.svg {arguments}").stdout == blocked_gate_report
+      svg = read_file("out.svg") else panic("nothing was saved")
+      expect svg.contains(" waiting, 0 on screen, 0 gone") == has_counts
+      expect svg.contains(`<circle cx="0.75" cy="1.25" r="1.2"`) == has_ring
+    }
+  })
+}

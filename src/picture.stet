@@ -1,16 +1,19 @@
 // Draws the scene from above, as SVG. Inside the street, one unit is one meter.
 import markup
 import vectors { vec2 }
-import ./footage { Frame, Pose, Track }
+import ./footage { Frame, Pose, Span, Track }
 import ./geometry { Vector }
 import ./keyframes { Key, coordinates }
+import ./overlay
+import ./review { Review }
 import ./scene { Scene }
+import ./shot { Shot }
 import ./street { Street }
 import ./walker { Walker }
 
 const artwork: Html = embed "artwork.html"
 
-// The picture fits in this many pixels.
+// The street fits in this many pixels.
 const page_width = 1400.0
 const page_height = 1000.0
 
@@ -28,27 +31,41 @@ const helmets: List<Text> = [
   "#ffffff", "#d7263d", "#1b6fd1", "#ffd23f", "#23a37a", "#f49ac2", "#33343a",
 ]
 
-pub type Shot = animation | still(frame: Size)
-
-pub fn draw(scene: Scene, frames: [Frame], shot: Shot) -> Text {
+// Without a review, it draws only the scene.
+pub fn draw(scene: Scene, frames: [Frame], shot: Shot, review: Review? = none) -> Text {
   (corner, size) = view_of(scene.street)
   scale = min(page_width / size.x, page_height / size.y)
-  (width, height) = ((size.x * scale).round(), (size.y * scale).ceil())
-  scooters = match shot {
-    :animation => footage.tracks(frames).map(track => moving_scooter(scene, track))
-    :still(frame) => frames[frame].scooters.map(pose => scooter(pose, Motion {}))
+  street_height = (size.y * scale).ceil()
+  var width = (size.x * scale).round(), height = street_height
+  var paths = List<Html>(), rings = List<Html>(), panel: Html = ""
+  if review is some(findings) {
+    width = max(width, overlay.min_panel_width)
+    height += overlay.panel_height
+    paths = scene.walkers.map(walker => overlay.walker_guide(scene, walker, shot))
+    rings = overlay.rings(scene, findings, shot)
+    panel = overlay.panel(scene, frames, findings, shot, width)
   }
 
+  scooters = match shot {
+    :animation => footage.tracks(frames).map(track => moving_scooter(scene, track))
+    :still(frame) => frames[frame].scooters.map(pose => scooter(pose, travel: "", turning: ""))
+  }
+
+  // A street that's narrower than the panel is centered, with more pavement beside it.
+  left = corner.x - (width / scale - size.x) / 2.0
   walkers = scene.walkers.map(walker => draw_walker(scene, walker, shot))
   page: Html = """
     <svg xmlns="http://www.w3.org/2000/svg" width="{width}" height="{height}" viewBox="0 0 {width} {height}">
     <defs>{artwork}</defs>
-    <g transform="scale({scale}) translate({coordinates(-corner)})">
-    <rect x="{corner.x}" y="{corner.y}" width="{size.x}" height="{size.y}" fill="url(#paving)"/>
+    <g transform="scale({scale}) translate({-left} {-corner.y})">
+    <rect x="{left}" y="{corner.y}" width="{width / scale}" height="{street_height / scale}" fill="url(#paving)"/>
     <g id="street">{draw_street(scene.street)}</g>
+    <g id="paths">{paths}</g>
     <g id="scooters">{scooters}</g>
     <g id="walkers">{walkers}</g>
+    <g id="rings">{rings}</g>
     </g>
+    <g id="panel" transform="translate(0 {street_height})">{panel}</g>
     </svg>
 
     """
@@ -86,55 +103,35 @@ fn draw_street(street: Street) -> Html {
     """
 }
 
-// A scooter's animations. Without them, or in a viewer that can't play them, it's in its first pose
-// unless it's hidden.
-data Motion { is_hidden: Bool = false, travel: Html = "", turning: Html = "" }
-
 fn moving_scooter(scene: Scene, track: Track) -> Html {
-  duration = scene.duration()
-  times = List.filled_by(track.poses.size, at => scene.time_of(track.first_frame + at))
-  places =
-    List.filled_by(times.size, at => Key { time: times[at], value: track.poses[at].disc.center() })
-  headings =
-    List.filled_by(times.size, at => Key { time: times[at], value: track.poses[at].heading })
-  showing = show_during(scene, track.first_frame, track.first_frame + track.poses.size - 1)
-  motion = Motion {
-    is_hidden: track.first_frame > 0,
-    travel: "{showing}{keyframes.movement(places, duration)}",
-    turning: keyframes.rotation(headings, duration),
+  var places = List<Key<Vector>>(), headings = List<Key<F64>>()
+  for at, pose in track.poses {
+    time = scene.time_of(track.first_frame + at)
+    places.push(Key { time, value: pose.disc.center() })
+    headings.push(Key { time, value: pose.heading })
   }
 
-  scooter(track.poses[0], motion)
+  travel = keyframes.movement(places, scene.duration())
+  turning = keyframes.rotation(headings, scene.duration())
+  span = Span { first: track.first_frame, last: track.first_frame + track.poses.size - 1 }
+  Shot.animation.during(scene, span, scooter(track.poses[0], travel, turning))
 }
 
-// The change comes between frames, so that rounding can't put it on the wrong side of one.
-fn show_during(scene: Scene, first: Int, last: Int) -> Html {
-  half = 0.5 / scene.fps
-  end = if last == scene.frame_count - 1 { scene.duration() } else { scene.time_of(last) + half }
-  keyframes.showing(scene.time_of(first) - half, end, scene.duration())
-}
-
-fn scooter(pose: Pose, motion: Motion) -> Html {
-  display: Literal = if motion.is_hidden { "none" } else { "inline" }
+// `travel` and `turning` are its animations, if it has any.
+fn scooter(pose: Pose, travel: Html, turning: Html) -> Html {
   shirt = shirts[pose.number % shirts.size]
   helmet = helmets[pose.number % helmets.size]
   """
 
-    <g display="{display}" transform="translate({coordinates(pose.disc.center())})"><title>scooter {pose.number}</title>{motion.travel}
-    <g transform="rotate({pose.heading.to_fixed(1)})">{motion.turning}
+    <g transform="translate({coordinates(pose.disc.center())})"><title>scooter {pose.number}</title>{travel}
+    <g transform="rotate({pose.heading.to_fixed(1)})">{turning}
     <use href="#scooter" fill="{paints[pose.flow % paints.size]}"/><use href="#rider" fill="{helmet}" stroke="{shirt}"/></g></g>
     """
 }
 
-// She's animated from her own marks and not from the frames, so she's exact at any frame rate.
 fn draw_walker(scene: Scene, walker: Walker, shot: Shot) -> Html {
-  keys =
-    walker.marks_until(scene.duration()).map(mark => Key { time: mark.time, value: mark.position })
-  travel: Html = if shot is :animation { keyframes.movement(keys, scene.duration()) } else { "" }
-  time = if shot is :still(frame) { scene.time_of(frame) } else { 0.0 }
-  """
-
-    <g transform="translate({coordinates(walker.position_at(time))})"><title>{walker.name}</title>{travel}
-    <use href="#walker" transform="scale({walker.radius})"/></g>
+  figure: Html = """
+    <title>{walker.name}</title><use href="#walker" transform="scale({walker.radius})"/>
     """
+  shot.following(scene, walker, figure)
 }

@@ -1,0 +1,37 @@
+// Whether the picture is the whole animation or one frame of it.
+import markup
+import ./footage { Span }
+import ./keyframes { Key, coordinates }
+import ./scene { Scene }
+import ./walker { Walker }
+
+pub type Shot = animation | still(frame: Size)
+
+// Shows the content only in those frames. A viewer that can't animate shows frame 0.
+pub fn Shot.during(self, scene: Scene, span: Span, content: Html) -> Html {
+  if self is :still(frame) {
+    return if span.first <= frame <= span.last { content } else { "" }
+  }
+
+  // The change comes between frames, so that rounding can't put it on the wrong side of one.
+  half = 0.5 / scene.fps
+  end = if span.last >= scene.frame_count - 1 {
+    scene.duration()
+  } else {
+    scene.time_of(span.last) + half
+  }
+
+  showing = keyframes.showing(scene.time_of(span.first) - half, end, scene.duration())
+  at_first: Literal = if span.first == 0 { "inline" } else { "none" }
+  "\n<g display=\"{at_first}\">{showing}{content}</g>"
+}
+
+// Puts the content where the walker is. It's animated from her own marks and not from the frames,
+// so she's exact at any frame rate.
+pub fn Shot.following(self, scene: Scene, walker: Walker, content: Html) -> Html {
+  keys =
+    walker.marks_until(scene.duration()).map(mark => Key { time: mark.time, value: mark.position })
+  travel: Html = if self is :animation { keyframes.movement(keys, scene.duration()) } else { "" }
+  time = if self is :still(frame) { scene.time_of(frame) } else { 0.0 }
+  "\n<g transform=\"translate({coordinates(walker.position_at(time))})\">{content}{travel}</g>"
+}
