@@ -15,6 +15,8 @@ const gate_inset = 0.1
 // A rider takes a corner at the first of these distances that the street has room for.
 const corner_clearances = [2.0, 1.3, kerb_clearance + 0.01]
 
+const settling_distance = 12.0
+
 // A place to steer for, and the length of the shortest way from there to a goal.
 data Waypoint { position: Vector, remaining: F64 }
 
@@ -119,9 +121,17 @@ fn waypoints_to(street: Street, corners: [Vector], lanes: Segment) -> List<Waypo
   settled
 }
 
+// From afar a rider makes for her own lane. As she nears the line she settles for the part that's
+// in front of her, so she doesn't swerve at the last moment.
+fn Goal.target(self, position: Vector, lane: F64) -> Vector {
+  nearest = @lanes.nearest_to(position)
+  nearest.mix(@lanes.at(lane), min(distance(position, nearest) / settling_distance, 1.0).powi(2))
+}
+
 // The point to steer for, or none if no way to the goal starts here.
 pub fn Goal.aim(self, street: Street, position: Vector, lane: F64) -> Vector? {
-  if is_clear(street, position, @lanes.at(lane)) { return @lanes.at(lane) }
+  target = @target(position, lane)
+  if is_clear(street, position, target) { return target }
 
   // The slight discount breaks a tie in favor of the point that's further along.
   ranked =

@@ -68,3 +68,10 @@ test "traffic keeps to the right half of a gate that goes both ways" {
   expect route.entry == segment(0.1, 7.0, 0.1, 11.0)
   expect route.goals[0].lanes == segment(39.9, 7.0, 39.9, 11.0)
 }
+
+test "a rider who is out of her lane doesn't swerve for it at the exit" {
+  street = road_with_island(4.0, 4.0)
+  route = eastward(street) else panic("no route")
+  aim = route.goals[0].aim(street, vec2(38.9, 10.0), 0.0) else panic("lost")
+  expect aim.y.is_near(10.0, 0.1)
+}
