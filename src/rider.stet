@@ -3,7 +3,7 @@
 import math { pi, tau }
 import ./avoidance { Body, Caution, Limit }
 import ./geometry { Segment, Vector }
-import ./route { Route, kerb_clearance }
+import ./route { Route, gate_clearance, is_clear, kerb_clearance }
 import ./street { Street, scooter_radius }
 import ./velocity
 import ./walker { Walker }
@@ -32,9 +32,8 @@ const hurry = 1.25
 
 // A rider who is held up bears right by up to this many radians, which breaks standoffs.
 const keep_right = 0.6
-
-// A rider may come right up to a gate, but only crosses her own exit.
-const gate_clearance = 0.05
+const room_to_lean = 0.5  // in meters
+const crawl = 0.5         // in meters per second
 
 // `goal` is an index into her route's goals, and is their count once she has left. `heading` is in
 // radians clockwise from the x axis, and goes on past a full turn.
@@ -82,7 +81,12 @@ fn Rider.wish(self, street: Street, route: Route) -> Vector {
   direction = (aim - @position).normalize_or_zero()
   held_up = (1.0 - @velocity.length() / @cruising_speed).clamp(0.0, 1.0)
   angle = keep_right * held_up.sqrt()  // The root has her start early, while there's still room.
-  (direction * angle.cos() + direction.perpendicular() * angle.sin()) * @cruising_speed
+  leaning = direction * angle.cos() + direction.perpendicular() * angle.sin()
+
+  // If she has stopped against a kerb, leaning into it could hold her there for good.
+  is_wedged = @velocity.length() <= crawl
+    and not is_clear(street, @position, @position + leaning * room_to_lean)
+  (if is_wedged { direction } else { leaning }) * @cruising_speed
 }
 
 fn Rider.limits(

@@ -6,6 +6,9 @@ import ./street { Gate, Street, scooter_radius }
 // How near a scooter's center may come to a kerb.
 pub const kerb_clearance = scooter_radius + 0.1
 
+// A rider may come right up to a gate, but only crosses her own exit.
+pub const gate_clearance = 0.05
+
 // The outermost lanes are this far from the ends of a line.
 const lane_inset = kerb_clearance + 0.1
 
@@ -69,12 +72,12 @@ pub fn Route.plan(street: Street, entrance: Passage, via: [Segment], exit: Passa
 }
 
 // Whether a scooter can ride straight from one point to another.
-fn is_clear(street: Street, from: Vector, to: Vector) -> Bool {
+pub fn is_clear(street: Street, from: Vector, to: Vector) -> Bool {
   path = Segment { from, to }
 
   // A rider may be hugging a kerb, so this leaves a little for rounding.
   street.kerbs.all(kerb => kerb.gap_to(path) >= kerb_clearance - 1e-6)
-    and street.gates.all(gate => gate.line.gap_to(path) > 0.0)
+    and street.gates.all(gate => gate.line.gap_to(path) >= gate_clearance - 1e-6)
 }
 
 // Two points beside each corner that juts into the road. Any shortest way bends only at those.
@@ -139,9 +142,11 @@ pub fn Goal.aim(self, street: Street, position: Vector, lane: F64) -> Vector? {
   ranked.first_where(point => is_clear(street, position, point.position))?.position
 }
 
-// A rider who has been pushed where she sees no way on heads straight for her lane.
+// A rider who is tucked in where she sees no way on feels her way to the nearest waypoint.
 pub fn Goal.aim_or_hope(self, street: Street, position: Vector, lane: F64) -> Vector {
-  @aim(street, position, lane) else @lanes.at(lane)
+  if @aim(street, position, lane) is some(seen) { return seen }
+  nearest = @waypoints.min_by(point => distance(position, point.position))
+  nearest?.position else panic("the lanes are always among the waypoints")
 }
 
 // Whether a rider who has just moved along `path` is done with this goal.

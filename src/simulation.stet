@@ -97,7 +97,11 @@ fn propose_entry(scene: Scene, flow: Flow, others: [Body], edit rng: Rng) -> Rid
   lane = rng.float()
   speed = flow.speed * (1.0 + speed_spread * (2.0 * rng.float() - 1.0))
   position = flow.route.entry.at(lane)
-  if scene.street.kerb_distance(position) < kerb_clearance { return none }
+
+  // Beside a sharp corner, the end of a gate may have no road behind it.
+  if not scene.street.contains(position) or scene.street.kerb_distance(position) < kerb_clearance {
+    return none
+  }
 
   cruising = Rider.new(scene.street, flow.route, position, lane, speed)
   for pace in entry_paces {

@@ -78,3 +78,14 @@ test "a seed repeats its traffic, and another seed doesn't" {
   expect film(busy_road(1, 60, 60)) == film(busy_road(1, 60, 60))
   expect film(busy_road(1, 60, 60)) != film(busy_road(2, 60, 60))
 }
+
+// Random streets with spikes and pockets, each of which once trapped a rider for good.
+const awkward_streets: Str = embed "../test/data/awkward_streets.jsonl"
+
+test "riders find their way out of awkward streets" {
+  for line in awkward_streets.lines() {
+    frames = film(scene.read(line))
+    count = frames[frames.size - 1].counts[0]
+    expect count.waiting == 0 and count.on_screen <= 1 and count.gone >= 13
+  }
+}
