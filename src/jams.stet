@@ -3,7 +3,7 @@ import graph { UnionFind }
 import ./footage { Frame, Span, Track }
 import ./geometry { Vector, distance }
 
-// A scooter is stuck if it gets less than this many meters in this many seconds. A queue counts
+// A scooter is stuck if it stays within this many meters for this many seconds. A queue counts
 // once it has lasted as long.
 const stuck_distance = 1.5
 const stuck_seconds = 2.0
@@ -45,13 +45,14 @@ pub fn find_jams(frames: [Frame], fps: F64) -> List<Jam> {
 fn stalls_in(track: Track, window: Size) -> List<Stall> {
   var stalls = List<Stall>()
   for end in window..track.poses.size {
-    (from, to) = (track.poses[end - window], track.poses[end])
-    if distance(from.disc.center(), to.disc.center()) >= stuck_distance { continue }
+    stretch = track.poses[end - window..=end]
+    start = stretch[0].disc.center()
+    if stretch.any(pose => distance(start, pose.disc.center()) >= stuck_distance) { continue }
     span = Span { first: track.first_frame + end - window, last: track.first_frame + end }
     if edit stalls.last() is some(previous) and previous.span.last >= span.first {
       previous.span.last = span.last
     } else {
-      stalls.push(Stall { span, scooter: to.number, place: to.disc.center() })
+      stalls.push(Stall { span, scooter: stretch[0].number, place: stretch[window].disc.center() })
     }
   }
 

@@ -33,3 +33,7 @@ test "a queue is listed once it has lasted two seconds, even if it never clears"
   expect find_queues(frames, 1.0)
     == [Queue { span: Span { first: 3, last: 5 }, entrance: 1, longest: 3 }]
 }
+
+test "a scooter that turns round and comes back isn't stuck" {
+  expect jams_of([[0, 4000, 0]]).is_empty()
+}
