@@ -46,7 +46,8 @@ fn Passage.lanes(self, places: Segment) -> Segment {
   Segment { from: right_of_middle, to: places.to }
 }
 
-// Returns none if a scooter can't get through.
+// Returns none if a scooter can't get through. Each goal is tried from the entrance, since the
+// middle of a via line may be beyond a gap that's too narrow.
 pub fn Route.plan(street: Street, entrance: Passage, via: [Segment], exit: Passage) -> Route? {
   corners = corner_points(street)
   entry = entrance.lanes(places_inside(entrance.gate))
@@ -58,7 +59,7 @@ pub fn Route.plan(street: Street, entrance: Passage, via: [Segment], exit: Passa
     // The finish is generous, so that a rider who is pushed wide doesn't turn back for the line.
     waypoints = waypoints_to(street, corners, lanes)
     goal = Goal { lanes, finish: line.trimmed(-2.0), reach: 2.0, waypoints }
-    _ = try goal.aim(street, start, 0.5)
+    _ = try goal.aim(street, entry.at(0.5), 0.5)
     goals.push(goal)
     start = lanes.at(0.5)
   }
@@ -66,7 +67,7 @@ pub fn Route.plan(street: Street, entrance: Passage, via: [Segment], exit: Passa
   lanes = exit.lanes(places_inside(exit.gate).reversed())
   waypoints = waypoints_to(street, corners, lanes)
   last = Goal { lanes, finish: exit.gate.line, reach: 2.0 * gate_inset, waypoints }
-  _ = try last.aim(street, start, 0.5)
+  _ = try last.aim(street, entry.at(0.5), 0.5)
   goals.push(last)
   Route { entry, goals, exit: exit.gate.line }
 }

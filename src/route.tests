@@ -75,3 +75,7 @@ test "a rider who is out of her lane doesn't swerve for it at the exit" {
   aim = route.goals[0].aim(street, vec2(38.9, 10.0), 0.0) else panic("lost")
   expect aim.y.is_near(10.0, 0.1)
 }
+
+test "a via line that reaches across a gap doesn't make the gap passable" {
+  expect eastward(road_with_island(1.5, 1.5), [segment(10.0, 6.0, 39.0, 6.0)]) is none
+}
