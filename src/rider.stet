@@ -30,10 +30,13 @@ const turning_radius = 1.0
 // A rider may go this much faster than she likes to, to get out of the way.
 const hurry = 1.25
 
+// A rider wishes for at most this many meters per second more than she has. With no such bound, a
+// fast rider would always prefer a dash along a kerb to a slow turn through a gap.
+const ambition = 5.0
+
 // A rider who is held up bears right by up to this many radians, which breaks standoffs.
 const keep_right = 0.6
 const room_to_lean = 0.5  // in meters
-const crawl = 0.5         // in meters per second
 
 // `goal` is an index into her route's goals, and is their count once she has left. `heading` is in
 // radians clockwise from the x axis, and goes on past a full turn.
@@ -71,22 +74,36 @@ pub fn Rider.choose_velocity(
   tick: F64,
 ) -> Vector {
   top_speed = @cruising_speed * hurry
-  planned = velocity.choose(@wish(street, route), top_speed, @limits(street, route, around, plan))
+  planned =
+    velocity.choose(@wish(street, route, around), top_speed, @limits(street, route, around, plan))
   steered = @velocity + geometry.limit_length(planned - @velocity, acceleration * tick)
   velocity.choose(steered, top_speed, @limits(street, route, around, reflex))
 }
 
-fn Rider.wish(self, street: Street, route: Route) -> Vector {
+fn Rider.wish(self, street: Street, route: Route, around: Surroundings) -> Vector {
   aim = route.goals[@goal].aim_or_hope(street, @position, @lane)
   direction = (aim - @position).normalize_or_zero()
   held_up = (1.0 - @velocity.length() / @cruising_speed).clamp(0.0, 1.0)
   angle = keep_right * held_up.sqrt()  // The root has her start early, while there's still room.
   leaning = direction * angle.cos() + direction.perpendicular() * angle.sin()
 
-  // If she has stopped against a kerb, leaning into it could hold her there for good.
-  is_wedged = @velocity.length() <= crawl
-    and not is_clear(street, @position, @position + leaning * room_to_lean)
-  (if is_wedged { direction } else { leaning }) * @cruising_speed
+  // Leaning into a kerb, or with nobody to pass, could trap her in a corner for good.
+  should_lean = @has_someone_ahead(direction, around)
+    and is_clear(street, @position, @position + leaning * room_to_lean)
+  speed = min(@cruising_speed, @velocity.length() + ambition)
+  (if should_lean { leaning } else { direction }) * speed
+}
+
+fn Rider.has_someone_ahead(self, direction: Vector, around: Surroundings) -> Bool {
+  around.riders.any(other => @is_facing(direction, other, plan.riders))
+    or around.walkers.any(walker => {
+      @is_facing(direction, walker.body_at(around.time, 1.0), plan.pedestrians)
+    })
+}
+
+fn Rider.is_facing(self, direction: Vector, other: Body, caution: Caution) -> Bool {
+  (other.position - @position).dot(direction) > 0.0
+    and avoidance.could_meet(@body(), other, caution)
 }
 
 fn Rider.limits(

@@ -15,8 +15,12 @@ const lane_inset = kerb_clearance + 0.1
 // Scooters start and finish this far inside a gate.
 const gate_inset = 0.1
 
+// The ways between waypoints have this much to spare, or a rider who strayed by a hair would lose
+// sight of the next one and turn back.
+const leeway = 0.04
+
 // A rider takes a corner at the first of these distances that the street has room for.
-const corner_clearances = [2.0, 1.3, kerb_clearance + 0.01]
+const corner_clearances = [2.0, 1.3, kerb_clearance + leeway + 0.005]
 
 const settling_distance = 12.0
 
@@ -72,13 +76,12 @@ pub fn Route.plan(street: Street, entrance: Passage, via: [Segment], exit: Passa
   Route { entry, goals, exit: exit.gate.line }
 }
 
-// Whether a scooter can ride straight from one point to another.
-pub fn is_clear(street: Street, from: Vector, to: Vector) -> Bool {
+// Whether a scooter can ride straight from one point to another, with `spare` meters to spare. By
+// default it leaves a little for rounding instead, since a rider may be hugging a kerb.
+pub fn is_clear(street: Street, from: Vector, to: Vector, spare: F64 = -1e-6) -> Bool {
   path = Segment { from, to }
-
-  // A rider may be hugging a kerb, so this leaves a little for rounding.
-  street.kerbs.all(kerb => kerb.gap_to(path) >= kerb_clearance - 1e-6)
-    and street.gates.all(gate => gate.line.gap_to(path) >= gate_clearance - 1e-6)
+  street.kerbs.all(kerb => kerb.gap_to(path) >= kerb_clearance + spare)
+    and street.gates.all(gate => gate.line.gap_to(path) >= gate_clearance + spare)
 }
 
 // Two points beside each corner that juts into the road. Any shortest way bends only at those.
@@ -114,7 +117,7 @@ fn waypoints_to(street: Street, corners: [Vector], lanes: Segment) -> List<Waypo
     nearest = open.swap_remove(at)
     for edit point in open {
       through = nearest.remaining + distance(nearest.position, point.position)
-      if through < point.remaining and is_clear(street, point.position, nearest.position) {
+      if through < point.remaining and is_clear(street, point.position, nearest.position, leeway) {
         point.remaining = through
       }
     }
