@@ -28,9 +28,12 @@ const speed_allowance = 3.0
 // Whether two bodies are near enough to matter to each other. Both get the same answer, so neither
 // counts on an effort that the other won't make.
 pub fn could_meet(a: Body, b: Body, caution: Caution) -> Bool {
-  closing = (a.velocity - b.velocity).length() + speed_allowance
-  reach = a.radius + b.radius + caution.margin + closing * caution.horizon
-  (a.position - b.position).length_squared() < reach * reach
+  range = meeting_range(a.radius + b.radius, (a.velocity - b.velocity).length(), caution)
+  (a.position - b.position).length_squared() < range * range
+}
+
+pub fn meeting_range(radii: F64, relative_speed: F64, caution: Caution) -> F64 {
+  radii + caution.margin + (relative_speed + speed_allowance) * caution.horizon
 }
 
 // The velocities with which `rider` does her part to miss `other`.

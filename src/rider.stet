@@ -49,7 +49,13 @@ pub data Rider {
   goal: Size = 0,
 }
 
-// Everyone else, at one time.
+// While nobody is faster than `top_speed`, riders who are further apart than this ignore each
+// other.
+pub fn sight_range(top_speed: F64) -> F64 {
+  avoidance.meeting_range(2.0 * scooter_radius, 2.0 * top_speed, plan.riders)
+}
+
+// Everyone else in sight, at one time.
 pub data Surroundings { riders: [Body], walkers: [Walker], time: F64 }
 
 // A rider at cruising speed, who faces the way that she has to go.

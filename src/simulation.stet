@@ -3,7 +3,7 @@ import random { Rng }
 import ./avoidance { Body }
 import ./disc { Disc }
 import ./footage { Frame, Pose }
-import ./rider { Rider, Surroundings }
+import ./rider { Rider, Surroundings, sight_range }
 import ./route { kerb_clearance }
 import ./scene { Flow, Scene }
 import ./traffic { Traffic }
@@ -117,14 +117,26 @@ fn propose_entry(scene: Scene, flow: Flow, others: [Body], edit rng: Rng) -> Rid
 // All the riders choose from the same view of the street, so none gains by going first.
 fn Simulation.ride(edit self, scene: Scene, time: F64, tick: F64) {
   bodies = @traffic.on_screen.map(scooter => scooter.rider.body())
+  fastest = bodies.max_by(body => body.velocity.length()) else return
+  range = sight_range(fastest.velocity.length())
   for at in reverse 0..bodies.size {
     var rider = copy @traffic.on_screen[at].rider
     way = scene.flows[@traffic.on_screen[at].flow].route
-    others = bodies[..at] + bodies[at + 1..]
+    others = neighbors(bodies, at, range)
     around = Surroundings { riders: others, walkers: scene.walkers, time }
     rider.advance(way, rider.choose_velocity(scene.street, way, around, tick), tick)
     if rider.has_left(way) { @traffic.depart(at) } else { @traffic.move(at, rider) }
   }
+}
+
+fn neighbors(bodies: [Body], of: Size, range: F64) -> List<Body> {
+  center = bodies[of].position
+  var near = List<Body>()
+  for at, body in bodies {
+    if (body.position - center).length_squared() < range * range and at != of { near.push(body) }
+  }
+
+  near
 }
 
 fn snapshot(now: Traffic, walkers: [Disc]) -> Frame {
