@@ -1,0 +1,19 @@
+import ./simulation
+
+const crossing: Str = embed "../scenes/crossing.json"
+
+test "Lan crosses the river untouched, and it keeps flowing" {
+  set_time_limit(120s)
+  staged = Scene { ..scene.read(crossing), seed: each(1..=4) }
+  frames = simulation.film(staged)
+  review = Review.of(staged, frames)
+  expect review.overlaps.is_empty()
+  expect review.close_shaves.all(shave => shave.closest.second is :scooter(_))
+  expect frames.all(frame => frame.scooters.size > 55)
+  expect frames[frames.size - 1].counts.all(count => count.gone > 95)
+
+  // It wouldn't be much of a crossing if nobody came near her.
+  expect frames.any(
+    frame => frame.scooters.any(pose => pose.disc.is_within(1000, frame.walkers[0]))
+  )
+}
