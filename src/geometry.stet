@@ -78,6 +78,7 @@ pub fn encloses(sides: [Segment], point: Vector) -> Bool {
   crossings % 2 == 1
 }
 
+// A shorthand for tests.
 pub fn segment(x1: F64, y1: F64, x2: F64, y2: F64) -> Segment {
   Segment { from: vec2(x1, y1), to: vec2(x2, y2) }
 }

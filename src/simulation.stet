@@ -29,6 +29,12 @@ data Timetable { rng: Rng, next: F64 }
 type Simulation { traffic: Traffic, timetables: List<Timetable>, rng: Rng }
 
 pub fn film(scene: Scene) -> List<Frame> {
+  claim every frame in result {
+    every count in frame.counts {
+      count.arrived == count.waiting + count.on_screen + count.gone
+    }
+  }
+
   var simulation = Simulation.new(scene), frames = List<Frame>()
   ticks = (ticks_per_second / scene.fps).ceil().to_int() else panic("the frame rate is in range")
   tick = 1.0 / scene.fps / F64(ticks)
