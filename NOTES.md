@@ -1,8 +1,12 @@
 # Notes
 
 ## Open questions about the spec
-- The brief doesn't say what a close shave or a jam is, or how large a scooter is. The choices made
-  here are in README.md.
+- The brief doesn't say what a close shave or a jam is, how large a scooter is or how much room it needs
+  to enter. The choices made here are in README.md.
+- Which side does traffic keep to? It's the right, as in Hanoi. For the left, mirror the scene and the
+  picture.
+- Does a walker exist outside her script's times? Here she stands on her first and last marks, so she
+  never pops into the traffic. To be out of sight, she has to walk off the picture.
 
 ## Rules that must always hold
 1. My pedestrian is where my script puts her, when it puts her there, whatever the traffic does.
@@ -13,3 +17,20 @@
 6. The same scene gives the same animation every time, and the report describes that animation.
 
 ## Other rules
+- Overlaps are judged at each frame, to the millimeter, and not between frames or in the warm-up.
+  Circles that just touch don't overlap.
+- Two walkers who overlap are listed, but they can't have a close shave. A scooter on a kerb would be
+  listed as an overlap too.
+- A rider who is boxed in crowds other riders before she crowds a walker, and never mounts a kerb.
+- Riders know where a walker will go in the next second, so a sudden start doesn't catch them out.
+- Where one flow enters by a gate and another leaves by it, each uses its own right half.
+- Scooters at one entrance enter in the order that they arrived. They're numbered as they enter, and the
+  numbers and counts include the warm-up.
+- A scooter needs a gap of about 1.9 m between kerbs. A flow that can't get through is refused.
+- A flow that enters and leaves by the same gate needs a via line to turn at.
+- A script may begin before 0 or outlast the scene. It's cut, and never stretched.
+- The picture shows the outline and 3.5 m of pavement, except on a side where a gate is at the edge.
+- A scene is refused if it has an unknown field, two walkers with one name, or a number outside these
+  ranges: coordinates within 100 km, times within a day, 1 to 1,000 frames a second, 0 to 100,000
+  scooters a minute, speeds of 1 to 30 m/s, and a radius or a close shave of 0.01 to 100 m.
+- `--out` may not be the scene's own file.
