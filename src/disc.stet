@@ -67,8 +67,6 @@ pub fn pairs_within(discs: [Disc], gap: Millimeters) -> List<Pair> {
 
   var pairs = List<Pair>()
   for second, disc in discs {
-    invariant every done in 0..second { has_pairs(pairs, discs, gap, done, done) }
-
     for first in 0..second {
       invariant every done in 0..second { has_pairs(pairs, discs, gap, done, done) }
       invariant has_pairs(pairs, discs, gap, second, first)
