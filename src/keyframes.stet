@@ -5,9 +5,13 @@ import ./geometry { Vector }
 // `time` is in seconds. Before the first key and after the last, the value holds.
 pub data Key<T> { time: F64, value: T }
 
-pub fn movement(keys: [Key<Vector>], duration: F64) -> Html {
+// Times are written as fractions of the scene. Rounding them to nine places keeps the file small,
+// but would take a fast walker off her marks.
+pub type Timing = rounded | exact
+
+pub fn movement(keys: [Key<Vector>], duration: F64, timing: Timing = :rounded) -> Html {
   texts = keys.map(key => Key { time: key.time, value: coordinates(key.value) })
-  animate(`animateTransform attributeName="transform" type="translate"`, texts, duration)
+  animate(`animateTransform attributeName="transform" type="translate"`, texts, duration, timing)
 }
 
 pub fn rotation(degrees: [Key<F64>], duration: F64) -> Html {
@@ -30,7 +34,7 @@ pub fn coordinates(point: Vector) -> Text {
 
 // The markup library won't interpolate into an animation, so this opts out of its escaping. That's
 // safe while this module's pub functions take only numbers.
-fn animate(element: Str, keys: [Key<Text>], duration: F64) -> Html {
+fn animate(element: Str, keys: [Key<Text>], duration: F64, timing: Timing = :rounded) -> Html {
   require keys.size > 0
 
   var held: List<Key<Text>> = [Key { time: 0.0, value: keys[0].value }]
@@ -41,13 +45,14 @@ fn animate(element: Str, keys: [Key<Text>], duration: F64) -> Html {
   for at, key in held {
     is_implied = 0 < at < held.size - 1 and held[at - 1].value == key.value == held[at + 1].value
     if is_implied { continue }
-    times.push((key.time / duration).round_to(9).without_exponent())
+    fraction = key.time / duration
+    times.push((if timing is :exact { fraction } else { fraction.round_to(9) }).without_exponent())
     values.push(key.value)
   }
 
-  timing = "dur=\"{duration.without_exponent()}s\" repeatCount=\"indefinite\""
+  looping = "dur=\"{duration.without_exponent()}s\" repeatCount=\"indefinite\""
   markup.any_html(
-    "<{element} {timing} keyTimes=\"{times.join(";")}\" values=\"{values.join(";")}\"/>"
+    "<{element} {looping} keyTimes=\"{times.join(";")}\" values=\"{values.join(";")}\"/>"
   )
 }
 

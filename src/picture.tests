@@ -18,6 +18,15 @@ test "a walker's keys are her own marks, even between frames" {
   expect svg.contains("<title>&lt;Lan&gt;</title>")
 }
 
+test "a walker's times aren't rounded, so she doesn't jump before her time" {
+  jumping = road(7.0, """
+    "seconds": 3, "fps": 1, "flows": [],
+    "walkers": [\{"name": "Lan", "path": [[1, 0, 0], [1.000000001, 9, 0]]}]
+    """)
+  expect draw(jumping, frames()[..3], :animation)
+    .contains(`keyTimes="0;0.3333333333333333;0.3333333336666667;1" values="0,0;0,0;9,0;9,0"`)
+}
+
 test "a scooter is at its pose in each of its frames, and is hidden in the others" {
   svg = draw(staged(), frames(), :animation)
   expect svg.contains(`keyTimes="0;0.25;0.5;1" values="0.1,2;0.1,2;5.125,2.001;5.125,2.001"`)

@@ -31,7 +31,12 @@ pub fn Shot.during(self, scene: Scene, span: Span, content: Html) -> Html {
 pub fn Shot.following(self, scene: Scene, walker: Walker, content: Html) -> Html {
   keys =
     walker.marks_until(scene.duration()).map(mark => Key { time: mark.time, value: mark.position })
-  travel: Html = if self is :animation { keyframes.movement(keys, scene.duration()) } else { "" }
+  travel: Html = if self is :animation {
+    keyframes.movement(keys, scene.duration(), :exact)
+  } else {
+    ""
+  }
+
   time = if self is :still(frame) { scene.time_of(frame) } else { 0.0 }
   "\n<g transform=\"translate({coordinates(walker.position_at(time))})\">{content}{travel}</g>"
 }

@@ -1,5 +1,8 @@
 #!/usr/bin/env python3
 """Plays the built program's SVG as a viewer would, and checks it against the scene and the report."""
+import json
+from pathlib import Path
+
 import rules
 from take import Take
 
@@ -32,3 +35,41 @@ assert alley.section("Overlaps")
 flows = [("west", "east", 700), ("east", "west", 700)]
 avenue = checked(road(120, 40, flows, [[0, 60, 41], [5, 60, 35]], seconds=6, fps=10, warm_up=25))
 assert not avenue.section("Overlaps") and avenue.frames[-1].on_screen > 500
+
+# The junction has an island, turns and via lines. Here its frame rate is video's, and it lasts for a
+# number of frames that isn't whole. One script begins before the scene, and both outlast it.
+junction = json.loads((Path(__file__).parent / "../scenes/junction.json").read_text())
+junction.update(seconds=24.5, fps=29.97, warm_up=7.3, close_shave=0.4)
+junction["walkers"][0]["path"].insert(0, [-3.7, 12.345, 36])
+junction = checked(junction)
+assert any(
+    ride[min(ride)].flow == 5 and min(ride) > 0 and max(ride) < len(junction.frames) - 1
+    for ride in rules.rides(junction).values()
+), "nobody rode the whole of the way with the via lines"
+
+# A bend, left of and above the origin, that starts empty and jams. Walkers of several sizes block a
+# gate, run through the traffic and through each other, and jump from one place to another.
+bend = {
+    "street": {
+        "outline": [[-30, -20], [-4, -20], [0, -16], [0, 6], [-7, 6], [-7, -13], [-30, -13]],
+        "islands": [[[-4, -4], [-3.2, -2], [-4, 0]]],
+        "gates": {"the lane": [[-30, -13], [-30, -20]], "market": [[-7, 6], [0, 6]]},
+    },
+    "flows": [
+        {"from": "market", "to": "the lane", "per_minute": 50, "speed": 4},
+        {"from": "the lane", "to": "market", "per_minute": 70},
+        {"from": "market", "to": "the lane", "per_minute": 25, "speed": 7},
+    ],
+    "walkers": [
+        {"name": "Bé <3 & co", "radius": 0.15, "path": [[-5, -20, -30], [40, -14, 0]]},
+        {"name": "cart", "radius": 2.5, "path": [[3, -30, -16.5], [7.77, -30, -25]]},
+        {"name": "Minh", "path": [[12.01, -2, -12], [14.2, -9, -15], [17.003, -29, -18]]},
+        {"name": "statue", "radius": 0.6, "path": [[99, -20, -15.9]]},
+        {"name": "ghost", "radius": 1.25, "path": [[9.5, 5, 0], [9.501, -2, -9], [9.7, -2, -9], [9.701, 5, 0]]},
+    ],
+    "seconds": 25,
+    "seed": 7,
+}
+for fps in [29.97, 23.976, 1.5]:
+    take = checked({**bend, "fps": fps})
+    assert take.section("Overlaps") and take.section("Jams") and take.section("Queues")
