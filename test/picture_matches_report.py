@@ -3,6 +3,7 @@
 import json
 from pathlib import Path
 
+import findings
 import rules
 from take import Take
 
@@ -10,6 +11,7 @@ from take import Take
 def checked(scene):
     take = Take(scene)
     rules.check(take)
+    findings.check(take)
     return take
 
 
@@ -72,4 +74,8 @@ bend = {
 }
 for fps in [29.97, 23.976, 1.5]:
     take = checked({**bend, "fps": fps})
-    assert take.section("Overlaps") and take.section("Jams") and take.section("Queues")
+    assert all(take.section(title) for title in ["Close shaves under 0.25 m", "Jams", "Queues", "Overlaps"])
+
+# With one entrance, the picture's counts say exactly what queues there are. The cart makes one.
+one_way = checked({**bend, "flows": bend["flows"][1:2], "seconds": 12, "fps": 12.5})
+assert one_way.section("Queues")

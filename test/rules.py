@@ -1,5 +1,4 @@
 """The rules in README.md and NOTES.md, checked on a take. They share no code with the program."""
-import itertools
 import math
 import re
 
@@ -112,22 +111,9 @@ def every_scooter_is_counted(take):
         assert sum(map(math.floor, due)) <= arrived <= sum(map(math.ceil, due))
 
 
-def overlaps_are_listed(take):
-    found = [
-        (str(at), a.name, b.name)
-        for at, frame in enumerate(take.frames)
-        for a, b in itertools.combinations(everyone(frame), 2)
-        if is_gap_under(a, b, 0)
-    ]
-    pattern = r"frame (\d+): (.+) and (.+), by .*"
-    listed = [re.fullmatch(pattern, line).groups() for line in take.section("Overlaps")]
-    assert sorted(listed) == sorted(found), set(listed) ^ set(found)
-
-
 def check(take):
     walkers_keep_their_marks(take)
     newcomers_have_room(take)
     scooters_stay_on_the_road(take)
     scooters_ride_from_gate_to_gate(take)
     every_scooter_is_counted(take)
-    overlaps_are_listed(take)
