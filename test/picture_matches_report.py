@@ -77,5 +77,5 @@ for fps in [29.97, 23.976, 1.5]:
     assert all(take.section(title) for title in ["Close shaves under 0.25 m", "Jams", "Queues", "Overlaps"])
 
 # With one entrance, the picture's counts say exactly what queues there are. The cart makes one.
-one_way = checked({**bend, "flows": bend["flows"][1:2], "seconds": 12, "fps": 12.5})
+one_way = checked({**bend, "flows": bend["flows"][1:2], "seconds": 12, "fps": 12.5, "warm_up": 1})
 assert one_way.section("Queues")

@@ -2,6 +2,8 @@
 import math
 import re
 
+from take import nearest_whole
+
 
 def everyone(frame):
     return [frame.scooters[number] for number in sorted(frame.scooters)] + frame.walkers
@@ -103,7 +105,8 @@ def every_scooter_is_counted(take):
     assert list(rows) == list(dict.fromkeys(flow["from"] for flow in flows))
     totals = [sum(row[column] for row in rows.values()) for column in (1, 2, 3)]
     assert totals == [last.waiting, last.on_screen, last.gone]
-    minutes = (round(take.scene.get("warm_up", 0) * take.fps) + len(take.frames) - 1) / take.fps / 60
+    warm_up_frames = nearest_whole(take.scene.get("warm_up", 0) * take.fps)
+    minutes = (warm_up_frames + len(take.frames) - 1) / take.fps / 60
     for name, (arrived, waiting, on_screen, gone) in rows.items():
         assert arrived == waiting + on_screen + gone
         assert on_screen == sum(flows[each.flow]["from"] == name for each in last.scooters.values())
