@@ -1,5 +1,5 @@
 // Finds who touched whom, or nearly did.
-import ./disc { Millimeters }
+import ./disc { Disc, Millimeters }
 import ./footage { Frame, Span, Subject }
 import ./geometry { Vector }
 import ./street { Street, scooter_radius }
@@ -22,24 +22,26 @@ fn contacts_in(frame: Frame, number: Size, gap: Millimeters) -> List<Contact> {
   })
 }
 
-// Every overlap in every frame, in order. Walkers may stand on a kerb, but scooters may not.
+// Like other overlaps, this is judged to the millimeter.
+fn is_on_kerb(street: Street, disc: Disc) -> Bool {
+  street.kerbs.any(kerb => (kerb.distance_to(disc.center()) * 1000.0).round() < F64(disc.radius))
+}
+
+// Walkers may stand on a kerb, but scooters may not.
+fn kerb_contacts_in(street: Street, frame: Frame, number: Size) -> List<Contact> {
+  frame.scooters.filter(pose => is_on_kerb(street, pose.disc)).map(pose => {
+    place = pose.disc.center()
+    gap = street.kerb_distance(place) - scooter_radius
+    Contact { frame: number, first: :scooter(pose.number), second: :kerb, gap, place }
+  })
+}
+
+// Every overlap in every frame, in order.
 pub fn overlaps(street: Street, frames: [Frame]) -> List<Contact> {
   var found = List<Contact>()
   for number, frame in frames {
     found.append(contacts_in(frame, number, 0))
-    for pose in frame.scooters {
-      place = pose.disc.center()
-      gap = street.kerb_distance(place) - scooter_radius
-      if gap < 0.0 {
-        found.push(Contact {
-          frame: number,
-          first: :scooter(pose.number),
-          second: :kerb,
-          gap,
-          place,
-        })
-      }
-    }
+    found.append(kerb_contacts_in(street, frame, number))
   }
 
   found

@@ -53,3 +53,8 @@ test "two scooters can have a close shave, but two walkers can't" {
   expect shaves.map(shave => (shave.closest.first, shave.closest.second))
     == [(:scooter(1), :scooter(2))]
 }
+
+test "a scooter that just touches a kerb doesn't overlap it, on either side of the road" {
+  expect overlaps(street(), [frame_of([(5000, 800), (9000, 6200)])]).is_empty()
+  expect overlaps(street(), [frame_of([(5000, 799), (9000, 6201)])]).size == 2
+}

@@ -37,6 +37,13 @@ pub fn Disc.is_within(self, gap: Millimeters, other: Disc) -> Bool {
   across * across + down * down < reach * reach
 }
 
+// Between their centers, in meters. It's the same wherever on the street the two are.
+pub fn Disc.distance_to(self, other: Disc) -> F64 {
+  across = @x - other.x
+  down = @y - other.y
+  F64(across * across + down * down).sqrt() / 1000.0
+}
+
 // The gap in meters, which is negative for an overlap. This is for showing, and not for deciding.
 pub fn Disc.gap_to(self, other: Disc) -> F64 {
   (F64(@x - other.x).hypot(F64(@y - other.y)) - F64(@radius + other.radius)) / 1000.0

@@ -1,7 +1,8 @@
 // Finds where the traffic stops: scooters that get nowhere, and queues at the entrances.
 import graph { UnionFind }
+import ./disc { Disc }
 import ./footage { Frame, Span, Track }
-import ./geometry { Vector, distance }
+import ./geometry { Vector }
 
 // A scooter is stuck if it stays within this many meters for this many seconds. A queue counts
 // once it has lasted as long.
@@ -17,7 +18,7 @@ pub data Jam { span: Span, scooters: List<Int>, place: Vector }
 // `longest` is the most scooters that were waiting at once.
 pub data Queue { span: Span, entrance: Size, longest: Int }
 
-data Stall { span: Span, scooter: Int, place: Vector }
+data Stall { span: Span, scooter: Int, disc: Disc }
 
 fn stuck_frames(fps: F64) -> Size {
   (stuck_seconds * fps).ceil().to_int() else panic("the frame rate is in range")
@@ -32,7 +33,7 @@ pub fn find_jams(frames: [Frame], fps: F64) -> List<Jam> {
   for at, stall in stalls {
     for later in at + 1..stalls.size {
       if stalls[later].span.first > stall.span.last { break }
-      if distance(stall.place, stalls[later].place) <= jam_reach { _ = groups.union(at, later) }
+      if stall.disc.distance_to(stalls[later].disc) <= jam_reach { _ = groups.union(at, later) }
     }
   }
 
@@ -46,13 +47,13 @@ fn stalls_in(track: Track, window: Size) -> List<Stall> {
   var stalls = List<Stall>()
   for end in window..track.poses.size {
     stretch = track.poses[end - window..=end]
-    start = stretch[0].disc.center()
-    if stretch.any(pose => distance(start, pose.disc.center()) >= stuck_distance) { continue }
+    start = stretch[0].disc
+    if stretch.any(pose => start.distance_to(pose.disc) >= stuck_distance) { continue }
     span = Span { first: track.first_frame + end - window, last: track.first_frame + end }
     if edit stalls.last() is some(previous) and previous.span.last >= span.first {
       previous.span.last = span.last
     } else {
-      stalls.push(Stall { span, scooter: stretch[0].number, place: stretch[window].disc.center() })
+      stalls.push(Stall { span, scooter: stretch[0].number, disc: stretch[window].disc })
     }
   }
 
@@ -64,7 +65,7 @@ fn join_stalls(stalls: [Stall]) -> Jam {
   var span = stalls[0].span, total = Vector.zero()
   for stall in stalls {
     span.last = max(span.last, stall.span.last)
-    total += stall.place
+    total += stall.disc.center()
   }
 
   scooters = Set.of(stalls.map(stall => stall.scooter)).keys().sorted()

@@ -37,3 +37,10 @@ test "a queue is listed once it has lasted two seconds, even if it never clears"
 test "a scooter that turns round and comes back isn't stuck" {
   expect jams_of([[0, 4000, 0]]).is_empty()
 }
+
+test "the limits of 1.5 m and 5 m are the same wherever on the street they're measured" {
+  x = each(0..40) * 100
+  expect jams_of([[x, x + 750, x + 1500]]).is_empty()
+  expect jams_of([[x, x, x], [x + 5000, x + 5000, x + 5000]]).size == 1
+  expect jams_of([[x, x, x], [x + 5001, x + 5001, x + 5001]]).size == 2
+}
