@@ -12,10 +12,15 @@ pub type Millimeters = Int where 0 <= it <= farthest
 pub data Disc { x: Coordinate, y: Coordinate, radius: Millimeters }
 
 pub fn millimeters(meters: F64) -> Coordinate {
+  claim if -200_000.0 <= meters <= 200_000.0 { (F64(result) - meters * 1000.0).abs() <= 0.500001 }
+
   (meters * 1000.0).round().to_int(-farthest, farthest) else panic("a length is out of range")
 }
 
 pub fn Disc.new(center: Vector, radius: F64) -> Disc {
+  claim result.x == millimeters(center.x) and result.y == millimeters(center.y)
+  claim result.radius == millimeters(radius)
+
   Disc { x: millimeters(center.x), y: millimeters(center.y), radius: millimeters(radius) }
 }
 

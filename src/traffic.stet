@@ -12,12 +12,16 @@ pub data Entrance { queue: Deque<Size> = Deque(), arrived: Int = 0, gone: Int = 
 // Scooters are numbered from 1 as they enter.
 pub data Scooter { number: Int, entrance: Size, flow: Size, rider: Rider }
 
-pub fn footprint(rider: Rider) -> Disc { Disc.new(rider.position, scooter_radius) }
+pub fn footprint(rider: Rider) -> Disc {
+  claim result.radius == 800
+
+  Disc.new(rider.position, scooter_radius)
+}
 
 pub type Traffic {
   pub readonly entrances: List<Entrance>,
   pub readonly on_screen: List<Scooter> = [],
-  entered: Int = 0,
+  pub readonly entered: Int = 0,
 }
   claim every scooter in @on_screen { scooter.entrance < @entrances.size }
   // No scooter is lost or made up.
@@ -25,15 +29,35 @@ pub type Traffic {
     entrance.arrived
       == entrance.queue.size + @on_screen.count(scooter => scooter.entrance == at) + entrance.gone
   }
+  claim every entrance in @entrances { entrance.gone >= 0 }
+  claim @entered >= 0
+    and @entered == @entrances.sum(entrance => entrance.arrived - entrance.queue.size)
+  // No two scooters share a number.
+  claim every at, scooter in @on_screen {
+    1 <= scooter.number <= @entered
+      and every earlier in 0..at { @on_screen[earlier].number < scooter.number }
+  }
 
 pub fn Traffic.new(entrance_count: Size) -> Traffic {
+  claim result.entrances.size == entrance_count and result.on_screen.is_empty()
+  claim every entrance in result.entrances { entrance.arrived == 0 and entrance.queue.size == 0 }
+
   Traffic { entrances: List.filled(entrance_count, Entrance {}) }
 }
 
+pub spec fn differ_only_at(now: [Entrance], before: [Entrance], changed: Int) -> Bool {
+  now.size == before.size
+    and every at in 0..now.size { at == changed or identical(now[at], before[at]) }
+}
+
+// Puts a scooter at the back of the queue.
 pub fn Traffic.arrive(edit self, entrance: Size, flow: Size) {
   require entrance < @entrances.size
   claim @entrances[entrance].arrived == old @entrances[entrance].arrived + 1
-  claim @entrances[entrance].queue.size == old @entrances[entrance].queue.size + 1
+  claim @entrances[entrance].queue.items() == (old @entrances[entrance].queue).items() + [flow]
+  claim @entrances[entrance].gone == old @entrances[entrance].gone
+  claim differ_only_at(@entrances, old @entrances, entrance)
+  claim identical(@on_screen, old @on_screen) and @entered == old @entered
 
   @entrances[entrance].queue.push_back(flow)
   @entrances[entrance].arrived += 1
@@ -58,6 +82,21 @@ pub fn Traffic.admit(edit self, entrance: Size, rider: Rider, walkers: [Disc]) -
     identical(self, old self)
   }
 
+  // It's the one that has waited longest, and it gets the next number.
+  claim if result {
+    newcomer = @on_screen[@on_screen.size - 1]
+    queue = (old @entrances[entrance].queue).items()
+    newcomer.entrance == entrance
+      and newcomer.flow == queue[0]
+      and @entrances[entrance].queue.items() == queue[1..]
+      and newcomer.number == @entered
+      and @entered == old @entered + 1
+  }
+
+  claim @entrances[entrance].arrived == old @entrances[entrance].arrived
+  claim @entrances[entrance].gone == old @entrances[entrance].gone
+  claim differ_only_at(@entrances, old @entrances, entrance)
+
   spot = footprint(rider)
   if walkers.any(walker => spot.is_within(entry_gap, walker)) { return false }
   if @on_screen.any(other => spot.is_within(entry_gap, footprint(other.rider))) { return false }
@@ -71,6 +110,12 @@ pub fn Traffic.admit(edit self, entrance: Size, rider: Rider, walkers: [Disc]) -
 // Replaces the rider of the scooter at this index.
 pub fn Traffic.move(edit self, index: Size, rider: Rider) {
   require index < @on_screen.size
+  claim identical(@on_screen, (old @on_screen).with_item_at(index, Scooter {
+    ..old @on_screen[index],
+    rider,
+  }))
+
+  claim identical(@entrances, old @entrances) and @entered == old @entered
 
   @on_screen[index].rider = rider
 }
@@ -78,6 +123,14 @@ pub fn Traffic.move(edit self, index: Size, rider: Rider) {
 // Counts the scooter at this index as gone. The others keep their order.
 pub fn Traffic.depart(edit self, index: Size) {
   require index < @on_screen.size
+  claim identical(@on_screen, (old @on_screen).without(index)) and @entered == old @entered
+  claim @entrances.size == old @entrances.size
+  claim every at, entrance in @entrances {
+    before = (old @entrances)[at]
+    entrance.gone == before.gone + (if at == old @on_screen[index].entrance { 1 } else { 0 })
+      and entrance.arrived == before.arrived
+      and identical(entrance.queue, before.queue)
+  }
 
   scooter = @on_screen.remove(index)
   @entrances[scooter.entrance].gone += 1
@@ -88,6 +141,8 @@ pub data Count { arrived: Int, waiting: Int, on_screen: Int, gone: Int }
 pub fn Traffic.count_at(self, entrance: Size) -> Count {
   require entrance < @entrances.size
   claim result.arrived == result.waiting + result.on_screen + result.gone
+  claim result.arrived == @entrances[entrance].arrived and result.gone == @entrances[entrance].gone
+  claim result.waiting == @entrances[entrance].queue.size
 
   Count {
     arrived: @entrances[entrance].arrived,
