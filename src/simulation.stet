@@ -28,10 +28,44 @@ data Timetable { rng: Rng, next: F64 }
 
 type Simulation { traffic: Traffic, timetables: List<Timetable>, rng: Rng }
 
-pub fn film(scene: Scene) -> List<Frame> {
-  claim every frame in result {
-    every count in frame.counts {
+// Whether this flow's scooters come in by this entrance.
+pub spec fn enters_by(scene: Scene, flow: Int, entrance: Int) -> Bool {
+  0 <= flow < scene.flows.size and scene.flows[flow].entrance == entrance
+}
+
+// For the proof: every scooter is booked at its own flow's entrance.
+spec fn is_booked(scene: Scene, now: Traffic) -> Bool {
+  now.entrances.size == scene.entrances.size
+    and (every scooter in now.on_screen { enters_by(scene, scooter.flow, scooter.entrance) })
+    and every at, entrance in now.entrances {
+      every flow in entrance.queue.items() { enters_by(scene, flow, at) }
+    }
+}
+
+// Each entrance's count adds up, and its "on screen" is the number of its scooters in the frame.
+// Every scooter in the frame is in one of those counts.
+pub spec fn is_counted(scene: Scene, frame: Frame) -> Bool {
+  frame.counts.size == scene.entrances.size
+    and (every entrance, count in frame.counts {
       count.arrived == count.waiting + count.on_screen + count.gone
+        and count.waiting >= 0
+        and count.gone >= 0
+        and count.on_screen == frame.scooters.count(pose => enters_by(scene, pose.flow, entrance))
+    })
+    and every pose in frame.scooters {
+      pose.flow < scene.flows.size and scene.flows[pose.flow].entrance < frame.counts.size
+    }
+}
+
+// It uses no clock, file or other port, so the same scene always gives the same frames.
+pub fn film(scene: Scene) -> List<Frame> uses nothing {
+  claim result.size == scene.frame_count
+  claim every frame in result { is_counted(scene, frame) }
+
+  // Each frame has the scene's walkers, where their scripts put them at that frame's time.
+  claim every number, frame in result {
+    frame.walkers.size == scene.walkers.size and every at, walker in scene.walkers {
+      frame.walkers[at] == Disc.new(walker.position_at(F64(number) / scene.fps), walker.radius)
     }
   }
 
@@ -39,14 +73,13 @@ pub fn film(scene: Scene) -> List<Frame> {
   ticks = (ticks_per_second / scene.fps).ceil().to_int() else panic("the frame rate is in range")
   tick = 1.0 / scene.fps / F64(ticks)
   for frame in -scene.warm_up_frames..scene.frame_count {
+    invariant frames.size == max(frame, 0) and is_booked(scene, simulation.traffic)
+
     time = scene.time_of(frame)
     walkers = scene.walkers.map(walker => Disc.new(walker.position_at(time), walker.radius))
     simulation.queue_arrivals(scene, scene.time_of(frame + scene.warm_up_frames))
-    for entrance in 0..scene.entrances.size {
-      while simulation.admit_next(scene, entrance, time, walkers) {}
-    }
-
-    if frame >= 0 { frames.push(snapshot(simulation.traffic, walkers)) }
+    simulation.admit_waiting(scene, time, walkers)
+    if frame >= 0 { frames.push(snapshot(scene, simulation.traffic, walkers)) }
     for done in 0..ticks { simulation.ride(scene, time + F64(done) * tick, tick) }
   }
 
@@ -55,6 +88,8 @@ pub fn film(scene: Scene) -> List<Frame> {
 
 // Each flow has its own random numbers, so a change to a walker doesn't change who arrives when.
 fn Simulation.new(scene: Scene) -> Simulation {
+  claim is_booked(scene, result.traffic)
+
   timetables = List.filled_by(scene.flows.size, flow => {
     var rng = random.stream(scene.seed, flow + 1)
     next = rng.float()
@@ -69,12 +104,24 @@ fn Simulation.new(scene: Scene) -> Simulation {
 }
 
 fn Simulation.queue_arrivals(edit self, scene: Scene, elapsed: F64) {
+  proved require is_booked(scene, @traffic)
+  claim is_booked(scene, @traffic)
+
   for at, flow in scene.flows {
     edit timetable = @timetables[at]
     while timetable.next < elapsed * flow.per_minute / 60.0 {
       @traffic.arrive(flow.entrance, at)
       timetable.next = timetable.next.floor() + 1.0 + timetable.rng.float()
     }
+  }
+}
+
+fn Simulation.admit_waiting(edit self, scene: Scene, time: F64, walkers: [Disc]) {
+  proved require is_booked(scene, @traffic)
+  claim is_booked(scene, @traffic)
+
+  for entrance in 0..scene.entrances.size {
+    while @admit_next(scene, entrance, time, walkers) {}
   }
 }
 
@@ -86,6 +133,9 @@ fn Simulation.admit_next(
   time: F64,
   walkers: [Disc],
 ) -> Bool {
+  proved require is_booked(scene, @traffic)
+  claim is_booked(scene, @traffic)
+
   first = @traffic.entrances[entrance].queue.first() else return false
   flow = scene.flows[first]
   others = @traffic.on_screen.map(scooter => scooter.rider.body())
@@ -122,6 +172,9 @@ fn propose_entry(scene: Scene, flow: Flow, others: [Body], edit rng: Rng) -> Rid
 
 // All the riders choose from the same view of the street, so none gains by going first.
 fn Simulation.ride(edit self, scene: Scene, time: F64, tick: F64) {
+  proved require is_booked(scene, @traffic)
+  claim is_booked(scene, @traffic)
+
   bodies = @traffic.on_screen.map(scooter => scooter.rider.body())
   fastest = bodies.max_by(body => body.velocity.length()) else return
   range = sight_range(fastest.velocity.length())
@@ -145,11 +198,9 @@ fn neighbors(bodies: [Body], of: Size, range: F64) -> List<Body> {
   near
 }
 
-fn snapshot(now: Traffic, walkers: [Disc]) -> Frame {
-  claim result.scooters.size == now.on_screen.size
-  claim every count in result.counts {
-    count.arrived == count.waiting + count.on_screen + count.gone
-  }
+fn snapshot(scene: Scene, now: Traffic, walkers: [Disc]) -> Frame {
+  proved require is_booked(scene, now)
+  claim is_counted(scene, result) and result.walkers == walkers
 
   scooters = now.on_screen.map(scooter => Pose {
     number: scooter.number,
@@ -158,6 +209,6 @@ fn snapshot(now: Traffic, walkers: [Disc]) -> Frame {
     heading: scooter.rider.heading.to_degrees(),
   })
 
-  counts = List.filled_by(now.entrances.size, entrance => now.count_at(entrance))
+  counts = List.filled_by(scene.entrances.size, entrance => now.count_at(entrance))
   Frame { scooters, walkers, counts }
 }
