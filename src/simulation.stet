@@ -1,12 +1,12 @@
 // Plays a scene: scooters arrive, enter when they can, ride and leave.
 import random { Rng }
 import ./avoidance { Body }
-import ./disc { Disc }
-import ./footage { Frame, Pose }
+import ./disc { Disc, is_gap_under }
+import ./footage { Frame, Pose, has_room, shows }
 import ./rider { Rider, Surroundings, sight_range }
 import ./route { kerb_clearance }
 import ./scene { Flow, Scene }
-import ./traffic { Traffic }
+import ./traffic { Scooter, Traffic, footprint }
 
 // Riders choose at least this often, whatever the frame rate.
 const ticks_per_second = 48.0
@@ -69,18 +69,33 @@ pub fn film(scene: Scene) -> List<Frame> uses nothing {
     }
   }
 
+  // A scooter that wasn't in the frame before has room. With no warm-up, all in frame 0 are new.
+  claim every number in 1..result.size {
+    every at, pose in result[number].scooters {
+      shows(result[number - 1], pose.number) or has_room(result[number], at)
+    }
+  }
+
+  claim if scene.warm_up_frames == 0 and result.size > 0 {
+    every at in 0..result[0].scooters.size { has_room(result[0], at) }
+  }
+
   var simulation = Simulation.new(scene), frames = List<Frame>()
-  ticks = (ticks_per_second / scene.fps).ceil().to_int() else panic("the frame rate is in range")
-  tick = 1.0 / scene.fps / F64(ticks)
   for frame in -scene.warm_up_frames..scene.frame_count {
     invariant frames.size == max(frame, 0) and is_booked(scene, simulation.traffic)
+    invariant if frame == -scene.warm_up_frames { simulation.traffic.on_screen.size == 0 }
+    invariant if frames.size > 0 {
+      every scooter in simulation.traffic.on_screen {
+        shows(frames[frames.size - 1], scooter.number)
+      }
+    }
 
     time = scene.time_of(frame)
     walkers = scene.walkers.map(walker => Disc.new(walker.position_at(time), walker.radius))
     simulation.queue_arrivals(scene, scene.time_of(frame + scene.warm_up_frames))
     simulation.admit_waiting(scene, time, walkers)
     if frame >= 0 { frames.push(snapshot(scene, simulation.traffic, walkers)) }
-    for done in 0..ticks { simulation.ride(scene, time + F64(done) * tick, tick) }
+    simulation.ride_frame(scene, time)
   }
 
   frames
@@ -88,7 +103,7 @@ pub fn film(scene: Scene) -> List<Frame> uses nothing {
 
 // Each flow has its own random numbers, so a change to a walker doesn't change who arrives when.
 fn Simulation.new(scene: Scene) -> Simulation {
-  claim is_booked(scene, result.traffic)
+  claim is_booked(scene, result.traffic) and result.traffic.on_screen.size == 0
 
   timetables = List.filled_by(scene.flows.size, flow => {
     var rng = random.stream(scene.seed, flow + 1)
@@ -105,7 +120,7 @@ fn Simulation.new(scene: Scene) -> Simulation {
 
 fn Simulation.queue_arrivals(edit self, scene: Scene, elapsed: F64) {
   proved require is_booked(scene, @traffic)
-  claim is_booked(scene, @traffic)
+  claim is_booked(scene, @traffic) and identical(@traffic.on_screen, old @traffic.on_screen)
 
   for at, flow in scene.flows {
     edit timetable = @timetables[at]
@@ -119,6 +134,13 @@ fn Simulation.queue_arrivals(edit self, scene: Scene, elapsed: F64) {
 fn Simulation.admit_waiting(edit self, scene: Scene, time: F64, walkers: [Disc]) {
   proved require is_booked(scene, @traffic)
   claim is_booked(scene, @traffic)
+  claim (old @traffic.on_screen).is_prefix_of(@traffic.on_screen)
+  claim every at in old @traffic.on_screen.size..@traffic.on_screen.size {
+    spot = footprint(@traffic.on_screen[at].rider)
+    (every walker in walkers { not is_gap_under(spot, walker, 500) }) and every earlier in 0..at {
+      not is_gap_under(spot, footprint(@traffic.on_screen[earlier].rider), 500)
+    }
+  }
 
   for entrance in 0..scene.entrances.size {
     while @admit_next(scene, entrance, time, walkers) {}
@@ -135,6 +157,13 @@ fn Simulation.admit_next(
 ) -> Bool {
   proved require is_booked(scene, @traffic)
   claim is_booked(scene, @traffic)
+  claim (old @traffic.on_screen).is_prefix_of(@traffic.on_screen)
+  claim every at in old @traffic.on_screen.size..@traffic.on_screen.size {
+    spot = footprint(@traffic.on_screen[at].rider)
+    (every walker in walkers { not is_gap_under(spot, walker, 500) }) and every earlier in 0..at {
+      not is_gap_under(spot, footprint(@traffic.on_screen[earlier].rider), 500)
+    }
+  }
 
   first = @traffic.entrances[entrance].queue.first() else return false
   flow = scene.flows[first]
@@ -170,10 +199,32 @@ fn propose_entry(scene: Scene, flow: Flow, others: [Body], edit rng: Rng) -> Rid
   none
 }
 
+fn Simulation.ride_frame(edit self, scene: Scene, time: F64) {
+  proved require is_booked(scene, @traffic)
+  claim is_booked(scene, @traffic) and has_ridden(old @traffic, @traffic)
+
+  ticks = (ticks_per_second / scene.fps).ceil().to_int() else panic("the frame rate is in range")
+  tick = 1.0 / scene.fps / F64(ticks)
+  for done in 0..ticks {
+    invariant has_ridden(old @traffic, @traffic)
+
+    @ride(scene, time + F64(done) * tick, tick)
+  }
+}
+
+// For the proof: riding brings nobody new on screen.
+spec fn has_ridden(before: Traffic, now: Traffic) -> Bool {
+  every scooter in now.on_screen {
+    any earlier in before.on_screen {
+      earlier.number == scooter.number and earlier.flow == scooter.flow
+    }
+  }
+}
+
 // All the riders choose from the same view of the street, so none gains by going first.
 fn Simulation.ride(edit self, scene: Scene, time: F64, tick: F64) {
   proved require is_booked(scene, @traffic)
-  claim is_booked(scene, @traffic)
+  claim is_booked(scene, @traffic) and has_ridden(old @traffic, @traffic)
 
   bodies = @traffic.on_screen.map(scooter => scooter.rider.body())
   fastest = bodies.max_by(body => body.velocity.length()) else return
@@ -201,11 +252,18 @@ fn neighbors(bodies: [Body], of: Size, range: F64) -> List<Body> {
 fn snapshot(scene: Scene, now: Traffic, walkers: [Disc]) -> Frame {
   proved require is_booked(scene, now)
   claim is_counted(scene, result) and result.walkers == walkers
+  claim result.scooters.size == now.on_screen.size
+  claim every at, scooter in now.on_screen {
+    pose = result.scooters[at]
+    pose.number == scooter.number
+      and pose.flow == scooter.flow
+      and pose.disc == footprint(scooter.rider)
+  }
 
   scooters = now.on_screen.map(scooter => Pose {
     number: scooter.number,
     flow: scooter.flow,
-    disc: traffic.footprint(scooter.rider),
+    disc: footprint(scooter.rider),
     heading: scooter.rider.heading.to_degrees(),
   })
 
