@@ -1,5 +1,5 @@
 // What happened, frame by frame. The picture and the review are both made from this.
-import ./disc { Disc, is_gap_under }
+import ./disc { Disc }
 import ./traffic { Count }
 
 // A scooter in one frame. `heading` is in degrees.
@@ -25,20 +25,6 @@ pub fn Frame.subject(self, index: Size) -> Subject {
   } else {
     :walker(index - @scooters.size)
   }
-}
-
-// For claims: whether the scooter with this number is in the frame.
-pub spec fn shows(frame: Frame, number: Int) -> Bool {
-  any pose in frame.scooters { pose.number == number }
-}
-
-// For claims: whether the scooter at this index is half a meter from everyone else in the frame.
-pub spec fn has_room(frame: Frame, at: Int) -> Bool {
-  0 <= at < frame.scooters.size
-    and (every walker in frame.walkers { not is_gap_under(frame.scooters[at].disc, walker, 500) })
-    and every other, pose in frame.scooters {
-      other == at or not is_gap_under(frame.scooters[at].disc, pose.disc, 500)
-    }
 }
 
 // One scooter's poses, in the frames from `first_frame` on.

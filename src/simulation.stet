@@ -1,12 +1,15 @@
 // Plays a scene: scooters arrive, enter when they can, ride and leave.
+part proofs/simulation
+
 import random { Rng }
 import ./avoidance { Body }
 import ./disc { Disc, is_gap_under }
-import ./footage { Frame, Pose, has_room, shows }
+import ./footage { Frame, Pose }
+import ./footage_rules { entered, enters_by, follows, has_room, is_counted, is_numbered, shows }
 import ./rider { Rider, Surroundings, sight_range }
 import ./route { kerb_clearance }
 import ./scene { Flow, Scene }
-import ./traffic { Scooter, Traffic, footprint }
+import ./traffic { Traffic, footprint }
 
 // Riders choose at least this often, whatever the frame rate.
 const ticks_per_second = 48.0
@@ -28,39 +31,11 @@ data Timetable { rng: Rng, next: F64 }
 
 type Simulation { traffic: Traffic, timetables: List<Timetable>, rng: Rng }
 
-// Whether this flow's scooters come in by this entrance.
-pub spec fn enters_by(scene: Scene, flow: Int, entrance: Int) -> Bool {
-  0 <= flow < scene.flows.size and scene.flows[flow].entrance == entrance
-}
-
-// For the proof: every scooter is booked at its own flow's entrance.
-spec fn is_booked(scene: Scene, now: Traffic) -> Bool {
-  now.entrances.size == scene.entrances.size
-    and (every scooter in now.on_screen { enters_by(scene, scooter.flow, scooter.entrance) })
-    and every at, entrance in now.entrances {
-      every flow in entrance.queue.items() { enters_by(scene, flow, at) }
-    }
-}
-
-// Each entrance's count adds up, and its "on screen" is the number of its scooters in the frame.
-// Every scooter in the frame is in one of those counts.
-pub spec fn is_counted(scene: Scene, frame: Frame) -> Bool {
-  frame.counts.size == scene.entrances.size
-    and (every entrance, count in frame.counts {
-      count.arrived == count.waiting + count.on_screen + count.gone
-        and count.waiting >= 0
-        and count.gone >= 0
-        and count.on_screen == frame.scooters.count(pose => enters_by(scene, pose.flow, entrance))
-    })
-    and every pose in frame.scooters {
-      pose.flow < scene.flows.size and scene.flows[pose.flow].entrance < frame.counts.size
-    }
-}
-
 // It uses no clock, file or other port, so the same scene always gives the same frames.
 pub fn film(scene: Scene) -> List<Frame> uses nothing {
   claim result.size == scene.frame_count
-  claim every frame in result { is_counted(scene, frame) }
+  claim every frame in result { is_counted(scene, frame) and is_numbered(frame) }
+  claim every number in 1..result.size { follows(scene, result[number - 1], result[number]) }
 
   // Each frame has the scene's walkers, where their scripts put them at that frame's time.
   claim every number, frame in result {
@@ -84,17 +59,22 @@ pub fn film(scene: Scene) -> List<Frame> uses nothing {
   for frame in -scene.warm_up_frames..scene.frame_count {
     invariant frames.size == max(frame, 0) and is_booked(scene, simulation.traffic)
     invariant if frame == -scene.warm_up_frames { simulation.traffic.on_screen.size == 0 }
-    invariant if frames.size > 0 {
-      every scooter in simulation.traffic.on_screen {
-        shows(frames[frames.size - 1], scooter.number)
-      }
-    }
+    invariant if frames.size > 0 { is_left_from(frames[frames.size - 1], simulation.traffic) }
 
     time = scene.time_of(frame)
     walkers = scene.walkers.map(walker => Disc.new(walker.position_at(time), walker.radius))
     simulation.queue_arrivals(scene, scene.time_of(frame + scene.warm_up_frames))
+    spec queued = simulation.traffic
     simulation.admit_waiting(scene, time, walkers)
-    if frame >= 0 { frames.push(snapshot(scene, simulation.traffic, walkers)) }
+    if frame >= 0 {
+      taken = snapshot(scene, simulation.traffic, walkers)
+      proof if frames.size > 0 {
+        next_follows(scene, frames[frames.size - 1], queued, simulation.traffic, taken)
+      }
+
+      frames.push(taken)
+    }
+
     simulation.ride_frame(scene, time)
   }
 
@@ -120,7 +100,7 @@ fn Simulation.new(scene: Scene) -> Simulation {
 
 fn Simulation.queue_arrivals(edit self, scene: Scene, elapsed: F64) {
   proved require is_booked(scene, @traffic)
-  claim is_booked(scene, @traffic) and identical(@traffic.on_screen, old @traffic.on_screen)
+  claim is_booked(scene, @traffic) and has_queued(old @traffic, @traffic)
 
   for at, flow in scene.flows {
     edit timetable = @timetables[at]
@@ -134,16 +114,17 @@ fn Simulation.queue_arrivals(edit self, scene: Scene, elapsed: F64) {
 fn Simulation.admit_waiting(edit self, scene: Scene, time: F64, walkers: [Disc]) {
   proved require is_booked(scene, @traffic)
   claim is_booked(scene, @traffic)
-  claim (old @traffic.on_screen).is_prefix_of(@traffic.on_screen)
-  claim every at in old @traffic.on_screen.size..@traffic.on_screen.size {
-    spot = footprint(@traffic.on_screen[at].rider)
-    (every walker in walkers { not is_gap_under(spot, walker, 500) }) and every earlier in 0..at {
-      not is_gap_under(spot, footprint(@traffic.on_screen[earlier].rider), 500)
-    }
-  }
+  claim has_admitted(old @traffic, @traffic)
+  claim have_room_from(old @traffic.on_screen.size, @traffic, walkers)
 
   for entrance in 0..scene.entrances.size {
-    while @admit_next(scene, entrance, time, walkers) {}
+    invariant has_admitted(old @traffic, @traffic)
+    invariant have_room_from(old @traffic.on_screen.size, @traffic, walkers)
+
+    while @admit_next(scene, entrance, time, walkers) {
+      invariant has_admitted(old @traffic, @traffic)
+      invariant have_room_from(old @traffic.on_screen.size, @traffic, walkers)
+    }
   }
 }
 
@@ -157,13 +138,8 @@ fn Simulation.admit_next(
 ) -> Bool {
   proved require is_booked(scene, @traffic)
   claim is_booked(scene, @traffic)
-  claim (old @traffic.on_screen).is_prefix_of(@traffic.on_screen)
-  claim every at in old @traffic.on_screen.size..@traffic.on_screen.size {
-    spot = footprint(@traffic.on_screen[at].rider)
-    (every walker in walkers { not is_gap_under(spot, walker, 500) }) and every earlier in 0..at {
-      not is_gap_under(spot, footprint(@traffic.on_screen[earlier].rider), 500)
-    }
-  }
+  claim has_admitted(old @traffic, @traffic)
+  claim have_room_from(old @traffic.on_screen.size, @traffic, walkers)
 
   first = @traffic.entrances[entrance].queue.first() else return false
   flow = scene.flows[first]
@@ -212,15 +188,6 @@ fn Simulation.ride_frame(edit self, scene: Scene, time: F64) {
   }
 }
 
-// For the proof: riding brings nobody new on screen.
-spec fn has_ridden(before: Traffic, now: Traffic) -> Bool {
-  every scooter in now.on_screen {
-    any earlier in before.on_screen {
-      earlier.number == scooter.number and earlier.flow == scooter.flow
-    }
-  }
-}
-
 // All the riders choose from the same view of the street, so none gains by going first.
 fn Simulation.ride(edit self, scene: Scene, time: F64, tick: F64) {
   proved require is_booked(scene, @traffic)
@@ -252,13 +219,8 @@ fn neighbors(bodies: [Body], of: Size, range: F64) -> List<Body> {
 fn snapshot(scene: Scene, now: Traffic, walkers: [Disc]) -> Frame {
   proved require is_booked(scene, now)
   claim is_counted(scene, result) and result.walkers == walkers
-  claim result.scooters.size == now.on_screen.size
-  claim every at, scooter in now.on_screen {
-    pose = result.scooters[at]
-    pose.number == scooter.number
-      and pose.flow == scooter.flow
-      and pose.disc == footprint(scooter.rider)
-  }
+  claim is_taken_of(result, now) and is_numbered(result)
+  claim every at, scooter in now.on_screen { result.scooters[at].disc == footprint(scooter.rider) }
 
   scooters = now.on_screen.map(scooter => Pose {
     number: scooter.number,
