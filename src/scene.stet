@@ -59,7 +59,25 @@ pub fn Scene.time_of(self, frame: Int) -> F64 { F64(frame) / @fps }
 
 pub fn Scene.duration(self) -> F64 { @time_of(@frame_count) }
 
-pub fn read(source: [u8]) -> Scene {
+// For claims: whether the walker has the entry's name, size and marks.
+spec fn is_as_written(walker: Walker, entry: WalkerEntry) -> Bool {
+  walker.name == entry.name
+    and walker.radius == entry.radius
+    and walker.marks.size == entry.path.size
+    and every at, mark in walker.marks {
+      identical((mark.time, mark.position.x, mark.position.y), entry.path[at])
+    }
+}
+
+pub fn read(source: [u8]) -> Scene uses nothing {
+  // The scene has the file's frame rate, and each of its walkers as she's written there.
+  claim if succeeds {
+    json.decode_strict<SceneFile>(source) returns written
+      and result.fps == written.fps
+      and result.walkers.size == written.walkers.size
+      and every at, entry in written.walkers { is_as_written(result.walkers[at], entry) }
+  }
+
   file = json.decode_strict<SceneFile>(source) catch e { fail Mistake("{e}") }
   frame_count = frames_in(file.seconds, file.fps)
   if frame_count == 0 { fail Mistake("the scene must last at least one frame") }
@@ -138,6 +156,8 @@ fn read_flow(
 }
 
 fn read_walker(entry: WalkerEntry) -> Walker {
+  claim if succeeds { is_as_written(result, entry) }
+
   marks = entry.path.map(((time, x, y)) => Mark { time, position: vec2(x, y) })
   if not walker.is_script(marks) {
     fail Mistake("{entry.name}'s path needs at least one mark, and times that rise")

@@ -24,6 +24,17 @@ pub fn Walker.position_at(self, time: F64) -> Vector {
     identical(result, @marks[@marks.size - 1].position)
   }
 
+  // Between two marks, she has gone the same fraction of the way as of the time.
+  claim every i in 1..@marks.size {
+    (a, b) = (@marks[i - 1], @marks[i])
+    if a.time < time < b.time {
+      identical(
+        result,
+        a.position + (b.position - a.position) * ((time - a.time) / (b.time - a.time)),
+      )
+    }
+  }
+
   next = @marks.find_where(mark => mark.time >= time) else return @marks[@marks.size - 1].position
   to = @marks[next]
   if next == 0 or to.time == time { return to.position }
@@ -43,8 +54,35 @@ pub fn Walker.body_at(self, time: F64, seconds: F64) -> Body {
 
 // The part of her script from 0 to `end`, with a mark at each of those two times.
 pub fn Walker.marks_until(self, end: F64) -> List<Mark> {
+  require end > 0.0
+  claim result.size >= 2 and result[0].time == 0.0 and result[result.size - 1].time == end
+  claim every i in 1..result.size { result[i - 1].time < result[i].time }
+
+  // Every mark of hers that falls in the animation is kept.
+  claim every mark in @marks {
+    if 0.0 <= mark.time <= end {
+      any kept in result {
+        kept.time == mark.time and identical(kept.position, mark.position)
+      }
+    }
+  }
+
+  // None is made up: each is where she really is at its time.
+  claim every kept in result { identical(kept.position, @position_at(kept.time)) }
+
+  proof kept_marks_rise(@marks, end)
   var marks: List<Mark> = [Mark { time: 0.0, position: @position_at(0.0) }]
   marks.append(@marks.filter(mark => 0.0 < mark.time < end))
   marks.push(Mark { time: end, position: @position_at(end) })
   marks
+}
+
+proof fn kept_marks_rise(marks: [Mark], end: F64) {
+  require every i in 1..marks.size { marks[i - 1].time < marks[i].time }
+
+  spec kept = marks.filter(mark => 0.0 < mark.time < end)
+  claim every i in 1..kept.size { kept[i - 1].time < kept[i].time }
+  claim if kept.size > 0 { kept[kept.size - 1].time <= marks[marks.size - 1].time }
+
+  if marks.size > 0 { kept_marks_rise(marks[..marks.size - 1], end) }
 }
