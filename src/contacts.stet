@@ -1,5 +1,5 @@
 // Finds who touched whom, or nearly did.
-import ./disc { Disc, Millimeters }
+import ./disc { Disc, Millimeters, is_gap_under }
 import ./footage { Frame, Span, Subject }
 import ./geometry { Vector }
 import ./street { Street, scooter_radius }
@@ -7,8 +7,72 @@ import ./street { Street, scooter_radius }
 // `gap` is in meters, and is negative for an overlap.
 pub data Contact { frame: Size, first: Subject, second: Subject, gap: F64, place: Vector }
 
+// For claims: whether both are in the frame, with less than `gap` between them. Scooters come
+// before walkers, and each in the frame's order, so that a pair has one way to be named.
+pub spec fn are_within(frame: Frame, first: Subject, second: Subject, gap: Int) -> Bool {
+  (scooters, walkers) = (frame.scooters, frame.walkers)
+  match (first, second) {
+    (:scooter(a), :scooter(b)) => any j in 0..scooters.size {
+      any i in 0..j {
+        scooters[i].number == a
+          and scooters[j].number == b
+          and is_gap_under(scooters[i].disc, scooters[j].disc, gap)
+      }
+    }
+    (:scooter(a), :walker(j)) => j < walkers.size and any pose in scooters {
+      pose.number == a and is_gap_under(pose.disc, walkers[j], gap)
+    }
+    (:walker(i), :walker(j)) => i < j < walkers.size and is_gap_under(walkers[i], walkers[j], gap)
+    else => false
+  }
+}
+
+// For claims: whether `first` is a scooter whose circle crosses a kerb, and `second` is the kerb.
+pub spec fn is_over_kerb(street: Street, frame: Frame, first: Subject, second: Subject) -> Bool {
+  second is :kerb and any pose in frame.scooters {
+    first == :scooter(pose.number) and any kerb in street.kerbs {
+      (kerb.distance_to(pose.disc.center()) * 1000.0).round() < F64(pose.disc.radius)
+    }
+  }
+}
+
+pub spec fn is_overlap(street: Street, frame: Frame, first: Subject, second: Subject) -> Bool {
+  are_within(frame, first, second, 0) or is_over_kerb(street, frame, first, second)
+}
+
+pub spec fn lists(found: [Contact], frame: Int, first: Subject, second: Subject) -> Bool {
+  any contact in found {
+    contact.frame == frame and contact.first == first and contact.second == second
+  }
+}
+
+// For claims: `found` has every overlap in every frame, and nothing else.
+pub spec fn are_the_overlaps(found: [Contact], street: Street, frames: [Frame]) -> Bool {
+  (every contact in found {
+    contact.frame < frames.size
+      and is_overlap(street, frames[contact.frame], contact.first, contact.second)
+  })
+    and every number, frame in frames {
+      every first: Subject {
+        every second: Subject {
+          if is_overlap(street, frame, first, second) { lists(found, number, first, second) }
+        }
+      }
+    }
+}
+
 // The pairs in one frame that have less than `gap` between them.
 fn contacts_in(frame: Frame, number: Size, gap: Millimeters) -> List<Contact> {
+  claim every contact in result {
+    contact.frame == number and are_within(frame, contact.first, contact.second, gap)
+  }
+
+  claim every first: Subject {
+    every second: Subject {
+      if are_within(frame, first, second, gap) { lists(result, number, first, second) }
+    }
+  }
+
   discs = frame.discs()
   disc.pairs_within(discs, gap).map(pair => {
     (first, second) = (discs[pair.first], discs[pair.second])
@@ -29,6 +93,14 @@ fn is_on_kerb(street: Street, disc: Disc) -> Bool {
 
 // Walkers may stand on a kerb, but scooters may not.
 fn kerb_contacts_in(street: Street, frame: Frame, number: Size) -> List<Contact> {
+  claim every contact in result {
+    contact.frame == number and is_over_kerb(street, frame, contact.first, contact.second)
+  }
+
+  claim every first: Subject {
+    if is_over_kerb(street, frame, first, :kerb) { lists(result, number, first, :kerb) }
+  }
+
   frame.scooters.filter(pose => is_on_kerb(street, pose.disc)).map(pose => {
     place = pose.disc.center()
     gap = street.kerb_distance(place) - scooter_radius
@@ -38,8 +110,12 @@ fn kerb_contacts_in(street: Street, frame: Frame, number: Size) -> List<Contact>
 
 // Every overlap in every frame, in order.
 pub fn overlaps(street: Street, frames: [Frame]) -> List<Contact> {
+  claim are_the_overlaps(result, street, frames)
+
   var found = List<Contact>()
   for number, frame in frames {
+    invariant are_the_overlaps(found, street, frames[..number])
+
     found.append(contacts_in(frame, number, 0))
     found.append(kerb_contacts_in(street, frame, number))
   }

@@ -13,6 +13,8 @@ pub data Review {
 }
 
 pub fn Review.of(scene: Scene, frames: [Frame]) -> Review {
+  claim contacts.are_the_overlaps(result.overlaps, scene.street, frames)
+
   Review {
     close_shaves: contacts.close_shaves(frames, disc.millimeters(scene.close_shave)),
     jams: jams.find_jams(frames, scene.fps),
