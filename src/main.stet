@@ -2,6 +2,7 @@
 import cli
 import io
 import system
+import ./contacts
 import ./mistake { Mistake }
 import ./picture
 import ./report
@@ -27,6 +28,29 @@ fn choose_shot(frame: Int?, frame_count: Size) -> Shot {
 }
 
 fn run(options: Options) {
+  // The report is of the frames that were filmed, and the picture is drawn from those same frames.
+  claim before report.write(staged, frames, review) {
+    (any scene.read(_) returned read { identical(read, staged) })
+      and (any simulation.film(filmed) returned made {
+        identical((filmed, made), (staged, frames))
+      })
+      and (any picture.draw(drawn, shown, _, _) returned _ {
+        identical((drawn, shown), (staged, frames))
+      })
+      and contacts.are_the_overlaps(review.overlaps, staged.street, frames)
+  }
+
+  // That report is all that's printed, and that picture is what's saved.
+  claim if succeeds {
+    any report.write(_, _, _) returned text { io.printed() == text.bytes }
+  }
+
+  claim before io.save(_, saved, _) {
+    any picture.draw(_, _, _, _) returned svg { saved == svg.bytes }
+  }
+
+  claim if succeeds { io.save returned _ }
+
   if io.is_same_file(options.scene.path(), options.out.path()) {
     fail Mistake("--out would overwrite the scene")
   }

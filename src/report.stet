@@ -7,7 +7,40 @@ import ./jams { Jam, Queue }
 import ./review { Review }
 import ./scene { Scene }
 
-pub fn write(scene: Scene, frames: [Frame], review: Review) -> Text {
+// For claims: what the report calls someone.
+spec fn called(scene: Scene, subject: Subject) -> [u8] {
+  match subject {
+    :scooter(number) => "scooter ".bytes + signed_decimal(number)
+    :walker(index) => if index < scene.walkers.size { scene.walkers[index].name.bytes } else { [] }
+    :kerb => "the kerb".bytes
+  }
+}
+
+// For claims: the line for an overlap, which gives its frame and both names.
+spec fn line_for(scene: Scene, overlap: Contact) -> [u8] {
+  "  frame ".bytes
+    + signed_decimal(overlap.frame)
+    + ": ".bytes
+    + called(scene, overlap.first)
+    + " and ".bytes
+    + called(scene, overlap.second)
+    + ", ".bytes
+    + depth_and_place(overlap).bytes
+    + "\n".bytes
+}
+
+// For claims: the report's last section, with a line for each overlap.
+pub spec fn overlap_section(scene: Scene, overlaps: [Contact]) -> [u8] {
+  if overlaps.size == 0 { return "Overlaps: none\n".bytes }
+  "Overlaps: ".bytes
+    + signed_decimal(overlaps.size)
+    + "\n".bytes
+    + overlaps.flat_map(overlap => line_for(scene, overlap))
+}
+
+pub fn write(scene: Scene, frames: [Frame], review: Review) -> Text uses nothing {
+  claim result.bytes.ends_with(overlap_section(scene, review.overlaps))
+
   last = frames.size - 1
   sections = [
     "Frames 0 to {last}, at {scene.fps} a second\n",
@@ -18,15 +51,32 @@ pub fn write(scene: Scene, frames: [Frame], review: Review) -> Text {
     ),
     section("Jams", review.jams.map(jam_line)),
     section("Queues", review.queues.map(queue => queue_line(scene, queue))),
-    section("Overlaps", review.overlaps.map(overlap => overlap_line(scene, overlap))),
+    list_overlaps(scene, review.overlaps),
   ]
 
   sections.join("\n")
 }
 
+fn list_overlaps(scene: Scene, overlaps: [Contact]) -> Text {
+  claim result.bytes == overlap_section(scene, overlaps)
+
+  var text = heading("Overlaps", overlaps.size)
+  spec top = text
+  for at, overlap in overlaps {
+    invariant text.bytes == top.bytes + overlaps[..at].flat_map(each => line_for(scene, each))
+
+    text.add("  {overlap_line(scene, overlap)}\n")
+  }
+
+  text
+}
+
+fn heading(title: Str, count: Size) -> Text {
+  if count == 0 { "{title}: none\n" } else { "{title}: {count}\n" }
+}
+
 fn section(title: Str, lines: [Text]) -> Text {
-  if lines.is_empty() { return "{title}: none\n" }
-  "{title}: {lines.size}\n" + lines.map(line => "  {line}\n").join("")
+  heading(title, lines.size) + lines.map(line => "  {line}\n").join("")
 }
 
 fn count_table(scene: Scene, frame: Frame) -> Text {
@@ -60,7 +110,13 @@ fn queue_line(scene: Scene, queue: Queue) -> Text {
 }
 
 fn overlap_line(scene: Scene, overlap: Contact) -> Text {
-  "frame {overlap.frame}: {names(scene, overlap)}, by {(-overlap.gap).to_fixed(3)} m, at {place(overlap.place)}"
+  claim "  ".bytes + result.bytes + "\n".bytes == line_for(scene, overlap)
+
+  "frame {overlap.frame}: {names(scene, overlap)}, {depth_and_place(overlap)}"
+}
+
+fn depth_and_place(overlap: Contact) -> Text {
+  "by {(-overlap.gap).to_fixed(3)} m, at {place(overlap.place)}"
 }
 
 fn names(scene: Scene, contact: Contact) -> Text {
@@ -68,6 +124,8 @@ fn names(scene: Scene, contact: Contact) -> Text {
 }
 
 fn name(scene: Scene, subject: Subject) -> Text {
+  claim result.bytes == called(scene, subject)
+
   match subject {
     :scooter(number) => "scooter {number}"
     :walker(index) => scene.walkers[index].name
