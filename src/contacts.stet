@@ -126,11 +126,66 @@ pub fn overlaps(street: Street, frames: [Frame]) -> List<Contact> {
 // A run of frames in which a scooter is too close to one other scooter or walker.
 pub data Shave { span: Span, closest: Contact }
 
+// For claims: the shave's two are too close in each of its frames, and the first is a scooter.
+spec fn is_real(shave: Shave, frames: [Frame], gap: Int) -> Bool {
+  shave.closest.first is :scooter(_)
+    and shave.span.first <= shave.closest.frame <= shave.span.last < frames.size
+    and every number in shave.span.first..=shave.span.last {
+      are_within(frames[number], shave.closest.first, shave.closest.second, gap)
+    }
+}
+
+spec fn covers(shaves: [Shave], frame: Int, first: Subject, second: Subject) -> Bool {
+  any shave in shaves {
+    shave.span.first <= frame <= shave.span.last
+      and shave.closest.first == first
+      and shave.closest.second == second
+  }
+}
+
+// For claims: whenever a scooter is too close to someone in a frame before `end`, a shave has it.
+spec fn covers_until(end: Int, shaves: [Shave], frames: [Frame], gap: Int) -> Bool {
+  every number in 0..min(end, frames.size) {
+    every first: Subject {
+      every second: Subject {
+        if first is :scooter(_) and are_within(frames[number], first, second, gap) {
+          covers(shaves, number, first, second)
+        }
+      }
+    }
+  }
+}
+
+// For claims: `shaves` has every close shave in every frame, and nothing else.
+pub spec fn are_the_shaves(shaves: [Shave], frames: [Frame], gap: Int) -> Bool {
+  (every shave in shaves { is_real(shave, frames, gap) })
+    and covers_until(frames.size, shaves, frames, gap)
+}
+
+// For the proof: `latest` gives a shave of that same pair.
+spec fn is_index(latest: Map<(Subject, Subject), Size>, shaves: [Shave]) -> Bool {
+  every pair, at in latest {
+    at < shaves.size and shaves[at].closest.first == pair.0 and shaves[at].closest.second == pair.1
+  }
+}
+
 // In the order that they begin. Two walkers may walk as close together as their scripts like.
 pub fn close_shaves(frames: [Frame], gap: Millimeters) -> List<Shave> {
+  claim are_the_shaves(result, frames, gap)
+
   var shaves = List<Shave>(), latest = Map<(Subject, Subject), Size>()
   for number, frame in frames {
-    for contact in contacts_in(frame, number, gap) {
+    invariant is_index(latest, shaves) and covers_until(number, shaves, frames, gap)
+    invariant every shave in shaves { is_real(shave, frames, gap) }
+
+    close = contacts_in(frame, number, gap)
+    for done, contact in close {
+      invariant is_index(latest, shaves) and covers_until(number, shaves, frames, gap)
+      invariant every shave in shaves { is_real(shave, frames, gap) }
+      invariant every seen in close[..done] {
+        seen.first is not :scooter(_) or covers(shaves, number, seen.first, seen.second)
+      }
+
       if contact.first is :walker(_) { continue }
       pair = (contact.first, contact.second)
       if latest.get(pair) is some(at) and shaves[at].span.last == number - 1 {

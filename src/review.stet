@@ -14,6 +14,7 @@ pub data Review {
 
 pub fn Review.of(scene: Scene, frames: [Frame]) -> Review {
   claim contacts.are_the_overlaps(result.overlaps, scene.street, frames)
+  claim contacts.are_the_shaves(result.close_shaves, frames, disc.millimeters(scene.close_shave))
 
   Review {
     close_shaves: contacts.close_shaves(frames, disc.millimeters(scene.close_shave)),
