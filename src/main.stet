@@ -2,7 +2,7 @@
 import cli
 import io
 import system
-import ./contacts
+import ./contact_rules { are_the_overlaps }
 import ./mistake { Mistake }
 import ./picture
 import ./report
@@ -37,7 +37,7 @@ fn run(options: Options) {
       and (any picture.draw(drawn, shown, _, _) returned _ {
         identical((drawn, shown), (staged, frames))
       })
-      and contacts.are_the_overlaps(review.overlaps, staged.street, frames)
+      and are_the_overlaps(review.overlaps, staged.street, frames)
   }
 
   // That report is all that's printed, and that picture is what's saved.

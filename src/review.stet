@@ -1,4 +1,5 @@
 // Everything that the animator should look at.
+import ./contact_rules { are_the_overlaps, are_the_shaves }
 import ./contacts { Contact, Shave }
 import ./disc
 import ./footage { Frame }
@@ -13,8 +14,8 @@ pub data Review {
 }
 
 pub fn Review.of(scene: Scene, frames: [Frame]) -> Review {
-  claim contacts.are_the_overlaps(result.overlaps, scene.street, frames)
-  claim contacts.are_the_shaves(result.close_shaves, frames, disc.millimeters(scene.close_shave))
+  claim are_the_overlaps(result.overlaps, scene.street, frames)
+  claim are_the_shaves(result.close_shaves, frames, disc.millimeters(scene.close_shave))
 
   Review {
     close_shaves: contacts.close_shaves(frames, disc.millimeters(scene.close_shave)),
