@@ -71,8 +71,82 @@ test "a rider gives a wide berth to a pedestrian who stands, crosses or walks at
   )
 
   marks = [Mark { time: 0.0, position: from }, Mark { time: 8.0, position: to }]
-  lan = Walker { name: "Lan", radius: 0.3, marks }
+  lan = Walker { name: "Lan", radius: each(0.3, 1.5), marks }
   for i, (position, _) in ride([0], [lan]) {
-    expect distance(position, lan.position_at(F64(i + 1) * tick)) >= 1.1 + 0.5
+    expect distance(position, lan.position_at(F64(i + 1) * tick)) >= 0.8 + lan.radius + 0.5
+  }
+}
+
+fn eastward() -> Route {
+  (from, to) = (Passage { gate: road().gates[0] }, Passage { gate: road().gates[1] })
+  Route.plan(road(), from, [], to) else panic("no route")
+}
+
+fn cruising_at(x: F64, y: F64) -> Rider { Rider.new(road(), eastward(), vec2(x, y), 0.5, 5.0) }
+
+fn standing(x: F64, y: F64) -> Walker {
+  Walker { name: "Lan", radius: 0.8, marks: [Mark { time: 0.0, position: vec2(x, y) }] }
+}
+
+// How much her last limit asks her to change her velocity.
+fn effort_asked(rider: Rider, around: Surroundings) -> F64 {
+  caution = Caution { horizon: 2.0, margin: 0.4 }
+  outlook = Outlook { riders: caution, pedestrians: caution, kerb_horizon: 1.0 }
+  limit = rider.limits(road(), eastward(), around, outlook).pop() else panic("no limits")
+  limit.least - rider.velocity.dot(limit.normal)
+}
+
+test "a rider makes half the effort for a rider that she makes for a walker in the same place" {
+  rider = cruising_at(10.0, 6.0)
+  parked = Body { position: vec2(16.0, 6.2), velocity: vec2(0.0, 0.0), radius: 0.8 }
+  for_rider = effort_asked(rider, Surroundings { riders: [parked], walkers: [], time: 0.0 })
+  for_walker =
+    effort_asked(rider, Surroundings { riders: [], walkers: [standing(16.0, 6.2)], time: 0.0 })
+  expect for_rider > 0.1 and for_walker.is_near(2.0 * for_rider, 1e-9)
+}
+
+test "a rider who is boxed in crowds another rider before a walker" {
+  side = each(1.0, -1.0)
+  rider = Rider { ..cruising_at(10.0, 6.0), velocity: vec2(0.0, 0.0) }
+
+  // The other rider is much the nearer, and still she edges toward that one.
+  other = Body { position: vec2(10.0, 6.0 - side * 1.2), velocity: vec2(0.0, 0.0), radius: 0.8 }
+  around = Surroundings { riders: [other], walkers: [standing(10.0, 6.0 + side * 1.6)], time: 0.0 }
+  expect rider.choose_velocity(road(), eastward(), around, tick).y * side < -0.2
+}
+
+test "a rider gives way to a walker who is about to step out" {
+  rider = cruising_at(10.0, 6.0)
+  waiting = standing(16.0, 9.0)
+  stepping = Walker {
+    ..waiting,
+    marks: [
+      Mark { time: 0.3, position: vec2(16.0, 9.0) },
+      Mark { time: 1.0, position: vec2(16.0, 7.0) },
+    ],
+  }
+
+  changes = [waiting, stepping].map(lan => {
+    around = Surroundings { riders: [], walkers: [lan], time: 0.0 }
+    distance(rider.choose_velocity(road(), eastward(), around, tick), rider.velocity)
+  })
+
+  expect changes[0] < 1e-6 and changes[1] > 0.1
+}
+
+type Tenths = Int where -450 <= it <= 450
+
+test "two riders who could meet are in sight, and both know it" (
+  place: (Tenths, Tenths),
+  velocities: (Tenths, Tenths, Tenths, Tenths),
+) {
+  (x1, y1, x2, y2) = velocities
+  a = Body { position: vec2(0.0, 0.0), velocity: vec2(F64(x1), F64(y1)) / 10.0, radius: 0.8 }
+  position = vec2(F64(place.0), F64(place.1)) / 10.0
+  b = Body { position, velocity: vec2(F64(x2), F64(y2)) / 10.0, radius: 0.8 }
+  for caution in [plan.riders, reflex.riders] {
+    expect avoidance.could_meet(a, b, caution) == avoidance.could_meet(b, a, caution)
+    expect not avoidance.could_meet(a, b, caution)
+      or position.length() < sight_range(max(a.velocity.length(), b.velocity.length()))
   }
 }

@@ -1,5 +1,6 @@
 import ./geometry
 import ./samples { flow, road }
+import ./traffic { Scooter }
 
 type PerMinute = Int where 0 <= it <= 600
 
@@ -87,5 +88,70 @@ test "riders find their way out of awkward streets" {
     frames = film(scene.read(line))
     count = frames[frames.size - 1].counts[0]
     expect count.waiting == 0 and count.on_screen <= 1 and count.gone >= 13
+  }
+}
+
+// One frame's riding with no shortcuts. At each tick, every rider looks at everyone else as they
+// were when the tick began.
+fn ride_plainly(staged: Scene, scooters: [Scooter], time: F64) -> List<Scooter> {
+  ticks = 4
+  tick = 1.0 / staged.fps / F64(ticks)
+  var riding = copy scooters
+  for done in 0..ticks {
+    before = copy riding
+    for edit scooter in riding {
+      way = staged.flows[scooter.flow].route
+      riders =
+        before.filter(other => other.number != scooter.number).map(other => other.rider.body())
+      around = Surroundings { riders, walkers: staged.walkers, time: time + F64(done) * tick }
+      scooter.rider.advance(
+        way,
+        scooter.rider.choose_velocity(staged.street, way, around, tick),
+        tick,
+      )
+    }
+
+    riding.retain(scooter => not scooter.rider.has_left(staged.flows[scooter.flow].route))
+  }
+
+  riding
+}
+
+test "no rider gains by going first, and none overlooks a rider or a walker" {
+  set_time_limit(120s)
+  staged = road(9.0, """
+    "seconds": 6, "fps": 12,
+    "flows": [{flow("west", "east", 150)}, {flow("east", "west", 150)}],
+    "walkers": [
+      \{"name": "Lan", "path": [[0, 6, -1], [6, 6, 8]]},
+      \{"name": "Minh", "radius": 0.6, "path": [[1, 15, 10], [6, 13, 2]]}
+    ]
+    """)
+
+  var simulation = Simulation.new(staged)
+  for frame in 0..staged.frame_count {
+    time = staged.time_of(frame)
+    simulation.queue_arrivals(staged, time)
+    simulation.admit_waiting(staged, time, [])
+    expected = ride_plainly(staged, simulation.traffic.on_screen, time)
+    simulation.ride_frame(staged, time)
+    expect simulation.traffic.on_screen == expected
+  }
+
+  expect simulation.traffic.entrances.all(entrance => entrance.gone > 0)
+}
+
+test "riders on a clear road go within a fifth of their flow's speed" {
+  speed = each(2, 5, 12)
+  frames = film(road(7.0, """
+    "seconds": 40, "fps": 10,
+    "flows": [\{"from": "west", "to": "east", "per_minute": 6, "speed": {speed}}]
+    """))
+
+  rides = footage.tracks(frames).filter(track => track.poses.size > 10)
+  expect rides.size >= 3
+  for ride in rides {
+    in_a_second = ride.poses[0].disc.distance_to(ride.poses[10].disc)
+    expect 0.8 * F64(speed) - 0.01 <= in_a_second <= 1.2 * F64(speed) + 0.01
   }
 }
