@@ -1,4 +1,4 @@
-import ./samples { frame_of, road }
+import ./samples { flow, frame_of, road }
 
 test "each finding names who was in it, and says when and where" {
   staged = road(7.0, """
@@ -29,4 +29,12 @@ test "each finding names who was in it, and says when and where" {
       frame 2: scooter 1 and the kerb, by 0.100 m, at [4.0, 0.7]
 
     """)
+}
+
+test "a queue is listed by its own entrance" {
+  staged = road(7.0, """
+    "seconds": 1, "flows": [{flow("west", "east", 1)}, {flow("east", "west", 1)}]
+    """)
+  queue = Queue { span: Span { first: 2, last: 60 }, entrance: 1, longest: 4 }
+  expect queue_line(staged, queue) == "frames 2-60: up to 4 waiting at east"
 }

@@ -1,8 +1,10 @@
 """The rules in README.md and NOTES.md, checked on a take. They share no code with the program."""
+import cmath
 import math
 import re
 
 from take import nearest_whole
+from viewer import numbers
 
 
 def everyone(frame):
@@ -59,11 +61,30 @@ def newcomers_have_room(take):
         before = frame.scooters
 
 
+def kerbs_of(street):
+    gates = [sorted(gate) for gate in street["gates"].values()]
+    sides = [side for polygon in [street["outline"], *street.get("islands", [])] for side in sides_of(polygon)]
+    return [side for side in sides if sorted(side) not in gates]
+
+
+def the_street_is_drawn(take):
+    def drawn(path):
+        shapes = [numbers(shape) for shape in path.element.get("d").split("M")[1:]]
+        return [[list(corner) for corner in zip(shape[::2], shape[1::2])] for shape in shapes]
+
+    def unordered(lines):
+        return sorted(map(sorted, lines))
+
+    street = take.scene["street"]
+    outline, islands, kerbs = map(drawn, take.picture.seen("street", 0, "path"))
+    for shapes, polygons in [(outline, [street["outline"]]), (islands, street.get("islands", []))]:
+        assert [unordered(sides_of(each)) for each in shapes] == [unordered(sides_of(each)) for each in polygons]
+    assert unordered(kerbs) == unordered(kerbs_of(street))
+
+
 def scooters_stay_on_the_road(take):
     street = take.scene["street"]
-    islands, gates = street.get("islands", []), [sorted(gate) for gate in street["gates"].values()]
-    sides = [side for polygon in [street["outline"], *islands] for side in sides_of(polygon)]
-    kerbs = [side for side in sides if sorted(side) not in gates]
+    islands, kerbs = street.get("islands", []), kerbs_of(street)
     for at, frame in enumerate(take.frames):
         for place in map(center, frame.scooters.values()):
             assert is_inside(street["outline"], place), (at, place)
@@ -92,6 +113,19 @@ def scooters_ride_from_gate_to_gate(take):
                 assert any(distance_to(line, place) <= 4 + stride for place in ahead), number
 
 
+def scooters_face_the_way_they_go(take):
+    """A scooter turns only as it rolls, so this looks where one has just gone straight for 4 m."""
+    window = math.ceil(take.fps)
+    for number, ride in rides(take).items():
+        circles = list(ride.values())
+        steps = [complex(b.x - a.x, b.y - a.y) for a, b in zip(circles, circles[1:])]
+        for end in range(window, len(circles), window):
+            way = sum(steps[end - window : end])
+            if abs(way) > 4000 and all(abs(cmath.phase(step / way)) < 0.1 for step in steps[end - window : end]):
+                facing = cmath.rect(1, math.radians(circles[end].heading))
+                assert abs(cmath.phase(facing / way)) < math.radians(30), number
+
+
 def every_scooter_is_counted(take):
     assert all(frame.on_screen == len(frame.scooters) for frame in take.frames)
     for before, frame in zip(take.frames, take.frames[1:]):
@@ -117,6 +151,8 @@ def every_scooter_is_counted(take):
 def check(take):
     walkers_keep_their_marks(take)
     newcomers_have_room(take)
+    the_street_is_drawn(take)
     scooters_stay_on_the_road(take)
     scooters_ride_from_gate_to_gate(take)
+    scooters_face_the_way_they_go(take)
     every_scooter_is_counted(take)

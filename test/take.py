@@ -10,8 +10,8 @@ from viewer import Picture, numbers
 
 PAINTS = ["#f0563f", "#35b6d9", "#f5b83d", "#6cc56b", "#c98bf0", "#ff8fb8", "#e9e9e9"]
 
-# In whole millimeters. A scooter's flow is known by its paint, and a walker's is None.
-Circle = namedtuple("Circle", "name x y radius flow")
+# In whole millimeters. A scooter's flow is known by its paint, and its heading is in degrees.
+Circle = namedtuple("Circle", "name x y radius flow heading", defaults=[None, None])
 Frame = namedtuple("Frame", "scooters walkers waiting on_screen gone")
 
 
@@ -50,9 +50,9 @@ class Take:
     def read_frame(self, picture, number):
         time = number / self.fps
         scooters = {}
-        for name, (body, x, y) in picture.figures("scooters", time).items():
+        for name, (body, x, y, angle) in picture.figures("scooters", time).items():
             flow = PAINTS.index(body.get("fill"))
-            circle = Circle(name, millimeters(x), millimeters(y), 800, flow)
+            circle = Circle(name, millimeters(x), millimeters(y), 800, flow, round(angle, 1))
             assert math.dist((circle.x / 1000, circle.y / 1000), (x, y)) < 1e-5, (number, name)
             scooters[int(name.removeprefix("scooter "))] = circle
 
@@ -66,11 +66,11 @@ class Take:
         figures = picture.figures("walkers", time)
         assert list(figures) == [walker["name"] for walker in self.scene["walkers"]]
         circles = []
-        for walker, (figure, x, y) in zip(self.scene["walkers"], figures.values()):
+        for walker, (figure, x, y, _) in zip(self.scene["walkers"], figures.values()):
             place, radius = scripted_place(walker["path"], time), walker.get("radius", 0.3)
             assert math.dist(place, (x, y)) < 1e-6, (walker["name"], time)
             assert numbers(figure.get("transform")) == [radius]
-            circles.append(Circle(walker["name"], *map(millimeters, [*place, radius]), None))
+            circles.append(Circle(walker["name"], *map(millimeters, [*place, radius])))
         return circles
 
     def section(self, title):

@@ -7,8 +7,8 @@ from collections import namedtuple
 
 SVG = "{http://www.w3.org/2000/svg}"
 
-# An element that can be seen, and where its groups have moved it to.
-Seen = namedtuple("Seen", "element x y")
+# An element that can be seen, and where and by how many degrees its groups have moved and turned it.
+Seen = namedtuple("Seen", "element x y angle")
 
 
 def numbers(text):
@@ -34,19 +34,23 @@ def value_at(animation, time):
     return [a + (b - a) * part for a, b in zip(numbers(values[at]), numbers(values[at + 1]))]
 
 
-def visible(group, time, x=0, y=0):
+def visible(group, time, x=0, y=0, angle=0):
     showing = group.find(SVG + "animate")
     if (group.get("display") if showing is None else value_at(showing, time)) == "none":
         return
-    if group.get("transform", "").startswith("translate"):
-        travel = group.find(SVG + "animateTransform")
-        move = numbers(group.get("transform")) if travel is None else value_at(travel, time)
-        x, y = x + move[0], y + (move[1] if len(move) > 1 else 0)
+    transform, motion = group.get("transform", ""), group.find(SVG + "animateTransform")
+    kind = transform.split("(")[0] if motion is None else motion.get("type")
+    amounts = numbers(transform) if motion is None else value_at(motion, time)
+    if kind == "translate":
+        assert angle == 0
+        x, y = x + amounts[0], y + (amounts[1] if len(amounts) > 1 else 0)
+    elif kind == "rotate":
+        angle += amounts[0]
     for child in group:
         if child.tag == SVG + "g":
-            yield from visible(child, time, x, y)
+            yield from visible(child, time, x, y, angle)
         else:
-            yield Seen(child, x, y)
+            yield Seen(child, x, y, angle)
 
 
 class Picture:
