@@ -35,6 +35,10 @@ type Simulation { traffic: Traffic, timetables: List<Timetable>, rng: Rng }
 pub fn film(scene: Scene) -> List<Frame> uses nothing {
   claim result.size == scene.frame_count
   claim every frame in result { is_counted(scene, frame) and is_numbered(frame) }
+  claim every frame in result {
+    every pose in frame.scooters { pose.disc.radius == 800 }
+  }
+
   claim every number in 1..result.size { follows(scene, result[number - 1], result[number]) }
 
   // Each frame has the scene's walkers, where their scripts put them at that frame's time.
