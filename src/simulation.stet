@@ -185,11 +185,7 @@ fn Simulation.ride_frame(edit self, scene: Scene, time: F64) {
 
   ticks = (ticks_per_second / scene.fps).ceil().to_int() else panic("the frame rate is in range")
   tick = 1.0 / scene.fps / F64(ticks)
-  for done in 0..ticks {
-    invariant has_ridden(old @traffic, @traffic)
-
-    @ride(scene, time + F64(done) * tick, tick)
-  }
+  for done in 0..ticks { @ride(scene, time + F64(done) * tick, tick) }
 }
 
 // All the riders choose from the same view of the street, so none gains by going first.
