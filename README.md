@@ -62,17 +62,46 @@ Lengths are in meters and times in seconds. x runs right and y runs down.
   leaves riders nowhere to go, or traffic is packed solid. Try another seed, path or flow.
 
 ## What's proved and what's tested
-Proved:
-- A walker's position at each mark's time is exactly that mark, and she holds her first and last.
-- A scooter is let in only if it has half a meter between it and every scooter on screen, and every
-  walker that the check is given.
-- In every frame, each entrance's arrivals equal its scooters waiting, on screen and gone.
-- Given a frame's circles, the search for overlaps finds every pair that overlaps, and no other.
+The proofs are about runs that finish. They don't rule out a crash, such as running out of memory.
 
-Only tested:
-- That a walker is in the right place between her marks, in the entry check and in the SVG.
-- That scooters arrive at the rate asked for, stay on the road and leave only by their exit.
-- The steering: that riders share a swerve evenly, take all of it for a walker and find their exit.
+### Proved
+- **Walkers.** Each frame has every walker in the scene file, at her size and where her script puts her
+  at that frame's time, to the nearest millimeter. At a mark's time that's the mark. Between two marks
+  she has gone the same fraction of the way as of the time, and she holds her first and last. The marks
+  that are picked for the picture are in order, run from the start of the animation to its end, include
+  all of hers in that time, and are all on her path. Writing them into the SVG is only tested.
+- **Room to enter.** A scooter that wasn't in the frame before has half a meter between it and every
+  other scooter and walker in its frame. With no warm-up, so has every scooter in frame 0. After a
+  warm-up, frame 0 has no frame before it, and this says nothing about it.
+- **Counts.** No frame is left out, and each has a count for every entrance. Its arrivals equal its
+  scooters waiting, on screen and gone, and "on screen" is the number of its scooters in that frame.
+  From one frame to the next, those that have stopped waiting are exactly those that are new in the
+  frame. No scooter is in a frame twice, changes its flow or comes back. The one that's let in is
+  the one that has waited longest at its entrance. Printing the counts is only tested.
+- **Overlaps.** The printed report ends with a line for every overlap in every frame, with the frame's
+  number and both names, and lists no overlap that isn't there. That covers two scooters, a scooter and
+  a walker, two walkers, and a scooter and a kerb. Which sides are kerbs, the distance to one, an
+  overlap's depth and place, and that none is listed twice are only tested.
+- **Close shaves.** Those that are found cover exactly the frames in which a scooter is too near another
+  scooter or a walker. Making one entry of each run of frames, picking its closest moment and printing
+  it are only tested.
+- **One take.** The report is of the same frames that the saved picture is drawn from. The compiler
+  checks that making those frames uses nothing but the scene, so no clock or outside random number.
+
+### Only tested
+- That a scene's seconds give the right number of frames, and that a seed repeats its take.
+- That scooters arrive at the rate and ride at the speed asked for, do get in when the way is clear, stay
+  on the road, take their via lines and leave only by their exit.
+- The steering: that riders share a swerve evenly, take all of it for a walker, crowd each other before
+  a walker and find their exit. It's compared with a plain version, in which each rider looks at everyone.
   Nothing guarantees that they never touch, which is why overlaps are listed.
-- That the report lists each overlap in its frame, and matches the SVG when that's played back.
-- Close shaves, jams and queues, and that a seed repeats its take.
+- Jams and queues.
+- The SVG. test/picture_matches_report.py plays it back frame by frame, and checks the street, the
+  walkers, the scooters and the counts against the scene. It works out the overlaps, close shaves and
+  jams again from what it sees, and compares them with the report, the rings and the timeline, and
+  checks a still too. It does the same for queues where there's one entrance. Its scenes have bends,
+  islands, via lines, walkers of several sizes, scripts that outlast the scene, and frame rates such
+  as 29.97. It uses a small viewer of its own, and not a browser.
+
+### Checked as it runs
+- A scene's numbers are in their ranges, and each walker's times rise. A scene is refused otherwise.
