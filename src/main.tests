@@ -70,7 +70,7 @@ test "the picture is an animation, or with --frame a still" with scenarios {
 test "the picture never overwrites the scene" with scenarios {
   with_tool(() => {
     expect run_command("scene.json -o ./scene.json")
-      == CommandResult { exit_code: 1, stderr: "scooters: --out would overwrite the scene\n" }
+      == CommandResult { exit_code: 2, stderr: "scooters: --out would overwrite the scene\n" }
     expect read_file("scene.json") == blocked_gate()
   })
 }
