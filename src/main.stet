@@ -52,7 +52,7 @@ fn run(options: Options) {
   claim if succeeds { io.save returned _ }
 
   if io.is_same_file(options.scene.path(), options.out.path()) {
-    fail Mistake("--out would overwrite the scene")
+    fail cli.invalid("scooters", "--out would overwrite the scene")
   }
 
   staged = scene.read(io.read(options.scene.path()))
@@ -69,6 +69,7 @@ fn main() -> u8 {
   run(options) catch failure {
     return match failure {
       Mistake(mistake) => io.report(1, "scooters: {system.unquoted_line(mistake.message)}")
+      cli.Error(usage) => cli.report(usage)
       io.Error(reason) => io.report(2, "scooters: {reason}")
     }
   }

@@ -69,8 +69,11 @@ test "the picture is an animation, or with --frame a still" with scenarios {
 
 test "the picture never overwrites the scene" with scenarios {
   with_tool(() => {
-    expect run_command("scene.json -o ./scene.json")
-      == CommandResult { exit_code: 2, stderr: "scooters: --out would overwrite the scene\n" }
+    expect run_command("scene.json -o ./scene.json") == CommandResult {
+      exit_code: 2,
+      stderr: "scooters: --out would overwrite the scene (see --help)\n",
+    }
+
     expect read_file("scene.json") == blocked_gate()
   })
 }
