@@ -41,3 +41,9 @@ test "a gate goes both ways only if one flow enters by it and another leaves" {
   expect read(crossing).flows[0].route.entry.from.y == 10.0
   expect read(one_way).flows[0].route.entry.from.y == 1.0
 }
+
+test "a walker can't be named like a scooter or the kerb" {
+  name = each("scooter 3", "the kerb")
+  expect refusal("Lan", name) == "a walker can't be named {name}, since the report uses that name"
+  expect refusal("Lan", each("scooter", "scooter mechanic", "the kerb painter")) == "accepted"
+}
