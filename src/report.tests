@@ -1,3 +1,4 @@
+import ./mistake { Mistake }
 import ./samples { flow, frame_of, road }
 
 test "each finding names who was in it, and says when and where" {
@@ -37,4 +38,12 @@ test "a queue is listed by its own entrance" {
     """)
   queue = Queue { span: Span { first: 2, last: 60 }, entrance: 1, longest: 4 }
   expect queue_line(staged, queue) == "frames 2-60: up to 4 waiting at east"
+}
+
+type ScooterNumber = Int where it >= 1
+
+test "no walker can take what the report calls someone else" (number: ScooterNumber) {
+  lan = `"seconds": 1, "flows": [], "walkers": [{"name": "Lan", "path": [[0, 0, 0]]}`
+  taken = name(road(7.0, "{lan}]"), each(Subject.scooter(number), :walker(0), :kerb))
+  expect road(7.0, "{lan}, \{\"name\": \"{taken}\", \"path\": [[0, 0, 0]]}]") fails Mistake { .. }
 }
