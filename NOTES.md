@@ -21,7 +21,7 @@
   Circles that just touch don't overlap, and nor does a scooter that just touches a kerb.
 - A scooter that gets exactly 1.5 m in 2 s isn't stuck. Scooters that are stuck at the same time, and got
   stuck no more than 5 m apart, are in one jam.
-- The report prints a walker's name as it's given, even one like "scooter 3" or "the kerb".
+- A walker can't have a name that the report uses for something else, such as "scooter 3" or "the kerb".
 - Two walkers who overlap are listed, but they can't have a close shave. A scooter on a kerb would be
   listed as an overlap too.
 - A rider who is boxed in crowds other riders before she crowds a walker, and never mounts a kerb.

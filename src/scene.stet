@@ -155,8 +155,18 @@ fn read_flow(
   Flow { entrance, route, per_minute: entry.per_minute, speed: entry.speed }
 }
 
+// Whether the report calls a scooter or the kerb by this name.
+fn is_reserved(name: Str) -> Bool {
+  if name == "the kerb" { return true }
+  name.strip_prefix("scooter ") is some(number) and number.to_u64() is not none
+}
+
 fn read_walker(entry: WalkerEntry) -> Walker {
   claim if succeeds { is_as_written(result, entry) }
+
+  if is_reserved(entry.name) {
+    fail Mistake("a walker can't be named {entry.name}, since the report uses that name")
+  }
 
   marks = entry.path.map(((time, x, y)) => Mark { time, position: vec2(x, y) })
   if not walker.is_script(marks) {
