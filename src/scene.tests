@@ -47,3 +47,10 @@ test "a walker can't be named like a scooter or the kerb" {
   expect refusal("Lan", name) == "a walker can't be named {name}, since the report uses that name"
   expect refusal("Lan", each("scooter", "scooter mechanic", "the kerb painter")) == "accepted"
 }
+
+test "a gate goes both ways even if the two flows know it by different names" {
+  renamed = crossing
+    .replace(`"gates": {`, `"gates": {"home": [[0, 18], [0, 0]],`)
+    .replace(`"to": "west"`, `"to": "home"`)
+  expect read(renamed).flows[0].route.entry.from.y == 10.0
+}
