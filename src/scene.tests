@@ -1,3 +1,5 @@
+import ./samples { flow, road_json }
+
 const crossing: Str = embed "../scenes/crossing.json"
 
 // What's said about the crossing scene once it has been changed in one place.
@@ -53,4 +55,32 @@ test "a gate goes both ways even if the two flows know it by different names" {
     .replace(`"gates": {`, `"gates": {"home": [[0, 18], [0, 0]],`)
     .replace(`"to": "west"`, `"to": "home"`)
   expect read(renamed).flows[0].route.entry.from.y == 10.0
+}
+
+data Trip { is_eastward: Bool, from_alias: Bool, to_alias: Bool }
+
+test "the routes are the same whichever of a gate's names each flow uses" (trips: List<Trip>) {
+  plain = trips.map(trip => Trip { ..trip, from_alias: false, to_alias: false })
+  expect routes_of(trips) == routes_of(plain)
+}
+
+fn routes_of(trips: [Trip]) -> List<Route> {
+  flows = trips.map(trip => {
+    flow(
+      gate_name(not trip.is_eastward, trip.from_alias),
+      gate_name(trip.is_eastward, trip.to_alias),
+      1,
+    )
+  })
+
+  aliases = `"gates": {"home": [[0, 9], [0, 0]], "market": [[20, 0], [20, 9]], `
+  source = road_json(9.0, "\"seconds\": 1, \"flows\": [{flows.join(", ")}]")
+  read(source.replace(`"gates": {`, aliases)).flows.map(each => each.route)
+}
+
+table gate_name(is_east: Bool, is_alias: Bool) -> Str {
+  false | false => "west"
+  false | true  => "home"
+  true  | false => "east"
+  true  | true  => "market"
 }
