@@ -130,8 +130,10 @@ fn find_gate(street: Street, name: Str) -> Gate {
   street.gates.first_where(gate => gate.name == name) else fail Mistake("no gate is named {name}")
 }
 
-fn passage(gate: Gate, flows: [FlowEntry]) -> Passage {
-  is_two_way = flows.any(flow => flow.from == gate.name) and flows.any(flow => flow.to == gate.name)
+// One side of the street may have several names.
+fn passage(street: Street, gate: Gate, flows: [FlowEntry]) -> Passage {
+  names = street.gates.filter(other => other.line == gate.line).map(other => other.name)
+  is_two_way = flows.any(flow => names.has(flow.from)) and flows.any(flow => names.has(flow.to))
   Passage { gate, is_two_way }
 }
 
@@ -148,7 +150,8 @@ fn read_flow(
     fail Mistake("a flow that enters and leaves by {from.name} needs a via line to turn at")
   }
 
-  route = Route.plan(street, passage(from, all), entry.via.map(to_segment), passage(to, all))
+  via = entry.via.map(to_segment)
+  route = Route.plan(street, passage(street, from, all), via, passage(street, to, all))
     else fail Mistake("a scooter can't get from {from.name} to {to.name}")
   entrances.push_unique(from)
   entrance = entrances.find(from) else panic("it was just added")
