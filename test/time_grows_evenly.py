@@ -33,3 +33,28 @@ def lan(seconds, steps):
 # A path from motion capture, with 240 marks a second, costs about what the same walk does with two.
 sparse, dense = (cost(seconds=60, walkers=[lan(60, steps)]) for steps in (1, 60 * 240))
 assert dense < 3 * sparse, (sparse, dense)
+
+
+def baked(seconds):
+    flows = [{"from": "west", "to": "east", "per_minute": 60}]
+    return cost(seconds=seconds, flows=flows, walkers=[lan(seconds, seconds * 24)])
+
+
+def blocked(seconds):
+    """A parked cart makes a jam and a queue, and overlaps its owner in every frame."""
+    alley = {
+        "outline": [[0, 0], [40, 0], [40, 3], [0, 3]],
+        "gates": {"west": [[0, 0], [0, 3]], "east": [[40, 0], [40, 3]]},
+    }
+    walkers = [{"name": name, "path": [[0, 20, 1.5]]} for name in ("cart", "Minh")]
+    return cost(seconds=seconds, street=alley, walkers=walkers)
+
+
+def warmed_up(seconds):
+    return cost(seconds=1, warm_up=seconds, flows=CROSSING["flows"][:1])
+
+
+# Whatever piles up as a scene goes on, ten times the length takes about ten times as long.
+for kind in [baked, blocked, warmed_up]:
+    short, long = kind(60), kind(600)
+    assert long < 25 * short, (kind.__name__, short, long)
