@@ -35,7 +35,8 @@ pub fn Walker.position_at(self, time: F64) -> Vector {
     }
   }
 
-  next = @marks.find_where(mark => mark.time >= time) else return @marks[@marks.size - 1].position
+  next = @marks.partition_point(mark => mark.time < time)
+  if next == @marks.size { return @marks[next - 1].position }
   to = @marks[next]
   if next == 0 or to.time == time { return to.position }
   from = @marks[next - 1]
