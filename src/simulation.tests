@@ -1,5 +1,5 @@
 import ./geometry
-import ./samples { flow, road }
+import ./samples { flow, road, road_json }
 import ./traffic { Scooter }
 
 type PerMinute = Int where 0 <= it <= 600
@@ -154,4 +154,34 @@ test "riders on a clear road go within a fifth of their flow's speed" {
     in_a_second = ride.poses[0].disc.distance_to(ride.poses[10].disc)
     expect 0.8 * F64(speed) - 0.01 <= in_a_second <= 1.2 * F64(speed) + 0.01
   }
+}
+
+// Sends eight of the first flow's scooters, one at a time, and gives each half a minute.
+fn gets_through(staged: Scene) -> Bool {
+  var simulation = Simulation.new(staged)
+  for sent in 1..=8 {
+    simulation.traffic.arrive(0, 0)
+    for _ in 0..30 {
+      simulation.admit_waiting(staged, 0.0, [])
+      simulation.ride_frame(staged, 0.0)
+    }
+
+    if simulation.traffic.entrances[0].gone < sent { return false }
+  }
+
+  true
+}
+
+// A road that's 12 m wide, with a flow to the east and one frame a second.
+fn road_with(islands: Str) -> Scene {
+  source = road_json(12.0, `"seconds": 1, "fps": 1, "flows": [` + flow("west", "east", 1) + "]")
+  scene.read(source.replace(`"gates"`, "\"islands\": [{islands}], \"gates\""))
+}
+
+test "scooters enter on either side of a median that comes up to their gate" {
+  expect gets_through(road_with("[[0.5, 5.5], [15, 5.5], [15, 6.5], [0.5, 6.5]]"))
+}
+
+test "no scooter enters a bay that has no way out" {
+  expect gets_through(road_with("[[0.5, 4], [9, 4], [9, 0.5], [10, 0.5], [10, 4.5], [0.5, 4.5]]"))
 }
