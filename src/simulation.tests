@@ -185,3 +185,53 @@ test "scooters enter on either side of a median that comes up to their gate" {
 test "no scooter enters a bay that has no way out" {
   expect gets_through(road_with("[[0.5, 4], [9, 4], [9, 0.5], [10, 0.5], [10, 4.5], [0.5, 4.5]]"))
 }
+
+// These are in tenths of a meter.
+type Along = Int where 3 <= it <= 190
+type Across = Int where 3 <= it <= 110
+type Extent = Int where 2 <= it <= 60
+type LaneTop = Int where 0 <= it <= 96
+
+data Block { left: Along, top: Across, length: Extent, width: Extent }
+type Blocks = List<Block> where it.size <= 8
+
+const lane_width = 24
+
+fn Block.right(self) -> Int { min(@left + @length, 197) }
+
+fn Block.bottom(self) -> Int { min(@top + @width, 117) }
+
+fn Block.touches(self, other: Block) -> Bool {
+  @left <= other.right()
+    and other.left <= @right()
+    and @top <= other.bottom()
+    and other.top <= @bottom()
+}
+
+fn points_json(points: [(Int, Int)]) -> Text {
+  "[{points.map(((x, y)) => "[{F64(x) / 10.0}, {F64(y) / 10.0}]").join(", ")}]"
+}
+
+// The blocks as islands, less any that's in the lane or touches an earlier one.
+fn islands_beside(lane: LaneTop, blocks: [Block]) -> Text {
+  var kept = List<Block>()
+  for block in blocks {
+    is_beside = block.bottom() <= lane or block.top >= lane + lane_width
+    if is_beside and not kept.any(other => block.touches(other)) { kept.push(block) }
+  }
+
+  corners = kept.map(block => {
+    (left, top, right, bottom) = (block.left, block.top, block.right(), block.bottom())
+    points_json([(left, top), (right, top), (right, bottom), (left, bottom)])
+  })
+
+  corners.join(", ")
+}
+
+test "if one lane is clear from gate to gate, every scooter gets through" (
+  lane: LaneTop,
+  blocks: Blocks,
+) {
+  set_time_limit(120s)
+  expect gets_through(road_with(islands_beside(lane, blocks)))
+}
