@@ -24,6 +24,10 @@ const corner_clearances = [2.0, 1.3, kerb_clearance + leeway + 0.005]
 
 const settling_distance = 12.0
 
+// A line is searched for room in steps of this many meters, or longer ones if it's very long.
+const survey_step = 0.02
+const max_survey_steps = 10_000
+
 // A place to steer for, and the length of the shortest way from there to a goal.
 data Waypoint { position: Vector, remaining: F64 }
 
@@ -34,8 +38,34 @@ pub type Goal { lanes: Segment, finish: Segment, reach: F64, waypoints: List<Way
 // A gate as a route uses it. Where traffic goes both ways, each keeps to its own right.
 pub data Passage { gate: Gate, is_two_way: Bool = false }
 
-// Scooters start along `entry`, which runs from left to right. The last goal is the exit.
-pub data Route { entry: Segment, goals: List<Goal>, exit: Segment } where goals.size > 0
+// A part of a line, from one lane to another.
+pub data Stretch { left: F64, right: F64 }
+
+// Scooters start in the `openings` of `entry`, which runs from left to right. The last goal is the
+// exit.
+pub data Route { entry: Segment, openings: List<Stretch>, goals: List<Goal>, exit: Segment }
+  where openings.size > 0 and goals.size > 0
+
+// The lane that's this fraction of the way across the openings.
+pub fn Route.open_lane(self, fraction: F64) -> F64 {
+  var rest = fraction * @openings.sum(opening => opening.right - opening.left)
+  for opening in @openings[..@openings.size - 1] {
+    if opening.left + rest <= opening.right { return opening.left + rest }
+    rest -= opening.right - opening.left
+  }
+
+  @openings[@openings.size - 1].left + rest
+}
+
+// The parts of the line whose points are open, from left to right.
+fn open_stretches(line: Segment, is_open: fn(Vector) -> Bool) -> List<Stretch> {
+  steps = (line.length() / survey_step).ceil().to_int_clamped(1, max_survey_steps)
+  lanes = List.filled_by(steps + 1, step => F64(step) / F64(steps))
+  lanes
+    .split_where(lane => not is_open(line.at(lane)))
+    .filter(run => not run.is_empty())
+    .map(run => Stretch { left: run[0], right: run[run.size - 1] })
+}
 
 // The places just inside a gate where a scooter fits, from left to right as it enters.
 fn places_inside(gate: Gate) -> Segment {
@@ -62,18 +92,21 @@ pub fn Route.plan(street: Street, entrance: Passage, via: [Segment], exit: Passa
 
     // The finish is generous, so that a rider who is pushed wide doesn't turn back for the line.
     waypoints = waypoints_to(street, corners, lanes)
-    goal = Goal { lanes, finish: line.trimmed(-2.0), reach: 2.0, waypoints }
-    _ = try goal.aim(street, entry.at(0.5), 0.5)
-    goals.push(goal)
+    goals.push(Goal { lanes, finish: line.trimmed(-2.0), reach: 2.0, waypoints })
     start = lanes.at(0.5)
   }
 
   lanes = exit.lanes(places_inside(exit.gate).reversed())
   waypoints = waypoints_to(street, corners, lanes)
-  last = Goal { lanes, finish: exit.gate.line, reach: 2.0 * gate_inset, waypoints }
-  _ = try last.aim(street, entry.at(0.5), 0.5)
-  goals.push(last)
-  Route { entry, goals, exit: exit.gate.line }
+  goals.push(Goal { lanes, finish: exit.gate.line, reach: 2.0 * gate_inset, waypoints })
+
+  // Beside a sharp corner, the end of a gate may have no road behind it.
+  openings = open_stretches(entry, place => {
+    street.contains(place) and goals.all(goal => goal.aim(street, place, 0.5) is not none)
+  })
+
+  if openings.is_empty() { return none }
+  Route { entry, openings, goals, exit: exit.gate.line }
 }
 
 // Whether a scooter can ride straight from one point to another, with `spare` meters to spare. By

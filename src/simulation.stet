@@ -7,7 +7,6 @@ import ./disc { Disc, is_gap_under }
 import ./footage { Frame, Pose }
 import ./footage_rules { entered, enters_by, follows, has_room, is_counted, is_numbered, shows }
 import ./rider { Rider, Surroundings, sight_range }
-import ./route { kerb_clearance }
 import ./scene { Flow, Scene }
 import ./traffic { Traffic, footprint }
 
@@ -159,15 +158,9 @@ fn Simulation.admit_next(
 
 // Picks a place across the gate, and a speed at which a rider can safely set off from it.
 fn propose_entry(scene: Scene, flow: Flow, others: [Body], edit rng: Rng) -> Rider? {
-  lane = rng.float()
+  lane = flow.route.open_lane(rng.float())
   speed = flow.speed * (1.0 + speed_spread * (2.0 * rng.float() - 1.0))
   position = flow.route.entry.at(lane)
-
-  // Beside a sharp corner, the end of a gate may have no road behind it.
-  if not scene.street.contains(position) or scene.street.kerb_distance(position) < kerb_clearance {
-    return none
-  }
-
   cruising = Rider.new(scene.street, flow.route, position, lane, speed)
   for pace in entry_paces {
     rider = Rider { ..cruising, velocity: cruising.velocity * pace }
