@@ -173,8 +173,11 @@ fn gets_through(staged: Scene) -> Bool {
 }
 
 // A road that's 12 m wide, with a flow to the east and one frame a second.
-fn road_with(islands: Str) -> Scene {
-  source = road_json(12.0, `"seconds": 1, "fps": 1, "flows": [` + flow("west", "east", 1) + "]")
+fn road_with(islands: Str, via: Str = "") -> Scene {
+  source = road_json(12.0, """
+    "seconds": 1, "fps": 1,
+    "flows": [\{"from": "west", "to": "east", "per_minute": 1, "via": [{via}]}]
+    """)
   scene.read(source.replace(`"gates"`, "\"islands\": [{islands}], \"gates\""))
 }
 
@@ -184,6 +187,15 @@ test "scooters enter on either side of a median that comes up to their gate" {
 
 test "no scooter enters a bay that has no way out" {
   expect gets_through(road_with("[[0.5, 4], [9, 4], [9, 0.5], [10, 0.5], [10, 4.5], [0.5, 4.5]]"))
+}
+
+test "scooters leave between bollards that stand at the ends and the middle of their exit" {
+  bollards = [0.5, 5.75, 11.0].map(y => "[[19, {y}], [19.5, {y}], [19.5, {y + 0.5}]]")
+  expect gets_through(road_with(bollards.join(", ")))
+}
+
+test "a via line may run from pavement to pavement, over an island" {
+  expect gets_through(road_with("[[8, 4], [12, 4], [12, 8], [8, 8]]", "[[10, -1], [10, 13]]"))
 }
 
 // These are in tenths of a meter.
