@@ -247,3 +247,17 @@ test "if one lane is clear from gate to gate, every scooter gets through" (
   set_time_limit(120s)
   expect gets_through(road_with(islands_beside(lane, blocks)))
 }
+
+type Overhang = Int where 0 <= it <= 200
+
+test "a via line that crosses the clear lane will do, whatever else it crosses" (
+  lane: LaneTop,
+  blocks: Blocks,
+  x: Along,
+  above: Overhang,
+  below: Overhang,
+) {
+  set_time_limit(120s)
+  via = points_json([(x, lane - above), (x, lane + lane_width + below)])
+  expect gets_through(road_with(islands_beside(lane, blocks), via))
+}
