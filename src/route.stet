@@ -99,6 +99,7 @@ pub fn Route.plan(street: Street, entrance: Passage, via: [Segment], exit: Passa
   lanes = exit.lanes(places_inside(exit.gate).reversed())
   waypoints = waypoints_to(street, corners, lanes)
   goals.push(Goal { lanes, finish: exit.gate.line, reach: 2.0 * gate_inset, waypoints })
+  if goals.any(goal => goal.waypoints.is_empty()) { return none }
 
   // Beside a sharp corner, the end of a gate may have no road behind it.
   openings = open_stretches(entry, place => {
@@ -141,8 +142,10 @@ fn corner_points(street: Street) -> List<Vector> {
 // The points from which the lanes can be reached, by Dijkstra's algorithm.
 fn waypoints_to(street: Street, corners: [Vector], lanes: Segment) -> List<Waypoint> {
   var open = corners.map(position => Waypoint { position, remaining: F64.infinity() })
-  for lane in [0.0, 0.5, 1.0] {
-    open.push(Waypoint { position: lanes.at(lane), remaining: 0.0 })
+  for stretch in open_stretches(lanes, place => is_clear(street, place, place, leeway)) {
+    for lane in [stretch.left, (stretch.left + stretch.right) / 2.0, stretch.right] {
+      open.push(Waypoint { position: lanes.at(lane), remaining: 0.0 })
+    }
   }
 
   var settled = List<Waypoint>()
@@ -183,7 +186,7 @@ pub fn Goal.aim(self, street: Street, position: Vector, lane: F64) -> Vector? {
 pub fn Goal.aim_or_hope(self, street: Street, position: Vector, lane: F64) -> Vector {
   if @aim(street, position, lane) is some(seen) { return seen }
   nearest = @waypoints.min_by(point => distance(position, point.position))
-  nearest?.position else panic("the lanes are always among the waypoints")
+  nearest?.position else panic("each goal of a route has a waypoint")
 }
 
 // Whether a rider who has just moved along `path` is done with this goal.
