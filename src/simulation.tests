@@ -198,6 +198,12 @@ test "a via line may run from pavement to pavement, over an island" {
   expect gets_through(road_with("[[8, 4], [12, 4], [12, 8], [8, 8]]", "[[10, -1], [10, 13]]"))
 }
 
+test "a rider who overshoots into a nook between two bollards finds her way out" {
+  bollards =
+    "[[1.3, 3], [1.5, 3], [1.5, 3.2], [1.3, 3.2]], [[0.6, 1.1], [0.8, 1.1], [0.8, 1.3], [0.6, 1.3]]"
+  expect gets_through(road_with(bollards, "[[0.3, 1.7], [0.3, 5.6]]"))
+}
+
 // These are in tenths of a meter.
 type Along = Int where 3 <= it <= 190
 type Across = Int where 3 <= it <= 110
