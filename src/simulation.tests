@@ -1,3 +1,4 @@
+import vectors { vec2 }
 import ./geometry
 import ./samples { flow, road, road_json }
 import ./traffic { Scooter }
@@ -266,4 +267,15 @@ test "a via line that crosses the clear lane will do, whatever else it crosses" 
   set_time_limit(120s)
   via = points_json([(x, lane - above), (x, lane + lane_width + below)])
   expect gets_through(road_with(islands_beside(lane, blocks), via))
+}
+
+test "a rider gets out from behind a wall, by any way that's left beside the gate" {
+  end = each(11..=25)  // A way between a kerb and a gate needs a little over a meter.
+  staged = road_with(points_json([(end, 40), (90, 40), (90, 5), (95, 5), (95, 42), (end, 42)]))
+  var simulation = Simulation.new(staged)
+  simulation.traffic.arrive(0, 0)
+  pushed_in = Rider.new(staged.street, staged.flows[0].route, vec2(each(1.0, 7.0), 2.0), 0.5, 5.0)
+  expect simulation.traffic.admit(0, pushed_in, [])
+  for _ in 0..30 { simulation.ride_frame(staged, 0.0) }
+  expect simulation.traffic.on_screen.is_empty()
 }
