@@ -129,7 +129,9 @@ fn corner_points(street: Street) -> List<Vector> {
       miter = (normal + outward) / (1.0 + normal.dot(outward))
       clearance = corner_clearances.first_where(clearance => {
         point = side.to + miter * clearance
-        street.contains(point) and street.kerb_distance(point) >= clearance - 1e-6
+        street.contains(point)
+          and street.kerb_distance(point) >= clearance - 1e-6
+          and is_clear(street, point, point, leeway)
       })
 
       if clearance is some(found) { points.push(side.to + miter * found) }
