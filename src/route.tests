@@ -79,3 +79,25 @@ test "a rider who is out of her lane doesn't swerve for it at the exit" {
 test "a via line that reaches across a gap doesn't make the gap passable" {
   expect eastward(road_with_island(1.5, 1.5), [segment(10.0, 6.0, 39.0, 6.0)]) is none
 }
+
+// A straight road whose far kerb is shifted along by `slant`, so that its gates aren't square to
+// it.
+fn slanted_road(width: F64, slant: F64, islands: [List<Vector>] = []) -> Street {
+  Street.new(
+    [vec2(0.0, 0.0), vec2(40.0, 0.0), vec2(40.0 + slant, width), vec2(slant, width)],
+    islands,
+    [
+      Gate { name: "west", line: segment(0.0, 0.0, slant, width) },
+      Gate { name: "east", line: segment(40.0, 0.0, 40.0 + slant, width) },
+    ],
+  )
+}
+
+fn two_way_route(street: Street, from: Int) -> Route? {
+  passages = street.gates.map(gate => Passage { gate, is_two_way: true })
+  Route.plan(street, passages[from], [], passages[1 - from])
+}
+
+test "a lane with slanting gates can go both ways" {
+  expect two_way_route(slanted_road(3.0, 2.7), 0) is not none
+}
