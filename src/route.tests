@@ -101,3 +101,14 @@ fn two_way_route(street: Street, from: Int) -> Route? {
 test "a lane with slanting gates can go both ways" {
   expect two_way_route(slanted_road(3.0, 2.7), 0) is not none
 }
+
+test "traffic from the other way never closes a street" {
+  width = F64(each(4..=16)) / 2.0
+  planter: List<Vector> = [vec2(0.3, 0.3), vec2(2.0, 0.3), vec2(0.3, width)]
+  street = each(
+    slanted_road(width, width * F64(each(-3..=3)) / 2.0),
+    slanted_road(width + 2.5, 0.0, [planter]),
+  )
+  expect eastward(street) is not none
+  expect two_way_route(street, each(0, 1)) is not none
+}
