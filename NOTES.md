@@ -26,7 +26,9 @@
   listed as an overlap too.
 - A rider who is boxed in crowds other riders before she crowds a walker, and never mounts a kerb.
 - Riders know where a walker will go in the next second, so a sudden start doesn't catch them out.
-- Where one flow enters by a gate and another leaves by it, each uses its own right half.
+- Where one flow enters by a gate and another leaves by it, each uses its own right half. If there's
+  no way through that half, it uses the whole gate.
+- Scooters start only in the parts of a gate from which they can get to their exit.
 - Scooters at one entrance enter in the order that they arrived. They're numbered as they enter, and the
   numbers and counts include the warm-up.
 - A scooter needs a gap of about 1.9 m between kerbs. A flow that can't get through is refused.

@@ -80,9 +80,25 @@ fn Passage.lanes(self, places: Segment) -> Segment {
   Segment { from: right_of_middle, to: places.to }
 }
 
-// Returns none if a scooter can't get through. Each goal is tried from the entrance, since the
-// middle of a via line may be beyond a gap that's too narrow.
+// If there's no way through her own half of a gate, a rider uses all of it.
+fn Passage.choices(self) -> List<Passage> {
+  if @is_two_way { [self, Passage { gate: @gate }] } else { [self] }
+}
+
+// Returns none if a scooter can't get through.
 pub fn Route.plan(street: Street, entrance: Passage, via: [Segment], exit: Passage) -> Route? {
+  for way_in in entrance.choices() {
+    for way_out in exit.choices() {
+      if plan_between(street, way_in, via, way_out) is some(route) { return route }
+    }
+  }
+
+  none
+}
+
+// Each goal is tried from the entrance, since the middle of a via line may be beyond a gap that's
+// too narrow.
+fn plan_between(street: Street, entrance: Passage, via: [Segment], exit: Passage) -> Route? {
   corners = corner_points(street)
   entry = entrance.lanes(places_inside(entrance.gate))
   var goals = List<Goal>(), start = entry.at(0.5)
