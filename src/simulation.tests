@@ -279,3 +279,28 @@ test "a rider gets out from behind a wall, by any way that's left beside the gat
   for _ in 0..30 { simulation.ride_frame(staged, 0.0) }
   expect simulation.traffic.on_screen.is_empty()
 }
+
+// Where one of the first flow's scooters is at each tick, until it leaves.
+fn lone_ride(staged: Scene) -> List<geometry.Vector> {
+  var simulation = Simulation.new(staged), trail = List<geometry.Vector>()
+  simulation.traffic.arrive(0, 0)
+  simulation.admit_waiting(staged, 0.0, [])
+  while simulation.traffic.on_screen.first() is some(scooter) {
+    trail.push(scooter.rider.position)
+    expect trail.size < 3000
+    simulation.ride(staged, 0.0, 0.02)
+  }
+
+  trail
+}
+
+// Whether she comes within 2 m of the line at `x`, between these two ends.
+fn comes_to(trail: [geometry.Vector], x: F64, top: F64, bottom: F64) -> Bool {
+  trail.any(place => (place.x - x).abs() <= 2.0 and top < place.y < bottom)
+}
+
+test "a rider doesn't take a via line from the other side of a median" {
+  median = "[[4, 5.8], [14, 5.8], [14, 6.2], [4, 6.2]]"
+  trail = lone_ride(road_with(median, "[[12, 6.2], [12, 9]], [[12, 0], [12, 5.8]]"))
+  expect comes_to(trail, 12.0, 6.2, 9.0) and comes_to(trail, 12.0, 0.0, 5.8)
+}
