@@ -304,3 +304,16 @@ test "a rider doesn't take a via line from the other side of a median" {
   trail = lone_ride(road_with(median, "[[12, 6.2], [12, 9]], [[12, 0], [12, 5.8]]"))
   expect comes_to(trail, 12.0, 6.2, 9.0) and comes_to(trail, 12.0, 0.0, 5.8)
 }
+
+test "a rider goes to a via line on each side of an island, whatever its size" {
+  (half_length, half_width) = (each(1, 10, 50), each(1, 5, 20))
+  (left, right, top, bottom) =
+    (100 - half_length, 100 + half_length, 60 - half_width, 60 + half_width)
+  island = points_json([(left, top), (right, top), (right, bottom), (left, bottom)])
+  length = each(25, 40)
+  sides: List<(Int, Int)> = [(top - length, top), (bottom, bottom + length)]
+  via = each(sides, sides.reversed()).map(((from, to)) => points_json([(100, from), (100, to)]))
+  trail = lone_ride(road_with(island, via.join(", ")))
+  expect comes_to(trail, 10.0, 0.0, F64(top) / 10.0)
+  expect comes_to(trail, 10.0, F64(bottom) / 10.0, 12.0)
+}
