@@ -32,6 +32,9 @@
 - Scooters at one entrance enter in the order that they arrived. They're numbered as they enter, and the
   numbers and counts include the warm-up.
 - A scooter needs a gap of about 1.9 m between kerbs. A flow that can't get through is refused.
+- A rider is done with a via line once she's within 2 m of it, or 4 m past its end, with no kerb in her
+  way to it. So a slow rider may turn just short of it, and heavy traffic can still carry one round
+  the other side of a small island.
 - A flow that enters and leaves by the same gate needs a via line to turn at.
 - A script may begin before 0 or outlast the scene. It's cut, and never stretched.
 - The picture shows the outline and 3.5 m of pavement, except on a side where a gate is at the edge.

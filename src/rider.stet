@@ -145,7 +145,7 @@ fn Rider.limits(
   limits
 }
 
-pub fn Rider.advance(edit self, route: Route, chosen: Vector, tick: F64) {
+pub fn Rider.advance(edit self, street: Street, route: Route, chosen: Vector, tick: F64) {
   path = Segment { from: @position, to: @position + chosen * tick }
   @position = path.to
   @velocity = chosen
@@ -154,5 +154,5 @@ pub fn Rider.advance(edit self, route: Route, chosen: Vector, tick: F64) {
   turn = (chosen.y.atan2(chosen.x) - @heading + pi).floor_mod(tau) - pi
   most = path.length() / turning_radius
   @heading += turn.clamp(-most, most)
-  if route.goals[@goal].is_reached(path) { @goal += 1 }
+  if route.is_reached(street, @goal, path) { @goal += 1 }
 }

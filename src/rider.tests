@@ -37,7 +37,7 @@ fn ride(gates: [Int], walkers: [Walker]) -> List<(Vector, Vector)> {
       others = bodies[..i] + bodies[i + 1..]
       around = Surroundings { riders: others, walkers, time: F64(trail.size) * tick }
       chosen = riders[i].choose_velocity(street, routes[i], around, tick)
-      riders[i].advance(routes[i], chosen, tick)
+      riders[i].advance(street, routes[i], chosen, tick)
     }
 
     trail.push((riders[0].position, riders[riders.size - 1].position))

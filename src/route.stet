@@ -207,5 +207,12 @@ pub fn Goal.aim_or_hope(self, street: Street, position: Vector, lane: F64) -> Ve
   nearest?.position else panic("each goal of a route has a waypoint")
 }
 
-// Whether a rider who has just moved along `path` is done with this goal.
-pub fn Goal.is_reached(self, path: Segment) -> Bool { @finish.gap_to(path) <= @reach }
+// Whether a rider who has just moved along `path` is done with the goal that has this index. Being
+// near a via line doesn't count while a kerb is in her way.
+pub fn Route.is_reached(self, street: Street, index: Size, path: Segment) -> Bool {
+  goal = @goals[index]
+  if goal.finish.gap_to(path) > goal.reach { return false }
+  index == @goals.size - 1
+    or goal.lanes.gap_to(path) == 0.0
+    or is_clear(street, path.to, goal.lanes.nearest_to(path.to))
+}

@@ -21,14 +21,14 @@ fn eastward(street: Street, via: [Segment] = []) -> Route? {
 fn passes_at(street: Street, via: [Segment], lane: F64) -> F64 {
   route = eastward(street, via) else panic("no route")
   var trail: List<Vector> = [route.entry.at(lane)]
-  for goal in route.goals {
+  for index, goal in route.goals {
     loop {
       from = trail[trail.size - 1]
       aim = goal.aim(street, from, lane) else panic("lost")
       to = from + geometry.limit_length(aim - from, 0.25)
       expect street.kerb_distance(to) >= scooter_radius and trail.size < 400
       trail.push(to)
-      if goal.is_reached(Segment { from, to }) { break }
+      if route.is_reached(street, index, Segment { from, to }) { break }
     }
   }
 

@@ -194,7 +194,7 @@ fn Simulation.ride(edit self, scene: Scene, time: F64, tick: F64) {
     way = scene.flows[@traffic.on_screen[at].flow].route
     others = neighbors(bodies, at, range)
     around = Surroundings { riders: others, walkers: scene.walkers, time }
-    rider.advance(way, rider.choose_velocity(scene.street, way, around, tick), tick)
+    rider.advance(scene.street, way, rider.choose_velocity(scene.street, way, around, tick), tick)
     if rider.has_left(way) { @traffic.depart(at) } else { @traffic.move(at, rider) }
   }
 }

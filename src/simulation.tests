@@ -106,6 +106,7 @@ fn ride_plainly(staged: Scene, scooters: [Scooter], time: F64) -> List<Scooter> 
         before.filter(other => other.number != scooter.number).map(other => other.rider.body())
       around = Surroundings { riders, walkers: staged.walkers, time: time + F64(done) * tick }
       scooter.rider.advance(
+        staged.street,
         way,
         scooter.rider.choose_velocity(staged.street, way, around, tick),
         tick,
