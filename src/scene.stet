@@ -69,6 +69,14 @@ spec fn is_as_written(walker: Walker, entry: WalkerEntry) -> Bool {
     }
 }
 
+// For claims: whether the flow has the entry's entrance, rate and speed.
+spec fn flows_as_written(flow: Flow, entry: FlowEntry, entrances: [Gate]) -> Bool {
+  flow.entrance < entrances.size
+    and entrances[flow.entrance].name == entry.from
+    and flow.per_minute == entry.per_minute
+    and flow.speed == entry.speed
+}
+
 pub fn read(source: [u8]) -> Scene uses nothing {
   // The scene has the file's frame rate, and each of its walkers as she's written there.
   claim if succeeds {
@@ -76,6 +84,24 @@ pub fn read(source: [u8]) -> Scene uses nothing {
       and result.fps == written.fps
       and result.walkers.size == written.walkers.size
       and every at, entry in written.walkers { is_as_written(result.walkers[at], entry) }
+  }
+
+  // It has the file's length and warm-up, to the nearest frame, and its seed and close shave.
+  claim if succeeds {
+    json.decode_strict<SceneFile>(source) returns written
+      and (F64(result.frame_count) - written.seconds * written.fps).abs() <= 0.500001
+      and (F64(result.warm_up_frames) - written.warm_up * written.fps).abs() <= 0.500001
+      and result.seed == written.seed
+      and identical(result.close_shave, written.close_shave)
+  }
+
+  // Each flow is counted at the entrance that the file names, and has the file's rate and speed.
+  claim if succeeds {
+    json.decode_strict<SceneFile>(source) returns written
+      and result.flows.size == written.flows.size
+      and every at, entry in written.flows {
+        flows_as_written(result.flows[at], entry, result.entrances)
+      }
   }
 
   file = json.decode_strict<SceneFile>(source) catch e { fail Mistake("{e}") }
@@ -144,6 +170,9 @@ fn read_flow(
   street: Street,
   edit entrances: List<Gate>,
 ) -> Flow {
+  claim (old entrances).is_prefix_of(entrances)
+  claim if succeeds { flows_as_written(result, entry, entrances) }
+
   from = find_gate(street, entry.from)
   to = find_gate(street, entry.to)
   if from.line == to.line and entry.via.is_empty() {
