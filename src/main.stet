@@ -2,7 +2,8 @@
 import cli
 import io
 import system
-import ./contact_rules { are_the_overlaps }
+import ./contact_rules { are_the_overlaps, are_the_shaves }
+import ./disc
 import ./mistake { Mistake }
 import ./picture
 import ./report
@@ -28,16 +29,19 @@ fn choose_shot(frame: Int?, frame_count: Size) -> Shot {
 }
 
 fn run(options: Options) {
-  // The report is of the frames that were filmed, and the picture is drawn from those same frames.
+  // The report is of the frames that were filmed, and the picture is drawn from those same frames
+  // and marked with the same findings.
   claim before report.write(staged, frames, review) {
     (any scene.read(_) returned read { identical(read, staged) })
       and (any simulation.film(filmed) returned made {
         identical((filmed, made), (staged, frames))
       })
-      and (any picture.draw(drawn, shown, _, _) returned _ {
+      and (any picture.draw(drawn, shown, _, marked) returned _ {
         identical((drawn, shown), (staged, frames))
+          and if marked is some(ringed) { identical(ringed, review) }
       })
       and are_the_overlaps(review.overlaps, staged.street, frames)
+      and are_the_shaves(review.close_shaves, frames, disc.millimeters(staged.close_shave))
   }
 
   // That report is all that's printed, and that picture is what's saved.
@@ -50,6 +54,11 @@ fn run(options: Options) {
   }
 
   claim if succeeds { io.save returned _ }
+
+  // Nothing is saved over the file that the scene was read from.
+  claim before io.save(target, _, _) {
+    any io.read(source, _) returned _ { io.is_same_file(source, target) returned false }
+  }
 
   if io.is_same_file(options.scene.path(), options.out.path()) {
     fail cli.invalid("scooters", "--out would overwrite the scene")
