@@ -44,3 +44,28 @@ test "the limits of 1.5 m and 5 m are the same wherever on the street they're me
   expect jams_of([[x, x, x], [x + 5000, x + 5000, x + 5000]]).size == 1
   expect jams_of([[x, x, x], [x + 5001, x + 5001, x + 5001]]).size == 2
 }
+
+type Waiting = Int where 0 <= it <= 3
+
+test "each of several entrances has its own queues" (moments: List<[Waiting; 3]>) {
+  frames = moments.map(moment => {
+    counts = moment.map(n => Count { arrived: n, waiting: n, on_screen: 0, gone: 0 })
+    Frame { scooters: [], walkers: [], counts }
+  })
+
+  // Every span of two seconds or more in which someone is always waiting, and which can't be
+  // longer.
+  var expected = List<Queue>()
+  for first in 0..moments.size {
+    for entrance in 0..3 {
+      waiting = moments.map(moment => moment[entrance])
+      if first > 0 and waiting[first - 1] > 0 { continue }
+      run = waiting[first..].split_where(n => n == 0)[0]
+      if run.size >= 3 and run.max() is some(longest) {
+        expected.push(Queue { span: Span { first, last: first + run.size - 1 }, entrance, longest })
+      }
+    }
+  }
+
+  expect find_queues(frames, 1.0) == expected
+}

@@ -66,6 +66,18 @@ test "light traffic gets through without waiting" {
   expect count.arrived == 10 and count.waiting == 0 and count.gone >= 7
 }
 
+// So what's proved of a scene with no warm-up, such as room to enter, holds during one too.
+test "a warm-up is the start of a longer film, cut off" (seed: Int, per_minute: PerMinute) {
+  set_time_limit(120s)
+  rest = """
+    "fps": 12, "seed": {seed}, "flows": [{flow("west", "east", per_minute)}],
+    "walkers": [\{"name": "Lan", "path": [[0, 1, 3]]}]
+    """
+  whole = film(road(7.0, `"seconds": 3, ` + rest))
+  cut = film(road(7.0, `"seconds": 1, "warm_up": 2, ` + rest))
+  expect cut == whole[24..]
+}
+
 test "nobody enters until a walker has left the gate" {
   frames = film(road(2.5, """
     "seconds": 6, "flows": [{flow("west", "east", 60)}],
