@@ -112,3 +112,7 @@ test "traffic from the other way never closes a street" {
   expect eastward(street) is not none
   expect two_way_route(street, each(0, 1)) is not none
 }
+
+test "a via line will do if a scooter only just fits on it" {
+  expect eastward(road_with_island(4.0, 4.0), [segment(10.0, -5.0, 10.0, 1.92)]) is not none
+}
