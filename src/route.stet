@@ -160,7 +160,14 @@ fn corner_points(street: Street) -> List<Vector> {
 // The points from which the lanes can be reached, by Dijkstra's algorithm.
 fn waypoints_to(street: Street, corners: [Vector], lanes: Segment) -> List<Waypoint> {
   var open = corners.map(position => Waypoint { position, remaining: F64.infinity() })
-  for stretch in open_stretches(lanes, place => is_clear(street, place, place, leeway)) {
+
+  // A place with no leeway can only be ridden straight to, so each kind of stretch gets waypoints.
+  var stretches = open_stretches(lanes, place => is_clear(street, place, place, leeway))
+  for tight in open_stretches(lanes, place => is_clear(street, place, place)) {
+    stretches.push_unique(tight)
+  }
+
+  for stretch in stretches {
     for lane in [stretch.left, (stretch.left + stretch.right) / 2.0, stretch.right] {
       open.push(Waypoint { position: lanes.at(lane), remaining: 0.0 })
     }

@@ -218,6 +218,11 @@ test "a rider who overshoots into a nook between two bollards finds her way out"
   expect gets_through(road_with(bollards, "[[0.3, 1.7], [0.3, 5.6]]"))
 }
 
+test "a rider isn't caught between a wall and a planter at her exit" {
+  wall = "[[13.9, 6], [19.7, 6], [19.7, 6.2], [13.9, 6.2]]"
+  expect gets_through(road_with("{wall}, [[18.6, 8.4], [19, 8.4], [19, 10.2], [18.6, 10.2]]"))
+}
+
 // These are in tenths of a meter.
 type Along = Int where 3 <= it <= 190
 type Across = Int where 3 <= it <= 110
