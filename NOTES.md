@@ -7,6 +7,15 @@
   picture.
 - Does a walker exist outside her script's times? Here she stands on her first and last marks, so she
   never pops into the traffic. To be out of sight, she has to walk off the picture.
+- Should a jam clear itself? Riders never back up, so some last for the rest of the scene, and are
+  listed. Riders both ways cut to the inside of a bend, and a 7 m bend locks at 36 a minute each way.
+  A via line across the outer half cures that, but not at twice the rate. Two riders can also block each
+  other in a 3 m two-way lane or a 2.1 m corner. The alternative is lanes through bends and a rule for
+  giving way, which would change every take.
+- Should riders squeeze past a walker who stands still? They want 0.7 m from her, so one in the middle
+  of a 5 m road, or just off a 2.2 m alley, stops the traffic. A smaller margin would look less calm.
+- Does what happens between frames matter? It isn't reviewed, but a browser slides each scooter straight
+  from one frame to the next. At a few frames a second, that can take it through a walker or a kerb.
 
 ## Rules that must always hold
 1. My pedestrian is where my script puts her, when it puts her there, whatever the traffic does.
@@ -31,7 +40,9 @@
 - Scooters start only in the parts of a gate from which they can get to their exit.
 - Scooters at one entrance enter in the order that they arrived. They're numbered as they enter, and the
   numbers and counts include the warm-up.
-- A scooter needs a gap of about 1.9 m between kerbs. A flow that can't get through is refused.
+- Scooters enter only on a frame, so at one or two frames a second a gate lets fewer in.
+- A scooter needs a gap of about 1.9 m between kerbs, or up to 2.3 m past a sharp corner. A flow that
+  can't get through is refused.
 - A rider is done with a via line once she's within 2 m of it, or 4 m past its end, with no kerb in her
   way to it. So a slow rider may turn just short of it, and heavy traffic can still carry one round
   the other side of a small island.

@@ -65,6 +65,8 @@ Lengths are in meters and times in seconds. x runs right and y runs down.
 The proofs are about runs that finish. They don't rule out a crash, such as running out of memory.
 
 ### Proved
+- **The scene.** It has the file's frame rate, seed and close shave, and its length and warm-up to the
+  nearest frame. Each flow in the file is kept, with its rate, its speed and the entrance that it names.
 - **Walkers.** Each frame has every walker in the scene file, at her size and where her script puts her
   at that frame's time, to the nearest millimeter. At a mark's time that's the mark. Between two marks
   she has gone the same fraction of the way as of the time, and she holds her first and last. The marks
@@ -85,17 +87,22 @@ The proofs are about runs that finish. They don't rule out a crash, such as runn
 - **Close shaves.** Those that are found cover exactly the frames in which a scooter is too near another
   scooter or a walker. Making one entry of each run of frames, picking its closest moment and printing
   it are only tested.
-- **One take.** The report is of the same frames that the saved picture is drawn from. The compiler
-  checks that making those frames uses nothing but the scene, so no clock or outside random number.
+- **One take.** The report is of the same frames that the saved picture is drawn from, and any findings
+  that the picture is given are the report's. The compiler checks that making those frames uses nothing
+  but the scene, so no clock or outside random number.
+- **Your scene file.** The picture is saved only after a check that its file isn't the scene's.
 
 ### Only tested
-- That a scene's seconds give the right number of frames, and that a seed repeats its take.
+- That a seed repeats its take, and that a warm-up plays as the start of a longer scene would.
+- That a street with a way through is accepted, and that a lone rider finds that way, among islands
+  that are drawn at random.
 - That scooters arrive at the rate and ride at the speed asked for, do get in when the way is clear, stay
   on the road, take their via lines and leave only by their exit.
 - The steering: that riders share a swerve evenly, take all of it for a walker, crowd each other before
   a walker and find their exit. It's compared with a plain version, in which each rider looks at everyone.
   Nothing guarantees that they never touch, which is why overlaps are listed.
 - Jams and queues.
+- That the time taken grows in step with a scene's length, even with a mark in every frame.
 - The SVG. test/picture_matches_report.py plays it back frame by frame, and checks the street, the
   walkers, the scooters and the counts against the scene. It works out the overlaps, close shaves and
   jams again from what it sees, and compares them with the report, the rings and the timeline, and

@@ -1,5 +1,5 @@
 import vectors { vec2 }
-import ./geometry
+import ./geometry { Vector }
 import ./samples { flow, road, road_json }
 import ./traffic { Scooter }
 
@@ -299,8 +299,8 @@ test "a rider gets out from behind a wall, by any way that's left beside the gat
 }
 
 // Where one of the first flow's scooters is at each tick, until it leaves.
-fn lone_ride(staged: Scene) -> List<geometry.Vector> {
-  var simulation = Simulation.new(staged), trail = List<geometry.Vector>()
+fn lone_ride(staged: Scene) -> List<Vector> {
+  var simulation = Simulation.new(staged), trail = List<Vector>()
   simulation.traffic.arrive(0, 0)
   simulation.admit_waiting(staged, 0.0, [])
   while simulation.traffic.on_screen.first() is some(scooter) {
@@ -313,7 +313,7 @@ fn lone_ride(staged: Scene) -> List<geometry.Vector> {
 }
 
 // Whether she comes within 2 m of the line at `x`, between these two ends.
-fn comes_to(trail: [geometry.Vector], x: F64, top: F64, bottom: F64) -> Bool {
+fn comes_to(trail: [Vector], x: F64, top: F64, bottom: F64) -> Bool {
   trail.any(place => (place.x - x).abs() <= 2.0 and top < place.y < bottom)
 }
 
