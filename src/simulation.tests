@@ -223,6 +223,11 @@ test "a rider isn't caught between a wall and a planter at her exit" {
   expect gets_through(road_with("{wall}, [[18.6, 8.4], [19, 8.4], [19, 10.2], [18.6, 10.2]]"))
 }
 
+test "a rider isn't tempted by a gap that's just too narrow" {
+  bollard = "[[0.3, 10.9], [0.5, 10.9], [0.5, 11.1], [0.3, 11.1]]"
+  expect gets_through(road_with("{bollard}, [[1.4, 9.1], [1.6, 9.1], [1.6, 9.3], [1.4, 9.3]]"))
+}
+
 // These are in tenths of a meter.
 type Along = Int where 3 <= it <= 190
 type Across = Int where 3 <= it <= 110
