@@ -116,3 +116,21 @@ test "traffic from the other way never closes a street" {
 test "a via line will do if a scooter only just fits on it" {
   expect eastward(road_with_island(4.0, 4.0), [segment(10.0, -5.0, 10.0, 1.92)]) is not none
 }
+
+test "a gap that can be seen through has room for a rider to stray" {
+  gap = F64(each(170..200)) / 100.0 + 0.005
+  angle = F64(each(0..12) * 15).to_radians()
+  across = vec2(angle.cos(), angle.sin())
+  (middle, ahead) = (vec2(20.0, 6.0), across.perpendicular())
+  posts = [across, -across].map(side => {
+    tip = middle + side * (gap / 2.0)
+    corners: List<Vector> = [tip, tip + side + ahead, tip + side - ahead]
+    corners
+  })
+
+  street = slanted_road(12.0, 0.0, posts)
+  for stray in [-0.04, 0.0, 0.04] {
+    through = middle + across * stray
+    expect is_clear(street, through - ahead * 2.0, through + ahead * 2.0) == (gap > 1.88)
+  }
+}
