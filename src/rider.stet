@@ -3,8 +3,8 @@
 import math { pi, tau }
 import ./avoidance { Body, Caution, Limit }
 import ./geometry { Segment, Vector }
-import ./route { Route, gate_clearance, is_clear, kerb_clearance }
-import ./street { Street, scooter_radius }
+import ./route { Route, gate_clearance, is_clear }
+import ./street { Street, kerb_clearance, scooter_radius }
 import ./velocity
 import ./walker { Walker }
 

@@ -1,10 +1,7 @@
 // Finds the way through the street: from an entrance, over any lines that the animator drew, to an
 // exit. A rider's `lane` is a fraction from left to right, which she keeps at each of those lines.
 import ./geometry { Segment, Vector, distance }
-import ./street { Gate, Street, scooter_radius }
-
-// How near a scooter's center may come to a kerb.
-pub const kerb_clearance = scooter_radius + 0.1
+import ./street { Gate, Street, kerb_clearance, leeway }
 
 // A rider may come right up to a gate, but only crosses her own exit.
 pub const gate_clearance = 0.05
@@ -14,10 +11,6 @@ const lane_inset = kerb_clearance + 0.1
 
 // Scooters start and finish this far inside a gate.
 const gate_inset = 0.1
-
-// The ways between waypoints have this much to spare, or a rider who strayed by a hair would lose
-// sight of the next one and turn back.
-const leeway = 0.04
 
 // A rider takes a corner at the first of these distances that the street has room for.
 const corner_clearances = [2.0, 1.3, kerb_clearance + leeway + 0.005]
@@ -132,6 +125,7 @@ pub fn is_clear(street: Street, from: Vector, to: Vector, spare: F64 = -1e-6) ->
   path = Segment { from, to }
   street.kerbs.all(kerb => kerb.gap_to(path) >= kerb_clearance + spare)
     and street.gates.all(gate => gate.line.gap_to(path) >= gate_clearance + spare)
+    and street.squeezes.all(squeeze => squeeze.gap_to(path) > 0.0)
 }
 
 // Two points beside each corner that juts into the road. Any shortest way bends only at those.

@@ -1,5 +1,6 @@
 import vectors { vec2 }
 import ./geometry { segment }
+import ./street { scooter_radius }
 
 // A road 40 m long, with an island that leaves this much room on each side.
 fn road_with_island(above: F64, below: F64) -> Street {

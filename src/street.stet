@@ -6,6 +6,13 @@ import ./mistake { Mistake }
 // Everything takes up a circle of the street. A scooter is drawn inside its circle.
 pub const scooter_radius = 0.8
 
+// How near a scooter's center may come to a kerb.
+pub const kerb_clearance = scooter_radius + 0.1
+
+// The ways between waypoints have this much to spare, or a rider who strayed by a hair would lose
+// sight of the next one and turn back.
+pub const leeway = 0.04
+
 // A gate is a little wider than a scooter, at the least.
 const min_gate_width = 2.0
 
@@ -21,6 +28,7 @@ pub type Street {
   pub readonly sides: List<Segment>,
   pub readonly kerbs: List<Segment>,
   pub readonly gates: List<Gate>,
+  pub readonly squeezes: List<Segment>,
 }
 
 // Corners and the ends of gates may be given in either order.
@@ -43,7 +51,32 @@ pub fn Street.new(outline: [Vector], islands: [List<Vector>], gates: [Gate]) -> 
   var placed = List<Gate>()
   for gate in gates { placed.push(place_gate(gate, outer_sides)) }
   kerbs = sides.filter(side => placed.all(gate => gate.line != side))
-  Street { outline: outer, islands: inner, sides, kerbs, gates: placed }
+  Street {
+    outline: outer,
+    islands: inner,
+    sides,
+    kerbs,
+    gates: placed,
+    squeezes: squeezes_between(kerbs),
+  }
+}
+
+// A line across each gap that a scooter fits through, but not with leeway. Routes don't cross
+// these.
+fn squeezes_between(kerbs: [Segment]) -> List<Segment> {
+  var squeezes = List<Segment>()
+  for end in kerbs.map(kerb => kerb.from) + kerbs.map(kerb => kerb.to) {
+    for kerb in kerbs {
+      gap = Segment { from: end, to: kerb.nearest_to(end) }
+      room = gap.length() / 2.0
+      if not (kerb_clearance - touching <= room < kerb_clearance + leeway) { continue }
+      if kerbs.all(other => other.distance_to(gap.at(0.5)) >= kerb_clearance - touching) {
+        squeezes.push_unique(gap)
+      }
+    }
+  }
+
+  squeezes
 }
 
 fn wound(polygon: [Vector], clockwise: Bool) -> List<Vector> {
