@@ -1,7 +1,12 @@
 // Small scenes that several modules' tests share.
 import ./disc { Disc }
 import ./footage { Frame, Pose }
+import ./geometry { Vector }
+import ./report
+import ./review { Review }
 import ./scene { Scene }
+import ./simulation
+import ./street { describe }
 
 // A scene on a road that's 20 m long, between the gates west and east. `rest` has the other fields.
 pub fn road_json(width: F64, rest: Str) -> Text {
@@ -12,8 +17,44 @@ pub fn road_json(width: F64, rest: Str) -> Text {
 
 pub fn road(width: F64, rest: Str) -> Scene { scene.read(road_json(width, rest)) }
 
+// A scene on a road that follows the line `middle`, from the gate west to the gate east.
+pub fn winding_road(middle: [Vector], width: F64, rest: Str) -> Scene {
+  var left = List<Text>(), right = List<Text>()
+  for at, point in middle {
+    before = (point - middle[max(at - 1, 0)]).normalize_or_zero()
+    after = (middle[min(at + 1, middle.size - 1)] - point).normalize_or_zero()
+    miter = (before + after).perpendicular() * (width / 2.0 / (1.0 + before.dot(after)))
+    left.push(describe(point - miter))
+    right.push(describe(point + miter))
+  }
+
+  end = middle.size - 1
+  scene.read("""
+    \{"street": \{
+      "outline": [{(left + right.reversed()).join(", ")}],
+      "gates": \{"west": [{left[0]}, {right[0]}], "east": [{left[end]}, {right[end]}]}
+    }, {rest}}
+    """)
+}
+
 pub fn flow(from: Str, to: Str, per_minute: Int) -> Text {
   "\{\"from\": \"{from}\", \"to\": \"{to}\", \"per_minute\": {per_minute}}"
+}
+
+// The field for the same flow each way between west and east.
+pub fn both_ways(per_minute: Int) -> Text {
+  "\"flows\": [{flow("west", "east", per_minute)}, {flow("east", "west", per_minute)}]"
+}
+
+// Expects a report that finds nothing, and returns how many from each entrance are on screen and
+// gone at the end.
+pub fn clean_take(staged: Scene) -> List<(Int, Int)> {
+  frames = simulation.film(staged)
+  expect report.write(staged, frames, Review.of(staged, frames))
+    .ends_with(" m: none\n\nJams: none\n\nQueues: none\n\nOverlaps: none\n")
+  counts = frames[frames.size - 1].counts
+  expect counts.all(count => count.waiting == 0)
+  counts.map(count => (count.on_screen, count.gone))
 }
 
 // A frame with scooters, numbered from 1, and walkers at these places in millimeters.
