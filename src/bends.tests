@@ -1,7 +1,9 @@
 import vectors { vec2 }
-import ./geometry { Vector }
+import ./footage
+import ./geometry { Segment, Vector }
 import ./review { Review }
-import ./samples { both_ways, clean_take, winding_road }
+import ./samples { both_ways, clean_take, flow, winding_road }
+import ./scene { Scene }
 import ./simulation
 
 // The middle of a road. Each leg turns right by some degrees, and goes on for some meters.
@@ -45,4 +47,46 @@ test "light traffic meets in a slight bend with no jam" {
   rest = `"seconds": 90, "seed": 176, "close_shave": 0.01, ` + both_ways(8)
   middle = [vec2(0.0, 0.0), vec2(15.0, 0.0), vec2(26.0, -11.0)]
   expect clean_take(winding_road(middle, 7.0, rest)) == [(1, 11), (1, 11)]
+}
+
+// Everywhere that the scene's scooters are seen.
+fn places_in(staged: Scene) -> List<Vector> {
+  frames = simulation.film(staged)
+  expect frames[frames.size - 1].counts[0].gone > 0
+  footage.tracks(frames).flat_map(track => track.poses.map(pose => pose.disc.center()))
+}
+
+// How far the place is below the middle of a road that always heads east.
+fn below(middle: [Vector], place: Vector) -> F64 {
+  next = middle[1..middle.size - 1].count(point => point.x < place.x) + 1
+  leg = Segment { from: middle[next - 1], to: middle[next] }
+  leg.direction().cross(place - leg.from)
+}
+
+type Width = Int where 6 <= it <= 14
+type Heading = Int where -45 <= it <= 45  // in degrees
+type Straight = Int where 1 <= it <= 15
+type Legs = List<(Heading, Straight)> where 2 <= it.size <= 5
+
+// Each leg is its straight, and what the turns at its ends take up of a road this wide.
+fn drawn_course(legs: Legs, width: Width) -> List<Vector> {
+  turns = List.filled_by(legs.size, i => legs[i].0 - if i == 0 { 0 } else { legs[i - 1].0 }) + [0]
+  taken = turns.map(turn => (width * turn.abs()).ceil_div(180))
+  course(List.filled_by(legs.size, i => (turns[i], taken[i] + legs[i].1 + taken[i + 1])))
+}
+
+// Nobody arrives in the flow that comes the other way, so each rider has the road to herself.
+test "on any winding two-way road, a lone rider stays right of the middle" (
+  legs: Legs,
+  width: Width,
+  seed: Int,
+) {
+  set_time_limit(120s)
+  middle = drawn_course(legs, width)
+  for (from, to, side) in [("west", "east", 1.0), ("east", "west", -1.0)] {
+    staged = winding_road(middle, F64(width), """
+      "seconds": 70, "fps": 12, "seed": {seed}, "flows": [{flow(from, to, 2)}, {flow(to, from, 0)}]
+      """)
+    for place in places_in(staged) { expect below(middle, place) * side > 0.0 }
+  }
 }
