@@ -128,23 +128,21 @@ pub fn is_clear(street: Street, from: Vector, to: Vector, spare: F64 = -1e-6) ->
     and street.squeezes.all(squeeze => squeeze.gap_to(path) > 0.0)
 }
 
+fn has_leeway(street: Street, point: Vector) -> Bool {
+  street.contains(point) and is_clear(street, point, point, leeway)
+}
+
 // Two points beside each corner that juts into the road. Any shortest way bends only at those.
 fn corner_points(street: Street) -> List<Vector> {
   var points = List<Vector>()
-  for side in street.sides {
-    next = street.sides.first_where(other => other.from == side.to) else panic("sides form loops")
-    if side.direction().cross(next.direction()) >= 0.0 { continue }
-    outward = (side.direction() - next.direction()).normalize_or_zero()
-    for normal in [side.direction().perpendicular(), next.direction().perpendicular()] {
-      miter = (normal + outward) / (1.0 + normal.dot(outward))
+  for corner in street.corners() {
+    for normal in corner.normals {
       clearance = corner_clearances.first_where(clearance => {
-        point = side.to + miter * clearance
-        street.contains(point)
-          and street.kerb_distance(point) >= clearance - 1e-6
-          and is_clear(street, point, point, leeway)
+        point = corner.point_beside(normal, clearance)
+        has_leeway(street, point) and street.kerb_distance(point) >= clearance - 1e-6
       })
 
-      if clearance is some(found) { points.push(side.to + miter * found) }
+      if clearance is some(found) { points.push(corner.point_beside(normal, found)) }
     }
   }
 

@@ -120,6 +120,30 @@ fn place_gate(gate: Gate, sides: [Segment]) -> Gate {
   Gate { name: gate.name, line }
 }
 
+// A corner that juts into the road. `normals` point into the road from its two sides, and `outward`
+// is halfway between them.
+pub data Corner { position: Vector, normals: [Vector; 2], outward: Vector }
+
+pub fn Street.corners(self) -> List<Corner> {
+  var corners = List<Corner>()
+  for side in @sides {
+    next = @sides.first_where(other => other.from == side.to) else panic("sides form loops")
+    if side.direction().cross(next.direction()) >= 0.0 { continue }
+    corners.push(Corner {
+      position: side.to,
+      normals: [side.direction().perpendicular(), next.direction().perpendicular()],
+      outward: (side.direction() - next.direction()).normalize_or_zero(),
+    })
+  }
+
+  corners
+}
+
+// Where a way round the corner at this distance bends, beside the side that has this normal.
+pub fn Corner.point_beside(self, normal: Vector, clearance: F64) -> Vector {
+  @position + (normal + @outward) / (1.0 + normal.dot(@outward)) * clearance
+}
+
 pub fn Street.contains(self, point: Vector) -> Bool { geometry.encloses(@sides, point) }
 
 // The distance to the nearest kerb, which is infinite if there's none.
