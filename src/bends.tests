@@ -90,3 +90,33 @@ test "on any winding two-way road, a lone rider stays right of the middle" (
     for place in places_in(staged) { expect below(middle, place) * side > 0.0 }
   }
 }
+
+// How near the scooters come to the inside of a square corner with 20 m outer kerbs.
+fn nearest_to_inside(flows: Str) -> F64 {
+  staged = winding_road(square_corner(20.0), 7.0, "\"seconds\": 60, \"flows\": [{flows}]")
+  places_in(staged).map(place => distance(place, vec2(13.0, 7.0))).min() else panic("no scooters")
+}
+
+test "only one-way traffic cuts a corner that's on its left" {
+  expect nearest_to_inside(flow("east", "west", 4)) < 2.5
+  expect nearest_to_inside("{flow("east", "west", 4)}, {flow("west", "east", 0)}") > 4.3
+}
+
+test "a via line on the wrong side of a two-way bend is followed" {
+  via = each("[[13, 7], [16.5, 3.5]]", "[[13, 7], [13, 3.5]]", "[[16.5, 9], [13, 9]]")
+  sent_left = `{"from": "east", "to": "west", "per_minute": 4, "via": [` + via + "]}"
+  expect nearest_to_inside("{sent_left}, {flow("west", "east", 0)}") < 2.7
+}
+
+test "a bend is two-way even if each direction has gates of its own" {
+  staged = scene.read("""
+    \{"seconds": 60, "street": \{
+      "outline": [[0, 0], [20, 0], [20, 20], [16.5, 20], [13, 20], [13, 7], [0, 7], [0, 3.5]],
+      "gates": \{
+        "a": [[20, 20], [16.5, 20]], "b": [[0, 0], [0, 3.5]],
+        "c": [[0, 7], [0, 3.5]], "d": [[13, 20], [16.5, 20]]
+      }
+    }, "flows": [{flow("a", "b", 4)}, {flow("c", "d", 0)}]}
+    """)
+  expect places_in(staged).all(place => place.x > 16.5 or place.y < 3.5)
+}

@@ -6,6 +6,8 @@ pub type Vector = Vec2<F64>
 
 pub data Segment { from: Vector, to: Vector }
 
+pub data Circle { center: Vector, radius: F64 }
+
 pub fn distance(a: Vector, b: Vector) -> F64 { (a - b).length() }
 
 // Shortens the vector to `limit` if it's longer.
@@ -54,6 +56,32 @@ pub fn Segment.gap_to(self, other: Segment) -> F64 {
   )
 }
 
+// Whether this path passes between the line's ends, with the line's start on its left. A path that
+// ends on the line has crossed it, and one that starts on it hasn't.
+pub fn Segment.crosses(self, line: Segment) -> Bool {
+  along = line.to - line.from
+  along.cross(@from - line.from) > 0.0 and along.cross(@to - line.from) <= 0.0 and @separates(line)
+}
+
+pub fn Segment.is_crossed_by(self, paths: [Segment]) -> Bool {
+  paths.any(path => path.crosses(self))
+}
+
+pub fn Segment.is_crossed_both_ways(self, paths: [Segment]) -> Bool {
+  @is_crossed_by(paths) and @reversed().is_crossed_by(paths)
+}
+
+// The depth inside the circle, summed along the path, in square meters. A point that's r from the
+// center counts as (radius² - r²) / (2 radius) deep, which is its true depth near the rim.
+pub fn Circle.depth_along(self, path: Segment) -> F64 {
+  if (path.nearest_to(@center) - @center).length_squared() >= @radius.powi(2) { return 0.0 }
+  start = path.from - @center
+  along = start.dot(path.direction())
+  half_chord = max(@radius.powi(2) - start.cross(path.direction()).powi(2), 0.0).sqrt()
+  (low, high) = (max(-half_chord, along), min(half_chord, along + path.length()))
+  (half_chord.powi(2) * (high - low) - (high.powi(3) - low.powi(3)) / 3.0) / (2.0 * @radius)
+}
+
 pub fn sides_of(polygon: [Vector]) -> List<Segment> {
   List.filled_by(polygon.size, i => Segment {
     from: polygon[i],
@@ -100,4 +128,19 @@ test "segments that cross or touch have no gap" {
 test "trimming stops at the middle" {
   expect segment(0.0, 0.0, 10.0, 0.0).trimmed(1.0) == segment(1.0, 0.0, 9.0, 0.0)
   expect segment(0.0, 0.0, 10.0, 0.0).trimmed(7.0) == segment(5.0, 0.0, 5.0, 0.0)
+}
+
+test "two paths that meet on a line cross it once, and only one way" {
+  line = segment(5.0, 0.0, 5.0, 4.0)
+  expect segment(0.0, 1.0, 5.0, 1.0).crosses(line) and not segment(5.0, 1.0, 9.0, 1.0).crosses(line)
+  expect not segment(9.0, 1.0, 0.0, 1.0).crosses(line)
+  expect not segment(0.0, 5.0, 9.0, 5.0).crosses(line)
+}
+
+test "the depths along the parts of a path add up" {
+  circle = Circle { center: vec2(5.0, 0.0), radius: 3.0 }
+  cut = F64(each(0..=10))
+  parts = [segment(0.0, 0.0, cut, 0.0), segment(cut, 0.0, 10.0, 0.0)]
+  expect parts.sum(path => circle.depth_along(path)).is_near(6.0, 1e-9)
+  expect circle.depth_along(segment(0.0, 3.0, 10.0, 3.0)) == 0.0
 }

@@ -1,6 +1,7 @@
 // Finds the way through the street: from an entrance, over any lines that the animator drew, to an
 // exit. A rider's `lane` is a fraction from left to right, which she keeps at each of those lines.
 import ./geometry { Segment, Vector, distance }
+import ./guidance { Guidance }
 import ./street { Gate, Street, kerb_clearance, leeway }
 
 // A rider may come right up to a gate, but only crosses her own exit.
@@ -26,7 +27,13 @@ data Waypoint { position: Vector, remaining: F64 }
 
 // A line to cross. Riders aim for `lanes`, and have made it once they're within `reach` of
 // `finish`.
-pub type Goal { lanes: Segment, finish: Segment, reach: F64, waypoints: List<Waypoint> }
+pub type Goal {
+  pub readonly lanes: Segment,
+  finish: Segment,
+  reach: F64,
+  waypoints: List<Waypoint>,
+  guidance: Guidance = Guidance {},
+}
 
 // A gate as a route uses it. Where traffic goes both ways, each keeps to its own right.
 pub data Passage { gate: Gate, is_two_way: Bool = false }
@@ -35,9 +42,14 @@ pub data Passage { gate: Gate, is_two_way: Bool = false }
 pub data Stretch { left: F64, right: F64 }
 
 // Scooters start in the `openings` of `entry`, which runs from left to right. The last goal is the
-// exit.
-pub data Route { entry: Segment, openings: List<Stretch>, goals: List<Goal>, exit: Segment }
-  where openings.size > 0 and goals.size > 0
+// exit. `legs` make up the shortest ways from the outermost lanes, and show where its traffic goes.
+pub data Route {
+  entry: Segment,
+  openings: List<Stretch>,
+  goals: List<Goal>,
+  exit: Segment,
+  legs: List<Segment>,
+} where openings.size > 0 and goals.size > 0
 
 // The lane that's this fraction of the way across the openings.
 pub fn Route.open_lane(self, fraction: F64) -> F64 {
@@ -116,7 +128,25 @@ fn plan_between(street: Street, entrance: Passage, via: [Segment], exit: Passage
   })
 
   if openings.is_empty() { return none }
-  Route { entry, openings, goals, exit: exit.gate.line }
+  legs = [openings[0].left, openings[openings.size - 1].right].flat_map(
+    lane => legs_from(street, goals, entry.at(lane), lane)
+  )
+  Route { entry, openings, goals, exit: exit.gate.line, legs }
+}
+
+// The way of a rider who goes straight to each point that she aims for.
+fn legs_from(street: Street, goals: [Goal], start: Vector, lane: F64) -> List<Segment> {
+  var legs = List<Segment>(), from = start
+  for goal in goals {
+    for _ in goal.waypoints {  // She needs none of them twice.
+      to = goal.aim_or_hope(street, from, lane)
+      legs.push(Segment { from, to })
+      from = to
+      if goal.lanes.distance_to(to) < 1e-6 { break }
+    }
+  }
+
+  legs
 }
 
 // Whether a scooter can ride straight from one point to another, with `spare` meters to spare. By
@@ -149,7 +179,7 @@ fn corner_points(street: Street) -> List<Vector> {
   points
 }
 
-// The points from which the lanes can be reached, by Dijkstra's algorithm.
+// The points from which the lanes can be reached.
 fn waypoints_to(street: Street, corners: [Vector], lanes: Segment) -> List<Waypoint> {
   var open = corners.map(position => Waypoint { position, remaining: F64.infinity() })
 
@@ -165,11 +195,18 @@ fn waypoints_to(street: Street, corners: [Vector], lanes: Segment) -> List<Waypo
     }
   }
 
-  var settled = List<Waypoint>()
+  settle(street, Guidance {}, open)
+}
+
+// Finds what remains from each point, by Dijkstra's algorithm, and drops those that lead nowhere.
+fn settle(street: Street, guidance: Guidance, take points: List<Waypoint>) -> List<Waypoint> {
+  var open = points, settled = List<Waypoint>()
   while open.find_min_by(point => point.remaining) is some(at) and open[at].remaining.is_finite() {
     nearest = open.swap_remove(at)
     for edit point in open {
-      through = nearest.remaining + distance(nearest.position, point.position)
+      var through = nearest.remaining + distance(nearest.position, point.position)
+      if through >= point.remaining { continue }
+      through += guidance.toll(Segment { from: point.position, to: nearest.position })
       if through < point.remaining and is_clear(street, point.position, nearest.position, leeway) {
         point.remaining = through
       }
@@ -181,6 +218,24 @@ fn waypoints_to(street: Street, corners: [Vector], lanes: Segment) -> List<Waypo
   settled
 }
 
+// The same route, with its ways chosen by their tolls as well as their lengths.
+pub fn Route.guided_by(self, street: Street, guidance: Guidance) -> Route {
+  Route { ..self, goals: @goals.map(goal => goal.guided_by(street, guidance)) }
+}
+
+fn Goal.guided_by(self, street: Street, guidance: Guidance) -> Goal {
+  var open = copy @waypoints
+  for edit point in open {
+    if point.remaining > 0.0 { point.remaining = F64.infinity() }
+  }
+
+  for position in guidance.waypoints {
+    if has_leeway(street, position) { open.push(Waypoint { position, remaining: F64.infinity() }) }
+  }
+
+  Goal { ..self, waypoints: settle(street, guidance, open), guidance }
+}
+
 // From afar a rider makes for her own lane. As she nears the line she settles for the part that's
 // in front of her, so she doesn't swerve at the last moment.
 fn Goal.target(self, position: Vector, lane: F64) -> Vector {
@@ -188,15 +243,29 @@ fn Goal.target(self, position: Vector, lane: F64) -> Vector {
   nearest.mix(@lanes.at(lane), min(distance(position, nearest) / settling_distance, 1.0).powi(2))
 }
 
+// The slight discount breaks a tie in favor of the point that's further along.
+fn Waypoint.length_from(self, position: Vector) -> F64 {
+  0.99 * distance(position, @position) + @remaining
+}
+
 // The point to steer for, or none if no way to the goal starts here.
 pub fn Goal.aim(self, street: Street, position: Vector, lane: F64) -> Vector? {
   target = @target(position, lane)
-  if is_clear(street, position, target) { return target }
+  is_free = @guidance.toll(Segment { from: position, to: target }) == 0.0
+  if is_free and is_clear(street, position, target) { return target }
 
-  // The slight discount breaks a tie in favor of the point that's further along.
-  ranked =
-    @waypoints.sorted_by(point => 0.99 * distance(position, point.position) + point.remaining)
-  ranked.first_where(point => is_clear(street, position, point.position))?.position
+  var best: Vector? = none, least = F64.infinity()
+  for point in @waypoints.sorted_by(point => point.length_from(position)) {
+    length = point.length_from(position)
+    if length >= least { break }
+    cost = length + @guidance.toll(Segment { from: position, to: point.position })
+    if cost < least and is_clear(street, position, point.position) {
+      best = point.position
+      least = cost
+    }
+  }
+
+  best
 }
 
 // A rider who is tucked in where she sees no way on feels her way to the nearest waypoint.

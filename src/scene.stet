@@ -1,6 +1,7 @@
 // Reads the animator's scene file, and refuses one that can't be played.
 import json { Json }
 import vectors { vec2 }
+import ./bends
 import ./geometry { Segment, Vector }
 import ./mistake { Mistake }
 import ./route { Passage, Route }
@@ -113,6 +114,9 @@ pub fn read(source: [u8]) -> Scene uses nothing {
   for flow in file.flows {
     flows.push(read_flow(flow, file.flows, street, edit entrances))
   }
+
+  traffic = flows.flat_map(flow => flow.route.legs)
+  flows = flows.map(flow => Flow { ..flow, route: bends.keep_right(street, flow.route, traffic) })
 
   var walkers = List<Walker>()
   for entry in file.walkers {
