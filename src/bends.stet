@@ -1,12 +1,20 @@
 // Keeps riders to their own right where traffic goes both ways past a corner. Left to the shortest
 // way, both directions would take the inside of a bend.
 import ./geometry { Circle, Segment, distance }
-import ./guidance { Guidance }
+import ./guidance { Guidance, SlowZone }
+import ./rider { acceleration }
 import ./route { Route }
 import ./street { Corner, Street, kerb_clearance }
 
-// Riders take a corner in the middle of their half of the road, or at most this far into it.
-const widest_swing = 2.0
+// Riders take a corner in the middle of their half of the road, or if that's further, this far past
+// the middle of the road when they're on the outside, and this far from the corner on the inside.
+const outer_swing = 2.0
+const inner_swing = 1.3
+
+// Half a road that's narrower than this can't take two abreast round a corner. Riders fall into
+// line from this far away, or the outer one would be pushed into the oncoming traffic.
+const two_abreast = 4.5
+const merging_distance = 12.0
 
 // The route, kept to its own half wherever one of the legs of `traffic` comes the other way.
 pub fn keep_right(street: Street, route: Route, traffic: [Segment]) -> Route {
@@ -15,12 +23,20 @@ pub fn keep_right(street: Street, route: Route, traffic: [Segment]) -> Route {
     across = line_across(street, corner) else continue
     if not across.is_crossed_both_ways(traffic) { continue }
     half = across.length() / 2.0
-    if across.is_crossed_by(route.legs) and not is_sent_left(route, across) {
+    is_on_left = across.is_crossed_by(route.legs)
+    is_on_right = across.reversed().is_crossed_by(route.legs)
+    if not (is_on_left or is_on_right) { continue }
+    if is_on_left and not is_sent_left(route, across) {
       go_outside(edit guidance, street, corner, half)
     }
 
-    if across.reversed().is_crossed_by(route.legs) {
-      lead_round(edit guidance, corner, min(half / 2.0, widest_swing))
+    if is_on_right {
+      lead_round(edit guidance, corner, min(half / 2.0, inner_swing))
+    }
+
+    slow_for_turn(edit guidance, route, corner, half)
+    if half < two_abreast {
+      guidance.single_file.push(Circle { center: corner.position, radius: merging_distance })
     }
   }
 
@@ -45,23 +61,46 @@ fn is_sent_left(route: Route, across: Segment) -> Bool {
 
 // For riders who have the corner on their left.
 fn go_outside(edit guidance: Guidance, street: Street, corner: Corner, half: F64) {
-  swing = min(half / 2.0, widest_swing)
+  swing = min(half / 2.0, outer_swing)
   guidance.shunned.push(Circle { center: corner.position, radius: half + kerb_clearance })
   lead_round(edit guidance, corner, half + swing)
 
-  // If the outer kerb comes to a point too, so does the middle of the road.
+  // If the outer kerb comes to a point too, so does the middle of the road. A row of ever larger
+  // circles fills that point.
   [first, second] = corner.normals
   apex = corner.position + (first + second) / (1.0 + first.dot(second)) * half
   is_pointed = distance(apex, corner.position) > 1.03 * half
     and street.contains(apex)
     and street.kerb_distance(apex) > 0.9 * half
   if not is_pointed { return }
-  for fraction in [0.0, 0.5] {
+  for fraction in [0.0, 0.125, 0.25, 0.5] {
     center = apex.mix(corner.position, fraction)
     guidance.shunned.push(Circle { center, radius: half * fraction + kerb_clearance })
   }
 
   lead_round(edit guidance, Corner { ..corner, position: apex }, swing)
+}
+
+// At full speed, a rider would swing out of her half of the road. The turn is measured on the route
+// as well as the kerb, since a sharp one may be drawn as several slight ones.
+fn slow_for_turn(edit guidance: Guidance, route: Route, corner: Corner, half: F64) {
+  near =
+    route.legs.filter(leg => leg.length() > 0.0 and leg.distance_to(corner.position) <= 2.0 * half)
+
+  // This is 1 for a right angle, and 2 for a hairpin.
+  var sharpness = 1.0 - corner.normals[0].dot(corner.normals[1])
+  for first in near {
+    for second in near {
+      sharpness = max(sharpness, 1.0 - first.direction().dot(second.direction()))
+    }
+  }
+
+  if sharpness == 0.0 { return }
+
+  // An arc that makes the turn goes its radius times the sharpness to one side.
+  radius = half / 2.0 / sharpness
+  circle = Circle { center: corner.position, radius: half }
+  guidance.slow_zones.push(SlowZone { circle, speed: (acceleration * radius).sqrt() })
 }
 
 fn lead_round(edit guidance: Guidance, corner: Corner, clearance: F64) {

@@ -38,6 +38,15 @@ test "a corner, a slight bend, a curve and an S-bend each carry 36 a minute both
   expect review.queues.is_empty() and review.overlaps.is_empty()
 }
 
+test "a bend has room to spare, since riders go through it in single file" {
+  set_time_limit(120s)
+  middle = each(course([(0, 25), (45, 25)]), course([(0, 21), (90, 7), (-90, 21)]))
+  staged = winding_road(middle, 7.0, "\"seconds\": 120, \"seed\": {each(1..=3)}, {both_ways(50)}")
+  frames = simulation.film(staged)
+  expect frames[frames.size - 1].counts.sum(count => count.gone) >= 170
+  expect Review.of(staged, frames).queues.is_empty()
+}
+
 test "light traffic meets in a corner with no jam" {
   rest = `"seconds": 82, "seed": 12, "close_shave": 0.01, ` + both_ways(8)
   expect clean_take(winding_road(square_corner(20.0), 7.0, rest)) == [(1, 10), (1, 10)]
@@ -76,19 +85,33 @@ fn drawn_course(legs: Legs, width: Width) -> List<Vector> {
 }
 
 // Nobody arrives in the flow that comes the other way, so each rider has the road to herself.
+fn expect_keeping_right(middle: [Vector], width: Int, seed: Int, speed: Int = 5) {
+  for (from, to, side) in [("west", "east", 1.0), ("east", "west", -1.0)] {
+    staged = winding_road(middle, F64(width), """
+      "seconds": 70, "fps": 12, "seed": {seed}, "flows": [
+        \{"from": "{from}", "to": "{to}", "per_minute": 2, "speed": {speed}}, {flow(to, from, 0)}
+      ]
+      """)
+    for place in places_in(staged) { expect below(middle, place) * side > 0.0 }
+  }
+}
+
 test "on any winding two-way road, a lone rider stays right of the middle" (
   legs: Legs,
   width: Width,
   seed: Int,
 ) {
   set_time_limit(120s)
-  middle = drawn_course(legs, width)
-  for (from, to, side) in [("west", "east", 1.0), ("east", "west", -1.0)] {
-    staged = winding_road(middle, F64(width), """
-      "seconds": 70, "fps": 12, "seed": {seed}, "flows": [{flow(from, to, 2)}, {flow(to, from, 0)}]
-      """)
-    for place in places_in(staged) { expect below(middle, place) * side > 0.0 }
-  }
+  expect_keeping_right(drawn_course(legs, width), width, seed)
+}
+
+test "a rider doesn't clip the middle of a bend that's just inside a gate" {
+  expect_keeping_right(drawn_course([(-19, 1), (45, 2), (0, 2), (0, 4), (0, 4)], 6), 6, 6)
+  expect_keeping_right(drawn_course([(0, 5), (41, 11), (-43, 1)], 13), 13, 0)
+}
+
+test "a fast rider slows for a sharp turn, and doesn't swing out over the middle" {
+  expect_keeping_right(course([(-45, 25), (90, 25)]), 7, 1, speed: each(8, 12))
 }
 
 // How near the scooters come to the inside of a square corner with 20 m outer kerbs.

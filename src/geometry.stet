@@ -71,10 +71,14 @@ pub fn Segment.is_crossed_both_ways(self, paths: [Segment]) -> Bool {
   @is_crossed_by(paths) and @reversed().is_crossed_by(paths)
 }
 
+pub fn Circle.contains(self, point: Vector) -> Bool {
+  (point - @center).length_squared() < @radius.powi(2)
+}
+
 // The depth inside the circle, summed along the path, in square meters. A point that's r from the
 // center counts as (radius² - r²) / (2 radius) deep, which is its true depth near the rim.
 pub fn Circle.depth_along(self, path: Segment) -> F64 {
-  if (path.nearest_to(@center) - @center).length_squared() >= @radius.powi(2) { return 0.0 }
+  if not @contains(path.nearest_to(@center)) { return 0.0 }
   start = path.from - @center
   along = start.dot(path.direction())
   half_chord = max(@radius.powi(2) - start.cross(path.direction()).powi(2), 0.0).sqrt()

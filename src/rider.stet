@@ -2,7 +2,8 @@
 // steers toward it as fast as a scooter can, and lets a reflex overrule that if a touch is near.
 import math { pi, tau }
 import ./avoidance { Body, Caution, Limit }
-import ./geometry { Segment, Vector }
+import ./geometry { Segment, Vector, distance }
+import ./guidance { Guidance }
 import ./route { Route, gate_clearance, is_clear }
 import ./street { Street, kerb_clearance, scooter_radius }
 import ./velocity
@@ -18,13 +19,22 @@ const plan = Outlook {
   kerb_horizon: 0.8,
 }
 
+// In single file, a rider has to skim the kerb. If she braked early for it, she'd hold up the line.
+const single_file_plan = Outlook { ..plan, kerb_horizon: 0.3 }
+
+// In single file, a rider matches the speed of the one ahead at this distance between their
+// centers.
+const following_distance = 2.5
+const following_time = 1.0  // the seconds in which she makes up a difference from that
+const crawl = 0.5           // in meters per second
+
 const reflex = Outlook {
   riders: Caution { horizon: 0.25, margin: 0.06 },
   pedestrians: Caution { horizon: 0.5, margin: 0.15 },
   kerb_horizon: 0.15,
 }
 
-const acceleration = 6.0  // in meters per second, per second
+pub const acceleration = 6.0  // in meters per second, per second
 const turning_radius = 1.0
 
 // A rider may go this much faster than she likes to, to get out of the way.
@@ -58,11 +68,12 @@ pub fn sight_range(top_speed: F64) -> F64 {
 // Everyone else in sight, at one time.
 pub data Surroundings { riders: [Body], walkers: [Walker], time: F64 }
 
-// A rider at cruising speed, who faces the way that she has to go.
+// A rider who faces the way that she has to go, at cruising speed unless a slow zone is near.
 pub fn Rider.new(street: Street, route: Route, position: Vector, lane: F64, speed: F64) -> Rider {
   direction = (route.goals[0].aim_or_hope(street, position, lane) - position).normalize_or_zero()
   heading = direction.y.atan2(direction.x)
-  Rider { lane, cruising_speed: speed, position, velocity: direction * speed, heading }
+  pace = min(speed, route.goals[0].guidance.speed_limit(position))
+  Rider { lane, cruising_speed: speed, position, velocity: direction * pace, heading }
 }
 
 pub fn Rider.body(self) -> Body {
@@ -80,8 +91,17 @@ pub fn Rider.choose_velocity(
   tick: F64,
 ) -> Vector {
   top_speed = @cruising_speed * hurry
-  planned =
-    velocity.choose(@wish(street, route, around), top_speed, @limits(street, route, around, plan))
+  outlook = if route.goals[@goal].guidance.is_single_file(@position) {
+    single_file_plan
+  } else {
+    plan
+  }
+
+  planned = velocity.choose(
+    @wish(street, route, around),
+    top_speed,
+    @limits(street, route, around, outlook),
+  )
   steered = @velocity + geometry.limit_length(planned - @velocity, acceleration * tick)
   velocity.choose(steered, top_speed, @limits(street, route, around, reflex))
 }
@@ -96,8 +116,28 @@ fn Rider.wish(self, street: Street, route: Route, around: Surroundings) -> Vecto
   // Leaning into a kerb, or with nobody to pass, could trap her in a corner for good.
   should_lean = @has_someone_ahead(direction, around)
     and is_clear(street, @position, @position + leaning * room_to_lean)
-  speed = min(@cruising_speed, @velocity.length() + ambition)
-  (if should_lean { leaning } else { direction }) * speed
+  (if should_lean { leaning } else { direction })
+    * @pace(route.goals[@goal].guidance, direction, around)
+}
+
+// The speed that she wishes for.
+fn Rider.pace(self, guidance: Guidance, direction: Vector, around: Surroundings) -> F64 {
+  var speed = min(@cruising_speed, @velocity.length() + ambition)
+  speed = min(speed, guidance.speed_limit(@position))
+  if not guidance.is_single_file(@position) { return speed }
+  for other in around.riders {
+    if not @is_following(direction, other) { continue }
+    lead = distance(@position, other.position) - following_distance
+    speed = min(speed, max(other.velocity.length() + lead / following_time, crawl))
+  }
+
+  speed
+}
+
+// Who is ahead is judged along both their velocities, so two riders never wait for each other.
+fn Rider.is_following(self, direction: Vector, other: Body) -> Bool {
+  other.velocity.dot(direction) > crawl
+    and @is_facing(@velocity + other.velocity, other, plan.riders)
 }
 
 fn Rider.has_someone_ahead(self, direction: Vector, around: Surroundings) -> Bool {

@@ -32,7 +32,7 @@ pub type Goal {
   finish: Segment,
   reach: F64,
   waypoints: List<Waypoint>,
-  guidance: Guidance = Guidance {},
+  pub readonly guidance: Guidance = Guidance {},
 }
 
 // A gate as a route uses it. Where traffic goes both ways, each keeps to its own right.
