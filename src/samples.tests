@@ -41,6 +41,8 @@ pub fn flow(from: Str, to: Str, per_minute: Int) -> Text {
   "\{\"from\": \"{from}\", \"to\": \"{to}\", \"per_minute\": {per_minute}}"
 }
 
+pub fn one_way(per_minute: Int) -> Text { "\"flows\": [{flow("west", "east", per_minute)}]" }
+
 // The field for the same flow each way between west and east.
 pub fn both_ways(per_minute: Int) -> Text {
   "\"flows\": [{flow("west", "east", per_minute)}, {flow("east", "west", per_minute)}]"
