@@ -1,6 +1,9 @@
 import vectors { vec2 }
+import ./footage { Frame }
+import ./review { Review }
 import ./samples { both_ways, clean_take, one_way, winding_road }
 import ./scene { Scene }
+import ./simulation
 
 // A straight road that's 40 m long, with one kerb along y = 0.
 fn long_road(width: F64, fields: [Str]) -> Scene {
@@ -30,4 +33,107 @@ test "riders pass a walker in the middle of a 5 m road" {
 test "riders pass a walker on the pavement beside a 2.2 m alley" {
   staged = long_road(2.2, [`"seconds": 90`, one_way(2), lan("[0, 20, -0.3]")])
   expect clean_take(staged) == [(1, 2)]
+}
+
+// How near any scooter comes to any walker.
+fn closest_pass(frames: [Frame]) -> F64 {
+  var closest = F64.infinity()
+  for frame in frames {
+    for pose in frame.scooters {
+      for disc in frame.walkers { closest = min(closest, pose.disc.gap_to(disc)) }
+    }
+  }
+
+  closest
+}
+
+// These are in tenths of a meter.
+type Radius = Int where 1 <= it <= 15
+type Enough = Int where 22 <= it <= 50
+type AnyRoom = Int where -30 <= it <= 50
+type Along = Int where 80 <= it <= 360
+
+type Phase = before_first_mark | pause | after_last_mark
+
+// Lan leaves `room` on one side, and `other_room` on the other, which is negative if she's over the
+// kerb.
+data Spot {
+  radius: Radius,
+  room: Enough,
+  other_room: AnyRoom,
+  is_room_left: Bool,
+  x: Along,
+  phase: Phase,
+}
+
+fn meters(tenths: Int) -> F64 { F64(tenths) / 10.0 }
+
+// A minute of traffic, with Lan on the spot throughout.
+fn Spot.scene(self, per_minute: Int, seed: Int) -> Scene {
+  width = @room + max(2 * @radius + @other_room, 0)
+  y = if @is_room_left { @room + @radius } else { width - @room - @radius }
+  place = "{meters(@x)}, {meters(y)}"
+  path = match @phase {
+    :before_first_mark => "[62, {place}], [70, 20, -9]"
+    :pause => "[-9, 20, -9], [0, {place}], [62, {place}], [70, 20, -9]"
+    :after_last_mark => "[-9, 20, -9], [0, {place}]"
+  }
+
+  fields = "\"seconds\": 60, \"seed\": {seed}"
+  long_road(meters(width), [fields, one_way(per_minute), lan(path, meters(@radius))])
+}
+
+test "wherever a walker leaves 2.2 m, a lone rider passes with no jam, and widely if she can" (
+  spot: Spot,
+  seed: Int,
+) {
+  set_time_limit(120s)
+  staged = spot.scene(1, seed)
+  frames = simulation.film(staged)
+  review = Review.of(staged, frames)
+  expect review.jams.is_empty() and review.queues.is_empty() and review.overlaps.is_empty()
+  expect closest_pass(frames) >= if max(spot.room, spot.other_room) >= 25 { 0.65 } else { 0.25 }
+}
+
+// Expects traffic that keeps moving, and only by riding.
+fn expect_flowing(staged: Scene) {
+  frames = simulation.film(staged)
+  review = Review.of(staged, frames)
+  expect review.jams.all(jam => jam.span.last - jam.span.first < 5 * 24)
+  expect review.queues.is_empty() and review.overlaps.is_empty()
+  expect frames[frames.size - 1].counts.all(
+    count => count.gone >= count.arrived - 6 and count.gone > 0
+  )
+  for track in footage.tracks(frames) {
+    for at in 1..track.poses.size {
+      expect track.poses[at - 1].disc.distance_to(track.poses[at].disc) < 0.32
+    }
+  }
+}
+
+test "wherever a walker leaves 2.2 m, 20 a minute pass with no jam of over 5 seconds" (
+  spot: Spot,
+  seed: Int,
+) {
+  set_time_limit(120s)
+  expect_flowing(spot.scene(20, seed))
+}
+
+type TooLittle = Int where 7 <= it <= 18
+
+test "where no scooter fits, riders wait well clear of a walker, and the jam is listed" (
+  radius: Radius,
+  left: TooLittle,
+  right: TooLittle,
+  seed: Int,
+) {
+  set_time_limit(120s)
+  size = radius + 3
+  walker = lan("[0, 20, {meters(left + size)}]", meters(size))
+  fields = "\"seconds\": 30, \"seed\": {seed}"
+  staged = long_road(meters(left + 2 * size + right), [fields, one_way(10), walker])
+  frames = simulation.film(staged)
+  review = Review.of(staged, frames)
+  expect frames[frames.size - 1].counts[0].gone == 0 and closest_pass(frames) >= 0.25
+  expect review.overlaps.is_empty() and review.jams.any(jam => jam.span.last == frames.size - 1)
 }
