@@ -46,8 +46,9 @@ test "a rider who keeps her limit misses a pedestrian who does nothing" (
   rider = Body { position: vec2(0.0, 0.0), velocity: velocities.0.vector(), radius: 0.8 }
   walker = Body { position: offset.vector(), velocity: velocities.1.vector(), radius: 0.3 }
   if walker.position.length() <= 1.35 { return }
-  limit = avoid(rider, walker, :pedestrian, caution)
-  expect stays_clear(obeying(rider, limit, wish.vector()), walker)
+  for limit in [avoid(rider, walker, :pedestrian, caution), skirt(rider, walker, caution)] {
+    expect stays_clear(obeying(rider, limit, wish.vector()), walker)
+  }
 }
 
 test "riders split a swerve evenly, and a pedestrian gets all of it" {

@@ -10,17 +10,39 @@ pub data SlowZone { circle: Circle, speed: F64 }
 // the `single_file` circles, there's no room for two abreast or soon won't be.
 pub data Guidance {
   shunned: List<Circle> = [],
+  obstacles: List<Circle> = [],
   waypoints: List<Vector> = [],
   slow_zones: List<SlowZone> = [],
   single_file: List<Circle> = [],
+}
+
+pub fn Guidance.plus(self, more: Guidance) -> Guidance {
+  Guidance {
+    shunned: @shunned + more.shunned,
+    obstacles: @obstacles + more.obstacles,
+    waypoints: @waypoints + more.waypoints,
+    slow_zones: @slow_zones + more.slow_zones,
+    single_file: @single_file + more.single_file,
+  }
 }
 
 // The toll for a meter that's ridden a meter deep in a shunned circle. A toll that didn't grow with
 // the depth would have a rider turn back to save herself a graze.
 const shunned_toll = 2.0
 
-pub fn Guidance.toll(self, path: Segment) -> F64 {
+// This is longer than any way round. If there's none, a rider goes up to the obstacle and waits.
+pub const obstacle_toll = 1e6
+
+// Obstacles have to be missed by `spare` meters.
+pub fn Guidance.toll(self, path: Segment, spare: F64 = 0.0) -> F64 {
   @shunned.sum(circle => shunned_toll * circle.depth_along(path))
+    + obstacle_toll * F64(@obstacles.count(circle => runs_into(path, circle, spare)))
+}
+
+// A rider who is already too near pays nothing to ride away.
+fn runs_into(path: Segment, obstacle: Circle, spare: F64) -> Bool {
+  nearest = path.nearest_to(obstacle.center)
+  nearest != path.from and Circle { ..obstacle, radius: obstacle.radius + spare }.contains(nearest)
 }
 
 const braking = 3.0  // in meters per second, per second

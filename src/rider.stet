@@ -5,6 +5,7 @@ import ./avoidance { Body, Caution, Limit }
 import ./geometry { Segment, Vector, distance }
 import ./guidance { Guidance }
 import ./route { Route, gate_clearance, is_clear }
+import ./standing { Stand, wide_berth }
 import ./street { Street, kerb_clearance, scooter_radius }
 import ./velocity
 import ./walker { Walker }
@@ -15,7 +16,7 @@ data Outlook { riders: Caution, pedestrians: Caution, kerb_horizon: F64 }
 // Riders who look further ahead for each other grow timid, and jam a junction sooner.
 const plan = Outlook {
   riders: Caution { horizon: 1.0, margin: 0.4 },
-  pedestrians: Caution { horizon: 2.0, margin: 0.7 },
+  pedestrians: Caution { horizon: 2.0, margin: wide_berth },
   kerb_horizon: 0.8,
 }
 
@@ -65,8 +66,8 @@ pub fn sight_range(top_speed: F64) -> F64 {
   avoidance.meeting_range(2.0 * scooter_radius, 2.0 * top_speed, plan.riders)
 }
 
-// Everyone else in sight, at one time.
-pub data Surroundings { riders: [Body], walkers: [Walker], time: F64 }
+// Everyone else in sight, at one time. `stands` has an entry for each walker.
+pub data Surroundings { riders: [Body], walkers: [Walker], stands: [Stand?], time: F64 }
 
 // A rider who faces the way that she has to go, at cruising speed unless a slow zone is near.
 pub fn Rider.new(street: Street, route: Route, position: Vector, lane: F64, speed: F64) -> Rider {
@@ -91,24 +92,22 @@ pub fn Rider.choose_velocity(
   tick: F64,
 ) -> Vector {
   top_speed = @cruising_speed * hurry
-  outlook = if route.goals[@goal].guidance.is_single_file(@position) {
-    single_file_plan
-  } else {
-    plan
-  }
-
-  planned = velocity.choose(
-    @wish(street, route, around),
-    top_speed,
-    @limits(street, route, around, outlook),
-  )
+  goal = route.goals[@goal]
+  path = Segment { from: @position, to: goal.aim_or_hope(street, @position, @lane) }
+  wish = @wish(street, goal.guidance, path.direction(), around)
+  outlook = if goal.guidance.is_single_file(@position) { single_file_plan } else { plan }
+  planned = velocity.choose(wish, top_speed, @limits(street, route, around, outlook, path))
   steered = @velocity + geometry.limit_length(planned - @velocity, acceleration * tick)
   velocity.choose(steered, top_speed, @limits(street, route, around, reflex))
 }
 
-fn Rider.wish(self, street: Street, route: Route, around: Surroundings) -> Vector {
-  aim = route.goals[@goal].aim_or_hope(street, @position, @lane)
-  direction = (aim - @position).normalize_or_zero()
+fn Rider.wish(
+  self,
+  street: Street,
+  guidance: Guidance,
+  direction: Vector,
+  around: Surroundings,
+) -> Vector {
   held_up = (1.0 - @velocity.length() / @cruising_speed).clamp(0.0, 1.0)
   angle = keep_right * held_up.sqrt()  // The root has her start early, while there's still room.
   leaning = direction * angle.cos() + direction.perpendicular() * angle.sin()
@@ -116,8 +115,7 @@ fn Rider.wish(self, street: Street, route: Route, around: Surroundings) -> Vecto
   // Leaning into a kerb, or with nobody to pass, could trap her in a corner for good.
   should_lean = @has_someone_ahead(direction, around)
     and is_clear(street, @position, @position + leaning * room_to_lean)
-  (if should_lean { leaning } else { direction })
-    * @pace(route.goals[@goal].guidance, direction, around)
+  (if should_lean { leaning } else { direction }) * @pace(guidance, direction, around)
 }
 
 // The speed that she wishes for.
@@ -140,11 +138,13 @@ fn Rider.is_following(self, direction: Vector, other: Body) -> Bool {
     and @is_facing(@velocity + other.velocity, other, plan.riders)
 }
 
+// A walker who stands doesn't count, since the way round her may be to the left.
 fn Rider.has_someone_ahead(self, direction: Vector, around: Surroundings) -> Bool {
   around.riders.any(other => @is_facing(direction, other, plan.riders))
-    or around.walkers.any(walker => {
-      @is_facing(direction, walker.body_at(around.time, 1.0), plan.pedestrians)
-    })
+    or any at, walker in around.walkers {
+      around.stands[at] is none
+        and @is_facing(direction, walker.body_at(around.time, 1.0), plan.pedestrians)
+    }
 }
 
 fn Rider.is_facing(self, direction: Vector, other: Body, caution: Caution) -> Bool {
@@ -152,12 +152,14 @@ fn Rider.is_facing(self, direction: Vector, other: Body, caution: Caution) -> Bo
     and avoidance.could_meet(@body(), other, caution)
 }
 
+// `path` is the way that she means to go, which a reflex takes no notice of.
 fn Rider.limits(
   self,
   street: Street,
   route: Route,
   around: Surroundings,
   outlook: Outlook,
+  path: Segment? = none,
 ) -> List<Limit> {
   body = @body()
   var limits = List<Limit>()
@@ -170,10 +172,15 @@ fn Rider.limits(
     limits.push(avoidance.keep_off(gate.line, @position, gate_clearance, reflex.kerb_horizon))
   }
 
-  for walker in around.walkers {
+  for at, walker in around.walkers {
     // She reads where the walker is about to go, and so isn't caught out by a start or a stop.
     seen = walker.body_at(around.time, outlook.pedestrians.horizon / 2.0)
-    limits.push(avoidance.avoid(body, seen, :pedestrian, outlook.pedestrians))
+    if path is some(way) and around.stands[at] is some(stand) and stand.is_missed_by(way) {
+      caution = Caution { horizon: outlook.kerb_horizon, margin: wide_berth }
+      limits.push(avoidance.skirt(body, seen, caution))
+    } else {
+      limits.push(avoidance.avoid(body, seen, :pedestrian, outlook.pedestrians))
+    }
   }
 
   for other in around.riders {

@@ -6,6 +6,9 @@ import ./walker { Mark }
 
 const tick = 0.02
 
+// These tests are of dodging alone, with no way planned round a walker. standing.tests has those.
+const unplanned: List<Stand?> = [none]
+
 fn road() -> Street {
   Street.new(
     [vec2(0.0, 0.0), vec2(40.0, 0.0), vec2(40.0, 12.0), vec2(0.0, 12.0)],
@@ -15,6 +18,10 @@ fn road() -> Street {
       Gate { name: "east", line: segment(40.0, 0.0, 40.0, 12.0) },
     ],
   )
+}
+
+fn among(riders: [Body], walkers: [Walker], time: F64 = 0.0) -> Surroundings {
+  Surroundings { riders, walkers, stands: unplanned[..walkers.size], time }
 }
 
 // Starts a rider from the middle of each of these gates, and returns the first and the last one's
@@ -35,7 +42,7 @@ fn ride(gates: [Int], walkers: [Walker]) -> List<(Vector, Vector)> {
     bodies = riders.map(rider => rider.body())
     for i in 0..riders.size {
       others = bodies[..i] + bodies[i + 1..]
-      around = Surroundings { riders: others, walkers, time: F64(trail.size) * tick }
+      around = among(others, walkers, F64(trail.size) * tick)
       chosen = riders[i].choose_velocity(street, routes[i], around, tick)
       riders[i].advance(street, routes[i], chosen, tick)
     }
@@ -99,9 +106,8 @@ fn effort_asked(rider: Rider, around: Surroundings) -> F64 {
 test "a rider makes half the effort for a rider that she makes for a walker in the same place" {
   rider = cruising_at(10.0, 6.0)
   parked = Body { position: vec2(16.0, 6.2), velocity: vec2(0.0, 0.0), radius: 0.8 }
-  for_rider = effort_asked(rider, Surroundings { riders: [parked], walkers: [], time: 0.0 })
-  for_walker =
-    effort_asked(rider, Surroundings { riders: [], walkers: [standing(16.0, 6.2)], time: 0.0 })
+  for_rider = effort_asked(rider, among([parked], []))
+  for_walker = effort_asked(rider, among([], [standing(16.0, 6.2)]))
   expect for_rider > 0.1 and for_walker.is_near(2.0 * for_rider, 1e-9)
 }
 
@@ -111,7 +117,7 @@ test "a rider who is boxed in crowds another rider before a walker" {
 
   // The other rider is much the nearer, and still she edges toward that one.
   other = Body { position: vec2(10.0, 6.0 - side * 1.2), velocity: vec2(0.0, 0.0), radius: 0.8 }
-  around = Surroundings { riders: [other], walkers: [standing(10.0, 6.0 + side * 1.6)], time: 0.0 }
+  around = among([other], [standing(10.0, 6.0 + side * 1.6)])
   expect rider.choose_velocity(road(), eastward(), around, tick).y * side < -0.2
 }
 
@@ -127,7 +133,7 @@ test "a rider gives way to a walker who is about to step out" {
   }
 
   changes = [waiting, stepping].map(lan => {
-    around = Surroundings { riders: [], walkers: [lan], time: 0.0 }
+    around = among([], [lan])
     distance(rider.choose_velocity(road(), eastward(), around, tick), rider.velocity)
   })
 

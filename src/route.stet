@@ -206,7 +206,7 @@ fn settle(street: Street, guidance: Guidance, take points: List<Waypoint>) -> Li
     for edit point in open {
       var through = nearest.remaining + distance(nearest.position, point.position)
       if through >= point.remaining { continue }
-      through += guidance.toll(Segment { from: point.position, to: nearest.position })
+      through += guidance.toll(Segment { from: point.position, to: nearest.position }, leeway)
       if through < point.remaining and is_clear(street, point.position, nearest.position, leeway) {
         point.remaining = through
       }
@@ -218,21 +218,23 @@ fn settle(street: Street, guidance: Guidance, take points: List<Waypoint>) -> Li
   settled
 }
 
-// The same route, with its ways chosen by their tolls as well as their lengths.
-pub fn Route.guided_by(self, street: Street, guidance: Guidance) -> Route {
-  Route { ..self, goals: @goals.map(goal => goal.guided_by(street, guidance)) }
+// The same route with more guidance, and its ways chosen again by their lengths and tolls.
+pub fn Route.guided_by(self, street: Street, more: Guidance) -> Route {
+  if more == Guidance {} { return self }
+  Route { ..self, goals: @goals.map(goal => goal.guided_by(street, more)) }
 }
 
-fn Goal.guided_by(self, street: Street, guidance: Guidance) -> Goal {
+fn Goal.guided_by(self, street: Street, more: Guidance) -> Goal {
   var open = copy @waypoints
   for edit point in open {
     if point.remaining > 0.0 { point.remaining = F64.infinity() }
   }
 
-  for position in guidance.waypoints {
+  for position in more.waypoints {
     if has_leeway(street, position) { open.push(Waypoint { position, remaining: F64.infinity() }) }
   }
 
+  guidance = @guidance.plus(more)
   Goal { ..self, waypoints: settle(street, guidance, open), guidance }
 }
 

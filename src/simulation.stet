@@ -3,11 +3,13 @@ part proofs/simulation
 
 import random { Rng }
 import ./avoidance { Body }
+import ./detours { Detours }
 import ./disc { Disc, is_gap_under }
 import ./footage { Frame, Pose }
 import ./footage_rules { entered, enters_by, follows, has_room, is_counted, is_numbered, shows }
 import ./rider { Rider, Surroundings, sight_range }
-import ./scene { Flow, Scene }
+import ./route { Route }
+import ./scene { Scene }
 import ./traffic { Traffic, footprint }
 
 // Riders choose at least this often, whatever the frame rate.
@@ -28,7 +30,7 @@ const entry_horizon = 1.5
 // mechanical. `next` is counted in intervals from the start of the warm-up.
 data Timetable { rng: Rng, next: F64 }
 
-type Simulation { traffic: Traffic, timetables: List<Timetable>, rng: Rng }
+type Simulation { traffic: Traffic, timetables: List<Timetable>, rng: Rng, detours: Detours }
 
 // It uses no clock, file or other port, so the same scene always gives the same frames.
 pub fn film(scene: Scene) -> List<Frame> uses nothing {
@@ -98,6 +100,7 @@ fn Simulation.new(scene: Scene) -> Simulation {
     traffic: Traffic.new(scene.entrances.size),
     timetables,
     rng: random.stream(scene.seed, 0),
+    detours: Detours.at(scene, scene.time_of(-scene.warm_up_frames)),
   }
 }
 
@@ -145,11 +148,17 @@ fn Simulation.admit_next(
   claim have_room_from(old @traffic.on_screen.size, @traffic, walkers)
 
   first = @traffic.entrances[entrance].queue.first() else return false
-  flow = scene.flows[first]
+  @detours.update(scene, time)
   others = @traffic.on_screen.map(scooter => scooter.rider.body())
     + scene.walkers.map(walker => walker.body_at(time, entry_horizon))
   for _ in 0..entry_tries {
-    rider = propose_entry(scene, flow, others, edit @rng) else continue
+    rider = propose_entry(
+      scene,
+      @detours.routes[first],
+      scene.flows[first].speed,
+      others,
+      edit @rng,
+    ) else continue
     if @traffic.admit(entrance, rider, walkers) { return true }
   }
 
@@ -157,11 +166,17 @@ fn Simulation.admit_next(
 }
 
 // Picks a place across the gate, and a speed at which a rider can safely set off from it.
-fn propose_entry(scene: Scene, flow: Flow, others: [Body], edit rng: Rng) -> Rider? {
-  lane = flow.route.open_lane(rng.float())
-  speed = flow.speed * (1.0 + speed_spread * (2.0 * rng.float() - 1.0))
-  position = flow.route.entry.at(lane)
-  cruising = Rider.new(scene.street, flow.route, position, lane, speed)
+fn propose_entry(
+  scene: Scene,
+  way: Route,
+  usual_speed: F64,
+  others: [Body],
+  edit rng: Rng,
+) -> Rider? {
+  lane = way.open_lane(rng.float())
+  speed = usual_speed * (1.0 + speed_spread * (2.0 * rng.float() - 1.0))
+  position = way.entry.at(lane)
+  cruising = Rider.new(scene.street, way, position, lane, speed)
   for pace in entry_paces {
     rider = Rider { ..cruising, velocity: cruising.velocity * pace }
     if others.all(other => avoidance.predicted_gap(rider.body(), other, entry_horizon) > 0.3) {
@@ -189,11 +204,12 @@ fn Simulation.ride(edit self, scene: Scene, time: F64, tick: F64) {
   bodies = @traffic.on_screen.map(scooter => scooter.rider.body())
   fastest = bodies.max_by(body => body.velocity.length()) else return
   range = sight_range(fastest.velocity.length())
+  @detours.update(scene, time)
   for at in reverse 0..bodies.size {
     var rider = copy @traffic.on_screen[at].rider
-    way = scene.flows[@traffic.on_screen[at].flow].route
+    way = @detours.routes[@traffic.on_screen[at].flow]
     others = neighbors(bodies, at, range)
-    around = Surroundings { riders: others, walkers: scene.walkers, time }
+    around = Surroundings { riders: others, walkers: scene.walkers, stands: @detours.stands, time }
     rider.advance(scene.street, way, rider.choose_velocity(scene.street, way, around, tick), tick)
     if rider.has_left(way) { @traffic.depart(at) } else { @traffic.move(at, rider) }
   }

@@ -105,18 +105,20 @@ test "riders find their way out of awkward streets" {
 }
 
 // One frame's riding with no shortcuts. At each tick, every rider looks at everyone else as they
-// were when the tick began.
+// were when the tick began, and her route is planned afresh.
 fn ride_plainly(staged: Scene, scooters: [Scooter], time: F64) -> List<Scooter> {
   ticks = 4
   tick = 1.0 / staged.fps / F64(ticks)
   var riding = copy scooters
   for done in 0..ticks {
     before = copy riding
+    now = time + F64(done) * tick
+    detours = Detours.at(staged, now)
     for edit scooter in riding {
-      way = staged.flows[scooter.flow].route
+      way = detours.routes[scooter.flow]
       riders =
         before.filter(other => other.number != scooter.number).map(other => other.rider.body())
-      around = Surroundings { riders, walkers: staged.walkers, time: time + F64(done) * tick }
+      around = Surroundings { riders, walkers: staged.walkers, stands: detours.stands, time: now }
       scooter.rider.advance(
         staged.street,
         way,
@@ -138,7 +140,8 @@ test "no rider gains by going first, and none overlooks a rider or a walker" {
     "flows": [{flow("west", "east", 150)}, {flow("east", "west", 150)}],
     "walkers": [
       \{"name": "Lan", "path": [[0, 6, -1], [6, 6, 8]]},
-      \{"name": "Minh", "radius": 0.6, "path": [[1, 15, 10], [6, 13, 2]]}
+      \{"name": "Minh", "radius": 0.6, "path": [[1, 15, 10], [6, 13, 2]]},
+      \{"name": "Hoa", "path": [[1, 10, 10], [2.1, 10, 8], [4.4, 10, 8], [5, 10, 10]]}
     ]
     """)
 
