@@ -11,10 +11,9 @@ import ./street { Corner, Street, kerb_clearance }
 const outer_swing = 2.0
 const inner_swing = 1.3
 
-// Half a road that's narrower than this can't take two abreast round a corner. Riders fall into
-// line from this far away, or the outer one would be pushed into the oncoming traffic.
+// Half a road that's narrower than this can't take two abreast round a corner. One would be pushed
+// into the oncoming traffic.
 const two_abreast = 4.5
-const merging_distance = 12.0
 
 // The route, kept to its own half wherever one of the legs of `traffic` comes the other way.
 pub fn keep_right(street: Street, route: Route, traffic: [Segment]) -> Route {
@@ -35,9 +34,7 @@ pub fn keep_right(street: Street, route: Route, traffic: [Segment]) -> Route {
     }
 
     slow_for_turn(edit guidance, route, corner, half)
-    if half < two_abreast {
-      guidance.single_file.push(Circle { center: corner.position, radius: merging_distance })
-    }
+    if half < two_abreast { guidance.bottlenecks.push(corner.position) }
   }
 
   route.guided_by(street, guidance)

@@ -26,10 +26,12 @@ fn places_at(scene: Scene, look: F64) -> List<Circle?> {
 pub fn Detours.at(scene: Scene, time: F64) -> Detours {
   look = next_look(time)
   places = places_at(scene, look)
-  stands = places.map(place => place.map(circle => Stand.new(circle)))
+  taken = places.filter_map(place => place)
+  stands = places.map(place => place.map(circle => Stand.new(circle, scene.street, taken)))
+  traffic = scene.flows.flat_map(flow => flow.route.legs)
   var guidance = Guidance {}
   for entry in stands {
-    if entry is some(stand) { stand.guide(edit guidance) }
+    if entry is some(stand) { stand.guide(edit guidance, traffic) }
   }
 
   routes = scene.flows.map(flow => flow.route.guided_by(scene.street, guidance))

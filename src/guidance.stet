@@ -3,27 +3,36 @@
 // going.
 import ./geometry { Circle, Segment, Vector, distance }
 
+// The toll is for crossing the line with its start on the left.
+pub data Barrier { line: Segment, toll: F64 }
+
 // Riders go no faster than `speed` inside the circle.
 pub data SlowZone { circle: Circle, speed: F64 }
 
-// `waypoints` lead round whatever has a toll. Those that aren't on the road are ignored. In
-// the `single_file` circles, there's no room for two abreast or soon won't be.
+// `waypoints` lead round whatever has a toll, and are ignored if they're off the road.
+// `bottlenecks` are where there's no room for two abreast.
 pub data Guidance {
   shunned: List<Circle> = [],
   obstacles: List<Circle> = [],
+  barriers: List<Barrier> = [],
   waypoints: List<Vector> = [],
   slow_zones: List<SlowZone> = [],
-  single_file: List<Circle> = [],
+  bottlenecks: List<Vector> = [],
 }
 
 pub fn Guidance.plus(self, more: Guidance) -> Guidance {
   Guidance {
     shunned: @shunned + more.shunned,
     obstacles: @obstacles + more.obstacles,
+    barriers: @barriers + more.barriers,
     waypoints: @waypoints + more.waypoints,
     slow_zones: @slow_zones + more.slow_zones,
-    single_file: @single_file + more.single_file,
+    bottlenecks: @bottlenecks + more.bottlenecks,
   }
+}
+
+pub fn Guidance.bar_both_ways(edit self, line: Segment, toll: F64) {
+  for way in [line, line.reversed()] { @barriers.push(Barrier { line: way, toll }) }
 }
 
 // The toll for a meter that's ridden a meter deep in a shunned circle. A toll that didn't grow with
@@ -37,6 +46,7 @@ pub const obstacle_toll = 1e6
 pub fn Guidance.toll(self, path: Segment, spare: F64 = 0.0) -> F64 {
   @shunned.sum(circle => shunned_toll * circle.depth_along(path))
     + obstacle_toll * F64(@obstacles.count(circle => runs_into(path, circle, spare)))
+    + @barriers.sum(barrier => if path.crosses(barrier.line) { barrier.toll } else { 0.0 })
 }
 
 // A rider who is already too near pays nothing to ride away.
@@ -58,6 +68,9 @@ pub fn Guidance.speed_limit(self, position: Vector) -> F64 {
   squared.sqrt()
 }
 
+// Riders fall into line this many meters from a bottleneck.
+const merging_distance = 12.0
+
 pub fn Guidance.is_single_file(self, position: Vector) -> Bool {
-  @single_file.any(circle => circle.contains(position))
+  @bottlenecks.any(center => Circle { center, radius: merging_distance }.contains(position))
 }

@@ -176,7 +176,9 @@ fn Rider.limits(
     // She reads where the walker is about to go, and so isn't caught out by a start or a stop.
     seen = walker.body_at(around.time, outlook.pedestrians.horizon / 2.0)
     if path is some(way) and around.stands[at] is some(stand) and stand.is_missed_by(way) {
-      caution = Caution { horizon: outlook.kerb_horizon, margin: wide_berth }
+      // She has time to stop.
+      horizon = max(outlook.kerb_horizon, @velocity.length() / acceleration)
+      caution = Caution { horizon, margin: stand.berth_along(way) }
       limits.push(avoidance.skirt(body, seen, caution))
     } else {
       limits.push(avoidance.avoid(body, seen, :pedestrian, outlook.pedestrians))

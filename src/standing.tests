@@ -137,3 +137,34 @@ test "where no scooter fits, riders wait well clear of a walker, and the jam is 
   expect frames[frames.size - 1].counts[0].gone == 0 and closest_pass(frames) >= 0.25
   expect review.overlaps.is_empty() and review.jams.any(jam => jam.span.last == frames.size - 1)
 }
+
+test "two-way traffic keeps right of a walker, even if her other side is wider" {
+  set_time_limit(120s)
+  staged = long_road(each(5.0, 5.6, 7.0), [`"seconds": 60`, both_ways(20), lan("[0, 20, 2.5]")])
+  expect_flowing(staged)
+  for frame in simulation.film(staged) {
+    for pose in frame.scooters.filter(pose => (pose.disc.x - 20_000).abs() < 500) {
+      expect (pose.disc.y > 2500) == (pose.flow == 0)
+    }
+  }
+}
+
+test "riders find the one gap in a row of walkers" {
+  rows = each([0.3, 3.2, 5.0, 7.0], [1.0, 3.0, 5.9, 7.5], [1.5, 3.0, 4.5, 5.5])
+  walkers = rows.map(y => "\{\"name\": \"at {y}\", \"path\": [[0, 20, {y}]]}").join(", ")
+  expect_flowing(long_road(8.0, [`"seconds": 60`, one_way(20), "\"walkers\": [{walkers}]"]))
+}
+
+test "a walker who sways a little still stands" {
+  marks = List.filled_by(600, i => "[{F64(i) / 10.0}, 20, {2.5 + 0.02 * F64(i).sin()}]")
+  expect_flowing(long_road(5.0, [`"seconds": 60`, one_way(20), lan(marks.join(", "))]))
+}
+
+test "a rider who has come to a stop goes round as soon as the walker leaves room" {
+  path = "[0, 20, 2.1], [70, 20, 2.1], [71, 20, {each(1.7, 2.5)}]"
+  staged = long_road(4.2, [`"seconds": 100`, one_way(2), lan(path)])
+  frames = simulation.film(staged)
+  jams = Review.of(staged, frames).jams
+  expect frames[70 * 24].counts[0].gone == 0 and frames[frames.size - 1].counts[0].gone >= 2
+  expect not jams.is_empty() and jams.all(jam => jam.span.last < 80 * 24)
+}
