@@ -75,13 +75,13 @@ pub fn keep_off(wall: Segment, position: Vector, clearance: F64, horizon: F64) -
   Limit { normal, least: min(clearance - away.length(), 0.0) / horizon, give: 0.0 }
 }
 
-// The velocities with which `rider` keeps her margin from a walker by her own effort. Like a wall,
-// this limits only her speed toward the walker, and so leaves it to her route which side she takes.
-pub fn skirt(rider: Body, walker: Body, caution: Caution) -> Limit {
-  away = rider.position - walker.position
+// The velocities with which `rider` keeps her margin from `other` by her own effort. Like a wall,
+// this limits only her speed toward it, and so leaves it to her route which side she takes.
+pub fn skirt(rider: Body, other: Body, caution: Caution) -> Limit {
+  away = rider.position - other.position
   normal = away.normalize() else vec2(1.0, 0.0)
-  spare = away.length() - rider.radius - walker.radius - caution.margin
-  least = walker.velocity.dot(normal) - spare / caution.horizon
+  spare = away.length() - rider.radius - other.radius - caution.margin
+  least = other.velocity.dot(normal) - spare / caution.horizon
   Limit { normal, least, give: Party.pedestrian.give }
 }
 

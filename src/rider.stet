@@ -29,6 +29,12 @@ const following_distance = 2.5
 const following_time = 1.0  // the seconds in which she makes up a difference from that
 const crawl = 0.5           // in meters per second
 
+// Within this many meters of a standing walker, a rider keeps back from one who is stuck nearer to
+// her. Otherwise the two can wedge each other in the mouth of a gap for good.
+const courtesy_range = 6.0
+const courtesy = Caution { horizon: 0.5, margin: 1.4 }
+const stuck_speed = 1.0
+
 const reflex = Outlook {
   riders: Caution { horizon: 0.25, margin: 0.06 },
   pedestrians: Caution { horizon: 0.5, margin: 0.15 },
@@ -94,7 +100,7 @@ pub fn Rider.choose_velocity(
   top_speed = @cruising_speed * hurry
   goal = route.goals[@goal]
   path = Segment { from: @position, to: goal.aim_or_hope(street, @position, @lane) }
-  wish = @wish(street, goal.guidance, path.direction(), around)
+  wish = @keep_back(@wish(street, goal.guidance, path.direction(), around), around)
   outlook = if goal.guidance.is_single_file(@position) { single_file_plan } else { plan }
   planned = velocity.choose(wish, top_speed, @limits(street, route, around, outlook, path))
   steered = @velocity + geometry.limit_length(planned - @velocity, acceleration * tick)
@@ -116,6 +122,23 @@ fn Rider.wish(
   should_lean = @has_someone_ahead(direction, around)
     and is_clear(street, @position, @position + leaning * room_to_lean)
   (if should_lean { leaning } else { direction }) * @pace(guidance, direction, around)
+}
+
+// The nearest to her wish that leaves room for any rider who is stuck beside a standing walker.
+fn Rider.keep_back(self, wish: Vector, around: Surroundings) -> Vector {
+  var limits = List<Limit>()
+  for entry in around.stands {
+    stand = entry else continue
+    berth = stand.berth_at(@position)
+    if berth > courtesy_range { continue }
+    for other in around.riders {
+      if other.velocity.length() < stuck_speed and stand.berth_at(other.position) < berth {
+        limits.push(avoidance.skirt(@body(), other, courtesy))
+      }
+    }
+  }
+
+  if limits.is_empty() { wish } else { velocity.choose(wish, @cruising_speed, limits) }
 }
 
 // The speed that she wishes for.

@@ -84,6 +84,10 @@ fn Stand.within(self, berth: F64) -> Circle {
   Circle { center: @place.center, radius: @place.radius + berth + scooter_radius }
 }
 
+pub fn Stand.berth_at(self, position: Vector) -> F64 {
+  distance(position, @place.center) - @place.radius - scooter_radius
+}
+
 pub fn Stand.is_missed_by(self, path: Segment) -> Bool {
   not @within(least_berth).contains(path.nearest_to(@place.center))
 }

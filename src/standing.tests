@@ -168,3 +168,21 @@ test "a rider who has come to a stop goes round as soon as the walker leaves roo
   expect frames[70 * 24].counts[0].gone == 0 and frames[frames.size - 1].counts[0].gone >= 2
   expect not jams.is_empty() and jams.all(jam => jam.span.last < 80 * 24)
 }
+
+test "a rider who is caught beside a walker is left room to get out" {
+  set_time_limit(120s)
+
+  // Lan stops in front of two riders.
+  straight = [vec2(0.0, 0.0), vec2(40.0, 0.0)]
+  stopping = lan("[-6.74, 20, 14.1], [5.26, 20, 0.1]")
+  expect_flowing(
+    winding_road(straight, 4.8, "\"seconds\": 60, \"seed\": 2322, {one_way(20)}, {stopping}")
+  )
+
+  // She stands just round a bend, and a rider overshoots the gap.
+  bend = [vec2(0.0, 0.0), vec2(20.0, 0.0), vec2(34.1421, 14.1421)]
+  waiting = lan("[0, 22.4986, 1.2964]")
+  expect_flowing(
+    winding_road(bend, 3.3, "\"seconds\": 120, \"seed\": 2281, {one_way(20)}, {waiting}")
+  )
+}
