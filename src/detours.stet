@@ -27,7 +27,7 @@ pub fn Detours.at(scene: Scene, time: F64) -> Detours {
   look = next_look(time)
   places = places_at(scene, look)
   taken = places.filter_map(place => place)
-  stands = places.map(place => place.map(circle => Stand.new(circle, scene.street, taken)))
+  stands = places.map(place => Stand.of(try place, scene.street, taken))
   traffic = scene.flows.flat_map(flow => flow.route.legs)
   var guidance = Guidance {}
   for entry in stands {

@@ -69,7 +69,7 @@ pub fn Guidance.speed_limit(self, position: Vector) -> F64 {
 }
 
 // Riders fall into line this many meters from a bottleneck.
-const merging_distance = 12.0
+pub const merging_distance = 12.0
 
 pub fn Guidance.is_single_file(self, position: Vector) -> Bool {
   @bottlenecks.any(center => Circle { center, radius: merging_distance }.contains(position))

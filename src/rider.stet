@@ -3,7 +3,7 @@
 import math { pi, tau }
 import ./avoidance { Body, Caution, Limit }
 import ./geometry { Segment, Vector, distance }
-import ./guidance { Guidance }
+import ./guidance { Guidance, merging_distance }
 import ./route { Route, gate_clearance, is_clear }
 import ./standing { Stand, wide_berth }
 import ./street { Street, kerb_clearance, scooter_radius }
@@ -55,6 +55,8 @@ const ambition = 5.0
 const keep_right = 0.6
 const room_to_lean = 0.5  // in meters
 
+const about_to_turn = 3.0  // in meters from the point that she steers for
+
 // `goal` is an index into her route's goals, and is their count once she has left. `heading` is in
 // radians clockwise from the x axis, and goes on past a full turn.
 pub data Rider {
@@ -100,20 +102,30 @@ pub fn Rider.choose_velocity(
   top_speed = @cruising_speed * hurry
   goal = route.goals[@goal]
   path = Segment { from: @position, to: goal.aim_or_hope(street, @position, @lane) }
-  wish = @keep_back(@wish(street, goal.guidance, path.direction(), around), around)
-  outlook = if goal.guidance.is_single_file(@position) { single_file_plan } else { plan }
+  is_single_file = goal.guidance.is_single_file(@position) or @is_squeezing_past(path, around)
+  var speed =
+    min(min(@cruising_speed, @velocity.length() + ambition), goal.guidance.speed_limit(@position))
+  if is_single_file {
+    speed = min(speed, @following_speed(path.direction(), around))
+  }
+
+  wish = @keep_back(@bearing(street, path.direction(), around) * speed, around)
+  outlook = if is_single_file { single_file_plan } else { plan }
   planned = velocity.choose(wish, top_speed, @limits(street, route, around, outlook, path))
   steered = @velocity + geometry.limit_length(planned - @velocity, acceleration * tick)
   velocity.choose(steered, top_speed, @limits(street, route, around, reflex))
 }
 
-fn Rider.wish(
-  self,
-  street: Street,
-  guidance: Guidance,
-  direction: Vector,
-  around: Surroundings,
-) -> Vector {
+fn Rider.is_squeezing_past(self, path: Segment, around: Surroundings) -> Bool {
+  around.stands.any(entry => {
+    entry is some(stand)
+      and stand.berth_at(@position) < merging_distance
+      and stand.is_tight_along(path)
+  })
+}
+
+// The way that she wishes to go, when her route goes in this direction.
+fn Rider.bearing(self, street: Street, direction: Vector, around: Surroundings) -> Vector {
   held_up = (1.0 - @velocity.length() / @cruising_speed).clamp(0.0, 1.0)
   angle = keep_right * held_up.sqrt()  // The root has her start early, while there's still room.
   leaning = direction * angle.cos() + direction.perpendicular() * angle.sin()
@@ -121,7 +133,7 @@ fn Rider.wish(
   // Leaning into a kerb, or with nobody to pass, could trap her in a corner for good.
   should_lean = @has_someone_ahead(direction, around)
     and is_clear(street, @position, @position + leaning * room_to_lean)
-  (if should_lean { leaning } else { direction }) * @pace(guidance, direction, around)
+  if should_lean { leaning } else { direction }
 }
 
 // The nearest to her wish that leaves room for any rider who is stuck beside a standing walker.
@@ -141,11 +153,9 @@ fn Rider.keep_back(self, wish: Vector, around: Surroundings) -> Vector {
   if limits.is_empty() { wish } else { velocity.choose(wish, @cruising_speed, limits) }
 }
 
-// The speed that she wishes for.
-fn Rider.pace(self, guidance: Guidance, direction: Vector, around: Surroundings) -> F64 {
-  var speed = min(@cruising_speed, @velocity.length() + ambition)
-  speed = min(speed, guidance.speed_limit(@position))
-  if not guidance.is_single_file(@position) { return speed }
+// The speed that keeps her behind the riders ahead. It's infinite if there's none.
+fn Rider.following_speed(self, direction: Vector, around: Surroundings) -> F64 {
+  var speed = F64.infinity()
   for other in around.riders {
     if not @is_following(direction, other) { continue }
     lead = distance(@position, other.position) - following_distance
@@ -175,6 +185,16 @@ fn Rider.is_facing(self, direction: Vector, other: Body, caution: Caution) -> Bo
     and avoidance.could_meet(@body(), other, caution)
 }
 
+// Dodging a walker keeps a rider to the side that she's heading for, and assumes that she'll go on
+// straight. So she can't rely on it if her way past is tight, is on the other side or is about to
+// turn.
+fn Rider.should_skirt(self, stand: Stand, walker: Body, path: Segment) -> Bool {
+  toward = walker.position - @position
+  is_changing_side = toward.cross(@velocity) * toward.cross(path.to - path.from) <= 0.0
+  stand.is_missed_by(path)
+    and (is_changing_side or path.length() < about_to_turn or stand.is_tight_along(path))
+}
+
 // `path` is the way that she means to go, which a reflex takes no notice of.
 fn Rider.limits(
   self,
@@ -198,7 +218,7 @@ fn Rider.limits(
   for at, walker in around.walkers {
     // She reads where the walker is about to go, and so isn't caught out by a start or a stop.
     seen = walker.body_at(around.time, outlook.pedestrians.horizon / 2.0)
-    if path is some(way) and around.stands[at] is some(stand) and stand.is_missed_by(way) {
+    if path is some(way) and around.stands[at] is some(stand) and @should_skirt(stand, seen, way) {
       // She has time to stop.
       horizon = max(outlook.kerb_horizon, @velocity.length() / acceleration)
       caution = Caution { horizon, margin: stand.berth_along(way) }

@@ -18,6 +18,9 @@ const slack = 0.05
 // A gap that's narrower than this takes only one scooter at a time.
 const two_abreast = 4.4
 
+// Dodging alone gets a rider through a gap that's this wide.
+const ample_room = 3.0
+
 // A rider goes this many meters out of her way to give a wide berth, or to keep right of a walker.
 const courtesy_toll = 5.0
 
@@ -39,8 +42,29 @@ pub fn place_of(walker: Walker, street: Street, time: F64) -> Circle? {
 }
 
 // A gap beside a walker that can't take two abreast. `line` runs across it from her center, and
-// `berth` is the most that a rider can give her there.
-data Gap { line: Segment, berth: F64 }
+// `berth` is the most that a rider can give her there. Riders go through a tight one in single
+// file.
+data Gap { line: Segment, berth: F64, is_tight: Bool }
+
+// Returns none unless this much room fits one scooter but not two, with nothing else in the way.
+fn Gap.of(
+  place: Circle,
+  line: Segment,
+  room: F64,
+  berth: F64,
+  street: Street,
+  places: [Circle],
+) -> Gap? {
+  if not (2.0 * kerb_clearance <= room < two_abreast) { return none }
+  middle = place.center + line.direction() * (place.radius + room / 2.0)
+  is_free = street.kerb_distance(middle) >= kerb_clearance
+    and places.all(other => distance(middle, other.center) >= other.radius + scooter_radius)
+  if not is_free { return none }
+
+  // If her other side can't take two abreast either, this gap may get all of the traffic.
+  far_side = place.center - line.direction() * (place.radius + two_abreast)
+  Gap { line, berth, is_tight: room < ample_room or not street.contains(far_side) }
+}
 
 // A way through needs leeway, or riders would keep losing sight of it.
 fn Gap.is_open(self) -> Bool { @berth > least_berth + leeway }
@@ -48,35 +72,29 @@ fn Gap.is_open(self) -> Bool { @berth > least_berth + leeway }
 // A walker who stands.
 pub type Stand { place: Circle, gaps: List<Gap> }
 
-// `places` are those of everyone who stands.
-pub fn Stand.new(place: Circle, street: Street, places: [Circle]) -> Stand {
-  var gaps = List<Gap>()
+// Returns none if she has ample room all round. Dodging her then does better in a crowd, since it
+// doesn't draw everyone to the same waypoints. `places` are those of everyone who stands.
+pub fn Stand.of(place: Circle, street: Street, places: [Circle]) -> Stand? {
+  var gaps = List<Gap?>()
+  var is_in_the_open =
+    street.sides.all(side => side.distance_to(place.center) - place.radius >= ample_room)
   for kerb in street.kerbs {
     line = Segment { from: place.center, to: kerb.nearest_to(place.center) }
     room = line.length() - place.radius
-    if is_gap(place, line.direction(), room, street, places) {
-      gaps.push(Gap { line, berth: room - kerb_clearance - scooter_radius - 2.0 * slack })
-    }
+    berth = room - kerb_clearance - scooter_radius - 2.0 * slack
+    gaps.push(Gap.of(place, line, room, berth, street, places))
   }
 
-  for other in places {
+  for other in places.filter(other => other != place) {
     line = Segment { from: place.center, to: other.center }
     room = line.length() - place.radius - other.radius
-    if is_gap(place, line.direction(), room, street, places) {
-      gaps.push(Gap { line, berth: room / 2.0 - scooter_radius - slack })
-    }
+    gaps.push(Gap.of(place, line, room, room / 2.0 - scooter_radius - slack, street, places))
+    if room < ample_room { is_in_the_open = false }
   }
 
-  Stand { place, gaps }
-}
-
-// Whether this much room on one side of the place fits one scooter but not two, with nothing else
-// in the way.
-fn is_gap(place: Circle, side: Vector, room: F64, street: Street, places: [Circle]) -> Bool {
-  middle = place.center + side * (place.radius + room / 2.0)
-  2.0 * kerb_clearance <= room < two_abreast
-    and street.kerb_distance(middle) >= kerb_clearance
-    and places.all(other => distance(middle, other.center) >= other.radius + scooter_radius)
+  stand = Stand { place, gaps: gaps.filter_map(gap => gap) }
+  if is_in_the_open and not stand.gaps.any(gap => gap.is_tight) { return none }
+  stand
 }
 
 // Where a scooter's center would leave her less than this berth.
@@ -92,14 +110,20 @@ pub fn Stand.is_missed_by(self, path: Segment) -> Bool {
   not @within(least_berth).contains(path.nearest_to(@place.center))
 }
 
+// The open gaps that are within 60 degrees of where the path comes nearest to her.
+fn Stand.gaps_along(self, path: Segment) -> List<Gap> {
+  side = (path.nearest_to(@place.center) - @place.center).normalize_or_zero()
+  @gaps.filter(gap => gap.is_open() and gap.line.direction().dot(side) > 0.5)
+}
+
+pub fn Stand.is_tight_along(self, path: Segment) -> Bool {
+  @gaps_along(path).any(gap => gap.is_tight)
+}
+
 // The berth to give her on the side that the path takes.
 pub fn Stand.berth_along(self, path: Segment) -> F64 {
-  side = (path.nearest_to(@place.center) - @place.center).normalize_or_zero()
   var berth = wide_berth
-  for gap in @gaps {
-    if gap.is_open() and gap.line.direction().dot(side) > 0.5 { berth = min(berth, gap.berth) }
-  }
-
+  for gap in @gaps_along(path) { berth = min(berth, gap.berth) }
   berth
 }
 
@@ -128,8 +152,6 @@ fn Stand.guide_through(self, edit guidance: Guidance, gap: Gap, traffic: [Segmen
   } else if gap.berth < wide_berth - 1e-6 {
     guidance.bar_both_ways(gap.line, courtesy_toll)
   }
-
-  guidance.bottlenecks.push_unique(@place.center)
 }
 
 // The corners of a polygon that goes round the circle, and is nowhere more than `slack` from it.

@@ -186,3 +186,10 @@ test "a rider who is caught beside a walker is left room to get out" {
     winding_road(bend, 3.3, "\"seconds\": 120, \"seed\": 2281, {one_way(20)}, {waiting}")
   )
 }
+
+test "a river of scooters keeps flowing round a walker who stands in it" {
+  set_time_limit(120s)
+  walker = lan("[0, 20, {each(9.0, 14.0, 15.3, 16.2)}]")
+  frames = simulation.film(long_road(18.0, [`"seconds": 1, "warm_up": 60`, both_ways(220), walker]))
+  expect frames[0].counts.all(count => count.waiting <= 2 and count.gone >= 175)
+}
