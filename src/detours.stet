@@ -31,7 +31,7 @@ pub fn Detours.at(scene: Scene, time: F64) -> Detours {
   traffic = scene.flows.flat_map(flow => flow.route.legs)
   var guidance = Guidance {}
   for entry in stands {
-    if entry is some(stand) { stand.guide(edit guidance, traffic) }
+    if entry is some(stand) { stand.guide(edit guidance, scene.street, traffic) }
   }
 
   routes = scene.flows.map(flow => flow.route.guided_by(scene.street, guidance))

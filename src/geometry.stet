@@ -72,13 +72,21 @@ pub fn Segment.is_crossed_both_ways(self, paths: [Segment]) -> Bool {
 }
 
 pub fn Circle.contains(self, point: Vector) -> Bool {
-  (point - @center).length_squared() < @radius.powi(2)
+  (point - @center).length_squared() < @radius * @radius
+}
+
+// The first test is only for speed. Most paths are on a line that misses the circle.
+pub fn Circle.meets(self, path: Segment) -> Bool {
+  along = path.to - path.from
+  offset = along.cross(@center - path.from)
+  offset * offset <= @radius * @radius * along.length_squared()
+    and @contains(path.nearest_to(@center))
 }
 
 // The depth inside the circle, summed along the path, in square meters. A point that's r from the
 // center counts as (radius² - r²) / (2 radius) deep, which is its true depth near the rim.
 pub fn Circle.depth_along(self, path: Segment) -> F64 {
-  if not @contains(path.nearest_to(@center)) { return 0.0 }
+  if not @meets(path) { return 0.0 }
   start = path.from - @center
   along = start.dot(path.direction())
   half_chord = max(@radius.powi(2) - start.cross(path.direction()).powi(2), 0.0).sqrt()

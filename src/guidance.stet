@@ -42,17 +42,27 @@ const shunned_toll = 2.0
 // This is longer than any way round. If there's none, a rider goes up to the obstacle and waits.
 pub const obstacle_toll = 1e6
 
-// Obstacles have to be missed by `spare` meters.
-pub fn Guidance.toll(self, path: Segment, spare: F64 = 0.0) -> F64 {
-  @shunned.sum(circle => shunned_toll * circle.depth_along(path))
-    + obstacle_toll * F64(@obstacles.count(circle => runs_into(path, circle, spare)))
-    + @barriers.sum(barrier => if path.crosses(barrier.line) { barrier.toll } else { 0.0 })
+// Returns none as soon as the toll is known to be over `most`, which saves most of the work in a
+// crowd. Obstacles have to be missed by `spare` meters.
+pub fn Guidance.toll(self, path: Segment, most: F64, spare: F64 = 0.0) -> F64? {
+  var toll = 0.0
+  for circle in @obstacles {
+    if runs_into(path, Circle { ..circle, radius: circle.radius + spare }) { toll += obstacle_toll }
+    if toll > most { return none }
+  }
+
+  for barrier in @barriers {
+    if path.crosses(barrier.line) { toll += barrier.toll }
+    if toll > most { return none }
+  }
+
+  toll += @shunned.sum(circle => shunned_toll * circle.depth_along(path))
+  if toll > most { none } else { toll }
 }
 
 // A rider who is already too near pays nothing to ride away.
-fn runs_into(path: Segment, obstacle: Circle, spare: F64) -> Bool {
-  nearest = path.nearest_to(obstacle.center)
-  nearest != path.from and Circle { ..obstacle, radius: obstacle.radius + spare }.contains(nearest)
+fn runs_into(path: Segment, obstacle: Circle) -> Bool {
+  obstacle.meets(path) and (obstacle.center - path.from).dot(path.to - path.from) > 0.0
 }
 
 const braking = 3.0  // in meters per second, per second

@@ -150,7 +150,10 @@ fn Rider.keep_back(self, wish: Vector, around: Surroundings) -> Vector {
     }
   }
 
-  if limits.is_empty() { wish } else { velocity.choose(wish, @cruising_speed, limits) }
+  // She eases off too, or her wish to get on would outweigh backing away along a kerb.
+  tightest = limits.max_by(limit => limit.least) else return wish
+  eased = geometry.limit_length(wish, stuck_speed + max(-tightest.least, 0.0))
+  velocity.choose(eased, @cruising_speed, limits)
 }
 
 // The speed that keeps her behind the riders ahead. It's infinite if there's none.

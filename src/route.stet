@@ -1,7 +1,7 @@
 // Finds the way through the street: from an entrance, over any lines that the animator drew, to an
 // exit. A rider's `lane` is a fraction from left to right, which she keeps at each of those lines.
-import ./geometry { Segment, Vector, distance }
-import ./guidance { Guidance }
+import ./geometry { Circle, Segment, Vector, distance }
+import ./guidance { Guidance, obstacle_toll }
 import ./street { Gate, Street, kerb_clearance, leeway }
 
 // A rider may come right up to a gate, but only crosses her own exit.
@@ -18,6 +18,15 @@ const corner_clearances = [2.0, 1.3, kerb_clearance + leeway + 0.005]
 
 const settling_distance = 12.0
 
+// A rider goes this many meters out of her way to finish in her own lanes.
+const stray_toll = 10.0
+
+// An obstacle that's this near a place leaves no room to enter there.
+const entry_clearance = 0.35
+
+// One that's this near a line is in the way of those who cross it.
+const passing_clearance = 1.0
+
 // A line is searched for room in steps of this many meters, or longer ones if it's very long.
 const survey_step = 0.02
 const max_survey_steps = 10_000
@@ -26,9 +35,10 @@ const max_survey_steps = 10_000
 data Waypoint { position: Vector, remaining: F64 }
 
 // A line to cross. Riders aim for `lanes`, and have made it once they're within `reach` of
-// `finish`.
+// `finish`. If the lanes are blocked, anywhere on `whole` will do.
 pub type Goal {
   pub readonly lanes: Segment,
+  whole: Segment,
   finish: Segment,
   reach: F64,
   waypoints: List<Waypoint>,
@@ -41,10 +51,12 @@ pub data Passage { gate: Gate, is_two_way: Bool = false }
 // A part of a line, from one lane to another.
 pub data Stretch { left: F64, right: F64 }
 
-// Scooters start in the `openings` of `entry`, which runs from left to right. The last goal is the
-// exit. `legs` make up the shortest ways from the outermost lanes, and show where its traffic goes.
+// Scooters start in the `openings` of `entry`, which is their part of `whole_entry` and runs from
+// left to right. The last goal is the exit. `legs` make up the shortest ways from the outermost
+// lanes, and show where the route's traffic goes.
 pub data Route {
   entry: Segment,
+  whole_entry: Segment,
   openings: List<Stretch>,
   goals: List<Goal>,
   exit: Segment,
@@ -113,13 +125,15 @@ fn plan_between(street: Street, entrance: Passage, via: [Segment], exit: Passage
 
     // The finish is generous, so that a rider who is pushed wide doesn't turn back for the line.
     waypoints = waypoints_to(street, corners, lanes)
-    goals.push(Goal { lanes, finish: line.trimmed(-2.0), reach: 2.0, waypoints })
+    finish = line.trimmed(-2.0)
+    goals.push(Goal { lanes, whole: finish, finish, reach: 2.0, waypoints })
     start = lanes.at(0.5)
   }
 
-  lanes = exit.lanes(places_inside(exit.gate).reversed())
+  whole = places_inside(exit.gate).reversed()
+  lanes = exit.lanes(whole)
   waypoints = waypoints_to(street, corners, lanes)
-  goals.push(Goal { lanes, finish: exit.gate.line, reach: 2.0 * gate_inset, waypoints })
+  goals.push(Goal { lanes, whole, finish: exit.gate.line, reach: 2.0 * gate_inset, waypoints })
   if goals.any(goal => goal.waypoints.is_empty()) { return none }
 
   // Beside a sharp corner, the end of a gate may have no road behind it.
@@ -131,7 +145,14 @@ fn plan_between(street: Street, entrance: Passage, via: [Segment], exit: Passage
   legs = [openings[0].left, openings[openings.size - 1].right].flat_map(
     lane => legs_from(street, goals, entry.at(lane), lane)
   )
-  Route { entry, openings, goals, exit: exit.gate.line, legs }
+  Route {
+    entry,
+    whole_entry: places_inside(entrance.gate),
+    openings,
+    goals,
+    exit: exit.gate.line,
+    legs,
+  }
 }
 
 // The way of a rider who goes straight to each point that she aims for.
@@ -206,7 +227,9 @@ fn settle(street: Street, guidance: Guidance, take points: List<Waypoint>) -> Li
     for edit point in open {
       var through = nearest.remaining + distance(nearest.position, point.position)
       if through >= point.remaining { continue }
-      through += guidance.toll(Segment { from: point.position, to: nearest.position }, leeway)
+      path = Segment { from: point.position, to: nearest.position }
+      toll = guidance.toll(path, point.remaining - through, leeway) else continue
+      through += toll
       if through < point.remaining and is_clear(street, point.position, nearest.position, leeway) {
         point.remaining = through
       }
@@ -221,7 +244,47 @@ fn settle(street: Street, guidance: Guidance, take points: List<Waypoint>) -> Li
 // The same route with more guidance, and its ways chosen again by their lengths and tolls.
 pub fn Route.guided_by(self, street: Street, more: Guidance) -> Route {
   if more == Guidance {} { return self }
-  Route { ..self, goals: @goals.map(goal => goal.guided_by(street, more)) }
+  var route = Route { ..self, goals: @goals.map(goal => goal.guided_by(street, more)) }
+  if more.obstacles.any(circle => is_in_the_way(circle, @whole_entry)) {
+    route.move_openings(street, more.obstacles)
+  }
+
+  route
+}
+
+fn is_in_the_way(obstacle: Circle, line: Segment) -> Bool {
+  line.distance_to(obstacle.center) < obstacle.radius + passing_clearance
+}
+
+// Has scooters start where they can get past the obstacles, if there's any such part of the gate.
+fn Route.move_openings(edit self, street: Street, obstacles: [Circle]) {
+  for entry in [@entry, @whole_entry] {
+    openings = open_stretches(entry, place => {
+      street.contains(place)
+        and obstacles.all(
+          circle => distance(place, circle.center) >= circle.radius + entry_clearance
+        )
+        and @goals.all(
+          goal => goal.best_from(street, place) is some(way) and way.remaining < obstacle_toll
+        )
+    })
+
+    rightmost = openings.last() else continue
+    @openings = if entry == @entry {
+      openings
+    } else {
+      // Those who are put out of their own half stay as near it as they can.
+      [
+        Stretch {
+          ..rightmost,
+          left: max(rightmost.left, rightmost.right - lane_inset / entry.length()),
+        },
+      ]
+    }
+
+    @entry = entry
+    return
+  }
 }
 
 fn Goal.guided_by(self, street: Street, more: Guidance) -> Goal {
@@ -231,7 +294,18 @@ fn Goal.guided_by(self, street: Street, more: Guidance) -> Goal {
   }
 
   for position in more.waypoints {
+    if more.obstacles.any(circle => circle.contains(position)) { continue }
     if has_leeway(street, position) { open.push(Waypoint { position, remaining: F64.infinity() }) }
+  }
+
+  // The line can be crossed beside an obstacle that stands on it.
+  for circle in more.obstacles.filter(circle => is_in_the_way(circle, @whole)) {
+    for side in [@whole.direction(), -@whole.direction()] {
+      position = @whole.nearest_to(circle.center + side * (circle.radius + passing_clearance))
+      if is_clear(street, position, @lanes.nearest_to(position)) {
+        open.push(Waypoint { position, remaining: stray_toll })
+      }
+    }
   }
 
   guidance = @guidance.plus(more)
@@ -253,21 +327,27 @@ fn Waypoint.length_from(self, position: Vector) -> F64 {
 // The point to steer for, or none if no way to the goal starts here.
 pub fn Goal.aim(self, street: Street, position: Vector, lane: F64) -> Vector? {
   target = @target(position, lane)
-  is_free = @guidance.toll(Segment { from: position, to: target }) == 0.0
+  is_free = @guidance.toll(Segment { from: position, to: target }, most: 0.0) is not none
   if is_free and is_clear(street, position, target) { return target }
+  @best_from(street, position)?.position
+}
 
+// The first waypoint on the best way from here, with what remains from here, tolls included.
+fn Goal.best_from(self, street: Street, position: Vector) -> Waypoint? {
   var best: Vector? = none, least = F64.infinity()
   for point in @waypoints.sorted_by(point => point.length_from(position)) {
     length = point.length_from(position)
     if length >= least { break }
-    cost = length + @guidance.toll(Segment { from: position, to: point.position })
+    toll =
+      @guidance.toll(Segment { from: position, to: point.position }, least - length) else continue
+    cost = length + toll
     if cost < least and is_clear(street, position, point.position) {
       best = point.position
       least = cost
     }
   }
 
-  best
+  Waypoint { position: try best, remaining: least }
 }
 
 // A rider who is tucked in where she sees no way on feels her way to the nearest waypoint.

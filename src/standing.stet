@@ -4,6 +4,7 @@ import math { pi, tau }
 import vectors { vec2 }
 import ./geometry { Circle, Segment, Vector, distance }
 import ./guidance { Barrier, Guidance, obstacle_toll }
+import ./route { gate_clearance }
 import ./street { Street, kerb_clearance, leeway, scooter_radius }
 import ./walker { Walker }
 
@@ -57,7 +58,10 @@ fn Gap.of(
 ) -> Gap? {
   if not (2.0 * kerb_clearance <= room < two_abreast) { return none }
   middle = place.center + line.direction() * (place.radius + room / 2.0)
-  is_free = street.kerb_distance(middle) >= kerb_clearance
+  is_on_road =
+    street.contains(middle) or street.gates.any(gate => gate.line.distance_to(middle) < room)
+  is_free = is_on_road
+    and street.kerb_distance(middle) >= kerb_clearance
     and places.all(other => distance(middle, other.center) >= other.radius + scooter_radius)
   if not is_free { return none }
 
@@ -106,9 +110,7 @@ pub fn Stand.berth_at(self, position: Vector) -> F64 {
   distance(position, @place.center) - @place.radius - scooter_radius
 }
 
-pub fn Stand.is_missed_by(self, path: Segment) -> Bool {
-  not @within(least_berth).contains(path.nearest_to(@place.center))
-}
+pub fn Stand.is_missed_by(self, path: Segment) -> Bool { not @within(least_berth).meets(path) }
 
 // The open gaps that are within 60 degrees of where the path comes nearest to her.
 fn Stand.gaps_along(self, path: Segment) -> List<Gap> {
@@ -128,7 +130,7 @@ pub fn Stand.berth_along(self, path: Segment) -> F64 {
 }
 
 // `traffic` has the legs of every route.
-pub fn Stand.guide(self, edit guidance: Guidance, traffic: [Segment]) {
+pub fn Stand.guide(self, edit guidance: Guidance, street: Street, traffic: [Segment]) {
   guidance.obstacles.push(@within(least_berth))
   guidance.shunned.push(@within(wide_berth))
   guidance.waypoints.append(ring_round(@within(wide_berth + slack)))
@@ -137,6 +139,14 @@ pub fn Stand.guide(self, edit guidance: Guidance, traffic: [Segment]) {
       @guide_through(edit guidance, gap, traffic)
     } else {
       guidance.bar_both_ways(gap.line, obstacle_toll)
+    }
+  }
+
+  // Nobody has to squeeze between her and a gate, since they can use another part of it.
+  for gate in street.gates {
+    line = Segment { from: @place.center, to: gate.line.nearest_to(@place.center) }
+    if @berth_at(line.to) < wide_berth + gate_clearance + 3.0 * slack {
+      guidance.bar_both_ways(line, obstacle_toll)
     }
   }
 }

@@ -1,7 +1,7 @@
 import vectors { vec2 }
 import ./footage { Frame }
 import ./review { Review }
-import ./samples { both_ways, clean_take, one_way, winding_road }
+import ./samples { both_ways, clean_take, one_way, road_json, winding_road }
 import ./scene { Scene }
 import ./simulation
 
@@ -187,9 +187,50 @@ test "a rider who is caught beside a walker is left room to get out" {
   )
 }
 
+test "a crowd on the pavement doesn't hold up a busy road" {
+  set_time_limit(120s)
+  crowd = List.filled_by(10, i => "\{\"name\": \"at {i}\", \"path\": [[0, {5 + 3 * i}, -1.2]]}")
+  walkers = "\"walkers\": [{crowd.join(", ")}]"
+  frames = simulation.film(long_road(7.0, [`"seconds": 1, "warm_up": 60`, one_way(200), walkers]))
+  expect frames[0].counts[0].waiting <= 2 and frames[0].counts[0].gone >= 168
+}
+
 test "a river of scooters keeps flowing round a walker who stands in it" {
   set_time_limit(120s)
   walker = lan("[0, 20, {each(9.0, 14.0, 15.3, 16.2)}]")
   frames = simulation.film(long_road(18.0, [`"seconds": 1, "warm_up": 60`, both_ways(220), walker]))
   expect frames[0].counts.all(count => count.waiting <= 2 and count.gone >= 175)
+}
+
+test "riders use the other half of a two-way gate while a walker blocks theirs" {
+  set_time_limit(120s)
+  walker = lan("[0, {each(0.0, 0.5, 1.5, 38.5, 39.5, 40.0)}, 5.25]")
+  staged = long_road(7.0, [`"seconds": 120`, both_ways(5), walker])
+  frames = simulation.film(staged)
+  review = Review.of(staged, frames)
+  expect frames[frames.size - 1].counts.all(count => count.gone >= 9)
+  expect review.overlaps.is_empty()
+
+  // Both directions share half a gate, so one may have to wait for another.
+  expect review.jams.all(jam => jam.span.last - jam.span.first < 3 * 24)
+  expect review.queues.all(
+    queue => queue.longest == 1 and queue.span.last - queue.span.first < 3 * 24
+  )
+}
+
+test "no scooter enters a nook between its gate and a cart" {
+  set_time_limit(120s)
+  cart = lan("[0, {meters(each(24..=36))}, 3.5]", 1.5)
+  expect_flowing(long_road(9.0, [`"seconds": 60`, one_way(20), cart]))
+}
+
+test "a via line is reached even with a cart standing on it" {
+  flows = `"flows": [{"from": "west", "to": "east", "per_minute": 10, "via": [[[20, 0], [20, 4]]]}]`
+  expect_flowing(long_road(9.0, [`"seconds": 60`, flows, lan("[0, 20, 2]", each(0.3, 1.5))]))
+}
+
+test "riders take the other side of an island while a walker blocks one" {
+  source = road_json(8.0, [`"seconds": 60`, one_way(20), lan("[0, 10, 1.5]")].join(", "))
+  island = `"islands": [[[6, 3], [14, 3], [14, 5], [6, 5]]], "gates"`
+  expect_flowing(scene.read(source.replace(`"gates"`, island)))
 }

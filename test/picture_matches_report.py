@@ -70,7 +70,7 @@ bend = {
         {"name": "ghost", "radius": 1.25, "path": [[9.5, 5, 0], [9.501, -2, -9], [9.7, -2, -9], [9.701, 5, 0]]},
     ],
     "seconds": 25,
-    "seed": 7,
+    "seed": 8,
 }
 for fps in [29.97, 23.976, 1.5]:
     take = checked({**bend, "fps": fps})
