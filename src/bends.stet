@@ -2,7 +2,7 @@
 // way, both directions would take the inside of a bend.
 import ./geometry { Circle, Segment, distance }
 import ./guidance { Guidance, SlowZone }
-import ./rider { acceleration }
+import ./rider { acceleration, turning_radius }
 import ./route { Route }
 import ./street { Corner, Street, kerb_clearance }
 
@@ -95,7 +95,7 @@ fn slow_for_turn(edit guidance: Guidance, route: Route, corner: Corner, half: F6
   if sharpness == 0.0 { return }
 
   // An arc that makes the turn goes its radius times the sharpness to one side.
-  radius = half / 2.0 / sharpness
+  radius = max(half / 2.0 / sharpness, turning_radius)
   circle = Circle { center: corner.position, radius: half }
   guidance.slow_zones.push(SlowZone { circle, speed: (acceleration * radius).sqrt() })
 }

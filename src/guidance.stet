@@ -35,9 +35,17 @@ pub fn Guidance.bar_both_ways(edit self, line: Segment, toll: F64) {
   for way in [line, line.reversed()] { @barriers.push(Barrier { line: way, toll }) }
 }
 
-// The toll for a meter that's ridden a meter deep in a shunned circle. A toll that didn't grow with
-// the depth would have a rider turn back to save herself a graze.
+// The toll for a meter in a shunned circle is this times its depth there, up to `full_depth`. If it
+// jumped at the rim, or rose all the way in, a rider would keep turning back to save a little of
+// it.
 const shunned_toll = 2.0
+const full_depth = 0.6
+
+fn toll_for(shunned: Circle, path: Segment) -> F64 {
+  if not shunned.meets(path) { return 0.0 }
+  core = Circle { ..shunned, radius: shunned.radius - full_depth }
+  shunned_toll * (shunned.depth_along(path) - core.depth_along(path) * core.radius / shunned.radius)
+}
 
 // This is longer than any way round. If there's none, a rider goes up to the obstacle and waits.
 pub const obstacle_toll = 1e6
@@ -56,7 +64,7 @@ pub fn Guidance.toll(self, path: Segment, most: F64, spare: F64 = 0.0) -> F64? {
     if toll > most { return none }
   }
 
-  toll += @shunned.sum(circle => shunned_toll * circle.depth_along(path))
+  toll += @shunned.sum(circle => toll_for(circle, path))
   if toll > most { none } else { toll }
 }
 

@@ -42,7 +42,7 @@ const reflex = Outlook {
 }
 
 pub const acceleration = 6.0  // in meters per second, per second
-const turning_radius = 1.0
+pub const turning_radius = 1.0
 
 // A rider may go this much faster than she likes to, to get out of the way.
 const hurry = 1.25

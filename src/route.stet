@@ -252,6 +252,10 @@ pub fn Route.guided_by(self, street: Street, more: Guidance) -> Route {
   route
 }
 
+fn is_near_any(obstacles: [Circle], place: Vector, clearance: F64) -> Bool {
+  obstacles.any(circle => distance(place, circle.center) < circle.radius + clearance)
+}
+
 fn is_in_the_way(obstacle: Circle, line: Segment) -> Bool {
   line.distance_to(obstacle.center) < obstacle.radius + passing_clearance
 }
@@ -261,9 +265,7 @@ fn Route.move_openings(edit self, street: Street, obstacles: [Circle]) {
   for entry in [@entry, @whole_entry] {
     openings = open_stretches(entry, place => {
       street.contains(place)
-        and obstacles.all(
-          circle => distance(place, circle.center) >= circle.radius + entry_clearance
-        )
+        and not is_near_any(obstacles, place, entry_clearance)
         and @goals.all(
           goal => goal.best_from(street, place) is some(way) and way.remaining < obstacle_toll
         )
@@ -290,7 +292,11 @@ fn Route.move_openings(edit self, street: Street, obstacles: [Circle]) {
 fn Goal.guided_by(self, street: Street, more: Guidance) -> Goal {
   var open = copy @waypoints
   for edit point in open {
-    if point.remaining > 0.0 { point.remaining = F64.infinity() }
+    if point.remaining > 0.0 {
+      point.remaining = F64.infinity()
+    } else if is_near_any(more.obstacles, point.position, passing_clearance / 2.0) {
+      point.remaining = 2.0 * stray_toll  // Finishing here is worse than leaving her lanes.
+    }
   }
 
   for position in more.waypoints {

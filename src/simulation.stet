@@ -7,9 +7,11 @@ import ./detours { Detours }
 import ./disc { Disc, is_gap_under }
 import ./footage { Frame, Pose }
 import ./footage_rules { entered, enters_by, follows, has_room, is_counted, is_numbered, shows }
+import ./geometry { Vector }
 import ./rider { Rider, Surroundings, sight_range }
 import ./route { Route }
 import ./scene { Scene }
+import ./standing { swaying_speed }
 import ./traffic { Traffic, footprint }
 
 // Riders choose at least this often, whatever the frame rate.
@@ -149,16 +151,12 @@ fn Simulation.admit_next(
 
   first = @traffic.entrances[entrance].queue.first() else return false
   @detours.update(scene, time)
-  others = @traffic.on_screen.map(scooter => scooter.rider.body())
-    + scene.walkers.map(walker => walker.body_at(time, entry_horizon))
+  riders = @traffic.on_screen.map(scooter => scooter.rider.body())
+  on_foot = scene.walkers.map(walker => walker.body_at(time, entry_horizon))
+  way = @detours.routes[first]
+  speed = scene.flows[first].speed
   for _ in 0..entry_tries {
-    rider = propose_entry(
-      scene,
-      @detours.routes[first],
-      scene.flows[first].speed,
-      others,
-      edit @rng,
-    ) else continue
+    rider = propose_entry(scene, way, speed, riders, on_foot, edit @rng) else continue
     if @traffic.admit(entrance, rider, walkers) { return true }
   }
 
@@ -170,21 +168,28 @@ fn propose_entry(
   scene: Scene,
   way: Route,
   usual_speed: F64,
-  others: [Body],
+  riders: [Body],
+  walkers: [Body],
   edit rng: Rng,
 ) -> Rider? {
   lane = way.open_lane(rng.float())
   speed = usual_speed * (1.0 + speed_spread * (2.0 * rng.float() - 1.0))
   position = way.entry.at(lane)
   cruising = Rider.new(scene.street, way, position, lane, speed)
-  for pace in entry_paces {
-    rider = Rider { ..cruising, velocity: cruising.velocity * pace }
-    if others.all(other => avoidance.predicted_gap(rider.body(), other, entry_horizon) > 0.3) {
-      return rider
-    }
+  tries = entry_paces.map(pace => Rider { ..cruising, velocity: cruising.velocity * pace })
+  for rider in tries {
+    if misses(rider, riders) and misses(rider, walkers) { return rider }
   }
 
-  none
+  // It's no use waiting for a walker who stands in her line, so then she sets off from rest.
+  still = walkers.filter(walker => walker.velocity.length() <= swaying_speed)
+  if misses(tries[tries.size - 1], still) { return none }
+  at_rest = Rider { ..cruising, velocity: Vector.zero() }
+  if misses(at_rest, riders) and misses(at_rest, walkers) { at_rest } else { none }
+}
+
+fn misses(rider: Rider, others: [Body]) -> Bool {
+  others.all(other => avoidance.predicted_gap(rider.body(), other, entry_horizon) > 0.3)
 }
 
 fn Simulation.ride_frame(edit self, scene: Scene, time: F64) {

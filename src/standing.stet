@@ -25,15 +25,15 @@ const ample_room = 3.0
 // A rider goes this many meters out of her way to give a wide berth, or to keep right of a walker.
 const courtesy_toll = 5.0
 
-// A walker stands if she moves no further than this in this many seconds. A path from motion
-// capture is never quite still.
-const sway = 0.05
+// A walker stands if she averages no more than this speed over the next `sway_seconds`. A path from
+// motion capture is never quite still.
+pub const swaying_speed = 0.1
 const sway_seconds = 0.5
 
 // Her circle, if she stands at this time, and near enough to the road to be in anyone's way.
 pub fn place_of(walker: Walker, street: Street, time: F64) -> Circle? {
   center = walker.position_at(time)
-  if distance(center, walker.position_at(time + sway_seconds)) > sway { return none }
+  if walker.velocity_over(time, sway_seconds).length() > swaying_speed { return none }
   is_in_the_way = street.contains(center)
     or street.sides.any(
       side => side.distance_to(center) < walker.radius + wide_berth + scooter_radius
@@ -122,9 +122,9 @@ pub fn Stand.is_tight_along(self, path: Segment) -> Bool {
   @gaps_along(path).any(gap => gap.is_tight)
 }
 
-// The berth to give her on the side that the path takes.
+// The berth to give her on the side that the path takes. It lets a rider get to the path's end.
 pub fn Stand.berth_along(self, path: Segment) -> F64 {
-  var berth = wide_berth
+  var berth = @berth_at(path.to).clamp(least_berth, wide_berth)
   for gap in @gaps_along(path) { berth = min(berth, gap.berth) }
   berth
 }

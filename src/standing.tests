@@ -234,3 +234,16 @@ test "riders take the other side of an island while a walker blocks one" {
   island = `"islands": [[[6, 3], [14, 3], [14, 5], [6, 5]]], "gates"`
   expect_flowing(scene.read(source.replace(`"gates"`, island)))
 }
+
+// Random streets where a rider could aim for a place too near a walker to get to, circle a
+// waypoint, or wait at her gate for a walker to move.
+const awkward_walkers: Str = embed "../test/data/awkward_walkers.jsonl"
+
+test "riders find their way past walkers in awkward streets" {
+  lines = awkward_walkers.lines()
+  staged = scene.read(lines[each(0..lines.size)])
+  frames = simulation.film(staged)
+  expect frames[frames.size - 1].counts[0].gone >= 4
+  jams = Review.of(staged, frames).jams
+  expect jams.all(jam => F64(jam.span.last - jam.span.first) < 5.0 * staged.fps)
+}
