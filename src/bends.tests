@@ -2,7 +2,7 @@ import vectors { vec2 }
 import ./footage
 import ./geometry { Segment, Vector }
 import ./review { Review }
-import ./samples { both_ways, clean_take, flow, winding_road }
+import ./samples { both_ways, clean_take, flow, one_way, winding_road }
 import ./scene { Scene }
 import ./simulation
 
@@ -142,4 +142,11 @@ test "a bend is two-way even if each direction has gates of its own" {
     }, "flows": [{flow("a", "b", 4)}, {flow("c", "d", 0)}]}
     """)
   expect places_in(staged).all(place => place.x > 16.5 or place.y < 3.5)
+}
+
+test "light one-way traffic gets round any corner of an alley" {
+  set_time_limit(120s)
+  middle = course([(0, 20), (each(90, -90, 45, -45), 20)])
+  staged = winding_road(middle, F64(each(11..=17)) / 5.0, `"seconds": 120, ` + one_way(20))
+  expect clean_take(Scene { ..staged, close_shave: 0.01 })[0].1 >= 35
 }
