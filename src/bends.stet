@@ -1,5 +1,5 @@
-// Keeps riders to their own right where traffic goes both ways past a corner. Left to the shortest
-// way, both directions would take the inside of a bend.
+// Guides riders round corners. Left to the shortest way at full speed, both directions would take
+// the inside of a bend, and riders in an alley would overshoot and wedge each other.
 import ./geometry { Circle, Segment, distance }
 import ./guidance { Guidance, SlowZone }
 import ./rider { acceleration, turning_radius }
@@ -15,22 +15,29 @@ const inner_swing = 1.3
 // into the oncoming traffic.
 const two_abreast = 4.5
 
-// The route, kept to its own half wherever one of the legs of `traffic` comes the other way.
-pub fn keep_right(street: Street, route: Route, traffic: [Segment]) -> Route {
+// A one-way road needs guidance only if it's narrower than this.
+const alley_width = 4.0
+
+// The route, with guidance at its corners. `traffic` has the legs of every route.
+pub fn guide(street: Street, route: Route, traffic: [Segment]) -> Route {
   var guidance = Guidance {}
   for corner in street.corners() {
     across = line_across(street, corner) else continue
-    if not across.is_crossed_both_ways(traffic) { continue }
-    half = across.length() / 2.0
     is_on_left = across.is_crossed_by(route.legs)
     is_on_right = across.reversed().is_crossed_by(route.legs)
     if not (is_on_left or is_on_right) { continue }
-    if is_on_left and not is_sent_left(route, across) {
-      go_outside(edit guidance, street, corner, half)
-    }
 
-    if is_on_right {
-      lead_round(edit guidance, corner, min(half / 2.0, inner_swing))
+    half = across.length() / 2.0
+    if across.is_crossed_both_ways(traffic) {
+      if is_on_left and not is_sent_left(route, across) {
+        go_outside(edit guidance, street, corner, half)
+      }
+
+      if is_on_right {
+        lead_round(edit guidance, corner, min(half / 2.0, inner_swing))
+      }
+    } else if across.length() >= alley_width {
+      continue
     }
 
     slow_for_turn(edit guidance, route, corner, half)
@@ -78,7 +85,7 @@ fn go_outside(edit guidance: Guidance, street: Street, corner: Corner, half: F64
   lead_round(edit guidance, Corner { ..corner, position: apex }, swing)
 }
 
-// At full speed, a rider would swing out of her half of the road. The turn is measured on the route
+// At full speed, a rider would swing out of her part of the road. The turn is measured on the route
 // as well as the kerb, since a sharp one may be drawn as several slight ones.
 fn slow_for_turn(edit guidance: Guidance, route: Route, corner: Corner, half: F64) {
   near =

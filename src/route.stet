@@ -31,7 +31,7 @@ const passing_clearance = 1.0
 const survey_step = 0.02
 const max_survey_steps = 10_000
 
-// A place to steer for, and the length of the shortest way from there to a goal.
+// A place to steer for, and the length and tolls of the best way from there to a goal.
 data Waypoint { position: Vector, remaining: F64 }
 
 // A line to cross. Riders aim for `lanes`, and have made it once they're within `reach` of
@@ -272,16 +272,11 @@ fn Route.move_openings(edit self, street: Street, obstacles: [Circle]) {
     })
 
     rightmost = openings.last() else continue
-    @openings = if entry == @entry {
-      openings
-    } else {
+    @openings = openings
+    if entry != @entry {
       // Those who are put out of their own half stay as near it as they can.
-      [
-        Stretch {
-          ..rightmost,
-          left: max(rightmost.left, rightmost.right - lane_inset / entry.length()),
-        },
-      ]
+      left = max(rightmost.left, rightmost.right - lane_inset / entry.length())
+      @openings = [Stretch { left, right: rightmost.right }]
     }
 
     @entry = entry

@@ -116,7 +116,7 @@ pub fn read(source: [u8]) -> Scene uses nothing {
   }
 
   traffic = flows.flat_map(flow => flow.route.legs)
-  flows = flows.map(flow => Flow { ..flow, route: bends.keep_right(street, flow.route, traffic) })
+  flows = flows.map(flow => Flow { ..flow, route: bends.guide(street, flow.route, traffic) })
 
   var walkers = List<Walker>()
   for entry in file.walkers {

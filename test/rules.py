@@ -114,14 +114,15 @@ def scooters_ride_from_gate_to_gate(take):
 
 
 def scooters_face_the_way_they_go(take):
-    """A scooter turns only as it rolls, so this looks where one has just gone straight for 4 m."""
+    """A scooter turns only as it rolls, so this looks where one has just gone straight for 4 m, and
+    goes on straight to the next frame."""
     window = math.ceil(take.fps)
     for number, ride in rides(take).items():
         circles = list(ride.values())
         steps = [complex(b.x - a.x, b.y - a.y) for a, b in zip(circles, circles[1:])]
         for end in range(window, len(circles), window):
             way = sum(steps[end - window : end])
-            if abs(way) > 4000 and all(abs(cmath.phase(step / way)) < 0.1 for step in steps[end - window : end]):
+            if abs(way) > 4000 and all(abs(cmath.phase(step / way)) < 0.1 for step in steps[end - window : end + 1]):
                 facing = cmath.rect(1, math.radians(circles[end].heading))
                 assert abs(cmath.phase(facing / way)) < math.radians(30), number
 
