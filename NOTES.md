@@ -1,21 +1,12 @@
 # Notes
 
 ## Open questions about the spec
-- The brief doesn't say what a close shave or a jam is, how large a scooter is or how much room it needs
-  to enter. The choices made here are in README.md.
-- Which side does traffic keep to? It's the right, as in Hanoi. For the left, mirror the scene and the
-  picture.
-- Does a walker exist outside her script's times? Here she stands on her first and last marks, so she
-  never pops into the traffic. To be out of sight, she has to walk off the picture.
-- Should a jam clear itself? Riders never back up, so some last for the rest of the scene, and are
-  listed. Riders both ways cut to the inside of a bend, and a 7 m bend locks at 36 a minute each way.
-  A via line across the outer half cures that, but not at twice the rate. Two riders can also block each
-  other in a 3 m two-way lane or a 2.1 m corner. The alternative is lanes through bends and a rule for
-  giving way, which would change every take.
-- Should riders squeeze past a walker who stands still? They want 0.7 m from her, so one in the middle
-  of a 5 m road, or just off a 2.2 m alley, stops the traffic. A smaller margin would look less calm.
-- Does what happens between frames matter? It isn't reviewed, but a browser slides each scooter straight
-  from one frame to the next. At a few frames a second, that can take it through a walker or a kerb.
+- Should riders also squeeze past a walker who is moving? They don't, so one who walks into or out of
+  a tight spot can hold a rider up for some seconds, or stop just as one darts by at under 0.25 m.
+- In two-way traffic, which comes first, keeping right or the wide berth? Here a rider takes a tight gap
+  on her own side of a standing walker, rather than a wide one among the oncoming traffic.
+- A walker who stands right in an entrance has to leave over 2.35 m, and not 2.2, since rule 2 wants half
+  a meter to enter. Is that acceptable?
 
 ## Rules that must always hold
 1. My pedestrian is where my script puts her, when it puts her there, whatever the traffic does.
@@ -24,8 +15,21 @@
 4. If two things overlap in a frame, the report lists that frame. It lists no overlap that isn't there.
 5. Two riders share the effort of missing each other. A rider takes all of it for a pedestrian.
 6. The same scene gives the same animation every time, and the report describes that animation.
+7. A scooter gets out of a jam only by riding, never by jumping, vanishing or mounting a kerb.
+8. Every jam that remains is listed.
 
 ## Other rules
+- Traffic keeps right, as in Hanoi. For the left, mirror the scene and the picture.
+- A walker stands on her first and last marks outside her script. To be out of sight, she has to walk off
+  the picture.
+- A bend is two-way if flows pass it in both directions, by any gates and even at a rate of 0.
+- Riders slow for a sharp turn that's two-way or under 4 m wide. From 12 m away, they fall into single file
+  for a two-way corner under 9 m wide, a one-way corner under 4 m, and a tight gap beside a standing walker.
+- A via line on the wrong side of a two-way bend overrules keeping right there.
+- A walker stands if she moves no more than 5 cm in the next half second. Riders try a gap from about
+  2.05 m between her and a kerb, or 2.2 m between two who stand.
+- A rider who is caught beside a standing walker backs out, and those behind her leave her room.
+- While a walker blocks one half of a two-way gate, both directions use the other.
 - Overlaps are judged at each frame, to the millimeter, and not between frames or in the warm-up.
   Circles that just touch don't overlap, and nor does a scooter that just touches a kerb.
 - A scooter that gets exactly 1.5 m in 2 s isn't stuck. Scooters that are stuck at the same time, and got

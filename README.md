@@ -49,11 +49,22 @@ Lengths are in meters and times in seconds. x runs right and y runs down.
 | `street.islands` | none | Polygons on the road that scooters go round. They can't touch the outline or each other. |
 | `flows[].from`, `to`, `per_minute` | | Two gates, and how many scooters arrive. Each flow has its own paint, of seven. |
 | `flows[].speed` | 5 | Meters a second. Riders vary by 20% either way. |
-| `flows[].via` | none | Lines to cross on the way, as in scenes/junction.json. Otherwise riders take the shortest way. |
+| `flows[].via` | none | Lines to cross on the way, as in scenes/junction.json. Otherwise riders find their own way. |
 | `walkers[].name`, `path` | | Marks of `[time, x, y]`. She walks steadily from each to the next, and stands still before the first and after the last. |
 | `walkers[].radius` | 0.3 | The circle that she takes up. A scooter's radius is 0.8. |
 
+## How the traffic rides
+- **Bends.** Where traffic goes both ways through a bend, riders keep to their own right, with no via
+  lines. One-way traffic cuts the corner. A 7 m bend carries roughly 50 scooters a minute each way at the
+  usual speed. Heavier traffic, or a two-way lane too narrow for two scooters, may jam for good.
+- **A walker who stands.** Riders get past if she leaves 2.2 m between her circle and a kerb, on either
+  side. They give her 0.7 m where there's room, and what the gap allows where there isn't. Where no scooter
+  fits, they wait, and the jam is listed.
+
 ## The report
+Only frames are reviewed, and not what happens between them. A browser slides each scooter straight from
+one frame to the next, which at a few frames a second can take it through a walker or a kerb.
+
 - **Scooters:** for each entrance, how many have arrived, and are waiting, on screen or gone.
 - **Close shaves:** a scooter comes too near another scooter or a walker.
 - **Jams:** scooters stay within 1.5 m of a spot for 2 s. Those stuck together are one jam.
@@ -101,6 +112,11 @@ The proofs are about runs that finish. They don't rule out a crash, such as runn
 - The steering: that riders share a swerve evenly, take all of it for a walker, crowd each other before
   a walker and find their exit. It's compared with a plain version, in which each rider looks at everyone.
   Nothing guarantees that they never touch, which is why overlaps are listed.
+- That a lone rider keeps right on winding roads that are drawn at random, and that a 7 m corner, slight
+  bend, curve and S-bend carry 36 a minute each way with no queue or overlap.
+- That riders pass a standing walker, whose size and place on a straight road are drawn at random. A lone
+  rider has no jam and stays 0.25 m from her, and at 20 a minute no jam lasts over 5 s. There are examples
+  for walkers at gates, bends and islands, and in groups.
 - Jams and queues.
 - That the time taken grows in step with a scene's length, even with a mark in every frame.
 - The SVG. test/picture_matches_report.py plays it back frame by frame, and checks the street, the
