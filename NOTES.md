@@ -5,7 +5,7 @@
   a tight spot can hold a rider up for some seconds, or stop just as one darts by at under 0.25 m.
 - In two-way traffic, which comes first, keeping right or the wide berth? Here a rider takes a tight gap
   on her own side of a standing walker, rather than a wide one among the oncoming traffic.
-- A walker who stands right in an entrance has to leave over 2.35 m, and not 2.2, since rule 2 wants half
+- A walker who stands right in an entrance has to leave over 2.3 m, and not 2.2, since rule 2 wants half
   a meter to enter. Is that acceptable?
 
 ## Rules that must always hold
