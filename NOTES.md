@@ -1,12 +1,8 @@
 # Notes
 
 ## Open questions about the spec
-- Should riders also squeeze past a walker who is moving? They don't, so one who walks into or out of
-  a tight spot can hold a rider up for some seconds, or stop just as one darts by at under 0.25 m.
-- In two-way traffic, which comes first, keeping right or the wide berth? Here a rider takes a tight gap
-  on her own side of a standing walker, rather than a wide one among the oncoming traffic.
-- A walker who stands right in an entrance has to leave over 2.3 m, and not 2.2, since rule 2 wants half
-  a meter to enter. Is that acceptable?
+- Should a green that no frame shows let anyone through? It doesn't here, since in the animation they'd
+  be seen to cross on red. It only arises when a green is shorter than a frame.
 
 ## Rules that must always hold
 1. My pedestrian is where my script puts her, when it puts her there, whatever the traffic does.
@@ -16,7 +12,10 @@
 5. Two riders share the effort of missing each other. A rider takes all of it for a pedestrian.
 6. The same scene gives the same animation every time, and the report describes that animation.
 7. A scooter gets out of a jam only by riding, never by jumping, vanishing or mounting a kerb.
-8. Every jam that remains is listed.
+8. Every jam that remains is listed. Only a wait at a light is excused.
+9. No scooter crosses the line of a red light that binds it, at any speed or frame rate, however it's
+   crowded.
+10. A scene with no lights gives exactly the take and the report that it gave before there were lights.
 
 ## Other rules
 - Traffic keeps right, as in Hanoi. For the left, mirror the scene and the picture.
@@ -28,6 +27,12 @@
 - A via line on the wrong side of a two-way bend overrules keeping right there.
 - A walker stands if she moves no more than 5 cm in the next half second. Riders try a gap from about
   2.05 m between her and a kerb, or 2.2 m between two who stand.
+- Riders don't squeeze past a walker who is moving. So one who walks into or out of a tight spot can hold
+  a rider up for some seconds, or stop just as one darts by at under 0.25 m.
+- In two-way traffic, a rider takes a tight gap on her own side of a standing walker, rather than a wide
+  one among the oncoming traffic.
+- A walker who stands right in an entrance has to leave over 2.3 m, since a scooter needs half a meter to
+  enter.
 - A rider who is caught beside a standing walker backs out, and those behind her leave her room.
 - While a walker blocks one half of a two-way gate, both directions use the other.
 - Overlaps are judged at each frame, to the millimeter, and not between frames or in the warm-up.
@@ -51,6 +56,12 @@
   way to it. So a slow rider may turn just short of it, and heavy traffic can still carry one round
   the other side of a small island.
 - A flow that enters and leaves by the same gate needs a via line to turn at.
+- A light's `from` goes by name. If one side of the street has two names, each is its own entrance.
+- A light's line may run onto the pavement or over an island. It may be exactly 2 m from a gate, or end
+  exactly 0.1 m from a kerb. One that only runs along a kerb misses the road.
+- A light's times count to the nanosecond, and its spans can't touch. With no spans, it's always green.
+- A scooter is free of a light once it has crossed the line, in either direction.
+- A rider who couldn't get over the line before the red stops for it, even while it's still green.
 - A script may begin before 0 or outlast the scene. It's cut, and never stretched.
 - The picture shows the outline and 3.5 m of pavement, except on a side where a gate is at the edge.
 - A scene is refused if it has an unknown field, two walkers with one name, or a number outside these
