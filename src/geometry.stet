@@ -63,6 +63,15 @@ pub fn Segment.crosses(self, line: Segment) -> Bool {
   along.cross(@from - line.from) > 0.0 and along.cross(@to - line.from) <= 0.0 and @separates(line)
 }
 
+// How far along it meets the other, as a fraction. Returns none if it doesn't, or they're parallel.
+pub fn Segment.meeting(self, other: Segment) -> F64? {
+  (along, across, offset) = (@to - @from, other.to - other.from, other.from - @from)
+  turn = along.cross(across)
+  if turn == 0.0 { return none }
+  (here, there) = (offset.cross(across) / turn, offset.cross(along) / turn)
+  if 0.0 <= here <= 1.0 and 0.0 <= there <= 1.0 { here } else { none }
+}
+
 pub fn Segment.is_crossed_by(self, paths: [Segment]) -> Bool {
   paths.any(path => path.crosses(self))
 }

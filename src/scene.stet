@@ -3,8 +3,10 @@ import json { Json }
 import vectors { vec2 }
 import ./bends
 import ./geometry { Segment, Vector }
+import ./light { Light }
 import ./mistake { Mistake }
 import ./route { Passage, Route }
+import ./schedule { Schedule, Spell, nanoseconds }
 import ./street { Gate, Street }
 import ./walker { Mark, Walker }
 
@@ -29,6 +31,9 @@ data StreetEntry { outline: Polygon, islands: List<Polygon> = [], gates: Map<Tex
 data FlowEntry { from: Name, to: Name, via: List<Line> = [], per_minute: Rate, speed: Speed = 5.0 }
 data WalkerEntry { name: Name, radius: Length = 0.3, path: List<(Time, Meters, Meters)> }
 
+// Its times are checked by `read_schedule`, so that a refusal can name the light.
+data LightEntry { name: Name, line: Line, from: List<Text>, red: List<(F64, F64)>, cycle: F64? }
+
 data SceneFile is Json {
   seconds: Seconds,
   fps: FrameRate = 24.0,
@@ -38,6 +43,7 @@ data SceneFile is Json {
   street: StreetEntry,
   flows: List<FlowEntry>,
   walkers: List<WalkerEntry> = [],
+  lights: List<LightEntry> = [],
 }
 
 // Scooters that arrive at one entrance and take one route. `entrance` is an index into the scene's.
@@ -53,6 +59,7 @@ pub data Scene {
   entrances: List<Gate>,
   flows: List<Flow>,
   walkers: List<Walker>,
+  lights: List<Light>,
 }
 
 // The time at which a frame is taken. The warm-up's frames have negative numbers.
@@ -137,6 +144,7 @@ pub fn read(source: [u8]) -> Scene uses nothing {
     entrances,
     flows,
     walkers,
+    lights: read_lights(file.lights, street, entrances),
   }
 }
 
@@ -210,4 +218,54 @@ fn read_walker(entry: WalkerEntry) -> Walker {
   }
 
   Walker { name: entry.name, radius: entry.radius, marks }
+}
+
+fn read_lights(entries: [LightEntry], street: Street, entrances: [Gate]) -> List<Light> {
+  var lights = List<Light>()
+  for entry in entries {
+    if lights.any(other => other.name == entry.name) {
+      fail Mistake("two lights are named {entry.name}")
+    }
+
+    lights.push(read_light(entry, street, entrances))
+  }
+
+  lights
+}
+
+fn read_light(entry: LightEntry, street: Street, entrances: [Gate]) -> Light {
+  if entry.from.is_empty() {
+    fail Mistake("light {entry.name} needs an entrance in its from")
+  }
+
+  bound: List<Size> = entry.from.map(name => {
+    entrances.find_where(gate => gate.name == name)
+      else fail Mistake("light {entry.name} is for {name}, but no flow enters by that gate")
+  })
+
+  line = to_segment(entry.line)
+  if light.fault_in(line, street) is some(fault) {
+    fail Mistake("light {entry.name}'s line {fault}")
+  }
+
+  Light { name: entry.name, line, entrances: bound, schedule: read_schedule(entry) }
+}
+
+fn read_schedule(entry: LightEntry) -> Schedule {
+  if entry.cycle is some(seconds) and not (seconds >= 1.0 and Time.of(seconds) is not none) {
+    fail Mistake("light {entry.name}'s cycle must be from 1 second to a day")
+  }
+
+  if entry.red.any(((start, end)) => Time.of(start) is none or Time.of(end) is none) {
+    fail Mistake("light {entry.name}'s times must be within a day of 0")
+  }
+
+  red = entry.red.map(((start, end)) => Spell { start: nanoseconds(start), end: nanoseconds(end) })
+  cycle = entry.cycle.map(nanoseconds)
+  if not schedule.is_rising(red) { fail Mistake("light {entry.name}'s times must rise") }
+  if not schedule.fits_in(red, cycle) {
+    fail Mistake("light {entry.name}'s times must be from 0 to its cycle")
+  }
+
+  Schedule { red, cycle }
 }

@@ -84,3 +84,61 @@ table gate_name(is_east: Bool, is_alias: Bool) -> Str {
   true  | false => "east"
   true  | true  => "market"
 }
+
+const zebra =
+  `{"name": "zebra", "line": [[10, 0], [10, 3]], "from": ["west"], "red": [[16, 40]], "cycle": 40}`
+
+// What's said about a 3 m road with a light, once the file has been changed in one place.
+fn light_refusal(was: Str, now: Str) -> Text {
+  source = road_json(3.0, "\"seconds\": 1, {samples.one_way(1)}, \"lights\": [{zebra}]")
+  expect source.contains(was)
+  _ = read(source.replace(was, now)) catch e { return e.message }
+  "accepted"
+}
+
+test light_refusal {
+  `["west"]`, "[]"                                  => "light zebra needs an entrance in its from"
+  `["west"]`, `["west", "east"]`                    => "light zebra is for east, but no flow enters by that gate"
+  `["west"]`, `["up"]`                              => "light zebra is for up, but no flow enters by that gate"
+  "[[16, 40]]", "[[16, 16]]"                        => "light zebra's times must rise"
+  "[[16, 40]]", "[[1, 16], [16, 40]]"               => "light zebra's times must rise"
+  "[[16, 40]]", "[[20, 30], [1, 2]]"                => "light zebra's times must rise"
+  "[[16, 40]]", "[[16, 45]]"                        => "light zebra's times must be from 0 to its cycle"
+  "[[16, 40]]", "[[-1, 40]]"                        => "light zebra's times must be from 0 to its cycle"
+  "[[16, 40]]", "[[16, 1e300]]"                     => "light zebra's times must be within a day of 0"
+  "[[16, 40]]", "[]"                                => "accepted"
+  `[[16, 40]], "cycle": 40`, "[[-9, 99]]"           => "accepted"
+  `[[16, 40]], "cycle": 40`, `[[0, 1]], "cycle": 1` => "accepted"
+  `"cycle": 40`, `"cycle": 0.99`                    => "light zebra's cycle must be from 1 second to a day"
+  `"cycle": 40`, `"cycle": -1e300`                  => "light zebra's cycle must be from 1 second to a day"
+}
+
+test "two lights can't have one name" {
+  expect light_refusal(zebra, "{zebra}, {zebra}") == "two lights are named zebra"
+}
+
+fn line_refusal(line: Str) -> Text { light_refusal("[[10, 0], [10, 3]]", line) }
+
+test line_refusal {
+  "[[10, 0.1], [10, 2.9]]"   => "accepted"
+  "[[5, -50], [15, 50]]"     => "accepted"
+  "[[2, 0], [18, 3]]"        => "accepted"
+  "[[10, 0], [10, 2.89]]"    => "light zebra's line ends on the road, over 0.1 m from a kerb"
+  "[[10, 0.11], [10, 9]]"    => "light zebra's line ends on the road, over 0.1 m from a kerb"
+  "[[10, 4], [10, 9]]"       => "light zebra's line misses the road"
+  "[[10, 3], [10, 9]]"       => "light zebra's line misses the road"
+  "[[5, 0], [15, 0]]"        => "light zebra's line misses the road"
+  "[[5, 0.05], [5, 0.05]]"   => "light zebra's line misses the road"
+  "[[1.99, 0], [5, 3]]"      => "light zebra's line comes within 2 m of gate west"
+  "[[18.01, 0], [18.01, 3]]" => "light zebra's line comes within 2 m of gate east"
+}
+
+test "a light's line may end at an island, but one that's all on an island misses the road" {
+  island = `"islands": [[[22, 8], [28, 8], [28, 10], [22, 10]]], "gates"`
+  with_line =
+    crossing.replace(`"gates"`, island).replace(`"walkers"`, "\"lights\": [{zebra}], \"walkers\"")
+  expect read(with_line.replace("[[10, 0], [10, 3]]", "[[24, 10], [24, 18]]")).lights.size == 1
+  expect read(with_line.replace("[[10, 0], [10, 3]]", "[[24, 8], [24, 10]]")) fails Mistake {
+    message: "light zebra's line misses the road",
+  }
+}

@@ -146,6 +146,21 @@ pub fn Corner.point_beside(self, normal: Vector, clearance: F64) -> Vector {
 
 pub fn Street.contains(self, point: Vector) -> Bool { geometry.encloses(@sides, point) }
 
+// The parts of the line that are on the road, in order. One that only runs along a side isn't.
+pub fn Street.parts_on_road(self, line: Segment) -> List<Segment> {
+  // The sides are made a little longer, so that rounding can't let the line slip between two.
+  var cuts = @sides.filter_map(side => line.meeting(side.trimmed(-1e-9))) + [0.0, 1.0]
+  cuts.sort_by(cut => cut)
+  parts =
+    List.filled_by(cuts.size - 1, i => Segment { from: line.at(cuts[i]), to: line.at(cuts[i + 1]) })
+
+  parts.filter(part => {
+    part.length() > 0.0
+      and @contains(part.at(0.5))
+      and @sides.all(side => side.distance_to(part.at(0.5)) >= touching)
+  })
+}
+
 // The distance to the nearest kerb, which is infinite if there's none.
 pub fn Street.kerb_distance(self, point: Vector) -> F64 {
   var nearest = F64.infinity()
