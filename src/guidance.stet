@@ -73,7 +73,7 @@ fn runs_into(path: Segment, obstacle: Circle) -> Bool {
   obstacle.meets(path) and (obstacle.center - path.from).dot(path.to - path.from) > 0.0
 }
 
-const braking = 3.0  // in meters per second, per second
+pub const braking = 3.0  // in meters per second, per second
 
 // The speed from which a rider can brake gently for every slow zone. It's infinite if there's none.
 pub fn Guidance.speed_limit(self, position: Vector) -> F64 {

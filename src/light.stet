@@ -1,10 +1,35 @@
 // A traffic light: a line across the road, and the times at which some scooters may not cross it.
 import ./geometry { Segment }
-import ./schedule { Schedule }
-import ./street { Street }
+import ./schedule { Schedule, nanoseconds }
+import ./street { Street, scooter_radius }
 
 // `entrances` are indexes into the scene's. It binds the scooters that come in by those.
 pub data Light { name: Text, line: Segment, entrances: List<Size>, schedule: Schedule }
+
+// How near a scooter's center may come to a line that's closed to it.
+pub const line_clearance = scooter_radius + 0.05
+
+// A light as riders know it during one tick. `green_left` is the seconds for which it stays green
+// after the tick, and may be infinite.
+pub data Signal { line: Segment, green_left: F64 }
+
+pub fn Light.signal(self, time: F64, tick: F64, fps: F64) -> Signal {
+  // Anyone who crossed between two red frames would be seen to cross on red.
+  frame = (time * fps + 1e-6).floor()
+  if @schedule.is_red(frame / fps) and @schedule.is_red((frame + 1.0) / fps) {
+    return Signal { line: @line, green_left: 0.0 }
+  }
+
+  left = @schedule.green_left(nanoseconds(time)).map(left => F64(left) / 1e9) else F64.infinity()
+  Signal { line: @line, green_left: max(left - tick, 0.0) }
+}
+
+pub fn Signal.is_closed(self) -> Bool { @green_left == 0.0 }
+
+// In either direction.
+pub fn Signal.is_crossed_by(self, path: Segment) -> Bool {
+  path.crosses(@line) or path.crosses(@line.reversed())
+}
 
 // A line may stop this many meters short of a kerb, and has to be this many from every gate.
 const kerb_gap = 0.1

@@ -1,9 +1,11 @@
 // How one rider moves. At every tick she plans a velocity that's clear for the next few seconds,
 // steers toward it as fast as a scooter can, and lets a reflex overrule that if a touch is near.
 import math { pi, tau }
+import ./approach
 import ./avoidance { Body, Caution, Limit }
 import ./geometry { Segment, Vector, distance }
 import ./guidance { Guidance, merging_distance }
+import ./light { Signal, line_clearance }
 import ./route { Route, gate_clearance, is_clear }
 import ./standing { Stand, wide_berth }
 import ./street { Street, kerb_clearance, scooter_radius }
@@ -58,7 +60,8 @@ const room_to_lean = 0.5  // in meters
 const about_to_turn = 3.0  // in meters from the point that she steers for
 
 // `goal` is an index into her route's goals, and is their count once she has left. `heading` is in
-// radians clockwise from the x axis, and goes on past a full turn.
+// radians clockwise from the x axis, and goes on past a full turn. `lights` are the indexes of
+// those that still bind her.
 pub data Rider {
   lane: F64,
   cruising_speed: F64,
@@ -66,6 +69,7 @@ pub data Rider {
   velocity: Vector,
   heading: F64,
   goal: Size = 0,
+  lights: List<Size> = [],
 }
 
 // While nobody is faster than `top_speed`, riders who are further apart than this ignore each
@@ -74,8 +78,15 @@ pub fn sight_range(top_speed: F64) -> F64 {
   avoidance.meeting_range(2.0 * scooter_radius, 2.0 * top_speed, plan.riders)
 }
 
-// Everyone else in sight, at one time. `stands` has an entry for each walker.
-pub data Surroundings { riders: [Body], walkers: [Walker], stands: [Stand?], time: F64 }
+// Everyone else in sight, at one time. `stands` has an entry for each walker, and `signals`
+// for each light.
+pub data Surroundings {
+  riders: [Body],
+  walkers: [Walker],
+  stands: [Stand?],
+  signals: [Signal],
+  time: F64,
+}
 
 // A rider who faces the way that she has to go, at cruising speed unless a slow zone is near.
 pub fn Rider.new(street: Street, route: Route, position: Vector, lane: F64, speed: F64) -> Rider {
@@ -107,6 +118,10 @@ pub fn Rider.choose_velocity(
     min(min(@cruising_speed, @velocity.length() + ambition), goal.guidance.speed_limit(@position))
   if is_single_file {
     speed = min(speed, @following_speed(path.direction(), around))
+  }
+
+  if approach.halt_for(self, street, route, around) is some(halt) {
+    speed = min(speed, approach.stopping_speed(halt.room()))
   }
 
   wish = @keep_back(@bearing(street, path.direction(), around) * speed, around)
@@ -218,6 +233,12 @@ fn Rider.limits(
     limits.push(avoidance.keep_off(gate.line, @position, gate_clearance, reflex.kerb_horizon))
   }
 
+  for at in @lights {
+    if not around.signals[at].is_closed() { continue }
+    line = around.signals[at].line
+    limits.push(avoidance.keep_off(line, @position, line_clearance, reflex.kerb_horizon))
+  }
+
   for at, walker in around.walkers {
     // She reads where the walker is about to go, and so isn't caught out by a start or a stop.
     seen = walker.body_at(around.time, outlook.pedestrians.horizon / 2.0)
@@ -240,8 +261,23 @@ fn Rider.limits(
   limits
 }
 
-pub fn Rider.advance(edit self, street: Street, route: Route, chosen: Vector, tick: F64) {
+pub fn Rider.advance(
+  edit self,
+  street: Street,
+  route: Route,
+  signals: [Signal],
+  chosen: Vector,
+  tick: F64,
+) {
   path = Segment { from: @position, to: @position + chosen * tick }
+
+  // Her limits already keep her from a closed line, but only to within rounding.
+  if @lights.any(at => signals[at].is_closed() and signals[at].is_crossed_by(path)) {
+    @velocity = Vector.zero()
+    return
+  }
+
+  @lights.retain(at => not signals[at].is_crossed_by(path))
   @position = path.to
   @velocity = chosen
 

@@ -155,6 +155,17 @@ fn plan_between(street: Street, entrance: Passage, via: [Segment], exit: Passage
   }
 }
 
+// The rest of the way, for a rider who is making for the goal that has this index.
+pub fn Route.legs_ahead(
+  self,
+  street: Street,
+  goal: Size,
+  position: Vector,
+  lane: F64,
+) -> List<Segment> {
+  legs_from(street, @goals[goal..], position, lane)
+}
+
 // The way of a rider who goes straight to each point that she aims for.
 fn legs_from(street: Street, goals: [Goal], start: Vector, lane: F64) -> List<Segment> {
   var legs = List<Segment>(), from = start

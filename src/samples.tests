@@ -1,4 +1,5 @@
 // Small scenes that several modules' tests share.
+import vectors { vec2 }
 import ./disc { Disc }
 import ./footage { Frame, Pose }
 import ./geometry { Vector }
@@ -46,6 +47,18 @@ pub fn one_way(per_minute: Int) -> Text { "\"flows\": [{flow("west", "east", per
 // The field for the same flow each way between west and east.
 pub fn both_ways(per_minute: Int) -> Text {
   "\"flows\": [{flow("west", "east", per_minute)}, {flow("east", "west", per_minute)}]"
+}
+
+// A straight road that's 40 m long, with one kerb along y = 0.
+pub fn long_road(width: F64, fields: [Str]) -> Scene {
+  winding_road([vec2(0.0, width / 2.0), vec2(40.0, width / 2.0)], width, fields.join(", "))
+}
+
+// The field for one light across a straight road at `x`, for scooters from the west. `timing` has
+// its other fields.
+pub fn zebra(x: Int, timing: Str) -> Text {
+  line = "[[{x}, -1], [{x}, 99]]"
+  "\"lights\": [\{\"name\": \"zebra\", \"line\": {line}, \"from\": [\"west\"], {timing}}]"
 }
 
 // Expects a report that finds nothing, and returns how many from each entrance are on screen and

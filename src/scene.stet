@@ -3,7 +3,7 @@ import json { Json }
 import vectors { vec2 }
 import ./bends
 import ./geometry { Segment, Vector }
-import ./light { Light }
+import ./light { Light, Signal }
 import ./mistake { Mistake }
 import ./route { Passage, Route }
 import ./schedule { Schedule, Spell, nanoseconds }
@@ -66,6 +66,20 @@ pub data Scene {
 pub fn Scene.time_of(self, frame: Int) -> F64 { F64(frame) / @fps }
 
 pub fn Scene.duration(self) -> F64 { @time_of(@frame_count) }
+
+// The indexes of the lights that bind this entrance's scooters.
+pub fn Scene.lights_for(self, entrance: Size) -> List<Size> {
+  var binding = List<Size>()
+  for at, light in @lights {
+    if light.entrances.has(entrance) { binding.push(at) }
+  }
+
+  binding
+}
+
+pub fn Scene.signals(self, time: F64, tick: F64) -> List<Signal> {
+  @lights.map(light => light.signal(time, tick, @fps))
+}
 
 // For claims: whether the walker has the entry's name, size and marks.
 spec fn is_as_written(walker: Walker, entry: WalkerEntry) -> Bool {

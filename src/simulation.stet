@@ -2,6 +2,7 @@
 part proofs/simulation
 
 import random { Rng }
+import ./approach
 import ./avoidance { Body }
 import ./detours { Detours }
 import ./disc { Disc, is_gap_under }
@@ -10,7 +11,7 @@ import ./footage_rules { entered, enters_by, follows, has_room, is_counted, is_n
 import ./geometry { Vector }
 import ./rider { Rider, Surroundings, sight_range }
 import ./route { Route }
-import ./scene { Scene }
+import ./scene { Flow, Scene }
 import ./standing { swaying_speed }
 import ./traffic { Traffic, footprint }
 
@@ -152,11 +153,11 @@ fn Simulation.admit_next(
   first = @traffic.entrances[entrance].queue.first() else return false
   @detours.update(scene, time)
   riders = @traffic.on_screen.map(scooter => scooter.rider.body())
-  on_foot = scene.walkers.map(walker => walker.body_at(time, entry_horizon))
+  signals = scene.signals(time, 0.0)
+  around = Surroundings { riders, walkers: scene.walkers, stands: @detours.stands, signals, time }
   way = @detours.routes[first]
-  speed = scene.flows[first].speed
   for _ in 0..entry_tries {
-    rider = propose_entry(scene, way, speed, riders, on_foot, edit @rng) else continue
+    rider = propose_entry(scene, scene.flows[first], way, around, edit @rng) else continue
     if @traffic.admit(entrance, rider, walkers) { return true }
   }
 
@@ -166,16 +167,26 @@ fn Simulation.admit_next(
 // Picks a place across the gate, and a speed at which a rider can safely set off from it.
 fn propose_entry(
   scene: Scene,
+  flow: Flow,
   way: Route,
-  usual_speed: F64,
-  riders: [Body],
-  walkers: [Body],
+  around: Surroundings,
   edit rng: Rng,
 ) -> Rider? {
   lane = way.open_lane(rng.float())
-  speed = usual_speed * (1.0 + speed_spread * (2.0 * rng.float() - 1.0))
+  speed = flow.speed * (1.0 + speed_spread * (2.0 * rng.float() - 1.0))
   position = way.entry.at(lane)
-  cruising = Rider.new(scene.street, way, position, lane, speed)
+  var cruising = Rider.new(scene.street, way, position, lane, speed)
+  cruising.lights = scene.lights_for(flow.entrance)
+
+  // She's ready to stop for any light that she couldn't get through from rest.
+  at_rest = Rider { ..cruising, velocity: Vector.zero() }
+  if approach.halt_for(at_rest, scene.street, way, around) is some(halt) {
+    cruising.velocity =
+      geometry.limit_length(cruising.velocity, approach.stopping_speed(halt.room()))
+  }
+
+  riders = around.riders
+  walkers = around.walkers.map(walker => walker.body_at(around.time, entry_horizon))
   tries = entry_paces.map(pace => Rider { ..cruising, velocity: cruising.velocity * pace })
   for rider in tries {
     if misses(rider, riders) and misses(rider, walkers) { return rider }
@@ -184,7 +195,6 @@ fn propose_entry(
   // It's no use waiting for a walker who stands in her line, so then she sets off from rest.
   still = walkers.filter(walker => walker.velocity.length() <= swaying_speed)
   if misses(tries[tries.size - 1], still) { return none }
-  at_rest = Rider { ..cruising, velocity: Vector.zero() }
   if misses(at_rest, riders) and misses(at_rest, walkers) { at_rest } else { none }
 }
 
@@ -210,12 +220,21 @@ fn Simulation.ride(edit self, scene: Scene, time: F64, tick: F64) {
   fastest = bodies.max_by(body => body.velocity.length()) else return
   range = sight_range(fastest.velocity.length())
   @detours.update(scene, time)
+  signals = scene.signals(time, tick)
   for at in reverse 0..bodies.size {
     var rider = copy @traffic.on_screen[at].rider
     way = @detours.routes[@traffic.on_screen[at].flow]
     others = neighbors(bodies, at, range)
-    around = Surroundings { riders: others, walkers: scene.walkers, stands: @detours.stands, time }
-    rider.advance(scene.street, way, rider.choose_velocity(scene.street, way, around, tick), tick)
+    around = Surroundings {
+      riders: others,
+      walkers: scene.walkers,
+      stands: @detours.stands,
+      signals,
+      time,
+    }
+
+    chosen = rider.choose_velocity(scene.street, way, around, tick)
+    rider.advance(scene.street, way, signals, chosen, tick)
     if rider.has_left(way) { @traffic.depart(at) } else { @traffic.move(at, rider) }
   }
 }

@@ -114,14 +114,23 @@ fn ride_plainly(staged: Scene, scooters: [Scooter], time: F64) -> List<Scooter> 
     before = copy riding
     now = time + F64(done) * tick
     detours = Detours.at(staged, now)
+    signals = staged.signals(now, tick)
     for edit scooter in riding {
       way = detours.routes[scooter.flow]
       riders =
         before.filter(other => other.number != scooter.number).map(other => other.rider.body())
-      around = Surroundings { riders, walkers: staged.walkers, stands: detours.stands, time: now }
+      around = Surroundings {
+        riders,
+        walkers: staged.walkers,
+        stands: detours.stands,
+        signals,
+        time: now,
+      }
+
       scooter.rider.advance(
         staged.street,
         way,
+        signals,
         scooter.rider.choose_velocity(staged.street, way, around, tick),
         tick,
       )

@@ -1,14 +1,9 @@
 import vectors { vec2 }
 import ./footage { Frame }
 import ./review { Review }
-import ./samples { both_ways, clean_take, one_way, road_json, winding_road }
+import ./samples { both_ways, clean_take, long_road, one_way, road_json, winding_road }
 import ./scene { Scene }
 import ./simulation
-
-// A straight road that's 40 m long, with one kerb along y = 0.
-fn long_road(width: F64, fields: [Str]) -> Scene {
-  winding_road([vec2(0.0, width / 2.0), vec2(40.0, width / 2.0)], width, fields.join(", "))
-}
 
 fn lan(path: Str, radius: F64 = 0.3) -> Text {
   "\"walkers\": [\{\"name\": \"Lan\", \"radius\": {radius}, \"path\": [{path}]}]"

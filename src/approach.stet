@@ -1,0 +1,73 @@
+// Whether a rider has to stop for a light. She knows its timetable, so she goes on only if she'll
+// be over the line before it's red.
+import ./geometry { Segment, Vector }
+import ./guidance { braking }
+import ./rider { Rider, Surroundings, acceleration }
+import ./route { Route }
+import ./street { Street, scooter_radius }
+
+// A rider pulls up with her center this many meters from the line, which leaves a walker room to
+// cross on it.
+const standoff = 1.4
+
+// While she can still stop, a rider allows this many times as long as she should need.
+const prudence = 1.25
+
+// A line to stop at, and her route up to where it crosses that line.
+pub data Halt { line: Segment, way: List<Segment> }
+
+// The first light on her route that she has to stop for.
+pub fn halt_for(rider: Rider, street: Street, route: Route, around: Surroundings) -> Halt? {
+  if rider.lights.all(at => not around.signals[at].green_left.is_finite()) { return none }
+  legs = route.legs_ahead(street, rider.goal, rider.position, rider.lane)
+  var halts = List<Halt>()
+  for at in rider.lights {
+    signal = around.signals[at]
+    halt = Halt.on(legs, signal.line) else continue
+    if time_needed(rider, route, halt) >= signal.green_left { halts.push(halt) }
+  }
+
+  try halts.min_by(halt => halt.room())
+}
+
+// Returns none if the legs don't cross the line.
+fn Halt.on(legs: [Segment], line: Segment) -> Halt? {
+  for at, leg in legs {
+    fraction = leg.meeting(line) else continue
+    return Halt { line, way: legs[..at] + [Segment { ..leg, to: leg.at(fraction) }] }
+  }
+
+  none
+}
+
+fn Halt.length(self) -> F64 { @way.sum(leg => leg.length()) }
+
+// How much further she may go. It's negative if she's too near the line already.
+pub fn Halt.room(self) -> F64 {
+  slant = @way[@way.size - 1].direction().cross(@line.direction()).abs()
+  max(@length() - standoff / slant, @line.distance_to(@way[0].from) - standoff)
+}
+
+// The seconds of green that she wants, to get over the line.
+fn time_needed(rider: Rider, route: Route, halt: Halt) -> F64 {
+  length = halt.length()
+  guidance = route.goals[rider.goal].guidance
+  var top = rider.cruising_speed
+  for leg in halt.way { top = min(top, guidance.speed_limit(leg.to)) }
+  speed = min(rider.velocity.length(), top)
+  last = min(top, (speed * speed + 2.0 * acceleration * length).sqrt())
+  run_up = (last * last - speed * speed) / (2.0 * acceleration)
+  seconds = (last - speed) / acceleration + (length - run_up) / top
+  can_stop = rider.velocity.length_squared() <= 2.0 * acceleration * (length - scooter_radius)
+  if can_stop { seconds * prudence } else { seconds }
+}
+
+// A rider covers the last of the way in about this many seconds, and stops from a creep.
+const closing_time = 1.0
+const creep = 0.25  // in meters per second
+
+// The speed from which she can stop gently in this many meters.
+pub fn stopping_speed(room: F64) -> F64 {
+  if room <= 0.0 { return 0.0 }
+  creep + min(room / closing_time, (2.0 * braking * room).sqrt())
+}
