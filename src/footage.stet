@@ -2,12 +2,21 @@
 import ./disc { Disc }
 import ./traffic { Count }
 
-// A scooter in one frame. `heading` is in degrees.
-pub data Pose { number: Int, flow: Size, disc: Disc, heading: F64 }
+// A scooter in one frame. `heading` is in degrees. `since_held` is how many frames ago a light last
+// held it, if one ever has, and is 0 while one does.
+pub data Pose { number: Int, flow: Size, disc: Disc, heading: F64, since_held: Size? = none }
 
-// Scooters are in the order of their numbers. Walkers and counts are in the order of the scene's
-// walkers and entrances.
-pub data Frame { scooters: List<Pose>, walkers: List<Disc>, counts: List<Count> }
+// A light in one frame. `crossed` counts the scooters that it bound and that have crossed so far.
+pub data Lamp { is_red: Bool, held: Size, crossed: Int }
+
+// Scooters are in the order of their numbers. Walkers, counts and lights are in the order of the
+// scene's walkers, entrances and lights.
+pub data Frame {
+  scooters: List<Pose>,
+  walkers: List<Disc>,
+  counts: List<Count>,
+  lights: List<Lamp> = [],
+}
 
 // A run of frames, including both ends.
 pub data Span { first: Size, last: Size }

@@ -9,6 +9,9 @@ import ./geometry { Vector }
 const stuck_distance = 1.5
 const stuck_seconds = 2.0
 
+// Being stuck doesn't count if a light held the scooter then, or up to this many seconds before.
+const grace_seconds = 5.0
+
 // Scooters that are stuck at the same time and this near each other are in the same jam.
 const jam_reach = 5.0
 
@@ -26,8 +29,9 @@ fn stuck_frames(fps: F64) -> Size {
 
 // In the order that they begin.
 pub fn find_jams(frames: [Frame], fps: F64) -> List<Jam> {
+  grace = (grace_seconds * fps).floor().to_int() else panic("the frame rate is in range")
   stalls = footage.tracks(frames)
-    .flat_map(track => stalls_in(track, stuck_frames(fps)))
+    .flat_map(track => stalls_in(track, stuck_frames(fps), grace))
     .sorted_by(stall => stall.span.first)
   var groups = UnionFind.new()
   for at, stall in stalls {
@@ -43,9 +47,10 @@ pub fn find_jams(frames: [Frame], fps: F64) -> List<Jam> {
 }
 
 // Going by distance and not by speed, this also catches a rider who dithers on the spot.
-fn stalls_in(track: Track, window: Size) -> List<Stall> {
+fn stalls_in(track: Track, window: Size, grace: Int) -> List<Stall> {
   var stalls = List<Stall>()
   for end in window..track.poses.size {
+    if track.poses[end].since_held is some(frames) and frames <= window + grace { continue }
     stretch = track.poses[end - window..=end]
     start = stretch[0].disc
     if stretch.any(pose => start.distance_to(pose.disc) >= stuck_distance) { continue }

@@ -69,3 +69,23 @@ test "each of several entrances has its own queues" (moments: List<[Waiting; 3]>
 
   expect find_queues(frames, 1.0) == expected
 }
+
+// The jams of a scooter that stands for 12 s, at two frames a second, and is held in just one
+// frame.
+fn jams_if_held_in(held: Int) -> List<(Size, Size)> {
+  frames = List.filled_by(25, number => {
+    var frame = frame_of([(0, 0)])
+    frame.scooters[0].since_held = Size.of(number - held)
+    frame
+  })
+
+  find_jams(frames, 2.0).map(jam => (jam.span.first, jam.span.last))
+}
+
+test "two seconds of being stuck don't count if it was held in them, or in the five before" {
+  expect jams_if_held_in(4) == [(15, 24)]
+  expect jams_if_held_in(5) == [(0, 4), (16, 24)]
+  expect jams_if_held_in(10) == [(0, 9)]
+  expect jams_if_held_in(-10) == [(1, 24)]
+  expect jams_if_held_in(-11) == [(0, 24)]
+}

@@ -93,3 +93,213 @@ test "the picture shows the counts and rings an overlap in its frame, unless it'
     }
   })
 }
+
+// A straight road that's 40 m long. `rest` has the other fields.
+fn lit_road(width: Int, rest: Str) -> Text {
+  """
+    \{"street": \{
+      "outline": [[0, 0], [40, 0], [40, {width}], [0, {width}]],
+      "gates": \{"west": [[0, 0], [0, {width}]], "east": [[40, 0], [40, {width}]]}
+    }, {rest}}
+    """
+}
+
+fn expect_report(source: Text, report: Text) {
+  with_tool(() => {
+    write_file("lit.json", source)
+    expect run_command("lit.json --out lit.svg") == CommandResult { stdout: report }
+  })
+}
+
+test "a rider waits at a light while Lan crosses" with scenarios {
+  source = lit_road(7, """
+    "seconds": 60,
+    "flows": [\{"from": "west", "to": "east", "per_minute": 1}],
+    "walkers": [\{"name": "Lan", "path": [[24, 24, 9], [34, 24, -2]]}],
+    "lights": [\{"name": "zebra", "line": [[20, 0], [20, 7]], "from": ["west"], "red": [[10, 40]]}]
+    """)
+  expect_report(source, """
+    Frames 0 to 1439, at 24 a second
+
+    Scooters at frame 1439:
+      entrance  arrived  waiting  on screen  gone
+      west      1        0        0          1
+
+    Lights:
+      zebra: red in 720 frames, up to 1 held, 1 crossed
+
+    Close shaves under 0.25 m: none
+
+    Jams: none
+
+    Queues: none
+
+    Overlaps: none
+
+    """)
+}
+
+test "a light holds its own scooters, and oncoming ones ignore it" with scenarios {
+  source = lit_road(10, """
+    "seconds": 60, "seed": 4, "close_shave": 0.01,
+    "flows": [
+      \{"from": "west", "to": "east", "per_minute": 4},
+      \{"from": "east", "to": "west", "per_minute": 2}
+    ],
+    "lights": [\{"name": "zebra", "line": [[20, 0], [20, 10]], "from": ["west"], "red": [[0, 60]]}]
+    """)
+  expect_report(source, """
+    Frames 0 to 1439, at 24 a second
+
+    Scooters at frame 1439:
+      entrance  arrived  waiting  on screen  gone
+      west      4        0        4          0
+      east      2        0        0          2
+
+    Lights:
+      zebra: red in 1440 frames, up to 4 held, 0 crossed
+
+    Close shaves under 0.01 m: none
+
+    Jams: none
+
+    Queues: none
+
+    Overlaps: none
+
+    """)
+}
+
+test "a cycle runs through the warm-up" with scenarios {
+  source = lit_road(7, """
+    "seconds": 18, "warm_up": 48, "fps": 12.5, "seed": 2,
+    "flows": [\{"from": "west", "to": "east", "per_minute": 1}],
+    "lights": [\{"name": "zebra", "line": [[20, 0], [20, 7]], "from": ["west"], "red": [[0, 6], [16, 40]], "cycle": 40}]
+    """)
+  expect_report(source, """
+    Frames 0 to 224, at 12.5 a second
+
+    Scooters at frame 224:
+      entrance  arrived  waiting  on screen  gone
+      west      1        0        0          1
+
+    Lights:
+      zebra: red in 100 frames, up to 1 held, 1 crossed
+
+    Close shaves under 0.25 m: none
+
+    Jams: none
+
+    Queues: none
+
+    Overlaps: none
+
+    """)
+}
+
+test "a crossing in the warm-up is counted, but its hold is not" with scenarios {
+  source = lit_road(7, """
+    "seconds": 10, "warm_up": 50,
+    "flows": [\{"from": "west", "to": "east", "per_minute": 1}],
+    "lights": [\{"name": "zebra", "line": [[20, 0], [20, 7]], "from": ["west"], "red": [[-40, -20]]}]
+    """)
+  expect_report(source, """
+    Frames 0 to 239, at 24 a second
+
+    Scooters at frame 239:
+      entrance  arrived  waiting  on screen  gone
+      west      1        0        0          1
+
+    Lights:
+      zebra: red in 0 frames, up to 0 held, 1 crossed
+
+    Close shaves under 0.25 m: none
+
+    Jams: none
+
+    Queues: none
+
+    Overlaps: none
+
+    """)
+}
+
+test "a fast rider stops at each of two lights in turn" with scenarios {
+  source = lit_road(7, """
+    "seconds": 60, "fps": 2,
+    "flows": [\{"from": "west", "to": "east", "per_minute": 1, "speed": 30}],
+    "lights": [
+      \{"name": "far", "line": [[30, 0], [30, 7]], "from": ["west"], "red": [[0, 60]]},
+      \{"name": "near", "line": [[4, 0], [4, 7]], "from": ["west"], "red": [[-60, 25]]}
+    ]
+    """)
+  expect_report(source, """
+    Frames 0 to 119, at 2 a second
+
+    Scooters at frame 119:
+      entrance  arrived  waiting  on screen  gone
+      west      1        0        1          0
+
+    Lights:
+      far: red in 120 frames, up to 1 held, 0 crossed
+      near: red in 50 frames, up to 1 held, 1 crossed
+
+    Close shaves under 0.25 m: none
+
+    Jams: none
+
+    Queues: none
+
+    Overlaps: none
+
+    """)
+}
+
+test "a jam beside a light that does not bind it is listed" with scenarios {
+  source = lit_road(3, """
+    "seconds": 60,
+    "flows": [
+      \{"from": "west", "to": "east", "per_minute": 1},
+      \{"from": "east", "to": "west", "per_minute": 0}
+    ],
+    "walkers": [\{"name": "Lan", "path": [[0, 20, 1.5]]}],
+    "lights": [\{"name": "zebra", "line": [[21, 0], [21, 3]], "from": ["east"], "red": [[0, 60]]}]
+    """)
+  expect_report(source, """
+    Frames 0 to 1439, at 24 a second
+
+    Scooters at frame 1439:
+      entrance  arrived  waiting  on screen  gone
+      west      1        0        1          0
+      east      0        0        0          0
+
+    Lights:
+      zebra: red in 1440 frames, up to 0 held, 0 crossed
+
+    Close shaves under 0.25 m: none
+
+    Jams: 1
+      frames 500-1439: 1 scooter stuck around [17.4, 2.1] (1)
+
+    Queues: none
+
+    Overlaps: none
+
+    """)
+}
+
+test "a light with a short line, or a span past its cycle, is refused by name" with scenarios {
+  (rest, reason) = each(
+    (`[20, 4]], "red": [[10, 40]]`, "line ends on the road, over 0.1 m from a kerb"),
+    (`[20, 7]], "red": [[16, 45]], "cycle": 40`, "times must be from 0 to its cycle"),
+  )
+
+  with_tool(() => {
+    write_file("lit.json", lit_road(7, """
+      "seconds": 60, "flows": [{flow("west", "east", 1)}],
+      "lights": [\{"name": "zebra", "from": ["west"], "line": [[20, 0], {rest}}]
+      """))
+    expect run_command("lit.json --out lit.svg")
+      == CommandResult { exit_code: 1, stderr: "scooters: light zebra's {reason}\n" }
+  })
+}

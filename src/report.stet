@@ -42,9 +42,13 @@ pub fn write(scene: Scene, frames: [Frame], review: Review) -> Text uses nothing
   claim result.bytes.ends_with(overlap_section(scene, review.overlaps))
 
   last = frames.size - 1
-  sections = [
+  var sections: List<Text> = [
     "Frames 0 to {last}, at {scene.fps} a second\n",
     "Scooters at frame {last}:\n{count_table(scene, frames[last])}",
+  ]
+
+  if not scene.lights.is_empty() { sections.push(list_lights(scene, frames)) }
+  sections += [
     section(
       "Close shaves under {scene.close_shave} m",
       review.close_shaves.map(shave => shave_line(scene, shave)),
@@ -87,6 +91,19 @@ fn count_table(scene: Scene, frame: Frame) -> Text {
   }
 
   unicode.format_table(rows, []).lines().map(line => "  {line}\n").join("")
+}
+
+fn list_lights(scene: Scene, frames: [Frame]) -> Text {
+  var text = "Lights:\n"
+  for at, light in scene.lights {
+    lamps = frames.map(frame => frame.lights[at])
+    red = lamps.count(lamp => lamp.is_red)
+    held = lamps.map(lamp => lamp.held).max() else panic("a scene has a frame")
+    crossed = lamps[lamps.size - 1].crossed
+    text.add("  {light.name}: red in {red} frames, up to {held} held, {crossed} crossed\n")
+  }
+
+  text
 }
 
 fn span_text(span: Span) -> Text {

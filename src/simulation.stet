@@ -6,9 +6,10 @@ import ./approach
 import ./avoidance { Body }
 import ./detours { Detours }
 import ./disc { Disc, is_gap_under }
-import ./footage { Frame, Pose }
+import ./footage { Frame, Lamp, Pose }
 import ./footage_rules { entered, enters_by, follows, has_room, is_counted, is_numbered, shows }
 import ./geometry { Vector }
+import ./holds { Holds }
 import ./rider { Rider, Surroundings, sight_range }
 import ./route { Route }
 import ./scene { Flow, Scene }
@@ -33,7 +34,14 @@ const entry_horizon = 1.5
 // mechanical. `next` is counted in intervals from the start of the warm-up.
 data Timetable { rng: Rng, next: F64 }
 
-type Simulation { traffic: Traffic, timetables: List<Timetable>, rng: Rng, detours: Detours }
+// `crossed` has a count for each light.
+type Simulation {
+  traffic: Traffic,
+  timetables: List<Timetable>,
+  rng: Rng,
+  detours: Detours,
+  crossed: List<Int>,
+}
 
 // It uses no clock, file or other port, so the same scene always gives the same frames.
 pub fn film(scene: Scene) -> List<Frame> uses nothing {
@@ -63,7 +71,7 @@ pub fn film(scene: Scene) -> List<Frame> uses nothing {
     every at in 0..result[0].scooters.size { has_room(result[0], at) }
   }
 
-  var simulation = Simulation.new(scene), frames = List<Frame>()
+  var simulation = Simulation.new(scene), holds = Holds {}, frames = List<Frame>()
   for frame in -scene.warm_up_frames..scene.frame_count {
     invariant frames.size == max(frame, 0) and is_booked(scene, simulation.traffic)
     invariant if frame == -scene.warm_up_frames { simulation.traffic.on_screen.size == 0 }
@@ -74,8 +82,15 @@ pub fn film(scene: Scene) -> List<Frame> uses nothing {
     simulation.queue_arrivals(scene, scene.time_of(frame + scene.warm_up_frames))
     spec queued = simulation.traffic
     simulation.admit_waiting(scene, time, walkers)
+    holds = holds.next(scene, simulation.traffic.on_screen, time)
     if frame >= 0 {
-      taken = snapshot(scene, simulation.traffic, walkers)
+      lights = List.filled_by(scene.lights.size, at => Lamp {
+        is_red: scene.lights[at].schedule.is_red(time),
+        held: holds.counts[at],
+        crossed: simulation.crossed[at],
+      })
+
+      taken = snapshot(scene, simulation.traffic, walkers, holds, lights)
       proof if frames.size > 0 {
         next_follows(scene, frames[frames.size - 1], queued, simulation.traffic, taken)
       }
@@ -104,6 +119,7 @@ fn Simulation.new(scene: Scene) -> Simulation {
     timetables,
     rng: random.stream(scene.seed, 0),
     detours: Detours.at(scene, scene.time_of(-scene.warm_up_frames)),
+    crossed: List.filled(scene.lights.size, 0),
   }
 }
 
@@ -235,6 +251,10 @@ fn Simulation.ride(edit self, scene: Scene, time: F64, tick: F64) {
 
     chosen = rider.choose_velocity(scene.street, way, around, tick)
     rider.advance(scene.street, way, signals, chosen, tick)
+    for light in @traffic.on_screen[at].rider.lights {
+      if not rider.lights.has(light) { @crossed[light] += 1 }
+    }
+
     if rider.has_left(way) { @traffic.depart(at) } else { @traffic.move(at, rider) }
   }
 }
@@ -249,7 +269,7 @@ fn neighbors(bodies: [Body], of: Size, range: F64) -> List<Body> {
   near
 }
 
-fn snapshot(scene: Scene, now: Traffic, walkers: [Disc]) -> Frame {
+fn snapshot(scene: Scene, now: Traffic, walkers: [Disc], holds: Holds, lights: [Lamp]) -> Frame {
   proved require is_booked(scene, now)
   claim is_counted(scene, result) and result.walkers == walkers
   claim is_taken_of(result, now) and is_numbered(result)
@@ -260,8 +280,9 @@ fn snapshot(scene: Scene, now: Traffic, walkers: [Disc]) -> Frame {
     flow: scooter.flow,
     disc: footprint(scooter.rider),
     heading: scooter.rider.heading.to_degrees(),
+    since_held: holds.since_held.get(scooter.number),
   })
 
   counts = List.filled_by(scene.entrances.size, entrance => now.count_at(entrance))
-  Frame { scooters, walkers, counts }
+  Frame { scooters, walkers, counts, lights }
 }
