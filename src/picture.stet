@@ -4,6 +4,7 @@ import vectors { vec2 }
 import ./footage { Frame, Pose, Span, Track }
 import ./geometry { Vector }
 import ./keyframes { Key, coordinates }
+import ./lamps
 import ./overlay
 import ./review { Review }
 import ./scene { Scene }
@@ -54,12 +55,18 @@ pub fn draw(scene: Scene, frames: [Frame], shot: Shot, review: Review? = none) -
   // A street that's narrower than the panel is centered, with more pavement beside it.
   left = corner.x - (width / scale - size.x) / 2.0
   walkers = scene.walkers.map(walker => draw_walker(scene, walker, shot))
+  lights: Html = if scene.lights.is_empty() {
+    ""
+  } else {
+    "\n<g id=\"lights\">{lamps.draw(scene, frames, shot, corner, size)}</g>"
+  }
+
   page: Html = """
     <svg xmlns="http://www.w3.org/2000/svg" width="{width}" height="{height}" viewBox="0 0 {width} {height}">
     <defs>{artwork}</defs>
     <g transform="scale({scale}) translate({-left} {-corner.y})">
     <rect x="{left}" y="{corner.y}" width="{width / scale}" height="{street_height / scale}" fill="url(#paving)"/>
-    <g id="street">{draw_street(scene.street)}</g>
+    <g id="street">{draw_street(scene.street)}</g>{lights}
     <g id="paths">{paths}</g>
     <g id="scooters">{scooters}</g>
     <g id="walkers">{walkers}</g>

@@ -1,4 +1,5 @@
-import ./samples { frame_of, road }
+import ./samples { both_ways, frame_of, road, zebra }
+import ./simulation
 
 fn staged() -> Scene {
   road(7.0, """
@@ -41,4 +42,28 @@ test "a still has everyone where they are in that frame" {
 
 test "the view ends at the gates, and shows pavement elsewhere" {
   expect view_of(staged().street) == (vec2(0.0, -3.5), vec2(20.0, 14.0))
+}
+
+// It's red in frames 1 and 2, and its line runs far past the kerbs.
+fn lit(from: Str = "west") -> Scene {
+  light = zebra(10, `"red": [[0.5, 3]]`).replace("west", from)
+  road(7.0, "\"seconds\": 4, \"fps\": 1, {both_ways(0)}, {light}")
+}
+
+test "a still has each light's line across the road, and its lamp, in that frame's color" {
+  frame = each(0..4)
+  (color, other) = if frame is 1 | 2 { ("#ff1f1f", "#1fd655") } else { ("#1fd655", "#ff1f1f") }
+  svg = draw(lit(), simulation.film(lit()), :still(frame))
+  expect svg.contains("<path d=\"M10,0 10,7\" fill=\"none\" stroke=\"{color}\"")
+  expect svg.contains("r=\"0.55\" fill=\"{color}\"") and not svg.contains(other)
+}
+
+test "a lamp is on its riders' right" {
+  (from, y) = each(("west", "8.00"), ("east", "-1.00"))
+  expect draw(lit(from), simulation.film(lit(from)), :still(0)).contains("cx=\"10.00\" cy=\"{y}\"")
+}
+
+test "a light keeps a frame's color until just before the next" {
+  expect draw(lit(), simulation.film(lit()), :animation)
+    .contains(`keyTimes="0;0;0.245;0.745;1" values="none;none;inline;none;none"`)
 }
