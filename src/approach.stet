@@ -20,6 +20,7 @@ pub data Halt { line: Segment, way: List<Segment> }
 pub fn halt_for(rider: Rider, street: Street, route: Route, around: Surroundings) -> Halt? {
   if rider.lights.all(at => not around.signals[at].green_left.is_finite()) { return none }
   legs = route.legs_ahead(street, rider.goal, rider.position, rider.lane)
+    .filter(leg => leg.length() > 0.0)
   var halts = List<Halt>()
   for at in rider.lights {
     signal = around.signals[at]
@@ -31,7 +32,7 @@ pub fn halt_for(rider: Rider, street: Street, route: Route, around: Surroundings
 }
 
 // Returns none if the legs don't cross the line.
-fn Halt.on(legs: [Segment], line: Segment) -> Halt? {
+pub fn Halt.on(legs: [Segment], line: Segment) -> Halt? {
   for at, leg in legs {
     fraction = leg.meeting(line) else continue
     return Halt { line, way: legs[..at] + [Segment { ..leg, to: leg.at(fraction) }] }
@@ -40,7 +41,7 @@ fn Halt.on(legs: [Segment], line: Segment) -> Halt? {
   none
 }
 
-fn Halt.length(self) -> F64 { @way.sum(leg => leg.length()) }
+pub fn Halt.length(self) -> F64 { @way.sum(leg => leg.length()) }
 
 // How much further she may go. It's negative if she's too near the line already.
 pub fn Halt.room(self) -> F64 {

@@ -1,5 +1,5 @@
 // Keeps each flow's route up to date with the walkers who stand in the street.
-import ./geometry { Circle }
+import ./geometry { Circle, Segment }
 import ./guidance { Guidance }
 import ./route { Route }
 import ./scene { Scene }
@@ -9,12 +9,13 @@ import ./standing { Stand }
 const looks_per_second = 4.0
 
 // How things are at the time `look`. `places` and `stands` have an entry for each of the scene's
-// walkers, and `routes` has one for each flow.
+// walkers, and `routes` has one for each flow. `traffic` has the legs of every route.
 pub type Detours {
   look: F64,
   places: List<Circle?>,
   pub readonly stands: List<Stand?>,
   pub readonly routes: List<Route>,
+  pub readonly traffic: List<Segment>,
 }
 
 fn next_look(time: F64) -> F64 { (time * looks_per_second).ceil() / looks_per_second }
@@ -35,7 +36,7 @@ pub fn Detours.at(scene: Scene, time: F64) -> Detours {
   }
 
   routes = scene.flows.map(flow => flow.route.guided_by(scene.street, guidance))
-  Detours { look, places, stands, routes }
+  Detours { look, places, stands, routes, traffic }
 }
 
 // Gives what `Detours.at` would, but only plans again when someone has stopped or set off.

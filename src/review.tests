@@ -17,3 +17,15 @@ test "Lan crosses the river untouched, and it keeps flowing" {
     frame => frame.scooters.any(pose => pose.disc.is_within(1000, frame.walkers[0]))
   )
 }
+
+const crossroads: Str = embed "../scenes/crossroads.json"
+
+test "lights keep a busy crossroads flowing" {
+  set_time_limit(240s)
+  staged = Scene { ..scene.read(crossroads), seed: each(1..=5) }
+  frames = simulation.film(staged)
+  review = Review.of(staged, frames)
+  expect frames[frames.size - 1].counts.sum(count => count.gone) >= 340
+  expect review.overlaps.is_empty()
+  expect review.jams.all(jam => jam.span.last - jam.span.first < 5 * 24)
+}

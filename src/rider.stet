@@ -1,11 +1,12 @@
 // How one rider moves. At every tick she plans a velocity that's clear for the next few seconds,
 // steers toward it as fast as a scooter can, and lets a reflex overrule that if a touch is near.
 import math { pi, tau }
-import ./approach
 import ./avoidance { Body, Caution, Limit }
+import ./convoy { convoy_range, convoy_seconds }
 import ./geometry { Segment, Vector, distance }
 import ./guidance { Guidance, merging_distance }
 import ./light { Signal, line_clearance }
+import ./lineup { Place, Waiter }
 import ./route { Route, gate_clearance, is_clear }
 import ./standing { Stand, wide_berth }
 import ./street { Street, kerb_clearance, scooter_radius }
@@ -24,6 +25,13 @@ const plan = Outlook {
 
 // In single file, a rider has to skim the kerb. If she braked early for it, she'd hold up the line.
 const single_file_plan = Outlook { ..plan, kerb_horizon: 0.3 }
+
+// Riders who wait for a light stand closer than they ride, and don't stir for one who pulls up
+// behind.
+const waiting_plan = Outlook { ..single_file_plan, riders: Caution { horizon: 0.7, margin: 0.3 } }
+
+// Below this speed, a rider who waits for a light walks her scooter, and keeps it facing ahead.
+const paddling_speed = 2.0
 
 // In single file, a rider matches the speed of the one ahead at this distance between their
 // centers.
@@ -61,7 +69,8 @@ const about_to_turn = 3.0  // in meters from the point that she steers for
 
 // `goal` is an index into her route's goals, and is their count once she has left. `heading` is in
 // radians clockwise from the x axis, and goes on past a full turn. `lights` are the indexes of
-// those that still bind her.
+// those that still bind her, and `place` is where she means to wait for one. `convoy_left` is in
+// seconds.
 pub data Rider {
   lane: F64,
   cruising_speed: F64,
@@ -70,6 +79,8 @@ pub data Rider {
   heading: F64,
   goal: Size = 0,
   lights: List<Size> = [],
+  place: Place? = none,
+  convoy_left: F64 = 0.0,
 }
 
 // While nobody is faster than `top_speed`, riders who are further apart than this ignore each
@@ -78,13 +89,16 @@ pub fn sight_range(top_speed: F64) -> F64 {
   avoidance.meeting_range(2.0 * scooter_radius, 2.0 * top_speed, plan.riders)
 }
 
-// Everyone else in sight, at one time. `stands` has an entry for each walker, and `signals`
-// for each light.
+// Everyone else in sight, at one time. `stands` has an entry for each walker, and `signals` for
+// each light. `waiters` are all who wait for a light, in sight or not. `traffic` has the legs of
+// every route.
 pub data Surroundings {
   riders: [Body],
   walkers: [Walker],
   stands: [Stand?],
   signals: [Signal],
+  waiters: [Waiter],
+  traffic: [Segment],
   time: F64,
 }
 
@@ -101,6 +115,17 @@ pub fn Rider.body(self) -> Body {
 }
 
 pub fn Rider.has_left(self, route: Route) -> Bool { @goal == route.goals.size }
+
+// Finds her place in the queue, if she has to stop for a light.
+pub fn Rider.heed_lights(edit self, street: Street, route: Route, around: Surroundings) {
+  @place = Place.find(self, street, route, around)
+  if @place is not none
+      or around.waiters.any(other => distance(@position, other.body.position) < convoy_range) {
+    @convoy_left = convoy_seconds
+  }
+}
+
+fn Rider.is_in_convoy(self) -> Bool { @convoy_left > 0.0 }
 
 // Her velocity for the next `tick` seconds.
 pub fn Rider.choose_velocity(
@@ -120,12 +145,18 @@ pub fn Rider.choose_velocity(
     speed = min(speed, @following_speed(path.direction(), around))
   }
 
-  if approach.halt_for(self, street, route, around) is some(halt) {
-    speed = min(speed, approach.stopping_speed(halt.room()))
+  if @is_in_convoy() {
+    speed = min(speed, convoy.speed(self, path.direction(), around.riders))
   }
 
-  wish = @keep_back(@bearing(street, path.direction(), around) * speed, around)
-  outlook = if is_single_file { single_file_plan } else { plan }
+  var outlook = if is_single_file or @is_in_convoy() { single_file_plan } else { plan }
+  var wish = @bearing(street, path.direction(), around) * speed
+  if @place is some(place) {
+    outlook = waiting_plan
+    wish = geometry.limit_length(place.wish, speed)
+  }
+
+  wish = @keep_back(wish, around)
   planned = velocity.choose(wish, top_speed, @limits(street, route, around, outlook, path))
   steered = @velocity + geometry.limit_length(planned - @velocity, acceleration * tick)
   velocity.choose(steered, top_speed, @limits(street, route, around, reflex))
@@ -191,7 +222,10 @@ fn Rider.is_following(self, direction: Vector, other: Body) -> Bool {
 
 // A walker who stands doesn't count, since the way round her may be to the left.
 fn Rider.has_someone_ahead(self, direction: Vector, around: Surroundings) -> Bool {
-  around.riders.any(other => @is_facing(direction, other, plan.riders))
+  around.riders.any(other => {
+    @is_facing(direction, other, plan.riders)
+      and (not @is_in_convoy() or convoy.is_in_the_way(other, @position, direction))
+  })
     or any at, walker in around.walkers {
       around.stands[at] is none
         and @is_facing(direction, walker.body_at(around.time, 1.0), plan.pedestrians)
@@ -228,14 +262,18 @@ fn Rider.limits(
     limits.push(avoidance.keep_off(kerb, @position, kerb_clearance, outlook.kerb_horizon))
   }
 
+  if @is_in_convoy() and path is some(way) {
+    limits.append(convoy.limits(self, street, way, around))
+  }
+
   for gate in street.gates {
     if gate.line == route.exit and @goal == route.goals.size - 1 { continue }
     limits.push(avoidance.keep_off(gate.line, @position, gate_clearance, reflex.kerb_horizon))
   }
 
   for at in @lights {
-    if not around.signals[at].is_closed() { continue }
     line = around.signals[at].line
+    if not (around.signals[at].is_closed() or @place?.line == line) { continue }
     limits.push(avoidance.keep_off(line, @position, line_clearance, reflex.kerb_horizon))
   }
 
@@ -280,9 +318,16 @@ pub fn Rider.advance(
   @lights.retain(at => not signals[at].is_crossed_by(path))
   @position = path.to
   @velocity = chosen
+  @convoy_left = max(@convoy_left - tick, 0.0)
 
   // A scooter turns only as it rolls, so it doesn't spin when its rider shuffles in a jam.
-  turn = (chosen.y.atan2(chosen.x) - @heading + pi).floor_mod(tau) - pi
+  facing = if @place is some(place) and chosen.length() < paddling_speed {
+    place.forward
+  } else {
+    chosen
+  }
+
+  turn = (facing.y.atan2(facing.x) - @heading + pi).floor_mod(tau) - pi
   most = path.length() / turning_radius
   @heading += turn.clamp(-most, most)
   if route.is_reached(street, @goal, path) { @goal += 1 }

@@ -9,8 +9,6 @@ const tick = 0.02
 // These tests are of dodging alone, with no way planned round a walker. standing.tests has those.
 const unplanned: List<Stand?> = [none]
 
-const no_signals: List<Signal> = []
-
 fn road() -> Street {
   Street.new(
     [vec2(0.0, 0.0), vec2(40.0, 0.0), vec2(40.0, 12.0), vec2(0.0, 12.0)],
@@ -23,7 +21,15 @@ fn road() -> Street {
 }
 
 fn among(riders: [Body], walkers: [Walker], time: F64 = 0.0) -> Surroundings {
-  Surroundings { riders, walkers, stands: unplanned[..walkers.size], signals: no_signals, time }
+  Surroundings {
+    riders,
+    walkers,
+    stands: unplanned[..walkers.size],
+    signals: [],
+    waiters: [],
+    traffic: [],
+    time,
+  }
 }
 
 // Starts a rider from the middle of each of these gates, and returns the first and the last one's
@@ -46,7 +52,7 @@ fn ride(gates: [Int], walkers: [Walker]) -> List<(Vector, Vector)> {
       others = bodies[..i] + bodies[i + 1..]
       around = among(others, walkers, F64(trail.size) * tick)
       chosen = riders[i].choose_velocity(street, routes[i], around, tick)
-      riders[i].advance(street, routes[i], no_signals, chosen, tick)
+      riders[i].advance(street, routes[i], [], chosen, tick)
     }
 
     trail.push((riders[0].position, riders[riders.size - 1].position))

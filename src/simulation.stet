@@ -2,7 +2,6 @@
 part proofs/simulation
 
 import random { Rng }
-import ./approach
 import ./avoidance { Body }
 import ./detours { Detours }
 import ./disc { Disc, is_gap_under }
@@ -10,11 +9,12 @@ import ./footage { Frame, Lamp, Pose }
 import ./footage_rules { entered, enters_by, follows, has_room, is_counted, is_numbered, shows }
 import ./geometry { Vector }
 import ./holds { Holds }
+import ./lineup { Place, Waiter }
 import ./rider { Rider, Surroundings, sight_range }
 import ./route { Route }
 import ./scene { Flow, Scene }
 import ./standing { swaying_speed }
-import ./traffic { Traffic, footprint }
+import ./traffic { Scooter, Traffic, footprint }
 
 // Riders choose at least this often, whatever the frame rate.
 const ticks_per_second = 48.0
@@ -170,7 +170,17 @@ fn Simulation.admit_next(
   @detours.update(scene, time)
   riders = @traffic.on_screen.map(scooter => scooter.rider.body())
   signals = scene.signals(time, 0.0)
-  around = Surroundings { riders, walkers: scene.walkers, stands: @detours.stands, signals, time }
+  waiters = waiters_among(@traffic.on_screen)
+  around = Surroundings {
+    riders,
+    walkers: scene.walkers,
+    stands: @detours.stands,
+    signals,
+    waiters,
+    traffic: @detours.traffic,
+    time,
+  }
+
   way = @detours.routes[first]
   for _ in 0..entry_tries {
     rider = propose_entry(scene, scene.flows[first], way, around, edit @rng) else continue
@@ -195,10 +205,11 @@ fn propose_entry(
   cruising.lights = scene.lights_for(flow.entrance)
 
   // She's ready to stop for any light that she couldn't get through from rest.
-  at_rest = Rider { ..cruising, velocity: Vector.zero() }
-  if approach.halt_for(at_rest, scene.street, way, around) is some(halt) {
-    cruising.velocity =
-      geometry.limit_length(cruising.velocity, approach.stopping_speed(halt.room()))
+  cruising.place =
+    Place.find(Rider { ..cruising, velocity: Vector.zero() }, scene.street, way, around)
+  if cruising.place is some(place) {
+    if (place.spot - position).dot(place.forward) <= 0.0 { return none }
+    cruising.velocity = geometry.limit_length(cruising.velocity, place.wish.length())
   }
 
   riders = around.riders
@@ -211,6 +222,7 @@ fn propose_entry(
   // It's no use waiting for a walker who stands in her line, so then she sets off from rest.
   still = walkers.filter(walker => walker.velocity.length() <= swaying_speed)
   if misses(tries[tries.size - 1], still) { return none }
+  at_rest = Rider { ..cruising, velocity: Vector.zero() }
   if misses(at_rest, riders) and misses(at_rest, walkers) { at_rest } else { none }
 }
 
@@ -237,6 +249,7 @@ fn Simulation.ride(edit self, scene: Scene, time: F64, tick: F64) {
   range = sight_range(fastest.velocity.length())
   @detours.update(scene, time)
   signals = scene.signals(time, tick)
+  waiters = waiters_among(@traffic.on_screen)
   for at in reverse 0..bodies.size {
     var rider = copy @traffic.on_screen[at].rider
     way = @detours.routes[@traffic.on_screen[at].flow]
@@ -246,9 +259,12 @@ fn Simulation.ride(edit self, scene: Scene, time: F64, tick: F64) {
       walkers: scene.walkers,
       stands: @detours.stands,
       signals,
+      waiters,
+      traffic: @detours.traffic,
       time,
     }
 
+    rider.heed_lights(scene.street, way, around)
     chosen = rider.choose_velocity(scene.street, way, around, tick)
     rider.advance(scene.street, way, signals, chosen, tick)
     for light in @traffic.on_screen[at].rider.lights {
@@ -257,6 +273,13 @@ fn Simulation.ride(edit self, scene: Scene, time: F64, tick: F64) {
 
     if rider.has_left(way) { @traffic.depart(at) } else { @traffic.move(at, rider) }
   }
+}
+
+fn waiters_among(scooters: [Scooter]) -> List<Waiter> {
+  scooters.filter_map(scooter => Waiter {
+    body: scooter.rider.body(),
+    place: try scooter.rider.place,
+  })
 }
 
 fn neighbors(bodies: [Body], of: Size, range: F64) -> List<Body> {

@@ -1,7 +1,6 @@
 import vectors { vec2 }
 import ./geometry { Vector }
-import ./samples { flow, road, road_json }
-import ./traffic { Scooter }
+import ./samples { flow, road, road_json, zebra }
 
 type PerMinute = Int where 0 <= it <= 600
 
@@ -115,6 +114,7 @@ fn ride_plainly(staged: Scene, scooters: [Scooter], time: F64) -> List<Scooter> 
     now = time + F64(done) * tick
     detours = Detours.at(staged, now)
     signals = staged.signals(now, tick)
+    waiters = waiters_among(before)
     for edit scooter in riding {
       way = detours.routes[scooter.flow]
       riders =
@@ -124,9 +124,12 @@ fn ride_plainly(staged: Scene, scooters: [Scooter], time: F64) -> List<Scooter> 
         walkers: staged.walkers,
         stands: detours.stands,
         signals,
+        waiters,
+        traffic: detours.traffic,
         time: now,
       }
 
+      scooter.rider.heed_lights(staged.street, way, around)
       scooter.rider.advance(
         staged.street,
         way,
@@ -145,7 +148,7 @@ fn ride_plainly(staged: Scene, scooters: [Scooter], time: F64) -> List<Scooter> 
 test "no rider gains by going first, and none overlooks a rider or a walker" {
   set_time_limit(120s)
   staged = road(9.0, """
-    "seconds": 6, "fps": 12,
+    "seconds": 8, "fps": 12, {each(`"lights": []`, zebra(5, `"red": [[0, 2], [4, 6]]`))},
     "flows": [{flow("west", "east", 150)}, {flow("east", "west", 150)}],
     "walkers": [
       \{"name": "Lan", "path": [[0, 6, -1], [6, 6, 8]]},

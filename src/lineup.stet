@@ -1,0 +1,194 @@
+// Where a rider waits for a light. At each tick she picks a spot behind the line, or behind the
+// spots that those ahead of her have picked, and rides up to it.
+import ./approach { Halt, stopping_speed }
+import ./avoidance { Body }
+import ./convoy { room_behind, shuffle, spacing, speed_behind }
+import ./files { Files }
+import ./geometry { Segment, Vector, distance }
+import ./guidance { braking }
+import ./rider { Rider, Surroundings }
+import ./route { Route, is_clear }
+import ./standing { swaying_speed, wide_berth }
+import ./street { Street, scooter_radius }
+
+// A rider picks her spot this many meters before she has to brake for it.
+const notice = 15.0
+
+// One who is this many meters past her spot backs up. Without the slack, a crowd that had stopped a
+// little close would all shuffle back.
+const slack = 0.45
+
+// She changes file by at most this much for each meter that she has left to go.
+const max_slant = 0.35
+
+// A spot is worth this many meters less if it's between files, or beyond a standing walker.
+const untidy_toll = 1.5
+const detour_toll = 3.0
+
+// She waits for `line` at `spot`, facing `forward`. `wish` is the velocity that takes her there.
+pub data Place { line: Segment, spot: Vector, forward: Vector, wish: Vector }
+
+// A rider who has a place, as the others see her.
+pub data Waiter { body: Body, place: Place }
+
+// A way to a spot, which is `room` meters ahead and `offset` to the right.
+data Option { offset: F64, room: F64, is_obstructed: Bool = false }
+
+// Returns none if she needn't stop for a light, or not yet.
+pub fn Place.find(rider: Rider, street: Street, route: Route, around: Surroundings) -> Place? {
+  halt = try approach.halt_for(rider, street, route, around)
+  direction = halt.way[0].direction()
+  files = Files.at(street, around.traffic, rider.position, direction)
+  forward = files?.forward else direction
+
+  // Who is ahead is judged along both their ways, so two riders never wait for each other.
+  ahead = around.waiters.filter(other => {
+    (other.body.position - rider.position).dot(forward + other.place.forward) > 0.0
+  })
+
+  var place: Place? = none
+  if files is some(road) {
+    place = place_in_file(rider, street, route, around, halt, road, ahead)
+  }
+
+  var found = place else place_on_route(rider, halt, ahead)
+  if distance(rider.position, found.spot) > rider.cruising_speed.powi(2) / (2.0 * braking) + notice
+      and (found.spot - rider.position).dot(forward) > 0.0 {
+    return none
+  }
+
+  if found.wish.dot(found.forward) > 0.0 {
+    found.wish = geometry.limit_length(
+      found.wish,
+      following_speed(rider, found.wish.normalize_or_zero(), ahead, around),
+    )
+  }
+
+  found
+}
+
+// How far she may go along a way, before the first spot that's taken. It's infinite if there's
+// none.
+fn room_behind_spots(way: [Segment], ahead: [Waiter]) -> F64 {
+  var room = F64.infinity(), start = 0.0
+  for at, leg in way {
+    for other in ahead {
+      if other.place.forward.dot(leg.direction()) < -0.5 { continue }
+      free = room_behind(other.place.spot, leg.from, leg.direction())
+      if free <= leg.length() and (at == 0 or free >= -spacing) { room = min(room, start + free) }
+    }
+
+    start += leg.length()
+  }
+
+  room
+}
+
+// The speed that she wants, with this many meters to go. It's negative for backing up.
+fn pace_for(room: F64) -> F64 {
+  if room < -slack { -shuffle } else { stopping_speed(room) }
+}
+
+// How far off her spot is.
+fn settled(room: F64) -> F64 {
+  if -slack <= room <= 0.0 { 0.0 } else { room }
+}
+
+// Where there are no files, she keeps to her route.
+fn place_on_route(rider: Rider, halt: Halt, ahead: [Waiter]) -> Place {
+  room = min(halt.room(), room_behind_spots(halt.way, ahead))
+  var rest = settled(room), spot = rider.position
+  for leg in halt.way {
+    spot = leg.from + leg.direction() * rest
+    if rest <= leg.length() { break }
+    rest -= leg.length()
+  }
+
+  forward = halt.way[0].direction()
+  Place { line: halt.line, spot, forward, wish: forward * pace_for(room) }
+}
+
+// Returns none if no file leads straight to a spot.
+fn place_in_file(
+  rider: Rider,
+  street: Street,
+  route: Route,
+  around: Surroundings,
+  halt: Halt,
+  road: Files,
+  ahead: [Waiter],
+) -> Place? {
+  (forward, right) = (road.forward, road.forward.perpendicular())
+  var offsets = road.offsets()
+  nearest = copy offsets[offsets.find_min_by(offset => offset.abs()) else panic("there's a file")]
+  if not road.is_astray() { offsets.push(0.0) }
+
+  goal = route.goals[rider.goal]
+  has_via_first = halt.way.any(leg => goal.lanes.gap_to(leg) < 1e-6)
+  var options = List<Option>()
+  for offset in offsets {
+    from = rider.position + right * offset
+    file = Segment { from, to: from + forward * (2.0 * halt.length() + notice) }
+    if has_via_first and goal.lanes.gap_to(file) > 2.0 { continue }
+    room =
+      min(Halt.on([file], halt.line)?.room() else F64.infinity(), room_behind_spots([file], ahead))
+    if not room.is_finite() { continue }
+    option = heed_walkers(Option { offset, room }, file, around)
+    is_in_reach =
+      offset.abs() <= max_slant * max(option.room, 0.0) or (road.is_astray() and offset == nearest)
+    if is_in_reach and is_clear(street, rider.position, from + forward * max(option.room, 0.0)) {
+      options.push(option)
+    }
+  }
+
+  best = try options.max_by(option => option.worth())
+  if best.is_obstructed { return none }
+  pace = pace_for(best.room)
+  var wish = forward * pace
+  if pace > 0.0 {
+    run = min(best.room / 2.0, max(rider.velocity.length(), 3.0))
+    wish = (forward * max(run, best.offset.abs()) + right * best.offset).normalize_or_zero() * pace
+  }
+
+  if road.is_astray() and 0.0 <= pace < shuffle { wish += right * shuffle }
+  spot = rider.position + right * best.offset + forward * settled(best.room)
+  Place { line: halt.line, spot, forward, wish }
+}
+
+fn Option.worth(self) -> F64 {
+  untidy = if @offset == 0.0 { untidy_toll } else { 0.0 }
+  @room - 0.7 * @offset.abs() - untidy - (if @is_obstructed { detour_toll } else { 0.0 })
+}
+
+// A rider waits behind a walker who stands in her file, unless there's room to get back in beyond.
+fn heed_walkers(take option: Option, file: Segment, around: Surroundings) -> Option {
+  var heeded = option
+  for walker in around.walkers {
+    seen = walker.body_at(around.time, 0.5)
+    aside = file.direction().cross(seen.position - file.from).abs()
+    touching = seen.radius + scooter_radius
+    if seen.velocity.length() > swaying_speed or aside >= touching + wide_berth / 2.0 { continue }
+    along = file.direction().dot(seen.position - file.from)
+    half = ((touching + wide_berth).powi(2) - aside * aside).sqrt()
+    if along + half < 0.0 { continue }
+    if option.room >= along + half + 1.5 {
+      heeded.is_obstructed = true
+    } else {
+      heeded.room = min(heeded.room, along - half)
+    }
+  }
+
+  heeded
+}
+
+// The speed that keeps her behind those in her way.
+fn following_speed(rider: Rider, direction: Vector, ahead: [Waiter], around: Surroundings) -> F64 {
+  var speed = F64.infinity()
+  for other in ahead {
+    if other.place.forward.dot(direction) > 0.0 {
+      speed = min(speed, speed_behind(other.body, rider.position, direction))
+    }
+  }
+
+  min(speed, convoy.speed(rider, direction, around.riders))
+}
