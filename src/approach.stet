@@ -8,7 +8,7 @@ import ./street { Street, scooter_radius }
 
 // A rider pulls up with her center this many meters from the line, which leaves a walker room to
 // cross on it.
-const standoff = 1.4
+const standoff = 1.45
 
 // While she can still stop, a rider allows this many times as long as she should need.
 const prudence = 1.25

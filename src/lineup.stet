@@ -1,15 +1,17 @@
 // Where a rider waits for a light. At each tick she picks a spot behind the line, or behind the
 // spots that those ahead of her have picked, and rides up to it.
+import vectors { vec2 }
 import ./approach { Halt, stopping_speed }
 import ./avoidance { Body }
 import ./convoy { room_behind, shuffle, spacing, speed_behind }
 import ./files { Files }
 import ./geometry { Segment, Vector, distance }
 import ./guidance { braking }
+import ./making_way { Blockage, settling_range, spot_berth }
 import ./rider { Rider, Surroundings }
 import ./route { Route, is_clear }
-import ./standing { swaying_speed, wide_berth }
-import ./street { Street, scooter_radius }
+import ./standing { wide_berth }
+import ./street { Street }
 
 // A rider picks her spot this many meters before she has to brake for it.
 const notice = 15.0
@@ -17,6 +19,13 @@ const notice = 15.0
 // One who is this many meters past her spot backs up. Without the slack, a crowd that had stopped a
 // little close would all shuffle back.
 const slack = 0.45
+const backing_speed = 1.5  // in meters per second, at most
+
+// To let a walker by, she'll go this many meters past it.
+const squeeze = 0.35
+
+// She needs this many meters beyond a standing walker to get back into her file.
+const merging_room = 1.8
 
 // She changes file by at most this much for each meter that she has left to go.
 const max_slant = 0.35
@@ -32,13 +41,17 @@ pub data Place { line: Segment, spot: Vector, forward: Vector, wish: Vector }
 pub data Waiter { body: Body, place: Place }
 
 // A way to a spot, which is `room` meters ahead and `offset` to the right.
-data Option { offset: F64, room: F64, is_obstructed: Bool = false }
+data Option { offset: F64, room: F64, is_obstructed: Bool }
 
 // Returns none if she needn't stop for a light, or not yet.
 pub fn Place.find(rider: Rider, street: Street, route: Route, around: Surroundings) -> Place? {
   halt = try approach.halt_for(rider, street, route, around)
   direction = halt.way[0].direction()
-  files = Files.at(street, around.traffic, rider.position, direction)
+
+  // She goes by the way that she faces, since her route may swing aside for a walker just here.
+  facing = vec2(rider.heading.cos(), rider.heading.sin())
+  files = Files.at(street, around.traffic, rider.position, facing)
+    else Files.at(street, around.traffic, rider.position, direction)
   forward = files?.forward else direction
 
   // Who is ahead is judged along both their ways, so two riders never wait for each other.
@@ -51,7 +64,7 @@ pub fn Place.find(rider: Rider, street: Street, route: Route, around: Surroundin
     place = place_in_file(rider, street, route, around, halt, road, ahead)
   }
 
-  var found = place else place_on_route(rider, halt, ahead)
+  var found = place else place_on_route(rider, around, halt, ahead)
   if distance(rider.position, found.spot) > rider.cruising_speed.powi(2) / (2.0 * braking) + notice
       and (found.spot - rider.position).dot(forward) > 0.0 {
     return none
@@ -86,7 +99,7 @@ fn room_behind_spots(way: [Segment], ahead: [Waiter]) -> F64 {
 
 // The speed that she wants, with this many meters to go. It's negative for backing up.
 fn pace_for(room: F64) -> F64 {
-  if room < -slack { -shuffle } else { stopping_speed(room) }
+  if room < -slack { -min(shuffle - room - slack, backing_speed) } else { stopping_speed(room) }
 }
 
 // How far off her spot is.
@@ -95,8 +108,9 @@ fn settled(room: F64) -> F64 {
 }
 
 // Where there are no files, she keeps to her route.
-fn place_on_route(rider: Rider, halt: Halt, ahead: [Waiter]) -> Place {
-  room = min(halt.room(), room_behind_spots(halt.way, ahead))
+fn place_on_route(rider: Rider, around: Surroundings, halt: Halt, ahead: [Waiter]) -> Place {
+  var room = min(halt.room(), room_behind_spots(halt.way, ahead))
+  if room <= halt.way[0].length() { room = room_for_walkers(room, halt.way[0], around) }
   var rest = settled(room), spot = rider.position
   for leg in halt.way {
     spot = leg.from + leg.direction() * rest
@@ -133,7 +147,8 @@ fn place_in_file(
     room =
       min(Halt.on([file], halt.line)?.room() else F64.infinity(), room_behind_spots([file], ahead))
     if not room.is_finite() { continue }
-    option = heed_walkers(Option { offset, room }, file, around)
+    free = room_for_walkers(room, file, around)
+    option = Option { offset, room: free, is_obstructed: is_obstructed(free, file, around) }
     is_in_reach =
       offset.abs() <= max_slant * max(option.room, 0.0) or (road.is_astray() and offset == nearest)
     if is_in_reach and is_clear(street, rider.position, from + forward * max(option.room, 0.0)) {
@@ -142,10 +157,11 @@ fn place_in_file(
   }
 
   best = try options.max_by(option => option.worth())
-  if best.is_obstructed { return none }
   pace = pace_for(best.room)
   var wish = forward * pace
-  if pace > 0.0 {
+  if best.is_obstructed {
+    wish = halt.way[0].direction() * pace
+  } else if pace > 0.0 {
     run = min(best.room / 2.0, max(rider.velocity.length(), 3.0))
     wish = (forward * max(run, best.offset.abs()) + right * best.offset).normalize_or_zero() * pace
   }
@@ -160,25 +176,33 @@ fn Option.worth(self) -> F64 {
   @room - 0.7 * @offset.abs() - untidy - (if @is_obstructed { detour_toll } else { 0.0 })
 }
 
-// A rider waits behind a walker who stands in her file, unless there's room to get back in beyond.
-fn heed_walkers(take option: Option, file: Segment, around: Surroundings) -> Option {
-  var heeded = option
-  for walker in around.walkers {
-    seen = walker.body_at(around.time, 0.5)
-    aside = file.direction().cross(seen.position - file.from).abs()
-    touching = seen.radius + scooter_radius
-    if seen.velocity.length() > swaying_speed or aside >= touching + wide_berth / 2.0 { continue }
-    along = file.direction().dot(seen.position - file.from)
-    half = ((touching + wide_berth).powi(2) - aside * aside).sqrt()
-    if along + half < 0.0 { continue }
-    if option.room >= along + half + 1.5 {
-      heeded.is_obstructed = true
+// The room to the nearest spot in the file that no walker needs. A rider goes round one who stands
+// only if she can get back in beyond.
+fn room_for_walkers(wanted: F64, file: Segment, around: Surroundings) -> F64 {
+  var room = wanted
+  for blockage in blockages(file, around, spot_berth).sorted_by(blockage => -blockage.far) {
+    merging = if blockage.is_standing and blockage.far > 0.0 { merging_room } else { 0.0 }
+    if not (blockage.near < settled(room) < blockage.far + merging) { continue }
+    is_nearly_past = blockage.near + blockage.far < 0.0 and blockage.far <= wanted + squeeze
+    room = if is_nearly_past {
+      max(room, blockage.far + 0.01)
     } else {
-      heeded.room = min(heeded.room, along - half)
+      blockage.near - slack - 0.05
     }
   }
 
-  heeded
+  room
+}
+
+// Whether she has to ride round a standing walker on her way to the spot.
+fn is_obstructed(room: F64, file: Segment, around: Surroundings) -> Bool {
+  blockages(file, around, wide_berth).any(blockage => {
+    blockage.is_standing and blockage.far > 0.0 and room > blockage.near + settling_range
+  })
+}
+
+fn blockages(file: Segment, around: Surroundings, berth: F64) -> List<Blockage> {
+  around.walkers.filter_map(walker => Blockage.of(walker, file, around.time, berth))
 }
 
 // The speed that keeps her behind those in her way.

@@ -7,6 +7,7 @@ import ./geometry { Segment, Vector, distance }
 import ./guidance { Guidance, merging_distance }
 import ./light { Signal, line_clearance }
 import ./lineup { Place, Waiter }
+import ./making_way { settling_range, waiting_berth }
 import ./route { Route, gate_clearance, is_clear }
 import ./standing { Stand, wide_berth }
 import ./street { Street, kerb_clearance, scooter_radius }
@@ -29,6 +30,11 @@ const single_file_plan = Outlook { ..plan, kerb_horizon: 0.3 }
 // Riders who wait for a light stand closer than they ride, and don't stir for one who pulls up
 // behind.
 const waiting_plan = Outlook { ..single_file_plan, riders: Caution { horizon: 0.7, margin: 0.3 } }
+
+const settled_plan = Outlook {
+  ..waiting_plan,
+  pedestrians: Caution { horizon: 0.7, margin: waiting_berth },
+}
 
 // Below this speed, a rider who waits for a light walks her scooter, and keeps it facing ahead.
 const paddling_speed = 2.0
@@ -149,15 +155,21 @@ pub fn Rider.choose_velocity(
     speed = min(speed, convoy.speed(self, path.direction(), around.riders))
   }
 
-  var outlook = if is_single_file or @is_in_convoy() { single_file_plan } else { plan }
-  var wish = @bearing(street, path.direction(), around) * speed
-  if @place is some(place) {
-    outlook = waiting_plan
+  planned = if @place is some(place) {
     wish = geometry.limit_length(place.wish, speed)
+    limits = if distance(@position, place.spot) < settling_range {
+      @limits(street, route, around, settled_plan)
+    } else {
+      @limits(street, route, around, waiting_plan, path)
+    }
+
+    velocity.choose(wish, top_speed, limits)
+  } else {
+    wish = @keep_back(@bearing(street, path.direction(), around) * speed, around)
+    outlook = if is_single_file or @is_in_convoy() { single_file_plan } else { plan }
+    velocity.choose(wish, top_speed, @limits(street, route, around, outlook, path))
   }
 
-  wish = @keep_back(wish, around)
-  planned = velocity.choose(wish, top_speed, @limits(street, route, around, outlook, path))
   steered = @velocity + geometry.limit_length(planned - @velocity, acceleration * tick)
   velocity.choose(steered, top_speed, @limits(street, route, around, reflex))
 }
@@ -247,6 +259,13 @@ fn Rider.should_skirt(self, stand: Stand, walker: Body, path: Segment) -> Bool {
     and (is_changing_side or path.length() < about_to_turn or stand.is_tight_along(path))
 }
 
+// Dodging such a walker could send her across in front, with a red line just beyond.
+fn Rider.stops_short_of(self, walker: Body) -> Bool {
+  @place is some(place)
+    and @velocity.length() > stuck_speed
+    and (walker.position - place.spot).dot(place.forward) > walker.radius + scooter_radius
+}
+
 // `path` is the way that she means to go, which a reflex takes no notice of.
 fn Rider.limits(
   self,
@@ -280,7 +299,12 @@ fn Rider.limits(
   for at, walker in around.walkers {
     // She reads where the walker is about to go, and so isn't caught out by a start or a stop.
     seen = walker.body_at(around.time, outlook.pedestrians.horizon / 2.0)
-    if path is some(way) and around.stands[at] is some(stand) and @should_skirt(stand, seen, way) {
+    if @stops_short_of(seen) {
+      horizon = min(outlook.pedestrians.horizon, settled_plan.pedestrians.horizon)
+      limits.push(avoidance.skirt(body, seen, Caution { ..outlook.pedestrians, horizon }))
+    } else if path is some(way)
+        and around.stands[at] is some(stand)
+        and @should_skirt(stand, seen, way) {
       // She has time to stop.
       horizon = max(outlook.kerb_horizon, @velocity.length() / acceleration)
       caution = Caution { horizon, margin: stand.berth_along(way) }

@@ -209,7 +209,8 @@ fn propose_entry(
     Place.find(Rider { ..cruising, velocity: Vector.zero() }, scene.street, way, around)
   if cruising.place is some(place) {
     if (place.spot - position).dot(place.forward) <= 0.0 { return none }
-    cruising.velocity = geometry.limit_length(cruising.velocity, place.wish.length())
+    cruising.velocity = geometry.limit_length(place.wish, cruising.velocity.length())
+    cruising.heading = place.forward.y.atan2(place.forward.x)
   }
 
   riders = around.riders
