@@ -1,8 +1,10 @@
 // Whether a rider has to stop for a light. She knows its timetable, so she goes on only if she'll
 // be over the line before it's red.
+import ./avoidance { Body }
+import ./convoy { room_behind }
 import ./geometry { Segment, Vector }
 import ./guidance { braking }
-import ./rider { Rider, Surroundings, acceleration }
+import ./rider { Rider, Surroundings, acceleration, sight_range }
 import ./route { Route }
 import ./street { Street, scooter_radius }
 
@@ -12,6 +14,12 @@ const standoff = 1.45
 
 // While she can still stop, a rider allows this many times as long as she should need.
 const prudence = 1.25
+
+// She wants this many meters free beyond the line, since she slows well before the one ahead.
+const run_out = 1.5
+
+// She expects someone who has stopped ahead of her to move on at this many meters per second.
+const least_pace = 1.0
 
 // A line to stop at, and her route up to where it crosses that line.
 pub data Halt { line: Segment, way: List<Segment> }
@@ -25,7 +33,7 @@ pub fn halt_for(rider: Rider, street: Street, route: Route, around: Surroundings
   for at in rider.lights {
     signal = around.signals[at]
     halt = Halt.on(legs, signal.line) else continue
-    if time_needed(rider, route, halt) >= signal.green_left { halts.push(halt) }
+    if time_needed(rider, route, halt, around.riders) >= signal.green_left { halts.push(halt) }
   }
 
   try halts.min_by(halt => halt.room())
@@ -50,17 +58,36 @@ pub fn Halt.room(self) -> F64 {
 }
 
 // The seconds of green that she wants, to get over the line.
-fn time_needed(rider: Rider, route: Route, halt: Halt) -> F64 {
-  length = halt.length()
+fn time_needed(rider: Rider, route: Route, halt: Halt, others: [Body]) -> F64 {
+  seconds = max(riding_time(rider, route, halt), clearing_time(rider, halt, others))
+  can_stop =
+    rider.velocity.length_squared() <= 2.0 * acceleration * (halt.length() - scooter_radius)
+  if can_stop { seconds * prudence } else { seconds }
+}
+
+// How long she'd take on an empty road.
+fn riding_time(rider: Rider, route: Route, halt: Halt) -> F64 {
   guidance = route.goals[rider.goal].guidance
   var top = rider.cruising_speed
   for leg in halt.way { top = min(top, guidance.speed_limit(leg.to)) }
   speed = min(rider.velocity.length(), top)
-  last = min(top, (speed * speed + 2.0 * acceleration * length).sqrt())
+  last = min(top, (speed * speed + 2.0 * acceleration * halt.length()).sqrt())
   run_up = (last * last - speed * speed) / (2.0 * acceleration)
-  seconds = (last - speed) / acceleration + (length - run_up) / top
-  can_stop = rider.velocity.length_squared() <= 2.0 * acceleration * (length - scooter_radius)
-  if can_stop { seconds * prudence } else { seconds }
+  (last - speed) / acceleration + (halt.length() - run_up) / top
+}
+
+// How long those who are just ahead of her will take to leave her room beyond the line.
+fn clearing_time(rider: Rider, halt: Halt, others: [Body]) -> F64 {
+  direction = halt.way[0].direction()
+  var seconds = 0.0
+  for other in others {
+    offset = other.position - rider.position
+    if offset.length() >= sight_range(0.0) or offset.dot(direction) <= 0.0 { continue }
+    blocked = halt.length() + run_out - room_behind(other.position, rider.position, direction)
+    seconds = max(seconds, blocked / max(other.velocity.length(), least_pace))
+  }
+
+  seconds
 }
 
 // A rider covers the last of the way in about this many seconds, and stops from a creep.

@@ -73,3 +73,22 @@ test "nobody crosses on red, however fast, crowded or seldom filmed" (
     expect not (is_red[track.first_frame + over - 1] and is_red[track.first_frame + over])
   }
 }
+
+test "a rider doesn't ride onto the line just before the red, if there's no room beyond it" {
+  frames = film(long_road(3.0, [
+    `"seconds": 30, "fps": 4`,
+    one_way(40),
+    zebra(20, "\"red\": [[{F64(each(24..=40)) / 4.0}, 30]]"),
+    `"walkers": [{"name": "Lan", "path": [[0, 26, 1.5]]}]`,
+  ]))
+
+  for frame in frames.filter(frame => frame.lights[0].is_red) {
+    expect frame.scooters.all(pose => pose.since_held != 0 or pose.disc.x <= 19_200)
+  }
+}
+
+test "a green of one second lets the front rider go" {
+  light = zebra(20, `"red": [[-60, 0], [1, 9]]`)
+  frames = film(long_road(3.0, [`"seconds": 3, "warm_up": 60`, one_way(2), light]))
+  expect frames[0].lights[0].crossed == 0 and frames[24].lights[0].crossed == 1
+}
