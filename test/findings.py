@@ -4,6 +4,7 @@ import math
 import re
 from collections import namedtuple
 
+from lights import is_excused
 from rules import center, everyone, is_gap_under, rides
 from take import millimeters, nearest_whole
 from viewer import numbers
@@ -75,6 +76,7 @@ def stalls(take):
             start
             for start in ride
             if all(at in ride and apart(ride[start], ride[at]) < 1500 for at in range(start, start + window + 1))
+            and not is_excused(take, number, start, start + window)
         ]
 
         # Stretches that share a frame are one stall, so this joins the steps between frames.

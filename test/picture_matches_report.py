@@ -4,6 +4,7 @@ import json
 from pathlib import Path
 
 import findings
+import lights
 import rules
 from take import Take
 
@@ -11,6 +12,7 @@ from take import Take
 def checked(scene):
     take = Take(scene)
     rules.check(take)
+    lights.check(take)
     findings.check(take)
     return take
 
@@ -79,3 +81,18 @@ for fps in [29.97, 23.976, 1.5]:
 # With one entrance, the picture's counts say exactly what queues there are. The cart makes one.
 one_way = checked({**bend, "flows": bend["flows"][1:2], "seconds": 12, "fps": 12.5, "warm_up": 1})
 assert one_way.section("Queues")
+
+# The crossroads, through a whole cycle of its lights.
+crossroads = json.loads((Path(__file__).parent / "../scenes/crossroads.json").read_text())
+checked({**crossroads, "seconds": 45, "fps": 6, "walkers": []})
+
+# Two lights in a row, one of them on a slant. A cart blocks the road past both, so a jam backs up over
+# their lines and outlasts the red, and Lan walks through the queue.
+lit = road(40, 5, [("west", "east", 50)], [[9, 13, -1], [14, 13, 7]], seconds=45)
+lit["walkers"].append({"name": "cart", "radius": 2, "path": [[36, 32, 2.5], [39, 32, -5]]})
+lit["lights"] = [
+    {"name": "zebra & co", "line": [[15, 0], [18, 5]], "from": ["west"], "red": [[6.1, 15.3]], "cycle": 27.7},
+    {"name": "far", "line": [[24, 5], [24, 0]], "from": ["west"], "red": [[-3, 7], [19, 21.5]]},
+]
+for fps in [12.5, 1.5]:
+    assert checked({**lit, "fps": fps}).section("Jams")

@@ -10,3 +10,12 @@ for scene in "$(dirname "$0")"/../scenes/*.json; do
     grep -qx "$title: none" report || { echo "$scene:"; cat report; exit 1; }
   done
 done
+
+# A scene with no lights gives the very report and picture that it gave before there were lights.
+is_unchanged() {
+  "$PROGRAM" "$(dirname "$0")/../scenes/$1.json" --out picture.svg > report
+  [ "$(cat report picture.svg | cksum)" = "$2" ] || { echo "the take of $1 has changed"; exit 1; }
+}
+
+is_unchanged crossing '4094742932 1724448'
+is_unchanged junction '230343134 1677081'

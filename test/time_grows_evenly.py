@@ -50,11 +50,18 @@ def blocked(seconds):
     return cost(seconds=seconds, street=alley, walkers=walkers)
 
 
+def timed(seconds):
+    """A light whose every change is written out, at several a second."""
+    red = [[at / 5, at / 5 + 0.1] for at in range(seconds * 5) if at % 100 < 50]
+    light = {"name": "zebra", "line": [[20, 0], [20, 18]], "from": ["west"], "red": red}
+    return cost(seconds=seconds, flows=[{"from": "west", "to": "east", "per_minute": 60}], lights=[light])
+
+
 def warmed_up(seconds):
     return cost(seconds=1, warm_up=seconds, flows=CROSSING["flows"][:1])
 
 
 # Whatever piles up as a scene goes on, ten times the length takes about ten times as long.
-for kind in [baked, blocked, warmed_up]:
+for kind in [baked, blocked, timed, warmed_up]:
     short, long = kind(60), kind(600)
     assert long < 25 * short, (kind.__name__, short, long)
