@@ -46,10 +46,41 @@ pub fn find_jams(frames: [Frame], fps: F64) -> List<Jam> {
   members.map((_, group) => join_stalls(group))
 }
 
+// For claims: whether the scooter is stuck for the `window` frames up to this pose, and no light
+// held it in them or in the `grace` frames before.
+spec fn is_jammed(track: Track, end: Int, window: Size, grace: Int) -> Bool {
+  window <= end < track.poses.size
+    and (every at in end - window..=end {
+      not (track.poses[end - window].disc.distance_to(track.poses[at].disc) >= stuck_distance)
+    })
+    and if track.poses[end].since_held is some(frames) { end - frames < end - window - grace }
+}
+
+spec fn has_stall(stalls: [Stall], first: Int, last: Int) -> Bool {
+  any stall in stalls { stall.span.first <= first and last <= stall.span.last }
+}
+
 // Going by distance and not by speed, this also catches a rider who dithers on the spot.
 fn stalls_in(track: Track, window: Size, grace: Int) -> List<Stall> {
+  claim every end in window..track.poses.size {
+    if is_jammed(track, end, window, grace) {
+      has_stall(result, track.first_frame + end - window, track.first_frame + end)
+    }
+  }
+
   var stalls = List<Stall>()
   for end in window..track.poses.size {
+    invariant every stall in stalls {
+      stall.span.first <= track.first_frame + end - window
+        and stall.span.last <= track.first_frame + end
+    }
+
+    invariant every done in window..end {
+      if is_jammed(track, done, window, grace) {
+        has_stall(stalls, track.first_frame + done - window, track.first_frame + done)
+      }
+    }
+
     if track.poses[end].since_held is some(frames) and frames <= window + grace { continue }
     stretch = track.poses[end - window..=end]
     start = stretch[0].disc

@@ -1,6 +1,6 @@
 // A traffic light: a line across the road, and the times at which some scooters may not cross it.
 import ./geometry { Segment }
-import ./schedule { Schedule, nanoseconds }
+import ./schedule { Schedule, is_red_at, nanoseconds }
 import ./street { Street, scooter_radius }
 
 // `entrances` are indexes into the scene's. It binds the scooters that come in by those.
@@ -11,20 +11,26 @@ pub const line_clearance = scooter_radius + 0.05
 
 // A light as riders know it during one tick. `green_left` is the seconds for which it stays green
 // after the tick, and may be infinite.
-pub data Signal { line: Segment, green_left: F64 }
+pub data Signal { line: Segment, is_closed: Bool, green_left: F64 }
 
 pub fn Light.signal(self, time: F64, tick: F64, fps: F64) -> Signal {
-  // Anyone who crossed between two red frames would be seen to cross on red.
-  frame = (time * fps + 1e-6).floor()
-  if @schedule.is_red(frame / fps) and @schedule.is_red((frame + 1.0) / fps) {
-    return Signal { line: @line, green_left: 0.0 }
+  // The line is closed if the light is red at any moment of the tick.
+  claim identical(result.line, @line)
+  claim result.is_closed or every moment in nanoseconds(time)..=nanoseconds(time + tick) {
+    not is_red_at(@schedule, moment)
   }
 
-  left = @schedule.green_left(nanoseconds(time)).map(left => F64(left) / 1e9) else F64.infinity()
-  Signal { line: @line, green_left: max(left - tick, 0.0) }
-}
+  (start, end) = (nanoseconds(time), nanoseconds(time + tick))
+  left = @schedule.green_left(start)
+    else return Signal { line: @line, is_closed: false, green_left: F64.infinity() }
 
-pub fn Signal.is_closed(self) -> Bool { @green_left == 0.0 }
+  // Anyone who crossed between two red frames would be seen to cross on red.
+  frame = (time * fps + 1e-6).floor()
+  is_closed =
+    start + left <= end or (@schedule.is_red(frame / fps) and @schedule.is_red((frame + 1.0) / fps))
+  green_left = if is_closed { 0.0 } else { F64(start + left - end) / 1e9 }
+  Signal { line: @line, is_closed, green_left }
+}
 
 // In either direction.
 pub fn Signal.is_crossed_by(self, path: Segment) -> Bool {

@@ -292,7 +292,7 @@ fn Rider.limits(
 
   for at in @lights {
     line = around.signals[at].line
-    if not (around.signals[at].is_closed() or @place?.line == line) { continue }
+    if not (around.signals[at].is_closed or @place?.line == line) { continue }
     limits.push(avoidance.keep_off(line, @position, line_clearance, reflex.kerb_horizon))
   }
 
@@ -331,10 +331,25 @@ pub fn Rider.advance(
   chosen: Vector,
   tick: F64,
 ) {
+  // Whatever velocity she chose, she stays put rather than cross a closed line that binds her.
+  claim identical(@position, old @position) or every at in old @lights {
+    at < signals.size
+      and not (signals[at].is_closed
+        and signals[at].is_crossed_by(Segment { from: old @position, to: @position }))
+  }
+
+  // A light goes on binding her until she crosses its line while that's open.
+  claim every at in old @lights {
+    @lights.has(at)
+      or (at < signals.size
+        and not signals[at].is_closed
+        and signals[at].is_crossed_by(Segment { from: old @position, to: @position }))
+  }
+
   path = Segment { from: @position, to: @position + chosen * tick }
 
   // Her limits already keep her from a closed line, but only to within rounding.
-  if @lights.any(at => signals[at].is_closed() and signals[at].is_crossed_by(path)) {
+  if @lights.any(at => signals[at].is_closed and signals[at].is_crossed_by(path)) {
     @velocity = Vector.zero()
     return
   }

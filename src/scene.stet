@@ -6,7 +6,7 @@ import ./geometry { Segment, Vector }
 import ./light { Light, Signal }
 import ./mistake { Mistake }
 import ./route { Passage, Route }
-import ./schedule { Schedule, Spell, nanoseconds }
+import ./schedule { Schedule, Spell, is_time, nanoseconds }
 import ./street { Gate, Street }
 import ./walker { Mark, Walker }
 
@@ -69,6 +69,8 @@ pub fn Scene.duration(self) -> F64 { @time_of(@frame_count) }
 
 // The indexes of the lights that bind this entrance's scooters.
 pub fn Scene.lights_for(self, entrance: Size) -> List<Size> {
+  claim every at, light in @lights { result.has(at) == light.entrances.has(entrance) }
+
   var binding = List<Size>()
   for at, light in @lights {
     if light.entrances.has(entrance) { binding.push(at) }
@@ -99,6 +101,29 @@ spec fn flows_as_written(flow: Flow, entry: FlowEntry, entrances: [Gate]) -> Boo
     and flow.speed == entry.speed
 }
 
+// For claims: whether the light has the entry's name, line, entrances and times.
+spec fn is_lit_as_written(light: Light, entry: LightEntry, entrances: [Gate]) -> Bool {
+  light.name == entry.name
+    and identical(light.line, to_segment(entry.line))
+    and light.entrances.size == entry.from.size
+    and (every at, bound in light.entrances {
+      bound < entrances.size and entrances[bound].name == entry.from[at]
+    })
+    and is_timed_as_written(light.schedule, entry)
+}
+
+spec fn is_timed_as_written(timing: Schedule, entry: LightEntry) -> Bool {
+  timing.red.size == entry.red.size
+    and (every at, spell in timing.red {
+      is_time(spell.start, entry.red[at].0) and is_time(spell.end, entry.red[at].1)
+    })
+    and match (timing.cycle, entry.cycle) {
+      (some(length), some(seconds)) => is_time(length, seconds)
+      (none, none) => true
+      else => false
+    }
+}
+
 pub fn read(source: [u8]) -> Scene uses nothing {
   // The scene has the file's frame rate, and each of its walkers as she's written there.
   claim if succeeds {
@@ -123,6 +148,15 @@ pub fn read(source: [u8]) -> Scene uses nothing {
       and result.flows.size == written.flows.size
       and every at, entry in written.flows {
         flows_as_written(result.flows[at], entry, result.entrances)
+      }
+  }
+
+  // It has each of the file's lights, in order.
+  claim if succeeds {
+    json.decode_strict<SceneFile>(source) returns written
+      and result.lights.size == written.lights.size
+      and every at, entry in written.lights {
+        is_lit_as_written(result.lights[at], entry, result.entrances)
       }
   }
 
@@ -235,6 +269,11 @@ fn read_walker(entry: WalkerEntry) -> Walker {
 }
 
 fn read_lights(entries: [LightEntry], street: Street, entrances: [Gate]) -> List<Light> {
+  claim if succeeds {
+    result.size == entries.size
+      and every at, entry in entries { is_lit_as_written(result[at], entry, entrances) }
+  }
+
   var lights = List<Light>()
   for entry in entries {
     if lights.any(other => other.name == entry.name) {
@@ -248,6 +287,8 @@ fn read_lights(entries: [LightEntry], street: Street, entrances: [Gate]) -> List
 }
 
 fn read_light(entry: LightEntry, street: Street, entrances: [Gate]) -> Light {
+  claim if succeeds { is_lit_as_written(result, entry, entrances) }
+
   if entry.from.is_empty() {
     fail Mistake("light {entry.name} needs an entrance in its from")
   }
@@ -266,6 +307,8 @@ fn read_light(entry: LightEntry, street: Street, entrances: [Gate]) -> Light {
 }
 
 fn read_schedule(entry: LightEntry) -> Schedule {
+  claim if succeeds { is_timed_as_written(result, entry) }
+
   if entry.cycle is some(seconds) and not (seconds >= 1.0 and Time.of(seconds) is not none) {
     fail Mistake("light {entry.name}'s cycle must be from 1 second to a day")
   }

@@ -6,7 +6,14 @@ const latest = 172_800_000_000_000
 
 pub type Nanoseconds = Int where -latest <= it <= latest
 
+// For claims: whether these are the same time, to the nearest nanosecond.
+pub spec fn is_time(time: Nanoseconds, seconds: F64) -> Bool {
+  (F64(time) - seconds * 1e9).abs() <= 0.6
+}
+
 pub fn nanoseconds(seconds: F64) -> Nanoseconds {
+  claim if -172_000.0 <= seconds <= 172_000.0 { is_time(result, seconds) }
+
   (seconds * 1e9).round().to_int(-latest, latest) else panic("a time is out of range")
 }
 
@@ -26,8 +33,26 @@ pub fn fits_in(spells: [Spell], cycle: Nanoseconds?) -> Bool {
 pub data Schedule { red: List<Spell>, cycle: Nanoseconds? }
   where is_rising(red) and fits_in(red, cycle)
 
+// For claims: whether this moment is in one of the spells, as they repeat.
+pub spec fn is_red_at(schedule: Schedule, moment: Int) -> Bool {
+  phase = if schedule.cycle is some(length) and length > 0 {
+    moment.floor_mod(length)
+  } else {
+    moment
+  }
+
+  any spell in schedule.red { spell.start <= phase < spell.end }
+}
+
 // The nanoseconds until it's next red, which are 0 while it is. Returns none if it never will be.
 pub fn Schedule.green_left(self, time: Nanoseconds) -> Int? {
+  claim (result == 0) == is_red_at(self, time)
+  claim if result is some(left) {
+    left >= 0 and every moment in time..time + left { not is_red_at(self, moment) }
+  } else {
+    every moment: Int { moment < time or not is_red_at(self, moment) }
+  }
+
   phase = if @cycle is some(length) { time.floor_mod(length) } else { time }
   if @red.get(@red.partition_point(spell => spell.end <= phase)) is some(next) {
     return max(next.start - phase, 0)
@@ -36,4 +61,8 @@ pub fn Schedule.green_left(self, time: Nanoseconds) -> Int? {
   (try @cycle) - phase + (try @red.first()).start
 }
 
-pub fn Schedule.is_red(self, seconds: F64) -> Bool { @green_left(nanoseconds(seconds)) == 0 }
+pub fn Schedule.is_red(self, seconds: F64) -> Bool {
+  claim result == is_red_at(self, nanoseconds(seconds))
+
+  @green_left(nanoseconds(seconds)) == 0
+}
