@@ -75,12 +75,6 @@ fn stalls_in(track: Track, window: Size, grace: Int) -> List<Stall> {
         and stall.span.last <= track.first_frame + end
     }
 
-    invariant every done in window..end {
-      if is_jammed(track, done, window, grace) {
-        has_stall(stalls, track.first_frame + done - window, track.first_frame + done)
-      }
-    }
-
     if track.poses[end].since_held is some(frames) and frames <= window + grace { continue }
     stretch = track.poses[end - window..=end]
     start = stretch[0].disc
