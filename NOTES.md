@@ -3,6 +3,8 @@
 ## Open questions about the spec
 - Should a green that no frame shows let anyone through? It doesn't here, since in the animation they'd
   be seen to cross on red. It only arises when a green is shorter than a frame.
+- Should riders move off on a green that's too short to get over the line? They stay put. From rest at
+  the line they want about 0.9 s, or up to 2.4 s in a flow at 1 m/s.
 
 ## Rules that must always hold
 1. My pedestrian is where my script puts her, when it puts her there, whatever the traffic does.
@@ -61,10 +63,23 @@
   exactly 0.1 m from a kerb. One that only runs along a kerb misses the road.
 - A light's times count to the nanosecond, and its spans can't touch. With no spans, it's always green.
 - A scooter is free of a light once it has crossed the line, in either direction.
-- A rider who couldn't get over the line before the red stops for it, even while it's still green.
+- A rider who couldn't get over the line before the red stops for it, even while it's still green. One who
+  is caught with her circle on the line, by a sudden hold-up, backs off it.
+- A road is two-way at a light if flows pass there in both directions, even at a rate of 0. Riders wait in
+  files 2.05 m apart, so a 7 m road takes three abreast, or one if it's two-way. In a bend, or where the
+  kerbs aren't roughly parallel, they wait along their own routes.
+- Within 15 m of a queue, and for 8 s after, riders keep their line and follow rather than overtake.
+- A waiting rider gives a walker 0.3 m, and backs out of the path of one who will cross in the next 3.5 s.
+  She waits behind one who stands, unless there's room beyond. If that leaves a gap of over 4 m in the
+  queue, those behind it aren't held, and may be listed as a jam.
+- Scooters that a light doesn't bind aren't held by it, so if its queue blocks them, that's a jam.
+- While a light's queue reaches the gate, its scooters wait outside.
+- A light's line is drawn only where it's on the road. Its lamp is on its riders' right if there's room
+  in the picture. The report says "frames" even of one.
 - A script may begin before 0 or outlast the scene. It's cut, and never stretched.
 - The picture shows the outline and 3.5 m of pavement, except on a side where a gate is at the edge.
 - A scene is refused if it has an unknown field, two walkers with one name, or a number outside these
   ranges: coordinates within 100 km, times within a day, 1 to 1,000 frames a second, 0 to 100,000
-  scooters a minute, speeds of 1 to 30 m/s, and a radius or a close shave of 0.01 to 100 m.
+  scooters a minute, speeds of 1 to 30 m/s, and a radius or a close shave of 0.01 to 100 m. A light's
+  cycle is at most a day.
 - `--out` may not be the scene's own file.

@@ -11,6 +11,7 @@ an overhead animated SVG, and a list of the close shaves, jams and overlaps to r
     tmp/main scenes/crossing.json --out tmp/crossing.svg
     tmp/main scenes/junction.json --out tmp/junction.svg --clean
     tmp/main scenes/junction.json --out tmp/still.svg --frame 288
+    tmp/main scenes/crossroads.json --out tmp/crossroads.svg
 
 Open the SVG in a browser, where it plays in a loop. Findings are ringed as they happen, and marked on
 a timeline with the frame's number and counts. `--clean` leaves those aids out, and `--frame N` draws
@@ -52,6 +53,16 @@ Lengths are in meters and times in seconds. x runs right and y runs down.
 | `flows[].via` | none | Lines to cross on the way, as in scenes/junction.json. Otherwise riders find their own way. |
 | `walkers[].name`, `path` | | Marks of `[time, x, y]`. She walks steadily from each to the next, and stands still before the first and after the last. |
 | `walkers[].radius` | 0.3 | The circle that she takes up. A scooter's radius is 0.8. |
+| `lights[].name`, `line` | no lights | A traffic light, and its line from kerb to kerb, at least 2 m from any gate. It's drawn with a lamp beside it. |
+| `lights[].from` | | The entrances whose scooters it binds, until their centers first cross its line. Others ignore it. |
+| `lights[].red` | | Spans of `[start, end]`, in rising order. It's red from each start up to, but not including, its end. Negative times fall in the warm-up. |
+| `lights[].cycle` | none | The spans repeat every so many seconds, backwards too. It's at least 1, and they must lie from 0 to it. |
+
+scenes/crossroads.json has four lights like this one:
+
+```json
+{ "name": "west", "line": [[28, 30], [28, 42]], "from": ["west"], "red": [[16, 40]], "cycle": 40 }
+```
 
 ## How the traffic rides
 - **Bends.** Where traffic goes both ways through a bend, riders keep to their own right, with no via
@@ -60,14 +71,22 @@ Lengths are in meters and times in seconds. x runs right and y runs down.
 - **A walker who stands.** Riders get past if she leaves 2.2 m between her circle and a kerb, on either
   side. They give her 0.7 m where there's room, and what the gap allows where there isn't. Where no scooter
   fits, they wait, and the jam is listed.
+- **Lights.** Riders know the timetable, and brake in good time. They pull up about 1.5 m from the line, and
+  later ones close up behind, about 2 m apart across the road and on their own half if it's two-way. They
+  back out of a walker's way, but never cross a red line for her. They don't sort themselves by where
+  they'll turn, so a big queue with mixed turns, or one that has to merge, can jam when it's let go.
 
 ## The report
 Only frames are reviewed, and not what happens between them. A browser slides each scooter straight from
 one frame to the next, which at a few frames a second can take it through a walker or a kerb.
 
 - **Scooters:** for each entrance, how many have arrived, and are waiting, on screen or gone.
+- **Lights,** if there are any: the frames in which each was red, and the most scooters that it held at
+  once, from frame 0. Then how many that it bound have crossed, warm-up included. A red light holds the
+  scooters that it binds 4 m or less from its line, or from one that it holds.
 - **Close shaves:** a scooter comes too near another scooter or a walker.
-- **Jams:** scooters stay within 1.5 m of a spot for 2 s. Those stuck together are one jam.
+- **Jams:** scooters stay within 1.5 m of a spot for 2 s. Those stuck together are one jam. The 2 s don't
+  count if a light held the scooter during them or in the 5 s before.
 - **Queues:** scooters have been waiting at an entrance for 2 s or more.
 - **Overlaps:** a line for each pair whose circles overlap, in each frame. They happen when a walker
   leaves riders nowhere to go, or traffic is packed solid. Try another seed, path or flow.
@@ -98,6 +117,12 @@ The proofs are about runs that finish. They don't rule out a crash, such as runn
 - **Close shaves.** Those that are found cover exactly the frames in which a scooter is too near another
   scooter or a walker. Making one entry of each run of frames, picking its closest moment and printing
   it are only tested.
+- **Lights.** The scene has each of the file's lights, with its line, its entrances and its times to the
+  nearest nanosecond. A light is red exactly in its spans, as they repeat. Its line is closed for any step
+  of the riding in which it's red at any moment.
+- **Red lines** (checked on every step). A rider stays put rather than cross a closed line that binds her,
+  and it binds her until she crosses it while it's open. Handing each rider her lights at each step, and
+  the geometry of what counts as crossing, are only tested.
 - **One take.** The report is of the same frames that the saved picture is drawn from, and any findings
   that the picture is given are the report's. The compiler checks that making those frames uses nothing
   but the scene, so no clock or outside random number.
@@ -117,14 +142,23 @@ The proofs are about runs that finish. They don't rule out a crash, such as runn
 - That riders pass a standing walker, whose size and place on a straight road are drawn at random. A lone
   rider has no jam and stays 0.25 m from her, and at 20 a minute no jam lasts over 5 s. There are examples
   for walkers at gates, bends and islands, and in groups.
-- Jams and queues.
+- That nobody is seen to cross on red, with speeds, frame rates, crowds and timings drawn at random and a
+  cart pushing from behind. That riders brake gently, line up, stand still facing ahead on their own half,
+  make way for a walker and move off on green, all on straight roads.
+- That the crossroads gets at least 340 through on seeds 1 to 5, with no overlap and no jam over 5 s.
+- That the two samples with no lights give the very picture and report that they gave before there were
+  lights.
+- Which scooters are held, the report's lines for lights, and the refusals.
+- Jams and queues. One part is proved: any 2 s in which a scooter is stuck are picked out, unless it's
+  marked as held in them or shortly before. Marking it, and joining those into the listed jams, aren't.
 - That the time taken grows in step with a scene's length, even with a mark in every frame.
 - The SVG. test/picture_matches_report.py plays it back frame by frame, and checks the street, the
-  walkers, the scooters and the counts against the scene. It works out the overlaps, close shaves and
-  jams again from what it sees, and compares them with the report, the rings and the timeline, and
-  checks a still too. It does the same for queues where there's one entrance. Its scenes have bends,
-  islands, via lines, walkers of several sizes, scripts that outlast the scene, and frame rates such
-  as 29.97. It uses a small viewer of its own, and not a browser.
+  walkers, the lights, the scooters and the counts against the scene. It works out the overlaps, close
+  shaves, holds and jams again from what it sees, and compares them with the report, the rings and the
+  timeline, and checks a still too. It does the same for queues where there's one entrance. Its scenes
+  have bends, islands, via lines, walkers of several sizes, scripts that outlast the scene, and frame
+  rates such as 29.97. It uses a small viewer of its own, and not a browser.
 
 ### Checked as it runs
-- A scene's numbers are in their ranges, and each walker's times rise. A scene is refused otherwise.
+- A scene's numbers are in their ranges, and each walker's and light's times rise. A scene is refused
+  otherwise.
