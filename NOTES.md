@@ -62,7 +62,8 @@
 - A light's line may run onto the pavement or over an island. It may be exactly 2 m from a gate, or end
   exactly 0.1 m from a kerb. One that only runs along a kerb misses the road.
 - A light's times count to the nanosecond, and its spans can't touch. With no spans, it's always green.
-- A scooter is free of a light once it has crossed the line, in either direction.
+- A scooter is free of a light once it has crossed the line, in either direction. If it's pushed back
+  before a frame shows it there, that crossing doesn't count.
 - A rider who couldn't get over the line before the red stops for it, even while it's still green. One who
   is caught with her circle on the line, by a sudden hold-up, backs off it.
 - A road is two-way at a light if flows pass there in both directions, even at a rate of 0. Riders wait in

@@ -50,6 +50,29 @@ type Along = Int where 2 <= it <= 20
 type Tenths = Int where 5 <= it <= 50
 
 // A cart runs through the queue from behind, and would push it over the line.
+fn expect_no_crossing(
+  seed: Int,
+  speed: Int,
+  fps: Int,
+  per_minute: Int,
+  x: Int,
+  red: Int,
+  green: Int,
+) {
+  frames = film(long_road(5.0, [
+    "\"seconds\": 10, \"fps\": {fps}, \"seed\": {seed}",
+    eastward(per_minute, speed),
+    zebra(x, "\"red\": [[0, {F64(red) / 10.0}]], \"cycle\": {F64(red + green) / 10.0}"),
+    `"walkers": [{"name": "cart", "radius": 2, "path": [[5, -4, 2.5], [10, 24, 2.5]]}]`,
+  ]))
+
+  is_red = List.filled_by(frames.size, at => at * 10 % ((red + green) * fps) < red * fps)
+  for track in footage.tracks(frames) {
+    over = track.poses.find_where(pose => pose.disc.x >= x * 1000) else continue
+    expect not (is_red[track.first_frame + over - 1] and is_red[track.first_frame + over])
+  }
+}
+
 test "nobody crosses on red, however fast, crowded or seldom filmed" (
   seed: Int,
   speed: Speed,
@@ -60,18 +83,11 @@ test "nobody crosses on red, however fast, crowded or seldom filmed" (
   green: Tenths,
 ) {
   set_time_limit(120s)
-  frames = film(long_road(5.0, [
-    "\"seconds\": 10, \"fps\": {fps}, \"seed\": {seed}",
-    eastward(per_minute, speed),
-    zebra(x, "\"red\": [[0, {F64(red) / 10.0}]], \"cycle\": {F64(red + green) / 10.0}"),
-    `"walkers": [{"name": "cart", "radius": 2, "path": [[5, -4, 2.5], [10, 24, 2.5]]}]`,
-  ]))
+  expect_no_crossing(seed, speed, fps, per_minute, x, red, green)
+}
 
-  is_red = List.filled_by(frames.size, at => at * 10 % ((red + green) * fps) < red * fps)
-  for track in footage.tracks(frames) {
-    over = track.poses.find_where(pose => pose.disc.x > x * 1000) else continue
-    expect not (is_red[track.first_frame + over - 1] and is_red[track.first_frame + over])
-  }
+test "a rider who is pushed back over the line between two frames is still bound by it" {
+  expect_no_crossing(0, speed: 2, fps: 2, per_minute: 20, x: 5, red: 25, green: 12)
 }
 
 test "a rider doesn't ride onto the line just before the red, if there's no room beyond it" {

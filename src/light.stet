@@ -10,8 +10,8 @@ pub data Light { name: Text, line: Segment, entrances: List<Size>, schedule: Sch
 pub const line_clearance = scooter_radius + 0.05
 
 // A light as riders know it during one tick. `green_left` is the seconds for which it stays green
-// after the tick, and may be infinite.
-pub data Signal { line: Segment, is_closed: Bool, green_left: F64 }
+// after the tick, and may be infinite. `frame` is the number of the last frame that was taken.
+pub data Signal { line: Segment, frame: F64, is_closed: Bool, green_left: F64 }
 
 pub fn Light.signal(self, time: F64, tick: F64, fps: F64) -> Signal {
   // The line is closed if the light is red at any moment of the tick.
@@ -20,16 +20,16 @@ pub fn Light.signal(self, time: F64, tick: F64, fps: F64) -> Signal {
     not is_red_at(@schedule, moment)
   }
 
+  frame = (time * fps + 1e-6).floor()
   (start, end) = (nanoseconds(time), nanoseconds(time + tick))
   left = @schedule.green_left(start)
-    else return Signal { line: @line, is_closed: false, green_left: F64.infinity() }
+    else return Signal { line: @line, frame, is_closed: false, green_left: F64.infinity() }
 
   // Anyone who crossed between two red frames would be seen to cross on red.
-  frame = (time * fps + 1e-6).floor()
   is_closed =
     start + left <= end or (@schedule.is_red(frame / fps) and @schedule.is_red((frame + 1.0) / fps))
   green_left = if is_closed { 0.0 } else { F64(start + left - end) / 1e9 }
-  Signal { line: @line, is_closed, green_left }
+  Signal { line: @line, frame, is_closed, green_left }
 }
 
 // In either direction.

@@ -73,6 +73,9 @@ const room_to_lean = 0.5  // in meters
 
 const about_to_turn = 3.0  // in meters from the point that she steers for
 
+// She crossed this light's line after this frame, and the next hasn't been taken yet.
+pub data Crossing { light: Size, frame: F64 }
+
 // `goal` is an index into her route's goals, and is their count once she has left. `heading` is in
 // radians clockwise from the x axis, and goes on past a full turn. `lights` are the indexes of
 // those that still bind her, and `place` is where she means to wait for one. `convoy_left` is in
@@ -85,6 +88,7 @@ pub data Rider {
   heading: F64,
   goal: Size = 0,
   lights: List<Size> = [],
+  unseen: List<Crossing> = [],
   place: Place? = none,
   convoy_left: F64 = 0.0,
 }
@@ -354,7 +358,18 @@ pub fn Rider.advance(
     return
   }
 
-  @lights.retain(at => not signals[at].is_crossed_by(path))
+  if not signals.is_empty() {
+    // If she's pushed back before a frame shows her over the line, it binds her again. Otherwise
+    // she could then be seen to cross on red.
+    @unseen.retain(crossing => crossing.frame == signals[crossing.light].frame)
+    undone = @unseen.filter(crossing => signals[crossing.light].is_crossed_by(path))
+    @unseen.retain(crossing => not undone.has(crossing))
+    crossed = @lights.filter(at => signals[at].is_crossed_by(path))
+    @unseen.append(crossed.map(light => Crossing { light, frame: signals[light].frame }))
+    @lights.retain(at => not signals[at].is_crossed_by(path))
+    for crossing in undone { @lights.push(crossing.light) }
+  }
+
   @position = path.to
   @velocity = chosen
   @convoy_left = max(@convoy_left - tick, 0.0)

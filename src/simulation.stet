@@ -268,9 +268,10 @@ fn Simulation.ride(edit self, scene: Scene, time: F64, tick: F64) {
     rider.heed_lights(scene.street, way, around)
     chosen = rider.choose_velocity(scene.street, way, around, tick)
     rider.advance(scene.street, way, signals, chosen, tick)
-    for light in @traffic.on_screen[at].rider.lights {
-      if not rider.lights.has(light) { @crossed[light] += 1 }
-    }
+
+    // This leaves a change only where a light has stopped binding her, or binds her again.
+    for light in @traffic.on_screen[at].rider.lights { @crossed[light] += 1 }
+    for light in rider.lights { @crossed[light] -= 1 }
 
     if rider.has_left(way) { @traffic.depart(at) } else { @traffic.move(at, rider) }
   }
