@@ -1,10 +1,12 @@
 # Notes
 
 ## Open questions about the spec
-- Should a green that no frame shows let anyone through? It doesn't here, since in the animation they'd
-  be seen to cross on red. It only arises when a green is shorter than a frame.
-- Should riders move off on a green that's too short to get over the line? They stay put. From rest at
-  the line they want about 0.9 s, or up to 2.4 s in a flow at 1 m/s.
+- What should a cue do when its entrance has no room? The ticket wants the scooter on screen in the cue's
+  frame, but rule 2 forbids that. Here it arrives in that frame, is counted as waiting, and enters in the
+  first frame with room. The report doesn't say that it was late, unless that makes a queue.
+- Should other scooters be held back just before a cue, to keep the gate clear? They aren't, so one that
+  has just entered a narrow gate can make the cued one late.
+- Should a cued scooter go ahead of others that are waiting at its entrance? It does, to make its frame.
 
 ## Rules that must always hold
 1. My pedestrian is where my script puts her, when it puts her there, whatever the traffic does.
@@ -18,6 +20,9 @@
 9. No scooter crosses the line of a red light that binds it, at any speed or frame rate, however it's
    crowded.
 10. A scene with no lights gives exactly the take and the report that it gave before there were lights.
+11. Each cue in the scene or its warm-up sends exactly one scooter, and never early.
+12. A scene with no cues gives exactly the picture and the report that it gave before there were cues, with
+    lights or without.
 
 ## Other rules
 - Traffic keeps right, as in Hanoi. For the left, mirror the scene and the picture.
@@ -49,8 +54,13 @@
 - Where one flow enters by a gate and another leaves by it, each uses its own right half. If there's
   no way through that half, it uses the whole gate.
 - Scooters start only in the parts of a gate from which they can get to their exit.
-- Scooters at one entrance enter in the order that they arrived. They're numbered as they enter, and the
-  numbers and counts include the warm-up.
+- Scooters at one entrance enter in the order that they arrived, except that cued ones go before the rest.
+  Those cued for the same frame go in the order of their flows. Scooters are numbered as they enter, and
+  the numbers and counts include the warm-up.
+- A cued scooter needs only room, anywhere in its flow's part of the gate, which is searched every 2 cm, or
+  in 10,000 steps if it's over 200 m. Others also wait for a clear way ahead. If a cued one has none, it
+  enters at rest. Several that are due at one gate fill it from the right.
+- Two cues of one flow in the same nanosecond don't rise. Two in the same frame send two scooters.
 - Scooters enter only on a frame, so at one or two frames a second a gate lets fewer in.
 - A scooter needs a gap of about 1.9 m between kerbs, or up to 2.3 m past a sharp corner. A flow that
   can't get through is refused.
@@ -66,6 +76,9 @@
   before a frame shows it there, that crossing doesn't count.
 - A rider who couldn't get over the line before the red stops for it, even while it's still green. One who
   is caught with her circle on the line, by a sudden hold-up, backs off it.
+- A green that no frame shows lets nobody through, since they'd be seen to cross on red.
+- Riders stay put on a green that's too short to get over the line. From rest at the line they want about
+  0.9 s, or up to 2.4 s in a flow at 1 m/s.
 - A road is two-way at a light if flows pass there in both directions, even at a rate of 0. Riders wait in
   files 2.05 m apart, so a 7 m road takes three abreast, or one if it's two-way. In a bend, or where the
   kerbs aren't roughly parallel, they wait along their own routes.
@@ -74,7 +87,7 @@
   She waits behind one who stands, unless there's room beyond. If that leaves a gap of over 4 m in the
   queue, those behind it aren't held, and may be listed as a jam.
 - Scooters that a light doesn't bind aren't held by it, so if its queue blocks them, that's a jam.
-- While a light's queue reaches the gate, its scooters wait outside.
+- While a light's queue reaches the gate, its scooters wait outside, except a cued one that has room.
 - A light's line is drawn only where it's on the road. Its lamp is on its riders' right if there's room
   in the picture. The report says "frames" even of one.
 - A script may begin before 0 or outlast the scene. It's cut, and never stretched.
