@@ -1,6 +1,6 @@
 // These tests run the real main on a simulated machine.
 import server/scenarios { CommandResult, read_file, run_command, write_file }
-import ./samples { flow, road_json }
+import ./samples { cued_flow, flow, road_json }
 
 // Lan stands in the west gate, so nobody can enter, and Minh walks through her.
 fn blocked_gate() -> Text {
@@ -301,5 +301,18 @@ test "a light with a short line, or a span past its cycle, is refused by name" w
       """))
     expect run_command("lit.json --out lit.svg")
       == CommandResult { exit_code: 1, stderr: "scooters: light zebra's {reason}\n" }
+  })
+}
+
+test "cues that don't rise, or are over a day away, are refused by their flow" with scenarios {
+  (times, reason) = each(("[3, 3]", "must rise"), ("[3, 86401]", "must be within a day of 0"))
+  with_tool(() => {
+    write_file("cued.json", lit_road(7, """
+      "seconds": 30, "flows": [{cued_flow("west", "east", times)}]
+      """))
+    expect run_command("cued.json --out cued.svg") == CommandResult {
+      exit_code: 1,
+      stderr: "scooters: the cues of flows[0], from west to east, {reason}\n",
+    }
   })
 }

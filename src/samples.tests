@@ -42,6 +42,11 @@ pub fn flow(from: Str, to: Str, per_minute: Int) -> Text {
   "\{\"from\": \"{from}\", \"to\": \"{to}\", \"per_minute\": {per_minute}}"
 }
 
+// `cues` is a list, as JSON.
+pub fn cued_flow(from: Str, to: Str, cues: Str, per_minute: Int = 0) -> Text {
+  flow(from, to, per_minute).replace("}", ", \"cues\": {cues}}")
+}
+
 pub fn one_way(per_minute: Int) -> Text { "\"flows\": [{flow("west", "east", per_minute)}]" }
 
 // The field for the same flow each way between west and east.

@@ -2,6 +2,7 @@
 import json { Json }
 import vectors { vec2 }
 import ./bends
+import ./cues { Cues }
 import ./geometry { Segment, Vector }
 import ./light { Light, Signal }
 import ./mistake { Mistake }
@@ -28,7 +29,17 @@ type Line = (Point, Point)
 type Polygon = List<Point> where it.size >= 3, "needs at least 3 corners"
 
 data StreetEntry { outline: Polygon, islands: List<Polygon> = [], gates: Map<Text, Line> }
-data FlowEntry { from: Name, to: Name, via: List<Line> = [], per_minute: Rate, speed: Speed = 5.0 }
+
+// Its cues are checked by `read_cues`, so that a refusal can name the flow's gates.
+data FlowEntry {
+  from: Name,
+  to: Name,
+  via: List<Line> = [],
+  per_minute: Rate,
+  speed: Speed = 5.0,
+  cues: List<F64> = [],
+}
+
 data WalkerEntry { name: Name, radius: Length = 0.3, path: List<(Time, Meters, Meters)> }
 
 // Its times are checked by `read_schedule`, so that a refusal can name the light.
@@ -47,7 +58,7 @@ data SceneFile is Json {
 }
 
 // Scooters that arrive at one entrance and take one route. `entrance` is an index into the scene's.
-pub data Flow { entrance: Size, route: Route, per_minute: F64, speed: F64 }
+pub data Flow { entrance: Size, route: Route, per_minute: F64, speed: F64, cues: Cues }
 
 pub data Scene {
   fps: F64,
@@ -93,12 +104,18 @@ spec fn is_as_written(walker: Walker, entry: WalkerEntry) -> Bool {
     }
 }
 
-// For claims: whether the flow has the entry's entrance, rate and speed.
+// For claims: whether the flow has the entry's entrance, rate, speed and cues.
 spec fn flows_as_written(flow: Flow, entry: FlowEntry, entrances: [Gate]) -> Bool {
   flow.entrance < entrances.size
     and entrances[flow.entrance].name == entry.from
     and flow.per_minute == entry.per_minute
     and flow.speed == entry.speed
+    and is_cued_as_written(flow.cues, entry)
+}
+
+spec fn is_cued_as_written(cued: Cues, entry: FlowEntry) -> Bool {
+  cued.times.size == entry.cues.size
+    and every at, time in cued.times { is_time(time, entry.cues[at]) }
 }
 
 // For claims: whether the light has the entry's name, line, entrances and times.
@@ -142,7 +159,7 @@ pub fn read(source: [u8]) -> Scene uses nothing {
       and identical(result.close_shave, written.close_shave)
   }
 
-  // Each flow is counted at the entrance that the file names, and has the file's rate and speed.
+  // Each flow is counted at the entrance that the file names, and has its rate, speed and cues.
   claim if succeeds {
     json.decode_strict<SceneFile>(source) returns written
       and result.flows.size == written.flows.size
@@ -166,8 +183,8 @@ pub fn read(source: [u8]) -> Scene uses nothing {
 
   street = read_street(file.street)
   var entrances = List<Gate>(), flows = List<Flow>()
-  for flow in file.flows {
-    flows.push(read_flow(flow, file.flows, street, edit entrances))
+  for at, flow in file.flows {
+    flows.push(read_flow(flow, at, file.flows, street, edit entrances))
   }
 
   traffic = flows.flat_map(flow => flow.route.legs)
@@ -226,6 +243,7 @@ fn passage(street: Street, gate: Gate, flows: [FlowEntry]) -> Passage {
 // Adds the flow's entrance to `entrances`, unless an earlier flow has.
 fn read_flow(
   entry: FlowEntry,
+  index: Size,
   all: [FlowEntry],
   street: Street,
   edit entrances: List<Gate>,
@@ -244,7 +262,27 @@ fn read_flow(
     else fail Mistake("a scooter can't get from {from.name} to {to.name}")
   entrances.push_unique(from)
   entrance = entrances.find(from) else panic("it was just added")
-  Flow { entrance, route, per_minute: entry.per_minute, speed: entry.speed }
+  Flow {
+    entrance,
+    route,
+    per_minute: entry.per_minute,
+    speed: entry.speed,
+    cues: read_cues(entry, index),
+  }
+}
+
+// Several flows may join the same two gates, so a refusal gives the flow's index too.
+fn read_cues(entry: FlowEntry, index: Size) -> Cues {
+  claim if succeeds { is_cued_as_written(result, entry) }
+
+  subject = "the cues of flows[{index}], from {entry.from} to {entry.to},"
+  if entry.cues.any(cue => Time.of(cue) is none) {
+    fail Mistake("{subject} must be within a day of 0")
+  }
+
+  times = entry.cues.map(nanoseconds)
+  if not cues.is_rising(times) { fail Mistake("{subject} must rise") }
+  Cues { times }
 }
 
 // Whether the report calls a scooter or the kerb by this name.

@@ -142,3 +142,24 @@ test "a light's line may end at an island, but one that's all on an island misse
     message: "light zebra's line misses the road",
   }
 }
+
+// What's said about the crossing scene once its second flow has these cues.
+fn cue_refusal(times: Str) -> Text {
+  refusal(`"to": "west"`, "\"to\": \"west\", \"cues\": {times}")
+}
+
+test cue_refusal {
+  "[]"                              => "accepted"
+  "[-86400, 0, 0.000000001, 86400]" => "accepted"
+  "[3, 3]"                          => "the cues of flows[1], from east to west, must rise"
+  "[1, 900, 800]"                   => "the cues of flows[1], from east to west, must rise"
+  "[3, 3.0000000001]"               => "the cues of flows[1], from east to west, must rise"
+  "[3, 86400.001]"                  => "the cues of flows[1], from east to west, must be within a day of 0"
+  "[-86401, 3]"                     => "the cues of flows[1], from east to west, must be within a day of 0"
+  "[1e300]"                         => "the cues of flows[1], from east to west, must be within a day of 0"
+  `["NaN"]`                         => "the cues of flows[1], from east to west, must be within a day of 0"
+}
+
+test "a flow with cues still needs a rate" {
+  expect refusal(`"per_minute": 220`, `"cues": [1]`).contains("per_minute")
+}

@@ -19,3 +19,6 @@ is_unchanged() {
 
 is_unchanged crossing '4094742932 1724448'
 is_unchanged junction '230343134 1677081'
+
+# Nor have cues changed those two, or a scene with lights.
+is_unchanged crossroads '3576052975 7037879'

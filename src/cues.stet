@@ -1,0 +1,8 @@
+// The times at which the animator wants a flow to send a scooter.
+import ./schedule { Nanoseconds }
+
+pub fn is_rising(times: [Nanoseconds]) -> Bool {
+  every i in 1..times.size { times[i - 1] < times[i] }
+}
+
+pub data Cues { times: List<Nanoseconds> } where is_rising(times)
