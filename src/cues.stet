@@ -6,3 +6,9 @@ pub fn is_rising(times: [Nanoseconds]) -> Bool {
 }
 
 pub data Cues { times: List<Nanoseconds> } where is_rising(times)
+
+// How many are from `first` to `last`, including both.
+pub fn Cues.count_in(self, first: Int, last: Int) -> Size {
+  rest = @times[@times.partition_point(time => time < first)..]
+  rest.partition_point(time => time <= last)
+}

@@ -316,3 +316,108 @@ test "cues that don't rise, or are over a day away, are refused by their flow" w
     }
   })
 }
+
+const no_findings =
+  "Close shaves under 0.25 m: none\n\nJams: none\n\nQueues: none\n\nOverlaps: none\n"
+
+test "a cue just before the last frame sends a scooter, and one just after doesn't" with scenarios {
+  source = lit_road(7, """
+    "seconds": 5,
+    "flows": [{cued_flow("west", "east", "[1, 4.95, 4.96]")}]
+    """)
+  expect_report(source, """
+    Frames 0 to 119, at 24 a second
+
+    Scooters at frame 119:
+      entrance  arrived  waiting  on screen  gone
+      west      2        0        2          0
+
+    {no_findings}
+    """)
+}
+
+test "at 25 frames a second, a cue of 0.28 is frame 7" with scenarios {
+  source = lit_road(7, """
+    "seconds": 0.32, "fps": 25,
+    "flows": [{cued_flow("west", "east", "[0.28]")}, {cued_flow("east", "west", "[0.281]")}]
+    """)
+  expect_report(source, """
+    Frames 0 to 7, at 25 a second
+
+    Scooters at frame 7:
+      entrance  arrived  waiting  on screen  gone
+      west      1        0        1          0
+      east      0        0        0          0
+
+    {no_findings}
+    """)
+}
+
+test "with no warm-up, cues count from frame 0" with scenarios {
+  source = lit_road(7, """
+    "seconds": 1, "fps": 1,
+    "flows": [{cued_flow("west", "east", "[-5, 0]")}, {cued_flow("east", "west", "[]")}]
+    """)
+  expect_report(source, """
+    Frames 0 to 0, at 1 a second
+
+    Scooters at frame 0:
+      entrance  arrived  waiting  on screen  gone
+      west      1        0        1          0
+      east      0        0        0          0
+
+    {no_findings}
+    """)
+}
+
+test "cues count from the warm-up's first frame" with scenarios {
+  source = lit_road(7, """
+    "seconds": 10, "warm_up": 20,
+    "flows": [{cued_flow("west", "east", "[-30, -20, 9, 12]")}]
+    """)
+  expect_report(source, """
+    Frames 0 to 239, at 24 a second
+
+    Scooters at frame 239:
+      entrance  arrived  waiting  on screen  gone
+      west      2        0        1          1
+
+    {no_findings}
+    """)
+}
+
+test "a cued scooter is in addition to the flow's rate" with scenarios {
+  source = lit_road(7, """
+    "seconds": 16.375,
+    "flows": [{cued_flow("west", "east", "[1]", per_minute: 1)}]
+    """)
+  expect_report(source, """
+    Frames 0 to 392, at 24 a second
+
+    Scooters at frame 392:
+      entrance  arrived  waiting  on screen  gone
+      west      2        0        1          1
+
+    {no_findings}
+    """)
+}
+
+test "a light holds a cued scooter" with scenarios {
+  source = lit_road(7, """
+    "seconds": 40,
+    "flows": [{cued_flow("west", "east", "[2, 39]")}],
+    "lights": [\{"name": "zebra", "line": [[20, 0], [20, 7]], "from": ["west"], "red": [[0, 20]]}]
+    """)
+  expect_report(source, """
+    Frames 0 to 959, at 24 a second
+
+    Scooters at frame 959:
+      entrance  arrived  waiting  on screen  gone
+      west      2        0        1          1
+
+    Lights:
+      zebra: red in 480 frames, up to 1 held, 1 crossed
+
+    {no_findings}
+    """)
+}

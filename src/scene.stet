@@ -78,6 +78,13 @@ pub fn Scene.time_of(self, frame: Int) -> F64 { F64(frame) / @fps }
 
 pub fn Scene.duration(self) -> F64 { @time_of(@frame_count) }
 
+// How many of the flow's cues send a scooter in this frame. Those before the very first send none.
+pub fn Scene.cues_due(self, flow: Flow, frame: Int) -> Size {
+  now = nanoseconds(@time_of(frame))
+  since = if frame == -@warm_up_frames { now } else { nanoseconds(@time_of(frame - 1)) + 1 }
+  flow.cues.count_in(since, now)
+}
+
 // The indexes of the lights that bind this entrance's scooters.
 pub fn Scene.lights_for(self, entrance: Size) -> List<Size> {
   claim every at, light in @lights { result.has(at) == light.entrances.has(entrance) }

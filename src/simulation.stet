@@ -80,6 +80,7 @@ pub fn film(scene: Scene) -> List<Frame> uses nothing {
     time = scene.time_of(frame)
     walkers = scene.walkers.map(walker => Disc.new(walker.position_at(time), walker.radius))
     simulation.queue_arrivals(scene, scene.time_of(frame + scene.warm_up_frames))
+    simulation.queue_cues(scene, frame)
     spec queued = simulation.traffic
     simulation.admit_waiting(scene, time, walkers)
     holds = holds.next(scene, simulation.traffic.on_screen, time)
@@ -133,6 +134,15 @@ fn Simulation.queue_arrivals(edit self, scene: Scene, elapsed: F64) {
       @traffic.arrive(flow.entrance, at)
       timetable.next = timetable.next.floor() + 1.0 + timetable.rng.float()
     }
+  }
+}
+
+fn Simulation.queue_cues(edit self, scene: Scene, frame: Int) {
+  proved require is_booked(scene, @traffic)
+  claim is_booked(scene, @traffic) and has_queued(old @traffic, @traffic)
+
+  for at, flow in scene.flows {
+    for _ in 0..scene.cues_due(flow, frame) { @traffic.arrive(flow.entrance, at) }
   }
 }
 

@@ -1,0 +1,71 @@
+import ./footage { Frame }
+import ./samples { cued_flow, flow, road }
+import ./simulation { film }
+
+// The field for one flow from the west.
+fn cued(times: Str, per_minute: Int = 0) -> Text {
+  "\"flows\": [{cued_flow("west", "east", times, per_minute)}]"
+}
+
+// The frame in which each of a flow's scooters is first seen.
+fn entries(frames: [Frame], of_flow: Size = 0) -> List<Size> {
+  footage.tracks(frames)
+    .filter(track => track.poses[0].flow == of_flow)
+    .map(track => track.first_frame)
+}
+
+fn entries_at(fps: F64, times: Str) -> List<Size> {
+  entries(film(road(7.0, "\"seconds\": 4, \"fps\": {fps}, {cued(times)}")))
+}
+
+test entries_at {
+  25.0, "[0.279999999]"                             => [7]
+  25.0, "[0.28]"                                    => [7]
+  25.0, "[0.2800000004]"                            => [7]
+  25.0, "[0.280000001]"                             => [8]
+  24.0, "[0.041666667]"                             => [1]
+  24.0, "[0.041666668]"                             => [2]
+  29.97, "[1, 3]"                                   => [30, 90]
+  1000.0, "[2.007]"                                 => [2007]
+  1.0, "[0, 3]"                                     => [0, 3]
+  1.0, "[-86400, -0.000000001, 3.000000001, 86400]" => []
+}
+
+type Hundredths = Int where -150 <= it <= 450
+type Times = List<Hundredths> where it.size <= 12
+type FrameRate = Int where 1 <= it <= 30
+type PerMinute = Int where 0 <= it <= 600
+
+fn as_json(times: [Hundredths]) -> Text {
+  "{Set.of(times).keys().sorted().map(time => F64(time) / 100.0)}"
+}
+
+test "each cue adds one arrival in its frame, and the others arrive as before" (
+  times: Times,
+  fps: FrameRate,
+  per_minute: PerMinute,
+  has_warm_up: Bool,
+  seed: Int,
+) {
+  set_time_limit(120s)
+  warm_up = if has_warm_up { 1 } else { 0 }
+  rest = "\"seconds\": 4, \"warm_up\": {warm_up}, \"fps\": {fps}, \"seed\": {seed}"
+  plain = film(road(4.0, "{rest}, {samples.one_way(per_minute)}"))
+  for at, frame in film(road(4.0, "{rest}, {cued(as_json(times), per_minute)}")) {
+    due = Set.of(times).count(time => -100 * warm_up <= time and time * fps <= 100 * at)
+    expect frame.counts[0].arrived == plain[at].counts[0].arrived + due
+
+    // Until a cue is due, it changes nothing at all.
+    if due == 0 { expect frame == plain[at] }
+  }
+}
+
+test "a cued scooter waits for a walker to leave the gate" {
+  frames = film(road(2.5, """
+    "seconds": 4, "fps": 10, {cued("[1]")},
+    "walkers": [\{"name": "Lan", "path": [[2, 0.5, 1.25], [2.1, 0.5, -3]]}]
+    """))
+  expect frames.map(frame => frame.counts[0].waiting == 1)
+    == List.filled_by(40, at => 10 <= at <= 20)
+  expect entries(frames) == [21]
+}
