@@ -109,7 +109,8 @@ The proofs are about runs that finish. They don't rule out a crash, such as runn
   scooters waiting, on screen and gone, and "on screen" is the number of its scooters in that frame.
   From one frame to the next, those that have stopped waiting are exactly those that are new in the
   frame. No scooter is in a frame twice, changes its flow or comes back. The one that's let in is
-  the one that has waited longest at its entrance. Printing the counts is only tested.
+  the one that has waited longest at its entrance, of the cued ones if there are any. Printing the counts
+  is only tested.
 - **Overlaps.** The printed report ends with a line for every overlap in every frame, with the frame's
   number and both names, and lists no overlap that isn't there. That covers two scooters, a scooter and
   a walker, two walkers, and a scooter and a kerb. Which sides are kerbs, the distance to one, an

@@ -1,5 +1,6 @@
 import ./footage { Frame }
-import ./samples { cued_flow, flow, road }
+import ./samples { cued_flow, flow, road, road_json }
+import ./scene
 import ./simulation { film }
 
 // The field for one flow from the west.
@@ -68,4 +69,15 @@ test "a cued scooter waits for a walker to leave the gate" {
   expect frames.map(frame => frame.counts[0].waiting == 1)
     == List.filled_by(40, at => 10 <= at <= 20)
   expect entries(frames) == [21]
+}
+
+test "a cued scooter goes ahead of a queue at its gate, by any of the gate's names" {
+  source = road_json(2.5, """
+    "seconds": 4, "fps": 10,
+    "flows": [{flow("west", "east", 300)}, {cued_flow(each("west", "home"), "east", "[2.1]")}],
+    "walkers": [\{"name": "Lan", "path": [[2, 0.5, 1.25], [2.1, 0.5, -3]]}]
+    """)
+  frames = film(scene.read(source.replace(`"gates": {`, `"gates": {"home": [[0, 0], [0, 2.5]], `)))
+  expect frames[20].counts[0].waiting == 10
+  expect entries(frames, of_flow: 1) == [21]
 }

@@ -14,7 +14,7 @@ import ./rider { Rider, Surroundings, sight_range }
 import ./route { Route }
 import ./scene { Flow, Scene }
 import ./standing { swaying_speed }
-import ./traffic { Scooter, Traffic, footprint }
+import ./traffic { Scooter, Sender, Traffic, footprint }
 
 // Riders choose at least this often, whatever the frame rate.
 const ticks_per_second = 48.0
@@ -142,11 +142,22 @@ fn Simulation.queue_cues(edit self, scene: Scene, frame: Int) {
   claim is_booked(scene, @traffic) and has_queued(old @traffic, @traffic)
 
   for at, flow in scene.flows {
-    for _ in 0..scene.cues_due(flow, frame) { @traffic.arrive(flow.entrance, at) }
+    for _ in 0..scene.cues_due(flow, frame) { @traffic.arrive(flow.entrance, at, :cue) }
   }
 }
 
+// Every entrance's cued scooters go first, since two entrances may share their room.
 fn Simulation.admit_waiting(edit self, scene: Scene, time: F64, walkers: [Disc]) {
+  proved require is_booked(scene, @traffic)
+  claim is_booked(scene, @traffic)
+  claim has_admitted(old @traffic, @traffic)
+  claim have_room_from(old @traffic.on_screen.size, @traffic, walkers)
+
+  @admit_all(scene, :cue, time, walkers)
+  @admit_all(scene, :rate, time, walkers)
+}
+
+fn Simulation.admit_all(edit self, scene: Scene, sender: Sender, time: F64, walkers: [Disc]) {
   proved require is_booked(scene, @traffic)
   claim is_booked(scene, @traffic)
   claim has_admitted(old @traffic, @traffic)
@@ -156,18 +167,19 @@ fn Simulation.admit_waiting(edit self, scene: Scene, time: F64, walkers: [Disc])
     invariant has_admitted(old @traffic, @traffic)
     invariant have_room_from(old @traffic.on_screen.size, @traffic, walkers)
 
-    while @admit_next(scene, entrance, time, walkers) {
+    while @admit_next(scene, entrance, sender, time, walkers) {
       invariant has_admitted(old @traffic, @traffic)
       invariant have_room_from(old @traffic.on_screen.size, @traffic, walkers)
     }
   }
 }
 
-// Returns false if nobody is waiting, or the first in the queue found no room.
+// Returns false if it isn't the turn of one of the sender's scooters, or that one found no room.
 fn Simulation.admit_next(
   edit self,
   scene: Scene,
   entrance: Size,
+  sender: Sender,
   time: F64,
   walkers: [Disc],
 ) -> Bool {
@@ -176,7 +188,7 @@ fn Simulation.admit_next(
   claim has_admitted(old @traffic, @traffic)
   claim have_room_from(old @traffic.on_screen.size, @traffic, walkers)
 
-  first = @traffic.entrances[entrance].queue.first() else return false
+  first = @traffic.entrances[entrance].next_from(sender) else return false
   @detours.update(scene, time)
   riders = @traffic.on_screen.map(scooter => scooter.rider.body())
   signals = scene.signals(time, 0.0)

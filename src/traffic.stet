@@ -6,8 +6,27 @@ import ./street { scooter_radius }
 // A scooter enters only with this many millimeters between it and everyone else.
 const entry_gap = 500
 
-// `queue` has the flow of each scooter that's waiting, with the longest wait first.
-pub data Entrance { queue: Deque<Size> = Deque(), arrived: Int = 0, gone: Int = 0 }
+// `cued` has the flow of each cued scooter that's waiting, and `queue` of each other one. Both have
+// the longest wait first.
+pub data Entrance {
+  cued: Deque<Size> = Deque(),
+  queue: Deque<Size> = Deque(),
+  arrived: Int = 0,
+  gone: Int = 0,
+}
+
+pub fn Entrance.waiting(self) -> Int { @cued.size + @queue.size }
+
+// What sends a scooter: one of its flow's cues, or its flow's rate.
+pub type Sender = cue | rate
+
+// The flow of the scooter whose turn it is to enter, if it's one of this sender's.
+pub fn Entrance.next_from(self, sender: Sender) -> Size? {
+  match sender {
+    :cue => @cued.first()
+    :rate => if @cued.is_empty() { @queue.first() } else { none }
+  }
+}
 
 // Scooters are numbered from 1 as they enter.
 pub data Scooter { number: Int, entrance: Size, flow: Size, rider: Rider }
@@ -27,11 +46,11 @@ pub type Traffic {
   // No scooter is lost or made up.
   claim every at, entrance in @entrances {
     entrance.arrived
-      == entrance.queue.size + @on_screen.count(scooter => scooter.entrance == at) + entrance.gone
+      == entrance.waiting() + @on_screen.count(scooter => scooter.entrance == at) + entrance.gone
   }
   claim every entrance in @entrances { entrance.gone >= 0 }
   claim @entered >= 0
-    and @entered == @entrances.sum(entrance => entrance.arrived - entrance.queue.size)
+    and @entered == @entrances.sum(entrance => entrance.arrived - entrance.waiting())
   // No two scooters share a number.
   claim every at, scooter in @on_screen {
     1 <= scooter.number <= @entered
@@ -40,7 +59,7 @@ pub type Traffic {
 
 pub fn Traffic.new(entrance_count: Size) -> Traffic {
   claim result.entrances.size == entrance_count and result.on_screen.is_empty()
-  claim every entrance in result.entrances { entrance.arrived == 0 and entrance.queue.size == 0 }
+  claim every entrance in result.entrances { entrance.arrived == 0 and entrance.waiting() == 0 }
 
   Traffic { entrances: List.filled(entrance_count, Entrance {}) }
 }
@@ -50,22 +69,29 @@ pub spec fn differ_only_at(now: [Entrance], before: [Entrance], changed: Int) ->
     and every at in 0..now.size { at == changed or identical(now[at], before[at]) }
 }
 
-// Puts a scooter at the back of the queue.
-pub fn Traffic.arrive(edit self, entrance: Size, flow: Size) {
+// Puts a scooter at the back of its queue.
+pub fn Traffic.arrive(edit self, entrance: Size, flow: Size, sender: Sender = :rate) {
   require entrance < @entrances.size
   claim @entrances[entrance].arrived == old @entrances[entrance].arrived + 1
-  claim @entrances[entrance].queue.items() == (old @entrances[entrance].queue).items() + [flow]
+  claim @entrances[entrance].cued.items()
+    == (old @entrances[entrance].cued).items() + (if sender is :cue { [flow] } else { [] })
+  claim @entrances[entrance].queue.items()
+    == (old @entrances[entrance].queue).items() + (if sender is :rate { [flow] } else { [] })
   claim @entrances[entrance].gone == old @entrances[entrance].gone
   claim differ_only_at(@entrances, old @entrances, entrance)
   claim identical(@on_screen, old @on_screen) and @entered == old @entered
 
-  @entrances[entrance].queue.push_back(flow)
+  match sender {
+    :cue => @entrances[entrance].cued.push_back(flow)
+    :rate => @entrances[entrance].queue.push_back(flow)
+  }
+
   @entrances[entrance].arrived += 1
 }
 
-// Lets the first scooter in the queue enter as `rider`, and returns false if there's no room.
+// Lets the scooter whose turn it is enter as `rider`, and returns false if there's no room.
 pub fn Traffic.admit(edit self, entrance: Size, rider: Rider, walkers: [Disc]) -> Bool {
-  require entrance < @entrances.size, @entrances[entrance].queue.size > 0
+  require entrance < @entrances.size, @entrances[entrance].waiting() > 0
 
   // It enters exactly when it has half a meter all round.
   claim result
@@ -82,13 +108,16 @@ pub fn Traffic.admit(edit self, entrance: Size, rider: Rider, walkers: [Disc]) -
     identical(self, old self)
   }
 
-  // It's the one that has waited longest, and it gets the next number.
+  // It's the one that has waited longest, of the cued ones if there are any, and it gets the next
+  // number.
   claim if result {
     newcomer = @on_screen[@on_screen.size - 1]
+    cued = (old @entrances[entrance].cued).items()
     queue = (old @entrances[entrance].queue).items()
     newcomer.entrance == entrance
-      and newcomer.flow == queue[0]
-      and @entrances[entrance].queue.items() == queue[1..]
+      and newcomer.flow == (cued + queue)[0]
+      and @entrances[entrance].cued.items() == (if cued.is_empty() { cued } else { cued[1..] })
+      and @entrances[entrance].queue.items() == (if cued.is_empty() { queue[1..] } else { queue })
       and newcomer.number == @entered
       and @entered == old @entered + 1
   }
@@ -101,7 +130,9 @@ pub fn Traffic.admit(edit self, entrance: Size, rider: Rider, walkers: [Disc]) -
   if walkers.any(walker => spot.is_within(entry_gap, walker)) { return false }
   if @on_screen.any(other => spot.is_within(entry_gap, footprint(other.rider))) { return false }
 
-  flow = @entrances[entrance].queue.pop_front() else panic("the queue isn't empty")
+  flow = @entrances[entrance].cued.pop_front()
+    else @entrances[entrance].queue.pop_front()
+    else panic("a scooter is waiting")
   @entered += 1
   @on_screen.push(Scooter { number: @entered, entrance, flow, rider })
   true
@@ -142,11 +173,11 @@ pub fn Traffic.count_at(self, entrance: Size) -> Count {
   require entrance < @entrances.size
   claim result.arrived == result.waiting + result.on_screen + result.gone
   claim result.arrived == @entrances[entrance].arrived and result.gone == @entrances[entrance].gone
-  claim result.waiting == @entrances[entrance].queue.size
+  claim result.waiting == @entrances[entrance].waiting()
 
   Count {
     arrived: @entrances[entrance].arrived,
-    waiting: @entrances[entrance].queue.size,
+    waiting: @entrances[entrance].waiting(),
     on_screen: @on_screen.count(scooter => scooter.entrance == entrance),
     gone: @entrances[entrance].gone,
   }

@@ -6,7 +6,8 @@ spec fn is_booked(scene: Scene, now: Traffic) -> Bool {
   now.entrances.size == scene.entrances.size
     and (every scooter in now.on_screen { enters_by(scene, scooter.flow, scooter.entrance) })
     and every at, entrance in now.entrances {
-      every flow in entrance.queue.items() { enters_by(scene, flow, at) }
+      (every flow in entrance.cued.items() { enters_by(scene, flow, at) })
+        and every flow in entrance.queue.items() { enters_by(scene, flow, at) }
     }
 }
 
@@ -33,7 +34,7 @@ spec fn has_admitted(before: Traffic, now: Traffic) -> Bool {
       newcomers =
         now.on_screen.count(scooter => scooter.number > before.entered and scooter.entrance == at)
       entrance.arrived == before.entrances[at].arrived
-        and entrance.queue.size == before.entrances[at].queue.size - newcomers
+        and entrance.waiting() == before.entrances[at].waiting() - newcomers
     }
 }
 
@@ -53,7 +54,7 @@ spec fn has_ridden(before: Traffic, now: Traffic) -> Bool {
     and now.entrances.size == before.entrances.size
     and (every at, entrance in now.entrances {
       entrance.arrived == before.entrances[at].arrived
-        and entrance.queue.size == before.entrances[at].queue.size
+        and entrance.waiting() == before.entrances[at].waiting()
     })
     and every scooter in now.on_screen {
       any earlier in before.on_screen {
@@ -68,7 +69,7 @@ spec fn is_taken_of(frame: Frame, now: Traffic) -> Bool {
     and now.entrances.size == frame.counts.size
     and frame.scooters.size == now.on_screen.size
     and (every at, count in frame.counts {
-      count.arrived == now.entrances[at].arrived and count.waiting == now.entrances[at].queue.size
+      count.arrived == now.entrances[at].arrived and count.waiting == now.entrances[at].waiting()
     })
     and every at, pose in frame.scooters {
       pose.number == now.on_screen[at].number and pose.flow == now.on_screen[at].flow
@@ -82,7 +83,7 @@ spec fn is_left_from(frame: Frame, now: Traffic) -> Bool {
     and (every at, count in frame.counts {
       entrance = now.entrances[at]
       entrance.arrived >= count.arrived
-        and entrance.arrived - entrance.queue.size == count.arrived - count.waiting
+        and entrance.arrived - entrance.waiting() == count.arrived - count.waiting
     })
     and every scooter in now.on_screen {
       any pose in frame.scooters { pose.number == scooter.number and pose.flow == scooter.flow }
