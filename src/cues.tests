@@ -1,3 +1,4 @@
+import ./disc { Disc }
 import ./footage { Frame }
 import ./samples { cued_flow, flow, road, road_json }
 import ./scene
@@ -80,4 +81,77 @@ test "a cued scooter goes ahead of a queue at its gate, by any of the gate's nam
   frames = film(scene.read(source.replace(`"gates": {`, `"gates": {"home": [[0, 0], [0, 2.5]], `)))
   expect frames[20].counts[0].waiting == 10
   expect entries(frames, of_flow: 1) == [21]
+}
+
+type Width = Int where 4 <= it <= 12
+
+// Whether a scooter fits in the right half of the west gate, with a step of the search to spare.
+fn has_room_at_west(frame: Frame, width: Width) -> Bool {
+  for y in width * 500 + 1000..=width * 1000 - 1000 by 10 {
+    spot = Disc { x: 100, y, radius: 800 }
+    if frame.discs().all(other => spot.gap_to(other) >= 0.52) { return true }
+  }
+
+  false
+}
+
+test "a cued scooter is never early, and is late only while it has no room" (
+  times: Times,
+  width: Width,
+  eastward: PerMinute,
+  westward: PerMinute,
+  has_light: Bool,
+  seed: Int,
+) {
+  set_time_limit(120s)
+  lights = if has_light { samples.zebra(4, `"red": [[0, 3]]`) } else { `"lights": []` }
+  frames = film(road(F64(width), """
+    "seconds": 4, "fps": 10, "seed": {seed}, {lights},
+    "flows": [
+      {flow("west", "east", eastward)}, {flow("east", "west", westward)},
+      {cued_flow("west", "east", as_json(times))}
+    ],
+    "walkers": [\{"name": "Lan", "path": [[0, 1.5, {width + 1}], [5, 1.5, -1]]}]
+    """))
+
+  seen = entries(frames, of_flow: 2)
+  for at, frame in frames {
+    due = Set.of(times).count(time => 0 <= time <= 10 * at)
+    entered = seen.count(first => first <= at)
+    expect entered == due or (entered < due and not has_room_at_west(frame, width))
+  }
+}
+
+test "a cued scooter makes its frame though a walker is about to cross its way" (seed: Int) {
+  frames = film(road(2.5, """
+    "seconds": 4, "fps": 10, "seed": {seed}, {cued("[1]")},
+    "walkers": [\{"name": "Lan", "path": [[0, 2, -1], [5, 2, 4]]}]
+    """))
+  expect entries(frames) == [10]
+  expect frames[10..].all(frame => frame.scooters[0].disc.gap_to(frame.walkers[0]) > 0.0)
+}
+
+test "as many as fit abreast enter in one frame, and the next waits" (seed: Int) {
+  (width, abreast) = each((4.0, 1), (4.2, 2), (6.3, 3))
+  frames = film(road(width, """
+    "seconds": 3, "fps": 10, "seed": {seed}, {cued("[0.01, 0.02, 0.03, 0.04]")}
+    """))
+  expect (frames[1].counts[0].on_screen, frames[1].counts[0].waiting) == (abreast, 4 - abreast)
+  expect entries(frames).size == 4
+}
+
+test "cued riders set off at speeds that vary within a fifth of their flow's" {
+  times = "{List.filled_by(30, at => 5 * at)}"
+  fast = cued(times).replace(`"cues"`, `"speed": 10, "cues"`)
+  rides = footage.tracks(film(road(7.0, "\"seconds\": 150, \"fps\": 10, {fast}")))
+  speeds = rides.map(ride => ride.poses[0].disc.distance_to(ride.poses[10].disc))
+  expect speeds.size == 30 and speeds.all(speed => 7.99 <= speed <= 12.01)
+  expect speeds.any(speed => speed < 9.0) and speeds.any(speed => speed > 11.0)
+}
+
+test "a cue doesn't change the rides of those who never meet its scooter" {
+  plain = film(road(7.0, `"seconds": 40, "warm_up": 0.5, ` + cued("[]", per_minute: 2)))
+  frames = film(road(7.0, `"seconds": 40, "warm_up": 0.5, ` + cued("[-0.5]", per_minute: 2)))
+  expect not entries(plain).is_empty()
+  expect frames[120..].map(frame => frame.discs()) == plain[120..].map(frame => frame.discs())
 }

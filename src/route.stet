@@ -74,11 +74,18 @@ pub fn Route.open_lane(self, fraction: F64) -> F64 {
   @openings[@openings.size - 1].left + rest
 }
 
+// Lanes in small steps all across the openings, from left to right.
+pub fn Route.open_lanes(self) -> List<F64> { survey(@entry).map(fraction => @open_lane(fraction)) }
+
+// The fractions of the way along the line at which to look for room.
+fn survey(line: Segment) -> List<F64> {
+  steps = (line.length() / survey_step).ceil().to_int_clamped(1, max_survey_steps)
+  List.filled_by(steps + 1, step => F64(step) / F64(steps))
+}
+
 // The parts of the line whose points are open, from left to right.
 fn open_stretches(line: Segment, is_open: fn(Vector) -> Bool) -> List<Stretch> {
-  steps = (line.length() / survey_step).ceil().to_int_clamped(1, max_survey_steps)
-  lanes = List.filled_by(steps + 1, step => F64(step) / F64(steps))
-  lanes
+  survey(line)
     .split_where(lane => not is_open(line.at(lane)))
     .filter(run => not run.is_empty())
     .map(run => Stretch { left: run[0], right: run[run.size - 1] })

@@ -14,6 +14,7 @@ import ./rider { Rider, Surroundings, sight_range }
 import ./route { Route }
 import ./scene { Flow, Scene }
 import ./standing { swaying_speed }
+import ./street { scooter_radius }
 import ./traffic { Scooter, Sender, Traffic, footprint }
 
 // Riders choose at least this often, whatever the frame rate.
@@ -34,11 +35,13 @@ const entry_horizon = 1.5
 // mechanical. `next` is counted in intervals from the start of the warm-up.
 data Timetable { rng: Rng, next: F64 }
 
-// `crossed` has a count for each light.
+// Cued scooters draw from `cue_rng`, and leave `rng` to the others. `crossed` has a count for each
+// light.
 type Simulation {
   traffic: Traffic,
   timetables: List<Timetable>,
   rng: Rng,
+  cue_rng: Rng,
   detours: Detours,
   crossed: List<Int>,
 }
@@ -119,6 +122,7 @@ fn Simulation.new(scene: Scene) -> Simulation {
     traffic: Traffic.new(scene.entrances.size),
     timetables,
     rng: random.stream(scene.seed, 0),
+    cue_rng: random.stream(scene.seed, -1),
     detours: Detours.at(scene, scene.time_of(-scene.warm_up_frames)),
     crossed: List.filled(scene.lights.size, 0),
   }
@@ -204,6 +208,13 @@ fn Simulation.admit_next(
   }
 
   way = @detours.routes[first]
+  if sender is :cue {
+    lanes = lanes_for_cue(scene, @traffic, entrance, way, walkers)
+    rider =
+      cued_entry(scene, scene.flows[first], way, lanes, around, edit @cue_rng) else return false
+    return @traffic.admit(entrance, rider, walkers)
+  }
+
   for _ in 0..entry_tries {
     rider = propose_entry(scene, scene.flows[first], way, around, edit @rng) else continue
     if @traffic.admit(entrance, rider, walkers) { return true }
@@ -221,16 +232,66 @@ fn propose_entry(
   edit rng: Rng,
 ) -> Rider? {
   lane = way.open_lane(rng.float())
-  speed = flow.speed * (1.0 + speed_spread * (2.0 * rng.float() - 1.0))
-  position = way.entry.at(lane)
-  var cruising = Rider.new(scene.street, way, position, lane, speed)
-  cruising.lights = scene.lights_for(flow.entrance)
+  set_off(scene, rider_at_gate(scene, flow, way, lane, draw_speed(flow, edit rng)), way, around)
+}
 
+// The lanes in which the entrance's next cued scooter has room. If another is due at the same gate,
+// it's given only the rightmost, which leaves the most room.
+fn lanes_for_cue(
+  scene: Scene,
+  now: Traffic,
+  entrance: Size,
+  way: Route,
+  walkers: [Disc],
+) -> List<F64> {
+  var due = 0
+  for at, gate in scene.entrances {
+    if gate.line == scene.entrances[entrance].line { due += now.entrances[at].cued.size }
+  }
+
+  lanes = way.open_lanes()
+    .filter(lane => now.has_room(Disc.new(way.entry.at(lane), scooter_radius), walkers))
+  if due > 1 { copy lanes.last_items(1) } else { lanes }
+}
+
+// Picks one of the lanes from which a rider can safely set off. She mustn't miss her cue, so
+// failing that she enters at rest.
+fn cued_entry(
+  scene: Scene,
+  flow: Flow,
+  way: Route,
+  lanes: [F64],
+  around: Surroundings,
+  edit rng: Rng,
+) -> Rider? {
+  if lanes.is_empty() { return none }
+  start = rng.below(lanes.size)
+  speed = draw_speed(flow, edit rng)
+  for lane in lanes[start..] + lanes[..start] {
+    cruising = rider_at_gate(scene, flow, way, lane, speed)
+    if set_off(scene, cruising, way, around) is some(rider) { return rider }
+  }
+
+  Rider { ..rider_at_gate(scene, flow, way, lanes[start], speed), velocity: Vector.zero() }
+}
+
+fn draw_speed(flow: Flow, edit rng: Rng) -> F64 {
+  flow.speed * (1.0 + speed_spread * (2.0 * rng.float() - 1.0))
+}
+
+fn rider_at_gate(scene: Scene, flow: Flow, way: Route, lane: F64, speed: F64) -> Rider {
+  var rider = Rider.new(scene.street, way, way.entry.at(lane), lane, speed)
+  rider.lights = scene.lights_for(flow.entrance)
+  rider
+}
+
+// Slows a rider at a gate until it's safe for her to set off, or returns none if it isn't yet.
+fn set_off(scene: Scene, take cruising: Rider, way: Route, around: Surroundings) -> Rider? {
   // She's ready to stop for any light that she couldn't get through from rest.
   cruising.place =
     Place.find(Rider { ..cruising, velocity: Vector.zero() }, scene.street, way, around)
   if cruising.place is some(place) {
-    if (place.spot - position).dot(place.forward) <= 0.0 { return none }
+    if (place.spot - cruising.position).dot(place.forward) <= 0.0 { return none }
     cruising.velocity = geometry.limit_length(place.wish, cruising.velocity.length())
     cruising.heading = place.forward.y.atan2(place.forward.x)
   }

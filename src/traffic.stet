@@ -89,6 +89,12 @@ pub fn Traffic.arrive(edit self, entrance: Size, flow: Size, sender: Sender = :r
   @entrances[entrance].arrived += 1
 }
 
+// Whether a scooter could enter on this spot.
+pub fn Traffic.has_room(self, spot: Disc, walkers: [Disc]) -> Bool {
+  not walkers.any(walker => spot.is_within(entry_gap, walker))
+    and not @on_screen.any(other => spot.is_within(entry_gap, footprint(other.rider)))
+}
+
 // Lets the scooter whose turn it is enter as `rider`, and returns false if there's no room.
 pub fn Traffic.admit(edit self, entrance: Size, rider: Rider, walkers: [Disc]) -> Bool {
   require entrance < @entrances.size, @entrances[entrance].waiting() > 0
@@ -126,9 +132,7 @@ pub fn Traffic.admit(edit self, entrance: Size, rider: Rider, walkers: [Disc]) -
   claim @entrances[entrance].gone == old @entrances[entrance].gone
   claim differ_only_at(@entrances, old @entrances, entrance)
 
-  spot = footprint(rider)
-  if walkers.any(walker => spot.is_within(entry_gap, walker)) { return false }
-  if @on_screen.any(other => spot.is_within(entry_gap, footprint(other.rider))) { return false }
+  if not @has_room(footprint(rider), walkers) { return false }
 
   flow = @entrances[entrance].cued.pop_front()
     else @entrances[entrance].queue.pop_front()
