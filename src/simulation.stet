@@ -14,7 +14,6 @@ import ./rider { Rider, Surroundings, sight_range }
 import ./route { Route }
 import ./scene { Flow, Scene }
 import ./standing { swaying_speed }
-import ./street { scooter_radius }
 import ./traffic { Scooter, Sender, Traffic, footprint }
 
 // Riders choose at least this often, whatever the frame rate.
@@ -249,8 +248,7 @@ fn lanes_for_cue(
     if gate.line == scene.entrances[entrance].line { due += now.entrances[at].cued.size }
   }
 
-  lanes = way.open_lanes()
-    .filter(lane => now.has_room(Disc.new(way.entry.at(lane), scooter_radius), walkers))
+  lanes = now.free_lanes(way, walkers)
   if due > 1 { copy lanes.last_items(1) } else { lanes }
 }
 

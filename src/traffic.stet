@@ -1,6 +1,7 @@
 // Keeps the books: every scooter that arrives is waiting at its entrance, on screen or gone.
 import ./disc { Disc, is_gap_under }
 import ./rider { Rider }
+import ./route { Route }
 import ./street { scooter_radius }
 
 // A scooter enters only with this many millimeters between it and everyone else.
@@ -89,10 +90,18 @@ pub fn Traffic.arrive(edit self, entrance: Size, flow: Size, sender: Sender = :r
   @entrances[entrance].arrived += 1
 }
 
-// Whether a scooter could enter on this spot.
-pub fn Traffic.has_room(self, spot: Disc, walkers: [Disc]) -> Bool {
-  not walkers.any(walker => spot.is_within(entry_gap, walker))
-    and not @on_screen.any(other => spot.is_within(entry_gap, footprint(other.rider)))
+// The lanes of the route's entry in which a scooter has room, from left to right.
+pub fn Traffic.free_lanes(self, way: Route, walkers: [Disc]) -> List<F64> {
+  // A wide gate has thousands of lanes, so each is compared only with those who are near the gate.
+  reach = scooter_radius + F64(entry_gap + 1) / 1000.0  // The millimeter is for rounding.
+  near = (@on_screen.map(scooter => footprint(scooter.rider)) + walkers).filter(
+    other => way.entry.distance_to(other.center()) < F64(other.radius) / 1000.0 + reach
+  )
+
+  way.open_lanes().filter(lane => {
+    spot = Disc.new(way.entry.at(lane), scooter_radius)
+    not near.any(other => spot.is_within(entry_gap, other))
+  })
 }
 
 // Lets the scooter whose turn it is enter as `rider`, and returns false if there's no room.
@@ -132,7 +141,9 @@ pub fn Traffic.admit(edit self, entrance: Size, rider: Rider, walkers: [Disc]) -
   claim @entrances[entrance].gone == old @entrances[entrance].gone
   claim differ_only_at(@entrances, old @entrances, entrance)
 
-  if not @has_room(footprint(rider), walkers) { return false }
+  spot = footprint(rider)
+  if walkers.any(walker => spot.is_within(entry_gap, walker)) { return false }
+  if @on_screen.any(other => spot.is_within(entry_gap, footprint(other.rider))) { return false }
 
   flow = @entrances[entrance].cued.pop_front()
     else @entrances[entrance].queue.pop_front()
