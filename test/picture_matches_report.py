@@ -96,3 +96,11 @@ lit["lights"] = [
 ]
 for fps in [12.5, 1.5]:
     assert checked({**lit, "fps": fps}).section("Jams")
+
+# In the junction's traffic, the flow with the via lines comes only on cue. Each of its scooters is first
+# seen, in that flow's paint, in its cue's frame.
+cued = json.loads((Path(__file__).parent / "../scenes/junction.json").read_text())
+cued["flows"][5].update(per_minute=0, cues=[-99, -19, 0.28, 2, 7.5, 29.96, 29.961])
+take = checked({**cued, "fps": 25})
+entries = [min(ride) for ride in rules.rides(take).values() if ride[min(ride)].flow == 5]
+assert [frame for frame in entries if frame > 0] == [7, 50, 188, 749], entries

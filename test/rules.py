@@ -2,6 +2,7 @@
 import cmath
 import math
 import re
+from fractions import Fraction
 
 from take import nearest_whole
 from viewer import numbers
@@ -127,6 +128,13 @@ def scooters_face_the_way_they_go(take):
                 assert abs(cmath.phase(facing / way)) < math.radians(30), number
 
 
+def cued_frames(take, flow):
+    """The frame of each of the flow's cues that falls in the scene or its warm-up."""
+    first = -nearest_whole(take.scene.get("warm_up", 0) * take.fps)
+    exact = [Fraction(str(cue)) * Fraction(str(take.fps)) for cue in flow.get("cues", [])]
+    return [math.ceil(frame) for frame in exact if first <= frame <= len(take.frames) - 1]
+
+
 def every_scooter_is_counted(take):
     assert all(frame.on_screen == len(frame.scooters) for frame in take.frames)
     for before, frame in zip(take.frames, take.frames[1:]):
@@ -146,7 +154,8 @@ def every_scooter_is_counted(take):
         assert arrived == waiting + on_screen + gone
         assert on_screen == sum(flows[each.flow]["from"] == name for each in last.scooters.values())
         due = [flow["per_minute"] * minutes for flow in flows if flow["from"] == name]
-        assert sum(map(math.floor, due)) <= arrived <= sum(map(math.ceil, due))
+        cued = sum(len(cued_frames(take, flow)) for flow in flows if flow["from"] == name)
+        assert sum(map(math.floor, due)) <= arrived - cued <= sum(map(math.ceil, due))
 
 
 def check(take):

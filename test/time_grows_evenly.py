@@ -57,11 +57,17 @@ def timed(seconds):
     return cost(seconds=seconds, flows=[{"from": "west", "to": "east", "per_minute": 60}], lights=[light])
 
 
+def cued(seconds):
+    """Far more cues than the gate can take, ahead of a queue that only grows."""
+    cues = [at / 100 for at in range(seconds * 100)]
+    return cost(seconds=seconds, fps=2, flows=[{"from": "west", "to": "east", "per_minute": 6000, "cues": cues}])
+
+
 def warmed_up(seconds):
     return cost(seconds=1, warm_up=seconds, flows=CROSSING["flows"][:1])
 
 
 # Whatever piles up as a scene goes on, ten times the length takes about ten times as long.
-for kind in [baked, blocked, timed, warmed_up]:
+for kind in [baked, blocked, timed, cued, warmed_up]:
     short, long = kind(60), kind(600)
     assert long < 25 * short, (kind.__name__, short, long)
