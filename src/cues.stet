@@ -9,6 +9,8 @@ pub data Cues { times: List<Nanoseconds> } where is_rising(times)
 
 // How many are from `first` to `last`, including both.
 pub fn Cues.count_in(self, first: Int, last: Int) -> Size {
+  claim result == @times.count(time => first <= time <= last)
+
   rest = @times[@times.partition_point(time => time < first)..]
   rest.partition_point(time => time <= last)
 }

@@ -1,7 +1,7 @@
 // The terms in which `film` says what its frames are like. They're only for claims.
 import ./disc { is_gap_under }
 import ./footage { Frame }
-import ./scene { Scene }
+import ./scene { Flow, Scene }
 
 // Whether this flow's scooters come in by this entrance.
 pub spec fn enters_by(scene: Scene, flow: Int, entrance: Int) -> Bool {
@@ -21,6 +21,24 @@ pub spec fn is_counted(scene: Scene, frame: Frame) -> Bool {
     and every pose in frame.scooters {
       pose.flow < scene.flows.size and scene.flows[pose.flow].entrance < frame.counts.size
     }
+}
+
+// How many cues this entrance's flows have from one nanosecond to another, including both.
+pub spec fn cues_between(flows: [Flow], entrance: Int, first: Int, last: Int) -> Int {
+  flows.sum(flow => {
+    if flow.entrance == entrance { flow.cues.times.count(time => first <= time <= last) } else { 0 }
+  })
+}
+
+// Whether this entrance's scooters come only on cue.
+pub spec fn has_no_rate(scene: Scene, entrance: Int) -> Bool {
+  every flow in scene.flows { flow.entrance != entrance or flow.per_minute == 0.0 }
+}
+
+// Whether the arrivals have a scooter for each cue in that time, and no more unless there's a rate.
+pub spec fn meets_cues(scene: Scene, entrance: Int, arrived: Int, first: Int, last: Int) -> Bool {
+  cued = cues_between(scene.flows, entrance, first, last)
+  arrived >= cued and if has_no_rate(scene, entrance) { arrived == cued }
 }
 
 // How many scooters have ever entered, by the frame's counts.

@@ -15,7 +15,7 @@ import ./walker { Mark, Walker }
 type Meters = F64 where -100_000.0 <= it <= 100_000.0, "must be within 100,000 m of 0"
 type Time = F64 where -86_400.0 <= it <= 86_400.0, "must be within a day of 0"
 type Seconds = F64 where 0.0 <= it <= 86_400.0, "must be from 0 to 86,400 seconds"
-type FrameRate = F64 where 1.0 <= it <= 1000.0, "must be from 1 to 1,000"
+pub type FrameRate = F64 where 1.0 <= it <= 1000.0, "must be from 1 to 1,000"
 type Rate = F64 where 0.0 <= it <= 100_000.0, "must be from 0 to 100,000"
 type Speed = F64 where 1.0 <= it <= 30.0, "must be from 1 to 30 meters a second"
 type Length = F64 where 0.01 <= it <= 100.0, "must be from 0.01 to 100 m"
@@ -61,7 +61,7 @@ data SceneFile is Json {
 pub data Flow { entrance: Size, route: Route, per_minute: F64, speed: F64, cues: Cues }
 
 pub data Scene {
-  fps: F64,
+  fps: FrameRate,
   frame_count: Size,
   warm_up_frames: Size,
   seed: Int,
@@ -77,13 +77,6 @@ pub data Scene {
 pub fn Scene.time_of(self, frame: Int) -> F64 { F64(frame) / @fps }
 
 pub fn Scene.duration(self) -> F64 { @time_of(@frame_count) }
-
-// How many of the flow's cues send a scooter in this frame. Those before the very first send none.
-pub fn Scene.cues_due(self, flow: Flow, frame: Int) -> Size {
-  now = nanoseconds(@time_of(frame))
-  since = if frame == -@warm_up_frames { now } else { nanoseconds(@time_of(frame - 1)) + 1 }
-  flow.cues.count_in(since, now)
-}
 
 // The indexes of the lights that bind this entrance's scooters.
 pub fn Scene.lights_for(self, entrance: Size) -> List<Size> {

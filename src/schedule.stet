@@ -12,7 +12,7 @@ pub spec fn is_time(time: Nanoseconds, seconds: F64) -> Bool {
 }
 
 pub fn nanoseconds(seconds: F64) -> Nanoseconds {
-  claim if -172_000.0 <= seconds <= 172_000.0 { is_time(result, seconds) }
+  claim is_time(result, seconds)
 
   (seconds * 1e9).round().to_int(-latest, latest) else panic("a time is out of range")
 }

@@ -6,13 +6,17 @@ import ./avoidance { Body }
 import ./detours { Detours }
 import ./disc { Disc, is_gap_under }
 import ./footage { Frame, Lamp, Pose }
-import ./footage_rules { entered, enters_by, follows, has_room, is_counted, is_numbered, shows }
+import ./footage_rules {
+  cues_between, entered, enters_by, follows, has_no_rate, has_room, is_counted, is_numbered,
+  meets_cues, shows,
+}
 import ./geometry { Vector }
 import ./holds { Holds }
 import ./lineup { Place, Waiter }
 import ./rider { Rider, Surroundings, sight_range }
 import ./route { Route }
 import ./scene { Flow, Scene }
+import ./schedule { Nanoseconds, is_time, nanoseconds }
 import ./standing { swaying_speed }
 import ./traffic { Scooter, Sender, Traffic, footprint }
 
@@ -32,7 +36,7 @@ const entry_horizon = 1.5
 
 // A flow has one arrival at a random time in each interval, so it keeps to its rate without looking
 // mechanical. `next` is counted in intervals from the start of the warm-up.
-data Timetable { rng: Rng, next: F64 }
+data Timetable { rng: Rng, next: F64 } where next >= 0.0
 
 // Cued scooters draw from `cue_rng`, and leave `rng` to the others. `crossed` has a count for each
 // light.
@@ -73,16 +77,38 @@ pub fn film(scene: Scene) -> List<Frame> uses nothing {
     every at in 0..result[0].scooters.size { has_room(result[0], at) }
   }
 
+  // By each frame, a scooter has arrived for each cue from the warm-up's first frame to that one.
+  claim every number, frame in result {
+    every entrance, count in frame.counts {
+      meets_cues(
+        scene,
+        entrance,
+        count.arrived,
+        nanoseconds(scene.time_of(-scene.warm_up_frames)),
+        nanoseconds(scene.time_of(number)),
+      )
+    }
+  }
+
+  start = nanoseconds(scene.time_of(-scene.warm_up_frames))
+  var cued_until: Int = start - 1
   var simulation = Simulation.new(scene), holds = Holds {}, frames = List<Frame>()
   for frame in -scene.warm_up_frames..scene.frame_count {
     invariant frames.size == max(frame, 0) and is_booked(scene, simulation.traffic)
     invariant if frame == -scene.warm_up_frames { simulation.traffic.on_screen.size == 0 }
     invariant if frames.size > 0 { is_left_from(frames[frames.size - 1], simulation.traffic) }
+    invariant F64(cued_until) <= scene.time_of(frame) * 1e9 and start - 1 <= cued_until
+    invariant every at, entrance in simulation.traffic.entrances {
+      meets_cues(scene, at, entrance.arrived, start, cued_until)
+    }
 
     time = scene.time_of(frame)
     walkers = scene.walkers.map(walker => Disc.new(walker.position_at(time), walker.radius))
     simulation.queue_arrivals(scene, scene.time_of(frame + scene.warm_up_frames))
-    simulation.queue_cues(scene, frame)
+    simulation.queue_cues(scene, cued_until + 1, nanoseconds(time))
+    proof cues_add_up(scene.flows, start, cued_until, nanoseconds(time))
+    cued_until = nanoseconds(time)
+    proof next_frame_is_later(scene, frame, cued_until)
     spec queued = simulation.traffic
     simulation.admit_waiting(scene, time, walkers)
     holds = holds.next(scene, simulation.traffic.on_screen, time)
@@ -110,6 +136,7 @@ pub fn film(scene: Scene) -> List<Frame> uses nothing {
 // Each flow has its own random numbers, so a change to a walker doesn't change who arrives when.
 fn Simulation.new(scene: Scene) -> Simulation {
   claim is_booked(scene, result.traffic) and result.traffic.on_screen.size == 0
+  claim every entrance in result.traffic.entrances { entrance.arrived == 0 }
 
   timetables = List.filled_by(scene.flows.size, flow => {
     var rng = random.stream(scene.seed, flow + 1)
@@ -130,22 +157,49 @@ fn Simulation.new(scene: Scene) -> Simulation {
 fn Simulation.queue_arrivals(edit self, scene: Scene, elapsed: F64) {
   proved require is_booked(scene, @traffic)
   claim is_booked(scene, @traffic) and has_queued(old @traffic, @traffic)
+  claim has_kept_to_rates(scene, old @traffic, @traffic)
 
   for at, flow in scene.flows {
+    invariant is_booked(scene, @traffic) and has_queued(old @traffic, @traffic)
+    invariant has_kept_to_rates(scene, old @traffic, @traffic)
+
     edit timetable = @timetables[at]
     while timetable.next < elapsed * flow.per_minute / 60.0 {
+      invariant is_booked(scene, @traffic) and has_queued(old @traffic, @traffic)
+      invariant has_kept_to_rates(scene, old @traffic, @traffic)
+
+      prove flow.per_minute != 0.0
       @traffic.arrive(flow.entrance, at)
       timetable.next = timetable.next.floor() + 1.0 + timetable.rng.float()
     }
   }
 }
 
-fn Simulation.queue_cues(edit self, scene: Scene, frame: Int) {
+// Sends a scooter for each cue from one nanosecond to another, including both.
+fn Simulation.queue_cues(edit self, scene: Scene, first: Int, last: Int) {
   proved require is_booked(scene, @traffic)
   claim is_booked(scene, @traffic) and has_queued(old @traffic, @traffic)
+  claim every at, entrance in @traffic.entrances {
+    entrance.arrived
+      == (old @traffic).entrances[at].arrived + cues_between(scene.flows, at, first, last)
+  }
 
   for at, flow in scene.flows {
-    for _ in 0..scene.cues_due(flow, frame) { @traffic.arrive(flow.entrance, at, :cue) }
+    invariant every gate, entrance in @traffic.entrances {
+      entrance.arrived
+        == (old @traffic).entrances[gate].arrived
+          + cues_between(scene.flows[..at], gate, first, last)
+    }
+
+    spec before = @traffic
+    for sent in 0..flow.cues.count_in(first, last) {
+      invariant every gate, entrance in @traffic.entrances {
+        entrance.arrived
+          == before.entrances[gate].arrived + (if gate == flow.entrance { sent } else { 0 })
+      }
+
+      @traffic.arrive(flow.entrance, at, :cue)
+    }
   }
 }
 

@@ -22,6 +22,13 @@ spec fn has_queued(before: Traffic, now: Traffic) -> Bool {
     }
 }
 
+// Nobody has arrived at an entrance whose scooters come only on cue.
+spec fn has_kept_to_rates(scene: Scene, before: Traffic, now: Traffic) -> Bool {
+  now.entrances.size == before.entrances.size and every at, entrance in now.entrances {
+    if has_no_rate(scene, at) { entrance.arrived == before.entrances[at].arrived }
+  }
+}
+
 // Scooters have only moved from the queues to the end of `on_screen`.
 spec fn has_admitted(before: Traffic, now: Traffic) -> Bool {
   before.on_screen.is_prefix_of(now.on_screen)
@@ -96,4 +103,18 @@ proof fn next_follows(scene: Scene, before: Frame, queued: Traffic, now: Traffic
     is_taken_of(frame, now),
     is_booked(scene, now)
   claim follows(scene, before, frame)
+}
+
+proof fn cues_add_up(flows: [Flow], first: Int, middle: Int, last: Int) {
+  require first - 1 <= middle <= last
+  claim every entrance: Int {
+    cues_between(flows, entrance, first, last)
+      == cues_between(flows, entrance, first, middle)
+        + cues_between(flows, entrance, middle + 1, last)
+  }
+}
+
+proof fn next_frame_is_later(scene: Scene, frame: Int, time: Nanoseconds) {
+  require -scene.warm_up_frames <= frame < scene.frame_count, is_time(time, scene.time_of(frame))
+  claim F64(time) <= scene.time_of(frame + 1) * 1e9
 }
