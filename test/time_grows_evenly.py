@@ -8,6 +8,10 @@ import subprocess
 from pathlib import Path
 
 CROSSING = json.loads((Path(__file__).parent / "../scenes/crossing.json").read_text())
+ALLEY = {
+    "outline": [[0, 0], [40, 0], [40, 3], [0, 3]],
+    "gates": {"west": [[0, 0], [0, 3]], "east": [[40, 0], [40, 3]]},
+}
 
 
 def used():
@@ -42,12 +46,8 @@ def baked(seconds):
 
 def blocked(seconds):
     """A parked cart makes a jam and a queue, and overlaps its owner in every frame."""
-    alley = {
-        "outline": [[0, 0], [40, 0], [40, 3], [0, 3]],
-        "gates": {"west": [[0, 0], [0, 3]], "east": [[40, 0], [40, 3]]},
-    }
     walkers = [{"name": name, "path": [[0, 20, 1.5]]} for name in ("cart", "Minh")]
-    return cost(seconds=seconds, street=alley, walkers=walkers)
+    return cost(seconds=seconds, street=ALLEY, walkers=walkers)
 
 
 def timed(seconds):
@@ -60,7 +60,8 @@ def timed(seconds):
 def cued(seconds):
     """Far more cues than the gate can take, ahead of a queue that only grows."""
     cues = [at / 100 for at in range(seconds * 100)]
-    return cost(seconds=seconds, fps=2, flows=[{"from": "west", "to": "east", "per_minute": 6000, "cues": cues}])
+    flows = [{"from": "west", "to": "east", "per_minute": 6000, "cues": cues}]
+    return cost(seconds=seconds, street=ALLEY, flows=flows, walkers=[])
 
 
 def warmed_up(seconds):
