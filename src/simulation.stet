@@ -160,9 +160,6 @@ fn Simulation.queue_arrivals(edit self, scene: Scene, elapsed: F64) {
   claim has_kept_to_rates(scene, old @traffic, @traffic)
 
   for at, flow in scene.flows {
-    invariant is_booked(scene, @traffic) and has_queued(old @traffic, @traffic)
-    invariant has_kept_to_rates(scene, old @traffic, @traffic)
-
     edit timetable = @timetables[at]
     while timetable.next < elapsed * flow.per_minute / 60.0 {
       invariant is_booked(scene, @traffic) and has_queued(old @traffic, @traffic)
@@ -185,12 +182,6 @@ fn Simulation.queue_cues(edit self, scene: Scene, first: Int, last: Int) {
   }
 
   for at, flow in scene.flows {
-    invariant every gate, entrance in @traffic.entrances {
-      entrance.arrived
-        == (old @traffic).entrances[gate].arrived
-          + cues_between(scene.flows[..at], gate, first, last)
-    }
-
     spec before = @traffic
     for sent in 0..flow.cues.count_in(first, last) {
       invariant every gate, entrance in @traffic.entrances {
