@@ -5,7 +5,8 @@
   frame, but rule 2 forbids that. Here it arrives in that frame, is counted as waiting, and enters in the
   first frame with room. The report doesn't say that it was late, unless that makes a queue.
 - Should other scooters be held back just before a cue, to keep the gate clear? They aren't, so one that
-  has just entered a narrow gate can make the cued one late.
+  has just entered a narrow gate can make the cued one late. On a two-way 7 m road at 40 a minute each way,
+  that's about one cue in five, by up to 0.4 s.
 - Should a cued scooter go ahead of others that are waiting at its entrance? It does, to make its frame.
 
 ## Rules that must always hold

@@ -51,6 +51,7 @@ Lengths are in meters and times in seconds. x runs right and y runs down.
 | `flows[].from`, `to`, `per_minute` | | Two gates, and how many scooters arrive. Each flow has its own paint, of seven. |
 | `flows[].speed` | 5 | Meters a second. Riders vary by 20% either way. |
 | `flows[].via` | none | Lines to cross on the way, as in scenes/junction.json. Otherwise riders find their own way. |
+| `flows[].cues` | none | Times that each send one more scooter, in rising order and within a day of 0. Negative times fall in the warm-up. `per_minute` is still required, and may be 0. |
 | `walkers[].name`, `path` | | Marks of `[time, x, y]`. She walks steadily from each to the next, and stands still before the first and after the last. |
 | `walkers[].radius` | 0.3 | The circle that she takes up. A scooter's radius is 0.8. |
 | `lights[].name`, `line` | no lights | A traffic light, and its line from kerb to kerb, at least 2 m from any gate. It's drawn with a lamp beside it. |
@@ -64,7 +65,19 @@ scenes/crossroads.json has four lights like this one:
 { "name": "west", "line": [[28, 30], [28, 42]], "from": ["west"], "red": [[16, 40]], "cycle": 40 }
 ```
 
+This flow sends just two scooters, on cue:
+
+```json
+{ "from": "west", "to": "east", "per_minute": 0, "cues": [2, 7.5] }
+```
+
 ## How the traffic rides
+- **Cues.** A cued scooter is on screen at its entrance in the first frame at or after its cue, which counts
+  to the nanosecond. At 25 frames a second, 0.28 is frame 7. A cue before the warm-up's first frame (frame 0
+  if there's none), or after the last frame, sends nobody. The scooter goes ahead of any queue, but like
+  every other it needs half a meter all round. If someone fills its part of the gate, such as a scooter that
+  has just entered, it's counted as waiting until there's room. So check the frame with `--frame N` before
+  you cut sound to it.
 - **Bends.** Where traffic goes both ways through a bend, riders keep to their own right, with no via
   lines. One-way traffic cuts the corner. A 7 m bend carries roughly 50 scooters a minute each way at the
   usual speed. Heavier traffic, or a two-way lane too narrow for two scooters, may jam for good.
@@ -96,7 +109,8 @@ The proofs are about runs that finish. They don't rule out a crash, such as runn
 
 ### Proved
 - **The scene.** It has the file's frame rate, seed and close shave, and its length and warm-up to the
-  nearest frame. Each flow in the file is kept, with its rate, its speed and the entrance that it names.
+  nearest frame. Each flow in the file is kept, with its rate, its speed, the entrance that it names and
+  its cues to the nearest nanosecond.
 - **Walkers.** Each frame has every walker in the scene file, at her size and where her script puts her
   at that frame's time, to the nearest millimeter. At a mark's time that's the mark. Between two marks
   she has gone the same fraction of the way as of the time, and she holds her first and last. The marks
@@ -111,6 +125,9 @@ The proofs are about runs that finish. They don't rule out a crash, such as runn
   frame. No scooter is in a frame twice, changes its flow or comes back. The one that's let in is
   the one that has waited longest at its entrance, of the cued ones if there are any. Printing the counts
   is only tested.
+- **Cues.** At an entrance whose flows all have a rate of 0, the arrivals by each frame are exactly its
+  cues from the warm-up's first frame to that one. At any other, they're at least that many. That they're
+  then exactly the cues plus the usual arrivals, and that a cued scooter enters at once, are only tested.
 - **Overlaps.** The printed report ends with a line for every overlap in every frame, with the frame's
   number and both names, and lists no overlap that isn't there. That covers two scooters, a scooter and
   a walker, two walkers, and a scooter and a kerb. Which sides are kerbs, the distance to one, an
@@ -148,7 +165,10 @@ The proofs are about runs that finish. They don't rule out a crash, such as runn
   make way for a walker and move off on green, all on straight roads.
 - That the crossroads gets at least 340 through on seeds 1 to 5, with no overlap and no jam over 5 s.
 - That the two samples with no lights give the very picture and report that they gave before there were
-  lights.
+  lights, and that all three give what they gave before there were cues.
+- That a cued scooter is never seen early, and is late only while it has no room, with cues, widths and
+  crowds drawn at random. That it has its flow's paint, route and speeds, that the others arrive as they
+  would without it, and that a cue changes nothing before its frame.
 - Which scooters are held, the report's lines for lights, and the refusals.
 - Jams and queues. One part is proved: any 2 s in which a scooter is stuck are picked out, unless it's
   marked as held in them or shortly before. Marking it, and joining those into the listed jams, aren't.
