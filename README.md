@@ -105,45 +105,44 @@ one frame to the next, which at a few frames a second can take it through a walk
   leaves riders nowhere to go, or traffic is packed solid. Try another seed, path or flow.
 
 ## What's proved and what's tested
-The proofs are about runs that finish. They don't rule out a crash, such as running out of memory.
+The proofs are about runs that finish. They don't rule out a crash, such as running out of memory, or the
+refusal of a good scene. They're about the frames that the program works out. That the SVG shows those
+frames is only tested, and so is the printing of everything in the report but the overlaps.
 
 ### Proved
 - **The scene.** It has the file's frame rate, seed and close shave, and its length and warm-up to the
-  nearest frame. Each flow in the file is kept, with its rate, its speed, the entrance that it names and
-  its cues to the nearest nanosecond.
-- **Walkers.** Each frame has every walker in the scene file, at her size and where her script puts her
-  at that frame's time, to the nearest millimeter. At a mark's time that's the mark. Between two marks
-  she has gone the same fraction of the way as of the time, and she holds her first and last. The marks
-  that are picked for the picture are in order, run from the start of the animation to its end, include
-  all of hers in that time, and are all on her path. Writing them into the SVG is only tested.
-- **Room to enter.** A scooter that wasn't in the frame before has half a meter between it and every
-  other scooter and walker in its frame. With no warm-up, so has every scooter in frame 0. After a
-  warm-up, frame 0 has no frame before it, and this says nothing about it.
-- **Counts.** No frame is left out, and each has a count for every entrance. Its arrivals equal its
-  scooters waiting, on screen and gone, and "on screen" is the number of its scooters in that frame.
-  From one frame to the next, those that have stopped waiting are exactly those that are new in the
-  frame. No scooter is in a frame twice, changes its flow or comes back. The one that's let in is
-  the one that has waited longest at its entrance, of the cued ones if there are any. Printing the counts
-  is only tested.
-- **Cues.** At an entrance whose flows all have a rate of 0, the arrivals by each frame are exactly its
-  cues from the warm-up's first frame to that one. At any other, they're at least that many. That they're
-  then exactly the cues plus the usual arrivals, and that a cued scooter enters at once, are only tested.
+  nearest frame. Each flow has its rate, speed, entrance and cues, and each light has its line, entrances
+  and times. Cues and lights are timed to the nearest nanosecond. Reading the street, and a flow's exit
+  and via lines, is only tested.
+- **Walkers.** Each frame has every walker, at her size and where her script puts her, to the nearest
+  millimeter. She's on each mark at its time, moves steadily between marks, and stands still before the
+  first and after the last.
+- **Room to enter.** In the frame in which a scooter enters, it's at least half a meter from every other
+  scooter and walker. Those that entered in the warm-up may be closer by frame 0.
+- **Counts.** In every frame, each scooter that has arrived at an entrance is counted as waiting, on
+  screen or gone, and "on screen" is the number in that frame. A scooter stops waiting only by appearing.
+  None is in a frame twice, changes its flow or comes back. At each entrance, cued scooters go before the
+  rest, and the rest go in the order that they arrived. That a scooter is gone only once it has reached
+  its exit is only tested.
+- **Cues.** At an entrance whose flows all have a rate of 0, each cue adds exactly one to "arrived", in
+  the first frame at or after it. At any other entrance, the proof says only that "arrived" is at least
+  the number of cues so far. A scooter that has arrived may still be waiting, so that it's on screen in
+  its cue's frame is only tested.
 - **Overlaps.** The printed report ends with a line for every overlap in every frame, with the frame's
   number and both names, and lists no overlap that isn't there. That covers two scooters, a scooter and
   a walker, two walkers, and a scooter and a kerb. Which sides are kerbs, the distance to one, an
   overlap's depth and place, and that none is listed twice are only tested.
 - **Close shaves.** Those that are found cover exactly the frames in which a scooter is too near another
-  scooter or a walker. Making one entry of each run of frames, picking its closest moment and printing
-  it are only tested.
-- **Lights.** The scene has each of the file's lights, with its line, its entrances and its times to the
-  nearest nanosecond. A light is red exactly in its spans, as they repeat. Its line is closed for any step
-  of the riding in which it's red at any moment.
+  scooter or a walker. Making one entry of each run of frames, and picking its closest moment, are only
+  tested.
+- **Lights.** A light's timetable says red exactly in its spans, as they repeat. Riders move in small
+  steps, and the line is closed for any step in which it's red at any moment. That the line opens on
+  green, and that each frame has the timetable's color, are only tested.
 - **Red lines** (checked on every step). A rider stays put rather than cross a closed line that binds her,
   and it binds her until she crosses it while it's open. Handing each rider her lights at each step, and
   the geometry of what counts as crossing, are only tested.
-- **One take.** The report is of the same frames that the saved picture is drawn from, and any findings
-  that the picture is given are the report's. The compiler checks that making those frames uses nothing
-  but the scene, so no clock or outside random number.
+- **One take.** The report and the saved picture are made from the same frames and the same findings.
+  Those frames depend on nothing but the scene, so on no clock or outside random number.
 - **Your scene file.** The picture is saved only after a check that its file isn't the scene's.
 
 ### Only tested
