@@ -102,3 +102,113 @@ These follow the written rules, or fall in a gap that they name, but could spoil
 - **A finely drawn curve is slow.** 30 s of a two-way quarter circle took 2 s with 50 sides to each kerb,
   22 s with 200 and 81 s with 400.
 - **A scene saved with a byte order mark is refused,** as "a syntax error at byte 0".
+
+## 2027-01-08, a second review, at 6790e21
+
+The code is the same, so the four bugs above still stand. This one looked where that one didn't.
+
+### What was tried
+- The three samples in Chromium, at about 1,300 frames, with one at 29.97 a second and one of ten minutes.
+  The scooters and walkers were within a millimeter, and the frame numbers and the lights' colors were right.
+- 12,000 scenes of light traffic on eleven kinds of street, among them medians, refuges, roundabouts,
+  lay-bys, T-junctions and hairpins, each plain or with one light, via line or walker.
+- 14,000 lone riders, at up to 30 m/s, who meet a cart or a walker who crosses, runs, darts out or turns back.
+- Names with markup, accents and emoji, a road at 72 angles and 99 km out, a square with no kerbs, the
+  extreme seeds, no flows, a gate named twice, and `--out` as a hard link, a folder and standard output.
+- Sizes: the crossing took under 3 s with 80 walkers, 20 bollards or 100,000 a minute, and 32 s when it was
+  1 km long, with 1,521 on screen. Nothing panicked.
+
+### Bugs, worst first
+Each input is a whole scene. The jams and overlaps in 5 to 8 are listed in the report.
+
+**5. A via line across a two-way road sends riders to the left of an island, and jams the road for good.**
+
+```json
+{"seconds": 150,
+ "street": {"outline": [[0,0],[40,0],[40,7],[0,7]], "gates": {"west": [[0,0],[0,7]], "east": [[40,0],[40,7]]},
+            "islands": [[[18,3],[22,3],[22,4],[18,4]]]},
+ "flows": [{"from": "west", "to": "east", "per_minute": 10, "via": [[[10,0],[10,7]]]},
+           {"from": "east", "to": "west", "per_minute": 10, "via": [[[10,0],[10,7]]]}]}
+```
+
+- Right: riders keep right and get through. The line runs from kerb to kerb, so they'd cross it anyway, and
+  NOTES.md lets only one on the wrong side overrule keeping right. Without it, all keep right, 47 of 50 are
+  gone, and seeds 1 to 20 have no jam.
+- Seen: 12 are gone, with a jam from frame 131 to the end. Scooter 1 passes the island eastbound at y = 1.9,
+  and scooter 2 westbound at y = 4.9. After ten minutes, 13 are gone. All 20 seeds jam for over a minute.
+- With both lines at x = 20, over the island, there's no jam, but every rider passes on the left and the
+  report gives no sign of it.
+
+**6. One standing walker locks a two-way road, though she leaves room for two scooters abreast.**
+
+```json
+{"seconds": 150,
+ "street": {"outline": [[0,0],[40,0],[40,6],[0,6]], "gates": {"west": [[0,0],[0,6]], "east": [[40,0],[40,6]]}},
+ "flows": [{"from": "west", "to": "east", "per_minute": 20}, {"from": "east", "to": "west", "per_minute": 20}],
+ "walkers": [{"name": "Lan", "path": [[0, 20, 1.5]]}]}
+```
+
+- Right: riders get past. README.md asks for 2.2 m, and she leaves 4.2 m. That isn't a lane "too narrow for
+  two scooters", since a road that's 4.2 m wide all along gets 95 of these 100 through. With a 0.6 m square
+  island in her place, 93 are gone and there's no jam.
+- Seen: 10 are gone, 41 wait outside and 49 are on screen, with a jam from frame 216 to the end. After ten
+  minutes, 13 are gone. Of seeds 1 to 20, 16 jam for over a minute, and so do 4 at 15 a minute each way.
+  Unlike bug 2, it needs no light.
+
+**7. A walker who crosses near a lay-by drives a lone rider into its corner, and walks through her.**
+
+```json
+{"seconds": 30, "seed": 2,
+ "street": {"outline": [[0,0],[40,0],[40,7],[26,7],[26,10],[14,10],[14,7],[0,7]],
+            "gates": {"west": [[0,0],[0,7]], "east": [[40,0],[40,7]]}},
+ "flows": [{"from": "west", "to": "east", "per_minute": 0, "cues": [3]}],
+ "walkers": [{"name": "Lan", "path": [[2, 24.5, -1], [14, 24.5, 11]]}]}
+```
+
+- Right: the rider slows or passes behind Lan, who crosses an empty road at a steady 1 m/s. That's SPEC.md's
+  own scene, and README.md has overlaps only where riders have nowhere to go.
+- Seen: the rider veers 6 m from her line to pass in front, and stops in the corner at [25.1, 9.1]. They
+  overlap in frames 269 to 293, by up to 0.5 m.
+- Of seeds 1 to 100, 48 have an overlap. So do 48 at 20 a minute with no cue, against none with no lay-by.
+
+**8. A turning flow, even an empty one, sends other flows the wrong way round a roundabout.**
+
+```json
+{"seconds": 400, "seed": 2,
+ "street": {"outline": [[0,30],[30,30],[30,0],[42,0],[42,30],[72,30],[72,42],[42,42],[42,72],[30,72],[30,42],[0,42]],
+            "gates": {"west": [[0,30],[0,42]], "north": [[30,0],[42,0]], "east": [[72,30],[72,42]], "south": [[30,72],[42,72]]},
+            "islands": [[[34,32],[38,32],[40,34],[40,38],[38,40],[34,40],[32,38],[32,34]]]},
+ "flows": [{"from": "west", "to": "east", "per_minute": 10}, {"from": "east", "to": "west", "per_minute": 10},
+           {"from": "north", "to": "south", "per_minute": 10}, {"from": "south", "to": "north", "per_minute": 10},
+           {"from": "west", "to": "north", "per_minute": 0}]}
+```
+
+- Right: riders who go straight on along a two-way road pass to the right of the island, since NOTES.md says
+  that traffic keeps right. Without the last flow they all do, 254 of 266 are gone, and no jam is over 4 s.
+- Seen: about one in five passes on the left, into the oncoming traffic. Scooter 2, southbound, is at
+  [41.1, 35.9] in frame 179. There's a jam from frame 2069 to the end, and 163 are gone.
+- It isn't crowding: a lone southbound rider goes left on 53 of seeds 1 to 100.
+
+**9. A shot of 2 s or less lists no jam or queue, however long the road has been blocked.**
+
+```json
+{"seconds": 2, "warm_up": 60,
+ "street": {"outline": [[0,0],[40,0],[40,3],[0,3]], "gates": {"west": [[0,0],[0,3]], "east": [[40,0],[40,3]]}},
+ "flows": [{"from": "west", "to": "east", "per_minute": 40}],
+ "walkers": [{"name": "Lan", "path": [[0, 20, 1.5]]}]}
+```
+
+- Right: a jam and a queue in frames 0 to 47. NOTES.md says that every jam that remains is listed, and
+  README.md lists a queue where scooters "have been waiting" for 2 s. Both began well back in the warm-up.
+- Seen: "Jams: none" and "Queues: none", with 10 stuck for the whole shot and 31 waiting. With one frame
+  more (`"seconds": 2.05`), both are listed from frame 0.
+
+### For the owner to decide
+- **Turns can lock the crossroads.** README.md says that mixed turns can jam. With scenes/crossroads.json's
+  60 a minute from each side split into 40 straight on and 10 for each turn, seeds 1 to 4 all have a jam that
+  begins by 95 s and lasts to the end of a 240 s take. At half those rates, the longest is 35 s.
+- **A two-way road of 3.7 m lets nobody through** at 20 a minute each way, though two scooters take up 3.2 m.
+  One of 4.2 m flows. README.md doesn't say what width is "too narrow for two", and the scene isn't refused.
+- **A lone rider can clip a runner.** On a one-way 7 m road with seed 9, a cue of 1 and Lan at 5 m/s on
+  `[[3, 14, 8], [4.8, 14, -1]]`, they overlap by 3 cm for two frames, which are listed. It's 1 seed in 100,
+  and none at 4 m/s, but NOTES.md says that a sudden start doesn't catch riders out.
