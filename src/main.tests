@@ -421,3 +421,36 @@ test "a light holds a cued scooter" with scenarios {
     {no_findings}
     """)
 }
+
+test "a cue is listed as late while Lan stands in its gate" with scenarios {
+  path = "[[2, 0.5, 1.5], [2.01, 0.5, -3], [5.4, 0.5, -3], [5.41, 0.5, 1.5]]"
+  source = lit_road(3, """
+    "seconds": 6,
+    "flows": [{cued_flow("west", "east", "[1, 4, 5.5]")}],
+    "walkers": [\{"name": "Lan", "path": {path}}]
+    """)
+  expect_report(source, """
+    Frames 0 to 143, at 24 a second
+
+    Scooters at frame 143:
+      entrance  arrived  waiting  on screen  gone
+      west      3        1        2          0
+
+    Late cues: 2
+      west: due in frame 24, on screen in frame 49
+      west: due in frame 132, still waiting
+
+    {no_findings}
+    """)
+}
+
+test "a cue is listed as late if another scooter has just filled its gate" with scenarios {
+  with_tool(() => {
+    write_file("cued.json", lit_road(7, """
+      "seconds": 4, "seed": 18,
+      "flows": [{cued_flow("west", "east", "[2]", per_minute: 10)}, {flow("east", "west", 10)}]
+      """))
+    expect run_command("cued.json --out cued.svg").stdout
+      .contains("\n\nLate cues: 1\n  west: due in frame 48, on screen in frame 56\n\nClose shaves")
+  })
+}
