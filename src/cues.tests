@@ -1,5 +1,7 @@
 import ./disc { Disc }
 import ./footage { Frame }
+import ./report
+import ./review { Review }
 import ./samples { cued_flow, flow, road, road_json }
 import ./scene
 import ./simulation { film }
@@ -154,4 +156,47 @@ test "a cue doesn't change the rides of those who never meet its scooter" {
   frames = film(road(7.0, `"seconds": 40, "warm_up": 0.5, ` + cued("[-0.5]", per_minute: 2)))
   expect not entries(plain).is_empty()
   expect frames[120..].map(frame => frame.discs()) == plain[120..].map(frame => frame.discs())
+}
+
+test "the report lists exactly the cues that are due in the shot and miss their frame" (
+  times: [Times; 3],
+  width: Width,
+  fps: FrameRate,
+  per_minute: PerMinute,
+  has_warm_up: Bool,
+  has_light: Bool,
+  seed: Int,
+) {
+  set_time_limit(120s)
+  gates = [("east", "west"), ("west", "east"), ("west", "east")]
+  flows = List.filled_by(3, at => cued_flow(gates[at].0, gates[at].1, as_json(times[at])))
+  lights = if has_light { samples.zebra(4, `"red": [[0, 3]]`) } else { `"lights": []` }
+  warm_up = if has_warm_up { 1 } else { 0 }
+  staged = road(F64(width), """
+    "seconds": 4, "warm_up": {warm_up}, "fps": {fps}, "seed": {seed}, {lights},
+    "flows": [{flows.join(", ")}, {flow("west", "east", per_minute)}],
+    "walkers": [\{"name": "Lan", "path": [[0, 1, -1], [4, 1, {width - 1}]]}]
+    """)
+  frames = film(staged)
+
+  // Nobody gets across in so short a warm-up, so a flow's scooters are all seen, in their cues'
+  // order.
+  var late = List<(Int, Text)>()
+  for at, (gate, _) in gates {
+    seen = entries(frames, of_flow: at)
+    for turn, time in Set.of(times[at]).keys().sorted().filter(time => time >= -100 * warm_up) {
+      due = (time * fps).ceil_div(100)
+      if not (0 <= due < frames.size) or seen.get(turn) == due { continue }
+      outcome = seen.get(turn).map(first => "on screen in frame {first}") else "still waiting"
+      late.push((due, "  {gate}: due in frame {due}, {outcome}\n"))
+    }
+  }
+
+  lines = late.sorted_by(((due, _)) => due).map(((_, line)) => line).join("")
+  text = report.write(staged, frames, Review.of(staged, frames))
+  if late.is_empty() {
+    expect not text.contains("Late cues")
+  } else {
+    expect text.contains("\n\nLate cues: {late.size}\n{lines}\nClose shaves")
+  }
 }
