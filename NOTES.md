@@ -1,13 +1,7 @@
 # Notes
 
 ## Open questions about the spec
-- What should a cue do when its entrance has no room? The ticket wants the scooter on screen in the cue's
-  frame, but rule 2 forbids that. Here it arrives in that frame, is counted as waiting, and enters in the
-  first frame with room. The report doesn't say that it was late, unless that makes a queue.
-- Should other scooters be held back just before a cue, to keep the gate clear? They aren't, so one that
-  has just entered a narrow gate can make the cued one late. On a two-way 7 m road at 40 a minute each way,
-  that's about one cue in five, by up to 0.4 s.
-- Should a cued scooter go ahead of others that are waiting at its entrance? It does, to make its frame.
+None.
 
 ## Rules that must always hold
 1. My pedestrian is where my script puts her, when it puts her there, whatever the traffic does.
@@ -20,10 +14,9 @@
 8. Every jam that remains is listed. Only a wait at a light is excused.
 9. No scooter crosses the line of a red light that binds it, at any speed or frame rate, however it's
    crowded.
-10. A scene with no lights gives exactly the take and the report that it gave before there were lights.
-11. Each cue in the scene or its warm-up sends exactly one scooter, and never early.
-12. A scene with no cues gives exactly the picture and the report that it gave before there were cues, with
-    lights or without.
+10. Each cue in the scene or its warm-up sends exactly one scooter, and never early.
+11. Every cue that's due in the shot is on screen in its frame or listed as late, and never both.
+12. A new version may change a scene's take, but not who arrives when.
 
 ## Other rules
 - Traffic keeps right, as in Hanoi. For the left, mirror the scene and the picture.
@@ -61,6 +54,8 @@
 - A cued scooter needs only room, anywhere in its flow's part of the gate, which is searched every 2 cm, or
   in 10,000 steps if it's over 200 m. Others also wait for a clear way ahead. If a cued one has none, it
   enters at rest. Several that are due at one gate fill it from the right.
+- Nobody is held back to keep a gate clear for a cue, so one who has just entered can make it late.
+- A cue between the warm-up's last frame and frame 0 is due in frame 0. Late cues aren't marked in the picture.
 - Two cues of one flow in the same nanosecond don't rise. Two in the same frame send two scooters.
 - Scooters enter only on a frame, so at one or two frames a second a gate lets fewer in.
 - A scooter needs a gap of about 1.9 m between kerbs, or up to 2.3 m past a sharp corner. A flow that

@@ -76,8 +76,7 @@ This flow sends just two scooters, on cue:
   to the nanosecond. At 25 frames a second, 0.28 is frame 7. A cue before the warm-up's first frame (frame 0
   if there's none), or after the last frame, sends nobody. The scooter goes ahead of any queue, but like
   every other it needs half a meter all round. If someone fills its part of the gate, such as a scooter that
-  has just entered, it's counted as waiting until there's room. So check the frame with `--frame N` before
-  you cut sound to it.
+  has just entered, it's counted as waiting until there's room, and the report lists it as late.
 - **Bends.** Where traffic goes both ways through a bend, riders keep to their own right, with no via
   lines. One-way traffic cuts the corner. A 7 m bend carries roughly 50 scooters a minute each way at the
   usual speed. Heavier traffic, or a two-way lane too narrow for two scooters, may jam for good.
@@ -97,6 +96,9 @@ one frame to the next, which at a few frames a second can take it through a walk
 - **Lights,** if there are any: the frames in which each was red, and the most scooters that it held at
   once, from frame 0. Then how many that it bound have crossed, warm-up included. A red light holds the
   scooters that it binds 4 m or less from its line, or from one that it holds.
+- **Late cues,** if there are any: each cued scooter that's due in frame 0 or later and isn't on screen in
+  that frame, with the frame in which it is, or "still waiting" in the last. They go by due frame, then
+  flow, then cue.
 - **Close shaves:** a scooter comes too near another scooter or a walker.
 - **Jams:** scooters stay within 1.5 m of a spot for 2 s. Those stuck together are one jam. The 2 s don't
   count if a light held the scooter during them or in the 5 s before.
@@ -126,8 +128,10 @@ frames is only tested, and so is the printing of everything in the report but th
   its exit is only tested.
 - **Cues.** At an entrance whose flows all have a rate of 0, each cue adds exactly one to "arrived", in
   the first frame at or after it. At any other entrance, the proof says only that "arrived" is at least
-  the number of cues so far. A scooter that has arrived may still be waiting, so that it's on screen in
-  its cue's frame is only tested.
+  the number of cues so far. A scooter that has arrived may still be waiting.
+- **Late cues.** Those that are found are exactly the cues that are due in a frame which doesn't have their
+  scooter. That a scooter keeps the mark of its own cue, the frame in which a late one appears, and the
+  list's order are only tested.
 - **Overlaps.** The printed report ends with a line for every overlap in every frame, with the frame's
   number and both names, and lists no overlap that isn't there. That covers two scooters, a scooter and
   a walker, two walkers, and a scooter and a kerb. Which sides are kerbs, the distance to one, an

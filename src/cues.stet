@@ -7,10 +7,16 @@ pub fn is_rising(times: [Nanoseconds]) -> Bool {
 
 pub data Cues { times: List<Nanoseconds> } where is_rising(times)
 
-// How many are from `first` to `last`, including both.
-pub fn Cues.count_in(self, first: Int, last: Int) -> Size {
-  claim result == @times.count(time => first <= time <= last)
+// One cue in a scene. `flow` is an index into the scene's.
+pub data Cue { flow: Size, time: Nanoseconds }
+
+// The times from `first` to `last`, including both.
+pub fn Cues.between(self, first: Int, last: Int) -> [Nanoseconds] {
+  claim result.size == @times.count(time => first <= time <= last)
+  claim every time: Nanoseconds {
+    result.has(time) == (@times.has(time) and first <= time <= last)
+  }
 
   rest = @times[@times.partition_point(time => time < first)..]
-  rest.partition_point(time => time <= last)
+  rest[..rest.partition_point(time => time <= last)]
 }

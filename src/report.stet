@@ -4,6 +4,7 @@ import ./contacts { Contact, Shave }
 import ./footage { Frame, Span, Subject }
 import ./geometry { Vector }
 import ./jams { Jam, Queue }
+import ./late_cues { LateCue }
 import ./review { Review }
 import ./scene { Scene }
 
@@ -48,6 +49,10 @@ pub fn write(scene: Scene, frames: [Frame], review: Review) -> Text uses nothing
   ]
 
   if not scene.lights.is_empty() { sections.push(list_lights(scene, frames)) }
+  if not review.late_cues.is_empty() {
+    sections.push(section("Late cues", review.late_cues.map(late => late_cue_line(scene, late))))
+  }
+
   sections += [
     section(
       "Close shaves under {scene.close_shave} m",
@@ -108,6 +113,12 @@ fn list_lights(scene: Scene, frames: [Frame]) -> Text {
 
 fn span_text(span: Span) -> Text {
   if span.first == span.last { "frame {span.first}" } else { "frames {span.first}-{span.last}" }
+}
+
+fn late_cue_line(scene: Scene, late: LateCue) -> Text {
+  entrance = scene.entrances[scene.flows[late.cue.flow].entrance]
+  outcome = if late.seen is some(frame) { "on screen in frame {frame}" } else { "still waiting" }
+  "{entrance.name}: due in frame {late.due}, {outcome}"
 }
 
 fn shave_line(scene: Scene, shave: Shave) -> Text {

@@ -4,9 +4,11 @@ import ./contacts { Contact, Shave }
 import ./disc
 import ./footage { Frame }
 import ./jams { Jam, Queue }
+import ./late_cues { LateCue }
 import ./scene { Scene }
 
 pub data Review {
+  late_cues: List<LateCue>,
   close_shaves: List<Shave>,
   jams: List<Jam>,
   queues: List<Queue>,
@@ -18,6 +20,7 @@ pub fn Review.of(scene: Scene, frames: [Frame]) -> Review {
   claim are_the_shaves(result.close_shaves, frames, disc.millimeters(scene.close_shave))
 
   Review {
+    late_cues: late_cues.find(scene, frames),
     close_shaves: contacts.close_shaves(frames, disc.millimeters(scene.close_shave)),
     jams: jams.find_jams(frames, scene.fps),
     queues: jams.find_queues(frames, scene.fps),

@@ -183,13 +183,13 @@ fn Simulation.queue_cues(edit self, scene: Scene, first: Int, last: Int) {
 
   for at, flow in scene.flows {
     spec before = @traffic
-    for sent in 0..flow.cues.count_in(first, last) {
+    for sent, time in flow.cues.between(first, last) {
       invariant every gate, entrance in @traffic.entrances {
         entrance.arrived
           == before.entrances[gate].arrived + (if gate == flow.entrance { sent } else { 0 })
       }
 
-      @traffic.arrive(flow.entrance, at, :cue)
+      @traffic.arrive(flow.entrance, at, time)
     }
   }
 }
@@ -432,6 +432,7 @@ fn snapshot(scene: Scene, now: Traffic, walkers: [Disc], holds: Holds, lights: [
     disc: footprint(scooter.rider),
     heading: scooter.rider.heading.to_degrees(),
     since_held: holds.since_held.get(scooter.number),
+    cued_at: scooter.cued_at,
   })
 
   counts = List.filled_by(scene.entrances.size, entrance => now.count_at(entrance))

@@ -1,16 +1,18 @@
 // Keeps the books: every scooter that arrives is waiting at its entrance, on screen or gone.
+import ./cues { Cue }
 import ./disc { Disc, is_gap_under }
 import ./rider { Rider }
 import ./route { Route }
+import ./schedule { Nanoseconds }
 import ./street { scooter_radius }
 
 // A scooter enters only with this many millimeters between it and everyone else.
 const entry_gap = 500
 
-// `cued` has the flow of each cued scooter that's waiting, and `queue` of each other one. Both have
-// the longest wait first.
+// `cued` has the cue of each cued scooter that's waiting, and `queue` has the flow of each other
+// one. Both have the longest wait first.
 pub data Entrance {
-  cued: Deque<Size> = Deque(),
+  cued: Deque<Cue> = Deque(),
   queue: Deque<Size> = Deque(),
   arrived: Int = 0,
   gone: Int = 0,
@@ -24,13 +26,13 @@ pub type Sender = cue | rate
 // The flow of the scooter whose turn it is to enter, if it's one of this sender's.
 pub fn Entrance.next_from(self, sender: Sender) -> Size? {
   match sender {
-    :cue => @cued.first()
+    :cue => @cued.first()?.flow
     :rate => if @cued.is_empty() { @queue.first() } else { none }
   }
 }
 
-// Scooters are numbered from 1 as they enter.
-pub data Scooter { number: Int, entrance: Size, flow: Size, rider: Rider }
+// Scooters are numbered from 1 as they enter. `cued_at` is the time of the cue that sent one.
+pub data Scooter { number: Int, entrance: Size, flow: Size, cued_at: Nanoseconds?, rider: Rider }
 
 pub fn footprint(rider: Rider) -> Disc {
   claim result.radius == 800
@@ -71,20 +73,21 @@ pub spec fn differ_only_at(now: [Entrance], before: [Entrance], changed: Int) ->
 }
 
 // Puts a scooter at the back of its queue.
-pub fn Traffic.arrive(edit self, entrance: Size, flow: Size, sender: Sender = :rate) {
+pub fn Traffic.arrive(edit self, entrance: Size, flow: Size, cued_at: Nanoseconds? = none) {
   require entrance < @entrances.size
   claim @entrances[entrance].arrived == old @entrances[entrance].arrived + 1
   claim @entrances[entrance].cued.items()
-    == (old @entrances[entrance].cued).items() + (if sender is :cue { [flow] } else { [] })
+    == (old @entrances[entrance].cued).items()
+      + (if cued_at is some(time) { [Cue { flow, time }] } else { [] })
   claim @entrances[entrance].queue.items()
-    == (old @entrances[entrance].queue).items() + (if sender is :rate { [flow] } else { [] })
+    == (old @entrances[entrance].queue).items() + (if cued_at is none { [flow] } else { [] })
   claim @entrances[entrance].gone == old @entrances[entrance].gone
   claim differ_only_at(@entrances, old @entrances, entrance)
   claim identical(@on_screen, old @on_screen) and @entered == old @entered
 
-  match sender {
-    :cue => @entrances[entrance].cued.push_back(flow)
-    :rate => @entrances[entrance].queue.push_back(flow)
+  match cued_at {
+    some(time) => @entrances[entrance].cued.push_back(Cue { flow, time })
+    none => @entrances[entrance].queue.push_back(flow)
   }
 
   @entrances[entrance].arrived += 1
@@ -130,7 +133,8 @@ pub fn Traffic.admit(edit self, entrance: Size, rider: Rider, walkers: [Disc]) -
     cued = (old @entrances[entrance].cued).items()
     queue = (old @entrances[entrance].queue).items()
     newcomer.entrance == entrance
-      and newcomer.flow == (cued + queue)[0]
+      and newcomer.flow == (if cued.is_empty() { queue[0] } else { cued[0].flow })
+      and newcomer.cued_at == cued.first()?.time
       and @entrances[entrance].cued.items() == (if cued.is_empty() { cued } else { cued[1..] })
       and @entrances[entrance].queue.items() == (if cued.is_empty() { queue[1..] } else { queue })
       and newcomer.number == @entered
@@ -145,11 +149,10 @@ pub fn Traffic.admit(edit self, entrance: Size, rider: Rider, walkers: [Disc]) -
   if walkers.any(walker => spot.is_within(entry_gap, walker)) { return false }
   if @on_screen.any(other => spot.is_within(entry_gap, footprint(other.rider))) { return false }
 
-  flow = @entrances[entrance].cued.pop_front()
-    else @entrances[entrance].queue.pop_front()
-    else panic("a scooter is waiting")
+  cue = @entrances[entrance].cued.pop_front()
+  flow = cue?.flow else @entrances[entrance].queue.pop_front() else panic("a scooter is waiting")
   @entered += 1
-  @on_screen.push(Scooter { number: @entered, entrance, flow, rider })
+  @on_screen.push(Scooter { number: @entered, entrance, flow, cued_at: cue?.time, rider })
   true
 }
 

@@ -33,10 +33,11 @@ test "a scooter that has left is counted at the entrance that it came by" {
 test "cued scooters enter before the rest, and each kind in the order that it arrived" {
   var traffic = Traffic.new(1)
   for flow in 0..4 {
-    traffic.arrive(0, flow, if flow % 2 == 0 { :rate } else { :cue })
+    traffic.arrive(0, flow, if flow % 2 == 0 { none } else { 10 * flow })
   }
 
   expect traffic.count_at(0) == Count { arrived: 4, waiting: 4, on_screen: 0, gone: 0 }
   for x in [0.0, 3.0, 6.0, 9.0] { expect traffic.admit(0, parked_at(x), []) }
   expect traffic.on_screen.map(scooter => scooter.flow) == [1, 3, 0, 2]
+  expect traffic.on_screen.map(scooter => scooter.cued_at) == [10, 30, none, none]
 }

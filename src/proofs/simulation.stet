@@ -6,7 +6,7 @@ spec fn is_booked(scene: Scene, now: Traffic) -> Bool {
   now.entrances.size == scene.entrances.size
     and (every scooter in now.on_screen { enters_by(scene, scooter.flow, scooter.entrance) })
     and every at, entrance in now.entrances {
-      (every flow in entrance.cued.items() { enters_by(scene, flow, at) })
+      (every cue in entrance.cued.items() { enters_by(scene, cue.flow, at) })
         and every flow in entrance.queue.items() { enters_by(scene, flow, at) }
     }
 }
