@@ -1,6 +1,5 @@
 import ./footage { Frame }
-import ./samples { both_ways, flow, long_road, one_way, zebra }
-import ./simulation { film }
+import ./samples { both_ways, filmed, flow, long_road, one_way, zebra }
 
 fn eastward(per_minute: Int, speed: Int) -> Text {
   "\"flows\": [\{\"from\": \"west\", \"to\": \"east\", \"per_minute\": {per_minute}, \"speed\": {speed}}]"
@@ -14,7 +13,7 @@ fn first_ride(frames: [Frame]) -> List<Int> {
 test "a rider brakes gently and pulls up within 2 m of a red line, at any speed" {
   (speed, x) = (each(1, 5, 30), each(2, 4, 20, 38))
   light = zebra(x, `"red": [[0, 99]]`)
-  ride = first_ride(film(long_road(3.0, [`"seconds": 90, "fps": 4`, eastward(2, speed), light])))
+  ride = first_ride(filmed(long_road(3.0, [`"seconds": 90, "fps": 4`, eastward(2, speed), light])))
   expect x * 1000 - 2000 <= ride[ride.size - 1] <= x * 1000 - 800
 
   // At 6 m/s², each step would be 375 mm shorter than the one before.
@@ -25,7 +24,7 @@ test "a rider brakes gently and pulls up within 2 m of a red line, at any speed"
 
 test "a rider moves off within a second of the green" {
   light = zebra(20, `"red": [[-60, 0]]`)
-  ride = first_ride(film(long_road(3.0, [`"seconds": 2, "warm_up": 60`, one_way(2), light])))
+  ride = first_ride(filmed(long_road(3.0, [`"seconds": 2, "warm_up": 60`, one_way(2), light])))
   expect ride[0] < 19_200 and ride[24] > 20_000
 }
 
@@ -34,12 +33,12 @@ test "a light that's always green, or is for other scooters, changes no ride" {
   flows = "\"flows\": [{flow("west", "east", 90)}, {flow("east", "west", 0)}]"
   (lit, unlit) =
     (long_road(9.0, [`"seconds": 12`, flows, light]), long_road(9.0, [`"seconds": 12`, flows]))
-  expect film(lit).map(frame => frame.scooters) == film(unlit).map(frame => frame.scooters)
+  expect filmed(lit).map(frame => frame.scooters) == filmed(unlit).map(frame => frame.scooters)
 }
 
 test "nobody crosses on a green that no frame shows" {
   light = zebra(4, `"red": [[0, 0.01], [0.99, 1]], "cycle": 1`)
-  frames = film(long_road(3.0, [`"seconds": 30, "fps": 1`, one_way(6), light]))
+  frames = filmed(long_road(3.0, [`"seconds": 30, "fps": 1`, one_way(6), light]))
   expect frames.all(frame => frame.scooters.all(pose => pose.disc.x <= 3200))
 }
 
@@ -59,7 +58,7 @@ fn expect_no_crossing(
   red: Int,
   green: Int,
 ) {
-  frames = film(long_road(5.0, [
+  frames = filmed(long_road(5.0, [
     "\"seconds\": 10, \"fps\": {fps}, \"seed\": {seed}",
     eastward(per_minute, speed),
     zebra(x, "\"red\": [[0, {F64(red) / 10.0}]], \"cycle\": {F64(red + green) / 10.0}"),
@@ -91,7 +90,7 @@ test "a rider who is pushed back over the line between two frames is still bound
 }
 
 test "a rider doesn't ride onto the line just before the red, if there's no room beyond it" {
-  frames = film(long_road(3.0, [
+  frames = filmed(long_road(3.0, [
     `"seconds": 30, "fps": 4`,
     one_way(40),
     zebra(20, "\"red\": [[{F64(each(24..=40)) / 4.0}, 30]]"),
@@ -105,6 +104,6 @@ test "a rider doesn't ride onto the line just before the red, if there's no room
 
 test "a green of one second lets the front rider go" {
   light = zebra(20, `"red": [[-60, 0], [1, 9]]`)
-  frames = film(long_road(3.0, [`"seconds": 3, "warm_up": 60`, one_way(2), light]))
+  frames = filmed(long_road(3.0, [`"seconds": 3, "warm_up": 60`, one_way(2), light]))
   expect frames[0].lights[0].crossed == 0 and frames[24].lights[0].crossed == 1
 }

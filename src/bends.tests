@@ -1,10 +1,8 @@
 import vectors { vec2 }
 import ./footage
 import ./geometry { Segment, Vector }
-import ./review { Review }
-import ./samples { both_ways, clean_take, flow, one_way, winding_road }
+import ./samples { both_ways, clean_take, filmed, flow, one_way, reviewed, winding_road }
 import ./scene { Scene }
-import ./simulation
 
 // The middle of a road. Each leg turns right by some degrees, and goes on for some meters.
 fn course(legs: [(Int, Int)]) -> List<Vector> {
@@ -32,8 +30,7 @@ test "a corner, a slight bend, a curve and an S-bend each carry 36 a minute both
   )
 
   staged = winding_road(middle, 7.0, "\"seconds\": 120, \"seed\": {each(1..=5)}, {both_ways(36)}")
-  frames = simulation.film(staged)
-  review = Review.of(staged, frames)
+  (frames, review) = reviewed(staged)
   expect frames[frames.size - 1].counts.sum(count => count.gone) >= 120
   expect review.queues.is_empty() and review.overlaps.is_empty()
 }
@@ -42,9 +39,9 @@ test "a bend has room to spare, since riders go through it in single file" {
   set_time_limit(120s)
   middle = each(course([(0, 25), (45, 25)]), course([(0, 21), (90, 7), (-90, 21)]))
   staged = winding_road(middle, 7.0, "\"seconds\": 120, \"seed\": {each(1..=3)}, {both_ways(50)}")
-  frames = simulation.film(staged)
+  (frames, review) = reviewed(staged)
   expect frames[frames.size - 1].counts.sum(count => count.gone) >= 170
-  expect Review.of(staged, frames).queues.is_empty()
+  expect review.queues.is_empty()
 }
 
 test "light traffic meets in a corner with no jam" {
@@ -60,7 +57,7 @@ test "light traffic meets in a slight bend with no jam" {
 
 // Everywhere that the scene's scooters are seen.
 fn places_in(staged: Scene) -> List<Vector> {
-  frames = simulation.film(staged)
+  frames = filmed(staged)
   expect frames[frames.size - 1].counts[0].gone > 0
   footage.tracks(frames).flat_map(track => track.poses.map(pose => pose.disc.center()))
 }

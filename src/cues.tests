@@ -1,10 +1,8 @@
 import ./disc { Disc }
 import ./footage { Frame }
 import ./report
-import ./review { Review }
-import ./samples { cued_flow, flow, road, road_json }
+import ./samples { cued_flow, filmed, flow, reviewed, road, road_json }
 import ./scene
-import ./simulation { film }
 
 // The field for one flow from the west.
 fn cued(times: Str, per_minute: Int = 0) -> Text {
@@ -19,7 +17,7 @@ fn entries(frames: [Frame], of_flow: Size = 0) -> List<Size> {
 }
 
 fn entries_at(fps: F64, times: Str) -> List<Size> {
-  entries(film(road(7.0, "\"seconds\": 4, \"fps\": {fps}, {cued(times)}")))
+  entries(filmed(road(7.0, "\"seconds\": 4, \"fps\": {fps}, {cued(times)}")))
 }
 
 test entries_at {
@@ -54,8 +52,8 @@ test "each cue adds one arrival in its frame, and the others arrive as before" (
   set_time_limit(120s)
   warm_up = if has_warm_up { 1 } else { 0 }
   rest = "\"seconds\": 4, \"warm_up\": {warm_up}, \"fps\": {fps}, \"seed\": {seed}"
-  plain = film(road(4.0, "{rest}, {samples.one_way(per_minute)}"))
-  for at, frame in film(road(4.0, "{rest}, {cued(as_json(times), per_minute)}")) {
+  plain = filmed(road(4.0, "{rest}, {samples.one_way(per_minute)}"))
+  for at, frame in filmed(road(4.0, "{rest}, {cued(as_json(times), per_minute)}")) {
     due = Set.of(times).count(time => -100 * warm_up <= time and time * fps <= 100 * at)
     expect frame.counts[0].arrived == plain[at].counts[0].arrived + due
 
@@ -65,7 +63,7 @@ test "each cue adds one arrival in its frame, and the others arrive as before" (
 }
 
 test "a cued scooter waits for a walker to leave the gate" {
-  frames = film(road(2.5, """
+  frames = filmed(road(2.5, """
     "seconds": 4, "fps": 10, {cued("[1]")},
     "walkers": [\{"name": "Lan", "path": [[2, 0.5, 1.25], [2.1, 0.5, -3]]}]
     """))
@@ -80,7 +78,8 @@ test "a cued scooter goes ahead of a queue at its gate, by any of the gate's nam
     "flows": [{flow("west", "east", 300)}, {cued_flow(each("west", "home"), "east", "[2.1]")}],
     "walkers": [\{"name": "Lan", "path": [[2, 0.5, 1.25], [2.1, 0.5, -3]]}]
     """)
-  frames = film(scene.read(source.replace(`"gates": {`, `"gates": {"home": [[0, 0], [0, 2.5]], `)))
+  frames =
+    filmed(scene.read(source.replace(`"gates": {`, `"gates": {"home": [[0, 0], [0, 2.5]], `)))
   expect frames[20].counts[0].waiting == 10
   expect entries(frames, of_flow: 1) == [21]
 }
@@ -107,7 +106,7 @@ test "a cued scooter is never early, and is late only while it has no room" (
 ) {
   set_time_limit(120s)
   lights = if has_light { samples.zebra(4, `"red": [[0, 3]]`) } else { `"lights": []` }
-  frames = film(road(F64(width), """
+  frames = filmed(road(F64(width), """
     "seconds": 4, "fps": 10, "seed": {seed}, {lights},
     "flows": [
       {flow("west", "east", eastward)}, {flow("east", "west", westward)},
@@ -125,7 +124,7 @@ test "a cued scooter is never early, and is late only while it has no room" (
 }
 
 test "a cued scooter makes its frame though a walker is about to cross its way" (seed: Int) {
-  frames = film(road(2.5, """
+  frames = filmed(road(2.5, """
     "seconds": 4, "fps": 10, "seed": {seed}, {cued("[1]")},
     "walkers": [\{"name": "Lan", "path": [[0, 2, -1], [5, 2, 4]]}]
     """))
@@ -135,7 +134,7 @@ test "a cued scooter makes its frame though a walker is about to cross its way" 
 
 test "as many as fit abreast enter in one frame, and the next waits" (seed: Int) {
   (width, abreast) = each((4.0, 1), (4.2, 2), (6.3, 3))
-  frames = film(road(width, """
+  frames = filmed(road(width, """
     "seconds": 3, "fps": 10, "seed": {seed}, {cued("[0.01, 0.02, 0.03, 0.04]")}
     """))
   expect (frames[1].counts[0].on_screen, frames[1].counts[0].waiting) == (abreast, 4 - abreast)
@@ -145,15 +144,15 @@ test "as many as fit abreast enter in one frame, and the next waits" (seed: Int)
 test "cued riders set off at speeds that vary within a fifth of their flow's" {
   times = "{List.filled_by(30, at => 5 * at)}"
   fast = cued(times).replace(`"cues"`, `"speed": 10, "cues"`)
-  rides = footage.tracks(film(road(7.0, "\"seconds\": 150, \"fps\": 10, {fast}")))
+  rides = footage.tracks(filmed(road(7.0, "\"seconds\": 150, \"fps\": 10, {fast}")))
   speeds = rides.map(ride => ride.poses[0].disc.distance_to(ride.poses[10].disc))
   expect speeds.size == 30 and speeds.all(speed => 7.99 <= speed <= 12.01)
   expect speeds.any(speed => speed < 9.0) and speeds.any(speed => speed > 11.0)
 }
 
 test "a cue doesn't change the rides of those who never meet its scooter" {
-  plain = film(road(7.0, `"seconds": 40, "warm_up": 0.5, ` + cued("[]", per_minute: 2)))
-  frames = film(road(7.0, `"seconds": 40, "warm_up": 0.5, ` + cued("[-0.5]", per_minute: 2)))
+  plain = filmed(road(7.0, `"seconds": 40, "warm_up": 0.5, ` + cued("[]", per_minute: 2)))
+  frames = filmed(road(7.0, `"seconds": 40, "warm_up": 0.5, ` + cued("[-0.5]", per_minute: 2)))
   expect not entries(plain).is_empty()
   expect frames[120..].map(frame => frame.discs()) == plain[120..].map(frame => frame.discs())
 }
@@ -177,7 +176,7 @@ test "the report lists exactly the cues that are due in the shot and miss their 
     "flows": [{flows.join(", ")}, {flow("west", "east", per_minute)}],
     "walkers": [\{"name": "Lan", "path": [[0, 1, -1], [4, 1, {width - 1}]]}]
     """)
-  frames = film(staged)
+  (frames, review) = reviewed(staged)
 
   // Nobody gets across in so short a warm-up, so a flow's scooters are all seen, in their cues'
   // order.
@@ -193,7 +192,7 @@ test "the report lists exactly the cues that are due in the shot and miss their 
   }
 
   lines = late.sorted_by(((due, _)) => due).map(((_, line)) => line).join("")
-  text = report.write(staged, frames, Review.of(staged, frames))
+  text = report.write(staged, frames, review)
   if late.is_empty() {
     expect not text.contains("Late cues")
   } else {

@@ -1,5 +1,4 @@
-import ./samples { flow, long_road, one_way, zebra }
-import ./simulation { film }
+import ./samples { filmed, flow, long_road, one_way, zebra }
 import ./footage
 
 // The line is at x = 20 m, and these are in millimeters.
@@ -27,12 +26,12 @@ test "in single file, those before the first gap of over 4 m are held" (places: 
 
 test "a hold in the warm-up is remembered" {
   light = zebra(20, `"red": [[-60, -0.5]]`)
-  frames = film(long_road(3.0, [`"seconds": 1, "warm_up": 60`, one_way(2), light]))
+  frames = filmed(long_road(3.0, [`"seconds": 1, "warm_up": 60`, one_way(2), light]))
   expect frames[0].scooters[0].since_held == 13 and frames[23].scooters[0].since_held == 36
 }
 
 test "a scooter that has crossed the line isn't held by it" {
-  frames = film(long_road(3.0, [
+  frames = filmed(long_road(3.0, [
     `"seconds": 1, "warm_up": 60`,
     one_way(1),
     zebra(20, `"red": [[-1, 9]]`),

@@ -1,8 +1,6 @@
 import ./footage { Frame, Pose }
-import ./review { Review }
-import ./samples { both_ways, long_road, one_way, zebra }
+import ./samples { both_ways, filmed, long_road, one_way, reviewed, zebra }
 import ./scene { Scene }
-import ./simulation { film }
 
 // The line is at x = 30 m, and is red until frame 120, at four frames a second.
 fn red_road(width: F64, fields: [Str]) -> Scene {
@@ -28,7 +26,7 @@ test "riders line up, stand still facing ahead in their own half, and move off o
   set_time_limit(120s)
   flows = if is_two_way { both_ways(20) } else { one_way(20) }
   staged = red_road(F64(tenths) / 10.0, ["\"seed\": {seed}", flows])
-  frames = film(staged)
+  frames = filmed(staged)
   waiting = early_comers(frames, 119)
   expect waiting.size >= 3 and waiting.any(pose => pose.disc.x >= 28_000)
   expect early_comers(frames, 100) == waiting
@@ -38,7 +36,7 @@ test "riders line up, stand still facing ahead in their own half, and move off o
     expect pose.disc.x < 28_000 or early_comers(frames, 124)[at].disc.x > pose.disc.x + 1000
   }
 
-  review = Review.of(staged, frames[..120])
+  (_, review) = reviewed(Scene { ..staged, frame_count: 120 })
   expect review.jams.is_empty() and review.close_shaves.is_empty()
 }
 
@@ -51,14 +49,13 @@ test "as many wait abreast as there's room for" {
     (12.0, both_ways(40), 3),
   )
 
-  frames = film(red_road(width, [flows]))
+  frames = filmed(red_road(width, [flows]))
   expect frames[119].scooters.count(pose => pose.flow == 0 and pose.disc.x >= 28_000) == abreast
 }
 
 test "a queue that reaches its entrance waits there, and is listed" {
   staged = red_road(3.0, [one_way(60)])
-  frames = film(staged)[..120]
-  review = Review.of(staged, frames)
+  (frames, review) = reviewed(Scene { ..staged, frame_count: 120 })
   expect frames[119].lights[0].held == frames[119].scooters.size
   expect review.queues.size == 1 and review.jams.is_empty() and review.close_shaves.is_empty()
 }

@@ -1,7 +1,5 @@
-import ./review { Review }
-import ./samples { both_ways, long_road, one_way, zebra }
+import ./samples { both_ways, filmed, long_road, one_way, reviewed, zebra }
 import ./scene { Scene }
-import ./simulation { film }
 
 // The line is at x = 30 m and is always red, and a queue has formed by frame 0.
 fn queued(width: F64, flows: Str, path: Str) -> Scene {
@@ -19,8 +17,7 @@ test "the queue opens for a walker who crosses anywhere in it, and closes again"
   x = each(24.0, 26.0, 27.5, 28.5, 29.0, 30.0, 31.0)
   (from, to) = each((-0.5, width + 2.0), (width + 0.5, -2.0))
   staged = queued(width, flows, "[4, {x}, {from}], [11, {x}, {to}]")
-  frames = film(staged)
-  review = Review.of(staged, frames)
+  (frames, review) = reviewed(staged)
   expect review.overlaps.is_empty()
 
   // An oncoming rider dodges her as on any road, which may be a close shave. Nobody else has one.
@@ -35,18 +32,18 @@ test "the queue opens for a walker who crosses anywhere in it, and closes again"
 }
 
 test "nobody stirs for a walker who crosses on the line" {
-  frames = film(queued(7.0, one_way(30), "[4, 30, -2], [11, 30, 9]"))
+  frames = filmed(queued(7.0, one_way(30), "[4, 30, -2], [11, 30, 9]"))
   expect frames.all(frame => frame.scooters[..3] == frames[0].scooters[..3])
 }
 
 test "riders wait behind a walker who stands in their half, and not beside her in the other" {
-  frames = film(queued(7.0, both_ways(10), "[0, {each(26.0, 28.0, 30.0)}, 5.5]"))
+  frames = filmed(queued(7.0, both_ways(10), "[0, {each(26.0, 28.0, 30.0)}, 5.5]"))
   waiting = frames[119].scooters.filter(pose => pose.flow == 0)[..3]
   expect waiting == frames[90].scooters.filter(pose => pose.flow == 0)[..3]
   expect waiting.all(pose => pose.disc.y >= 4300 and pose.heading.abs() < 15.0)
 }
 
 test "riders go round a walker who stands well short of the line" {
-  frames = film(queued(7.0, both_ways(3), "[0, 18, 5.5]"))
+  frames = filmed(queued(7.0, both_ways(3), "[0, 18, 5.5]"))
   expect frames[119].scooters.any(pose => pose.flow == 0 and pose.disc.x >= 28_000)
 }

@@ -1,5 +1,4 @@
-import ./samples { both_ways, frame_of, road, zebra }
-import ./simulation
+import ./samples { both_ways, filmed, frame_of, road, zebra }
 
 fn staged() -> Scene {
   road(7.0, """
@@ -53,17 +52,17 @@ fn lit(from: Str = "west") -> Scene {
 test "a still has each light's line across the road, and its lamp, in that frame's color" {
   frame = each(0..4)
   (color, other) = if frame is 1 | 2 { ("#ff1f1f", "#1fd655") } else { ("#1fd655", "#ff1f1f") }
-  svg = draw(lit(), simulation.film(lit()), :still(frame))
+  svg = draw(lit(), filmed(lit()), :still(frame))
   expect svg.contains("<path d=\"M10,0 10,7\" fill=\"none\" stroke=\"{color}\"")
   expect svg.contains("r=\"0.55\" fill=\"{color}\"") and not svg.contains(other)
 }
 
 test "a lamp is on its riders' right" {
   (from, y) = each(("west", "8.00"), ("east", "-1.00"))
-  expect draw(lit(from), simulation.film(lit(from)), :still(0)).contains("cx=\"10.00\" cy=\"{y}\"")
+  expect draw(lit(from), filmed(lit(from)), :still(0)).contains("cx=\"10.00\" cy=\"{y}\"")
 }
 
 test "a light keeps a frame's color until just before the next" {
-  expect draw(lit(), simulation.film(lit()), :animation)
+  expect draw(lit(), filmed(lit()), :animation)
     .contains(`keyTimes="0;0;0.245;0.745;1" values="none;none;inline;none;none"`)
 }

@@ -1,12 +1,11 @@
-import ./simulation
+import ./samples { reviewed }
 
 const crossing: Str = embed "../scenes/crossing.json"
 
 test "Lan crosses the river untouched, and it keeps flowing" {
   set_time_limit(120s)
   staged = Scene { ..scene.read(crossing), seed: each(1..=4) }
-  frames = simulation.film(staged)
-  review = Review.of(staged, frames)
+  (frames, review) = reviewed(staged)
   expect review.overlaps.is_empty()
   expect review.close_shaves.all(shave => shave.closest.second is :scooter(_))
   expect frames.all(frame => frame.scooters.size > 55)
@@ -23,8 +22,7 @@ const crossroads: Str = embed "../scenes/crossroads.json"
 test "lights keep a busy crossroads flowing" {
   set_time_limit(240s)
   staged = Scene { ..scene.read(crossroads), seed: each(1..=5) }
-  frames = simulation.film(staged)
-  review = Review.of(staged, frames)
+  (frames, review) = reviewed(staged)
   expect frames[frames.size - 1].counts.sum(count => count.gone) >= 340
   expect review.overlaps.is_empty()
   expect review.jams.all(jam => jam.span.last - jam.span.first < 5 * 24)

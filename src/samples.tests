@@ -66,11 +66,18 @@ pub fn zebra(x: Int, timing: Str) -> Text {
   "\"lights\": [\{\"name\": \"zebra\", \"line\": {line}, \"from\": [\"west\"], {timing}}]"
 }
 
+pub fn filmed(staged: Scene) -> List<Frame> { simulation.film(staged) }
+
+pub fn reviewed(staged: Scene) -> (List<Frame>, Review) {
+  frames = simulation.film(staged)
+  (frames, Review.of(staged, frames))
+}
+
 // Expects a report that finds nothing, and returns how many from each entrance are on screen and
 // gone at the end.
 pub fn clean_take(staged: Scene) -> List<(Int, Int)> {
-  frames = simulation.film(staged)
-  expect report.write(staged, frames, Review.of(staged, frames))
+  (frames, review) = reviewed(staged)
+  expect report.write(staged, frames, review)
     .ends_with(" m: none\n\nJams: none\n\nQueues: none\n\nOverlaps: none\n")
   counts = frames[frames.size - 1].counts
   expect counts.all(count => count.waiting == 0)

@@ -1,6 +1,6 @@
 import vectors { vec2 }
 import ./geometry { Vector }
-import ./samples { flow, road, road_json, zebra }
+import ./samples { filmed, flow, road, road_json, zebra }
 
 type PerMinute = Int where 0 <= it <= 600
 
@@ -20,7 +20,7 @@ fn gap(a: Disc, b: Disc) -> F64 {
 test "the rules hold in every frame" (seed: Int, eastward: PerMinute, westward: PerMinute) {
   set_time_limit(120s)
   var seen = Set<Int>(), previous = List<Pose>()
-  for at, frame in film(busy_road(seed, eastward, westward)) {
+  for at, frame in filmed(busy_road(seed, eastward, westward)) {
     // Lan keeps to her script.
     expect frame.walkers == [Disc { x: 1000, y: min(at, 72) * 125 - 1000, radius: 300 }]
 
@@ -60,7 +60,7 @@ test "the rules hold in every frame" (seed: Int, eastward: PerMinute, westward: 
 
 test "light traffic gets through without waiting" {
   frames =
-    film(road(7.0, `"seconds": 1, "warm_up": 20, "flows": [` + flow("west", "east", 30) + "]"))
+    filmed(road(7.0, `"seconds": 1, "warm_up": 20, "flows": [` + flow("west", "east", 30) + "]"))
   count = frames[0].counts[0]
   expect count.arrived == 10 and count.waiting == 0 and count.gone >= 7
 }
@@ -72,13 +72,13 @@ test "a warm-up is the start of a longer film, cut off" (seed: Int, per_minute: 
     "fps": 12, "seed": {seed}, "flows": [{flow("west", "east", per_minute)}],
     "walkers": [\{"name": "Lan", "path": [[0, 1, 3]]}]
     """
-  whole = film(road(7.0, `"seconds": 3, ` + rest))
-  cut = film(road(7.0, `"seconds": 1, "warm_up": 2, ` + rest))
+  whole = filmed(road(7.0, `"seconds": 3, ` + rest))
+  cut = filmed(road(7.0, `"seconds": 1, "warm_up": 2, ` + rest))
   expect cut == whole[24..]
 }
 
 test "nobody enters until a walker has left the gate" {
-  frames = film(road(2.5, """
+  frames = filmed(road(2.5, """
     "seconds": 6, "flows": [{flow("west", "east", 60)}],
     "walkers": [\{"name": "Lan", "path": [[4, 0.5, 1.25], [5, 0.5, -3]]}]
     """))
@@ -88,8 +88,8 @@ test "nobody enters until a walker has left the gate" {
 }
 
 test "a seed repeats its traffic, and another seed doesn't" {
-  expect film(busy_road(1, 60, 60)) == film(busy_road(1, 60, 60))
-  expect film(busy_road(1, 60, 60)) != film(busy_road(2, 60, 60))
+  expect filmed(busy_road(1, 60, 60)) == filmed(busy_road(1, 60, 60))
+  expect filmed(busy_road(1, 60, 60)) != filmed(busy_road(2, 60, 60))
 }
 
 // Random streets with spikes and pockets, each of which once trapped a rider for good.
@@ -97,7 +97,7 @@ const awkward_streets: Str = embed "../test/data/awkward_streets.jsonl"
 
 test "riders find their way out of awkward streets" {
   for line in awkward_streets.lines() {
-    frames = film(scene.read(line))
+    frames = filmed(scene.read(line))
     count = frames[frames.size - 1].counts[0]
     expect count.waiting == 0 and count.on_screen <= 1 and count.gone >= 13
   }
@@ -172,7 +172,7 @@ test "no rider gains by going first, and none overlooks a rider or a walker" {
 
 test "riders on a clear road go within a fifth of their flow's speed" {
   speed = each(2, 5, 12)
-  frames = film(road(7.0, """
+  frames = filmed(road(7.0, """
     "seconds": 40, "fps": 10,
     "flows": [\{"from": "west", "to": "east", "per_minute": 6, "speed": {speed}}]
     """))

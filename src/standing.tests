@@ -1,9 +1,9 @@
 import vectors { vec2 }
 import ./footage { Frame }
-import ./review { Review }
-import ./samples { both_ways, clean_take, long_road, one_way, road_json, winding_road }
+import ./samples {
+  both_ways, clean_take, filmed, long_road, one_way, reviewed, road_json, winding_road,
+}
 import ./scene { Scene }
-import ./simulation
 
 fn lan(path: Str, radius: F64 = 0.3) -> Text {
   "\"walkers\": [\{\"name\": \"Lan\", \"radius\": {radius}, \"path\": [{path}]}]"
@@ -84,16 +84,14 @@ test "wherever a walker leaves 2.2 m, a lone rider passes with no jam, and widel
 ) {
   set_time_limit(120s)
   staged = spot.scene(1, seed)
-  frames = simulation.film(staged)
-  review = Review.of(staged, frames)
+  (frames, review) = reviewed(staged)
   expect review.jams.is_empty() and review.queues.is_empty() and review.overlaps.is_empty()
   expect closest_pass(frames) >= if max(spot.room, spot.other_room) >= 25 { 0.65 } else { 0.25 }
 }
 
 // Expects traffic that keeps moving, and only by riding.
 fn expect_flowing(staged: Scene) {
-  frames = simulation.film(staged)
-  review = Review.of(staged, frames)
+  (frames, review) = reviewed(staged)
   expect review.jams.all(jam => jam.span.last - jam.span.first < 5 * 24)
   expect review.queues.is_empty() and review.overlaps.is_empty()
   expect frames[frames.size - 1].counts.all(
@@ -127,8 +125,7 @@ test "where no scooter fits, riders wait well clear of a walker, and the jam is 
   walker = lan("[0, 20, {meters(left + size)}]", meters(size))
   fields = "\"seconds\": 30, \"seed\": {seed}"
   staged = long_road(meters(left + 2 * size + right), [fields, one_way(10), walker])
-  frames = simulation.film(staged)
-  review = Review.of(staged, frames)
+  (frames, review) = reviewed(staged)
   expect frames[frames.size - 1].counts[0].gone == 0 and closest_pass(frames) >= 0.25
   expect review.overlaps.is_empty() and review.jams.any(jam => jam.span.last == frames.size - 1)
 }
@@ -137,7 +134,7 @@ test "two-way traffic keeps right of a walker, even if her other side is wider" 
   set_time_limit(120s)
   staged = long_road(each(5.0, 5.6, 7.0), [`"seconds": 60`, both_ways(20), lan("[0, 20, 2.5]")])
   expect_flowing(staged)
-  for frame in simulation.film(staged) {
+  for frame in filmed(staged) {
     for pose in frame.scooters.filter(pose => (pose.disc.x - 20_000).abs() < 500) {
       expect (pose.disc.y > 2500) == (pose.flow == 0)
     }
@@ -158,10 +155,9 @@ test "a walker who sways a little still stands" {
 test "a rider who has come to a stop goes round as soon as the walker leaves room" {
   path = "[0, 20, 2.1], [70, 20, 2.1], [71, 20, {each(1.7, 2.5)}]"
   staged = long_road(4.2, [`"seconds": 100`, one_way(2), lan(path)])
-  frames = simulation.film(staged)
-  jams = Review.of(staged, frames).jams
+  (frames, review) = reviewed(staged)
   expect frames[70 * 24].counts[0].gone == 0 and frames[frames.size - 1].counts[0].gone >= 2
-  expect not jams.is_empty() and jams.all(jam => jam.span.last < 80 * 24)
+  expect not review.jams.is_empty() and review.jams.all(jam => jam.span.last < 80 * 24)
 }
 
 test "a rider who is caught beside a walker is left room to get out" {
@@ -186,14 +182,14 @@ test "a crowd on the pavement doesn't hold up a busy road" {
   set_time_limit(120s)
   crowd = List.filled_by(10, i => "\{\"name\": \"at {i}\", \"path\": [[0, {5 + 3 * i}, -1.2]]}")
   walkers = "\"walkers\": [{crowd.join(", ")}]"
-  frames = simulation.film(long_road(7.0, [`"seconds": 1, "warm_up": 60`, one_way(200), walkers]))
+  frames = filmed(long_road(7.0, [`"seconds": 1, "warm_up": 60`, one_way(200), walkers]))
   expect frames[0].counts[0].waiting <= 2 and frames[0].counts[0].gone >= 168
 }
 
 test "a river of scooters keeps flowing round a walker who stands in it" {
   set_time_limit(120s)
   walker = lan("[0, 20, {each(9.0, 14.0, 15.3, 16.2)}]")
-  frames = simulation.film(long_road(18.0, [`"seconds": 1, "warm_up": 60`, both_ways(220), walker]))
+  frames = filmed(long_road(18.0, [`"seconds": 1, "warm_up": 60`, both_ways(220), walker]))
   expect frames[0].counts.all(count => count.waiting <= 2 and count.gone >= 175)
 }
 
@@ -201,8 +197,7 @@ test "riders use the other half of a two-way gate while a walker blocks theirs" 
   set_time_limit(120s)
   walker = lan("[0, {each(0.0, 0.5, 1.5, 38.5, 39.5, 40.0)}, 5.25]")
   staged = long_road(7.0, [`"seconds": 120`, both_ways(5), walker])
-  frames = simulation.film(staged)
-  review = Review.of(staged, frames)
+  (frames, review) = reviewed(staged)
   expect frames[frames.size - 1].counts.all(count => count.gone >= 9)
   expect review.overlaps.is_empty()
 
@@ -237,8 +232,7 @@ const awkward_walkers: Str = embed "../test/data/awkward_walkers.jsonl"
 test "riders find their way past walkers in awkward streets" {
   lines = awkward_walkers.lines()
   staged = scene.read(lines[each(0..lines.size)])
-  frames = simulation.film(staged)
+  (frames, review) = reviewed(staged)
   expect frames[frames.size - 1].counts[0].gone >= 4
-  jams = Review.of(staged, frames).jams
-  expect jams.all(jam => F64(jam.span.last - jam.span.first) < 5.0 * staged.fps)
+  expect review.jams.all(jam => F64(jam.span.last - jam.span.first) < 5.0 * staged.fps)
 }
