@@ -454,3 +454,94 @@ test "a cue is listed as late if another scooter has just filled its gate" with 
       .contains("\n\nLate cues: 1\n  west: due in frame 48, on screen in frame 56\n\nClose shaves")
   })
 }
+
+// A 3 m road that Lan blocks at `x`, in a shot of 2 seconds after a long warm-up.
+fn blocked_insert(x: F64) -> Text {
+  lit_road(3, """
+    "seconds": 2, "warm_up": 60, "flows": [{flow("west", "east", 40)}],
+    "walkers": [\{"name": "Lan", "path": [[0, {x}, 1.5]]}]
+    """)
+}
+
+test "a short shot lists a jam that began in the warm-up" with scenarios {
+  with_tool(() => {
+    write_file("short.json", blocked_insert(20.0))
+    text = run_command("short.json --out short.svg").stdout
+    expect text.contains("Jams: 1\n  frames 0-47: 10 scooters stuck around")
+    expect text.contains("Queues: 1\n  frames 0-47: up to 31 waiting at west\n")
+  })
+}
+
+test "a short shot lists a queue that began in the warm-up" with scenarios {
+  expect_report(blocked_insert(0.5), """
+    Frames 0 to 47, at 24 a second
+
+    Scooters at frame 47:
+      entrance  arrived  waiting  on screen  gone
+      west      41       41       0          0
+
+    Close shaves under 0.25 m: none
+
+    Jams: none
+
+    Queues: 1
+      frames 0-47: up to 41 waiting at west
+
+    Overlaps: none
+
+    """)
+}
+
+test "a short shot lists a queue of just 2 seconds, and late cues from frame 0" with scenarios {
+  source = lit_road(3, """
+    "seconds": 1.04, "warm_up": 5,
+    "flows": [
+      {cued_flow("east", "west", "[-0.96, 0.5]")}, {cued_flow("west", "east", "[-1, 0, 0.49]")}
+    ],
+    "walkers": [
+      \{"name": "Lan", "path": [[0, 0.5, 1.5]]}, \{"name": "cart", "path": [[0, 39.5, 1.5]]}
+    ]
+    """)
+  expect_report(source, """
+    Frames 0 to 24, at 24 a second
+
+    Scooters at frame 24:
+      entrance  arrived  waiting  on screen  gone
+      east      2        2        0          0
+      west      3        3        0          0
+
+    Late cues: 3
+      west: due in frame 0, still waiting
+      east: due in frame 12, still waiting
+      west: due in frame 12, still waiting
+
+    Close shaves under 0.25 m: none
+
+    Jams: none
+
+    Queues: 1
+      frames 0-24: up to 3 waiting at west
+
+    Overlaps: none
+
+    """)
+}
+
+test "a short shot lists nothing that cleared in the warm-up" with scenarios {
+  source = lit_road(3, """
+    "seconds": 2, "warm_up": 60, "flows": [{cued_flow("west", "east", "[-55]")}],
+    "walkers": [
+      \{"name": "Lan", "path": [[-50, 0.5, 1.5], [-46, 0.5, -3]]},
+      \{"name": "cart", "path": [[-30, 20, 1.5], [-26, 20, -3]]}
+    ]
+    """)
+  expect_report(source, """
+    Frames 0 to 47, at 24 a second
+
+    Scooters at frame 47:
+      entrance  arrived  waiting  on screen  gone
+      west      1        0        0          1
+
+    {no_findings}
+    """)
+}
