@@ -1,4 +1,5 @@
-import ./samples { frame_of }
+import ./samples { frame_of, one_way, reviewed, road, zebra }
+import ./scene { Scene }
 import ./traffic { Count }
 
 // There's one frame a second. Each list has one scooter's x in each frame, in millimeters.
@@ -88,4 +89,53 @@ test "two seconds of being stuck don't count if it was held in them, or in the f
   expect jams_if_held_in(10) == [(0, 9)]
   expect jams_if_held_in(-10) == [(1, 24)]
   expect jams_if_held_in(-11) == [(0, 24)]
+}
+
+type Second = Int where 1 <= it <= 16
+type Meters = Int where 0 <= it <= 16
+type Cut = Int where 0 <= it <= 640
+type Length = Int where 1 <= it <= 96
+
+// Lan blocks an alley at `x` until one time, and a light is red until another.
+data HoldUp { x: Meters, clears: Second, red_until: Second?, seed: Int }
+
+// The same take for any `cut`, which is how many of its frames are warm-up. At 32 frames a second,
+// moving its times needs no rounding.
+fn HoldUp.scene(self, cut: Int, length: Int) -> Scene {
+  warm_up = F64(cut) / 32.0
+  clears = F64(@clears) - warm_up
+  red = @red_until.map(end => "[-99, {F64(end) - warm_up}]") else ""
+  road(3.0, """
+    "seconds": {F64(length) / 32.0}, "warm_up": {warm_up}, "fps": 32, "seed": {@seed},
+    {one_way(60)}, {zebra(8, "\"red\": [{red}]")},
+    "walkers": [\{"name": "Lan", "path": [[{clears}, {@x}, 1.5], [{clears + 2.0}, {@x}, -3]]}]
+    """)
+}
+
+test "wherever a shot begins, it lists the jams and queues that the whole take has there" (
+  hold_up: HoldUp,
+  cut: Cut,
+  length: Length,
+) {
+  set_time_limit(120s)
+  (frames, whole) = reviewed(hold_up.scene(0, cut + length))
+  (shown, review) = reviewed(hold_up.scene(cut, length))
+  expect shown == frames[cut..]
+
+  queues = whole.queues.filter(queue => queue.span.last >= cut).map(queue => {
+    span = Span { first: max(queue.span.first - cut, 0), last: queue.span.last - cut }
+    waiting = shown[span.first..=span.last].map(frame => frame.counts[0].waiting)
+    Queue { span, entrance: 0, longest: waiting.max() else panic("a span has a frame") }
+  })
+
+  expect review.queues == queues
+  for at in 0..length {
+    expect review.jams.any(jam => jam.span.first <= at <= jam.span.last)
+      == whole.jams.any(jam => jam.span.first <= cut + at <= jam.span.last)
+  }
+
+  stuck = footage.tracks(frames)
+    .filter(track => stalls_in(track, 2 * 32, 5 * 32).any(stall => stall.span.last >= cut))
+  expect Set.of(review.jams.flat_map(jam => jam.scooters))
+    == Set.of(stuck.map(track => track.poses[0].number))
 }
