@@ -11,7 +11,7 @@ None.
 5. Two riders share the effort of missing each other. A rider takes all of it for a pedestrian.
 6. The same scene gives the same animation every time, and the report describes that animation.
 7. A scooter gets out of a jam only by riding, never by jumping, vanishing or mounting a kerb.
-8. Every jam that remains is listed. Only a wait at a light is excused.
+8. Every jam and queue that reaches into the shot is listed. Only a wait at a light excuses a jam.
 9. No scooter crosses the line of a red light that binds it, at any speed or frame rate, however it's
    crowded.
 10. Each cue in the scene or its warm-up sends exactly one scooter, and never early.
@@ -39,7 +39,8 @@ None.
 - Overlaps are judged at each frame, to the millimeter, and not between frames or in the warm-up.
   Circles that just touch don't overlap, and nor does a scooter that just touches a kerb.
 - A scooter that gets exactly 1.5 m in 2 s isn't stuck. Scooters that are stuck at the same time, and got
-  stuck no more than 5 m apart, are in one jam.
+  stuck no more than 5 m apart, are in one jam. One that got stuck in the warm-up counts where it is in
+  frame 0.
 - A walker can't have a name that the report uses for something else, such as "scooter 3" or "the kerb".
 - Two walkers who overlap are listed, but they can't have a close shave. A scooter on a kerb would be
   listed as an overlap too.

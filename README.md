@@ -106,6 +106,9 @@ one frame to the next, which at a few frames a second can take it through a walk
 - **Overlaps:** a line for each pair whose circles overlap, in each frame. They happen when a walker
   leaves riders nowhere to go, or traffic is packed solid. Try another seed, path or flow.
 
+The 2 s that make a jam or a queue may begin in the warm-up. It's then listed from frame 0, with only the
+scooters that are stuck, or the most that wait, from that frame on.
+
 ## What's proved and what's tested
 The proofs are about runs that finish. They don't rule out a crash, such as running out of memory, or the
 refusal of a good scene. They're about the frames that the program works out. That the SVG shows those
@@ -175,6 +178,7 @@ frames is only tested, and so is the printing of everything in the report but th
 - Which scooters are held, the report's lines for lights, and the refusals.
 - Jams and queues. One part is proved: any 2 s in which a scooter is stuck are picked out, unless it's
   marked as held in them or shortly before. Marking it, and joining those into the listed jams, aren't.
+  That a shot which is cut from a take at random lists the jams and queues that the take has there.
 - That the time taken grows in step with a scene's length, even with a mark in every frame.
 - The SVG. test/picture_matches_report.py plays it back frame by frame, and checks the street, the
   walkers, the lights, the scooters and the counts against the scene. It works out the overlaps, close

@@ -29,8 +29,16 @@ pub data Frame {
   lights: List<Lamp> = [],
 }
 
+// `frames` are the shot's. `lead_in` is the end of the warm-up, where a jam or a queue may begin.
+pub data Footage { lead_in: List<Frame>, frames: List<Frame> }
+
 // A run of frames, including both ends.
 pub data Span { first: Size, last: Size }
+
+// The part from the frame `start` on, counted from there.
+pub fn Span.since(self, start: Size) -> Span? {
+  Span { first: max(@first - start, 0), last: try Size.of(@last - start) }
+}
 
 // A scooter by its number, a walker by her index in the scene, or the edge of the road.
 pub type Subject = scooter(Int) | walker(Size) | kerb

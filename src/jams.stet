@@ -1,7 +1,7 @@
 // Finds where the traffic stops: scooters that get nowhere, and queues at the entrances.
 import graph { UnionFind }
 import ./disc { Disc }
-import ./footage { Frame, Span, Track }
+import ./footage { Footage, Frame, Span, Track }
 import ./geometry { Vector }
 
 // A scooter is stuck if it stays within this many meters for this many seconds. A queue counts
@@ -23,15 +23,16 @@ pub data Queue { span: Span, entrance: Size, longest: Int }
 
 data Stall { span: Span, scooter: Int, disc: Disc }
 
-fn stuck_frames(fps: F64) -> Size {
+pub fn stuck_frames(fps: F64) -> Size {
   (stuck_seconds * fps).ceil().to_int() else panic("the frame rate is in range")
 }
 
 // In the order that they begin.
-pub fn find_jams(frames: [Frame], fps: F64) -> List<Jam> {
+pub fn find_jams(taken: Footage, fps: F64) -> List<Jam> {
   grace = (grace_seconds * fps).floor().to_int() else panic("the frame rate is in range")
-  stalls = footage.tracks(frames)
+  stalls = footage.tracks(taken.lead_in + taken.frames)
     .flat_map(track => stalls_in(track, stuck_frames(fps), grace))
+    .filter_map(stall => Stall { ..stall, span: try stall.span.since(taken.lead_in.size) })
     .sorted_by(stall => stall.span.first)
   var groups = UnionFind.new()
   for at, stall in stalls {
@@ -103,24 +104,32 @@ fn join_stalls(stalls: [Stall]) -> Jam {
 }
 
 // In the order that they begin.
-pub fn find_queues(frames: [Frame], fps: F64) -> List<Queue> {
-  var queues = List<Queue>(), latest = Map<Size, Size>()
+pub fn find_queues(taken: Footage, fps: F64) -> List<Queue> {
+  var queues = List<Queue>()
+  for (entrance, wait) in waits_in(taken.lead_in + taken.frames) {
+    if wait.last - wait.first < stuck_frames(fps) { continue }
+    span = wait.since(taken.lead_in.size) else continue
+    waiting = taken.frames[span.first..=span.last].map(frame => frame.counts[entrance].waiting)
+    queues.push(Queue { span, entrance, longest: waiting.max() else panic("a span has a frame") })
+  }
+
+  queues.sorted_by(queue => (queue.span.first, queue.entrance))
+}
+
+// Each run of frames in which someone is waiting at an entrance, with that entrance.
+fn waits_in(frames: [Frame]) -> List<(Size, Span)> {
+  var waits = List<(Size, Span)>(), latest = Map<Size, Size>()
   for number, frame in frames {
     for entrance, count in frame.counts {
       if count.waiting == 0 { continue }
-      if latest.get(entrance) is some(at) and queues[at].span.last == number - 1 {
-        queues[at].span.last = number
-        queues[at].longest = max(queues[at].longest, count.waiting)
+      if latest.get(entrance) is some(at) and waits[at].1.last == number - 1 {
+        waits[at].1.last = number
       } else {
-        latest[entrance] = queues.size
-        queues.push(Queue {
-          span: Span { first: number, last: number },
-          entrance,
-          longest: count.waiting,
-        })
+        latest[entrance] = waits.size
+        waits.push((entrance, Span { first: number, last: number }))
       }
     }
   }
 
-  queues.filter(queue => queue.span.last - queue.span.first >= stuck_frames(fps))
+  waits
 }

@@ -5,7 +5,8 @@ import ./traffic { Count }
 // There's one frame a second. Each list has one scooter's x in each frame, in millimeters.
 fn jams_of(rides: [List<Int>]) -> List<(Size, Size, List<Int>)> {
   frames = List.filled_by(rides[0].size, frame => frame_of(rides.map(ride => (ride[frame], 0))))
-  find_jams(frames, 1.0).map(jam => (jam.span.first, jam.span.last, jam.scooters))
+  find_jams(Footage { lead_in: [], frames }, 1.0)
+    .map(jam => (jam.span.first, jam.span.last, jam.scooters))
 }
 
 test "a scooter is stuck if it gets less than 1.5 m in two seconds" {
@@ -31,7 +32,7 @@ test "a queue is listed once it has lasted two seconds, even if it never clears"
     Frame { scooters: [], walkers: [], counts }
   })
 
-  expect find_queues(frames, 1.0)
+  expect find_queues(Footage { lead_in: [], frames }, 1.0)
     == [Queue { span: Span { first: 3, last: 5 }, entrance: 1, longest: 3 }]
 }
 
@@ -68,7 +69,7 @@ test "each of several entrances has its own queues" (moments: List<[Waiting; 3]>
     }
   }
 
-  expect find_queues(frames, 1.0) == expected
+  expect find_queues(Footage { lead_in: [], frames }, 1.0) == expected
 }
 
 // The jams of a scooter that stands for 12 s, at two frames a second, and is held in just one
@@ -80,7 +81,7 @@ fn jams_if_held_in(held: Int) -> List<(Size, Size)> {
     frame
   })
 
-  find_jams(frames, 2.0).map(jam => (jam.span.first, jam.span.last))
+  find_jams(Footage { lead_in: [], frames }, 2.0).map(jam => (jam.span.first, jam.span.last))
 }
 
 test "two seconds of being stuck don't count if it was held in them, or in the five before" {
@@ -93,7 +94,7 @@ test "two seconds of being stuck don't count if it was held in them, or in the f
 
 type Second = Int where 1 <= it <= 16
 type Meters = Int where 0 <= it <= 16
-type Cut = Int where 0 <= it <= 640
+type Quarters = Int where 0 <= it <= 80
 type Length = Int where 1 <= it <= 96
 
 // Lan blocks an alley at `x` until one time, and a light is red until another.
@@ -114,10 +115,13 @@ fn HoldUp.scene(self, cut: Int, length: Int) -> Scene {
 
 test "wherever a shot begins, it lists the jams and queues that the whole take has there" (
   hold_up: HoldUp,
-  cut: Cut,
+  warm_up: Quarters,
   length: Length,
 ) {
   set_time_limit(120s)
+
+  // Riders look for who stands on each quarter of a second, so any other cut is another take.
+  cut = 8 * warm_up
   (frames, whole) = reviewed(hold_up.scene(0, cut + length))
   (shown, review) = reviewed(hold_up.scene(cut, length))
   expect shown == frames[cut..]
@@ -138,4 +142,17 @@ test "wherever a shot begins, it lists the jams and queues that the whole take h
     .filter(track => stalls_in(track, 2 * 32, 5 * 32).any(stall => stall.span.last >= cut))
   expect Set.of(review.jams.flat_map(jam => jam.scooters))
     == Set.of(stuck.map(track => track.poses[0].number))
+}
+
+test "a jam or a queue that ends in frame 0 is listed, and one that ends just before isn't" {
+  frames = [(0, 3), (0, 2), (0, 1), (5000, 0)].map(((x, waiting)) => {
+    counts: List<Count> = [Count { arrived: waiting + 1, waiting, on_screen: 1, gone: 0 }]
+    Frame { ..frame_of([(x, 0)]), counts }
+  })
+
+  cut = each(2, 3)
+  taken = Footage { lead_in: frames[..cut], frames: frames[cut..] }
+  spans: List<Span> = if cut == 2 { [Span { first: 0, last: 0 }] } else { [] }
+  expect find_jams(taken, 1.0).map(jam => jam.span) == spans
+  expect find_queues(taken, 1.0) == spans.map(span => Queue { span, entrance: 0, longest: 1 })
 }

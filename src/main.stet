@@ -34,7 +34,7 @@ fn run(options: Options) {
   claim before report.write(staged, frames, review) {
     (any scene.read(_) returned read { identical(read, staged) })
       and (any simulation.film(filmed) returned made {
-        identical((filmed, made), (staged, frames))
+        identical((filmed, made.frames), (staged, frames))
       })
       and (any picture.draw(drawn, shown, _, marked) returned _ {
         identical((drawn, shown), (staged, frames))
@@ -66,11 +66,11 @@ fn run(options: Options) {
 
   staged = scene.read(io.read(options.scene.path()))
   shot = choose_shot(options.frame, staged.frame_count)
-  frames = simulation.film(staged)
-  review = Review.of(staged, frames)
+  taken = simulation.film(staged)
+  review = Review.of(staged, taken)
   marked: Review? = if options.clean { none } else { review }
-  io.save(options.out.path(), picture.draw(staged, frames, shot, marked))
-  io.write_stdout(report.write(staged, frames, review))
+  io.save(options.out.path(), picture.draw(staged, taken.frames, shot, marked))
+  io.write_stdout(report.write(staged, taken.frames, review))
 }
 
 fn main() -> u8 {

@@ -1,3 +1,4 @@
+import ./footage { Footage }
 import ./mistake { Mistake }
 import ./samples { flow, frame_of, road }
 
@@ -15,7 +16,8 @@ test "each finding names who was in it, and says when and where" {
     frame_of([(4000, scooter), (4000, 3000)], [(0, -9000), (4000, minh)])
   })
 
-  expect write(staged, frames, Review.of(staged, frames)).ends_with("""
+  review = Review.of(staged, Footage { lead_in: [], frames })
+  expect write(staged, frames, review).ends_with("""
     Close shaves under 0.25 m: 2
       frame 0: scooter 1 and scooter 2, 0.100 m apart in frame 0, at [4.0, 2.1]
       frames 0-2: scooter 2 and Minh, overlapping in frame 2, at [4.0, 3.5]

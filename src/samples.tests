@@ -66,11 +66,11 @@ pub fn zebra(x: Int, timing: Str) -> Text {
   "\"lights\": [\{\"name\": \"zebra\", \"line\": {line}, \"from\": [\"west\"], {timing}}]"
 }
 
-pub fn filmed(staged: Scene) -> List<Frame> { simulation.film(staged) }
+pub fn filmed(staged: Scene) -> List<Frame> { simulation.film(staged).frames }
 
 pub fn reviewed(staged: Scene) -> (List<Frame>, Review) {
-  frames = simulation.film(staged)
-  (frames, Review.of(staged, frames))
+  taken = simulation.film(staged)
+  (taken.frames, Review.of(staged, taken))
 }
 
 // Expects a report that finds nothing, and returns how many from each entrance are on screen and

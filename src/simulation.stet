@@ -5,13 +5,14 @@ import random { Rng }
 import ./avoidance { Body }
 import ./detours { Detours }
 import ./disc { Disc, is_gap_under }
-import ./footage { Frame, Lamp, Pose }
+import ./footage { Footage, Frame, Lamp, Pose }
 import ./footage_rules {
   cues_between, entered, enters_by, follows, has_no_rate, has_room, is_counted, is_numbered,
   meets_cues, shows,
 }
 import ./geometry { Vector }
 import ./holds { Holds }
+import ./jams
 import ./lineup { Place, Waiter }
 import ./rider { Rider, Surroundings, sight_range }
 import ./route { Route }
@@ -50,35 +51,37 @@ type Simulation {
 }
 
 // It uses no clock, file or other port, so the same scene always gives the same frames.
-pub fn film(scene: Scene) -> List<Frame> uses nothing {
-  claim result.size == scene.frame_count
-  claim every frame in result { is_counted(scene, frame) and is_numbered(frame) }
-  claim every frame in result {
+pub fn film(scene: Scene) -> Footage uses nothing {
+  claim result.frames.size == scene.frame_count
+  claim every frame in result.frames { is_counted(scene, frame) and is_numbered(frame) }
+  claim every frame in result.frames {
     every pose in frame.scooters { pose.disc.radius == 800 }
   }
 
-  claim every number in 1..result.size { follows(scene, result[number - 1], result[number]) }
+  claim every number in 1..result.frames.size {
+    follows(scene, result.frames[number - 1], result.frames[number])
+  }
 
   // Each frame has the scene's walkers, where their scripts put them at that frame's time.
-  claim every number, frame in result {
+  claim every number, frame in result.frames {
     frame.walkers.size == scene.walkers.size and every at, walker in scene.walkers {
       frame.walkers[at] == Disc.new(walker.position_at(F64(number) / scene.fps), walker.radius)
     }
   }
 
   // A scooter that wasn't in the frame before has room. With no warm-up, all in frame 0 are new.
-  claim every number in 1..result.size {
-    every at, pose in result[number].scooters {
-      shows(result[number - 1], pose.number) or has_room(result[number], at)
+  claim every number in 1..result.frames.size {
+    every at, pose in result.frames[number].scooters {
+      shows(result.frames[number - 1], pose.number) or has_room(result.frames[number], at)
     }
   }
 
-  claim if scene.warm_up_frames == 0 and result.size > 0 {
-    every at in 0..result[0].scooters.size { has_room(result[0], at) }
+  claim if scene.warm_up_frames == 0 and result.frames.size > 0 {
+    every at in 0..result.frames[0].scooters.size { has_room(result.frames[0], at) }
   }
 
   // By each frame, a scooter has arrived for each cue from the warm-up's first frame to that one.
-  claim every number, frame in result {
+  claim every number, frame in result.frames {
     every entrance, count in frame.counts {
       meets_cues(
         scene,
@@ -92,7 +95,8 @@ pub fn film(scene: Scene) -> List<Frame> uses nothing {
 
   start = nanoseconds(scene.time_of(-scene.warm_up_frames))
   var cued_until: Int = start - 1
-  var simulation = Simulation.new(scene), holds = Holds {}, frames = List<Frame>()
+  var simulation = Simulation.new(scene), holds = Holds {}
+  var lead_in = List<Frame>(), frames = List<Frame>()
   for frame in -scene.warm_up_frames..scene.frame_count {
     invariant frames.size == max(frame, 0) and is_booked(scene, simulation.traffic)
     invariant if frame == -scene.warm_up_frames { simulation.traffic.on_screen.size == 0 }
@@ -112,7 +116,7 @@ pub fn film(scene: Scene) -> List<Frame> uses nothing {
     spec queued = simulation.traffic
     simulation.admit_waiting(scene, time, walkers)
     holds = holds.next(scene, simulation.traffic.on_screen, time)
-    if frame >= 0 {
+    if frame >= -jams.stuck_frames(scene.fps) {
       lights = List.filled_by(scene.lights.size, at => Lamp {
         is_red: scene.lights[at].schedule.is_red(time),
         held: holds.counts[at],
@@ -124,13 +128,13 @@ pub fn film(scene: Scene) -> List<Frame> uses nothing {
         next_follows(scene, frames[frames.size - 1], queued, simulation.traffic, taken)
       }
 
-      frames.push(taken)
+      if frame < 0 { lead_in.push(taken) } else { frames.push(taken) }
     }
 
     simulation.ride_frame(scene, time)
   }
 
-  frames
+  Footage { lead_in, frames }
 }
 
 // Each flow has its own random numbers, so a change to a walker doesn't change who arrives when.

@@ -71,7 +71,7 @@ def close_shaves(take, limit):
 
 def stalls(take):
     window = math.ceil(2 * take.fps)
-    for number, ride in rides(take).items():
+    for number, ride in rides(take, take.lead_in.items()).items():
         starts = [
             start
             for start in ride
@@ -81,7 +81,7 @@ def stalls(take):
 
         # Stretches that share a frame are one stall, so this joins the steps between frames.
         for first, last in runs(sorted({at for start in starts for at in range(start, start + window)})):
-            yield Stall(first, last + 1, number, ride[first + window])
+            yield Stall(max(first, 0), last + 1, number, ride[first + window])
 
 
 def jams(take):
@@ -127,11 +127,12 @@ def check_queues(take):
     listed = [tuple(map(int, re.fullmatch(pattern, line).groups())) for line in take.section("Queues")]
     waiting = [frame.waiting for frame in take.frames]
     for first, last, longest in listed:
-        assert last - first >= 2 * take.fps
+        assert last - (first or -len(take.lead_in)) >= 2 * take.fps
         assert min(waiting[first : last + 1]) > 0 and longest <= max(waiting[first : last + 1])
     if len({flow["from"] for flow in take.scene["flows"]}) == 1:
-        spans = runs([at for at, count in enumerate(waiting) if count > 0])
-        assert listed == [(a, b, max(waiting[a : b + 1])) for a, b in spans if b - a >= 2 * take.fps]
+        spans = runs([at for at, frame in [*take.lead_in.items(), *enumerate(take.frames)] if frame.waiting])
+        shown = [(max(a, 0), b) for a, b in spans if b - a >= 2 * take.fps]
+        assert listed == [(a, b, max(waiting[a : b + 1])) for a, b in shown]
     return [(first, last) for first, last, _ in listed]
 
 

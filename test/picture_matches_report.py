@@ -82,6 +82,10 @@ for fps in [29.97, 23.976, 1.5]:
 one_way = checked({**bend, "flows": bend["flows"][1:2], "seconds": 12, "fps": 12.5, "warm_up": 1})
 assert one_way.section("Queues")
 
+# A short shot of a road that has been blocked since the warm-up.
+insert = checked(road(40, 3, [("west", "east", 40)], [[0, 20, 1.5]], seconds=1, warm_up=60))
+assert insert.section("Jams") and insert.section("Queues")
+
 # The crossroads, through a whole cycle of its lights.
 crossroads = json.loads((Path(__file__).parent / "../scenes/crossroads.json").read_text())
 checked({**crossroads, "seconds": 45, "fps": 6, "walkers": []})

@@ -36,10 +36,10 @@ def is_inside(polygon, point):
     return abs(sum(math.atan2(turn.imag, turn.real) for turn in turns)) > math.pi
 
 
-def rides(take):
+def rides(take, lead_in=()):
     """For each scooter, its circle in each frame that has it."""
     found = {}
-    for at, frame in enumerate(take.frames):
+    for at, frame in [*lead_in, *enumerate(take.frames)]:
         for number, circle in frame.scooters.items():
             found.setdefault(number, {})[at] = circle
     return found

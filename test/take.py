@@ -1,4 +1,6 @@
 """Runs the built program on a scene, and reads the frames back from its SVG."""
+import copy
+import functools
 import json
 import math
 import os
@@ -40,6 +42,23 @@ class Take:
         assert self.picture.durations == {self.duration}
         assert self.report.startswith(f"Frames 0 to {frame_count - 1}, at {self.fps} a second\n")
         self.frames = [self.read_frame(self.picture, number) for number in range(frame_count)]
+
+    @functools.cached_property
+    def lead_in(self):
+        """The warm-up's last 2 seconds by frame number, from a shot of the same take that begins then."""
+        warm_up = nearest_whole(self.scene.get("warm_up", 0) * self.fps)
+        count = min(math.ceil(2 * self.fps), warm_up)
+        if count == 0:
+            return {}
+        shift, scene = count / self.fps, copy.deepcopy(self.scene)
+        scene.update(seconds=(count + 1) / self.fps, warm_up=(warm_up - count) / self.fps)
+        for flow in scene["flows"]:
+            flow["cues"] = [cue + shift for cue in flow.get("cues", [])]
+        for walker in scene["walkers"]:
+            walker["path"] = [[time + shift, x, y] for time, x, y in walker["path"]]
+        *earlier, first = Take(scene).frames
+        assert first == self.frames[0]
+        return dict(enumerate(earlier, -count))
 
     def run(self, *options):
         with open("scene.json", "w") as file:
