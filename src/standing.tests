@@ -1,7 +1,7 @@
 import vectors { vec2 }
 import ./footage { Frame }
 import ./samples {
-  both_ways, clean_take, filmed, long_road, one_way, reviewed, road_json, winding_road,
+  both_ways, clean_take, cued_flow, filmed, long_road, one_way, reviewed, road_json, winding_road,
 }
 import ./scene { Scene }
 
@@ -235,4 +235,12 @@ test "riders find their way past walkers in awkward streets" {
   (frames, review) = reviewed(staged)
   expect frames[frames.size - 1].counts[0].gone >= 4
   expect review.jams.all(jam => F64(jam.span.last - jam.span.first) < 5.0 * staged.fps)
+}
+
+fn on_cue(times: Str) -> Text { "\"flows\": [{cued_flow("west", "east", times)}]" }
+
+test "a lone rider goes round a walker who strolls toward her, or ahead of her" {
+  path = each("[0, 30, 5.5], [35, -5, 5.5]", "[0, 20, 5.5], [40, 40, 5.5]")
+  staged = long_road(7.0, [`"seconds": 40, "seed": 5`, on_cue("[1]"), lan(path)])
+  expect clean_take(staged) == [(0, 1)]
 }
