@@ -244,3 +244,46 @@ test "a lone rider goes round a walker who strolls toward her, or ahead of her" 
   staged = long_road(7.0, [`"seconds": 40, "seed": 5`, on_cue("[1]"), lan(path)])
   expect clean_take(staged) == [(0, 1)]
 }
+
+// These are in tenths of a meter, and of a meter a second.
+type Ample = Int where 30 <= it <= 70
+type Meeting = Int where 100 <= it <= 300
+type Pace = Int where -15 <= it <= 15
+
+// Lan leaves `room` on one side and `other_room` on the other. She passes `x` at `pace`, which is
+// negative against the traffic.
+data Stroll {
+  radius: Radius,
+  room: Ample,
+  other_room: AnyRoom,
+  is_room_left: Bool,
+  x: Meeting,
+  pace: Pace,
+}
+
+// A minute of traffic. Lan is at `x` as a rider who was cued at 1 gets there.
+fn Stroll.scene(self, flows: Str, seed: Int) -> Scene {
+  width = @room + max(2 * @radius + @other_room, 0)
+  y = meters(if @is_room_left { @room + @radius } else { width - @room - @radius })
+  (x, time) = (meters(@x), 1.0 + meters(@x) / 5.0)
+  path = [0.0, 70.0].map(mark => "[{mark}, {x + meters(@pace) * (mark - time)}, {y}]").join(", ")
+  long_road(meters(width), ["\"seconds\": 60, \"seed\": {seed}", flows, lan(path, meters(@radius))])
+}
+
+test "wherever a walker who strolls leaves 3 m, a lone rider passes with no jam or close shave" (
+  stroll: Stroll,
+  seed: Int,
+) {
+  set_time_limit(120s)
+  expect clean_take(stroll.scene(on_cue("[1]"), seed)) == [(0, 1)]
+}
+
+test "wherever a walker who strolls leaves 3 m, 20 a minute pass with no jam of over 5 seconds" (
+  stroll: Stroll,
+  seed: Int,
+) {
+  set_time_limit(120s)
+  (frames, review) = reviewed(stroll.scene(one_way(20), seed))
+  expect review.overlaps.is_empty() and frames[frames.size - 1].counts[0].gone >= 14
+  expect review.jams.all(jam => jam.span.last - jam.span.first < 5 * 24)
+}
