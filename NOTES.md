@@ -28,7 +28,10 @@ None.
 - A via line on the wrong side of a two-way bend overrules keeping right there.
 - A walker stands if she moves no more than 5 cm in the next half second. Riders try a gap from about
   2.05 m between her and a kerb, or 2.2 m between two who stand.
-- Riders don't squeeze past a walker who is moving. So one who walks into or out of a tight spot can hold
+- A walker strolls if she follows the nearest kerb, straying by no more than 0.2 m/s and half her speed along
+  it. On any road, riders pick their way past her as if she stood where she is for the moment.
+- Riders don't swerve for a walker who is beyond their exit. They only keep their distance.
+- Riders don't squeeze past a walker who is crossing. So one who walks into or out of a tight spot can hold
   a rider up for some seconds, or stop just as one darts by at under 0.25 m.
 - In two-way traffic, a rider takes a tight gap on her own side of a standing walker, rather than a wide
   one among the oncoming traffic.

@@ -83,6 +83,10 @@ This flow sends just two scooters, on cue:
 - **A walker who stands.** Riders get past if she leaves 2.2 m between her circle and a kerb, on either
   side. They give her 0.7 m where there's room, and what the gap allows where there isn't. Where no scooter
   fits, they wait, and the jam is listed.
+- **A walker who strolls.** On a one-way road, riders go round one who walks either way along it at up to
+  1.5 m/s, if she leaves 3 m on one side. Riders in a flow at 1 m/s may be too slow to get out of her way,
+  and far more than 20 a minute can pile up in front of her. They plan their way again four times a second,
+  so a road with dozens of such walkers is slow to work out.
 - **Lights.** Riders know the timetable, and brake in good time. They pull up about 1.5 m from the line, and
   later ones close up behind, about 2 m apart across the road and on their own half if it's two-way. They
   back out of a walker's way, but never cross a red line for her. They don't sort themselves by where
@@ -166,6 +170,7 @@ frames is only tested, and so is the printing of everything in the report but th
 - That riders pass a standing walker, whose size and place on a straight road are drawn at random. A lone
   rider has no jam and stays 0.25 m from her, and at 20 a minute no jam lasts over 5 s. There are examples
   for walkers at gates, bends and islands, and in groups.
+- The same for a walker who strolls along a one-way road, with her pace drawn at random too.
 - That nobody is seen to cross on red, with speeds, frame rates, crowds and timings drawn at random and a
   cart pushing from behind. That riders brake gently, line up, stand still facing ahead on their own half,
   make way for a walker and move off on green, all on straight roads.

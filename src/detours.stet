@@ -1,18 +1,18 @@
-// Keeps each flow's route up to date with the walkers who stand in the street.
-import ./geometry { Circle, Segment }
+// Keeps each flow's route up to date with the walkers who stand or stroll in the street.
+import ./geometry { Segment }
 import ./guidance { Guidance }
 import ./route { Route }
 import ./scene { Scene }
-import ./standing { Stand }
+import ./standing { Sighting, Stand }
 
-// Riders look this often for who stands, which bounds how often their routes are planned again.
+// Riders look this often for who stands or strolls, which bounds how often they plan again.
 const looks_per_second = 4.0
 
-// How things are at the time `look`. `places` and `stands` have an entry for each of the scene's
+// How things are at the time `look`. `sightings` and `stands` have an entry for each of the scene's
 // walkers, and `routes` has one for each flow. `traffic` has the legs of every route.
 pub type Detours {
   look: F64,
-  places: List<Circle?>,
+  sightings: List<Sighting?>,
   pub readonly stands: List<Stand?>,
   pub readonly routes: List<Route>,
   pub readonly traffic: List<Segment>,
@@ -20,15 +20,15 @@ pub type Detours {
 
 fn next_look(time: F64) -> F64 { (time * looks_per_second).ceil() / looks_per_second }
 
-fn places_at(scene: Scene, look: F64) -> List<Circle?> {
-  scene.walkers.map(walker => standing.place_of(walker, scene.street, look))
+fn sightings_at(scene: Scene, look: F64) -> List<Sighting?> {
+  scene.walkers.map(walker => Sighting.of(walker, scene.street, look))
 }
 
 pub fn Detours.at(scene: Scene, time: F64) -> Detours {
   look = next_look(time)
-  places = places_at(scene, look)
-  taken = places.filter_map(place => place)
-  stands = places.map(place => Stand.of(try place, scene.street, taken))
+  sightings = sightings_at(scene, look)
+  taken = sightings.filter_map(seen => seen?.place)
+  stands = sightings.map(seen => Stand.of(try seen, scene.street, taken))
   traffic = scene.flows.flat_map(flow => flow.route.legs)
   var guidance = Guidance {}
   for entry in stands {
@@ -36,12 +36,13 @@ pub fn Detours.at(scene: Scene, time: F64) -> Detours {
   }
 
   routes = scene.flows.map(flow => flow.route.guided_by(scene.street, guidance))
-  Detours { look, places, stands, routes, traffic }
+  Detours { look, sightings, stands, routes, traffic }
 }
 
-// Gives what `Detours.at` would, but only plans again when someone has stopped or set off.
+// Gives what `Detours.at` would, but only plans again when someone has stopped, set off or strolled
+// on.
 pub fn Detours.update(edit self, scene: Scene, time: F64) {
   if next_look(time) == @look { return }
   @look = next_look(time)
-  if places_at(scene, @look) != @places { self = Detours.at(scene, time) }
+  if sightings_at(scene, @look) != @sightings { self = Detours.at(scene, time) }
 }

@@ -45,8 +45,8 @@ const following_distance = 2.5
 const following_time = 1.0  // the seconds in which she makes up a difference from that
 const crawl = 0.5           // in meters per second
 
-// Within this many meters of a standing walker, a rider keeps back from one who is stuck nearer to
-// her. Otherwise the two can wedge each other in the mouth of a gap for good.
+// Within this many meters of a walker who stands or strolls, a rider keeps back from one who is
+// stuck nearer to her. Otherwise the two can wedge each other in the mouth of a gap for good.
 const courtesy_range = 6.0
 const courtesy = Caution { horizon: 0.5, margin: 1.4 }
 const stuck_speed = 1.0
@@ -169,7 +169,7 @@ pub fn Rider.choose_velocity(
 
     velocity.choose(wish, top_speed, limits)
   } else {
-    wish = @keep_back(@bearing(street, path.direction(), around) * speed, around)
+    wish = @keep_back(street, @bearing(street, path.direction(), around) * speed, around)
     outlook = if is_single_file or @is_in_convoy() { single_file_plan } else { plan }
     velocity.choose(wish, top_speed, @limits(street, route, around, outlook, path))
   }
@@ -198,15 +198,17 @@ fn Rider.bearing(self, street: Street, direction: Vector, around: Surroundings) 
   if should_lean { leaning } else { direction }
 }
 
-// The nearest to her wish that leaves room for any rider who is stuck beside a standing walker.
-fn Rider.keep_back(self, wish: Vector, around: Surroundings) -> Vector {
+// The nearest to her wish that leaves room for any rider who is stuck beside a walker who stands,
+// or is driven along by one who strolls.
+fn Rider.keep_back(self, street: Street, wish: Vector, around: Surroundings) -> Vector {
   var limits = List<Limit>()
   for entry in around.stands {
     stand = entry else continue
     berth = stand.berth_at(@position)
     if berth > courtesy_range { continue }
     for other in around.riders {
-      if other.velocity.length() < stuck_speed and stand.berth_at(other.position) < berth {
+      if distance(other.velocity, stand.velocity) < stuck_speed
+          and stand.berth_at(other.position) < berth {
         limits.push(avoidance.skirt(@body(), other, courtesy))
       }
     }
@@ -215,6 +217,12 @@ fn Rider.keep_back(self, wish: Vector, around: Surroundings) -> Vector {
   // She eases off too, or her wish to get on would outweigh backing away along a kerb.
   tightest = limits.max_by(limit => limit.least) else return wish
   eased = geometry.limit_length(wish, stuck_speed + max(-tightest.least, 0.0))
+
+  // A wish to back into a kerb would get her nowhere.
+  for kerb in street.kerbs {
+    limits.push(avoidance.keep_off(kerb, @position, kerb_clearance, single_file_plan.kerb_horizon))
+  }
+
   velocity.choose(eased, @cruising_speed, limits)
 }
 
@@ -236,7 +244,7 @@ fn Rider.is_following(self, direction: Vector, other: Body) -> Bool {
     and @is_facing(@velocity + other.velocity, other, plan.riders)
 }
 
-// A walker who stands doesn't count, since the way round her may be to the left.
+// A walker who stands or strolls doesn't count, since the way round her may be to the left.
 fn Rider.has_someone_ahead(self, direction: Vector, around: Surroundings) -> Bool {
   around.riders.any(other => {
     @is_facing(direction, other, plan.riders)
@@ -268,6 +276,15 @@ fn Rider.stops_short_of(self, walker: Body) -> Bool {
   @place is some(place)
     and @velocity.length() > stuck_speed
     and (walker.position - place.spot).dot(place.forward) > walker.radius + scooter_radius
+}
+
+// Dodging a walker who is beyond her exit could only send her into the corner of the gate.
+fn Rider.leaves_short_of(self, route: Route, walker: Body) -> Bool {
+  beyond = route.exit.direction().cross(route.exit.from - walker.position)
+  @goal == route.goals.size - 1
+    and beyond > 0.0
+    and Segment { from: @position, to: walker.position }.gap_to(route.exit)
+      < walker.radius + scooter_radius
 }
 
 // `path` is the way that she means to go, which a reflex takes no notice of.
@@ -305,6 +322,9 @@ fn Rider.limits(
     seen = walker.body_at(around.time, outlook.pedestrians.horizon / 2.0)
     if @stops_short_of(seen) {
       horizon = min(outlook.pedestrians.horizon, settled_plan.pedestrians.horizon)
+      limits.push(avoidance.skirt(body, seen, Caution { ..outlook.pedestrians, horizon }))
+    } else if @leaves_short_of(route, seen) {
+      horizon = reflex.pedestrians.horizon
       limits.push(avoidance.skirt(body, seen, Caution { ..outlook.pedestrians, horizon }))
     } else if path is some(way)
         and around.stands[at] is some(stand)

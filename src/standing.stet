@@ -1,5 +1,6 @@
-// A walker who stands still won't get out of the way, so dodging her at the last moment can end in
-// a dead end. Riders plan their way round her, as they do round an island.
+// A walker who stands still, or strolls along the road, won't get out of the way. So dodging her at
+// the last moment can end in a dead end. Riders plan their way round her as they do round an
+// island, and plan it again as she moves.
 import math { pi, tau }
 import vectors { vec2 }
 import ./geometry { Circle, Segment, Vector, distance }
@@ -30,16 +31,33 @@ const courtesy_toll = 5.0
 pub const swaying_speed = 0.1
 const sway_seconds = 0.5
 
-// Her circle, if she stands at this time, and near enough to the road to be in anyone's way.
-pub fn place_of(walker: Walker, street: Street, time: F64) -> Circle? {
+// A walker strolls if she follows the nearest kerb. She may stray from that at this speed, as a
+// slow one does with each step, and by `straying_slant` more for each meter along it.
+const straying_speed = 0.2
+const straying_slant = 0.5
+
+// A scooter needs this many seconds to get out from between a gate and a walker who is nearing it.
+const escape_seconds = 1.5
+
+// Where a walker stands or strolls. `velocity` is zero if she stands.
+pub data Sighting { place: Circle, velocity: Vector }
+
+// Returns none if she's crossing at this time, or is too far from the road to be in anyone's way.
+pub fn Sighting.of(walker: Walker, street: Street, time: F64) -> Sighting? {
   center = walker.position_at(time)
-  if walker.velocity_over(time, sway_seconds).length() > swaying_speed { return none }
   is_in_the_way = street.contains(center)
     or street.sides.any(
       side => side.distance_to(center) < walker.radius + wide_berth + scooter_radius
     )
   if not is_in_the_way { return none }
-  Circle { center, radius: walker.radius }
+
+  place = Circle { center, radius: walker.radius }
+  velocity = walker.velocity_over(time, sway_seconds)
+  if velocity.length() <= swaying_speed { return Sighting { place, velocity: Vector.zero() } }
+  kerb = try street.kerbs.min_by(kerb => kerb.distance_to(center))
+  (along, across) = (kerb.direction().dot(velocity).abs(), kerb.direction().cross(velocity).abs())
+  if across > straying_speed + straying_slant * along { return none }
+  Sighting { place, velocity }
 }
 
 // A gap beside a walker that can't take two abreast. `line` runs across it from her center, and
@@ -73,12 +91,13 @@ fn Gap.of(
 // A way through needs leeway, or riders would keep losing sight of it.
 fn Gap.is_open(self) -> Bool { @berth > least_berth + leeway }
 
-// A walker who stands.
-pub type Stand { place: Circle, gaps: List<Gap> }
+// A walker who stands, or one who strolls, as she is for the moment.
+pub type Stand { place: Circle, pub readonly velocity: Vector, gaps: List<Gap> }
 
 // Returns none if she has ample room all round. Dodging her then does better in a crowd, since it
-// doesn't draw everyone to the same waypoints. `places` are those of everyone who stands.
-pub fn Stand.of(place: Circle, street: Street, places: [Circle]) -> Stand? {
+// doesn't draw everyone to the same waypoints. `places` are those of all who stand or stroll.
+pub fn Stand.of(seen: Sighting, street: Street, places: [Circle]) -> Stand? {
+  place = seen.place
   var gaps = List<Gap?>()
   var is_in_the_open =
     street.sides.all(side => side.distance_to(place.center) - place.radius >= ample_room)
@@ -96,7 +115,7 @@ pub fn Stand.of(place: Circle, street: Street, places: [Circle]) -> Stand? {
     if room < ample_room { is_in_the_open = false }
   }
 
-  stand = Stand { place, gaps: gaps.filter_map(gap => gap) }
+  stand = Stand { place, velocity: seen.velocity, gaps: gaps.filter_map(gap => gap) }
   if is_in_the_open and not stand.gaps.any(gap => gap.is_tight) { return none }
   stand
 }
@@ -118,8 +137,9 @@ fn Stand.gaps_along(self, path: Segment) -> List<Gap> {
   @gaps.filter(gap => gap.is_open() and gap.line.direction().dot(side) > 0.5)
 }
 
+// A path that gives her ample room goes through none of her gaps, whichever way they face.
 pub fn Stand.is_tight_along(self, path: Segment) -> Bool {
-  @gaps_along(path).any(gap => gap.is_tight)
+  @within(ample_room - scooter_radius).meets(path) and @gaps_along(path).any(gap => gap.is_tight)
 }
 
 // The berth to give her on the side that the path takes. It lets a rider get to the path's end.
@@ -145,7 +165,8 @@ pub fn Stand.guide(self, edit guidance: Guidance, street: Street, traffic: [Segm
   // Nobody has to squeeze between her and a gate, since they can use another part of it.
   for gate in street.gates {
     line = Segment { from: @place.center, to: gate.line.nearest_to(@place.center) }
-    if @berth_at(line.to) < wide_berth + gate_clearance + 3.0 * slack {
+    nearing = max(@velocity.dot(line.direction()), 0.0) * escape_seconds
+    if @berth_at(line.to) - nearing < wide_berth + gate_clearance + 3.0 * slack {
       guidance.bar_both_ways(line, obstacle_toll)
     }
   }

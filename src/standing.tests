@@ -287,3 +287,31 @@ test "wherever a walker who strolls leaves 3 m, 20 a minute pass with no jam of 
   expect review.overlaps.is_empty() and frames[frames.size - 1].counts[0].gone >= 14
   expect review.jams.all(jam => jam.span.last - jam.span.first < 5 * 24)
 }
+
+test "a slow walker who sways with each step still strolls" {
+  marks = List.filled_by(600, i => {
+    "[{F64(i) / 10.0}, {30.0 - F64(i) / 100.0}, {5.2 + 0.05 * (0.6 * F64(i)).sin()}]"
+  })
+
+  expect_flowing(long_road(7.0, [`"seconds": 60`, one_way(20), lan(marks.join(", "))]))
+}
+
+// Random strolls, where two riders abreast could wedge each other in front of Lan, or one could be
+// cornered by her at a gate or in a bend.
+const awkward_strolls: Str = embed "../test/data/awkward_strolls.jsonl"
+
+test "riders get past a walker who strolls at an awkward moment" {
+  lines = awkward_strolls.lines()
+  staged = scene.read(lines[each(0..lines.size)])
+  (_, review) = reviewed(staged)
+  expect review.overlaps.is_empty()
+  expect review.jams.all(jam => F64(jam.span.last - jam.span.first) < 5.0 * staged.fps)
+}
+
+test "the gaps in a line of walkers at the kerb don't put a whole river into single file" {
+  set_time_limit(120s)
+  line = List.filled_by(12, i => "\{\"name\": \"at {i}\", \"path\": [[0, {3 + 3 * i}, 1]]}")
+  walkers = "\"walkers\": [{line.join(", ")}]"
+  frames = filmed(long_road(18.0, [`"seconds": 1, "warm_up": 40`, both_ways(220), walkers]))
+  expect frames[0].counts.sum(count => count.gone) >= 220
+}
