@@ -315,3 +315,22 @@ test "the gaps in a line of walkers at the kerb don't put a whole river into sin
   frames = filmed(long_road(18.0, [`"seconds": 1, "warm_up": 40`, both_ways(220), walkers]))
   expect frames[0].counts.sum(count => count.gone) >= 220
 }
+
+fn both_on_cue(eastward: Str, westward: Str) -> Text {
+  "\"flows\": [{cued_flow("west", "east", eastward)}, {cued_flow("east", "west", westward)}]"
+}
+
+test "riders meet beside a walker on a 6 m road with no jam" {
+  fields = `"seconds": 60, "seed": 6, "close_shave": 0.01`
+  staged = long_road(6.0, [fields, both_on_cue("[1, 4]", "[1, 4]"), lan("[0, 20, 1.5]")])
+  expect clean_take(staged) == [(0, 2), (0, 2)]
+}
+
+test "a 6 m road carries 20 a minute each way past a walker" {
+  set_time_limit(120s)
+  fields = "\"seconds\": 150, \"seed\": {each(1..=20)}"
+  (frames, review) = reviewed(long_road(6.0, [fields, both_ways(20), lan("[0, 20, 1.5]")]))
+  expect frames[frames.size - 1].counts.sum(count => count.gone) >= 85
+  expect review.overlaps.is_empty()
+  expect review.jams.all(jam => jam.span.last - jam.span.first < 5 * 24)
+}
