@@ -63,10 +63,11 @@ data Spot {
 
 fn meters(tenths: Int) -> F64 { F64(tenths) / 10.0 }
 
-// A minute of traffic, with Lan on the spot throughout.
-fn Spot.scene(self, per_minute: Int, seed: Int) -> Scene {
-  width = @room + max(2 * @radius + @other_room, 0)
-  y = if @is_room_left { @room + @radius } else { width - @room - @radius }
+// A minute of traffic, with Lan on the spot throughout. `extra` is added to her room.
+fn Spot.scene(self, flows: Str, seed: Int, extra: Int = 0) -> Scene {
+  room = @room + extra
+  width = room + max(2 * @radius + @other_room, 0)
+  y = if @is_room_left { room + @radius } else { width - room - @radius }
   place = "{meters(@x)}, {meters(y)}"
   path = match @phase {
     :before_first_mark => "[62, {place}], [70, 20, -9]"
@@ -75,7 +76,7 @@ fn Spot.scene(self, per_minute: Int, seed: Int) -> Scene {
   }
 
   fields = "\"seconds\": 60, \"seed\": {seed}"
-  long_road(meters(width), [fields, one_way(per_minute), lan(path, meters(@radius))])
+  long_road(meters(width), [fields, flows, lan(path, meters(@radius))])
 }
 
 test "wherever a walker leaves 2.2 m, a lone rider passes with no jam, and widely if she can" (
@@ -83,7 +84,7 @@ test "wherever a walker leaves 2.2 m, a lone rider passes with no jam, and widel
   seed: Int,
 ) {
   set_time_limit(120s)
-  staged = spot.scene(1, seed)
+  staged = spot.scene(one_way(1), seed)
   (frames, review) = reviewed(staged)
   expect review.jams.is_empty() and review.queues.is_empty() and review.overlaps.is_empty()
   expect closest_pass(frames) >= if max(spot.room, spot.other_room) >= 25 { 0.65 } else { 0.25 }
@@ -109,7 +110,7 @@ test "wherever a walker leaves 2.2 m, 20 a minute pass with no jam of over 5 sec
   seed: Int,
 ) {
   set_time_limit(120s)
-  expect_flowing(spot.scene(20, seed))
+  expect_flowing(spot.scene(one_way(20), seed))
 }
 
 type TooLittle = Int where 7 <= it <= 18
@@ -333,4 +334,22 @@ test "a 6 m road carries 20 a minute each way past a walker" {
   expect frames[frames.size - 1].counts.sum(count => count.gone) >= 85
   expect review.overlaps.is_empty()
   expect review.jams.all(jam => jam.span.last - jam.span.first < 5 * 24)
+}
+
+test "wherever a walker leaves 4.2 m, two who meet beside her pass with no jam" (
+  spot: Spot,
+  seed: Int,
+) {
+  set_time_limit(120s)
+  ride = meters(spot.x) / 5.0
+  flows = both_on_cue("[{10.0 - ride}]", "[{2.0 + ride}]")
+  expect clean_take(spot.scene(flows, seed, extra: 20)) == [(0, 1), (0, 1)]
+}
+
+test "wherever a walker leaves 4.2 m, 20 a minute each way pass with no jam of over 5 seconds" (
+  spot: Spot,
+  seed: Int,
+) {
+  set_time_limit(120s)
+  expect_flowing(spot.scene(both_ways(20), seed, extra: 20))
 }
