@@ -35,6 +35,8 @@ None.
   a rider up for some seconds, or stop just as one darts by at under 0.25 m.
 - In two-way traffic, a rider takes a tight gap on her own side of a standing walker, rather than a wide
   one among the oncoming traffic.
+- Where a walker leaves two-way traffic from about 4.05 to 6.4 m on one side and under 3 m on the other, those
+  who have her on their left leave a lane free beside her, and everyone slows to 4.5 m/s.
 - A walker who stands right in an entrance has to leave over 2.3 m, since a scooter needs half a meter to
   enter.
 - A rider who is caught beside a standing walker backs out, and those behind her leave her room.

@@ -79,10 +79,13 @@ This flow sends just two scooters, on cue:
   has just entered, it's counted as waiting until there's room, and the report lists it as late.
 - **Bends.** Where traffic goes both ways through a bend, riders keep to their own right, with no via
   lines. One-way traffic cuts the corner. A 7 m bend carries roughly 50 scooters a minute each way at the
-  usual speed. Heavier traffic, or a two-way lane too narrow for two scooters, may jam for good.
+  usual speed. Heavier traffic may jam for good.
 - **A walker who stands.** Riders get past if she leaves 2.2 m between her circle and a kerb, on either
   side. They give her 0.7 m where there's room, and what the gap allows where there isn't. Where no scooter
   fits, they wait, and the jam is listed.
+- **Two-way traffic needs 4.2 m,** between kerbs or on one side of a walker who stands, unless she leaves
+  2.2 m on each. That carries 20 a minute each way, and riders give her about 0.4 m. A narrower way or heavier
+  traffic may jam for good. She can still cause a jam within about 4 m of a gate, in a bend or by a light.
 - **A walker who strolls.** On a one-way road, riders go round one who walks either way along it at up to
   1.5 m/s, if she leaves 3 m on one side. Riders in a flow at 1 m/s may be too slow to get out of her way,
   and far more than 20 a minute can pile up in front of her. They plan their way again four times a second,
@@ -171,6 +174,9 @@ frames is only tested, and so is the printing of everything in the report but th
   rider has no jam and stays 0.25 m from her, and at 20 a minute no jam lasts over 5 s. There are examples
   for walkers at gates, bends and islands, and in groups.
 - The same for a walker who strolls along a one-way road, with her pace drawn at random too.
+- That two riders meet with no jam beside a walker who leaves 4.2 m, whose size and place are drawn at
+  random, and that 20 a minute each way have no overlap and no jam over 5 s. On a 6 m road, at least 85 of
+  100 get through on seeds 1 to 20.
 - That nobody is seen to cross on red, with speeds, frame rates, crowds and timings drawn at random and a
   cart pushing from behind. That riders brake gently, line up, stand still facing ahead on their own half,
   make way for a walker and move off on green, all on straight roads.

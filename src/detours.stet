@@ -28,11 +28,11 @@ pub fn Detours.at(scene: Scene, time: F64) -> Detours {
   look = next_look(time)
   sightings = sightings_at(scene, look)
   taken = sightings.filter_map(seen => seen?.place)
-  stands = sightings.map(seen => Stand.of(try seen, scene.street, taken))
   traffic = scene.flows.flat_map(flow => flow.route.legs)
+  stands = sightings.map(seen => Stand.of(try seen, scene.street, taken, traffic))
   var guidance = Guidance {}
   for entry in stands {
-    if entry is some(stand) { stand.guide(edit guidance, scene.street, traffic) }
+    if entry is some(stand) { stand.guide(edit guidance, scene.street) }
   }
 
   routes = scene.flows.map(flow => flow.route.guided_by(scene.street, guidance))

@@ -169,7 +169,7 @@ pub fn Rider.choose_velocity(
 
     velocity.choose(wish, top_speed, limits)
   } else {
-    wish = @keep_back(street, @bearing(street, path.direction(), around) * speed, around)
+    wish = @keep_back(street, @bearing(street, path, around) * speed, around)
     outlook = if is_single_file or @is_in_convoy() { single_file_plan } else { plan }
     velocity.choose(wish, top_speed, @limits(street, route, around, outlook, path))
   }
@@ -186,14 +186,15 @@ fn Rider.is_squeezing_past(self, path: Segment, around: Surroundings) -> Bool {
   })
 }
 
-// The way that she wishes to go, when her route goes in this direction.
-fn Rider.bearing(self, street: Street, direction: Vector, around: Surroundings) -> Vector {
+// The way that she wishes to go, when her route goes along this path.
+fn Rider.bearing(self, street: Street, path: Segment, around: Surroundings) -> Vector {
+  direction = path.direction()
   held_up = (1.0 - @velocity.length() / @cruising_speed).clamp(0.0, 1.0)
   angle = keep_right * held_up.sqrt()  // The root has her start early, while there's still room.
   leaning = direction * angle.cos() + direction.perpendicular() * angle.sin()
 
   // Leaning into a kerb, or with nobody to pass, could trap her in a corner for good.
-  should_lean = @has_someone_ahead(direction, around)
+  should_lean = @has_someone_ahead(path, around)
     and is_clear(street, @position, @position + leaning * room_to_lean)
   if should_lean { leaning } else { direction }
 }
@@ -205,7 +206,7 @@ fn Rider.keep_back(self, street: Street, wish: Vector, around: Surroundings) -> 
   for entry in around.stands {
     stand = entry else continue
     berth = stand.berth_at(@position)
-    if berth > courtesy_range { continue }
+    if berth > courtesy_range or stand.is_in_far_lane(@position) { continue }
     for other in around.riders {
       if distance(other.velocity, stand.velocity) < stuck_speed
           and stand.berth_at(other.position) < berth {
@@ -244,11 +245,14 @@ fn Rider.is_following(self, direction: Vector, other: Body) -> Bool {
     and @is_facing(@velocity + other.velocity, other, plan.riders)
 }
 
-// A walker who stands or strolls doesn't count, since the way round her may be to the left.
-fn Rider.has_someone_ahead(self, direction: Vector, around: Surroundings) -> Bool {
+// A walker who stands or strolls doesn't count, since the way round her may be to the left. Nor
+// does a rider whom she has to follow.
+fn Rider.has_someone_ahead(self, path: Segment, around: Surroundings) -> Bool {
+  direction = path.direction()
+  is_in_line = @is_in_convoy() or @is_squeezing_past(path, around)
   around.riders.any(other => {
     @is_facing(direction, other, plan.riders)
-      and (not @is_in_convoy() or convoy.is_in_the_way(other, @position, direction))
+      and (not is_in_line or convoy.is_in_the_way(other, @position, direction))
   })
     or any at, walker in around.walkers {
       around.stands[at] is none

@@ -24,8 +24,10 @@ const stray_toll = 10.0
 // An obstacle that's this near a place leaves no room to enter there.
 const entry_clearance = 0.35
 
-// One that's this near a line is in the way of those who cross it.
+// One that's this near a line is in the way of those who cross it. If they share the rest of it
+// with oncoming traffic, they may have to squeeze by.
 const passing_clearance = 1.0
+const squeezing_clearance = 0.25
 
 // A line is searched for room in steps of this many meters, or longer ones if it's very long.
 const survey_step = 0.02
@@ -320,9 +322,11 @@ fn Goal.guided_by(self, street: Street, more: Guidance) -> Goal {
   // The line can be crossed beside an obstacle that stands on it.
   for circle in more.obstacles.filter(circle => is_in_the_way(circle, @whole)) {
     for side in [@whole.direction(), -@whole.direction()] {
-      position = @whole.nearest_to(circle.center + side * (circle.radius + passing_clearance))
-      if is_clear(street, position, @lanes.nearest_to(position)) {
-        open.push(Waypoint { position, remaining: stray_toll })
+      for clearance in [passing_clearance, squeezing_clearance] {
+        position = @whole.nearest_to(circle.center + side * (circle.radius + clearance))
+        if is_clear(street, position, @lanes.nearest_to(position)) {
+          open.push(Waypoint { position, remaining: stray_toll })
+        }
       }
     }
   }

@@ -4,7 +4,7 @@
 import math { pi, tau }
 import vectors { vec2 }
 import ./geometry { Circle, Segment, Vector, distance }
-import ./guidance { Barrier, Guidance, obstacle_toll }
+import ./guidance { Barrier, Guidance, SlowZone, obstacle_toll }
 import ./route { gate_clearance }
 import ./street { Street, kerb_clearance, leeway, scooter_radius }
 import ./walker { Walker }
@@ -19,6 +19,14 @@ const slack = 0.05
 
 // A gap that's narrower than this takes only one scooter at a time.
 const two_abreast = 4.4
+
+// Riders who meet beside a walker are in lanes this many meters apart, which reach this far along
+// the road each way. A higher toll for cutting them short would turn a rider back, and at a higher
+// speed she'd swing out of hers.
+const lane_pitch = 2.0
+const lane_reach = 4.0
+const lane_toll = 1.0
+const meeting_speed = 4.5
 
 // Dodging alone gets a rider through a gap that's this wide.
 const ample_room = 3.0
@@ -60,12 +68,17 @@ pub fn Sighting.of(walker: Walker, street: Street, time: F64) -> Sighting? {
   Sighting { place, velocity }
 }
 
-// A gap beside a walker that can't take two abreast. `line` runs across it from her center, and
-// `berth` is the most that a rider can give her there. Riders go through a tight one in single
-// file.
-data Gap { line: Segment, berth: F64, is_tight: Bool }
+// If flows pass a walker both ways, they either `part_ways` to keep right of her, or have too
+// little room on her other side and `meet` in one gap.
+type Passing = one_way | part_ways | meet
 
-// Returns none unless this much room fits one scooter but not two, with nothing else in the way.
+// A gap beside a walker that can't take two abreast in one direction. `line` runs across it from
+// her center, and `berth` is the most that a rider can give her there. Riders go through a tight
+// one in single file.
+data Gap { line: Segment, berth: F64, is_tight: Bool, passing: Passing }
+
+// Returns none unless this much room makes such a gap, with nothing else in the way. `berth` is
+// what a lone rider could give.
 fn Gap.of(
   place: Circle,
   line: Segment,
@@ -73,8 +86,9 @@ fn Gap.of(
   berth: F64,
   street: Street,
   places: [Circle],
+  traffic: [Segment],
 ) -> Gap? {
-  if not (2.0 * kerb_clearance <= room < two_abreast) { return none }
+  if not (2.0 * kerb_clearance <= room < two_abreast + lane_pitch) { return none }
   middle = place.center + line.direction() * (place.radius + room / 2.0)
   is_on_road =
     street.contains(middle) or street.gates.any(gate => gate.line.distance_to(middle) < room)
@@ -83,9 +97,17 @@ fn Gap.of(
     and places.all(other => distance(middle, other.center) >= other.radius + scooter_radius)
   if not is_free { return none }
 
+  span = line.direction() * (place.radius + two_abreast)
+  across = Segment { from: place.center - span, to: place.center + span }
+  is_two_way = across.is_crossed_both_ways(traffic)
+  has_other_side = street.contains(place.center - line.direction() * (place.radius + ample_room))
+  shared = Gap { line, berth: min(berth - lane_pitch, wide_berth), is_tight: true, passing: :meet }
+  if is_two_way and not has_other_side and shared.is_open() { return shared }
+  if room >= two_abreast { return none }
+
   // If her other side can't take two abreast either, this gap may get all of the traffic.
-  far_side = place.center - line.direction() * (place.radius + two_abreast)
-  Gap { line, berth, is_tight: room < ample_room or not street.contains(far_side) }
+  is_tight = room < ample_room or not street.contains(across.from)
+  Gap { line, berth, is_tight, passing: if is_two_way { :part_ways } else { :one_way } }
 }
 
 // A way through needs leeway, or riders would keep losing sight of it.
@@ -95,8 +117,9 @@ fn Gap.is_open(self) -> Bool { @berth > least_berth + leeway }
 pub type Stand { place: Circle, pub readonly velocity: Vector, gaps: List<Gap> }
 
 // Returns none if she has ample room all round. Dodging her then does better in a crowd, since it
-// doesn't draw everyone to the same waypoints. `places` are those of all who stand or stroll.
-pub fn Stand.of(seen: Sighting, street: Street, places: [Circle]) -> Stand? {
+// doesn't draw everyone to the same waypoints. `places` are those of all who stand or stroll, and
+// `traffic` has the legs of every route.
+pub fn Stand.of(seen: Sighting, street: Street, places: [Circle], traffic: [Segment]) -> Stand? {
   place = seen.place
   var gaps = List<Gap?>()
   var is_in_the_open =
@@ -105,13 +128,15 @@ pub fn Stand.of(seen: Sighting, street: Street, places: [Circle]) -> Stand? {
     line = Segment { from: place.center, to: kerb.nearest_to(place.center) }
     room = line.length() - place.radius
     berth = room - kerb_clearance - scooter_radius - 2.0 * slack
-    gaps.push(Gap.of(place, line, room, berth, street, places))
+    gaps.push(Gap.of(place, line, room, berth, street, places, traffic))
   }
 
   for other in places.filter(other => other != place) {
     line = Segment { from: place.center, to: other.center }
     room = line.length() - place.radius - other.radius
-    gaps.push(Gap.of(place, line, room, room / 2.0 - scooter_radius - slack, street, places))
+    gaps.push(
+      Gap.of(place, line, room, room / 2.0 - scooter_radius - slack, street, places, traffic)
+    )
     if room < ample_room { is_in_the_open = false }
   }
 
@@ -142,6 +167,13 @@ pub fn Stand.is_tight_along(self, path: Segment) -> Bool {
   @within(ample_room - scooter_radius).meets(path) and @gaps_along(path).any(gap => gap.is_tight)
 }
 
+// Whether riders meet beside her, and one at this position leaves the near lane free.
+pub fn Stand.is_in_far_lane(self, position: Vector) -> Bool {
+  gap = @gaps.first_where(gap => gap.passing is :meet) else return false
+  near_lane = @within(gap.berth).radius
+  gap.line.direction().dot(position - @place.center) > near_lane + 2.0 * scooter_radius
+}
+
 // The berth to give her on the side that the path takes. It lets a rider get to the path's end.
 pub fn Stand.berth_along(self, path: Segment) -> F64 {
   var berth = @berth_at(path.to).clamp(least_berth, wide_berth)
@@ -149,14 +181,14 @@ pub fn Stand.berth_along(self, path: Segment) -> F64 {
   berth
 }
 
-// `traffic` has the legs of every route.
-pub fn Stand.guide(self, edit guidance: Guidance, street: Street, traffic: [Segment]) {
+pub fn Stand.guide(self, edit guidance: Guidance, street: Street) {
   guidance.obstacles.push(@within(least_berth))
-  guidance.shunned.push(@within(wide_berth))
+  berth = @gaps.first_where(gap => gap.passing is :meet)?.berth else wide_berth
+  guidance.shunned.push(@within(berth))
   guidance.waypoints.append(ring_round(@within(wide_berth + slack)))
   for gap in @gaps {
     if gap.is_open() {
-      @guide_through(edit guidance, gap, traffic)
+      @guide_through(edit guidance, gap)
     } else {
       guidance.bar_both_ways(gap.line, obstacle_toll)
     }
@@ -172,17 +204,35 @@ pub fn Stand.guide(self, edit guidance: Guidance, street: Street, traffic: [Segm
   }
 }
 
-fn Stand.guide_through(self, edit guidance: Guidance, gap: Gap, traffic: [Segment]) {
+fn Stand.guide_through(self, edit guidance: Guidance, gap: Gap) {
   if gap.berth < wide_berth + slack { guidance.waypoints.append(ring_round(@within(gap.berth))) }
 
+  if gap.passing is :meet { @lay_lanes(edit guidance, gap) }
+
   // Two-way traffic would meet head on if it all took the wider side, so it keeps right instead.
-  span = gap.line.direction() * (@place.radius + two_abreast)
-  across = Segment { from: @place.center - span, to: @place.center + span }
-  if across.is_crossed_both_ways(traffic) {
+  if gap.passing is not :one_way {
     guidance.barriers.push(Barrier { line: gap.line.reversed(), toll: courtesy_toll })
   } else if gap.berth < wide_berth - 1e-6 {
     guidance.bar_both_ways(gap.line, courtesy_toll)
   }
+}
+
+// Riders who have her on their left go by in the far lane, which leaves the near one to the others.
+fn Stand.lay_lanes(self, edit guidance: Guidance, gap: Gap) {
+  out = gap.line.direction()
+  far_lane = @within(gap.berth).radius + lane_pitch
+  for along in [-lane_reach, 0.0, lane_reach] {
+    beside = @place.center + out.perpendicular() * along
+    line = Segment {
+      from: beside - out * (@place.radius + ample_room),
+      to: beside + out * (far_lane - slack),
+    }
+
+    guidance.barriers.push(Barrier { line, toll: lane_toll })
+    guidance.waypoints.push(beside + out * (far_lane + slack))
+  }
+
+  guidance.slow_zones.push(SlowZone { circle: @within(lane_pitch), speed: meeting_speed })
 }
 
 // The corners of a polygon that goes round the circle, and is nowhere more than `slack` from it.
