@@ -1,0 +1,1 @@
+// Keeps two-way traffic to the right of islands.
