@@ -1,4 +1,7 @@
-import ./samples { clean_take, cued_flow, flow, reviewed }
+import vectors { vec2 }
+import ./footage
+import ./geometry { Vector }
+import ./samples { clean_take, cued_flow, filmed, flow, reviewed }
 import ./scene { Scene }
 
 // The crossroads sample with an island in place of its lights.
@@ -37,4 +40,72 @@ test "a roundabout carries 10 a minute from each side with no jam of over 10 sec
   (_, review) = reviewed(roundabout("\"seconds\": 120, \"seed\": {each(1..=10)}", flows))
   expect review.overlaps.is_empty()
   expect review.jams.all(jam => jam.span.last - jam.span.first < 10 * 24)
+}
+
+// For each scooter, whether it passed to the right of this place. They all have to get through.
+fn passes_right_of(place: Vector, staged: Scene) -> List<Bool> {
+  frames = filmed(staged)
+  expect frames[frames.size - 1].counts.all(count => count.gone == count.arrived)
+  footage.tracks(frames).map(track => {
+    trail = track.poses.map(pose => pose.disc.center())
+    forward = trail[trail.size - 1] - trail[0]
+    beside = trail.min_by(point => forward.dot(point - place).abs()) else panic("no trail")
+    forward.cross(beside - place) > 0.0
+  })
+}
+
+type Arm = west | north | east | south
+type Others = List<(Arm, Arm)> where it.size <= 6
+
+test "whatever other flows there are, riders who go straight on keep right at a roundabout" (
+  others: Others,
+  is_north_south: Bool,
+  seed: Int,
+) {
+  set_time_limit(120s)
+  ways = if is_north_south { straight_on[2..] } else { straight_on[..2] }
+  flows = ways.map(((from, to)) => cued_flow(from, to, "[1, 5, 9]"))
+    + others.filter(((from, to)) => from != to).map(((from, to)) => flow(from.name, to.name, 0))
+  staged = roundabout("\"seconds\": 40, \"fps\": 12, \"seed\": {seed}", flows)
+  expect passes_right_of(vec2(36.0, 36.0), staged) == List.filled(6, true)
+}
+
+// A 40 m road with an island from x = 18 to 22, which has `above` and `below` meters beside it. Two
+// scooters go east, by the via lines.
+fn divided_road(
+  above: F64,
+  thickness: F64,
+  below: F64,
+  via: Str,
+  seed: Int,
+  is_two_way: Bool = true,
+) -> Scene {
+  (bottom, width) = (above + thickness, above + thickness + below)
+  var flows = cued_flow("west", "east", "[1, 6]").replace("}", ", \"via\": [{via}]}")
+  if is_two_way { flows += ", {flow("east", "west", 0)}" }
+  scene.read("""
+    \{"seconds": 30, "fps": 12, "seed": {seed}, "flows": [{flows}], "street": \{
+      "outline": [[0, 0], [40, 0], [40, {width}], [0, {width}]],
+      "gates": \{"west": [[0, 0], [0, {width}]], "east": [[40, 0], [40, {width}]]},
+      "islands": [[[18, {above}], [22, {above}], [22, {bottom}], [18, {bottom}]]]
+    }}
+    """)
+}
+
+// These are in tenths of a meter.
+type Room = Int where 23 <= it <= 70
+type Thickness = Int where 2 <= it <= 40
+
+type Along = Int where 4 <= it <= 36
+
+test "wherever a via line crosses a two-way road, riders keep right of its island" (
+  room: Room,
+  thickness: Thickness,
+  x: Along,
+  seed: Int,
+) {
+  set_time_limit(120s)
+  (side, island) = (F64(room) / 10.0, F64(thickness) / 10.0)
+  staged = divided_road(side, island, side, "[[{x}, 0], [{x}, {2.0 * side + island}]]", seed)
+  expect passes_right_of(vec2(20.0, side), staged) == [true, true]
 }
