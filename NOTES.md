@@ -26,6 +26,11 @@ None.
 - Riders slow for a sharp turn that's two-way or under 4 m wide. From 12 m away, they fall into single file
   for a two-way corner under 9 m wide, a one-way corner under 4 m, and a tight gap beside a standing walker.
 - A via line on the wrong side of a two-way bend overrules keeping right there.
+- A road is two-way at an island if flows pass it both ways, or the rider keeps to half of either of her gates.
+  She may take either side of one that's wholly 0.9 m or more right of the middle.
+- A via line is wholly on the left if no scooter fits on it right of the middle. It frees riders only at the
+  nearest island, and any up to 4 m further. Those who keep right of an island aim for the right-hand part
+  of their other via lines.
 - A walker stands if she moves no more than 5 cm in the next half second. Riders try a gap from about
   2.05 m between her and a kerb, or 2.2 m between two who stand.
 - A walker strolls if she follows the nearest kerb, straying by no more than 0.2 m/s and half her speed along

@@ -80,6 +80,9 @@ This flow sends just two scooters, on cue:
 - **Bends.** Where traffic goes both ways through a bend, riders keep to their own right, with no via
   lines. One-way traffic cuts the corner. A 7 m bend carries roughly 50 scooters a minute each way at the
   usual speed. Heavier traffic may jam for good.
+- **Islands.** Riders who go straight on along a two-way road pass to the right of an island in its middle,
+  whatever other flows there are. Only a via line wholly on the left, or no room on the right, overrules that.
+  Those who turn may need via lines to go round.
 - **A walker who stands.** Riders get past if she leaves 2.2 m between her circle and a kerb, on either
   side. They give her 0.7 m where there's room, and what the gap allows where there isn't. Where no scooter
   fits, they wait, and the jam is listed.
@@ -170,6 +173,8 @@ frames is only tested, and so is the printing of everything in the report but th
   Nothing guarantees that they never touch, which is why overlaps are listed.
 - That a lone rider keeps right on winding roads that are drawn at random, and that a 7 m corner, slight
   bend, curve and S-bend carry 36 a minute each way with no queue or overlap.
+- That riders keep right of an island, with other flows and via lines drawn at random, and that a roundabout
+  carries 10 a minute from each side on seeds 1 to 10 with no jam over 10 s.
 - That riders pass a standing walker, whose size and place on a straight road are drawn at random. A lone
   rider has no jam and stays 0.25 m from her, and at 20 a minute no jam lasts over 5 s. There are examples
   for walkers at gates, bends and islands, and in groups.
@@ -181,8 +186,7 @@ frames is only tested, and so is the printing of everything in the report but th
   cart pushing from behind. That riders brake gently, line up, stand still facing ahead on their own half,
   make way for a walker and move off on green, all on straight roads.
 - That the crossroads gets at least 340 through on seeds 1 to 5, with no overlap and no jam over 5 s.
-- That the two samples with no lights give the very picture and report that they gave before there were
-  lights, and that all three give what they gave before there were cues.
+- That the three samples give the very pictures and reports that test/run.sh has checksums for.
 - That a cued scooter is never seen early, and is late only while it has no room, with cues, widths and
   crowds drawn at random. That it has its flow's paint, route and speeds, that the others arrive as they
   would without it, and that a cue changes nothing before its frame.

@@ -109,3 +109,67 @@ test "wherever a via line crosses a two-way road, riders keep right of its islan
   staged = divided_road(side, island, side, "[[{x}, 0], [{x}, {2.0 * side + island}]]", seed)
   expect passes_right_of(vec2(20.0, side), staged) == [true, true]
 }
+
+fn keeps_right(below: F64, via: Str) -> List<Bool> {
+  passes_right_of(vec2(20.0, 3.5), divided_road(3.0, 1.0, below, via, 1))
+}
+
+test keeps_right {
+  2.0, ""                        => [true, true]
+  1.5, ""                        => [false, false]
+  1.5, "[[14, 0], [14, 5.5]]"    => [false, false]
+  3.0, "[[20, 0], [20, 3]]"      => [false, false]
+  3.0, "[[10, 3.5], [10, 0]]"    => [false, false]
+  3.0, "[[20, 0], [20, 5]]"      => [true, true]
+  3.0, "[[17.5, 9], [17.5, -9]]" => [true, true]
+}
+
+test "one-way traffic takes either side of an island" {
+  sides = [1, 2, 3, 4].flat_map(seed => {
+    passes_right_of(vec2(20.0, 3.5), divided_road(3.0, 1.0, 3.0, "", seed, is_two_way: false))
+  })
+
+  expect sides.has(true) and sides.has(false)
+}
+
+// Where scooters cross x = 20 on their way east along a two-way 7 m road that starts at [0, 0].
+// `outline` has the corners between the west gate's, and `east` has the other gate's.
+fn crossings(outline: Str, east: Str, islands: Str, via: Str = "", walkers: Str = "") -> List<F64> {
+  frames = filmed(scene.read("""
+    \{"seconds": 30, "walkers": [{walkers}], "street": \{
+      "outline": [[0, 0], {outline}, [0, 7]], "islands": [{islands}],
+      "gates": \{"west": [[0, 0], [0, 7]], "east": [{east}]}
+    }, "flows": [
+      \{"from": "west", "to": "east", "per_minute": 0, "cues": [1, 5, 9], "via": [{via}]},
+      {flow("east", "west", 0)}
+    ]}
+    """))
+  expect frames[frames.size - 1].counts[0].gone == 3
+  poses =
+    frames.flat_map(frame => frame.scooters.filter(pose => (pose.disc.x - 20_000).abs() < 200))
+  poses.map(pose => pose.disc.center().y)
+}
+
+const straight = "[40, 0], [40, 7]"
+const refuge = "[[18, 3], [22, 3], [22, 4], [18, 4]]"
+
+test "riders keep right of an island on their way to a left-hand bend" {
+  exit = "[28, -20], [35, -20]"
+  expect crossings("[28, 0], {exit}, [35, 7]", exit, refuge).all(y => y > 4.0)
+}
+
+test "riders don't leave the road to keep right of a lay-by's island" {
+  outline = "{straight}, [30, 7], [30, 14], [10, 14], [10, 7]"
+  expect crossings(outline, straight, "[[16, 7], [24, 7], [24, 8], [16, 8]]").all(y => y < 7.0)
+}
+
+test "a via line on the left of one island doesn't send riders left of the next" {
+  both = "[[6, 3], [8, 3], [8, 4], [6, 4]], {refuge}"
+  expect crossings(straight, straight, both, "[[7, 0], [7, 3]]").all(y => y > 4.0)
+}
+
+test "riders go left of an island only if a walker leaves no room on its right" {
+  (y, has_room) = each((5.5, false), (6.6, true))
+  lan = "\{\"name\": \"Lan\", \"path\": [[0, 20, {y}]]}"
+  expect crossings(straight, straight, refuge, walkers: lan).all(at => (at > 4.0) == has_room)
+}

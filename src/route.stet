@@ -18,6 +18,10 @@ const corner_clearances = [2.0, 1.3, kerb_clearance + leeway + 0.005]
 
 const settling_distance = 12.0
 
+// A via line's finish is this much longer at each end, so that a rider who is pushed wide doesn't
+// turn back for it.
+const via_overhang = 2.0
+
 // A rider goes this many meters out of her way to finish in her own lanes.
 const stray_toll = 10.0
 
@@ -36,10 +40,11 @@ const max_survey_steps = 10_000
 // A place to steer for, and the length and tolls of the best way from there to a goal.
 data Waypoint { position: Vector, remaining: F64 }
 
-// A line to cross. Riders aim for `lanes`, and have made it once they're within `reach` of
-// `finish`. If the lanes are blocked, anywhere on `whole` will do.
+// A line to cross. Riders aim for the `preferred` part of `lanes`, and have made it once they're
+// within `reach` of `finish`. If the lanes are blocked, anywhere on `whole` will do.
 pub type Goal {
   pub readonly lanes: Segment,
+  preferred: Segment,
   whole: Segment,
   finish: Segment,
   reach: F64,
@@ -55,7 +60,8 @@ pub data Stretch { left: F64, right: F64 }
 
 // Scooters start in the `openings` of `entry`, which is their part of `whole_entry` and runs from
 // left to right. The last goal is the exit. `legs` make up the shortest ways from the outermost
-// lanes, and show where the route's traffic goes.
+// lanes, and show where the route's traffic goes. It `is_two_way` if it keeps to half of either
+// gate.
 pub data Route {
   entry: Segment,
   whole_entry: Segment,
@@ -63,6 +69,7 @@ pub data Route {
   goals: List<Goal>,
   exit: Segment,
   legs: List<Segment>,
+  is_two_way: Bool,
 } where openings.size > 0 and goals.size > 0
 
 // The lane that's this fraction of the way across the openings.
@@ -91,6 +98,15 @@ fn open_stretches(line: Segment, is_open: fn(Vector) -> Bool) -> List<Stretch> {
     .split_where(lane => not is_open(line.at(lane)))
     .filter(run => not run.is_empty())
     .map(run => Stretch { left: run[0], right: run[run.size - 1] })
+}
+
+// From the first to the last of the wanted places on the line where a scooter fits.
+pub fn open_part(street: Street, line: Segment, is_wanted: fn(Vector) -> Bool) -> Segment? {
+  stretches = open_stretches(line, place => {
+    is_wanted(place) and street.contains(place) and is_clear(street, place, place)
+  })
+
+  Segment { from: line.at((try stretches.first()).left), to: line.at((try stretches.last()).right) }
 }
 
 // The places just inside a gate where a scooter fits, from left to right as it enters.
@@ -132,17 +148,24 @@ fn plan_between(street: Street, entrance: Passage, via: [Segment], exit: Passage
     runs_right = (line.at(0.5) - start).cross(line.to - line.from) >= 0.0
     lanes = (if runs_right { line } else { line.reversed() }).trimmed(lane_inset)
 
-    // The finish is generous, so that a rider who is pushed wide doesn't turn back for the line.
     waypoints = waypoints_to(street, corners, lanes)
-    finish = line.trimmed(-2.0)
-    goals.push(Goal { lanes, whole: finish, finish, reach: 2.0, waypoints })
+    finish = line.trimmed(-via_overhang)
+    goals.push(Goal { lanes, preferred: lanes, whole: finish, finish, reach: 2.0, waypoints })
     start = lanes.at(0.5)
   }
 
   whole = places_inside(exit.gate).reversed()
   lanes = exit.lanes(whole)
   waypoints = waypoints_to(street, corners, lanes)
-  goals.push(Goal { lanes, whole, finish: exit.gate.line, reach: 2.0 * gate_inset, waypoints })
+  goals.push(Goal {
+    lanes,
+    preferred: lanes,
+    whole,
+    finish: exit.gate.line,
+    reach: 2.0 * gate_inset,
+    waypoints,
+  })
+
   if goals.any(goal => goal.waypoints.is_empty()) { return none }
 
   // Beside a sharp corner, the end of a gate may have no road behind it.
@@ -151,17 +174,46 @@ fn plan_between(street: Street, entrance: Passage, via: [Segment], exit: Passage
   })
 
   if openings.is_empty() { return none }
-  legs = [openings[0].left, openings[openings.size - 1].right].flat_map(
-    lane => legs_from(street, goals, entry.at(lane), lane)
-  )
-  Route {
+  route = Route {
     entry,
     whole_entry: places_inside(entrance.gate),
     openings,
     goals,
     exit: exit.gate.line,
-    legs,
+    legs: [],
+    is_two_way: entrance.is_two_way or exit.is_two_way,
   }
+
+  route.retraced(street)
+}
+
+// The same route, with the legs that its riders would now take.
+pub fn Route.retraced(self, street: Street) -> Route {
+  outermost = [@openings[0].left, @openings[@openings.size - 1].right]
+  Route {
+    ..self,
+    legs: outermost.flat_map(lane => legs_from(street, @goals, @entry.at(lane), lane)),
+  }
+}
+
+pub fn Route.via_lines(self) -> List<Segment> {
+  @goals[..@goals.size - 1].map(via => via.finish.trimmed(via_overhang))
+}
+
+// The same route, with riders aiming for just these parts of its via lines. Where there's none,
+// they aim as before.
+pub fn Route.aimed_at(self, street: Street, parts: [Segment?]) -> Route {
+  var route = copy self
+  for at, line in @via_lines() {
+    wanted = parts[at] else continue
+    edit via = route.goals[at]
+    runs_right = wanted.direction().dot(via.lanes.direction()) >= 0.0
+    via.preferred = (if runs_right { wanted } else { wanted.reversed() }).trimmed(lane_inset)
+    via.lanes = line  // The part may be at the very end of it.
+    via.waypoints = waypoints_to(street, corner_points(street), line)
+  }
+
+  route
 }
 
 // The rest of the way, for a rider who is making for the goal that has this index.
@@ -338,8 +390,11 @@ fn Goal.guided_by(self, street: Street, more: Guidance) -> Goal {
 // From afar a rider makes for her own lane. As she nears the line she settles for the part that's
 // in front of her, so she doesn't swerve at the last moment.
 fn Goal.target(self, position: Vector, lane: F64) -> Vector {
-  nearest = @lanes.nearest_to(position)
-  nearest.mix(@lanes.at(lane), min(distance(position, nearest) / settling_distance, 1.0).powi(2))
+  nearest = @preferred.nearest_to(position)
+  nearest.mix(
+    @preferred.at(lane),
+    min(distance(position, nearest) / settling_distance, 1.0).powi(2),
+  )
 }
 
 // The slight discount breaks a tie in favor of the point that's further along.

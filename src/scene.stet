@@ -4,6 +4,7 @@ import vectors { vec2 }
 import ./bends
 import ./cues { Cues }
 import ./geometry { Segment, Vector }
+import ./islands
 import ./light { Light, Signal }
 import ./mistake { Mistake }
 import ./route { Passage, Route }
@@ -186,6 +187,12 @@ pub fn read(source: [u8]) -> Scene uses nothing {
   for at, flow in file.flows {
     flows.push(read_flow(flow, at, file.flows, street, edit entrances))
   }
+
+  shortest = flows.flat_map(flow => flow.route.legs)
+  flows = flows.map(flow => Flow {
+    ..flow,
+    route: islands.guide(street, entrances[flow.entrance], flow.route, shortest),
+  })
 
   traffic = flows.flat_map(flow => flow.route.legs)
   flows = flows.map(flow => Flow { ..flow, route: bends.guide(street, flow.route, traffic) })

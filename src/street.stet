@@ -61,6 +61,12 @@ pub fn Street.new(outline: [Vector], islands: [List<Vector>], gates: [Gate]) -> 
   }
 }
 
+pub fn Street.without_islands(self) -> Street {
+  sides = geometry.sides_of(@outline)
+  kerbs = @kerbs.filter(kerb => sides.has(kerb))
+  Street { ..self, islands: [], sides, kerbs, squeezes: squeezes_between(kerbs) }
+}
+
 // A line across each gap that a scooter fits through, but not with leeway. Routes don't cross
 // these.
 fn squeezes_between(kerbs: [Segment]) -> List<Segment> {
