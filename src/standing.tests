@@ -356,3 +356,9 @@ test "wherever a walker leaves 4.2 m, 20 a minute each way pass with no jam of o
   // If she's near its gate, a scooter may have to wait outside for oncoming ones to get by her.
   expect_flowing(spot.scene(both_ways(20), seed, extra: 20), if spot.x > 320 { 5 } else { 0 })
 }
+
+test "riders get out past a walker who stands in their exit, or beyond it" {
+  set_time_limit(120s)
+  walker = lan("[0, {meters(398 + 2 * each(0..12))}, 2.55]")
+  expect_flowing(long_road(each(3.5, 4.5, 5.1), [`"seconds": 40`, one_way(20), walker]))
+}
