@@ -327,9 +327,6 @@ fn Rider.limits(
     if @stops_short_of(seen) {
       horizon = min(outlook.pedestrians.horizon, settled_plan.pedestrians.horizon)
       limits.push(avoidance.skirt(body, seen, Caution { ..outlook.pedestrians, horizon }))
-    } else if @leaves_short_of(route, seen) {
-      horizon = reflex.pedestrians.horizon
-      limits.push(avoidance.skirt(body, seen, Caution { ..outlook.pedestrians, horizon }))
     } else if path is some(way)
         and around.stands[at] is some(stand)
         and @should_skirt(stand, seen, way) {
@@ -337,6 +334,9 @@ fn Rider.limits(
       horizon = max(outlook.kerb_horizon, @velocity.length() / acceleration)
       caution = Caution { horizon, margin: stand.berth_along(way) }
       limits.push(avoidance.skirt(body, seen, caution))
+    } else if @leaves_short_of(route, seen) {
+      horizon = reflex.pedestrians.horizon
+      limits.push(avoidance.skirt(body, seen, Caution { ..outlook.pedestrians, horizon }))
     } else {
       limits.push(avoidance.avoid(body, seen, :pedestrian, outlook.pedestrians))
     }
