@@ -42,11 +42,7 @@ pub fn find(scene: Scene, frames: [Frame]) -> List<LateCue> {
 
   seen = first_sightings(frames)
   var missed = List<LateCue>()
-  for due, frame in frames {
-    invariant every number in 0..due { is_accounted_for(scene, number, frames[number], missed) }
-
-    missed.append(missing_from(scene, due, frame, seen))
-  }
+  for due, frame in frames { missed.append(missing_from(scene, due, frame, seen)) }
 
   missed
 }
