@@ -58,10 +58,11 @@ pub fn Frame.subject(self, index: Size) -> Subject {
 // One scooter's poses, in the frames from `first_frame` on.
 pub data Track { first_frame: Size, poses: List<Pose> }
 
-// A track for each scooter that's ever seen.
-pub fn tracks(frames: [Frame]) -> List<Track> {
+// A track for each scooter that's ever seen. Its frames are counted from the start of any lead-in.
+pub fn tracks(frames: [Frame], lead_in: [Frame] = []) -> List<Track> {
   var by_number = Map<Int, Track>()
-  for number, frame in frames {
+  for number in 0..lead_in.size + frames.size {
+    frame = if number < lead_in.size { lead_in[number] } else { frames[number - lead_in.size] }
     for pose in frame.scooters {
       by_number.get_or_insert(pose.number, Track { first_frame: number, poses: [] }).poses
         .push(pose)

@@ -1,8 +1,9 @@
 // Finds where the traffic stops: scooters that get nowhere, and queues at the entrances.
 import graph { UnionFind }
 import ./disc { Disc }
-import ./footage { Footage, Frame, Span, Track }
+import ./footage { Footage, Span, Track }
 import ./geometry { Vector }
+import ./traffic { Count }
 
 // A scooter is stuck if it stays within this many meters for this many seconds. A queue counts
 // once it has lasted as long.
@@ -30,7 +31,7 @@ pub fn stuck_frames(fps: F64) -> Size {
 // In the order that they begin.
 pub fn find_jams(taken: Footage, fps: F64) -> List<Jam> {
   grace = (grace_seconds * fps).floor().to_int() else panic("the frame rate is in range")
-  stalls = footage.tracks(taken.lead_in + taken.frames)
+  stalls = footage.tracks(taken.frames, taken.lead_in)
     .flat_map(track => stalls_in(track, stuck_frames(fps), grace))
     .filter_map(stall => Stall { ..stall, span: try stall.span.since(taken.lead_in.size) })
     .sorted_by(stall => stall.span.first)
@@ -106,7 +107,9 @@ fn join_stalls(stalls: [Stall]) -> Jam {
 // In the order that they begin.
 pub fn find_queues(taken: Footage, fps: F64) -> List<Queue> {
   var queues = List<Queue>()
-  for (entrance, wait) in waits_in(taken.lead_in + taken.frames) {
+  counts =
+    taken.lead_in.map(frame => frame.counts[..]) + taken.frames.map(frame => frame.counts[..])
+  for (entrance, wait) in waits_in(counts) {
     if wait.last - wait.first < stuck_frames(fps) { continue }
     span = wait.since(taken.lead_in.size) else continue
     waiting = taken.frames[span.first..=span.last].map(frame => frame.counts[entrance].waiting)
@@ -117,10 +120,10 @@ pub fn find_queues(taken: Footage, fps: F64) -> List<Queue> {
 }
 
 // Each run of frames in which someone is waiting at an entrance, with that entrance.
-fn waits_in(frames: [Frame]) -> List<(Size, Span)> {
+fn waits_in(counts_by_frame: [[Count]]) -> List<(Size, Span)> {
   var waits = List<(Size, Span)>(), latest = Map<Size, Size>()
-  for number, frame in frames {
-    for entrance, count in frame.counts {
+  for number, counts in counts_by_frame {
+    for entrance, count in counts {
       if count.waiting == 0 { continue }
       if latest.get(entrance) is some(at) and waits[at].1.last == number - 1 {
         waits[at].1.last = number

@@ -1,6 +1,6 @@
+import ./footage { Frame }
 import ./samples { frame_of, one_way, reviewed, road, zebra }
 import ./scene { Scene }
-import ./traffic { Count }
 
 // There's one frame a second. Each list has one scooter's x in each frame, in millimeters.
 fn jams_of(rides: [List<Int>]) -> List<(Size, Size, List<Int>)> {
