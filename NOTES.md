@@ -1,7 +1,8 @@
 # Notes
 
 ## Open questions about the spec
-None.
+- Should a via line on the left overrule keeping right at every island on a route? Here it does so only at the
+  nearest one, and at any that's up to 4 m further.
 
 ## Rules that must always hold
 1. My pedestrian is where my script puts her, when it puts her there, whatever the traffic does.
@@ -28,14 +29,13 @@ None.
 - A via line on the wrong side of a two-way bend overrules keeping right there.
 - A road is two-way at an island if flows pass it both ways, or the rider keeps to half of either of her gates.
   She may take either side of one that's wholly 0.9 m or more right of the middle.
-- A via line is wholly on the left if no scooter fits on it right of the middle. It frees riders only at the
-  nearest island, and any up to 4 m further. Those who keep right of an island aim for the right-hand part
-  of their other via lines.
+- A via line is wholly on the left if no scooter fits on it right of the middle. Those who keep right of an
+  island aim for the right-hand part of their other via lines.
 - A walker stands if she moves no more than 5 cm in the next half second. Riders try a gap from about
   2.05 m between her and a kerb, or 2.2 m between two who stand.
 - A walker strolls if she follows the nearest kerb, straying by no more than 0.2 m/s and half her speed along
   it. On any road, riders pick their way past her as if she stood where she is for the moment.
-- Riders don't swerve for a walker who is beyond their exit. They only keep their distance.
+- Riders don't swerve for a walker who is well beyond their exit. They only keep their distance.
 - Riders don't squeeze past a walker who is crossing. So one who walks into or out of a tight spot can hold
   a rider up for some seconds, or stop just as one darts by at under 0.25 m.
 - In two-way traffic, a rider takes a tight gap on her own side of a standing walker, rather than a wide

@@ -178,7 +178,8 @@ frames is only tested, and so is the printing of everything in the report but th
 - That riders pass a standing walker, whose size and place on a straight road are drawn at random. A lone
   rider has no jam and stays 0.25 m from her, and at 20 a minute no jam lasts over 5 s. There are examples
   for walkers at gates, bends and islands, and in groups.
-- The same for a walker who strolls along a one-way road, with her pace drawn at random too.
+- That they pass a walker who strolls along a straight one-way road, whose size, place and pace are drawn at
+  random. A lone rider has no jam or close shave, and 20 a minute have no overlap and no jam over 5 s.
 - That two riders meet with no jam beside a walker who leaves 4.2 m, whose size and place are drawn at
   random, and that 20 a minute each way have no overlap and no jam over 5 s. On a 6 m road, at least 85 of
   100 get through on seeds 1 to 20.
