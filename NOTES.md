@@ -1,9 +1,5 @@
 # Notes
 
-## Open questions about the spec
-- Should a via line on the left overrule keeping right at every island on a route? Here it does so only at the
-  nearest one, and at any that's up to 4 m further.
-
 ## Rules that must always hold
 1. My pedestrian is where my script puts her, when it puts her there, whatever the traffic does.
 2. A scooter never appears on top of anyone. It waits until there's room.
@@ -31,6 +27,8 @@
   She may take either side of one that's wholly 0.9 m or more right of the middle.
 - A via line is wholly on the left if no scooter fits on it right of the middle. Those who keep right of an
   island aim for the right-hand part of their other via lines.
+- A via line on the left overrules keeping right only at the nearest island, and at any that's up to 4 m
+  further.
 - A walker stands if she moves no more than 5 cm in the next half second. Riders try a gap from about
   2.05 m between her and a kerb, or 2.2 m between two who stand.
 - A walker strolls if she follows the nearest kerb, straying by no more than 0.2 m/s and half her speed along
