@@ -545,3 +545,124 @@ test "a short shot lists nothing that cleared in the warm-up" with scenarios {
     {no_findings}
     """)
 }
+
+// Minh walks into Lan on the pavement, in a shot of three frames.
+fn pavement_bump() -> Text {
+  lit_road(7, """
+    "seconds": 3, "fps": 1, "flows": [{cued_flow("west", "east", "[]")}],
+    "walkers": [
+      \{"name": "Lan", "path": [[0, 10, -2]]},
+      \{"name": "Minh", "path": [[0, 10.6, -2], [2, 10.2, -2]]}
+    ]
+    """)
+}
+
+test "a clean still has no rings or timeline, and its report has every frame" with scenarios {
+  with_tool(() => {
+    write_file("still.json", pavement_bump())
+    expect run_command("still.json --out still.svg --frame 2 --clean") == CommandResult {
+      stdout: """
+        Frames 0 to 2, at 1 a second
+
+        Scooters at frame 2:
+          entrance  arrived  waiting  on screen  gone
+          west      0        0        0          0
+
+        Close shaves under 0.25 m: none
+
+        Jams: none
+
+        Queues: none
+
+        Overlaps: 2
+          frame 1: Lan and Minh, by 0.200 m, at [10.2, -2.0]
+          frame 2: Lan and Minh, by 0.400 m, at [10.1, -2.0]
+
+        """,
+    }
+
+    svg = read_file("still.svg") else panic("nothing was saved")
+    expect svg.contains("translate(10.2,-2)") and not svg.contains("<animate")
+    expect svg.contains(`<g id="rings"></g>`) and not svg.contains("<text")
+  })
+}
+
+// Expects a refusal that saves nothing, and leaves the scene's file alone.
+fn expect_refusal(source: Text, options: Str, exit_code: Int, message: Str) {
+  with_tool(() => {
+    write_file("bad.json", source)
+    expect run_command("bad.json {options}")
+      == CommandResult { exit_code, stderr: "scooters: {message}\n" }
+    expect read_file("bad.svg") is none and read_file("bad.json") == source
+  })
+}
+
+test "a frame past the end, or the scene's own file as the picture, is refused" with scenarios {
+  (options, exit_code, message) = each(
+    ("--out bad.svg --frame 3", 1, "--frame must be from 0 to 2"),
+    ("--out bad.json", 2, "--out would overwrite the scene (see --help)"),
+  )
+
+  expect_refusal(pavement_bump(), options, exit_code, message)
+}
+
+test "a scooter that enters near a walker has a close shave in frame 0" with scenarios {
+  source = lit_road(2, """
+    "seconds": 1, "fps": 1, "close_shave": 1, "flows": [{cued_flow("west", "east", "[0]")}],
+    "walkers": [\{"name": "Lan", "path": [[0, 2.1, 1]]}]
+    """)
+  expect_report(source, """
+    Frames 0 to 0, at 1 a second
+
+    Scooters at frame 0:
+      entrance  arrived  waiting  on screen  gone
+      west      1        0        1          0
+
+    Close shaves under 1 m: 1
+      frame 0: scooter 1 and Lan, 0.900 m apart in frame 0, at [1.1, 1.0]
+
+    Jams: none
+
+    Queues: none
+
+    Overlaps: none
+
+    """)
+}
+
+test "a rider turns at a via line, and leaves by the gate that she came in by" with scenarios {
+  source = lit_road(12, """
+    "seconds": 30,
+    "flows": [\{"from": "west", "to": "west", "per_minute": 0, "cues": [1], "via": [[[20, 0], [20, 12]]]}]
+    """)
+  expect_report(source, """
+    Frames 0 to 719, at 24 a second
+
+    Scooters at frame 719:
+      entrance  arrived  waiting  on screen  gone
+      west      1        0        0          1
+
+    {no_findings}
+    """)
+}
+
+test "a flow back to its own gate is refused without a via line" with scenarios {
+  source = lit_road(12, "\"seconds\": 30, \"flows\": [{cued_flow("west", "west", "[1]")}]")
+  message = "a flow that enters and leaves by west needs a via line to turn at"
+  expect_refusal(source, "--out bad.svg", 1, message)
+}
+
+test "a road that an island walls off is refused" with scenarios {
+  source = lit_road(7, "\"seconds\": 30, \"flows\": [{cued_flow("west", "east", "[1]")}]")
+    .replace(`"gates"`, `"islands": [[[18, 1.5], [22, 1.5], [22, 5.5], [18, 5.5]]], "gates"`)
+  expect_refusal(source, "--out bad.svg", 1, "a scooter can't get from west to east")
+}
+
+test "a walker who is named like a scooter is refused" with scenarios {
+  source = lit_road(7, """
+    "seconds": 30, "flows": [{cued_flow("west", "east", "[1]")}],
+    "walkers": [\{"name": "scooter 3", "path": [[0, 20, -2]]}]
+    """)
+  message = "a walker can't be named scooter 3, since the report uses that name"
+  expect_refusal(source, "--out bad.svg", 1, message)
+}
