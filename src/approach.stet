@@ -1,7 +1,7 @@
 // Whether a rider has to stop for a light. She knows its timetable, so she goes on only if she'll
 // be over the line before it's red.
 import ./avoidance { Body }
-import ./convoy { room_behind }
+import ./following { room_behind }
 import ./geometry { Segment, Vector }
 import ./guidance { braking }
 import ./rider { Rider, Surroundings, acceleration, sight_range }

@@ -1,11 +1,11 @@
 // Near a light, riders keep their line and follow the one ahead. If they wove about in the crowd
 // that a green lets go, some would be swept into the oncoming half or the mouth of a side road, and
 // be shut in by those who wait there.
-import ./approach { stopping_speed }
 import ./avoidance { Body, Limit }
 import ./files { Files }
+import ./following { room_behind }
 import ./geometry { Segment, Vector, distance }
-import ./rider { Rider, Surroundings, sight_range }
+import ./rider { Rider, Surroundings }
 import ./street { Street }
 
 // A rider is in convoy for this many seconds after she has waited, or been this many meters from
@@ -13,47 +13,9 @@ import ./street { Street }
 pub const convoy_seconds = 8.0
 pub const convoy_range = 15.0
 
-// She keeps this many meters behind the center of one in her line, and goes past one who is this
-// far to the side.
-pub const spacing = 2.3
-const passing_width = 1.95
-
-pub const shuffle = 0.6  // in meters per second
-
 // She may leave her part of the road to dodge a walker who is this many meters away.
 const walker_range = 6.0
 const edge_horizon = 0.3  // in seconds
-
-// How far a rider may go from `from` in this direction, before she's too near one at `other`. It's
-// infinite if she'd go past.
-pub fn room_behind(other: Vector, from: Vector, direction: Vector) -> F64 {
-  aside = direction.cross(other - from).abs() / passing_width
-  if aside >= 1.0 { return F64.infinity() }
-  direction.dot(other - from) - spacing * (1.0 - aside * aside).sqrt()
-}
-
-pub fn speed_behind(other: Body, from: Vector, direction: Vector) -> F64 {
-  if direction.dot(other.position - from) <= 0.0 { return F64.infinity() }
-  room = room_behind(other.position, from, direction)
-  closing = if room > 0.0 { stopping_speed(room) } else { room }
-  max(other.velocity.dot(direction) + closing, 0.0)
-}
-
-// The speed that keeps her behind those who go her way. Who is ahead is judged along both their
-// velocities, so two riders never wait for each other.
-pub fn speed(rider: Rider, direction: Vector, others: [Body]) -> F64 {
-  var most = F64.infinity()
-  for other in others {
-    is_leading = distance(rider.position, other.position) < sight_range(rider.velocity.length())
-      and other.velocity.dot(direction) > other.velocity.length() / 2.0
-      and (other.position - rider.position).dot(rider.velocity + other.velocity) > 0.0
-    if is_leading {
-      most = min(most, max(speed_behind(other, rider.position, direction), shuffle))
-    }
-  }
-
-  most
-}
 
 // Whether the other is in her line, and isn't going her way. Nobody else is worth bearing right
 // for.

@@ -3,8 +3,8 @@
 import vectors { vec2 }
 import ./approach { Halt, stopping_speed }
 import ./avoidance { Body }
-import ./convoy { room_behind, shuffle, spacing, speed_behind }
 import ./files { Files }
+import ./following { room_behind, shuffle, spacing }
 import ./geometry { Segment, Vector, distance }
 import ./guidance { braking }
 import ./making_way { Blockage, settling_range, spot_berth }
@@ -73,7 +73,7 @@ pub fn Place.find(rider: Rider, street: Street, route: Route, around: Surroundin
   if found.wish.dot(found.forward) > 0.0 {
     found.wish = geometry.limit_length(
       found.wish,
-      following_speed(rider, found.wish.normalize_or_zero(), ahead, around),
+      following.speed_in_queue(rider, found.wish.normalize_or_zero(), ahead, around.riders),
     )
   }
 
@@ -203,16 +203,4 @@ fn is_obstructed(room: F64, file: Segment, around: Surroundings) -> Bool {
 
 fn blockages(file: Segment, around: Surroundings, berth: F64) -> List<Blockage> {
   around.walkers.filter_map(walker => Blockage.of(walker, file, around.time, berth))
-}
-
-// The speed that keeps her behind those in her way.
-fn following_speed(rider: Rider, direction: Vector, ahead: [Waiter], around: Surroundings) -> F64 {
-  var speed = F64.infinity()
-  for other in ahead {
-    if other.place.forward.dot(direction) > 0.0 {
-      speed = min(speed, speed_behind(other.body, rider.position, direction))
-    }
-  }
-
-  min(speed, convoy.speed(rider, direction, around.riders))
 }

@@ -3,6 +3,7 @@
 import math { pi, tau }
 import ./avoidance { Body, Caution, Limit }
 import ./convoy { convoy_range, convoy_seconds }
+import ./following
 import ./geometry { Segment, Vector, distance }
 import ./guidance { Guidance, merging_distance }
 import ./light { Signal, line_clearance }
@@ -15,10 +16,10 @@ import ./velocity
 import ./walker { Walker }
 
 // What a rider watches for at one stage of her choice. `kerb_horizon` is in seconds.
-data Outlook { riders: Caution, pedestrians: Caution, kerb_horizon: F64 }
+pub data Outlook { riders: Caution, pedestrians: Caution, kerb_horizon: F64 }
 
 // Riders who look further ahead for each other grow timid, and jam a junction sooner.
-const plan = Outlook {
+pub const plan = Outlook {
   riders: Caution { horizon: 1.0, margin: 0.4 },
   pedestrians: Caution { horizon: 2.0, margin: wide_berth },
   kerb_horizon: 0.8,
@@ -38,12 +39,6 @@ const settled_plan = Outlook {
 
 // Below this speed, a rider who waits for a light walks her scooter, and keeps it facing ahead.
 const paddling_speed = 2.0
-
-// In single file, a rider matches the speed of the one ahead at this distance between their
-// centers.
-const following_distance = 2.5
-const following_time = 1.0  // the seconds in which she makes up a difference from that
-const crawl = 0.5           // in meters per second
 
 // Within this many meters of a walker who stands or strolls, a rider keeps back from one who is
 // stuck nearer to her. Otherwise the two can wedge each other in the mouth of a gap for good.
@@ -152,11 +147,11 @@ pub fn Rider.choose_velocity(
   var speed =
     min(min(@cruising_speed, @velocity.length() + ambition), goal.guidance.speed_limit(@position))
   if is_single_file {
-    speed = min(speed, @following_speed(path.direction(), around))
+    speed = min(speed, following.speed_in_single_file(self, path.direction(), around.riders))
   }
 
   if @is_in_convoy() {
-    speed = min(speed, convoy.speed(self, path.direction(), around.riders))
+    speed = min(speed, following.speed_in_convoy(self, path.direction(), around.riders))
   }
 
   planned = if @place is some(place) {
@@ -225,24 +220,6 @@ fn Rider.keep_back(self, street: Street, wish: Vector, around: Surroundings) -> 
   }
 
   velocity.choose(eased, @cruising_speed, limits)
-}
-
-// The speed that keeps her behind the riders ahead. It's infinite if there's none.
-fn Rider.following_speed(self, direction: Vector, around: Surroundings) -> F64 {
-  var speed = F64.infinity()
-  for other in around.riders {
-    if not @is_following(direction, other) { continue }
-    lead = distance(@position, other.position) - following_distance
-    speed = min(speed, max(other.velocity.length() + lead / following_time, crawl))
-  }
-
-  speed
-}
-
-// Who is ahead is judged along both their velocities, so two riders never wait for each other.
-fn Rider.is_following(self, direction: Vector, other: Body) -> Bool {
-  other.velocity.dot(direction) > crawl
-    and @is_facing(@velocity + other.velocity, other, plan.riders)
 }
 
 // A walker who stands or strolls doesn't count, since the way round her may be to the left. Nor
