@@ -4,7 +4,8 @@ import ./avoidance { Body }
 import ./following { room_behind }
 import ./geometry { Segment, Vector }
 import ./guidance { braking }
-import ./rider { Rider, Surroundings, acceleration, sight_range }
+import ./lookout { sight_range }
+import ./rider { Rider, Surroundings, acceleration }
 import ./route { Route }
 import ./street { Street, scooter_radius }
 

@@ -10,7 +10,8 @@ import ./approach { stopping_speed }
 import ./avoidance { Body }
 import ./geometry { Vector, distance }
 import ./lineup { Waiter }
-import ./rider { Rider, plan, sight_range }
+import ./lookout { plan, sight_range }
+import ./rider { Rider }
 
 // In single file, a rider matches the speed of the one ahead at this distance between their
 // centers.

@@ -6,51 +6,25 @@ import ./convoy { convoy_range, convoy_seconds }
 import ./following
 import ./geometry { Segment, Vector, distance }
 import ./guidance { Guidance, merging_distance }
-import ./light { Signal, line_clearance }
+import ./light { Signal }
 import ./lineup { Place, Waiter }
-import ./making_way { settling_range, waiting_berth }
-import ./route { Route, gate_clearance, is_clear }
-import ./standing { Stand, wide_berth }
+import ./lookout { Stage, plan, single_file_plan, waiting_plan }
+import ./making_way { settling_range }
+import ./route { Route, is_clear }
+import ./standing { Stand }
 import ./street { Street, kerb_clearance, scooter_radius }
 import ./velocity
 import ./walker { Walker }
 
-// What a rider watches for at one stage of her choice. `kerb_horizon` is in seconds.
-pub data Outlook { riders: Caution, pedestrians: Caution, kerb_horizon: F64 }
-
-// Riders who look further ahead for each other grow timid, and jam a junction sooner.
-pub const plan = Outlook {
-  riders: Caution { horizon: 1.0, margin: 0.4 },
-  pedestrians: Caution { horizon: 2.0, margin: wide_berth },
-  kerb_horizon: 0.8,
-}
-
-// In single file, a rider has to skim the kerb. If she braked early for it, she'd hold up the line.
-const single_file_plan = Outlook { ..plan, kerb_horizon: 0.3 }
-
-// Riders who wait for a light stand closer than they ride, and don't stir for one who pulls up
-// behind.
-const waiting_plan = Outlook { ..single_file_plan, riders: Caution { horizon: 0.7, margin: 0.3 } }
-
-const settled_plan = Outlook {
-  ..waiting_plan,
-  pedestrians: Caution { horizon: 0.7, margin: waiting_berth },
-}
-
 // Below this speed, a rider who waits for a light walks her scooter, and keeps it facing ahead.
 const paddling_speed = 2.0
+
+pub const stuck_speed = 1.0  // in meters per second
 
 // Within this many meters of a walker who stands or strolls, a rider keeps back from one who is
 // stuck nearer to her. Otherwise the two can wedge each other in the mouth of a gap for good.
 const courtesy_range = 6.0
 const courtesy = Caution { horizon: 0.5, margin: 1.4 }
-const stuck_speed = 1.0
-
-const reflex = Outlook {
-  riders: Caution { horizon: 0.25, margin: 0.06 },
-  pedestrians: Caution { horizon: 0.5, margin: 0.15 },
-  kerb_horizon: 0.15,
-}
 
 pub const acceleration = 6.0  // in meters per second, per second
 pub const turning_radius = 1.0
@@ -65,8 +39,6 @@ const ambition = 5.0
 // A rider who is held up bears right by up to this many radians, which breaks standoffs.
 const keep_right = 0.6
 const room_to_lean = 0.5  // in meters
-
-const about_to_turn = 3.0  // in meters from the point that she steers for
 
 // She crossed this light's line after this frame, and the next hasn't been taken yet.
 pub data Crossing { light: Size, frame: F64 }
@@ -86,12 +58,6 @@ pub data Rider {
   unseen: List<Crossing> = [],
   place: Place? = none,
   convoy_left: F64 = 0.0,
-}
-
-// While nobody is faster than `top_speed`, riders who are further apart than this ignore each
-// other.
-pub fn sight_range(top_speed: F64) -> F64 {
-  avoidance.meeting_range(2.0 * scooter_radius, 2.0 * top_speed, plan.riders)
 }
 
 // Everyone else in sight, at one time. `stands` has an entry for each walker, and `signals` for
@@ -119,6 +85,8 @@ pub fn Rider.body(self) -> Body {
   Body { position: @position, velocity: @velocity, radius: scooter_radius }
 }
 
+pub fn Rider.is_making_for_exit(self, route: Route) -> Bool { @goal == route.goals.size - 1 }
+
 pub fn Rider.has_left(self, route: Route) -> Bool { @goal == route.goals.size }
 
 // Finds her place in the queue, if she has to stop for a light.
@@ -130,7 +98,7 @@ pub fn Rider.heed_lights(edit self, street: Street, route: Route, around: Surrou
   }
 }
 
-fn Rider.is_in_convoy(self) -> Bool { @convoy_left > 0.0 }
+pub fn Rider.is_in_convoy(self) -> Bool { @convoy_left > 0.0 }
 
 // Her velocity for the next `tick` seconds.
 pub fn Rider.choose_velocity(
@@ -156,21 +124,21 @@ pub fn Rider.choose_velocity(
 
   planned = if @place is some(place) {
     wish = geometry.limit_length(place.wish, speed)
-    limits = if distance(@position, place.spot) < settling_range {
-      @limits(street, route, around, settled_plan)
-    } else {
-      @limits(street, route, around, waiting_plan, path)
-    }
-
-    velocity.choose(wish, top_speed, limits)
+    is_settling = distance(@position, place.spot) < settling_range
+    stage: Stage = if is_settling { :settle } else { :plan(waiting_plan, path) }
+    velocity.choose(wish, top_speed, lookout.limits(self, street, route, around, stage))
   } else {
     wish = @keep_back(street, @bearing(street, path, around) * speed, around)
     outlook = if is_single_file or @is_in_convoy() { single_file_plan } else { plan }
-    velocity.choose(wish, top_speed, @limits(street, route, around, outlook, path))
+    velocity.choose(
+      wish,
+      top_speed,
+      lookout.limits(self, street, route, around, :plan(outlook, path)),
+    )
   }
 
   steered = @velocity + geometry.limit_length(planned - @velocity, acceleration * tick)
-  velocity.choose(steered, top_speed, @limits(street, route, around, reflex))
+  velocity.choose(steered, top_speed, lookout.limits(self, street, route, around, :reflex))
 }
 
 fn Rider.is_squeezing_past(self, path: Segment, around: Surroundings) -> Bool {
@@ -240,92 +208,6 @@ fn Rider.has_someone_ahead(self, path: Segment, around: Surroundings) -> Bool {
 fn Rider.is_facing(self, direction: Vector, other: Body, caution: Caution) -> Bool {
   (other.position - @position).dot(direction) > 0.0
     and avoidance.could_meet(@body(), other, caution)
-}
-
-// Dodging a walker keeps a rider to the side that she's heading for, and assumes that she'll go on
-// straight. So she can't rely on it if her way past is tight, is on the other side or is about to
-// turn.
-fn Rider.should_skirt(self, stand: Stand, walker: Body, path: Segment) -> Bool {
-  toward = walker.position - @position
-  is_changing_side = toward.cross(@velocity) * toward.cross(path.to - path.from) <= 0.0
-  stand.is_missed_by(path)
-    and (is_changing_side or path.length() < about_to_turn or stand.is_tight_along(path))
-}
-
-// Dodging such a walker could send her across in front, with a red line just beyond.
-fn Rider.stops_short_of(self, walker: Body) -> Bool {
-  @place is some(place)
-    and @velocity.length() > stuck_speed
-    and (walker.position - place.spot).dot(place.forward) > walker.radius + scooter_radius
-}
-
-// Dodging a walker who is beyond her exit could only send her into the corner of the gate.
-fn Rider.leaves_short_of(self, route: Route, walker: Body) -> Bool {
-  beyond = route.exit.direction().cross(route.exit.from - walker.position)
-  @goal == route.goals.size - 1
-    and beyond > 0.0
-    and Segment { from: @position, to: walker.position }.gap_to(route.exit)
-      < walker.radius + scooter_radius
-}
-
-// `path` is the way that she means to go, which a reflex takes no notice of.
-fn Rider.limits(
-  self,
-  street: Street,
-  route: Route,
-  around: Surroundings,
-  outlook: Outlook,
-  path: Segment? = none,
-) -> List<Limit> {
-  body = @body()
-  var limits = List<Limit>()
-  for kerb in street.kerbs {
-    limits.push(avoidance.keep_off(kerb, @position, kerb_clearance, outlook.kerb_horizon))
-  }
-
-  if @is_in_convoy() and path is some(way) {
-    limits.append(convoy.limits(self, street, way, around))
-  }
-
-  for gate in street.gates {
-    if gate.line == route.exit and @goal == route.goals.size - 1 { continue }
-    limits.push(avoidance.keep_off(gate.line, @position, gate_clearance, reflex.kerb_horizon))
-  }
-
-  for at in @lights {
-    line = around.signals[at].line
-    if not (around.signals[at].is_closed or @place?.line == line) { continue }
-    limits.push(avoidance.keep_off(line, @position, line_clearance, reflex.kerb_horizon))
-  }
-
-  for at, walker in around.walkers {
-    // She reads where the walker is about to go, and so isn't caught out by a start or a stop.
-    seen = walker.body_at(around.time, outlook.pedestrians.horizon / 2.0)
-    if @stops_short_of(seen) {
-      horizon = min(outlook.pedestrians.horizon, settled_plan.pedestrians.horizon)
-      limits.push(avoidance.skirt(body, seen, Caution { ..outlook.pedestrians, horizon }))
-    } else if path is some(way)
-        and around.stands[at] is some(stand)
-        and @should_skirt(stand, seen, way) {
-      // She has time to stop.
-      horizon = max(outlook.kerb_horizon, @velocity.length() / acceleration)
-      caution = Caution { horizon, margin: stand.berth_along(way) }
-      limits.push(avoidance.skirt(body, seen, caution))
-    } else if @leaves_short_of(route, seen) {
-      horizon = reflex.pedestrians.horizon
-      limits.push(avoidance.skirt(body, seen, Caution { ..outlook.pedestrians, horizon }))
-    } else {
-      limits.push(avoidance.avoid(body, seen, :pedestrian, outlook.pedestrians))
-    }
-  }
-
-  for other in around.riders {
-    if avoidance.could_meet(body, other, outlook.riders) {
-      limits.push(avoidance.avoid(body, other, :rider, outlook.riders))
-    }
-  }
-
-  limits
 }
 
 pub fn Rider.advance(

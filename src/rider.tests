@@ -1,5 +1,6 @@
 import vectors { vec2 }
 import ./geometry { distance, segment }
+import ./lookout { Outlook }
 import ./route { Passage }
 import ./street { Gate }
 import ./walker { Mark }
@@ -107,7 +108,9 @@ fn standing(x: F64, y: F64) -> Walker {
 fn effort_asked(rider: Rider, around: Surroundings) -> F64 {
   caution = Caution { horizon: 2.0, margin: 0.4 }
   outlook = Outlook { riders: caution, pedestrians: caution, kerb_horizon: 1.0 }
-  limit = rider.limits(road(), eastward(), around, outlook).pop() else panic("no limits")
+  path = Segment { from: rider.position, to: rider.position + rider.velocity }
+  limit = lookout.limits(rider, road(), eastward(), around, :plan(outlook, path)).pop()
+    else panic("no limits")
   limit.least - rider.velocity.dot(limit.normal)
 }
 
@@ -146,21 +149,4 @@ test "a rider gives way to a walker who is about to step out" {
   })
 
   expect changes[0] < 1e-6 and changes[1] > 0.1
-}
-
-type Tenths = Int where -450 <= it <= 450
-
-test "two riders who could meet are in sight, and both know it" (
-  place: (Tenths, Tenths),
-  velocities: (Tenths, Tenths, Tenths, Tenths),
-) {
-  (x1, y1, x2, y2) = velocities
-  a = Body { position: vec2(0.0, 0.0), velocity: vec2(F64(x1), F64(y1)) / 10.0, radius: 0.8 }
-  position = vec2(F64(place.0), F64(place.1)) / 10.0
-  b = Body { position, velocity: vec2(F64(x2), F64(y2)) / 10.0, radius: 0.8 }
-  for caution in [plan.riders, reflex.riders] {
-    expect avoidance.could_meet(a, b, caution) == avoidance.could_meet(b, a, caution)
-    expect not avoidance.could_meet(a, b, caution)
-      or position.length() < sight_range(max(a.velocity.length(), b.velocity.length()))
-  }
 }

@@ -14,7 +14,8 @@ import ./geometry { Vector }
 import ./holds { Holds }
 import ./jams
 import ./lineup { Place, Waiter }
-import ./rider { Rider, Surroundings, sight_range }
+import ./lookout { sight_range }
+import ./rider { Rider, Surroundings }
 import ./route { Route }
 import ./scene { Flow, Scene }
 import ./schedule { Nanoseconds, is_time, nanoseconds }
