@@ -20,6 +20,7 @@ import ./route { Route }
 import ./scene { Flow, Scene }
 import ./schedule { Nanoseconds, is_time, nanoseconds }
 import ./standing { swaying_speed }
+import ./steering
 import ./traffic { Scooter, Sender, Traffic, footprint }
 
 // Riders choose at least this often, whatever the frame rate.
@@ -397,7 +398,7 @@ fn Simulation.ride(edit self, scene: Scene, time: F64, tick: F64) {
     }
 
     rider.heed_lights(scene.street, way, around)
-    chosen = rider.choose_velocity(scene.street, way, around, tick)
+    chosen = steering.choose_velocity(rider, scene.street, way, around, tick)
     rider.advance(scene.street, way, signals, chosen, tick)
 
     // This leaves a change only where a light has stopped binding her, or binds her again.

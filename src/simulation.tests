@@ -134,7 +134,7 @@ fn ride_plainly(staged: Scene, scooters: [Scooter], time: F64) -> List<Scooter> 
         staged.street,
         way,
         signals,
-        scooter.rider.choose_velocity(staged.street, way, around, tick),
+        steering.choose_velocity(scooter.rider, staged.street, way, around, tick),
         tick,
       )
     }

@@ -2,8 +2,9 @@ import vectors { vec2 }
 import ./geometry { distance, segment }
 import ./lookout { Outlook }
 import ./route { Passage }
+import ./standing { Stand }
 import ./street { Gate }
-import ./walker { Mark }
+import ./walker { Mark, Walker }
 
 const tick = 0.02
 
@@ -52,7 +53,7 @@ fn ride(gates: [Int], walkers: [Walker]) -> List<(Vector, Vector)> {
     for i in 0..riders.size {
       others = bodies[..i] + bodies[i + 1..]
       around = among(others, walkers, F64(trail.size) * tick)
-      chosen = riders[i].choose_velocity(street, routes[i], around, tick)
+      chosen = choose_velocity(riders[i], street, routes[i], around, tick)
       riders[i].advance(street, routes[i], [], chosen, tick)
     }
 
@@ -129,7 +130,7 @@ test "a rider who is boxed in crowds another rider before a walker" {
   // The other rider is much the nearer, and still she edges toward that one.
   other = Body { position: vec2(10.0, 6.0 - side * 1.2), velocity: vec2(0.0, 0.0), radius: 0.8 }
   around = among([other], [standing(10.0, 6.0 + side * 1.6)])
-  expect rider.choose_velocity(road(), eastward(), around, tick).y * side < -0.2
+  expect choose_velocity(rider, road(), eastward(), around, tick).y * side < -0.2
 }
 
 test "a rider gives way to a walker who is about to step out" {
@@ -145,7 +146,7 @@ test "a rider gives way to a walker who is about to step out" {
 
   changes = [waiting, stepping].map(lan => {
     around = among([], [lan])
-    distance(rider.choose_velocity(road(), eastward(), around, tick), rider.velocity)
+    distance(choose_velocity(rider, road(), eastward(), around, tick), rider.velocity)
   })
 
   expect changes[0] < 1e-6 and changes[1] > 0.1
