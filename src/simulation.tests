@@ -1,5 +1,6 @@
 import vectors { vec2 }
 import ./geometry { Vector }
+import ./rider { Rider }
 import ./samples { filmed, flow, road, road_json, zebra }
 
 type PerMinute = Int where 0 <= it <= 600
