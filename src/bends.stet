@@ -4,6 +4,7 @@ import ./geometry { Circle, Segment, distance }
 import ./guidance { Guidance, SlowZone }
 import ./rider { acceleration, turning_radius }
 import ./route { Route }
+import ./streams { Streams }
 import ./street { Corner, Street, kerb_clearance }
 
 // Riders take a corner in the middle of their half of the road, or if that's further, this far past
@@ -18,8 +19,8 @@ const two_abreast = 4.5
 // A one-way road needs guidance only if it's narrower than this.
 const alley_width = 4.0
 
-// The route, with guidance at its corners. `traffic` has the legs of every route.
-pub fn guide(street: Street, route: Route, traffic: [Segment]) -> Route {
+// The route, with guidance at its corners.
+pub fn guide(street: Street, route: Route, streams: Streams) -> Route {
   var guidance = Guidance {}
   for corner in street.corners() {
     across = line_across(street, corner) else continue
@@ -28,7 +29,7 @@ pub fn guide(street: Street, route: Route, traffic: [Segment]) -> Route {
     if not (is_on_left or is_on_right) { continue }
 
     half = across.length() / 2.0
-    if across.is_crossed_both_ways(traffic) {
+    if streams.cross_both_ways(across) {
       if is_on_left and not is_sent_left(route, across) {
         go_outside(edit guidance, street, corner, half)
       }

@@ -30,7 +30,7 @@ pub fn limits(rider: Rider, street: Street, path: Segment, around: Surroundings)
   })
 
   if is_near_walker { return [] }
-  road = Files.at(street, around.traffic, rider.position, path.direction()) else return []
+  road = Files.at(street, around.streams, rider.position, path.direction()) else return []
   right = road.forward.perpendicular()
   aim = (path.to - path.from).dot(right)
   var edges = List<Limit>()

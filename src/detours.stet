@@ -1,5 +1,4 @@
 // Keeps each flow's route up to date with the walkers who stand or stroll in the street.
-import ./geometry { Segment }
 import ./guidance { Guidance }
 import ./route { Route }
 import ./scene { Scene }
@@ -9,13 +8,12 @@ import ./standing { Sighting, Stand }
 const looks_per_second = 4.0
 
 // How things are at the time `look`. `sightings` and `stands` have an entry for each of the scene's
-// walkers, and `routes` has one for each flow. `traffic` has the legs of every route.
+// walkers, and `routes` has one for each flow.
 pub type Detours {
   look: F64,
   sightings: List<Sighting?>,
   pub readonly stands: List<Stand?>,
   pub readonly routes: List<Route>,
-  pub readonly traffic: List<Segment>,
 }
 
 fn next_look(time: F64) -> F64 { (time * looks_per_second).ceil() / looks_per_second }
@@ -28,15 +26,14 @@ pub fn Detours.at(scene: Scene, time: F64) -> Detours {
   look = next_look(time)
   sightings = sightings_at(scene, look)
   taken = sightings.filter_map(seen => seen?.place)
-  traffic = scene.flows.flat_map(flow => flow.route.legs)
-  stands = sightings.map(seen => Stand.of(try seen, scene.street, taken, traffic))
+  stands = sightings.map(seen => Stand.of(try seen, scene.street, taken, scene.streams))
   var guidance = Guidance {}
   for entry in stands {
     if entry is some(stand) { stand.guide(edit guidance, scene.street) }
   }
 
   routes = scene.flows.map(flow => flow.route.guided_by(scene.street, guidance))
-  Detours { look, sightings, stands, routes, traffic }
+  Detours { look, sightings, stands, routes }
 }
 
 // Gives what `Detours.at` would, but only plans again when someone has stopped, set off or strolled

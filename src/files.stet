@@ -1,5 +1,6 @@
 // The files in which riders wait side by side, on a stretch of road that runs straight enough.
 import ./geometry { Segment, Vector }
+import ./streams { Streams }
 import ./street { Street, kerb_clearance, scooter_radius }
 
 // Files are this many meters apart, and the first has this much to spare from the right-hand kerb.
@@ -16,9 +17,8 @@ const files_in_view = 3
 // are in meters to the right of her center.
 pub data Files { forward: Vector, left: F64, kerb: F64 }
 
-// Returns none unless she's going along between two kerbs that are roughly parallel. `traffic` has
-// the legs of every route.
-pub fn Files.at(street: Street, traffic: [Segment], position: Vector, direction: Vector) -> Files? {
+// Returns none unless she's going along between two kerbs that are roughly parallel.
+pub fn Files.at(street: Street, streams: Streams, position: Vector, direction: Vector) -> Files? {
   // A kerb runs with the road on its right, so the one on her left runs her way.
   left = try kerb_along(street, position, direction)
   right = try kerb_along(street, position, -direction)
@@ -32,7 +32,7 @@ pub fn Files.at(street: Street, traffic: [Segment], position: Vector, direction:
     to: ahead + forward.perpendicular() * high,
   }
 
-  edge = if across.is_crossed_both_ways(traffic) {
+  edge = if streams.cross_both_ways(across) {
     (low + high) / 2.0 + middle_clearance
   } else {
     low + scooter_radius

@@ -76,10 +76,6 @@ pub fn Segment.is_crossed_by(self, paths: [Segment]) -> Bool {
   paths.any(path => path.crosses(self))
 }
 
-pub fn Segment.is_crossed_both_ways(self, paths: [Segment]) -> Bool {
-  @is_crossed_by(paths) and @reversed().is_crossed_by(paths)
-}
-
 pub fn Circle.contains(self, point: Vector) -> Bool {
   (point - @center).length_squared() < @radius * @radius
 }

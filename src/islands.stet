@@ -4,6 +4,7 @@ import ./bends
 import ./geometry { Segment, Vector }
 import ./guidance { Barrier, Guidance }
 import ./route { Passage, Route }
+import ./streams { Streams }
 import ./street { Gate, Street, kerb_clearance }
 
 // This outweighs the tolls for bends and for a walker's berth, but not for a way that's blocked.
@@ -13,15 +14,15 @@ const wrong_side_toll = 1000.0
 // meters further, such as the next in a row of bollards.
 const nearly_as_near = 4.0
 
-// The route from this gate, kept right of islands. `traffic` has the legs of every route.
-pub fn guide(street: Street, entrance: Gate, route: Route, traffic: [Segment]) -> Route {
+// The route from this gate, kept right of islands.
+pub fn guide(street: Street, entrance: Gate, route: Route, streams: Streams) -> Route {
   if street.islands.is_empty() { return route }
-  road = Road.of(street, entrance, route, traffic) else return route
+  road = Road.of(street, entrance, route, streams) else return route
   left_lines = route.via_lines().filter(line => road.right_part(street, line) is none)
   var guidance = Guidance {}
   for island in street.islands {
     is_in_own_half = island.all(corner => road.offset(corner) >= kerb_clearance)
-    is_two_way = route.is_two_way or island.any(corner => road.is_opposed(corner, traffic))
+    is_two_way = route.is_two_way or island.any(corner => road.is_opposed(corner, streams))
     is_overruled = left_lines.any(line => is_nearest(street, island, line))
     if is_in_own_half or is_overruled or not is_two_way { continue }
     for corner in island {
@@ -49,12 +50,12 @@ fn gap_to(island: [Vector], line: Segment) -> F64 {
 data Road { bare: Street, middle: List<Segment> }
 
 // Returns none if the route turns back to its own gate.
-fn Road.of(street: Street, entrance: Gate, route: Route, traffic: [Segment]) -> Road? {
+fn Road.of(street: Street, entrance: Gate, route: Route, streams: Streams) -> Road? {
   if entrance.line == route.exit { return none }
   bare = street.without_islands()
   exit = street.gates.first_where(gate => gate.line == route.exit) else panic("an exit is a gate")
   direct = try Route.plan(bare, Passage { gate: entrance }, [], Passage { gate: exit })
-  middle = bends.guide(bare, direct, traffic).legs_ahead(bare, 0, direct.entry.at(0.5), 0.5)
+  middle = bends.guide(bare, direct, streams).legs_ahead(bare, 0, direct.entry.at(0.5), 0.5)
   Road { bare, middle }
 }
 
@@ -77,14 +78,14 @@ fn Road.line_from(self, corner: Vector, direction: Vector) -> Segment {
 }
 
 // Whether any traffic comes the other way past an island's corner.
-fn Road.is_opposed(self, corner: Vector, traffic: [Segment]) -> Bool {
+fn Road.is_opposed(self, corner: Vector, streams: Streams) -> Bool {
   forward = @forward(corner)
   across = Segment {
     from: @line_from(corner, forward.perpendicular()).to,
     to: @line_from(corner, -forward.perpendicular()).to,
   }
 
-  traffic.any(leg => leg.direction().dot(forward) < -0.7 and leg.crosses(across))
+  streams.cross_against(across, forward)
 }
 
 // The part of a via line where a scooter fits, right of the middle.

@@ -50,8 +50,8 @@ pub fn Place.find(rider: Rider, street: Street, route: Route, around: Surroundin
 
   // She goes by the way that she faces, since her route may swing aside for a walker just here.
   facing = vec2(rider.heading.cos(), rider.heading.sin())
-  files = Files.at(street, around.traffic, rider.position, facing)
-    else Files.at(street, around.traffic, rider.position, direction)
+  files = Files.at(street, around.streams, rider.position, facing)
+    else Files.at(street, around.streams, rider.position, direction)
   forward = files?.forward else direction
 
   // Who is ahead is judged along both their ways, so two riders never wait for each other.

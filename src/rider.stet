@@ -8,6 +8,7 @@ import ./light { Signal }
 import ./lineup { Place, Waiter }
 import ./route { Route }
 import ./standing { Stand }
+import ./streams { Streams }
 import ./street { Street, scooter_radius }
 import ./walker { Walker }
 
@@ -41,15 +42,14 @@ pub data Rider {
 }
 
 // Everyone else in sight, at one time. `stands` has an entry for each walker, and `signals` for
-// each light. `waiters` are all who wait for a light, in sight or not. `traffic` has the legs of
-// every route.
+// each light. `waiters` are all who wait for a light, in sight or not.
 pub data Surroundings {
   riders: [Body],
   walkers: [Walker],
   stands: [Stand?],
   signals: [Signal],
   waiters: [Waiter],
-  traffic: [Segment],
+  streams: read Streams,
   time: F64,
 }
 

@@ -9,6 +9,7 @@ import ./light { Light, Signal }
 import ./mistake { Mistake }
 import ./route { Passage, Route }
 import ./schedule { Schedule, Spell, is_time, nanoseconds }
+import ./streams { Streams }
 import ./street { Gate, Street }
 import ./walker { Mark, Walker }
 
@@ -70,6 +71,7 @@ pub data Scene {
   street: Street,
   entrances: List<Gate>,
   flows: List<Flow>,
+  streams: Streams,
   walkers: List<Walker>,
   lights: List<Light>,
 }
@@ -188,14 +190,14 @@ pub fn read(source: [u8]) -> Scene uses nothing {
     flows.push(read_flow(flow, at, file.flows, street, edit entrances))
   }
 
-  shortest = flows.flat_map(flow => flow.route.legs)
+  shortest = Streams { legs: flows.flat_map(flow => flow.route.legs) }
   flows = flows.map(flow => Flow {
     ..flow,
     route: islands.guide(street, entrances[flow.entrance], flow.route, shortest),
   })
 
-  traffic = flows.flat_map(flow => flow.route.legs)
-  flows = flows.map(flow => Flow { ..flow, route: bends.guide(street, flow.route, traffic) })
+  streams = Streams { legs: flows.flat_map(flow => flow.route.legs) }
+  flows = flows.map(flow => Flow { ..flow, route: bends.guide(street, flow.route, streams) })
 
   var walkers = List<Walker>()
   for entry in file.walkers {
@@ -215,6 +217,7 @@ pub fn read(source: [u8]) -> Scene uses nothing {
     street,
     entrances,
     flows,
+    streams,
     walkers,
     lights: read_lights(file.lights, street, entrances),
   }

@@ -243,7 +243,7 @@ fn Simulation.admit_next(
     stands: @detours.stands,
     signals,
     waiters,
-    traffic: @detours.traffic,
+    streams: scene.streams,
     time,
   }
 
@@ -293,7 +293,7 @@ fn Simulation.ride(edit self, scene: Scene, time: F64, tick: F64) {
       stands: @detours.stands,
       signals,
       waiters,
-      traffic: @detours.traffic,
+      streams: scene.streams,
       time,
     }
 

@@ -126,7 +126,7 @@ fn ride_plainly(staged: Scene, scooters: [Scooter], time: F64) -> List<Scooter> 
         stands: detours.stands,
         signals,
         waiters,
-        traffic: detours.traffic,
+        streams: staged.streams,
         time: now,
       }
 

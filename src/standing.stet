@@ -6,6 +6,7 @@ import vectors { vec2 }
 import ./geometry { Circle, Segment, Vector, distance }
 import ./guidance { Barrier, Guidance, SlowZone, obstacle_toll }
 import ./route { gate_clearance }
+import ./streams { Streams }
 import ./street { Street, kerb_clearance, leeway, scooter_radius }
 import ./walker { Walker }
 
@@ -86,7 +87,7 @@ fn Gap.of(
   berth: F64,
   street: Street,
   places: [Circle],
-  traffic: [Segment],
+  streams: Streams,
 ) -> Gap? {
   if not (2.0 * kerb_clearance <= room < two_abreast + lane_pitch) { return none }
   middle = place.center + line.direction() * (place.radius + room / 2.0)
@@ -99,7 +100,7 @@ fn Gap.of(
 
   span = line.direction() * (place.radius + two_abreast)
   across = Segment { from: place.center - span, to: place.center + span }
-  is_two_way = across.is_crossed_both_ways(traffic)
+  is_two_way = streams.cross_both_ways(across)
   has_other_side = street.contains(place.center - line.direction() * (place.radius + ample_room))
   shared = Gap { line, berth: min(berth - lane_pitch, wide_berth), is_tight: true, passing: :meet }
   if is_two_way and not has_other_side and shared.is_open() { return shared }
@@ -118,8 +119,8 @@ pub type Stand { place: Circle, pub readonly velocity: Vector, gaps: List<Gap> }
 
 // Returns none if she has ample room all round. Dodging her then does better in a crowd, since it
 // doesn't draw everyone to the same waypoints. `places` are those of all who stand or stroll, and
-// `traffic` has the legs of every route.
-pub fn Stand.of(seen: Sighting, street: Street, places: [Circle], traffic: [Segment]) -> Stand? {
+//
+pub fn Stand.of(seen: Sighting, street: Street, places: [Circle], streams: Streams) -> Stand? {
   place = seen.place
   var gaps = List<Gap?>()
   var is_in_the_open =
@@ -128,14 +129,14 @@ pub fn Stand.of(seen: Sighting, street: Street, places: [Circle], traffic: [Segm
     line = Segment { from: place.center, to: kerb.nearest_to(place.center) }
     room = line.length() - place.radius
     berth = room - kerb_clearance - scooter_radius - 2.0 * slack
-    gaps.push(Gap.of(place, line, room, berth, street, places, traffic))
+    gaps.push(Gap.of(place, line, room, berth, street, places, streams))
   }
 
   for other in places.filter(other => other != place) {
     line = Segment { from: place.center, to: other.center }
     room = line.length() - place.radius - other.radius
     gaps.push(
-      Gap.of(place, line, room, room / 2.0 - scooter_radius - slack, street, places, traffic)
+      Gap.of(place, line, room, room / 2.0 - scooter_radius - slack, street, places, streams)
     )
     if room < ample_room { is_in_the_open = false }
   }

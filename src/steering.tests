@@ -3,6 +3,7 @@ import ./geometry { distance, segment }
 import ./lookout { Outlook }
 import ./route { Passage }
 import ./standing { Stand }
+import ./streams { Streams }
 import ./street { Gate }
 import ./walker { Mark, Walker }
 
@@ -10,6 +11,8 @@ const tick = 0.02
 
 // These tests are of dodging alone, with no way planned round a walker. standing.tests has those.
 const unplanned: List<Stand?> = [none]
+
+const no_streams = Streams { legs: [] }
 
 fn road() -> Street {
   Street.new(
@@ -29,7 +32,7 @@ fn among(riders: [Body], walkers: [Walker], time: F64 = 0.0) -> Surroundings {
     stands: unplanned[..walkers.size],
     signals: [],
     waiters: [],
-    traffic: [],
+    streams: no_streams,
     time,
   }
 }
