@@ -5,9 +5,10 @@ import ./following { room_behind }
 import ./geometry { Segment, Vector }
 import ./guidance { braking }
 import ./lookout { sight_range }
-import ./rider { Rider, Surroundings, acceleration }
+import ./rider { Rider, acceleration }
 import ./route { Route }
 import ./street { Street, scooter_radius }
+import ./surroundings { Surroundings }
 
 // A rider pulls up with her center this many meters from the line, which leaves a walker room to
 // cross on it.

@@ -5,8 +5,9 @@ import ./avoidance { Body, Limit }
 import ./files { Files }
 import ./following { room_behind }
 import ./geometry { Segment, Vector, distance }
-import ./rider { Rider, Surroundings }
+import ./rider { Rider }
 import ./street { Street }
+import ./surroundings { Surroundings }
 
 // A rider is in convoy for this many seconds after she has waited, or been this many meters from
 // someone who does.

@@ -5,10 +5,11 @@ import ./avoidance { Body }
 import ./disc { Disc }
 import ./geometry { Vector }
 import ./lineup { Place }
-import ./rider { Rider, Surroundings }
+import ./rider { Rider }
 import ./route { Route }
 import ./scene { Flow, Scene }
 import ./standing { swaying_speed }
+import ./surroundings { Surroundings }
 import ./traffic { Traffic }
 
 // Each rider's speed is within this fraction of her flow's.

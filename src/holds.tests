@@ -1,5 +1,5 @@
-import ./samples { filmed, flow, long_road, one_way, zebra }
 import ./footage
+import ./samples { filmed, flow, long_road, one_way, zebra }
 
 // The line is at x = 20 m, and these are in millimeters.
 fn held_among(xs: [Int]) -> List<Size> {

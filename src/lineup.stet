@@ -8,10 +8,11 @@ import ./following { room_behind, shuffle, spacing }
 import ./geometry { Segment, Vector, distance }
 import ./guidance { braking }
 import ./making_way { Blockage, settling_range, spot_berth }
-import ./rider { Rider, Surroundings }
+import ./rider { Rider }
 import ./route { Route, is_clear }
 import ./standing { wide_berth }
 import ./street { Street }
+import ./surroundings { Surroundings }
 
 // A rider picks her spot this many meters before she has to brake for it.
 const notice = 15.0

@@ -4,10 +4,11 @@ import ./convoy
 import ./geometry { Segment }
 import ./light { line_clearance }
 import ./making_way { waiting_berth }
-import ./rider { Rider, Surroundings, acceleration, stuck_speed }
+import ./rider { Rider, acceleration, stuck_speed }
 import ./route { Route, gate_clearance }
 import ./standing { Stand, wide_berth }
 import ./street { Street, kerb_clearance, scooter_radius }
+import ./surroundings { Surroundings }
 
 // How far ahead she looks for each kind of thing. `kerb_horizon` is in seconds.
 pub data Outlook { riders: Caution, pedestrians: Caution, kerb_horizon: F64 }

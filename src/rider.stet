@@ -5,12 +5,10 @@ import ./avoidance { Body }
 import ./convoy { convoy_range, convoy_seconds }
 import ./geometry { Segment, Vector, distance }
 import ./light { Signal }
-import ./lineup { Place, Waiter }
+import ./lineup { Place }
 import ./route { Route }
-import ./standing { Stand }
-import ./streams { Streams }
 import ./street { Street, scooter_radius }
-import ./walker { Walker }
+import ./surroundings { Surroundings }
 
 // Below this speed, a rider who waits for a light walks her scooter, and keeps it facing ahead.
 const paddling_speed = 2.0
@@ -39,18 +37,6 @@ pub data Rider {
   unseen: List<Crossing> = [],
   place: Place? = none,
   convoy_left: F64 = 0.0,
-}
-
-// Everyone else in sight, at one time. `stands` has an entry for each walker, and `signals` for
-// each light. `waiters` are all who wait for a light, in sight or not.
-pub data Surroundings {
-  riders: [Body],
-  walkers: [Walker],
-  stands: [Stand?],
-  signals: [Signal],
-  waiters: [Waiter],
-  streams: read Streams,
-  time: F64,
 }
 
 // A rider who faces the way that she has to go, at cruising speed unless a slow zone is near.

@@ -2,7 +2,6 @@
 part proofs/simulation
 
 import random { Rng }
-import ./avoidance { Body }
 import ./detours { Detours }
 import ./disc { Disc, is_gap_under }
 import ./entering
@@ -13,13 +12,12 @@ import ./footage_rules {
 }
 import ./holds { Holds }
 import ./jams
-import ./lineup { Waiter }
 import ./lookout { sight_range }
-import ./rider { Surroundings }
 import ./scene { Flow, Scene }
 import ./schedule { Nanoseconds, is_time, nanoseconds }
 import ./steering
-import ./traffic { Scooter, Sender, Traffic, footprint }
+import ./surroundings { Overview }
+import ./traffic { Sender, Traffic, footprint }
 
 // Riders choose at least this often, whatever the frame rate.
 const ticks_per_second = 48.0
@@ -234,19 +232,8 @@ fn Simulation.admit_next(
 
   first = @traffic.entrances[entrance].next_from(sender) else return false
   @detours.update(scene, time)
-  riders = @traffic.on_screen.map(scooter => scooter.rider.body())
-  signals = scene.signals(time, 0.0)
-  waiters = waiters_among(@traffic.on_screen)
-  around = Surroundings {
-    riders,
-    walkers: scene.walkers,
-    stands: @detours.stands,
-    signals,
-    waiters,
-    streams: scene.streams,
-    time,
-  }
-
+  overview = Overview.of(scene, @detours.stands, @traffic.on_screen, time, tick: 0.0)
+  around = overview.among(overview.bodies)
   way = @detours.routes[first]
   if sender is :cue {
     lanes = entering.lanes_for_cue(scene, @traffic, entrance, way, walkers)
@@ -277,29 +264,19 @@ fn Simulation.ride(edit self, scene: Scene, time: F64, tick: F64) {
   proved require is_booked(scene, @traffic)
   claim is_booked(scene, @traffic) and has_ridden(old @traffic, @traffic)
 
-  bodies = @traffic.on_screen.map(scooter => scooter.rider.body())
-  fastest = bodies.max_by(body => body.velocity.length()) else return
-  range = sight_range(fastest.velocity.length())
+  if @traffic.on_screen.is_empty() { return }
   @detours.update(scene, time)
-  signals = scene.signals(time, tick)
-  waiters = waiters_among(@traffic.on_screen)
-  for at in reverse 0..bodies.size {
+  overview = Overview.of(scene, @detours.stands, @traffic.on_screen, time, tick)
+  fastest = overview.bodies.max_by(body => body.velocity.length()) else panic("there's a scooter")
+  range = sight_range(fastest.velocity.length())
+  for at in reverse 0..overview.bodies.size {
     var rider = copy @traffic.on_screen[at].rider
     way = @detours.routes[@traffic.on_screen[at].flow]
-    others = neighbors(bodies, at, range)
-    around = Surroundings {
-      riders: others,
-      walkers: scene.walkers,
-      stands: @detours.stands,
-      signals,
-      waiters,
-      streams: scene.streams,
-      time,
-    }
-
+    others = overview.neighbors(at, range)
+    around = overview.among(others)
     rider.heed_lights(scene.street, way, around)
     chosen = steering.choose_velocity(rider, scene.street, way, around, tick)
-    rider.advance(scene.street, way, signals, chosen, tick)
+    rider.advance(scene.street, way, around.signals, chosen, tick)
 
     // This leaves a change only where a light has stopped binding her, or binds her again.
     for light in @traffic.on_screen[at].rider.lights { @crossed[light] += 1 }
@@ -307,23 +284,6 @@ fn Simulation.ride(edit self, scene: Scene, time: F64, tick: F64) {
 
     if rider.has_left(way) { @traffic.depart(at) } else { @traffic.move(at, rider) }
   }
-}
-
-fn waiters_among(scooters: [Scooter]) -> List<Waiter> {
-  scooters.filter_map(scooter => Waiter {
-    body: scooter.rider.body(),
-    place: try scooter.rider.place,
-  })
-}
-
-fn neighbors(bodies: [Body], of: Size, range: F64) -> List<Body> {
-  center = bodies[of].position
-  var near = List<Body>()
-  for at, body in bodies {
-    if (body.position - center).length_squared() < range * range and at != of { near.push(body) }
-  }
-
-  near
 }
 
 fn snapshot(scene: Scene, now: Traffic, walkers: [Disc], holds: Holds, lights: [Lamp]) -> Frame {

@@ -1,7 +1,10 @@
 import vectors { vec2 }
 import ./geometry { Vector }
+import ./lineup { Waiter }
 import ./rider { Rider }
 import ./samples { filmed, flow, road, road_json, zebra }
+import ./surroundings { Surroundings }
+import ./traffic { Scooter }
 
 type PerMinute = Int where 0 <= it <= 600
 
@@ -115,7 +118,8 @@ fn ride_plainly(staged: Scene, scooters: [Scooter], time: F64) -> List<Scooter> 
     now = time + F64(done) * tick
     detours = Detours.at(staged, now)
     signals = staged.signals(now, tick)
-    waiters = waiters_among(before)
+    waiters =
+      before.filter_map(other => Waiter { body: other.rider.body(), place: try other.rider.place })
     for edit scooter in riding {
       way = detours.routes[scooter.flow]
       riders =

@@ -9,9 +9,10 @@ import ./guidance { merging_distance }
 import ./lineup { Place }
 import ./lookout { Stage, plan, single_file_plan, waiting_plan }
 import ./making_way { settling_range }
-import ./rider { Rider, Surroundings, acceleration, stuck_speed }
+import ./rider { Rider, acceleration, stuck_speed }
 import ./route { Route, is_clear }
 import ./street { Street, kerb_clearance }
+import ./surroundings { Surroundings }
 import ./velocity
 
 // A rider may go this much faster than she likes to, to get out of the way.

@@ -1,0 +1,75 @@
+// What a rider sees of everyone else.
+import ./avoidance { Body }
+import ./light { Signal }
+import ./lineup { Waiter }
+import ./scene { Scene }
+import ./standing { Stand }
+import ./streams { Streams }
+import ./traffic { Scooter }
+import ./walker { Walker }
+
+// Everyone else in sight, at one time. `stands` has an entry for each walker, and `signals` for
+// each light. `waiters` are all who wait for a light, in sight or not.
+pub data Surroundings {
+  riders: [Body],
+  walkers: [Walker],
+  stands: [Stand?],
+  signals: [Signal],
+  waiters: [Waiter],
+  streams: read Streams,
+  time: F64,
+}
+
+// The whole street at one time, which stays as it was while the scooters move on. `bodies` has one
+// for each scooter on screen.
+pub type Overview {
+  scene: read Scene,
+  stands: [Stand?],
+  pub readonly bodies: List<Body>,
+  signals: List<Signal>,
+  waiters: List<Waiter>,
+  time: F64,
+}
+
+// The signals are for the `tick` seconds from `time`.
+pub fn Overview.of(
+  scene: Scene,
+  stands: [Stand?],
+  scooters: [Scooter],
+  time: F64,
+  tick: F64,
+) -> Overview {
+  from scene, stands
+
+  bodies = scooters.map(scooter => scooter.rider.body())
+  waiters = scooters.filter_map(scooter => Waiter {
+    body: scooter.rider.body(),
+    place: try scooter.rider.place,
+  })
+
+  Overview { scene, stands, bodies, signals: scene.signals(time, tick), waiters, time }
+}
+
+// The other scooters that are within `range` of the one at this index.
+pub fn Overview.neighbors(self, of: Size, range: F64) -> List<Body> {
+  center = @bodies[of].position
+  var near = List<Body>()
+  for at, body in @bodies {
+    if (body.position - center).length_squared() < range * range and at != of { near.push(body) }
+  }
+
+  near
+}
+
+// What's seen by someone who has these riders in sight.
+pub fn Overview.among(self, riders: [Body]) -> Surroundings {
+  Surroundings {
+    riders,
+    walkers: @scene.walkers,
+    stands: @stands,
+    signals: @signals,
+    waiters: @waiters,
+    streams: @scene.streams,
+    time: @time,
+  }
+}
