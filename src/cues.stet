@@ -10,6 +10,16 @@ pub data Cues { times: List<Nanoseconds> } where is_rising(times)
 // One cue in a scene. `flow` is an index into the scene's.
 pub data Cue { flow: Size, time: Nanoseconds }
 
+// What sent a scooter: a cue, or the rate of the flow that has this index.
+pub type Origin = cue(Cue) | rate(flow: Size)
+
+pub fn Origin.flow(self) -> Size {
+  match self {
+    :cue(cue) => cue.flow
+    :rate(flow) => flow
+  }
+}
+
 // The times from `first` to `last`, including both.
 pub fn Cues.between(self, first: Int, last: Int) -> [Nanoseconds] {
   claim result.size == @times.count(time => first <= time <= last)

@@ -12,7 +12,7 @@ fn cued(times: Str, per_minute: Int = 0) -> Text {
 // The frame in which each of a flow's scooters is first seen.
 fn entries(frames: [Frame], of_flow: Size = 0) -> List<Size> {
   footage.tracks(frames)
-    .filter(track => track.poses[0].flow == of_flow)
+    .filter(track => track.poses[0].origin.flow() == of_flow)
     .map(track => track.first_frame)
 }
 

@@ -1,21 +1,11 @@
 // What happened, frame by frame. The picture and the review are both made from this.
-import ./cues { Cue }
+import ./cues { Origin }
 import ./disc { Disc }
-import ./schedule { Nanoseconds }
 import ./traffic { Count }
 
 // A scooter in one frame. `heading` is in degrees. `since_held` is how many frames ago a light last
-// held it, if one ever has, and is 0 while one does. `cued_at` is the time of the cue that sent it.
-pub data Pose {
-  number: Int,
-  flow: Size,
-  disc: Disc,
-  heading: F64,
-  since_held: Size? = none,
-  cued_at: Nanoseconds? = none,
-}
-
-pub fn Pose.cue(self) -> Cue? { Cue { flow: @flow, time: try @cued_at } }
+// held it, if one ever has, and is 0 while one does.
+pub data Pose { number: Int, origin: Origin, disc: Disc, heading: F64, since_held: Size? = none }
 
 // A light in one frame. `crossed` counts the scooters that it bound and that have crossed so far.
 pub data Lamp { is_red: Bool, held: Size, crossed: Int }

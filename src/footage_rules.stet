@@ -16,10 +16,12 @@ pub spec fn is_counted(scene: Scene, frame: Frame) -> Bool {
       count.arrived == count.waiting + count.on_screen + count.gone
         and count.waiting >= 0
         and count.gone >= 0
-        and count.on_screen == frame.scooters.count(pose => enters_by(scene, pose.flow, entrance))
+        and count.on_screen
+          == frame.scooters.count(pose => enters_by(scene, pose.origin.flow(), entrance))
     })
     and every pose in frame.scooters {
-      pose.flow < scene.flows.size and scene.flows[pose.flow].entrance < frame.counts.size
+      pose.origin.flow() < scene.flows.size
+        and scene.flows[pose.origin.flow()].entrance < frame.counts.size
     }
 }
 
@@ -62,13 +64,13 @@ pub spec fn follows(scene: Scene, before: Frame, frame: Frame) -> Bool {
     and entered(before) <= entered(frame)
     and (every pose in frame.scooters {
       pose.number > entered(before) or any earlier in before.scooters {
-        earlier.number == pose.number and earlier.flow == pose.flow
+        earlier.number == pose.number and earlier.origin.flow() == pose.origin.flow()
       }
     })
     and every entrance, count in frame.counts {
       was = before.counts[entrance]
       newcomers = frame.scooters.count(
-        pose => pose.number > entered(before) and enters_by(scene, pose.flow, entrance)
+        pose => pose.number > entered(before) and enters_by(scene, pose.origin.flow(), entrance)
       )
       count.arrived >= was.arrived
         and count.arrived - count.waiting == was.arrived - was.waiting + newcomers

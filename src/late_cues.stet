@@ -17,7 +17,9 @@ spec fn is_due(scene: Scene, cue: Cue, number: Size) -> Bool {
 }
 
 spec fn is_on_screen(cue: Cue, frame: Frame) -> Bool {
-  any pose in frame.scooters { pose.flow == cue.flow and pose.cued_at == cue.time }
+  any pose in frame.scooters {
+    pose.origin is :cue(sent) and sent.flow == cue.flow and sent.time == cue.time
+  }
 }
 
 spec fn is_accounted_for(scene: Scene, number: Size, frame: Frame, listed: [LateCue]) -> Bool {
@@ -54,7 +56,7 @@ fn missing_from(scene: Scene, due: Size, frame: Frame, seen: Map<Cue, Size>) -> 
   }
 
   due_in(scene, due)
-    .filter(cue => not frame.scooters.any(pose => pose.cue() == cue))
+    .filter(cue => not frame.scooters.any(pose => pose.origin == :cue(cue)))
     .map(cue => LateCue { cue, due, seen: seen.get(cue) })
 }
 
@@ -77,7 +79,7 @@ fn first_sightings(frames: [Frame]) -> Map<Cue, Size> {
   var seen = Map<Cue, Size>()
   for number, frame in reverse frames {
     for pose in frame.scooters {
-      if pose.cue() is some(cue) { seen[cue] = number }
+      if pose.origin is :cue(cue) { seen[cue] = number }
     }
   }
 

@@ -12,7 +12,7 @@ fn red_road(width: F64, fields: [Str]) -> Scene {
 // one.
 fn early_comers(frames: [Frame], number: Size) -> List<Pose> {
   frames[number].scooters.filter(pose => {
-    pose.flow == 0 and frames[39].scooters.any(early => early.number == pose.number)
+    pose.origin.flow() == 0 and frames[39].scooters.any(early => early.number == pose.number)
   })
 }
 
@@ -50,7 +50,8 @@ test "as many wait abreast as there's room for" {
   )
 
   frames = filmed(red_road(width, [flows]))
-  expect frames[119].scooters.count(pose => pose.flow == 0 and pose.disc.x >= 28_000) == abreast
+  expect frames[119].scooters.count(pose => pose.origin.flow() == 0 and pose.disc.x >= 28_000)
+    == abreast
 }
 
 test "a queue that reaches its entrance waits there, and is listed" {

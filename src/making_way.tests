@@ -23,12 +23,15 @@ test "the queue opens for a walker who crosses anywhere in it, and closes again"
   // An oncoming rider dodges her as on any road, which may be a close shave. Nobody else has one.
   for shave in review.close_shaves {
     expect frames[shave.closest.frame].scooters.any(pose => {
-      pose.flow == 1 and [shave.closest.first, shave.closest.second].has(:scooter(pose.number))
+      pose.origin.flow() == 1
+        and [shave.closest.first, shave.closest.second].has(:scooter(pose.number))
     })
   }
 
-  expect frames.all(frame => frame.scooters.all(pose => pose.flow == 1 or pose.disc.x <= 29_200))
-  expect frames[119].scooters.any(pose => pose.flow == 0 and pose.disc.x >= 28_000)
+  expect frames.all(
+    frame => frame.scooters.all(pose => pose.origin.flow() == 1 or pose.disc.x <= 29_200)
+  )
+  expect frames[119].scooters.any(pose => pose.origin.flow() == 0 and pose.disc.x >= 28_000)
 }
 
 test "nobody stirs for a walker who crosses on the line" {
@@ -38,12 +41,12 @@ test "nobody stirs for a walker who crosses on the line" {
 
 test "riders wait behind a walker who stands in their half, and not beside her in the other" {
   frames = filmed(queued(7.0, both_ways(10), "[0, {each(26.0, 28.0, 30.0)}, 5.5]"))
-  waiting = frames[119].scooters.filter(pose => pose.flow == 0)[..3]
-  expect waiting == frames[90].scooters.filter(pose => pose.flow == 0)[..3]
+  waiting = frames[119].scooters.filter(pose => pose.origin.flow() == 0)[..3]
+  expect waiting == frames[90].scooters.filter(pose => pose.origin.flow() == 0)[..3]
   expect waiting.all(pose => pose.disc.y >= 4300 and pose.heading.abs() < 15.0)
 }
 
 test "riders go round a walker who stands well short of the line" {
   frames = filmed(queued(7.0, both_ways(3), "[0, 18, 5.5]"))
-  expect frames[119].scooters.any(pose => pose.flow == 0 and pose.disc.x >= 28_000)
+  expect frames[119].scooters.any(pose => pose.origin.flow() == 0 and pose.disc.x >= 28_000)
 }

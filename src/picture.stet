@@ -132,7 +132,7 @@ fn scooter(pose: Pose, travel: Html, turning: Html) -> Html {
 
     <g transform="translate({coordinates(pose.disc.center())})"><title>scooter {pose.number}</title>{travel}
     <g transform="rotate({pose.heading.to_fixed(1)})">{turning}
-    <use href="#scooter" fill="{paints[pose.flow % paints.size]}"/><use href="#rider" fill="{helmet}" stroke="{shirt}"/></g></g>
+    <use href="#scooter" fill="{paints[pose.origin.flow() % paints.size]}"/><use href="#rider" fill="{helmet}" stroke="{shirt}"/></g></g>
     """
 }
 

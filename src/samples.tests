@@ -89,7 +89,7 @@ pub fn frame_of(scooters: [(Int, Int)], walkers: [(Int, Int)] = []) -> Frame {
   Frame {
     scooters: List.filled_by(scooters.size, i => {
       disc = Disc { x: scooters[i].0, y: scooters[i].1, radius: 800 }
-      Pose { number: i + 1, flow: 0, disc, heading: 0.0 }
+      Pose { number: i + 1, origin: :rate(0), disc, heading: 0.0 }
     }),
     walkers: walkers.map(((x, y)) => Disc { x, y, radius: 300 }),
     counts: [],

@@ -2,6 +2,7 @@
 part proofs/simulation
 
 import random { Rng }
+import ./cues { Cue }
 import ./detours { Detours }
 import ./disc { Disc, is_gap_under }
 import ./entering
@@ -160,7 +161,7 @@ fn Simulation.queue_arrivals(edit self, scene: Scene, elapsed: F64) {
       invariant has_kept_to_rates(scene, old @traffic, @traffic)
 
       prove flow.per_minute != 0.0
-      @traffic.arrive(flow.entrance, at)
+      @traffic.arrive(flow.entrance, :rate(at))
       timetable.next = timetable.next.floor() + 1.0 + timetable.rng.float()
     }
   }
@@ -183,7 +184,7 @@ fn Simulation.queue_cues(edit self, scene: Scene, first: Int, last: Int) {
           == before.entrances[gate].arrived + (if gate == flow.entrance { sent } else { 0 })
       }
 
-      @traffic.arrive(flow.entrance, at, time)
+      @traffic.arrive(flow.entrance, :cue(Cue { flow: at, time }))
     }
   }
 }
@@ -271,7 +272,7 @@ fn Simulation.ride(edit self, scene: Scene, time: F64, tick: F64) {
   range = sight_range(fastest.velocity.length())
   for at in reverse 0..overview.bodies.size {
     var rider = copy @traffic.on_screen[at].rider
-    way = @detours.routes[@traffic.on_screen[at].flow]
+    way = @detours.routes[@traffic.on_screen[at].origin.flow()]
     others = overview.neighbors(at, range)
     around = overview.among(others)
     rider.heed_lights(scene.street, way, around)
@@ -294,11 +295,10 @@ fn snapshot(scene: Scene, now: Traffic, walkers: [Disc], holds: Holds, lights: [
 
   scooters = now.on_screen.map(scooter => Pose {
     number: scooter.number,
-    flow: scooter.flow,
+    origin: scooter.origin,
     disc: footprint(scooter.rider),
     heading: scooter.rider.heading.to_degrees(),
     since_held: holds.since_held.get(scooter.number),
-    cued_at: scooter.cued_at,
   })
 
   counts = List.filled_by(scene.entrances.size, entrance => now.count_at(entrance))

@@ -36,7 +36,7 @@ test "the rules hold in every frame" (seed: Int, eastward: PerMinute, westward: 
       }
 
       // A newcomer is at its own gate, with room, and has never been seen before.
-      expect pose.disc.x == if pose.flow == 0 { 100 } else { 19_900 }
+      expect pose.disc.x == if pose.origin.flow() == 0 { 100 } else { 19_900 }
       expect gap(pose.disc, frame.walkers[0]) >= 500.0
       expect frame.scooters.all(other => other == pose or gap(pose.disc, other.disc) >= 500.0)
       expect not seen.has(pose.number)
@@ -46,14 +46,18 @@ test "the rules hold in every frame" (seed: Int, eastward: PerMinute, westward: 
     // A scooter vanishes only at its exit.
     for earlier in previous {
       if frame.scooters.any(pose => pose.number == earlier.number) { continue }
-      expect if earlier.flow == 0 { earlier.disc.x > 19_000 } else { earlier.disc.x < 1000 }
+      expect if earlier.origin.flow() == 0 {
+        earlier.disc.x > 19_000
+      } else {
+        earlier.disc.x < 1000
+      }
     }
 
     // The counts agree with the flows, and with what can be seen.
     for entrance, per_minute in [eastward, westward] {
       count = frame.counts[entrance]
       expect (count.arrived * 720 - per_minute * at).abs() <= 720
-      expect count.on_screen == frame.scooters.count(pose => pose.flow == entrance)
+      expect count.on_screen == frame.scooters.count(pose => pose.origin.flow() == entrance)
     }
 
     expect frame.counts.sum(count => count.gone) == seen.size - frame.scooters.size
@@ -121,7 +125,7 @@ fn ride_plainly(staged: Scene, scooters: [Scooter], time: F64) -> List<Scooter> 
     waiters =
       before.filter_map(other => Waiter { body: other.rider.body(), place: try other.rider.place })
     for edit scooter in riding {
-      way = detours.routes[scooter.flow]
+      way = detours.routes[scooter.origin.flow()]
       riders =
         before.filter(other => other.number != scooter.number).map(other => other.rider.body())
       around = Surroundings {
@@ -144,7 +148,7 @@ fn ride_plainly(staged: Scene, scooters: [Scooter], time: F64) -> List<Scooter> 
       )
     }
 
-    riding.retain(scooter => not scooter.rider.has_left(staged.flows[scooter.flow].route))
+    riding.retain(scooter => not scooter.rider.has_left(staged.flows[scooter.origin.flow()].route))
   }
 
   riding
@@ -194,7 +198,7 @@ test "riders on a clear road go within a fifth of their flow's speed" {
 fn gets_through(staged: Scene) -> Bool {
   var simulation = Simulation.new(staged)
   for sent in 1..=8 {
-    simulation.traffic.arrive(0, 0)
+    simulation.traffic.arrive(0, :rate(0))
     for _ in 0..30 {
       simulation.admit_waiting(staged, 0.0, [])
       simulation.ride_frame(staged, 0.0)
@@ -316,7 +320,7 @@ test "a rider gets out from behind a wall, by any way that's left beside the gat
   end = each(11..=25)  // A way between a kerb and a gate needs a little over a meter.
   staged = road_with(points_json([(end, 40), (90, 40), (90, 5), (95, 5), (95, 42), (end, 42)]))
   var simulation = Simulation.new(staged)
-  simulation.traffic.arrive(0, 0)
+  simulation.traffic.arrive(0, :rate(0))
   pushed_in = Rider.new(staged.street, staged.flows[0].route, vec2(each(1.0, 7.0), 2.0), 0.5, 5.0)
   expect simulation.traffic.admit(0, pushed_in, [])
   for _ in 0..30 { simulation.ride_frame(staged, 0.0) }
@@ -326,7 +330,7 @@ test "a rider gets out from behind a wall, by any way that's left beside the gat
 // Where one of the first flow's scooters is at each tick, until it leaves.
 fn lone_ride(staged: Scene) -> List<Vector> {
   var simulation = Simulation.new(staged), trail = List<Vector>()
-  simulation.traffic.arrive(0, 0)
+  simulation.traffic.arrive(0, :rate(0))
   simulation.admit_waiting(staged, 0.0, [])
   while simulation.traffic.on_screen.first() is some(scooter) {
     trail.push(scooter.rider.position)

@@ -138,7 +138,7 @@ test "two-way traffic keeps right of a walker, even if her other side is wider" 
   expect_flowing(staged)
   for frame in filmed(staged) {
     for pose in frame.scooters.filter(pose => (pose.disc.x - 20_000).abs() < 500) {
-      expect (pose.disc.y > 2500) == (pose.flow == 0)
+      expect (pose.disc.y > 2500) == (pose.origin.flow() == 0)
     }
   }
 }

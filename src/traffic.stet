@@ -1,9 +1,8 @@
 // Keeps the books: every scooter that arrives is waiting at its entrance, on screen or gone.
-import ./cues { Cue }
+import ./cues { Cue, Origin }
 import ./disc { Disc, is_gap_under }
 import ./rider { Rider }
 import ./route { Route }
-import ./schedule { Nanoseconds }
 import ./street { scooter_radius }
 
 // A scooter enters only with this many millimeters between it and everyone else.
@@ -20,7 +19,7 @@ pub data Entrance {
 
 pub fn Entrance.waiting(self) -> Int { @cued.size + @queue.size }
 
-// What sends a scooter: one of its flow's cues, or its flow's rate.
+// The two kinds of origin, which each have their own queue.
 pub type Sender = cue | rate
 
 // The flow of the scooter whose turn it is to enter, if it's one of this sender's.
@@ -31,8 +30,8 @@ pub fn Entrance.next_from(self, sender: Sender) -> Size? {
   }
 }
 
-// Scooters are numbered from 1 as they enter. `cued_at` is the time of the cue that sent one.
-pub data Scooter { number: Int, entrance: Size, flow: Size, cued_at: Nanoseconds?, rider: Rider }
+// Scooters are numbered from 1 as they enter.
+pub data Scooter { number: Int, entrance: Size, origin: Origin, rider: Rider }
 
 pub fn footprint(rider: Rider) -> Disc {
   claim result.radius == 800
@@ -73,21 +72,20 @@ pub spec fn differ_only_at(now: [Entrance], before: [Entrance], changed: Int) ->
 }
 
 // Puts a scooter at the back of its queue.
-pub fn Traffic.arrive(edit self, entrance: Size, flow: Size, cued_at: Nanoseconds? = none) {
+pub fn Traffic.arrive(edit self, entrance: Size, origin: Origin) {
   require entrance < @entrances.size
   claim @entrances[entrance].arrived == old @entrances[entrance].arrived + 1
   claim @entrances[entrance].cued.items()
-    == (old @entrances[entrance].cued).items()
-      + (if cued_at is some(time) { [Cue { flow, time }] } else { [] })
+    == (old @entrances[entrance].cued).items() + (if origin is :cue(cue) { [cue] } else { [] })
   claim @entrances[entrance].queue.items()
-    == (old @entrances[entrance].queue).items() + (if cued_at is none { [flow] } else { [] })
+    == (old @entrances[entrance].queue).items() + (if origin is :rate(flow) { [flow] } else { [] })
   claim @entrances[entrance].gone == old @entrances[entrance].gone
   claim differ_only_at(@entrances, old @entrances, entrance)
   claim identical(@on_screen, old @on_screen) and @entered == old @entered
 
-  match cued_at {
-    some(time) => @entrances[entrance].cued.push_back(Cue { flow, time })
-    none => @entrances[entrance].queue.push_back(flow)
+  match origin {
+    :cue(cue) => @entrances[entrance].cued.push_back(cue)
+    :rate(flow) => @entrances[entrance].queue.push_back(flow)
   }
 
   @entrances[entrance].arrived += 1
@@ -133,8 +131,7 @@ pub fn Traffic.admit(edit self, entrance: Size, rider: Rider, walkers: [Disc]) -
     cued = (old @entrances[entrance].cued).items()
     queue = (old @entrances[entrance].queue).items()
     newcomer.entrance == entrance
-      and newcomer.flow == (if cued.is_empty() { queue[0] } else { cued[0].flow })
-      and newcomer.cued_at == cued.first()?.time
+      and newcomer.origin == (if cued.is_empty() { Origin.rate(queue[0]) } else { :cue(cued[0]) })
       and @entrances[entrance].cued.items() == (if cued.is_empty() { cued } else { cued[1..] })
       and @entrances[entrance].queue.items() == (if cued.is_empty() { queue[1..] } else { queue })
       and newcomer.number == @entered
@@ -149,10 +146,13 @@ pub fn Traffic.admit(edit self, entrance: Size, rider: Rider, walkers: [Disc]) -
   if walkers.any(walker => spot.is_within(entry_gap, walker)) { return false }
   if @on_screen.any(other => spot.is_within(entry_gap, footprint(other.rider))) { return false }
 
-  cue = @entrances[entrance].cued.pop_front()
-  flow = cue?.flow else @entrances[entrance].queue.pop_front() else panic("a scooter is waiting")
+  origin: Origin = match @entrances[entrance].cued.pop_front() {
+    some(cue) => :cue(cue)
+    none => :rate(@entrances[entrance].queue.pop_front() else panic("a scooter is waiting"))
+  }
+
   @entered += 1
-  @on_screen.push(Scooter { number: @entered, entrance, flow, cued_at: cue?.time, rider })
+  @on_screen.push(Scooter { number: @entered, entrance, origin, rider })
   true
 }
 

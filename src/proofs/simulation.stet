@@ -4,7 +4,9 @@ part of simulation
 // Every scooter is booked at its own flow's entrance.
 spec fn is_booked(scene: Scene, now: Traffic) -> Bool {
   now.entrances.size == scene.entrances.size
-    and (every scooter in now.on_screen { enters_by(scene, scooter.flow, scooter.entrance) })
+    and (every scooter in now.on_screen {
+      enters_by(scene, scooter.origin.flow(), scooter.entrance)
+    })
     and every at, entrance in now.entrances {
       (every cue in entrance.cued.items() { enters_by(scene, cue.flow, at) })
         and every flow in entrance.queue.items() { enters_by(scene, flow, at) }
@@ -65,7 +67,7 @@ spec fn has_ridden(before: Traffic, now: Traffic) -> Bool {
     })
     and every scooter in now.on_screen {
       any earlier in before.on_screen {
-        earlier.number == scooter.number and earlier.flow == scooter.flow
+        earlier.number == scooter.number and earlier.origin.flow() == scooter.origin.flow()
       }
     }
 }
@@ -79,7 +81,8 @@ spec fn is_taken_of(frame: Frame, now: Traffic) -> Bool {
       count.arrived == now.entrances[at].arrived and count.waiting == now.entrances[at].waiting()
     })
     and every at, pose in frame.scooters {
-      pose.number == now.on_screen[at].number and pose.flow == now.on_screen[at].flow
+      pose.number == now.on_screen[at].number
+        and pose.origin.flow() == now.on_screen[at].origin.flow()
     }
 }
 
@@ -93,7 +96,9 @@ spec fn is_left_from(frame: Frame, now: Traffic) -> Bool {
         and entrance.arrived - entrance.waiting() == count.arrived - count.waiting
     })
     and every scooter in now.on_screen {
-      any pose in frame.scooters { pose.number == scooter.number and pose.flow == scooter.flow }
+      any pose in frame.scooters {
+        pose.number == scooter.number and pose.origin.flow() == scooter.origin.flow()
+      }
     }
 }
 
