@@ -1,18 +1,19 @@
 // Keeps each flow's route up to date with the walkers who stand or stroll in the street.
 import ./guidance { Guidance }
+import ./loiterer { Loiterer }
 import ./route { Route }
 import ./scene { Scene }
-import ./standing { Sighting, Stand }
+import ./sighting { Sighting }
 
 // Riders look this often for who stands or strolls, which bounds how often they plan again.
 const looks_per_second = 4.0
 
-// How things are at the time `look`. `sightings` and `stands` have an entry for each of the scene's
-// walkers, and `routes` has one for each flow.
+// How things are at the time `look`. `sightings` and `loiterers` have an entry for each of the
+// scene's walkers, and `routes` has one for each flow.
 pub type Detours {
   look: F64,
   sightings: List<Sighting?>,
-  pub readonly stands: List<Stand?>,
+  pub readonly loiterers: List<Loiterer?>,
   pub readonly routes: List<Route>,
 }
 
@@ -26,14 +27,14 @@ pub fn Detours.at(scene: Scene, time: F64) -> Detours {
   look = next_look(time)
   sightings = sightings_at(scene, look)
   taken = sightings.filter_map(seen => seen?.place)
-  stands = sightings.map(seen => Stand.of(try seen, scene.street, taken, scene.streams))
+  loiterers = sightings.map(seen => Loiterer.of(try seen, scene.street, taken, scene.streams))
   var guidance = Guidance {}
-  for entry in stands {
-    if entry is some(stand) { stand.guide(edit guidance, scene.street) }
+  for entry in loiterers {
+    if entry is some(loiterer) { loiterer.guide(edit guidance, scene.street) }
   }
 
   routes = scene.flows.map(flow => flow.route.guided_by(scene.street, guidance))
-  Detours { look, sightings, stands, routes }
+  Detours { look, sightings, loiterers, routes }
 }
 
 // Gives what `Detours.at` would, but only plans again when someone has stopped, set off or strolled

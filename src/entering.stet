@@ -8,7 +8,7 @@ import ./lineup { Place }
 import ./rider { Rider }
 import ./route { Route }
 import ./scene { Flow, Scene }
-import ./standing { swaying_speed }
+import ./sighting { swaying_speed }
 import ./surroundings { Surroundings }
 import ./traffic { Traffic }
 

@@ -7,10 +7,10 @@ import ./files { Files }
 import ./following { room_behind, shuffle, spacing }
 import ./geometry { Segment, Vector, distance }
 import ./guidance { braking }
+import ./loiterer { wide_berth }
 import ./making_way { Blockage, settling_range, spot_berth }
 import ./rider { Rider }
 import ./route { Route, is_clear }
-import ./standing { wide_berth }
 import ./street { Street }
 import ./surroundings { Surroundings }
 

@@ -3,10 +3,10 @@ import ./avoidance { Body, Caution, Limit }
 import ./convoy
 import ./geometry { Segment }
 import ./light { line_clearance }
+import ./loiterer { Loiterer, wide_berth }
 import ./making_way { waiting_berth }
 import ./rider { Rider, acceleration, stuck_speed }
 import ./route { Route, gate_clearance }
-import ./standing { Stand, wide_berth }
 import ./street { Street, kerb_clearance, scooter_radius }
 import ./surroundings { Surroundings }
 
@@ -95,7 +95,7 @@ pub fn limits(
   for at, walker in around.walkers {
     // She reads where the walker is about to go, and so isn't caught out by a start or a stop.
     seen = walker.body_at(around.time, outlook.pedestrians.horizon / 2.0)
-    tactic = choose_tactic(rider, route, stage, seen, around.stands[at])
+    tactic = choose_tactic(rider, route, stage, seen, around.loiterers[at])
     found.push(tactic.limit(body, seen, outlook))
   }
 
@@ -117,10 +117,16 @@ type Tactic =
   | leave_short           // by her exit
 
 // She dodges, unless there's a reason not to.
-fn choose_tactic(rider: Rider, route: Route, stage: Stage, walker: Body, stand: Stand?) -> Tactic {
+fn choose_tactic(
+  rider: Rider,
+  route: Route,
+  stage: Stage,
+  walker: Body,
+  loiterer: Loiterer?,
+) -> Tactic {
   if stops_short_of(rider, walker) { return :stop_short }
   if stage is :plan(_, path)
-      and stand is some(known)
+      and loiterer is some(known)
       and should_go_round(rider, known, walker, path) {
     return :go_round(known.berth_along(path))
   }
@@ -156,11 +162,11 @@ fn stops_short_of(rider: Rider, walker: Body) -> Bool {
 // Dodging a walker keeps a rider to the side that she's heading for, and assumes that she'll go on
 // straight. So she can't rely on it if her way past is tight, is on the other side or is about to
 // turn.
-fn should_go_round(rider: Rider, stand: Stand, walker: Body, path: Segment) -> Bool {
+fn should_go_round(rider: Rider, loiterer: Loiterer, walker: Body, path: Segment) -> Bool {
   toward = walker.position - rider.position
   is_changing_side = toward.cross(rider.velocity) * toward.cross(path.to - path.from) <= 0.0
-  stand.is_missed_by(path)
-    and (is_changing_side or path.length() < about_to_turn or stand.is_tight_along(path))
+  loiterer.is_missed_by(path)
+    and (is_changing_side or path.length() < about_to_turn or loiterer.is_tight_along(path))
 }
 
 // Dodging a walker who is beyond her exit could only send her into the corner of the gate.

@@ -1,7 +1,7 @@
 // Keeps a waiting rider's spot out of the walkers' way. If she only dodged, a walker who crossed
 // through the queue would drive her sideways until she was pinned to the kerb.
 import ./geometry { Segment }
-import ./standing { swaying_speed }
+import ./sighting { swaying_speed }
 import ./street { scooter_radius }
 import ./walker { Walker }
 

@@ -233,7 +233,7 @@ fn Simulation.admit_next(
 
   first = @traffic.entrances[entrance].next_from(sender) else return false
   @detours.update(scene, time)
-  overview = Overview.of(scene, @detours.stands, @traffic.on_screen, time, tick: 0.0)
+  overview = Overview.of(scene, @detours.loiterers, @traffic.on_screen, time, tick: 0.0)
   around = overview.among(overview.bodies)
   way = @detours.routes[first]
   if sender is :cue {
@@ -267,7 +267,7 @@ fn Simulation.ride(edit self, scene: Scene, time: F64, tick: F64) {
 
   if @traffic.on_screen.is_empty() { return }
   @detours.update(scene, time)
-  overview = Overview.of(scene, @detours.stands, @traffic.on_screen, time, tick)
+  overview = Overview.of(scene, @detours.loiterers, @traffic.on_screen, time, tick)
   fastest = overview.bodies.max_by(body => body.velocity.length()) else panic("there's a scooter")
   range = sight_range(fastest.velocity.length())
   for at in reverse 0..overview.bodies.size {

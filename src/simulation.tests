@@ -131,7 +131,7 @@ fn ride_plainly(staged: Scene, scooters: [Scooter], time: F64) -> List<Scooter> 
       around = Surroundings {
         riders,
         walkers: staged.walkers,
-        stands: detours.stands,
+        loiterers: detours.loiterers,
         signals,
         waiters,
         streams: staged.streams,

@@ -74,10 +74,10 @@ fn Course.of(rider: Rider, street: Street, route: Route, around: Surroundings) -
 }
 
 fn is_squeezing_past(rider: Rider, path: Segment, around: Surroundings) -> Bool {
-  around.stands.any(entry => {
-    entry is some(stand)
-      and stand.berth_at(rider.position) < merging_distance
-      and stand.is_tight_along(path)
+  around.loiterers.any(entry => {
+    entry is some(loiterer)
+      and loiterer.berth_at(rider.position) < merging_distance
+      and loiterer.is_tight_along(path)
   })
 }
 
@@ -123,7 +123,7 @@ fn has_someone_to_pass(rider: Rider, path: Segment, around: Surroundings) -> Boo
       and (not must_follow or convoy.is_in_the_way(other, rider.position, direction))
   })
     or any at, walker in around.walkers {
-      around.stands[at] is none
+      around.loiterers[at] is none
         and is_facing(rider, direction, walker.body_at(around.time, 1.0), plan.pedestrians)
     }
 }
@@ -137,13 +137,13 @@ fn is_facing(rider: Rider, direction: Vector, other: Body, caution: Caution) -> 
 // or is driven along by one who strolls.
 fn keep_back(rider: Rider, street: Street, wish: Vector, around: Surroundings) -> Vector {
   var limits = List<Limit>()
-  for entry in around.stands {
-    stand = entry else continue
-    berth = stand.berth_at(rider.position)
-    if berth > courtesy_range or stand.is_in_far_lane(rider.position) { continue }
+  for entry in around.loiterers {
+    loiterer = entry else continue
+    berth = loiterer.berth_at(rider.position)
+    if berth > courtesy_range or loiterer.is_in_far_lane(rider.position) { continue }
     for other in around.riders {
-      if distance(other.velocity, stand.velocity) < stuck_speed
-          and stand.berth_at(other.position) < berth {
+      if distance(other.velocity, loiterer.seen.velocity) < stuck_speed
+          and loiterer.berth_at(other.position) < berth {
         limits.push(avoidance.skirt(rider.body(), other, courtesy))
       }
     }

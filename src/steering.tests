@@ -1,16 +1,16 @@
 import vectors { vec2 }
 import ./geometry { distance, segment }
+import ./loiterer { Loiterer }
 import ./lookout { Outlook }
 import ./route { Passage }
-import ./standing { Stand }
 import ./streams { Streams }
 import ./street { Gate }
 import ./walker { Mark, Walker }
 
 const tick = 0.02
 
-// These tests are of dodging alone, with no way planned round a walker. standing.tests has those.
-const unplanned: List<Stand?> = [none]
+// These tests are of dodging alone, with no way planned round a walker. loiterer.tests has those.
+const unplanned: List<Loiterer?> = [none]
 
 const no_streams = Streams { legs: [] }
 
@@ -29,7 +29,7 @@ fn among(riders: [Body], walkers: [Walker], time: F64 = 0.0) -> Surroundings {
   Surroundings {
     riders,
     walkers,
-    stands: unplanned[..walkers.size],
+    loiterers: unplanned[..walkers.size],
     signals: [],
     waiters: [],
     streams: no_streams,

@@ -2,18 +2,18 @@
 import ./avoidance { Body }
 import ./light { Signal }
 import ./lineup { Waiter }
+import ./loiterer { Loiterer }
 import ./scene { Scene }
-import ./standing { Stand }
 import ./streams { Streams }
 import ./traffic { Scooter }
 import ./walker { Walker }
 
-// Everyone else in sight, at one time. `stands` has an entry for each walker, and `signals` for
+// Everyone else in sight, at one time. `loiterers` has an entry for each walker, and `signals` for
 // each light. `waiters` are all who wait for a light, in sight or not.
 pub data Surroundings {
   riders: [Body],
   walkers: [Walker],
-  stands: [Stand?],
+  loiterers: [Loiterer?],
   signals: [Signal],
   waiters: [Waiter],
   streams: read Streams,
@@ -24,7 +24,7 @@ pub data Surroundings {
 // for each scooter on screen.
 pub type Overview {
   scene: read Scene,
-  stands: [Stand?],
+  loiterers: [Loiterer?],
   pub readonly bodies: List<Body>,
   signals: List<Signal>,
   waiters: List<Waiter>,
@@ -34,12 +34,12 @@ pub type Overview {
 // The signals are for the `tick` seconds from `time`.
 pub fn Overview.of(
   scene: Scene,
-  stands: [Stand?],
+  loiterers: [Loiterer?],
   scooters: [Scooter],
   time: F64,
   tick: F64,
 ) -> Overview {
-  from scene, stands
+  from scene, loiterers
 
   bodies = scooters.map(scooter => scooter.rider.body())
   waiters = scooters.filter_map(scooter => Waiter {
@@ -47,7 +47,7 @@ pub fn Overview.of(
     place: try scooter.rider.place,
   })
 
-  Overview { scene, stands, bodies, signals: scene.signals(time, tick), waiters, time }
+  Overview { scene, loiterers, bodies, signals: scene.signals(time, tick), waiters, time }
 }
 
 // The other scooters that are within `range` of the one at this index.
@@ -66,7 +66,7 @@ pub fn Overview.among(self, riders: [Body]) -> Surroundings {
   Surroundings {
     riders,
     walkers: @scene.walkers,
-    stands: @stands,
+    loiterers: @loiterers,
     signals: @signals,
     waiters: @waiters,
     streams: @scene.streams,

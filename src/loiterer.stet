@@ -1,14 +1,14 @@
-// A walker who stands still, or strolls along the road, won't get out of the way. So dodging her at
-// the last moment can end in a dead end. Riders plan their way round her as they do round an
-// island, and plan it again as she moves.
+// A loiterer is a walker who stands still, or strolls along the road. She won't get out of the way,
+// so dodging her at the last moment can end in a dead end. Riders plan their way round her as they
+// do round an island, and plan it again as she moves.
 import math { pi, tau }
 import vectors { vec2 }
 import ./geometry { Circle, Segment, Vector, distance }
 import ./guidance { Barrier, Guidance, SlowZone, obstacle_toll }
 import ./route { gate_clearance }
+import ./sighting { Sighting }
 import ./streams { Streams }
 import ./street { Street, kerb_clearance, leeway, scooter_radius }
-import ./walker { Walker }
 
 // A berth is the gap between a scooter and a walker. Riders give the wide one where there's room,
 // and no way that leaves less than the least counts as a way past.
@@ -35,39 +35,8 @@ const ample_room = 3.0
 // A rider goes this many meters out of her way to give a wide berth, or to keep right of a walker.
 const courtesy_toll = 5.0
 
-// A walker stands if she averages no more than this speed over the next `sway_seconds`. A path from
-// motion capture is never quite still.
-pub const swaying_speed = 0.1
-const sway_seconds = 0.5
-
-// A walker strolls if she follows the nearest kerb. She may stray from that at this speed, as a
-// slow one does with each step, and by `straying_slant` more for each meter along it.
-const straying_speed = 0.2
-const straying_slant = 0.5
-
 // A scooter needs this many seconds to get out from between a gate and a walker who is nearing it.
 const escape_seconds = 1.5
-
-// Where a walker stands or strolls. `velocity` is zero if she stands.
-pub data Sighting { place: Circle, velocity: Vector }
-
-// Returns none if she's crossing at this time, or is too far from the road to be in anyone's way.
-pub fn Sighting.of(walker: Walker, street: Street, time: F64) -> Sighting? {
-  center = walker.position_at(time)
-  is_in_the_way = street.contains(center)
-    or street.sides.any(
-      side => side.distance_to(center) < walker.radius + wide_berth + scooter_radius
-    )
-  if not is_in_the_way { return none }
-
-  place = Circle { center, radius: walker.radius }
-  velocity = walker.velocity_over(time, sway_seconds)
-  if velocity.length() <= swaying_speed { return Sighting { place, velocity: Vector.zero() } }
-  kerb = try street.kerbs.min_by(kerb => kerb.distance_to(center))
-  (along, across) = (kerb.direction().dot(velocity).abs(), kerb.direction().cross(velocity).abs())
-  if across > straying_speed + straying_slant * along { return none }
-  Sighting { place, velocity }
-}
 
 // If flows pass a walker both ways, they either `part_ways` to keep right of her, or have too
 // little room on her other side and `meet` in one gap.
@@ -114,13 +83,18 @@ fn Gap.of(
 // A way through needs leeway, or riders would keep losing sight of it.
 fn Gap.is_open(self) -> Bool { @berth > least_berth + leeway }
 
-// A walker who stands, or one who strolls, as she is for the moment.
-pub type Stand { place: Circle, pub readonly velocity: Vector, gaps: List<Gap> }
+// She's taken to stay where she was seen, until riders look again.
+pub type Loiterer { pub readonly seen: Sighting, gaps: List<Gap> }
 
 // Returns none if she has ample room all round. Dodging her then does better in a crowd, since it
 // doesn't draw everyone to the same waypoints. `places` are those of all who stand or stroll, and
 //
-pub fn Stand.of(seen: Sighting, street: Street, places: [Circle], streams: Streams) -> Stand? {
+pub fn Loiterer.of(
+  seen: Sighting,
+  street: Street,
+  places: [Circle],
+  streams: Streams,
+) -> Loiterer? {
   place = seen.place
   var gaps = List<Gap?>()
   var is_in_the_open =
@@ -141,48 +115,48 @@ pub fn Stand.of(seen: Sighting, street: Street, places: [Circle], streams: Strea
     if room < ample_room { is_in_the_open = false }
   }
 
-  stand = Stand { place, velocity: seen.velocity, gaps: gaps.filter_map(gap => gap) }
-  if is_in_the_open and not stand.gaps.any(gap => gap.is_tight) { return none }
-  stand
+  loiterer = Loiterer { seen, gaps: gaps.filter_map(gap => gap) }
+  if is_in_the_open and not loiterer.gaps.any(gap => gap.is_tight) { return none }
+  loiterer
 }
 
 // Where a scooter's center would leave her less than this berth.
-fn Stand.within(self, berth: F64) -> Circle {
-  Circle { center: @place.center, radius: @place.radius + berth + scooter_radius }
+fn Loiterer.within(self, berth: F64) -> Circle {
+  Circle { center: @seen.place.center, radius: @seen.place.radius + berth + scooter_radius }
 }
 
-pub fn Stand.berth_at(self, position: Vector) -> F64 {
-  distance(position, @place.center) - @place.radius - scooter_radius
+pub fn Loiterer.berth_at(self, position: Vector) -> F64 {
+  distance(position, @seen.place.center) - @seen.place.radius - scooter_radius
 }
 
-pub fn Stand.is_missed_by(self, path: Segment) -> Bool { not @within(least_berth).meets(path) }
+pub fn Loiterer.is_missed_by(self, path: Segment) -> Bool { not @within(least_berth).meets(path) }
 
 // The open gaps that are within 60 degrees of where the path comes nearest to her.
-fn Stand.gaps_along(self, path: Segment) -> List<Gap> {
-  side = (path.nearest_to(@place.center) - @place.center).normalize_or_zero()
+fn Loiterer.gaps_along(self, path: Segment) -> List<Gap> {
+  side = (path.nearest_to(@seen.place.center) - @seen.place.center).normalize_or_zero()
   @gaps.filter(gap => gap.is_open() and gap.line.direction().dot(side) > 0.5)
 }
 
 // A path that gives her ample room goes through none of her gaps, whichever way they face.
-pub fn Stand.is_tight_along(self, path: Segment) -> Bool {
+pub fn Loiterer.is_tight_along(self, path: Segment) -> Bool {
   @within(ample_room - scooter_radius).meets(path) and @gaps_along(path).any(gap => gap.is_tight)
 }
 
 // Whether riders meet beside her, and one at this position leaves the near lane free.
-pub fn Stand.is_in_far_lane(self, position: Vector) -> Bool {
+pub fn Loiterer.is_in_far_lane(self, position: Vector) -> Bool {
   gap = @gaps.first_where(gap => gap.passing is :meet) else return false
   near_lane = @within(gap.berth).radius
-  gap.line.direction().dot(position - @place.center) > near_lane + 2.0 * scooter_radius
+  gap.line.direction().dot(position - @seen.place.center) > near_lane + 2.0 * scooter_radius
 }
 
 // The berth to give her on the side that the path takes. It lets a rider get to the path's end.
-pub fn Stand.berth_along(self, path: Segment) -> F64 {
+pub fn Loiterer.berth_along(self, path: Segment) -> F64 {
   var berth = @berth_at(path.to).clamp(least_berth, wide_berth)
   for gap in @gaps_along(path) { berth = min(berth, gap.berth) }
   berth
 }
 
-pub fn Stand.guide(self, edit guidance: Guidance, street: Street) {
+pub fn Loiterer.guide(self, edit guidance: Guidance, street: Street) {
   guidance.obstacles.push(@within(least_berth))
   berth = @gaps.first_where(gap => gap.passing is :meet)?.berth else wide_berth
   guidance.shunned.push(@within(berth))
@@ -197,15 +171,15 @@ pub fn Stand.guide(self, edit guidance: Guidance, street: Street) {
 
   // Nobody has to squeeze between her and a gate, since they can use another part of it.
   for gate in street.gates {
-    line = Segment { from: @place.center, to: gate.line.nearest_to(@place.center) }
-    nearing = max(@velocity.dot(line.direction()), 0.0) * escape_seconds
+    line = Segment { from: @seen.place.center, to: gate.line.nearest_to(@seen.place.center) }
+    nearing = max(@seen.velocity.dot(line.direction()), 0.0) * escape_seconds
     if @berth_at(line.to) - nearing < wide_berth + gate_clearance + 3.0 * slack {
       guidance.bar_both_ways(line, obstacle_toll)
     }
   }
 }
 
-fn Stand.guide_through(self, edit guidance: Guidance, gap: Gap) {
+fn Loiterer.guide_through(self, edit guidance: Guidance, gap: Gap) {
   if gap.berth < wide_berth + slack { guidance.waypoints.append(ring_round(@within(gap.berth))) }
 
   if gap.passing is :meet { @lay_lanes(edit guidance, gap) }
@@ -219,13 +193,13 @@ fn Stand.guide_through(self, edit guidance: Guidance, gap: Gap) {
 }
 
 // Riders who have her on their left go by in the far lane, which leaves the near one to the others.
-fn Stand.lay_lanes(self, edit guidance: Guidance, gap: Gap) {
+fn Loiterer.lay_lanes(self, edit guidance: Guidance, gap: Gap) {
   out = gap.line.direction()
   far_lane = @within(gap.berth).radius + lane_pitch
   for along in [-lane_reach, 0.0, lane_reach] {
-    beside = @place.center + out.perpendicular() * along
+    beside = @seen.place.center + out.perpendicular() * along
     line = Segment {
-      from: beside - out * (@place.radius + ample_room),
+      from: beside - out * (@seen.place.radius + ample_room),
       to: beside + out * (far_lane - slack),
     }
 
