@@ -12,9 +12,9 @@ import ./street { Corner, Street, kerb_clearance }
 const outer_swing = 2.0
 const inner_swing = 1.3
 
-// Half a road that's narrower than this can't take two abreast round a corner. One would be pushed
-// into the oncoming traffic.
-const two_abreast = 4.5
+// Riders take a corner in single file if half the road is narrower than this. Of two abreast, one
+// would be pushed into the oncoming traffic.
+const single_file_half_width = 4.5
 
 // A one-way road needs guidance only if it's narrower than this.
 const alley_width = 4.0
@@ -42,7 +42,7 @@ pub fn guide(street: Street, route: Route, streams: Streams) -> Route {
     }
 
     slow_for_turn(edit guidance, route, corner, half)
-    if half < two_abreast { guidance.bottlenecks.push(corner.position) }
+    if half < single_file_half_width { guidance.bottlenecks.push(corner.position) }
   }
 
   route.guided_by(street, guidance)
