@@ -6,6 +6,7 @@ import ./guidance { Barrier, Guidance }
 import ./route { Passage, Route }
 import ./streams { Streams }
 import ./street { Gate, Street, kerb_clearance }
+import ./survey
 
 // This outweighs the tolls for bends and for a walker's berth, but not for a way that's blocked.
 const wrong_side_toll = 1000.0
@@ -90,5 +91,5 @@ fn Road.is_opposed(self, corner: Vector, streams: Streams) -> Bool {
 
 // The part of a via line where a scooter fits, right of the middle.
 fn Road.right_part(self, street: Street, line: Segment) -> Segment? {
-  route.open_part(street, line, place => @offset(place) > 1e-6)
+  survey.open_part(street, line, place => @offset(place) > 1e-6)
 }

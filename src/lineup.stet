@@ -10,7 +10,7 @@ import ./guidance { braking }
 import ./loiterer { wide_berth }
 import ./making_way { Blockage, settling_range, spot_berth }
 import ./rider { Rider }
-import ./route { Route, is_clear }
+import ./route { Route }
 import ./street { Street }
 import ./surroundings { Surroundings }
 
@@ -152,7 +152,7 @@ fn place_in_file(
     option = Option { offset, room: free, is_obstructed: is_obstructed(free, file, around) }
     is_in_reach =
       offset.abs() <= max_slant * max(option.room, 0.0) or (road.is_astray() and offset == nearest)
-    if is_in_reach and is_clear(street, rider.position, from + forward * max(option.room, 0.0)) {
+    if is_in_reach and street.is_clear(rider.position, from + forward * max(option.room, 0.0)) {
       options.push(option)
     }
   }

@@ -6,10 +6,9 @@ import vectors { vec2 }
 import ./gaps { Gap, Pinch, ample_room, lane_pitch }
 import ./geometry { Circle, Segment, Vector, distance }
 import ./guidance { Barrier, Guidance, SlowZone, obstacle_toll }
-import ./route { gate_clearance }
 import ./sighting { Sighting }
 import ./streams { Streams }
-import ./street { Street, scooter_radius }
+import ./street { Street, gate_clearance, scooter_radius }
 
 // A berth is the gap between a scooter and a walker. Riders give the wide one where there's room,
 // and no way that leaves less than the least counts as a way past.

@@ -6,8 +6,8 @@ import ./light { line_clearance }
 import ./loiterer { Loiterer, wide_berth }
 import ./making_way { waiting_berth }
 import ./rider { Rider, acceleration, stuck_speed }
-import ./route { Route, gate_clearance }
-import ./street { Street, kerb_clearance, scooter_radius }
+import ./route { Route }
+import ./street { Street, gate_clearance, kerb_clearance, scooter_radius }
 import ./surroundings { Surroundings }
 
 // How far ahead she looks for each kind of thing. `kerb_horizon` is in seconds.

@@ -2,19 +2,15 @@
 // exit. A rider's `lane` is a fraction from left to right, which she keeps at each of those lines.
 import ./geometry { Circle, Segment, Vector, distance }
 import ./guidance { Guidance, obstacle_toll }
-import ./street { Gate, Street, kerb_clearance, leeway }
-
-// A rider may come right up to a gate, but only crosses her own exit.
-pub const gate_clearance = 0.05
+import ./street { Gate, Street, kerb_clearance }
+import ./survey { Stretch, open_stretches }
+import ./ways { Waypoint, corner_points, settle, waypoints_to }
 
 // The outermost lanes are this far from the ends of a line.
 const lane_inset = kerb_clearance + 0.1
 
 // Scooters start and finish this far inside a gate.
 const gate_inset = 0.1
-
-// A rider takes a corner at the first of these distances that the street has room for.
-const corner_clearances = [2.0, 1.3, kerb_clearance + leeway + 0.005]
 
 const settling_distance = 12.0
 
@@ -33,13 +29,6 @@ const entry_clearance = 0.35
 const passing_clearance = 1.0
 const squeezing_clearance = 0.25
 
-// A line is searched for room in steps of this many meters, or longer ones if it's very long.
-const survey_step = 0.02
-const max_survey_steps = 10_000
-
-// A place to steer for, and the length and tolls of the best way from there to a goal.
-data Waypoint { position: Vector, remaining: F64 }
-
 // A line to cross. Riders aim for the `preferred` part of `lanes`, and have made it once they're
 // within `reach` of `finish`. If the lanes are blocked, anywhere on `whole` will do.
 pub type Goal {
@@ -54,9 +43,6 @@ pub type Goal {
 
 // A gate as a route uses it. Where traffic goes both ways, each keeps to its own right.
 pub data Passage { gate: Gate, is_two_way: Bool = false }
-
-// A part of a line, from one lane to another.
-pub data Stretch { left: F64, right: F64 }
 
 // Scooters start in the `openings` of `entry`, which is their part of `whole_entry` and runs from
 // left to right. The last goal is the exit. `legs` make up the shortest ways from the outermost
@@ -84,29 +70,8 @@ pub fn Route.open_lane(self, fraction: F64) -> F64 {
 }
 
 // Lanes in small steps all across the openings, from left to right.
-pub fn Route.open_lanes(self) -> List<F64> { survey(@entry).map(fraction => @open_lane(fraction)) }
-
-// The fractions of the way along the line at which to look for room.
-fn survey(line: Segment) -> List<F64> {
-  steps = (line.length() / survey_step).ceil().to_int_clamped(1, max_survey_steps)
-  List.filled_by(steps + 1, step => F64(step) / F64(steps))
-}
-
-// The parts of the line whose points are open, from left to right.
-fn open_stretches(line: Segment, is_open: fn(Vector) -> Bool) -> List<Stretch> {
-  survey(line)
-    .split_where(lane => not is_open(line.at(lane)))
-    .filter(run => not run.is_empty())
-    .map(run => Stretch { left: run[0], right: run[run.size - 1] })
-}
-
-// From the first to the last of the wanted places on the line where a scooter fits.
-pub fn open_part(street: Street, line: Segment, is_wanted: fn(Vector) -> Bool) -> Segment? {
-  stretches = open_stretches(line, place => {
-    is_wanted(place) and street.contains(place) and is_clear(street, place, place)
-  })
-
-  Segment { from: line.at((try stretches.first()).left), to: line.at((try stretches.last()).right) }
+pub fn Route.open_lanes(self) -> List<F64> {
+  survey.lanes_on(@entry).map(fraction => @open_lane(fraction))
 }
 
 // The places just inside a gate where a scooter fits, from left to right as it enters.
@@ -242,77 +207,6 @@ fn legs_from(street: Street, goals: [Goal], start: Vector, lane: F64) -> List<Se
   legs
 }
 
-// Whether a scooter can ride straight from one point to another, with `spare` meters to spare. By
-// default it leaves a little for rounding instead, since a rider may be hugging a kerb.
-pub fn is_clear(street: Street, from: Vector, to: Vector, spare: F64 = -1e-6) -> Bool {
-  path = Segment { from, to }
-  street.kerbs.all(kerb => kerb.gap_to(path) >= kerb_clearance + spare)
-    and street.gates.all(gate => gate.line.gap_to(path) >= gate_clearance + spare)
-    and street.squeezes.all(squeeze => squeeze.gap_to(path) > 0.0)
-}
-
-fn has_leeway(street: Street, point: Vector) -> Bool {
-  street.contains(point) and is_clear(street, point, point, leeway)
-}
-
-// Two points beside each corner that juts into the road. Any shortest way bends only at those.
-fn corner_points(street: Street) -> List<Vector> {
-  var points = List<Vector>()
-  for corner in street.corners() {
-    for normal in corner.normals {
-      clearance = corner_clearances.first_where(clearance => {
-        point = corner.point_beside(normal, clearance)
-        has_leeway(street, point) and street.kerb_distance(point) >= clearance - 1e-6
-      })
-
-      if clearance is some(found) { points.push(corner.point_beside(normal, found)) }
-    }
-  }
-
-  points
-}
-
-// The points from which the lanes can be reached.
-fn waypoints_to(street: Street, corners: [Vector], lanes: Segment) -> List<Waypoint> {
-  var open = corners.map(position => Waypoint { position, remaining: F64.infinity() })
-
-  // A place with no leeway can only be ridden straight to, so each kind of stretch gets waypoints.
-  var stretches = open_stretches(lanes, place => is_clear(street, place, place, leeway))
-  for tight in open_stretches(lanes, place => is_clear(street, place, place)) {
-    stretches.push_unique(tight)
-  }
-
-  for stretch in stretches {
-    for lane in [stretch.left, (stretch.left + stretch.right) / 2.0, stretch.right] {
-      open.push(Waypoint { position: lanes.at(lane), remaining: 0.0 })
-    }
-  }
-
-  settle(street, Guidance {}, open)
-}
-
-// Finds what remains from each point, by Dijkstra's algorithm, and drops those that lead nowhere.
-fn settle(street: Street, guidance: Guidance, take points: List<Waypoint>) -> List<Waypoint> {
-  var open = points, settled = List<Waypoint>()
-  while open.find_min_by(point => point.remaining) is some(at) and open[at].remaining.is_finite() {
-    nearest = open.swap_remove(at)
-    for edit point in open {
-      var through = nearest.remaining + distance(nearest.position, point.position)
-      if through >= point.remaining { continue }
-      path = Segment { from: point.position, to: nearest.position }
-      toll = guidance.toll(path, point.remaining - through, leeway) else continue
-      through += toll
-      if through < point.remaining and is_clear(street, point.position, nearest.position, leeway) {
-        point.remaining = through
-      }
-    }
-
-    settled.push(nearest)
-  }
-
-  settled
-}
-
 // The same route with more guidance, and its ways chosen again by their lengths and tolls.
 pub fn Route.guided_by(self, street: Street, more: Guidance) -> Route {
   if more == Guidance {} { return self }
@@ -368,7 +262,7 @@ fn Goal.guided_by(self, street: Street, more: Guidance) -> Goal {
 
   for position in more.waypoints {
     if more.obstacles.any(circle => circle.contains(position)) { continue }
-    if has_leeway(street, position) { open.push(Waypoint { position, remaining: F64.infinity() }) }
+    if street.has_leeway(position) { open.push(Waypoint { position, remaining: F64.infinity() }) }
   }
 
   // The line can be crossed beside an obstacle that stands on it.
@@ -376,7 +270,7 @@ fn Goal.guided_by(self, street: Street, more: Guidance) -> Goal {
     for side in [@whole.direction(), -@whole.direction()] {
       for clearance in [passing_clearance, squeezing_clearance] {
         position = @whole.nearest_to(circle.center + side * (circle.radius + clearance))
-        if is_clear(street, position, @lanes.nearest_to(position)) {
+        if street.is_clear(position, @lanes.nearest_to(position)) {
           open.push(Waypoint { position, remaining: stray_toll })
         }
       }
@@ -397,16 +291,11 @@ fn Goal.target(self, position: Vector, lane: F64) -> Vector {
   )
 }
 
-// The slight discount breaks a tie in favor of the point that's further along.
-fn Waypoint.length_from(self, position: Vector) -> F64 {
-  0.99 * distance(position, @position) + @remaining
-}
-
 // The point to steer for, or none if no way to the goal starts here.
 pub fn Goal.aim(self, street: Street, position: Vector, lane: F64) -> Vector? {
   target = @target(position, lane)
   is_free = @guidance.toll(Segment { from: position, to: target }, most: 0.0) is not none
-  if is_free and is_clear(street, position, target) { return target }
+  if is_free and street.is_clear(position, target) { return target }
   @best_from(street, position)?.position
 }
 
@@ -419,7 +308,7 @@ fn Goal.best_from(self, street: Street, position: Vector) -> Waypoint? {
     toll =
       @guidance.toll(Segment { from: position, to: point.position }, least - length) else continue
     cost = length + toll
-    if cost < least and is_clear(street, position, point.position) {
+    if cost < least and street.is_clear(position, point.position) {
       best = point.position
       least = cost
     }
@@ -442,5 +331,5 @@ pub fn Route.is_reached(self, street: Street, index: Size, path: Segment) -> Boo
   if goal.finish.gap_to(path) > goal.reach { return false }
   index == @goals.size - 1
     or goal.lanes.gap_to(path) == 0.0
-    or is_clear(street, path.to, goal.lanes.nearest_to(path.to))
+    or street.is_clear(path.to, goal.lanes.nearest_to(path.to))
 }

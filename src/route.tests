@@ -132,6 +132,6 @@ test "a gap that can be seen through has room for a rider to stray" {
   street = slanted_road(12.0, 0.0, posts)
   for stray in [-0.04, 0.0, 0.04] {
     through = middle + across * stray
-    expect is_clear(street, through - ahead * 2.0, through + ahead * 2.0) == (gap > 1.88)
+    expect street.is_clear(through - ahead * 2.0, through + ahead * 2.0) == (gap > 1.88)
   }
 }

@@ -10,7 +10,7 @@ import ./lineup { Place }
 import ./lookout { Stage, plan, single_file_plan, waiting_plan }
 import ./making_way { settling_range }
 import ./rider { Rider, acceleration, stuck_speed }
-import ./route { Route, is_clear }
+import ./route { Route }
 import ./street { Street, kerb_clearance }
 import ./surroundings { Surroundings }
 import ./velocity
@@ -109,7 +109,7 @@ fn bearing(rider: Rider, street: Street, path: Segment, around: Surroundings) ->
 
   // Leaning into a kerb, or with nobody to pass, could trap her in a corner for good.
   should_lean = has_someone_to_pass(rider, path, around)
-    and is_clear(street, rider.position, rider.position + leaning * room_to_lean)
+    and street.is_clear(rider.position, rider.position + leaning * room_to_lean)
   if should_lean { leaning } else { direction }
 }
 

@@ -9,6 +9,9 @@ pub const scooter_radius = 0.8
 // How near a scooter's center may come to a kerb.
 pub const kerb_clearance = scooter_radius + 0.1
 
+// A rider may come right up to a gate, but only crosses her own exit.
+pub const gate_clearance = 0.05
+
 // The ways between waypoints have this much to spare, or a rider who strayed by a hair would lose
 // sight of the next one and turn back.
 pub const leeway = 0.04
@@ -172,4 +175,17 @@ pub fn Street.kerb_distance(self, point: Vector) -> F64 {
   var nearest = F64.infinity()
   for kerb in @kerbs { nearest = min(nearest, kerb.distance_to(point)) }
   nearest
+}
+
+// Whether a scooter can ride straight from one point to another, with `spare` meters to spare. By
+// default it leaves a little for rounding instead, since a rider may be hugging a kerb.
+pub fn Street.is_clear(self, from: Vector, to: Vector, spare: F64 = -1e-6) -> Bool {
+  path = Segment { from, to }
+  @kerbs.all(kerb => kerb.gap_to(path) >= kerb_clearance + spare)
+    and @gates.all(gate => gate.line.gap_to(path) >= gate_clearance + spare)
+    and @squeezes.all(squeeze => squeeze.gap_to(path) > 0.0)
+}
+
+pub fn Street.has_leeway(self, point: Vector) -> Bool {
+  @contains(point) and @is_clear(point, point, leeway)
 }
