@@ -2,6 +2,7 @@
 // the inside of a bend, and riders in an alley would overshoot and wedge each other.
 import ./geometry { Circle, Segment, distance }
 import ./guidance { Guidance, SlowZone }
+import ./rerouting
 import ./rider { acceleration, turning_radius }
 import ./route { Route }
 import ./streams { Streams }
@@ -45,7 +46,7 @@ pub fn guide(street: Street, route: Route, streams: Streams) -> Route {
     if half < single_file_half_width { guidance.bottlenecks.push(corner.position) }
   }
 
-  route.guided_by(street, guidance)
+  rerouting.guide(street, route, guidance)
 }
 
 // The shortest line from the corner to a kerb that one of its sides faces, to within 45 degrees.
@@ -59,8 +60,8 @@ fn line_across(street: Street, corner: Corner) -> Segment? {
 // Whether the animator drew a via line by the corner that stops short of the middle of the far
 // half.
 fn is_sent_left(route: Route, across: Segment) -> Bool {
-  route.goals[..route.goals.size - 1].any(via => {
-    via.lanes.distance_to(across.from) + via.lanes.length() < 0.75 * across.length()
+  route.vias().any(via => {
+    via.landing.distance_to(across.from) + via.landing.length() < 0.75 * across.length()
   })
 }
 

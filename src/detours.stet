@@ -1,6 +1,7 @@
 // Keeps each flow's route up to date with the walkers who stand or stroll in the street.
 import ./guidance { Guidance }
 import ./loiterer { Loiterer }
+import ./rerouting
 import ./route { Route }
 import ./scene { Scene }
 import ./sighting { Sighting }
@@ -33,7 +34,7 @@ pub fn Detours.at(scene: Scene, time: F64) -> Detours {
     if entry is some(loiterer) { loiterer.guide(edit guidance, scene.street) }
   }
 
-  routes = scene.flows.map(flow => flow.route.guided_by(scene.street, guidance))
+  routes = scene.flows.map(flow => rerouting.guide(scene.street, flow.route, guidance))
   Detours { look, sightings, loiterers, routes }
 }
 

@@ -35,6 +35,17 @@ pub fn Guidance.bar_both_ways(edit self, line: Segment, toll: F64) {
   for way in [line, line.reversed()] { @barriers.push(Barrier { line: way, toll }) }
 }
 
+pub fn Guidance.has_obstacle_near(self, place: Vector, clearance: F64) -> Bool {
+  @obstacles.any(circle => distance(place, circle.center) < circle.radius + clearance)
+}
+
+// An obstacle that's this near a line is in the way of those who cross it.
+pub const passing_clearance = 1.0
+
+pub fn Guidance.obstacles_on(self, line: Segment) -> List<Circle> {
+  @obstacles.filter(circle => line.distance_to(circle.center) < circle.radius + passing_clearance)
+}
+
 // The toll for a meter in a shunned circle is this times its depth there, up to `full_depth`. If it
 // jumped at the rim, or rose all the way in, a rider would keep turning back to save a little of
 // it.

@@ -3,9 +3,10 @@
 import ./bends
 import ./geometry { Segment, Vector }
 import ./guidance { Barrier, Guidance }
+import ./rerouting
 import ./route { Passage, Route }
 import ./streams { Streams }
-import ./street { Gate, Street, kerb_clearance }
+import ./street { Street, kerb_clearance }
 import ./survey
 
 // This outweighs the tolls for bends and for a walker's berth, but not for a way that's blocked.
@@ -15,11 +16,12 @@ const wrong_side_toll = 1000.0
 // meters further, such as the next in a row of bollards.
 const nearly_as_near = 4.0
 
-// The route from this gate, kept right of islands.
-pub fn guide(street: Street, entrance: Gate, route: Route, streams: Streams) -> Route {
+// The route, kept right of islands.
+pub fn guide(street: Street, route: Route, streams: Streams) -> Route {
   if street.islands.is_empty() { return route }
-  road = Road.of(street, entrance, route, streams) else return route
-  left_lines = route.via_lines().filter(line => road.right_part(street, line) is none)
+  road = Road.of(street, route, streams) else return route
+  via_lines = route.vias().map(via => via.line)
+  left_lines = via_lines.filter(line => road.right_part(street, line) is none)
   var guidance = Guidance {}
   for island in street.islands {
     is_in_own_half = island.all(corner => road.offset(corner) >= kerb_clearance)
@@ -33,8 +35,8 @@ pub fn guide(street: Street, entrance: Gate, route: Route, streams: Streams) -> 
   }
 
   if guidance.barriers.is_empty() { return route }
-  right_parts = route.via_lines().map(line => road.right_part(street, line))
-  route.aimed_at(street, right_parts).guided_by(street, guidance).retraced(street)
+  right_parts = via_lines.map(line => road.right_part(street, line))
+  rerouting.guide(street, rerouting.aim_at(street, route, right_parts), guidance).retraced(street)
 }
 
 // Whether no other island is much nearer to the line.
@@ -51,13 +53,19 @@ fn gap_to(island: [Vector], line: Segment) -> F64 {
 data Road { bare: Street, middle: List<Segment> }
 
 // Returns none if the route turns back to its own gate.
-fn Road.of(street: Street, entrance: Gate, route: Route, streams: Streams) -> Road? {
-  if entrance.line == route.exit { return none }
+fn Road.of(street: Street, route: Route, streams: Streams) -> Road? {
+  if route.entrance == route.exit { return none }
   bare = street.without_islands()
-  exit = street.gates.first_where(gate => gate.line == route.exit) else panic("an exit is a gate")
-  direct = try Route.plan(bare, Passage { gate: entrance }, [], Passage { gate: exit })
+  direct =
+    try Route.plan(bare, all_of_gate(bare, route.entrance), [], all_of_gate(bare, route.exit))
   middle = bends.guide(bare, direct, streams).legs_ahead(bare, 0, direct.entry.at(0.5), 0.5)
   Road { bare, middle }
+}
+
+fn all_of_gate(street: Street, line: Segment) -> Passage {
+  Passage {
+    gate: street.gates.first_where(gate => gate.line == line) else panic("a route ends at gates"),
+  }
 }
 
 fn Road.leg_near(self, place: Vector) -> Segment {

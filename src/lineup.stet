@@ -139,12 +139,12 @@ fn place_in_file(
   if not road.is_astray() { offsets.push(0.0) }
 
   goal = route.goals[rider.goal]
-  has_via_first = halt.way.any(leg => goal.lanes.gap_to(leg) < 1e-6)
+  has_via_first = halt.way.any(leg => goal.landing.gap_to(leg) < 1e-6)
   var options = List<Option>()
   for offset in offsets {
     from = rider.position + right * offset
     file = Segment { from, to: from + forward * (2.0 * halt.length() + notice) }
-    if has_via_first and goal.lanes.gap_to(file) > 2.0 { continue }
+    if has_via_first and goal.landing.gap_to(file) > 2.0 { continue }
     room =
       min(Halt.on([file], halt.line)?.room() else F64.infinity(), room_behind_spots([file], ahead))
     if not room.is_finite() { continue }

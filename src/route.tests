@@ -67,7 +67,8 @@ test "traffic keeps to the right half of a gate that goes both ways" {
   passages = street.gates.map(gate => Passage { gate, is_two_way: true })
   route = Route.plan(street, passages[0], [], passages[1]) else panic("no route")
   expect route.entry == segment(0.1, 7.0, 0.1, 11.0)
-  expect route.goals[0].lanes == segment(39.9, 7.0, 39.9, 11.0)
+  expect route.goals[0].landing == segment(39.9, 7.0, 39.9, 11.0)
+  expect route.goals[0].aim(street, vec2(25.0, 7.0), 0.0) == vec2(39.9, 7.0)
 }
 
 test "a rider who is out of her lane doesn't swerve for it at the exit" {

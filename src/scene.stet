@@ -1,10 +1,9 @@
 // Reads the animator's scene file, and refuses one that can't be played.
 import json { Json }
 import vectors { vec2 }
-import ./bends
 import ./cues { Cues }
 import ./geometry { Segment, Vector }
-import ./islands
+import ./keeping_right
 import ./light { Light, Signal }
 import ./mistake { Mistake }
 import ./route { Passage, Route }
@@ -190,14 +189,8 @@ pub fn read(source: [u8]) -> Scene uses nothing {
     flows.push(read_flow(flow, at, file.flows, street, edit entrances))
   }
 
-  shortest = Streams { legs: flows.flat_map(flow => flow.route.legs) }
-  flows = flows.map(flow => Flow {
-    ..flow,
-    route: islands.guide(street, entrances[flow.entrance], flow.route, shortest),
-  })
-
-  streams = Streams { legs: flows.flat_map(flow => flow.route.legs) }
-  flows = flows.map(flow => Flow { ..flow, route: bends.guide(street, flow.route, streams) })
+  routes = keeping_right.guide(street, flows.map(flow => flow.route))
+  flows = List.filled_by(flows.size, at => Flow { ..flows[at], route: routes[at] })
 
   var walkers = List<Walker>()
   for entry in file.walkers {
@@ -217,7 +210,7 @@ pub fn read(source: [u8]) -> Scene uses nothing {
     street,
     entrances,
     flows,
-    streams,
+    streams: Streams.of(routes),
     walkers,
     lights: read_lights(file.lights, street, entrances),
   }
