@@ -20,14 +20,28 @@ pub data Frame {
 }
 
 // `frames` are the shot's. `lead_in` is the end of the warm-up, where a jam or a queue may begin.
+// As in `Scene.time_of`, the shot starts at frame 0, and the lead-in's frames have negative
+// numbers.
 pub data Footage { lead_in: List<Frame>, frames: List<Frame> }
 
-// A run of frames, including both ends.
+// Goes through the lead-in and then the shot. Joining the two lists would copy every frame.
+pub fn Footage.each_frame(self, visit: fn(Int, Frame)) {
+  for at, frame in @lead_in { visit(at - @lead_in.size, frame) }
+  for number, frame in @frames { visit(number, frame) }
+}
+
+// Some of the shot's frames in a row, including both ends.
 pub data Span { first: Size, last: Size }
 
-// The part from the frame `start` on, counted from there.
-pub fn Span.since(self, start: Size) -> Span? {
-  Span { first: max(@first - start, 0), last: try Size.of(@last - start) }
+// The same, but it may begin or even end in the lead-in.
+pub data Run { first: Int, last: Int }
+
+pub fn Run.reaches_shot(self) -> Bool { @last >= 0 }
+
+pub fn Run.part_in_shot(self) -> Span {
+  require @reaches_shot()
+
+  Span { first: max(@first, 0), last: @last }
 }
 
 // A scooter by its number, a walker by her index in the scene, or the edge of the road.
@@ -46,18 +60,24 @@ pub fn Frame.subject(self, index: Size) -> Subject {
 }
 
 // One scooter's poses, in the frames from `first_frame` on.
-pub data Track { first_frame: Size, poses: List<Pose> }
+pub data Track { first_frame: Int, poses: List<Pose> }
 
-// A track for each scooter that's ever seen. Its frames are counted from the start of any lead-in.
-pub fn tracks(frames: [Frame], lead_in: [Frame] = []) -> List<Track> {
+// A track for each scooter that's seen in a shot.
+pub fn tracks(frames: [Frame]) -> List<Track> {
   var by_number = Map<Int, Track>()
-  for number in 0..lead_in.size + frames.size {
-    frame = if number < lead_in.size { lead_in[number] } else { frames[number - lead_in.size] }
-    for pose in frame.scooters {
-      by_number.get_or_insert(pose.number, Track { first_frame: number, poses: [] }).poses
-        .push(pose)
-    }
-  }
-
+  for number, frame in frames { extend_tracks(edit by_number, number, frame) }
   by_number.values()
+}
+
+// The same, reaching back into the lead-in.
+pub fn Footage.tracks(self) -> List<Track> {
+  var by_number = Map<Int, Track>()
+  @each_frame((number, frame) => extend_tracks(edit by_number, number, frame))
+  by_number.values()
+}
+
+fn extend_tracks(edit by_number: Map<Int, Track>, number: Int, frame: Frame) {
+  for pose in frame.scooters {
+    by_number.get_or_insert(pose.number, Track { first_frame: number, poses: [] }).poses.push(pose)
+  }
 }

@@ -1,5 +1,5 @@
-// Which scooters the lights hold. The review needs this for the warm-up too, whose frames aren't
-// kept, so it's worked out as the scene plays.
+// Which scooters the lights hold. It's worked out as the scene plays, since a hold can excuse a jam
+// some seconds later, and so may come before the first frame that's kept.
 import ./disc { Disc }
 import ./geometry { Segment }
 import ./scene { Scene }

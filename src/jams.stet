@@ -1,9 +1,8 @@
 // Finds where the traffic stops: scooters that get nowhere, and queues at the entrances.
 import graph { UnionFind }
 import ./disc { Disc }
-import ./footage { Footage, Span, Track }
+import ./footage { Footage, Run, Span, Track }
 import ./geometry { Vector }
-import ./traffic { Count }
 
 // A scooter is stuck if it stays within this many meters for this many seconds. A queue counts
 // once it has lasted as long.
@@ -22,23 +21,26 @@ pub data Jam { span: Span, scooters: List<Int>, place: Vector }
 // `longest` is the most scooters that were waiting at once.
 pub data Queue { span: Span, entrance: Size, longest: Int }
 
-data Stall { span: Span, scooter: Int, disc: Disc }
+data Stall { run: Run, scooter: Int, disc: Disc }
 
-pub fn stuck_frames(fps: F64) -> Size {
+fn stuck_frames(fps: F64) -> Size {
   (stuck_seconds * fps).ceil().to_int() else panic("the frame rate is in range")
 }
+
+// How much of the warm-up it takes to tell whether frame 0 is in a jam or a queue.
+pub fn lead_in_frames(fps: F64) -> Size { stuck_frames(fps) }
 
 // In the order that they begin.
 pub fn find_jams(taken: Footage, fps: F64) -> List<Jam> {
   grace = (grace_seconds * fps).floor().to_int() else panic("the frame rate is in range")
-  stalls = footage.tracks(taken.frames, taken.lead_in)
+  stalls = taken.tracks()
     .flat_map(track => stalls_in(track, stuck_frames(fps), grace))
-    .filter_map(stall => Stall { ..stall, span: try stall.span.since(taken.lead_in.size) })
-    .sorted_by(stall => stall.span.first)
+    .filter(stall => stall.run.reaches_shot())
+    .sorted_by(stall => stall.run.part_in_shot().first)
   var groups = UnionFind.new()
   for at, stall in stalls {
     for later in at + 1..stalls.size {
-      if stalls[later].span.first > stall.span.last { break }
+      if stalls[later].run.first > stall.run.last { break }
       if stall.disc.distance_to(stalls[later].disc) <= jam_reach { _ = groups.union(at, later) }
     }
   }
@@ -59,7 +61,7 @@ spec fn is_jammed(track: Track, end: Int, window: Size, grace: Int) -> Bool {
 }
 
 spec fn has_stall(stalls: [Stall], first: Int, last: Int) -> Bool {
-  any stall in stalls { stall.span.first <= first and last <= stall.span.last }
+  any stall in stalls { stall.run.first <= first and last <= stall.run.last }
 }
 
 // Going by distance and not by speed, this also catches a rider who dithers on the spot.
@@ -73,19 +75,19 @@ fn stalls_in(track: Track, window: Size, grace: Int) -> List<Stall> {
   var stalls = List<Stall>()
   for end in window..track.poses.size {
     invariant every stall in stalls {
-      stall.span.first <= track.first_frame + end - window
-        and stall.span.last <= track.first_frame + end
+      stall.run.first <= track.first_frame + end - window
+        and stall.run.last <= track.first_frame + end
     }
 
     if track.poses[end].since_held is some(frames) and frames <= window + grace { continue }
     stretch = track.poses[end - window..=end]
     start = stretch[0].disc
     if stretch.any(pose => start.distance_to(pose.disc) >= stuck_distance) { continue }
-    span = Span { first: track.first_frame + end - window, last: track.first_frame + end }
-    if edit stalls.last() is some(previous) and previous.span.last >= span.first {
-      previous.span.last = span.last
+    run = Run { first: track.first_frame + end - window, last: track.first_frame + end }
+    if edit stalls.last() is some(previous) and previous.run.last >= run.first {
+      previous.run.last = run.last
     } else {
-      stalls.push(Stall { span, scooter: stretch[0].number, disc: stretch[window].disc })
+      stalls.push(Stall { run, scooter: stretch[0].number, disc: stretch[window].disc })
     }
   }
 
@@ -94,24 +96,22 @@ fn stalls_in(track: Track, window: Size, grace: Int) -> List<Stall> {
 
 // The stalls are in the order that they begin.
 fn join_stalls(stalls: [Stall]) -> Jam {
-  var span = stalls[0].span, total = Vector.zero()
+  var run = stalls[0].run, total = Vector.zero()
   for stall in stalls {
-    span.last = max(span.last, stall.span.last)
+    run.last = max(run.last, stall.run.last)
     total += stall.disc.center()
   }
 
   scooters = Set.of(stalls.map(stall => stall.scooter)).keys().sorted()
-  Jam { span, scooters, place: total / F64(stalls.size) }
+  Jam { span: run.part_in_shot(), scooters, place: total / F64(stalls.size) }
 }
 
 // In the order that they begin.
 pub fn find_queues(taken: Footage, fps: F64) -> List<Queue> {
   var queues = List<Queue>()
-  counts =
-    taken.lead_in.map(frame => frame.counts[..]) + taken.frames.map(frame => frame.counts[..])
-  for (entrance, wait) in waits_in(counts) {
-    if wait.last - wait.first < stuck_frames(fps) { continue }
-    span = wait.since(taken.lead_in.size) else continue
+  for (entrance, wait) in waits_in(taken) {
+    if wait.last - wait.first < stuck_frames(fps) or not wait.reaches_shot() { continue }
+    span = wait.part_in_shot()
     waiting = taken.frames[span.first..=span.last].map(frame => frame.counts[entrance].waiting)
     queues.push(Queue { span, entrance, longest: waiting.max() else panic("a span has a frame") })
   }
@@ -120,19 +120,19 @@ pub fn find_queues(taken: Footage, fps: F64) -> List<Queue> {
 }
 
 // Each run of frames in which someone is waiting at an entrance, with that entrance.
-fn waits_in(counts_by_frame: [[Count]]) -> List<(Size, Span)> {
-  var waits = List<(Size, Span)>(), latest = Map<Size, Size>()
-  for number, counts in counts_by_frame {
-    for entrance, count in counts {
+fn waits_in(taken: Footage) -> List<(Size, Run)> {
+  var waits = List<(Size, Run)>(), latest = Map<Size, Size>()
+  taken.each_frame((number, frame) => {
+    for entrance, count in frame.counts {
       if count.waiting == 0 { continue }
       if latest.get(entrance) is some(at) and waits[at].1.last == number - 1 {
         waits[at].1.last = number
       } else {
         latest[entrance] = waits.size
-        waits.push((entrance, Span { first: number, last: number }))
+        waits.push((entrance, Run { first: number, last: number }))
       }
     }
-  }
+  })
 
   waits
 }

@@ -1,6 +1,7 @@
 import ./footage { Frame }
 import ./samples { frame_of, one_way, reviewed, road, zebra }
 import ./scene { Scene }
+import ./traffic { Count }
 
 // There's one frame a second. Each list has one scooter's x in each frame, in millimeters.
 fn jams_of(rides: [List<Int>]) -> List<(Size, Size, List<Int>)> {
@@ -139,7 +140,7 @@ test "wherever a shot begins, it lists the jams and queues that the whole take h
   }
 
   stuck = footage.tracks(frames)
-    .filter(track => stalls_in(track, 2 * 32, 5 * 32).any(stall => stall.span.last >= cut))
+    .filter(track => stalls_in(track, 2 * 32, 5 * 32).any(stall => stall.run.last >= cut))
   expect Set.of(review.jams.flat_map(jam => jam.scooters))
     == Set.of(stuck.map(track => track.poses[0].number))
 }

@@ -107,7 +107,7 @@ pub fn film(scene: Scene) -> Footage uses nothing {
     spec queued = simulation.traffic
     simulation.admit_waiting(scene, time, walkers)
     holds = holds.next(scene, simulation.traffic.on_screen, time)
-    if frame >= -jams.stuck_frames(scene.fps) {
+    if frame >= -jams.lead_in_frames(scene.fps) {
       lights = List.filled_by(scene.lights.size, at => Lamp {
         is_red: scene.lights[at].schedule.is_red(time),
         held: holds.counts[at],
