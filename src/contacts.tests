@@ -1,6 +1,6 @@
-import ./samples { frame_of, road }
+import ./samples { frame_of, short_road }
 
-fn street() -> Street { road(7.0, `"seconds": 1, "flows": []`).street }
+fn street() -> Street { short_road(7.0, `"seconds": 1, "flows": []`).street }
 
 // A coarse grid, so that exact touches and exact coincidences both come up.
 type Step = Int where 0 <= it <= 30

@@ -1,8 +1,7 @@
 import ./disc { Disc }
 import ./footage { Frame }
 import ./report
-import ./samples { cued_flow, filmed, flow, reviewed, road, road_json }
-import ./scene
+import ./samples { Road, cued_flow, filmed, flow, reviewed, short_road }
 
 // The field for one flow from the west.
 fn cued(times: Str, per_minute: Int = 0) -> Text {
@@ -17,7 +16,7 @@ fn entries(frames: [Frame], of_flow: Size = 0) -> List<Size> {
 }
 
 fn entries_at(fps: F64, times: Str) -> List<Size> {
-  entries(filmed(road(7.0, "\"seconds\": 4, \"fps\": {fps}, {cued(times)}")))
+  entries(filmed(short_road(7.0, "\"seconds\": 4, \"fps\": {fps}, {cued(times)}")))
 }
 
 test entries_at {
@@ -52,8 +51,8 @@ test "each cue adds one arrival in its frame, and the others arrive as before" (
   set_time_limit(120s)
   warm_up = if has_warm_up { 1 } else { 0 }
   rest = "\"seconds\": 4, \"warm_up\": {warm_up}, \"fps\": {fps}, \"seed\": {seed}"
-  plain = filmed(road(4.0, "{rest}, {samples.one_way(per_minute)}"))
-  for at, frame in filmed(road(4.0, "{rest}, {cued(as_json(times), per_minute)}")) {
+  plain = filmed(short_road(4.0, "{rest}, {samples.one_way(per_minute)}"))
+  for at, frame in filmed(short_road(4.0, "{rest}, {cued(as_json(times), per_minute)}")) {
     due = Set.of(times).count(time => -100 * warm_up <= time and time * fps <= 100 * at)
     expect frame.counts[0].arrived == plain[at].counts[0].arrived + due
 
@@ -63,7 +62,7 @@ test "each cue adds one arrival in its frame, and the others arrive as before" (
 }
 
 test "a cued scooter waits for a walker to leave the gate" {
-  frames = filmed(road(2.5, """
+  frames = filmed(short_road(2.5, """
     "seconds": 4, "fps": 10, {cued("[1]")},
     "walkers": [\{"name": "Lan", "path": [[2, 0.5, 1.25], [2.1, 0.5, -3]]}]
     """))
@@ -73,13 +72,13 @@ test "a cued scooter waits for a walker to leave the gate" {
 }
 
 test "a cued scooter goes ahead of a queue at its gate, by any of the gate's names" {
-  source = road_json(2.5, """
+  alley = Road { length: 20.0, width: 2.5, more_gates: `"home": [[0, 0], [0, 2.5]]` }
+  staged = alley.scene("""
     "seconds": 4, "fps": 10,
     "flows": [{flow("west", "east", 300)}, {cued_flow(each("west", "home"), "east", "[2.1]")}],
     "walkers": [\{"name": "Lan", "path": [[2, 0.5, 1.25], [2.1, 0.5, -3]]}]
     """)
-  frames =
-    filmed(scene.read(source.replace(`"gates": {`, `"gates": {"home": [[0, 0], [0, 2.5]], `)))
+  frames = filmed(staged)
   expect frames[20].counts[0].waiting == 10
   expect entries(frames, of_flow: 1) == [21]
 }
@@ -106,7 +105,7 @@ test "a cued scooter is never early, and is late only while it has no room" (
 ) {
   set_time_limit(120s)
   lights = if has_light { samples.zebra(4, `"red": [[0, 3]]`) } else { `"lights": []` }
-  frames = filmed(road(F64(width), """
+  frames = filmed(short_road(F64(width), """
     "seconds": 4, "fps": 10, "seed": {seed}, {lights},
     "flows": [
       {flow("west", "east", eastward)}, {flow("east", "west", westward)},
@@ -124,7 +123,7 @@ test "a cued scooter is never early, and is late only while it has no room" (
 }
 
 test "a cued scooter makes its frame though a walker is about to cross its way" (seed: Int) {
-  frames = filmed(road(2.5, """
+  frames = filmed(short_road(2.5, """
     "seconds": 4, "fps": 10, "seed": {seed}, {cued("[1]")},
     "walkers": [\{"name": "Lan", "path": [[0, 2, -1], [5, 2, 4]]}]
     """))
@@ -134,7 +133,7 @@ test "a cued scooter makes its frame though a walker is about to cross its way" 
 
 test "as many as fit abreast enter in one frame, and the next waits" (seed: Int) {
   (width, abreast) = each((4.0, 1), (4.2, 2), (6.3, 3))
-  frames = filmed(road(width, """
+  frames = filmed(short_road(width, """
     "seconds": 3, "fps": 10, "seed": {seed}, {cued("[0.01, 0.02, 0.03, 0.04]")}
     """))
   expect (frames[1].counts[0].on_screen, frames[1].counts[0].waiting) == (abreast, 4 - abreast)
@@ -144,15 +143,16 @@ test "as many as fit abreast enter in one frame, and the next waits" (seed: Int)
 test "cued riders set off at speeds that vary within a fifth of their flow's" {
   times = "{List.filled_by(30, at => 5 * at)}"
   fast = cued(times).replace(`"cues"`, `"speed": 10, "cues"`)
-  rides = footage.tracks(filmed(road(7.0, "\"seconds\": 150, \"fps\": 10, {fast}")))
+  rides = footage.tracks(filmed(short_road(7.0, "\"seconds\": 150, \"fps\": 10, {fast}")))
   speeds = rides.map(ride => ride.poses[0].disc.distance_to(ride.poses[10].disc))
   expect speeds.size == 30 and speeds.all(speed => 7.99 <= speed <= 12.01)
   expect speeds.any(speed => speed < 9.0) and speeds.any(speed => speed > 11.0)
 }
 
 test "a cue doesn't change the rides of those who never meet its scooter" {
-  plain = filmed(road(7.0, `"seconds": 40, "warm_up": 0.5, ` + cued("[]", per_minute: 2)))
-  frames = filmed(road(7.0, `"seconds": 40, "warm_up": 0.5, ` + cued("[-0.5]", per_minute: 2)))
+  plain = filmed(short_road(7.0, `"seconds": 40, "warm_up": 0.5, ` + cued("[]", per_minute: 2)))
+  frames =
+    filmed(short_road(7.0, `"seconds": 40, "warm_up": 0.5, ` + cued("[-0.5]", per_minute: 2)))
   expect not entries(plain).is_empty()
   expect frames[120..].map(frame => frame.discs()) == plain[120..].map(frame => frame.discs())
 }
@@ -171,7 +171,7 @@ test "the report lists exactly the cues that are due in the shot and miss their 
   flows = List.filled_by(3, at => cued_flow(gates[at].0, gates[at].1, as_json(times[at])))
   lights = if has_light { samples.zebra(4, `"red": [[0, 3]]`) } else { `"lights": []` }
   warm_up = if has_warm_up { 1 } else { 0 }
-  staged = road(F64(width), """
+  staged = short_road(F64(width), """
     "seconds": 4, "warm_up": {warm_up}, "fps": {fps}, "seed": {seed}, {lights},
     "flows": [{flows.join(", ")}, {flow("west", "east", per_minute)}],
     "walkers": [\{"name": "Lan", "path": [[0, 1, -1], [4, 1, {width - 1}]]}]

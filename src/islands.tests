@@ -1,7 +1,7 @@
 import vectors { vec2 }
 import ./footage
 import ./geometry { Vector }
-import ./samples { clean_take, cued_flow, filmed, flow, reviewed }
+import ./samples { Road, clean_take, cued_flow, filmed, flow, reviewed }
 import ./scene { Scene }
 
 // The crossroads sample with an island in place of its lights.
@@ -83,13 +83,10 @@ fn divided_road(
   (bottom, width) = (above + thickness, above + thickness + below)
   var flows = cued_flow("west", "east", "[1, 6]").replace("}", ", \"via\": [{via}]}")
   if is_two_way { flows += ", {flow("east", "west", 0)}" }
-  scene.read("""
-    \{"seconds": 30, "fps": 12, "seed": {seed}, "flows": [{flows}], "street": \{
-      "outline": [[0, 0], [40, 0], [40, {width}], [0, {width}]],
-      "gates": \{"west": [[0, 0], [0, {width}]], "east": [[40, 0], [40, {width}]]},
-      "islands": [[[18, {above}], [22, {above}], [22, {bottom}], [18, {bottom}]]]
-    }}
-    """)
+  islands = "[[18, {above}], [22, {above}], [22, {bottom}], [18, {bottom}]]"
+  Road { width, islands }.scene(
+    "\"seconds\": 30, \"fps\": 12, \"seed\": {seed}, \"flows\": [{flows}]"
+  )
 }
 
 // These are in tenths of a meter.

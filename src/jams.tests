@@ -1,5 +1,5 @@
 import ./footage { Frame }
-import ./samples { frame_of, one_way, reviewed, road, zebra }
+import ./samples { frame_of, one_way, reviewed, short_road, zebra }
 import ./scene { Scene }
 import ./traffic { Count }
 
@@ -107,7 +107,7 @@ fn HoldUp.scene(self, cut: Int, length: Int) -> Scene {
   warm_up = F64(cut) / 32.0
   clears = F64(@clears) - warm_up
   red = @red_until.map(end => "[-99, {F64(end) - warm_up}]") else ""
-  road(3.0, """
+  short_road(3.0, """
     "seconds": {F64(length) / 32.0}, "warm_up": {warm_up}, "fps": 32, "seed": {@seed},
     {one_way(60)}, {zebra(8, "\"red\": [{red}]")},
     "walkers": [\{"name": "Lan", "path": [[{clears}, {@x}, 1.5], [{clears + 2.0}, {@x}, -3]]}]

@@ -1,7 +1,7 @@
 import vectors { vec2 }
 import ./footage { Frame }
 import ./samples {
-  both_ways, clean_take, cued_flow, filmed, long_road, one_way, reviewed, road_json, winding_road,
+  Road, both_ways, clean_take, cued_flow, filmed, long_road, one_way, reviewed, winding_road,
 }
 import ./scene { Scene }
 
@@ -222,9 +222,8 @@ test "a via line is reached even with a cart standing on it" {
 }
 
 test "riders take the other side of an island while a walker blocks one" {
-  source = road_json(8.0, [`"seconds": 60`, one_way(20), lan("[0, 10, 1.5]")].join(", "))
-  island = `"islands": [[[6, 3], [14, 3], [14, 5], [6, 5]]], "gates"`
-  expect_flowing(scene.read(source.replace(`"gates"`, island)))
+  road = Road { length: 20.0, width: 8.0, islands: "[[6, 3], [14, 3], [14, 5], [6, 5]]" }
+  expect_flowing(road.scene("\"seconds\": 60, {one_way(20)}, {lan("[0, 10, 1.5]")}"))
 }
 
 // Random streets where a rider could aim for a place too near a walker to get to, circle a

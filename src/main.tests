@@ -1,10 +1,10 @@
 // These tests run the real main on a simulated machine.
 import server/scenarios { CommandResult, read_file, run_command, write_file }
-import ./samples { cued_flow, flow, road_json }
+import ./samples { Road, cued_flow, flow }
 
 // Lan stands in the west gate, so nobody can enter, and Minh walks through her.
 fn blocked_gate() -> Text {
-  road_json(2.5, """
+  Road { length: 20.0, width: 2.5 }.json("""
     "seconds": 4, "fps": 2, "flows": [{flow("west", "east", 120)}],
     "walkers": [
       \{"name": "Lan", "path": [[0, 0.5, 1.25]]},
@@ -94,25 +94,15 @@ test "the picture shows the counts and rings an overlap in its frame, unless it'
   })
 }
 
-// A straight road that's 40 m long. `rest` has the other fields.
-fn lit_road(width: Int, rest: Str) -> Text {
-  """
-    \{"street": \{
-      "outline": [[0, 0], [40, 0], [40, {width}], [0, {width}]],
-      "gates": \{"west": [[0, 0], [0, {width}]], "east": [[40, 0], [40, {width}]]}
-    }, {rest}}
-    """
-}
-
 fn expect_report(source: Text, report: Text) {
   with_tool(() => {
-    write_file("lit.json", source)
-    expect run_command("lit.json --out lit.svg") == CommandResult { stdout: report }
+    write_file("take.json", source)
+    expect run_command("take.json --out take.svg") == CommandResult { stdout: report }
   })
 }
 
 test "a rider waits at a light while Lan crosses" with scenarios {
-  source = lit_road(7, """
+  source = Road { width: 7.0 }.json("""
     "seconds": 60,
     "flows": [\{"from": "west", "to": "east", "per_minute": 1}],
     "walkers": [\{"name": "Lan", "path": [[24, 24, 9], [34, 24, -2]]}],
@@ -140,7 +130,7 @@ test "a rider waits at a light while Lan crosses" with scenarios {
 }
 
 test "a light holds its own scooters, and oncoming ones ignore it" with scenarios {
-  source = lit_road(10, """
+  source = Road { width: 10.0 }.json("""
     "seconds": 60, "seed": 4, "close_shave": 0.01,
     "flows": [
       \{"from": "west", "to": "east", "per_minute": 4},
@@ -171,7 +161,7 @@ test "a light holds its own scooters, and oncoming ones ignore it" with scenario
 }
 
 test "a cycle runs through the warm-up" with scenarios {
-  source = lit_road(7, """
+  source = Road { width: 7.0 }.json("""
     "seconds": 18, "warm_up": 48, "fps": 12.5, "seed": 2,
     "flows": [\{"from": "west", "to": "east", "per_minute": 1}],
     "lights": [\{"name": "zebra", "line": [[20, 0], [20, 7]], "from": ["west"], "red": [[0, 6], [16, 40]], "cycle": 40}]
@@ -198,7 +188,7 @@ test "a cycle runs through the warm-up" with scenarios {
 }
 
 test "a crossing in the warm-up is counted, but its hold is not" with scenarios {
-  source = lit_road(7, """
+  source = Road { width: 7.0 }.json("""
     "seconds": 10, "warm_up": 50,
     "flows": [\{"from": "west", "to": "east", "per_minute": 1}],
     "lights": [\{"name": "zebra", "line": [[20, 0], [20, 7]], "from": ["west"], "red": [[-40, -20]]}]
@@ -225,7 +215,7 @@ test "a crossing in the warm-up is counted, but its hold is not" with scenarios 
 }
 
 test "a fast rider stops at each of two lights in turn" with scenarios {
-  source = lit_road(7, """
+  source = Road { width: 7.0 }.json("""
     "seconds": 60, "fps": 2,
     "flows": [\{"from": "west", "to": "east", "per_minute": 1, "speed": 30}],
     "lights": [
@@ -256,7 +246,7 @@ test "a fast rider stops at each of two lights in turn" with scenarios {
 }
 
 test "a jam beside a light that does not bind it is listed" with scenarios {
-  source = lit_road(3, """
+  source = Road { width: 3.0 }.json("""
     "seconds": 60,
     "flows": [
       \{"from": "west", "to": "east", "per_minute": 1},
@@ -295,11 +285,11 @@ test "a light with a short line, or a span past its cycle, is refused by name" w
   )
 
   with_tool(() => {
-    write_file("lit.json", lit_road(7, """
+    write_file("take.json", Road { width: 7.0 }.json("""
       "seconds": 60, "flows": [{flow("west", "east", 1)}],
       "lights": [\{"name": "zebra", "from": ["west"], "line": [[20, 0], {rest}}]
       """))
-    expect run_command("lit.json --out lit.svg")
+    expect run_command("take.json --out take.svg")
       == CommandResult { exit_code: 1, stderr: "scooters: light zebra's {reason}\n" }
   })
 }
@@ -307,7 +297,7 @@ test "a light with a short line, or a span past its cycle, is refused by name" w
 test "cues that don't rise, or are over a day away, are refused by their flow" with scenarios {
   (times, reason) = each(("[3, 3]", "must rise"), ("[3, 86401]", "must be within a day of 0"))
   with_tool(() => {
-    write_file("cued.json", lit_road(7, """
+    write_file("cued.json", Road { width: 7.0 }.json("""
       "seconds": 30, "flows": [{cued_flow("west", "east", times)}]
       """))
     expect run_command("cued.json --out cued.svg") == CommandResult {
@@ -321,7 +311,7 @@ const no_findings =
   "Close shaves under 0.25 m: none\n\nJams: none\n\nQueues: none\n\nOverlaps: none\n"
 
 test "a cue just before the last frame sends a scooter, and one just after doesn't" with scenarios {
-  source = lit_road(7, """
+  source = Road { width: 7.0 }.json("""
     "seconds": 5,
     "flows": [{cued_flow("west", "east", "[1, 4.95, 4.96]")}]
     """)
@@ -337,7 +327,7 @@ test "a cue just before the last frame sends a scooter, and one just after doesn
 }
 
 test "at 25 frames a second, a cue of 0.28 is frame 7" with scenarios {
-  source = lit_road(7, """
+  source = Road { width: 7.0 }.json("""
     "seconds": 0.32, "fps": 25,
     "flows": [{cued_flow("west", "east", "[0.28]")}, {cued_flow("east", "west", "[0.281]")}]
     """)
@@ -354,7 +344,7 @@ test "at 25 frames a second, a cue of 0.28 is frame 7" with scenarios {
 }
 
 test "with no warm-up, cues count from frame 0" with scenarios {
-  source = lit_road(7, """
+  source = Road { width: 7.0 }.json("""
     "seconds": 1, "fps": 1,
     "flows": [{cued_flow("west", "east", "[-5, 0]")}, {cued_flow("east", "west", "[]")}]
     """)
@@ -371,7 +361,7 @@ test "with no warm-up, cues count from frame 0" with scenarios {
 }
 
 test "cues count from the warm-up's first frame" with scenarios {
-  source = lit_road(7, """
+  source = Road { width: 7.0 }.json("""
     "seconds": 10, "warm_up": 20,
     "flows": [{cued_flow("west", "east", "[-30, -20, 9, 12]")}]
     """)
@@ -387,7 +377,7 @@ test "cues count from the warm-up's first frame" with scenarios {
 }
 
 test "a cued scooter is in addition to the flow's rate" with scenarios {
-  source = lit_road(7, """
+  source = Road { width: 7.0 }.json("""
     "seconds": 16.375,
     "flows": [{cued_flow("west", "east", "[1]", per_minute: 1)}]
     """)
@@ -403,7 +393,7 @@ test "a cued scooter is in addition to the flow's rate" with scenarios {
 }
 
 test "a light holds a cued scooter" with scenarios {
-  source = lit_road(7, """
+  source = Road { width: 7.0 }.json("""
     "seconds": 40,
     "flows": [{cued_flow("west", "east", "[2, 39]")}],
     "lights": [\{"name": "zebra", "line": [[20, 0], [20, 7]], "from": ["west"], "red": [[0, 20]]}]
@@ -424,7 +414,7 @@ test "a light holds a cued scooter" with scenarios {
 
 test "a cue is listed as late while Lan stands in its gate" with scenarios {
   path = "[[2, 0.5, 1.5], [2.01, 0.5, -3], [5.4, 0.5, -3], [5.41, 0.5, 1.5]]"
-  source = lit_road(3, """
+  source = Road { width: 3.0 }.json("""
     "seconds": 6,
     "flows": [{cued_flow("west", "east", "[1, 4, 5.5]")}],
     "walkers": [\{"name": "Lan", "path": {path}}]
@@ -446,7 +436,7 @@ test "a cue is listed as late while Lan stands in its gate" with scenarios {
 
 test "a cue is listed as late if another scooter has just filled its gate" with scenarios {
   with_tool(() => {
-    write_file("cued.json", lit_road(7, """
+    write_file("cued.json", Road { width: 7.0 }.json("""
       "seconds": 4, "seed": 18,
       "flows": [{cued_flow("west", "east", "[2]", per_minute: 10)}, {flow("east", "west", 10)}]
       """))
@@ -457,7 +447,7 @@ test "a cue is listed as late if another scooter has just filled its gate" with 
 
 // A 3 m road that Lan blocks at `x`, in a shot of 2 seconds after a long warm-up.
 fn blocked_insert(x: F64) -> Text {
-  lit_road(3, """
+  Road { width: 3.0 }.json("""
     "seconds": 2, "warm_up": 60, "flows": [{flow("west", "east", 40)}],
     "walkers": [\{"name": "Lan", "path": [[0, {x}, 1.5]]}]
     """)
@@ -493,7 +483,7 @@ test "a short shot lists a queue that began in the warm-up" with scenarios {
 }
 
 test "a short shot lists a queue of just 2 seconds, and late cues from frame 0" with scenarios {
-  source = lit_road(3, """
+  source = Road { width: 3.0 }.json("""
     "seconds": 1.04, "warm_up": 5,
     "flows": [
       {cued_flow("east", "west", "[-0.96, 0.5]")}, {cued_flow("west", "east", "[-1, 0, 0.49]")}
@@ -528,7 +518,7 @@ test "a short shot lists a queue of just 2 seconds, and late cues from frame 0" 
 }
 
 test "a short shot lists nothing that cleared in the warm-up" with scenarios {
-  source = lit_road(3, """
+  source = Road { width: 3.0 }.json("""
     "seconds": 2, "warm_up": 60, "flows": [{cued_flow("west", "east", "[-55]")}],
     "walkers": [
       \{"name": "Lan", "path": [[-50, 0.5, 1.5], [-46, 0.5, -3]]},
@@ -548,7 +538,7 @@ test "a short shot lists nothing that cleared in the warm-up" with scenarios {
 
 // Minh walks into Lan on the pavement, in a shot of three frames.
 fn pavement_bump() -> Text {
-  lit_road(7, """
+  Road { width: 7.0 }.json("""
     "seconds": 3, "fps": 1, "flows": [{cued_flow("west", "east", "[]")}],
     "walkers": [
       \{"name": "Lan", "path": [[0, 10, -2]]},
@@ -607,7 +597,7 @@ test "a frame past the end, or the scene's own file as the picture, is refused" 
 }
 
 test "a scooter that enters near a walker has a close shave in frame 0" with scenarios {
-  source = lit_road(2, """
+  source = Road { width: 2.0 }.json("""
     "seconds": 1, "fps": 1, "close_shave": 1, "flows": [{cued_flow("west", "east", "[0]")}],
     "walkers": [\{"name": "Lan", "path": [[0, 2.1, 1]]}]
     """)
@@ -631,7 +621,7 @@ test "a scooter that enters near a walker has a close shave in frame 0" with sce
 }
 
 test "a rider turns at a via line, and leaves by the gate that she came in by" with scenarios {
-  source = lit_road(12, """
+  source = Road { width: 12.0 }.json("""
     "seconds": 30,
     "flows": [\{"from": "west", "to": "west", "per_minute": 0, "cues": [1], "via": [[[20, 0], [20, 12]]]}]
     """)
@@ -647,19 +637,20 @@ test "a rider turns at a via line, and leaves by the gate that she came in by" w
 }
 
 test "a flow back to its own gate is refused without a via line" with scenarios {
-  source = lit_road(12, "\"seconds\": 30, \"flows\": [{cued_flow("west", "west", "[1]")}]")
+  source =
+    Road { width: 12.0 }.json("\"seconds\": 30, \"flows\": [{cued_flow("west", "west", "[1]")}]")
   message = "a flow that enters and leaves by west needs a via line to turn at"
   expect_refusal(source, "--out bad.svg", 1, message)
 }
 
 test "a road that an island walls off is refused" with scenarios {
-  source = lit_road(7, "\"seconds\": 30, \"flows\": [{cued_flow("west", "east", "[1]")}]")
-    .replace(`"gates"`, `"islands": [[[18, 1.5], [22, 1.5], [22, 5.5], [18, 5.5]]], "gates"`)
+  walled = Road { width: 7.0, islands: "[[18, 1.5], [22, 1.5], [22, 5.5], [18, 5.5]]" }
+  source = walled.json("\"seconds\": 30, \"flows\": [{cued_flow("west", "east", "[1]")}]")
   expect_refusal(source, "--out bad.svg", 1, "a scooter can't get from west to east")
 }
 
 test "a walker who is named like a scooter is refused" with scenarios {
-  source = lit_road(7, """
+  source = Road { width: 7.0 }.json("""
     "seconds": 30, "flows": [{cued_flow("west", "east", "[1]")}],
     "walkers": [\{"name": "scooter 3", "path": [[0, 20, -2]]}]
     """)

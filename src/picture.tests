@@ -1,7 +1,7 @@
-import ./samples { both_ways, filmed, frame_of, road, zebra }
+import ./samples { both_ways, filmed, frame_of, short_road, zebra }
 
 fn staged() -> Scene {
-  road(7.0, """
+  short_road(7.0, """
     "seconds": 4, "fps": 1, "flows": [],
     "walkers": [\{"name": "<Lan>", "path": [[0.5, 1.23456, -1], [2.5, 3, 8], [5.5, 6, 8]]}]
     """)
@@ -19,7 +19,7 @@ test "a walker's keys are her own marks, even between frames" {
 }
 
 test "a walker's times aren't rounded, so she doesn't jump before her time" {
-  jumping = road(7.0, """
+  jumping = short_road(7.0, """
     "seconds": 3, "fps": 1, "flows": [],
     "walkers": [\{"name": "Lan", "path": [[1, 0, 0], [1.000000001, 9, 0]]}]
     """)
@@ -46,7 +46,7 @@ test "the view ends at the gates, and shows pavement elsewhere" {
 // It's red in frames 1 and 2, and its line runs far past the kerbs.
 fn lit(from: Str = "west") -> Scene {
   light = zebra(10, `"red": [[0.5, 3]]`).replace("west", from)
-  road(7.0, "\"seconds\": 4, \"fps\": 1, {both_ways(0)}, {light}")
+  short_road(7.0, "\"seconds\": 4, \"fps\": 1, {both_ways(0)}, {light}")
 }
 
 test "a still has each light's line across the road, and its lamp, in that frame's color" {

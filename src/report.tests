@@ -1,9 +1,9 @@
 import ./footage { Footage }
 import ./mistake { Mistake }
-import ./samples { flow, frame_of, road }
+import ./samples { flow, frame_of, short_road }
 
 test "each finding names who was in it, and says when and where" {
-  staged = road(7.0, """
+  staged = short_road(7.0, """
     "seconds": 3, "fps": 1, "flows": [],
     "walkers": [
       \{"name": "Lan", "path": [[0, 0, -9]]},
@@ -35,7 +35,7 @@ test "each finding names who was in it, and says when and where" {
 }
 
 test "a queue is listed by its own entrance" {
-  staged = road(7.0, """
+  staged = short_road(7.0, """
     "seconds": 1, "flows": [{flow("west", "east", 1)}, {flow("east", "west", 1)}]
     """)
   queue = Queue { span: Span { first: 2, last: 60 }, entrance: 1, longest: 4 }
@@ -46,6 +46,8 @@ type ScooterNumber = Int where it >= 1
 
 test "no walker can take what the report calls someone else" (number: ScooterNumber) {
   lan = `"seconds": 1, "flows": [], "walkers": [{"name": "Lan", "path": [[0, 0, 0]]}`
-  taken = name(road(7.0, "{lan}]"), each(Subject.scooter(number), :walker(0), :kerb))
-  expect road(7.0, "{lan}, \{\"name\": \"{taken}\", \"path\": [[0, 0, 0]]}]") fails Mistake { .. }
+  taken = name(short_road(7.0, "{lan}]"), each(Subject.scooter(number), :walker(0), :kerb))
+  expect short_road(7.0, "{lan}, \{\"name\": \"{taken}\", \"path\": [[0, 0, 0]]}]") fails Mistake {
+    ..,
+  }
 }

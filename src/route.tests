@@ -4,14 +4,10 @@ import ./street { scooter_radius }
 
 // A road 40 m long, with an island that leaves this much room on each side.
 fn road_with_island(above: F64, below: F64) -> Street {
-  Street.new(
-    [vec2(0.0, 0.0), vec2(40.0, 0.0), vec2(40.0, 12.0), vec2(0.0, 12.0)],
-    [[vec2(18.0, above), vec2(22.0, above), vec2(22.0, 12.0 - below), vec2(18.0, 12.0 - below)]],
-    [
-      Gate { name: "west", line: segment(0.0, 0.0, 0.0, 12.0) },
-      Gate { name: "east", line: segment(40.0, 0.0, 40.0, 12.0) },
-    ],
-  )
+  (top, bottom) = (above, 12.0 - below)
+  slanted_road(12.0, 0.0, [
+    [vec2(18.0, top), vec2(22.0, top), vec2(22.0, bottom), vec2(18.0, bottom)],
+  ])
 }
 
 fn eastward(street: Street, via: [Segment] = []) -> Route? {

@@ -1,5 +1,4 @@
 // Small scenes that several modules' tests share.
-import vectors { vec2 }
 import ./disc { Disc }
 import ./footage { Frame, Pose }
 import ./geometry { Vector }
@@ -9,14 +8,28 @@ import ./scene { Scene }
 import ./simulation
 import ./street { describe }
 
-// A scene on a road that's 20 m long, between the gates west and east. `rest` has the other fields.
-pub fn road_json(width: F64, rest: Str) -> Text {
-  outline = `"outline": ` + "[[0, 0], [20, 0], [20, {width}], [0, {width}]]"
-  gates = "\"west\": [[0, 0], [0, {width}]], \"east\": [[20, 0], [20, {width}]]"
-  `{"street": {` + outline + `, "gates": {` + gates + "}}, " + rest + "}"
+// A straight road from the gate west to the gate east, with one kerb along y = 0. `islands` and
+// `more_gates` are JSON, without the brackets round them.
+pub data Road { length: F64 = 40.0, width: F64, islands: Text = "", more_gates: Text = "" }
+
+// A scene file for this road. `rest` has the other fields.
+pub fn Road.json(self, rest: Str) -> Text {
+  (east, far) = (@length, @width)
+  more_gates = if @more_gates.is_empty() { "" } else { "{@more_gates}, " }
+  """
+    \{"street": \{
+      "outline": [[0, 0], [{east}, 0], [{east}, {far}], [0, {far}]], "islands": [{@islands}],
+      "gates": \{{more_gates}"west": [[0, 0], [0, {far}]], "east": [[{east}, 0], [{east}, {far}]]}
+    }, {rest}}
+    """
 }
 
-pub fn road(width: F64, rest: Str) -> Scene { scene.read(road_json(width, rest)) }
+pub fn Road.scene(self, rest: Str) -> Scene { scene.read(@json(rest)) }
+
+// Shorthands for the two plain roads that most tests use.
+pub fn short_road(width: F64, rest: Str) -> Scene { Road { length: 20.0, width }.scene(rest) }
+
+pub fn long_road(width: F64, fields: [Str]) -> Scene { Road { width }.scene(fields.join(", ")) }
 
 // A scene on a road that follows the line `middle`, from the gate west to the gate east.
 pub fn winding_road(middle: [Vector], width: F64, rest: Str) -> Scene {
@@ -52,11 +65,6 @@ pub fn one_way(per_minute: Int) -> Text { "\"flows\": [{flow("west", "east", per
 // The field for the same flow each way between west and east.
 pub fn both_ways(per_minute: Int) -> Text {
   "\"flows\": [{flow("west", "east", per_minute)}, {flow("east", "west", per_minute)}]"
-}
-
-// A straight road that's 40 m long, with one kerb along y = 0.
-pub fn long_road(width: F64, fields: [Str]) -> Scene {
-  winding_road([vec2(0.0, width / 2.0), vec2(40.0, width / 2.0)], width, fields.join(", "))
 }
 
 // The field for one light across a straight road at `x`, for scooters from the west. `timing` has

@@ -1,4 +1,4 @@
-import ./samples { flow, road_json }
+import ./samples { Road, flow }
 
 const crossing: Str = embed "../scenes/crossing.json"
 
@@ -73,9 +73,9 @@ fn routes_of(trips: [Trip]) -> List<Route> {
     )
   })
 
-  aliases = `"gates": {"home": [[0, 9], [0, 0]], "market": [[20, 0], [20, 9]], `
-  source = road_json(9.0, "\"seconds\": 1, \"flows\": [{flows.join(", ")}]")
-  read(source.replace(`"gates": {`, aliases)).flows.map(each => each.route)
+  more_gates = `"home": [[0, 9], [0, 0]], "market": [[20, 0], [20, 9]]`
+  road = Road { length: 20.0, width: 9.0, more_gates }
+  road.scene("\"seconds\": 1, \"flows\": [{flows.join(", ")}]").flows.map(each => each.route)
 }
 
 table gate_name(is_east: Bool, is_alias: Bool) -> Str {
@@ -90,7 +90,9 @@ const zebra =
 
 // What's said about a 3 m road with a light, once the file has been changed in one place.
 fn light_refusal(was: Str, now: Str) -> Text {
-  source = road_json(3.0, "\"seconds\": 1, {samples.one_way(1)}, \"lights\": [{zebra}]")
+  source = Road { length: 20.0, width: 3.0 }.json(
+    "\"seconds\": 1, {samples.one_way(1)}, \"lights\": [{zebra}]"
+  )
   expect source.contains(was)
   _ = read(source.replace(was, now)) catch e { return e.message }
   "accepted"
@@ -134,9 +136,8 @@ test line_refusal {
 }
 
 test "a light's line may end at an island, but one that's all on an island misses the road" {
-  island = `"islands": [[[22, 8], [28, 8], [28, 10], [22, 10]]], "gates"`
-  with_line =
-    crossing.replace(`"gates"`, island).replace(`"walkers"`, "\"lights\": [{zebra}], \"walkers\"")
+  road = Road { length: 48.0, width: 18.0, islands: "[[22, 8], [28, 8], [28, 10], [22, 10]]" }
+  with_line = road.json("\"seconds\": 1, {samples.both_ways(220)}, \"lights\": [{zebra}]")
   expect read(with_line.replace("[[10, 0], [10, 3]]", "[[24, 10], [24, 18]]")).lights.size == 1
   expect read(with_line.replace("[[10, 0], [10, 3]]", "[[24, 8], [24, 10]]")) fails Mistake {
     message: "light zebra's line misses the road",

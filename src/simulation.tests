@@ -2,7 +2,7 @@ import vectors { vec2 }
 import ./geometry { Vector }
 import ./lineup { Waiter }
 import ./rider { Rider }
-import ./samples { filmed, flow, road, road_json, zebra }
+import ./samples { Road, filmed, flow, short_road, zebra }
 import ./surroundings { Surroundings }
 import ./traffic { Scooter }
 
@@ -10,7 +10,7 @@ type PerMinute = Int where 0 <= it <= 600
 
 // Lan crosses both streams, right by the west gate.
 fn busy_road(seed: Int, eastward: Int, westward: Int) -> Scene {
-  road(7.0, """
+  short_road(7.0, """
     "seconds": 7, "fps": 12, "seed": {seed},
     "flows": [{flow("west", "east", eastward)}, {flow("east", "west", westward)}],
     "walkers": [\{"name": "Lan", "path": [[0, 1, -1], [6, 1, 8]]}]
@@ -67,8 +67,9 @@ test "the rules hold in every frame" (seed: Int, eastward: PerMinute, westward: 
 }
 
 test "light traffic gets through without waiting" {
-  frames =
-    filmed(road(7.0, `"seconds": 1, "warm_up": 20, "flows": [` + flow("west", "east", 30) + "]"))
+  frames = filmed(
+    short_road(7.0, `"seconds": 1, "warm_up": 20, "flows": [` + flow("west", "east", 30) + "]")
+  )
   count = frames[0].counts[0]
   expect count.arrived == 10 and count.waiting == 0 and count.gone >= 7
 }
@@ -80,13 +81,13 @@ test "a warm-up is the start of a longer film, cut off" (seed: Int, per_minute: 
     "fps": 12, "seed": {seed}, "flows": [{flow("west", "east", per_minute)}],
     "walkers": [\{"name": "Lan", "path": [[0, 1, 3]]}]
     """
-  whole = filmed(road(7.0, `"seconds": 3, ` + rest))
-  cut = filmed(road(7.0, `"seconds": 1, "warm_up": 2, ` + rest))
+  whole = filmed(short_road(7.0, `"seconds": 3, ` + rest))
+  cut = filmed(short_road(7.0, `"seconds": 1, "warm_up": 2, ` + rest))
   expect cut == whole[24..]
 }
 
 test "nobody enters until a walker has left the gate" {
-  frames = filmed(road(2.5, """
+  frames = filmed(short_road(2.5, """
     "seconds": 6, "flows": [{flow("west", "east", 60)}],
     "walkers": [\{"name": "Lan", "path": [[4, 0.5, 1.25], [5, 0.5, -3]]}]
     """))
@@ -156,7 +157,7 @@ fn ride_plainly(staged: Scene, scooters: [Scooter], time: F64) -> List<Scooter> 
 
 test "no rider gains by going first, and none overlooks a rider or a walker" {
   set_time_limit(120s)
-  staged = road(9.0, """
+  staged = short_road(9.0, """
     "seconds": 8, "fps": 12, {each(`"lights": []`, zebra(5, `"red": [[0, 2], [4, 6]]`))},
     "flows": [{flow("west", "east", 150)}, {flow("east", "west", 150)}],
     "walkers": [
@@ -181,7 +182,7 @@ test "no rider gains by going first, and none overlooks a rider or a walker" {
 
 test "riders on a clear road go within a fifth of their flow's speed" {
   speed = each(2, 5, 12)
-  frames = filmed(road(7.0, """
+  frames = filmed(short_road(7.0, """
     "seconds": 40, "fps": 10,
     "flows": [\{"from": "west", "to": "east", "per_minute": 6, "speed": {speed}}]
     """))
@@ -212,11 +213,10 @@ fn gets_through(staged: Scene) -> Bool {
 
 // A road that's 12 m wide, with a flow to the east and one frame a second.
 fn road_with(islands: Str, via: Str = "") -> Scene {
-  source = road_json(12.0, """
+  Road { length: 20.0, width: 12.0, islands }.scene("""
     "seconds": 1, "fps": 1,
     "flows": [\{"from": "west", "to": "east", "per_minute": 1, "via": [{via}]}]
     """)
-  scene.read(source.replace(`"gates"`, "\"islands\": [{islands}], \"gates\""))
 }
 
 test "scooters enter on either side of a median that comes up to their gate" {

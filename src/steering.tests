@@ -1,10 +1,10 @@
 import vectors { vec2 }
-import ./geometry { distance, segment }
+import ./geometry { distance }
 import ./loiterer { Loiterer }
 import ./lookout { Outlook }
 import ./route { Passage }
+import ./samples { long_road }
 import ./streams { Streams }
-import ./street { Gate }
 import ./walker { Mark, Walker }
 
 const tick = 0.02
@@ -14,16 +14,7 @@ const unplanned: List<Loiterer?> = [none]
 
 const no_streams = Streams { legs: [] }
 
-fn road() -> Street {
-  Street.new(
-    [vec2(0.0, 0.0), vec2(40.0, 0.0), vec2(40.0, 12.0), vec2(0.0, 12.0)],
-    [],
-    [
-      Gate { name: "west", line: segment(0.0, 0.0, 0.0, 12.0) },
-      Gate { name: "east", line: segment(40.0, 0.0, 40.0, 12.0) },
-    ],
-  )
-}
+fn road() -> Street { long_road(12.0, [`"seconds": 1, "flows": []`]).street }
 
 fn among(riders: [Body], walkers: [Walker], time: F64 = 0.0) -> Surroundings {
   Surroundings {
