@@ -1,10 +1,6 @@
 import ./footage { Frame }
 import ./samples { both_ways, filmed, flow, long_road, one_way, zebra }
 
-fn eastward(per_minute: Int, speed: Int) -> Text {
-  "\"flows\": [\{\"from\": \"west\", \"to\": \"east\", \"per_minute\": {per_minute}, \"speed\": {speed}}]"
-}
-
 // The first scooter's x in each frame that has it, in millimeters.
 fn first_ride(frames: [Frame]) -> List<Int> {
   footage.tracks(frames)[0].poses.map(pose => pose.disc.x)
@@ -13,7 +9,8 @@ fn first_ride(frames: [Frame]) -> List<Int> {
 test "a rider brakes gently and pulls up within 2 m of a red line, at any speed" {
   (speed, x) = (each(1, 5, 30), each(2, 4, 20, 38))
   light = zebra(x, `"red": [[0, 99]]`)
-  ride = first_ride(filmed(long_road(3.0, [`"seconds": 90, "fps": 4`, eastward(2, speed), light])))
+  ride =
+    first_ride(filmed(long_road(3.0, [`"seconds": 90, "fps": 4`, one_way(2, speed: speed), light])))
   expect x * 1000 - 2000 <= ride[ride.size - 1] <= x * 1000 - 800
 
   // At 6 m/s², each step would be 375 mm shorter than the one before.
@@ -60,7 +57,7 @@ fn expect_no_crossing(
 ) {
   frames = filmed(long_road(5.0, [
     "\"seconds\": 10, \"fps\": {fps}, \"seed\": {seed}",
-    eastward(per_minute, speed),
+    one_way(per_minute, speed: speed),
     zebra(x, "\"red\": [[0, {F64(red) / 10.0}]], \"cycle\": {F64(red + green) / 10.0}"),
     `"walkers": [{"name": "cart", "radius": 2, "path": [[5, -4, 2.5], [10, 24, 2.5]]}]`,
   ]))

@@ -1,12 +1,7 @@
 import ./disc { Disc }
 import ./footage { Frame }
 import ./report
-import ./samples { Road, cued_flow, filmed, flow, reviewed, short_road }
-
-// The field for one flow from the west.
-fn cued(times: Str, per_minute: Int = 0) -> Text {
-  "\"flows\": [{cued_flow("west", "east", times, per_minute)}]"
-}
+import ./samples { Road, cued_flow, filmed, flow, on_cue, one_way, reviewed, short_road }
 
 // The frame in which each of a flow's scooters is first seen.
 fn entries(frames: [Frame], of_flow: Size = 0) -> List<Size> {
@@ -16,7 +11,7 @@ fn entries(frames: [Frame], of_flow: Size = 0) -> List<Size> {
 }
 
 fn entries_at(fps: F64, times: Str) -> List<Size> {
-  entries(filmed(short_road(7.0, "\"seconds\": 4, \"fps\": {fps}, {cued(times)}")))
+  entries(filmed(short_road(7.0, "\"seconds\": 4, \"fps\": {fps}, {on_cue(times)}")))
 }
 
 test entries_at {
@@ -51,8 +46,8 @@ test "each cue adds one arrival in its frame, and the others arrive as before" (
   set_time_limit(120s)
   warm_up = if has_warm_up { 1 } else { 0 }
   rest = "\"seconds\": 4, \"warm_up\": {warm_up}, \"fps\": {fps}, \"seed\": {seed}"
-  plain = filmed(short_road(4.0, "{rest}, {samples.one_way(per_minute)}"))
-  for at, frame in filmed(short_road(4.0, "{rest}, {cued(as_json(times), per_minute)}")) {
+  plain = filmed(short_road(4.0, "{rest}, {one_way(per_minute)}"))
+  for at, frame in filmed(short_road(4.0, "{rest}, {one_way(per_minute, as_json(times))}")) {
     due = Set.of(times).count(time => -100 * warm_up <= time and time * fps <= 100 * at)
     expect frame.counts[0].arrived == plain[at].counts[0].arrived + due
 
@@ -63,7 +58,7 @@ test "each cue adds one arrival in its frame, and the others arrive as before" (
 
 test "a cued scooter waits for a walker to leave the gate" {
   frames = filmed(short_road(2.5, """
-    "seconds": 4, "fps": 10, {cued("[1]")},
+    "seconds": 4, "fps": 10, {on_cue("[1]")},
     "walkers": [\{"name": "Lan", "path": [[2, 0.5, 1.25], [2.1, 0.5, -3]]}]
     """))
   expect frames.map(frame => frame.counts[0].waiting == 1)
@@ -124,7 +119,7 @@ test "a cued scooter is never early, and is late only while it has no room" (
 
 test "a cued scooter makes its frame though a walker is about to cross its way" (seed: Int) {
   frames = filmed(short_road(2.5, """
-    "seconds": 4, "fps": 10, "seed": {seed}, {cued("[1]")},
+    "seconds": 4, "fps": 10, "seed": {seed}, {on_cue("[1]")},
     "walkers": [\{"name": "Lan", "path": [[0, 2, -1], [5, 2, 4]]}]
     """))
   expect entries(frames) == [10]
@@ -134,7 +129,7 @@ test "a cued scooter makes its frame though a walker is about to cross its way" 
 test "as many as fit abreast enter in one frame, and the next waits" (seed: Int) {
   (width, abreast) = each((4.0, 1), (4.2, 2), (6.3, 3))
   frames = filmed(short_road(width, """
-    "seconds": 3, "fps": 10, "seed": {seed}, {cued("[0.01, 0.02, 0.03, 0.04]")}
+    "seconds": 3, "fps": 10, "seed": {seed}, {on_cue("[0.01, 0.02, 0.03, 0.04]")}
     """))
   expect (frames[1].counts[0].on_screen, frames[1].counts[0].waiting) == (abreast, 4 - abreast)
   expect entries(frames).size == 4
@@ -142,7 +137,7 @@ test "as many as fit abreast enter in one frame, and the next waits" (seed: Int)
 
 test "cued riders set off at speeds that vary within a fifth of their flow's" {
   times = "{List.filled_by(30, at => 5 * at)}"
-  fast = cued(times).replace(`"cues"`, `"speed": 10, "cues"`)
+  fast = one_way(0, times, speed: 10)
   rides = footage.tracks(filmed(short_road(7.0, "\"seconds\": 150, \"fps\": 10, {fast}")))
   speeds = rides.map(ride => ride.poses[0].disc.distance_to(ride.poses[10].disc))
   expect speeds.size == 30 and speeds.all(speed => 7.99 <= speed <= 12.01)
@@ -150,9 +145,8 @@ test "cued riders set off at speeds that vary within a fifth of their flow's" {
 }
 
 test "a cue doesn't change the rides of those who never meet its scooter" {
-  plain = filmed(short_road(7.0, `"seconds": 40, "warm_up": 0.5, ` + cued("[]", per_minute: 2)))
-  frames =
-    filmed(short_road(7.0, `"seconds": 40, "warm_up": 0.5, ` + cued("[-0.5]", per_minute: 2)))
+  plain = filmed(short_road(7.0, `"seconds": 40, "warm_up": 0.5, ` + one_way(2, "[]")))
+  frames = filmed(short_road(7.0, `"seconds": 40, "warm_up": 0.5, ` + one_way(2, "[-0.5]")))
   expect not entries(plain).is_empty()
   expect frames[120..].map(frame => frame.discs()) == plain[120..].map(frame => frame.discs())
 }

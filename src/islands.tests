@@ -81,7 +81,7 @@ fn divided_road(
   is_two_way: Bool = true,
 ) -> Scene {
   (bottom, width) = (above + thickness, above + thickness + below)
-  var flows = cued_flow("west", "east", "[1, 6]").replace("}", ", \"via\": [{via}]}")
+  var flows = flow("west", "east", 0, cues: "[1, 6]", via: "[{via}]")
   if is_two_way { flows += ", {flow("east", "west", 0)}" }
   islands = "[[18, {above}], [22, {above}], [22, {bottom}], [18, {bottom}]]"
   Road { width, islands }.scene(

@@ -1,7 +1,8 @@
 import vectors { vec2 }
 import ./footage { Frame }
 import ./samples {
-  Road, both_ways, clean_take, cued_flow, filmed, long_road, one_way, reviewed, winding_road,
+  Road, both_ways, clean_take, cued_flow, filmed, long_road, on_cue, one_way, reviewed,
+  winding_road,
 }
 import ./scene { Scene }
 
@@ -50,33 +51,32 @@ type Along = Int where 80 <= it <= 360
 
 type Phase = before_first_mark | pause | after_last_mark
 
-// Lan leaves `room` on one side, and `other_room` on the other, which is negative if she's over the
-// kerb.
-data Spot {
-  radius: Radius,
-  room: Enough,
-  other_room: AnyRoom,
-  is_room_left: Bool,
-  x: Along,
-  phase: Phase,
-}
+// Where Lan is across a straight road, but for the room that each test gives her on one side. She
+// leaves `other_room` on the other, which is negative if she's over the kerb.
+data Stance { radius: Radius, other_room: AnyRoom, is_room_left: Bool }
 
 fn meters(tenths: Int) -> F64 { F64(tenths) / 10.0 }
 
-// A minute of traffic, with Lan on the spot throughout. `extra` is added to her room.
-fn Spot.scene(self, flows: Str, seed: Int, extra: Int = 0) -> Scene {
-  room = @room + extra
+// A minute of traffic, on a road where she leaves `room`. `path_at` gives her path from her y.
+fn Stance.scene(self, room: Int, flows: Str, seed: Int, path_at: fn(F64) -> Text) -> Scene {
   width = room + max(2 * @radius + @other_room, 0)
   y = if @is_room_left { room + @radius } else { width - room - @radius }
-  place = "{meters(@x)}, {meters(y)}"
-  path = match @phase {
-    :before_first_mark => "[62, {place}], [70, 20, -9]"
-    :pause => "[-9, 20, -9], [0, {place}], [62, {place}], [70, 20, -9]"
-    :after_last_mark => "[-9, 20, -9], [0, {place}]"
-  }
+  walker = lan(path_at(meters(y)), meters(@radius))
+  long_road(meters(width), ["\"seconds\": 60, \"seed\": {seed}", flows, walker])
+}
 
-  fields = "\"seconds\": 60, \"seed\": {seed}"
-  long_road(meters(width), [fields, flows, lan(path, meters(@radius))])
+data Spot { stance: Stance, room: Enough, x: Along, phase: Phase }
+
+// Lan is on the spot throughout. `extra` is added to her room.
+fn Spot.scene(self, flows: Str, seed: Int, extra: Int = 0) -> Scene {
+  @stance.scene(@room + extra, flows, seed, y => {
+    place = "{meters(@x)}, {y}"
+    match @phase {
+      :before_first_mark => "[62, {place}], [70, 20, -9]"
+      :pause => "[-9, 20, -9], [0, {place}], [62, {place}], [70, 20, -9]"
+      :after_last_mark => "[-9, 20, -9], [0, {place}]"
+    }
+  })
 }
 
 test "wherever a walker leaves 2.2 m, a lone rider passes with no jam, and widely if she can" (
@@ -87,7 +87,8 @@ test "wherever a walker leaves 2.2 m, a lone rider passes with no jam, and widel
   staged = spot.scene(one_way(1), seed)
   (frames, review) = reviewed(staged)
   expect review.jams.is_empty() and review.queues.is_empty() and review.overlaps.is_empty()
-  expect closest_pass(frames) >= if max(spot.room, spot.other_room) >= 25 { 0.65 } else { 0.25 }
+  expect closest_pass(frames)
+    >= if max(spot.room, spot.stance.other_room) >= 25 { 0.65 } else { 0.25 }
 }
 
 // Expects traffic that keeps moving, and only by riding. Any queue is shorter than `queue_seconds`.
@@ -238,8 +239,6 @@ test "riders find their way past walkers in awkward streets" {
   expect review.jams.all(jam => F64(jam.span.last - jam.span.first) < 5.0 * staged.fps)
 }
 
-fn on_cue(times: Str) -> Text { "\"flows\": [{cued_flow("west", "east", times)}]" }
-
 test "a lone rider goes round a walker who strolls toward her, or ahead of her" {
   path = each("[0, 30, 5.5], [35, -5, 5.5]", "[0, 20, 5.5], [40, 40, 5.5]")
   staged = long_road(7.0, [`"seconds": 40, "seed": 5`, on_cue("[1]"), lan(path)])
@@ -251,24 +250,15 @@ type Ample = Int where 30 <= it <= 70
 type Meeting = Int where 100 <= it <= 300
 type Pace = Int where -15 <= it <= 15
 
-// Lan leaves `room` on one side and `other_room` on the other. She passes `x` at `pace`, which is
-// negative against the traffic.
-data Stroll {
-  radius: Radius,
-  room: Ample,
-  other_room: AnyRoom,
-  is_room_left: Bool,
-  x: Meeting,
-  pace: Pace,
-}
+// Lan passes `x` at `pace`, which is negative against the traffic.
+data Stroll { stance: Stance, room: Ample, x: Meeting, pace: Pace }
 
-// A minute of traffic. Lan is at `x` as a rider who was cued at 1 gets there.
+// Lan is at `x` as a rider who was cued at 1 gets there.
 fn Stroll.scene(self, flows: Str, seed: Int) -> Scene {
-  width = @room + max(2 * @radius + @other_room, 0)
-  y = meters(if @is_room_left { @room + @radius } else { width - @room - @radius })
   (x, time) = (meters(@x), 1.0 + meters(@x) / 5.0)
-  path = [0.0, 70.0].map(mark => "[{mark}, {x + meters(@pace) * (mark - time)}, {y}]").join(", ")
-  long_road(meters(width), ["\"seconds\": 60, \"seed\": {seed}", flows, lan(path, meters(@radius))])
+  @stance.scene(@room, flows, seed, y => {
+    [0.0, 70.0].map(mark => "[{mark}, {x + meters(@pace) * (mark - time)}, {y}]").join(", ")
+  })
 }
 
 test "wherever a walker who strolls leaves 3 m, a lone rider passes with no jam or close shave" (

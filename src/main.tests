@@ -1,6 +1,6 @@
 // These tests run the real main on a simulated machine.
 import server/scenarios { CommandResult, read_file, run_command, write_file }
-import ./samples { Road, cued_flow, flow }
+import ./samples { Road, cued_flow, flow, on_cue }
 
 // Lan stands in the west gate, so nobody can enter, and Minh walks through her.
 fn blocked_gate() -> Text {
@@ -298,7 +298,7 @@ test "cues that don't rise, or are over a day away, are refused by their flow" w
   (times, reason) = each(("[3, 3]", "must rise"), ("[3, 86401]", "must be within a day of 0"))
   with_tool(() => {
     write_file("cued.json", Road { width: 7.0 }.json("""
-      "seconds": 30, "flows": [{cued_flow("west", "east", times)}]
+      "seconds": 30, {on_cue(times)}
       """))
     expect run_command("cued.json --out cued.svg") == CommandResult {
       exit_code: 1,
@@ -313,7 +313,7 @@ const no_findings =
 test "a cue just before the last frame sends a scooter, and one just after doesn't" with scenarios {
   source = Road { width: 7.0 }.json("""
     "seconds": 5,
-    "flows": [{cued_flow("west", "east", "[1, 4.95, 4.96]")}]
+    {on_cue("[1, 4.95, 4.96]")}
     """)
   expect_report(source, """
     Frames 0 to 119, at 24 a second
@@ -363,7 +363,7 @@ test "with no warm-up, cues count from frame 0" with scenarios {
 test "cues count from the warm-up's first frame" with scenarios {
   source = Road { width: 7.0 }.json("""
     "seconds": 10, "warm_up": 20,
-    "flows": [{cued_flow("west", "east", "[-30, -20, 9, 12]")}]
+    {on_cue("[-30, -20, 9, 12]")}
     """)
   expect_report(source, """
     Frames 0 to 239, at 24 a second
@@ -395,7 +395,7 @@ test "a cued scooter is in addition to the flow's rate" with scenarios {
 test "a light holds a cued scooter" with scenarios {
   source = Road { width: 7.0 }.json("""
     "seconds": 40,
-    "flows": [{cued_flow("west", "east", "[2, 39]")}],
+    {on_cue("[2, 39]")},
     "lights": [\{"name": "zebra", "line": [[20, 0], [20, 7]], "from": ["west"], "red": [[0, 20]]}]
     """)
   expect_report(source, """
@@ -416,7 +416,7 @@ test "a cue is listed as late while Lan stands in its gate" with scenarios {
   path = "[[2, 0.5, 1.5], [2.01, 0.5, -3], [5.4, 0.5, -3], [5.41, 0.5, 1.5]]"
   source = Road { width: 3.0 }.json("""
     "seconds": 6,
-    "flows": [{cued_flow("west", "east", "[1, 4, 5.5]")}],
+    {on_cue("[1, 4, 5.5]")},
     "walkers": [\{"name": "Lan", "path": {path}}]
     """)
   expect_report(source, """
@@ -519,7 +519,7 @@ test "a short shot lists a queue of just 2 seconds, and late cues from frame 0" 
 
 test "a short shot lists nothing that cleared in the warm-up" with scenarios {
   source = Road { width: 3.0 }.json("""
-    "seconds": 2, "warm_up": 60, "flows": [{cued_flow("west", "east", "[-55]")}],
+    "seconds": 2, "warm_up": 60, {on_cue("[-55]")},
     "walkers": [
       \{"name": "Lan", "path": [[-50, 0.5, 1.5], [-46, 0.5, -3]]},
       \{"name": "cart", "path": [[-30, 20, 1.5], [-26, 20, -3]]}
@@ -539,7 +539,7 @@ test "a short shot lists nothing that cleared in the warm-up" with scenarios {
 // Minh walks into Lan on the pavement, in a shot of three frames.
 fn pavement_bump() -> Text {
   Road { width: 7.0 }.json("""
-    "seconds": 3, "fps": 1, "flows": [{cued_flow("west", "east", "[]")}],
+    "seconds": 3, "fps": 1, {on_cue("[]")},
     "walkers": [
       \{"name": "Lan", "path": [[0, 10, -2]]},
       \{"name": "Minh", "path": [[0, 10.6, -2], [2, 10.2, -2]]}
@@ -598,7 +598,7 @@ test "a frame past the end, or the scene's own file as the picture, is refused" 
 
 test "a scooter that enters near a walker has a close shave in frame 0" with scenarios {
   source = Road { width: 2.0 }.json("""
-    "seconds": 1, "fps": 1, "close_shave": 1, "flows": [{cued_flow("west", "east", "[0]")}],
+    "seconds": 1, "fps": 1, "close_shave": 1, {on_cue("[0]")},
     "walkers": [\{"name": "Lan", "path": [[0, 2.1, 1]]}]
     """)
   expect_report(source, """
@@ -645,13 +645,13 @@ test "a flow back to its own gate is refused without a via line" with scenarios 
 
 test "a road that an island walls off is refused" with scenarios {
   walled = Road { width: 7.0, islands: "[[18, 1.5], [22, 1.5], [22, 5.5], [18, 5.5]]" }
-  source = walled.json("\"seconds\": 30, \"flows\": [{cued_flow("west", "east", "[1]")}]")
+  source = walled.json("\"seconds\": 30, {on_cue("[1]")}")
   expect_refusal(source, "--out bad.svg", 1, "a scooter can't get from west to east")
 }
 
 test "a walker who is named like a scooter is refused" with scenarios {
   source = Road { width: 7.0 }.json("""
-    "seconds": 30, "flows": [{cued_flow("west", "east", "[1]")}],
+    "seconds": 30, {on_cue("[1]")},
     "walkers": [\{"name": "scooter 3", "path": [[0, 20, -2]]}]
     """)
   message = "a walker can't be named scooter 3, since the report uses that name"

@@ -51,16 +51,33 @@ pub fn winding_road(middle: [Vector], width: F64, rest: Str) -> Scene {
     """)
 }
 
-pub fn flow(from: Str, to: Str, per_minute: Int) -> Text {
-  "\{\"from\": \"{from}\", \"to\": \"{to}\", \"per_minute\": {per_minute}}"
+// One flow, as JSON. `cues` and `via` are JSON lists. What isn't given is left to its default.
+pub fn flow(
+  from: Str,
+  to: Str,
+  per_minute: Int,
+  cues: Str? = none,
+  via: Str? = none,
+  speed: Int? = none,
+) -> Text {
+  var fields = "\"from\": \"{from}\", \"to\": \"{to}\", \"per_minute\": {per_minute}"
+  if cues is some(times) { fields += ", \"cues\": {times}" }
+  if via is some(lines) { fields += ", \"via\": {lines}" }
+  if speed is some(pace) { fields += ", \"speed\": {pace}" }
+  "\{{fields}}"
 }
 
-// `cues` is a list, as JSON.
 pub fn cued_flow(from: Str, to: Str, cues: Str, per_minute: Int = 0) -> Text {
-  flow(from, to, per_minute).replace("}", ", \"cues\": {cues}}")
+  flow(from, to, per_minute, cues)
 }
 
-pub fn one_way(per_minute: Int) -> Text { "\"flows\": [{flow("west", "east", per_minute)}]" }
+// The field for one flow from west to east.
+pub fn one_way(per_minute: Int, cues: Str? = none, speed: Int? = none) -> Text {
+  "\"flows\": [{flow("west", "east", per_minute, cues, speed: speed)}]"
+}
+
+// The same, for a flow that comes only on cue.
+pub fn on_cue(times: Str) -> Text { one_way(0, times) }
 
 // The field for the same flow each way between west and east.
 pub fn both_ways(per_minute: Int) -> Text {
