@@ -1,7 +1,7 @@
 import vectors { vec2 }
 import ./footage
 import ./geometry { Vector }
-import ./samples { Road, clean_take, cued_flow, filmed, flow, reviewed }
+import ./samples { Road, clean_take, cued_flow, filmed, flow, jams_clear_within, reviewed }
 import ./scene { Scene }
 
 // The crossroads sample with an island in place of its lights.
@@ -37,9 +37,10 @@ test "riders meet at a roundabout with no jam, though it has a turning flow" {
 test "a roundabout carries 10 a minute from each side with no jam of over 10 seconds" {
   set_time_limit(120s)
   flows = straight_on.map(((from, to)) => flow(from, to, 10)) + [flow("west", "north", 0)]
-  (_, review) = reviewed(roundabout("\"seconds\": 120, \"seed\": {each(1..=10)}", flows))
+  staged = roundabout("\"seconds\": 120, \"seed\": {each(1..=10)}", flows)
+  (_, review) = reviewed(staged)
   expect review.overlaps.is_empty()
-  expect review.jams.all(jam => jam.span.last - jam.span.first < 10 * 24)
+  expect jams_clear_within(10.0, staged, review)
 }
 
 // For each scooter, whether it passed to the right of this place. They all have to get through.

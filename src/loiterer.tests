@@ -1,8 +1,8 @@
 import vectors { vec2 }
 import ./footage { Frame }
 import ./samples {
-  Road, both_ways, clean_take, cued_flow, filmed, long_road, on_cue, one_way, reviewed,
-  winding_road,
+  Road, both_ways, clean_take, cued_flow, filmed, jams_clear_within, long_road, on_cue, one_way,
+  reviewed, winding_road,
 }
 import ./scene { Scene }
 
@@ -94,7 +94,7 @@ test "wherever a walker leaves 2.2 m, a lone rider passes with no jam, and widel
 // Expects traffic that keeps moving, and only by riding. Any queue is shorter than `queue_seconds`.
 fn expect_flowing(staged: Scene, queue_seconds: Int = 0) {
   (frames, review) = reviewed(staged)
-  expect review.jams.all(jam => jam.span.last - jam.span.first < 5 * 24)
+  expect jams_clear_within(5.0, staged, review)
   expect review.queues.all(queue => queue.span.last - queue.span.first < queue_seconds * 24)
   expect review.overlaps.is_empty()
   expect frames[frames.size - 1].counts.all(
@@ -205,7 +205,7 @@ test "riders use the other half of a two-way gate while a walker blocks theirs" 
   expect review.overlaps.is_empty()
 
   // Both directions share half a gate, so one may have to wait for another.
-  expect review.jams.all(jam => jam.span.last - jam.span.first < 3 * 24)
+  expect jams_clear_within(3.0, staged, review)
   expect review.queues.all(
     queue => queue.longest == 1 and queue.span.last - queue.span.first < 3 * 24
   )
@@ -236,7 +236,7 @@ test "riders find their way past walkers in awkward streets" {
   staged = scene.read(lines[each(0..lines.size)])
   (frames, review) = reviewed(staged)
   expect frames[frames.size - 1].counts[0].gone >= 4
-  expect review.jams.all(jam => F64(jam.span.last - jam.span.first) < 5.0 * staged.fps)
+  expect jams_clear_within(5.0, staged, review)
 }
 
 test "a lone rider goes round a walker who strolls toward her, or ahead of her" {
@@ -274,9 +274,10 @@ test "wherever a walker who strolls leaves 3 m, 20 a minute pass with no jam of 
   seed: Int,
 ) {
   set_time_limit(120s)
-  (frames, review) = reviewed(stroll.scene(one_way(20), seed))
+  staged = stroll.scene(one_way(20), seed)
+  (frames, review) = reviewed(staged)
   expect review.overlaps.is_empty() and frames[frames.size - 1].counts[0].gone >= 14
-  expect review.jams.all(jam => jam.span.last - jam.span.first < 5 * 24)
+  expect jams_clear_within(5.0, staged, review)
 }
 
 test "a slow walker who sways with each step still strolls" {
@@ -296,7 +297,7 @@ test "riders get past a walker who strolls at an awkward moment" {
   staged = scene.read(lines[each(0..lines.size)])
   (_, review) = reviewed(staged)
   expect review.overlaps.is_empty()
-  expect review.jams.all(jam => F64(jam.span.last - jam.span.first) < 5.0 * staged.fps)
+  expect jams_clear_within(5.0, staged, review)
 }
 
 test "the gaps in a line of walkers at the kerb don't put a whole river into single file" {
@@ -320,10 +321,11 @@ test "riders meet beside a walker on a 6 m road with no jam" {
 test "a 6 m road carries 20 a minute each way past a walker" {
   set_time_limit(120s)
   fields = "\"seconds\": 150, \"seed\": {each(1..=20)}"
-  (frames, review) = reviewed(long_road(6.0, [fields, both_ways(20), lan("[0, 20, 1.5]")]))
+  staged = long_road(6.0, [fields, both_ways(20), lan("[0, 20, 1.5]")])
+  (frames, review) = reviewed(staged)
   expect frames[frames.size - 1].counts.sum(count => count.gone) >= 85
   expect review.overlaps.is_empty()
-  expect review.jams.all(jam => jam.span.last - jam.span.first < 5 * 24)
+  expect jams_clear_within(5.0, staged, review)
 }
 
 test "wherever a walker leaves 4.2 m, two who meet beside her pass with no jam" (

@@ -1,6 +1,6 @@
 // These tests run the real main on a simulated machine.
 import server/scenarios { CommandResult, read_file, run_command, write_file }
-import ./samples { Road, cued_flow, flow, on_cue }
+import ./samples { Road, cued_flow, flow, no_findings, on_cue }
 
 // Lan stands in the west gate, so nobody can enter, and Minh walks through her.
 fn blocked_gate() -> Text {
@@ -118,14 +118,7 @@ test "a rider waits at a light while Lan crosses" with scenarios {
     Lights:
       zebra: red in 720 frames, up to 1 held, 1 crossed
 
-    Close shaves under 0.25 m: none
-
-    Jams: none
-
-    Queues: none
-
-    Overlaps: none
-
+    {no_findings()}
     """)
 }
 
@@ -149,14 +142,7 @@ test "a light holds its own scooters, and oncoming ones ignore it" with scenario
     Lights:
       zebra: red in 1440 frames, up to 4 held, 0 crossed
 
-    Close shaves under 0.01 m: none
-
-    Jams: none
-
-    Queues: none
-
-    Overlaps: none
-
+    {no_findings(0.01)}
     """)
 }
 
@@ -176,14 +162,7 @@ test "a cycle runs through the warm-up" with scenarios {
     Lights:
       zebra: red in 100 frames, up to 1 held, 1 crossed
 
-    Close shaves under 0.25 m: none
-
-    Jams: none
-
-    Queues: none
-
-    Overlaps: none
-
+    {no_findings()}
     """)
 }
 
@@ -203,14 +182,7 @@ test "a crossing in the warm-up is counted, but its hold is not" with scenarios 
     Lights:
       zebra: red in 0 frames, up to 0 held, 1 crossed
 
-    Close shaves under 0.25 m: none
-
-    Jams: none
-
-    Queues: none
-
-    Overlaps: none
-
+    {no_findings()}
     """)
 }
 
@@ -234,14 +206,7 @@ test "a fast rider stops at each of two lights in turn" with scenarios {
       far: red in 120 frames, up to 1 held, 0 crossed
       near: red in 50 frames, up to 1 held, 1 crossed
 
-    Close shaves under 0.25 m: none
-
-    Jams: none
-
-    Queues: none
-
-    Overlaps: none
-
+    {no_findings()}
     """)
 }
 
@@ -307,9 +272,6 @@ test "cues that don't rise, or are over a day away, are refused by their flow" w
   })
 }
 
-const no_findings =
-  "Close shaves under 0.25 m: none\n\nJams: none\n\nQueues: none\n\nOverlaps: none\n"
-
 test "a cue just before the last frame sends a scooter, and one just after doesn't" with scenarios {
   source = Road { width: 7.0 }.json("""
     "seconds": 5,
@@ -322,7 +284,7 @@ test "a cue just before the last frame sends a scooter, and one just after doesn
       entrance  arrived  waiting  on screen  gone
       west      2        0        2          0
 
-    {no_findings}
+    {no_findings()}
     """)
 }
 
@@ -339,7 +301,7 @@ test "at 25 frames a second, a cue of 0.28 is frame 7" with scenarios {
       west      1        0        1          0
       east      0        0        0          0
 
-    {no_findings}
+    {no_findings()}
     """)
 }
 
@@ -356,7 +318,7 @@ test "with no warm-up, cues count from frame 0" with scenarios {
       west      1        0        1          0
       east      0        0        0          0
 
-    {no_findings}
+    {no_findings()}
     """)
 }
 
@@ -372,7 +334,7 @@ test "cues count from the warm-up's first frame" with scenarios {
       entrance  arrived  waiting  on screen  gone
       west      2        0        1          1
 
-    {no_findings}
+    {no_findings()}
     """)
 }
 
@@ -388,7 +350,7 @@ test "a cued scooter is in addition to the flow's rate" with scenarios {
       entrance  arrived  waiting  on screen  gone
       west      2        0        1          1
 
-    {no_findings}
+    {no_findings()}
     """)
 }
 
@@ -408,7 +370,7 @@ test "a light holds a cued scooter" with scenarios {
     Lights:
       zebra: red in 480 frames, up to 1 held, 1 crossed
 
-    {no_findings}
+    {no_findings()}
     """)
 }
 
@@ -430,7 +392,7 @@ test "a cue is listed as late while Lan stands in its gate" with scenarios {
       west: due in frame 24, on screen in frame 49
       west: due in frame 132, still waiting
 
-    {no_findings}
+    {no_findings()}
     """)
 }
 
@@ -532,7 +494,7 @@ test "a short shot lists nothing that cleared in the warm-up" with scenarios {
       entrance  arrived  waiting  on screen  gone
       west      1        0        0          1
 
-    {no_findings}
+    {no_findings()}
     """)
 }
 
@@ -632,7 +594,7 @@ test "a rider turns at a via line, and leaves by the gate that she came in by" w
       entrance  arrived  waiting  on screen  gone
       west      1        0        0          1
 
-    {no_findings}
+    {no_findings()}
     """)
 }
 

@@ -1,4 +1,4 @@
-import ./samples { reviewed }
+import ./samples { jams_clear_within, reviewed }
 
 const crossing: Str = embed "../scenes/crossing.json"
 
@@ -25,5 +25,5 @@ test "lights keep a busy crossroads flowing" {
   (frames, review) = reviewed(staged)
   expect frames[frames.size - 1].counts.sum(count => count.gone) >= 340
   expect review.overlaps.is_empty()
-  expect review.jams.all(jam => jam.span.last - jam.span.first < 5 * 24)
+  expect jams_clear_within(5.0, staged, review)
 }

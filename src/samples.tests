@@ -98,12 +98,21 @@ pub fn reviewed(staged: Scene) -> (List<Frame>, Review) {
   (taken.frames, Review.of(staged, taken))
 }
 
+// Whether every jam in this scene's review is over in less than this many seconds.
+pub fn jams_clear_within(seconds: F64, staged: Scene, review: Review) -> Bool {
+  review.jams.all(jam => F64(jam.span.last - jam.span.first) < seconds * staged.fps)
+}
+
+// How a report ends when it finds nothing.
+pub fn no_findings(close_shave: F64 = 0.25) -> Text {
+  "Close shaves under {close_shave} m: none\n\nJams: none\n\nQueues: none\n\nOverlaps: none\n"
+}
+
 // Expects a report that finds nothing, and returns how many from each entrance are on screen and
 // gone at the end.
 pub fn clean_take(staged: Scene) -> List<(Int, Int)> {
   (frames, review) = reviewed(staged)
-  expect report.write(staged, frames, review)
-    .ends_with(" m: none\n\nJams: none\n\nQueues: none\n\nOverlaps: none\n")
+  expect report.write(staged, frames, review).ends_with(no_findings(staged.close_shave))
   counts = frames[frames.size - 1].counts
   expect counts.all(count => count.waiting == 0)
   counts.map(count => (count.on_screen, count.gone))
