@@ -73,6 +73,7 @@ pub fn limits(
 ) -> List<Limit> {
   (body, outlook) = (rider.body(), stage.outlook())
   var found = List<Limit>()
+  found.reserve(street.sides.size + around.walkers.size + around.riders.size)
   for kerb in street.kerbs {
     found.push(avoidance.keep_off(kerb, rider.position, kerb_clearance, outlook.kerb_horizon))
   }
