@@ -1,43 +1,70 @@
 # Scooters Around a Pedestrian
 
-Background traffic for an animation. You give it a street, the flow from each entrance and your
-walkers' timed paths. The riders find their own way: each keeps picking a velocity that avoids
-predicted collisions, sharing the effort with other riders and taking all of it for a walker. You get
-an overhead animated SVG, and a list of the close shaves, jams and overlaps to review.
+This program makes background traffic for an animation. You give it a street, the flow of scooters from each
+entrance and your walkers' timed paths. The walkers keep to your script exactly, and the riders find their own
+way round them and each other. It saves an overhead animated SVG, and prints a report of the close shaves, jams
+and overlaps that you should look at.
 
-## Running it
-
-    stet build
-    tmp/main scenes/crossing.json --out tmp/crossing.svg
-    tmp/main scenes/junction.json --out tmp/junction.svg --clean
-    tmp/main scenes/junction.json --out tmp/still.svg --frame 288
-    tmp/main scenes/crossroads.json --out tmp/crossroads.svg
-
-Open the SVG in a browser, where it plays in a loop. Findings are ringed as they happen, and marked on
-a timeline with the frame's number and counts. `--clean` leaves those aids out, and `--frame N` draws
-one frame as a still. The report goes to standard output. The exit code is 0 whatever the report finds,
-1 for a mistake in the scene or a frame that isn't in it, and 2 for a bad option or file.
-
-## The scene
-Lengths are in meters and times in seconds. x runs right and y runs down.
+## A first scene
+In scenes/street.json, Lan takes 12 seconds to cross a busy road that's 9 m wide.
 
 ```json
 {
-  "seconds": 24,
-  "warm_up": 15,
+  "seconds": 20,
+  "warm_up": 10,
   "street": {
-    "outline": [[0, 0], [48, 0], [48, 18], [0, 18]],
-    "gates": { "west": [[0, 0], [0, 18]], "east": [[48, 0], [48, 18]] }
+    "outline": [[0, 0], [40, 0], [40, 9], [0, 9]],
+    "gates": { "west": [[0, 0], [0, 9]], "east": [[40, 0], [40, 9]] }
   },
   "flows": [
-    { "from": "west", "to": "east", "per_minute": 220 },
-    { "from": "east", "to": "west", "per_minute": 220 }
+    { "from": "west", "to": "east", "per_minute": 100 },
+    { "from": "east", "to": "west", "per_minute": 100 }
   ],
-  "walkers": [
-    { "name": "Lan", "path": [[1, 23, 20], [11, 24, 9], [12, 24, 9], [22, 25, -2]] }
-  ]
+  "walkers": [{ "name": "Lan", "path": [[2, 20, 10], [14, 20, -1]] }]
 }
 ```
+
+Build the program, and run it on that file.
+
+```sh
+stet build
+tmp/main scenes/street.json --out tmp/street.svg
+```
+
+It prints this report.
+
+```text
+Frames 0 to 479, at 24 a second
+
+Scooters at frame 479:
+  entrance  arrived  waiting  on screen  gone
+  west      50       0        14         36
+  east      50       0        19         31
+
+Close shaves under 0.25 m: none
+
+Jams: 1
+  frames 223-340: 1 scooter stuck around [21.7, 0.9] (54)
+
+Queues: none
+
+Overlaps: none
+```
+
+Nobody touches Lan, but scooter 54 is held up beside her for about five seconds. Open tmp/street.svg in a browser
+to watch it. The findings are ringed as they happen, and marked on a timeline with the frame's number and counts.
+If you don't like a take, try another `seed`, path or flow.
+
+- `--clean` leaves the rings, the timeline and the walkers' dotted paths out of the picture.
+- `--frame N` draws just that frame, as a still. The report is still of the whole scene.
+- The exit code is 0 whatever the report finds. It's 1 for a mistake in the scene or a frame that isn't in it, and
+  2 for a bad option or file, such as an `--out` that's the scene's own file. A refused run saves nothing.
+
+There are three larger samples in scenes/. crossing.json has a river of scooters, junction.json has an island and
+turning traffic, and crossroads.json has traffic lights.
+
+## Writing a scene
+Lengths are in meters and times are in seconds. x runs right and y runs down.
 
 | Field | Default | Meaning |
 |-|-|-|
@@ -72,54 +99,92 @@ This flow sends just two scooters, on cue:
 ```
 
 ## How the traffic rides
-- **Cues.** A cued scooter is on screen at its entrance in the first frame at or after its cue, which counts
+Each rider keeps picking a velocity that avoids the collisions that she foresees. She shares that effort with
+other riders, and takes all of it for a walker. This is what riders usually do, and [Limits](#limits) says where
+they fall short. NOTES.md has the finer rules.
+
+- **Cues.** A cued scooter is due on screen at its entrance in the first frame at or after its cue, which counts
   to the nanosecond. At 25 frames a second, 0.28 is frame 7. A cue before the warm-up's first frame (frame 0
   if there's none), or after the last frame, sends nobody. The scooter goes ahead of any queue, but like
-  every other it needs half a meter all round. If someone fills its part of the gate, such as a scooter that
-  has just entered, it's counted as waiting until there's room, and the report lists it as late.
+  every other it needs half a meter all round. Until it can enter it's counted as waiting, and the report lists
+  it as late.
 - **Bends.** Where traffic goes both ways through a bend, riders keep to their own right, with no via
-  lines. One-way traffic cuts the corner. A 7 m bend carries roughly 50 scooters a minute each way at the
-  usual speed. Heavier traffic may jam for good.
+  lines. One-way traffic cuts the corner.
 - **Islands.** Riders who go straight on along a two-way road pass to the right of an island in its middle,
   whatever other flows there are. Only a via line wholly on the left, or no room on the right, overrules that.
-  Those who turn may need via lines to go round.
-- **A walker who stands.** Riders get past if she leaves 2.2 m between her circle and a kerb, on either
-  side. They give her 0.7 m where there's room, and what the gap allows where there isn't. Where no scooter
-  fits, they wait, and the jam is listed.
-- **Two-way traffic needs 4.2 m,** between kerbs or on one side of a walker who stands, unless she leaves
-  2.2 m on each. That carries 20 a minute each way, and riders give her about 0.4 m. A narrower way or heavier
-  traffic may jam for good. She can still cause a jam within about 4 m of a gate, in a bend or by a light.
-- **A walker who strolls.** On a one-way road, riders go round one who walks either way along it at up to
-  1.5 m/s, if she leaves 3 m on one side. Riders in a flow at 1 m/s may be too slow to get out of her way,
-  and far more than 20 a minute can pile up in front of her. They plan their way again four times a second,
-  so a road with dozens of such walkers is slow to work out.
+- **A walker who stands.** On a straight, open road, riders get past one walker who leaves 2.2 m between her
+  circle and a kerb, on either side. They give her 0.7 m where there's room, and what the gap allows where there
+  isn't. Where no scooter fits, they wait. Two-way traffic needs 2.2 m on each side of her, or 4.2 m on one,
+  where it gives her about 0.4 m.
+- **A walker who strolls.** On a straight one-way road, riders go round one who walks either way along it at up
+  to 1.5 m/s, if she leaves 3 m on one side.
 - **Lights.** Riders know the timetable, and brake in good time. They pull up about 1.5 m from the line, and
   later ones close up behind, about 2 m apart across the road and on their own half if it's two-way. They
-  back out of a walker's way, but never cross a red line for her. They don't sort themselves by where
-  they'll turn, so a big queue with mixed turns, or one that has to merge, can jam when it's let go.
+  back out of a walker's way, but never cross a red line for her.
 
 ## The report
-Only frames are reviewed, and not what happens between them. A browser slides each scooter straight from
-one frame to the next, which at a few frames a second can take it through a walker or a kerb.
+The report has these parts, in this order. It reviews each frame, and not what happens between them.
 
-- **Scooters:** for each entrance, how many have arrived, and are waiting, on screen or gone.
-- **Lights,** if there are any: the frames in which each was red, and the most scooters that it held at
-  once, from frame 0. Then how many that it bound have crossed, warm-up included. A red light holds the
-  scooters that it binds 4 m or less from its line, or from one that it holds.
-- **Late cues,** if there are any: each cued scooter that's due in frame 0 or later and isn't on screen in
-  that frame, with the frame in which it is, or "still waiting" in the last. They go by due frame, then
-  flow, then cue.
-- **Close shaves:** a scooter comes too near another scooter or a walker.
-- **Jams:** scooters stay within 1.5 m of a spot for 2 s. Those stuck together are one jam. The 2 s don't
-  count if a light held the scooter during them or in the 5 s before.
-- **Queues:** scooters have been waiting at an entrance for 2 s or more.
-- **Overlaps:** a line for each pair whose circles overlap, in each frame. They happen when a walker
-  leaves riders nowhere to go, or traffic is packed solid. Try another seed, path or flow.
+- **Scooters** says how many have arrived at each entrance, and how many of those are waiting, on screen or gone.
+- **Lights** is there if the scene has any. It gives the frames in which each was red and the most scooters
+  that it held at once, from frame 0, and then how many that it bound have crossed, warm-up included. A red
+  light holds the scooters that it binds 4 m or less from its line, or from one that it holds.
+- **Late cues** is there if any are late. It lists each cued scooter that's due in frame 0 or later and isn't on
+  screen in that frame, with the frame in which it is, or "still waiting" in the last. They go by due frame,
+  then flow, then cue.
+- **Close shaves** lists each time that a scooter comes too near another scooter or a walker.
+- **Jams** lists scooters that stay within 1.5 m of a spot for 2 s. Those stuck together are one jam. The 2 s
+  don't count if a light held the scooter during them or in the 5 s before.
+- **Queues** lists each time that scooters have been waiting at an entrance for 2 s or more.
+- **Overlaps** has a line for each pair whose circles overlap, in each frame.
 
 The 2 s that make a jam or a queue may begin in the warm-up. It's then listed from frame 0, with only the
 scooters that are stuck, or the most that wait, from that frame on.
 
+## Limits
+Nothing guarantees that riders never touch or never jam, which is why there's a report to read.
+
+**Overlaps can happen even in light traffic.**
+- They happen when traffic is packed solid, or a walker leaves riders nowhere to go.
+- A walker who crosses at a lay-by can corner a rider and overlap her.
+- A rider can clip a runner, and a cue can put a scooter in a walker's way.
+- Riders in a flow at 1 m/s may be too slow to get out of the way of a walker who strolls.
+
+**Leaving 2.2 m beside a walker isn't always enough.**
+- A walker who stands near a light can stop even a one-way road for good. A group of three can trap a lone rider.
+- On a two-way road, one who stands in a bend or within about 8 m of a gate can cause a jam, which may last.
+- One who stands right in an entrance has to leave over 2.3 m, since a scooter needs half a meter to enter.
+- Riders at 1 m/s can dawdle at a standing walker.
+- Riders don't squeeze past a walker who is crossing. So one who walks into or out of a tight spot can hold a
+  rider up for some seconds, or stop just as one darts by at under 0.25 m.
+- Many walkers who stroll in a busy road choke it. Far more than 20 scooters a minute can pile up at just one.
+
+**A road carries only so much, and beyond that it may jam for good.**
+- Two-way traffic needs 4.2 m, between kerbs or beside a walker, and that carries 20 a minute each way. A 7 m
+  bend carries roughly 50 a minute each way at the usual speed.
+- Turning traffic can jam the crossroads, even when it's light. Riders don't sort themselves by where they'll
+  turn, and a big queue that has to merge can jam too.
+- Those who turn may need via lines to go round an island, and heavy traffic can still carry one round the other
+  side of a small one. Rarely, an island at the end of an exit traps a lone rider.
+
+**A scooter can't always enter on time.** A late cue is always listed.
+- Nobody is held back to keep a gate clear for a cue, so a scooter that has just entered can make it late.
+- A second cue can be late despite having room, while a walker stands in a two-way gate.
+- Scooters enter only on a frame, so at one or two frames a second a gate lets fewer in.
+
+**The report and the picture have gaps.**
+- A green under 7 seconds can hide a blocked road from the report, since the light excuses the whole wait.
+- A browser slides each scooter straight from one frame to the next. At a few frames a second, that can take it
+  through a walker or a kerb, and the report doesn't list it.
+- The animation jumps where it loops.
+
+**Some scenes are slow to work out.** Dozens of walkers who stroll in the road can take from ten seconds to a
+minute, and so can a curve with hundreds of sides.
+
 ## What's proved and what's tested
+`stet prove` checks the proofs, and `stet test --scripts` runs the tests. A proof covers every scene, and a test
+covers only those that it tries.
+
 The proofs are about runs that finish. They don't rule out a crash, such as running out of memory, or the
 refusal of a good scene. They're about the frames that the program works out. That the SVG shows those
 frames is only tested, and so is the printing of everything in the report but the overlaps.
@@ -143,7 +208,7 @@ frames is only tested, and so is the printing of everything in the report but th
   the first frame at or after it. At any other entrance, the proof says only that "arrived" is at least
   the number of cues so far. A scooter that has arrived may still be waiting.
 - **Late cues.** Those that are found are exactly the cues that are due in a frame which doesn't have their
-  scooter. That a scooter keeps the mark of its own cue, the frame in which a late one appears, and the
+  scooter. That a scooter keeps its own cue as it rides, the frame in which a late one appears, and the
   list's order are only tested.
 - **Overlaps.** The printed report ends with a line for every overlap in every frame, with the frame's
   number and both names, and lists no overlap that isn't there. That covers two scooters, a scooter and
@@ -163,46 +228,19 @@ frames is only tested, and so is the printing of everything in the report but th
 - **Your scene file.** The picture is saved only after a check that its file isn't the scene's.
 
 ### Only tested
-- That a seed repeats its take, and that a warm-up plays as the start of a longer scene would.
-- That a street with a way through is accepted, and that a lone rider finds that way, among islands
-  that are drawn at random.
-- That scooters arrive at the rate and ride at the speed asked for, do get in when the way is clear, stay
-  on the road, take their via lines and leave only by their exit.
-- The steering: that riders share a swerve evenly, take all of it for a walker, crowd each other before
-  a walker and find their exit. It's compared with a plain version, in which each rider looks at everyone.
-  Nothing guarantees that they never touch, which is why overlaps are listed.
-- That a lone rider keeps right on winding roads that are drawn at random, and that a 7 m corner, slight
-  bend, curve and S-bend carry 36 a minute each way with no queue or overlap.
-- That riders keep right of an island, with other flows and via lines drawn at random, and that a roundabout
-  carries 10 a minute from each side on seeds 1 to 10 with no jam over 10 s.
-- That riders pass a standing walker, whose size and place on a straight road are drawn at random. A lone
-  rider has no jam and stays 0.25 m from her, and at 20 a minute no jam lasts over 5 s. There are examples
-  for walkers at gates, bends and islands, and in groups.
-- That they pass a walker who strolls along a straight one-way road, whose size, place and pace are drawn at
-  random. A lone rider has no jam or close shave, and 20 a minute have no overlap and no jam over 5 s.
-- That two riders meet with no jam beside a walker who leaves 4.2 m, whose size and place are drawn at
-  random, and that 20 a minute each way have no overlap and no jam over 5 s. On a 6 m road, at least 85 of
-  100 get through on seeds 1 to 20.
-- That nobody is seen to cross on red, with speeds, frame rates, crowds and timings drawn at random and a
-  cart pushing from behind. That riders brake gently, line up, stand still facing ahead on their own half,
-  make way for a walker and move off on green, all on straight roads.
-- That the crossroads gets at least 340 through on seeds 1 to 5, with no overlap and no jam over 5 s.
-- That the three samples give the very pictures and reports that test/run.sh has checksums for.
-- That a cued scooter is never seen early, and is late only while it has no room, with cues, widths and
-  crowds drawn at random. That it has its flow's paint, route and speeds, that the others arrive as they
-  would without it, and that a cue changes nothing before its frame.
-- Which scooters are held, the report's lines for lights, and the refusals.
-- Jams and queues. One part is proved: any 2 s in which a scooter is stuck are picked out, unless it's
-  marked as held in them or shortly before. Marking it, and joining those into the listed jams, aren't.
-  That a shot which is cut from a take at random lists the jams and queues that the take has there.
-- That the time taken grows in step with a scene's length, even with a mark in every frame.
-- The SVG. test/picture_matches_report.py plays it back frame by frame, and checks the street, the
-  walkers, the lights, the scooters and the counts against the scene. It works out the overlaps, close
-  shaves, holds and jams again from what it sees, and compares them with the report, the rings and the
-  timeline, and checks a still too. It does the same for queues where there's one entrance. Its scenes
-  have bends, islands, via lines, walkers of several sizes, scripts that outlast the scene, and frame
-  rates such as 29.97. It uses a small viewer of its own, and not a browser.
+- **All of the riding is only tested.** The tests check that scooters arrive at your rate, ride at your speed, stay
+  on the road, take their via lines and leave by their exit, and that riders share a swerve as described.
+- **The widths and rates on this page come from tests** of bends, islands, lights and walkers, many of them drawn
+  at random. Most have one walker on a straight road, and allow a jam of up to 5 s at 20 scooters a minute.
+- **Cues and lights are tested in random crowds.** No cued scooter is seen early, and nobody is seen to cross on red.
+- **Finding jams and queues is only tested,** and so is which scooters a light holds. One part is proved: any 2 s in
+  which a scooter is stuck are picked out, unless it's marked as held in them or shortly before.
+- **The SVG is played back** by a small viewer, which isn't a browser. A separate checker compares it with the scene,
+  works out the findings again from what it sees, and compares them with the report.
+- **Takes are tested to repeat.** The three larger samples give the same bytes as before, the first scene gives the
+  report above, and a warm-up plays as the start of a longer scene would.
+- **Refusals and speed are only tested.** A street with a way through is accepted, a scene with a mistake is refused,
+  and the time taken grows in step with a scene's length.
 
 ### Checked as it runs
-- A scene's numbers are in their ranges, and each walker's and light's times rise. A scene is refused
-  otherwise.
+A scene is refused unless its numbers are in their ranges, and each walker's and light's times rise.
