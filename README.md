@@ -51,7 +51,7 @@ Queues: none
 Overlaps: none
 ```
 
-Nobody touches Lan, but scooter 54 is held up beside her for about five seconds. Open tmp/street.svg in a browser
+Nobody touches Lan, but scooter 54 is held up near her for about five seconds. Open tmp/street.svg in a browser
 to watch it. The findings are ringed as they happen, and marked on a timeline with the frame's number and counts.
 If you don't like a take, try another `seed`, path or flow.
 
@@ -167,7 +167,7 @@ Nothing guarantees that riders never touch or never jam, which is why there's a 
 - Those who turn may need via lines to go round an island, and heavy traffic can still carry one round the other
   side of a small one. Rarely, an island at the end of an exit traps a lone rider.
 
-**A scooter can't always enter on time.** A late cue is always listed.
+**A scooter can't always enter on time.** The report lists each cue in the shot that's late.
 - Nobody is held back to keep a gate clear for a cue, so a scooter that has just entered can make it late.
 - A second cue can be late despite having room, while a walker stands in a two-way gate.
 - Scooters enter only on a frame, so at one or two frames a second a gate lets fewer in.
@@ -237,7 +237,7 @@ frames is only tested, and so is the printing of everything in the report but th
   which a scooter is stuck are picked out, unless it's marked as held in them or shortly before.
 - **The SVG is played back** by a small viewer, which isn't a browser. A separate checker compares it with the scene,
   works out the findings again from what it sees, and compares them with the report.
-- **Takes are tested to repeat.** The three larger samples give the same bytes as before, the first scene gives the
+- **Takes are tested to repeat.** The three larger samples match their recorded checksums, the first scene gives the
   report above, and a warm-up plays as the start of a longer scene would.
 - **Refusals and speed are only tested.** A street with a way through is accepted, a scene with a mistake is refused,
   and the time taken grows in step with a scene's length.
